@@ -1,0 +1,15 @@
+# Notes
+
+## Open questions
+- **Does a language include a region?** SPEC.md names language, script and screen size only, so `pt-BR` is refused rather than read as `pt`.
+- **What counts as a tie?** SPEC.md doesn't say how variants are ranked. The ranking in README.md orders any two different labels, so only a second variant with the same label is refused. Refusing `fr` beside `*@320x240` as well would rule out ordinary volumes.
+- **Should a directory fall back on its other variants?** SPEC.md resolves each step to the best variant, so it doesn't: a file that's only in the English `help` is missing for a caller who gets the French one.
+
+## Rules that must always hold
+1. I get the variant that best suits my preferences, and never one in a language or script that I didn't ask for, or too large for my screen.
+2. The same preferences always select the same variant, in whatever order the variants were added.
+3. A variant that would create a tie is refused, and a refused change leaves the volume as it was.
+4. A listing shows exactly the names that I can open.
+5. Trimming never changes what a retained context reads.
+6. A file reads back as it was written, whatever happens to other files, and a damaged image is refused.
+7. Each step of a path takes one directory read, unless that name's variants don't fit in one block.
