@@ -1,0 +1,75 @@
+// A label names a language, a script and a screen size, and may leave out any of them. On a variant
+// it says what the variant needs. As a preference it says what the caller can take.
+
+must only panic explicitly
+
+// A code holds its letters in ASCII from the top byte down, so codes sort alphabetically. A part
+// that's left out is 0.
+pub type Label {
+  internal language: u32 = 0,
+  internal script: u32 = 0,
+  internal width: u16 = 0,
+  internal height: u16 = 0,
+}
+
+pub Label is Equal, Ordered
+
+pub type Pixels = Int where 1 <= it <= 65_535
+
+pub data BadLabel { text: Text }
+
+BadLabel is Shown {
+  fn text(self) -> Text {
+    "\"{@text}\" isn't a label, such as fr, sr-Latn, sr-Latn@320x240, *-Cyrl, *@128x64 or *"
+  }
+}
+
+// The label `*`, which leaves out every part.
+pub fn Label.neutral() -> Label { Label {} }
+
+// Reads LANGUAGE[-SCRIPT][@WIDTHxHEIGHT] in either case, where the language may be `*`.
+pub fn Label.parse(text: Str) -> Label fails BadLabel {
+  parse_lower_case(text.lower_ascii()) else fail BadLabel { text }
+}
+
+fn parse_lower_case(text: Str) -> Label? {
+  (locale, screen) = text.cut('@')
+  (language, script) = locale.cut('-')
+  var label = Label {}
+  if language != "*" { label.language = try parse_code(language, 2, 3) }
+  if script is some(letters) { label.script = try parse_code(letters, 4, 4) }
+  if screen is some(size) {
+    (width, height) = size.cut('x')
+    label.width = try parse_pixels(width)
+    label.height = try parse_pixels(try height)
+  }
+
+  label
+}
+
+fn parse_code(letters: [u8], shortest: Int, longest: Int) -> u32? {
+  require longest <= 4
+
+  if not shortest <= letters.size <= longest { return none }
+  if not letters.all(letter => letter is 'a'..='z') { return none }
+  var padded = [u8(0); 4]
+  padded[..letters.size].copy_from(letters)
+  padded.load_be32(0)
+}
+
+fn parse_pixels(digits: Str) -> u16? { u16(try Pixels.of(try digits.parse_digits(10))) }
+
+fn code_letters(code: u32) -> List<u8> { code.be_bytes().filter(letter => letter != 0) }
+
+Label is Shown {
+  fn text(self) -> Text {
+    var text: Text = if @language == 0 { "*" } else { code_letters(@language).utf8_lossy() }
+    script = code_letters(@script)
+    if not script.is_empty() {
+      text.add("-{script[..1].upper_ascii().utf8_lossy()}{script[1..].utf8_lossy()}")
+    }
+
+    if @width != 0 { text.add("@{@width}x{@height}") }
+    text
+  }
+}
