@@ -2,7 +2,10 @@
 
 pub module
 
+import ./src/context
 import ./src/label
 
 pub type Label = label.Label
 pub type BadLabel = label.BadLabel
+pub type Pixels = label.Pixels
+pub type Context = context.Context

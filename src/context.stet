@@ -1,0 +1,101 @@
+// Decides which of a name's variants a caller gets. Opening, listing and trimming all ask `choose`.
+
+must only panic explicitly
+
+import ./label { BadLabel, Label, Pixels }
+
+// A caller's preferences, with the most wanted first.
+pub type Context { pub readonly preferences: List<Label> } where preferences.size > 0
+
+// A caller with no preferences is treated as asking for `*`.
+pub fn Context.new(preferences: [Label]) -> Context {
+  Context { preferences: if preferences.is_empty() { [Label.neutral()] } else { copy preferences } }
+}
+
+// Reads labels with commas between them, as in "sr-Latn, en".
+pub fn Context.parse(text: Str) -> Context fails BadLabel {
+  var preferences = List<Label>()
+  for preference in text.split(',') { preferences.push(Label.parse(preference.trim())) }
+  Context.new(preferences)
+}
+
+// Gives this screen size to each preference that doesn't have its own.
+pub fn Context.on_screen(self, width: Pixels, height: Pixels) -> Context {
+  Context.new(@preferences.map(preference => {
+    if preference.width != 0 { return preference }
+    Label { ..preference, width: u16(width), height: u16(height) }
+  }))
+}
+
+// Whether a preference offers everything that a variant's label names.
+pub fn fits(label: Label, preference: Label) -> Bool {
+  (label.language == 0 or label.language == preference.language)
+    and (label.script == 0 or label.script == preference.script)
+    and label.width <= preference.width
+    and label.height <= preference.height
+}
+
+// The greater rank wins, and each field only counts when those above it are equal.
+pub data Rank {
+  // This comes first, or a variant for any language would always beat the caller's second language.
+  has_language: Bool,
+  // Minus the position of the first preference that the label fits.
+  priority: Int,
+  has_script: Bool,
+  area: Int,
+  width: u16,
+  height: u16,
+}
+
+pub Rank is Ordered
+
+// Returns none for a label that fits no preference.
+pub fn rank(context: Context, label: Label) -> Rank? {
+  position = try context.preferences.find_where(preference => fits(label, preference))
+  Rank {
+    has_language: label.language != 0,
+    priority: -position,
+    has_script: label.script != 0,
+    area: Int(label.width) * label.height,
+    width: label.width,
+    height: label.height,
+  }
+}
+
+pub spec fn accepts(context: Context, label: Label) -> Bool {
+  any preference in context.preferences { fits(label, preference) }
+}
+
+pub spec fn beats(context: Context, label: Label, rival: Label) -> Bool {
+  own_rank = rank(context, label) else return false
+  rival_rank = rank(context, rival) else return true
+  own_rank > rival_rank
+}
+
+// Returns the position of the best of `count` labels. They come from a function so that a lookup
+// can read them where they lie in a block.
+pub fn choose(context: Context, count: Size, label_at: pure fn(Int) -> Label) -> Int? {
+  claim (result is none) == every i in 0..count { not accepts(context, label_at(i)) }
+  claim if result is some(chosen) {
+    0 <= chosen < count
+      and accepts(context, label_at(chosen))
+      and every i in 0..count { not beats(context, label_at(i), label_at(chosen)) }
+  }
+
+  var best: (Int, Rank)? = none
+  for position in 0..count {
+    invariant if best is some((leader, leading_rank)) {
+      0 <= leader < position
+        and rank(context, label_at(leader)) == leading_rank
+        and every i in 0..position { not beats(context, label_at(i), label_at(leader)) }
+    } else {
+      every i in 0..position { not accepts(context, label_at(i)) }
+    }
+
+    candidate = rank(context, label_at(position)) else continue
+    if best is some((_, best_rank)) and candidate <= best_rank { continue }
+    best = (position, candidate)
+  }
+
+  best?.0
+}

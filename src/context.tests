@@ -1,0 +1,37 @@
+fn chosen(preferences: Str, variants: Str) -> Text {
+  labels = variants.words().list().map(text => Label.parse(text))
+  position = choose(Context.parse(preferences), labels.size, i => labels[i]) else return "nothing"
+  "{labels[position]}"
+}
+
+test "languages are tried in the caller's order, and any of them beats no language" {
+  expect chosen("fr, en", "* en fr") == "fr"
+  expect chosen("fr@320x240, en", "* *@320x240 en") == "en"
+  expect chosen("fr@320x240, en@320x240", "en@320x240 fr") == "fr"
+  expect chosen("fr", "* en") == "*"
+  expect chosen("fr", "en de") == "nothing"
+}
+
+test "a script has to be asked for, along with its language" {
+  expect chosen("sr-Latn", "sr sr-Cyrl sr-Latn") == "sr-Latn"
+  expect chosen("sr-Latn", "sr sr-Cyrl") == "sr"
+  expect chosen("sr", "sr-Cyrl sr-Latn") == "nothing"
+  expect chosen("sr-Latn, ru-Cyrl", "sr-Cyrl") == "nothing"
+  expect chosen("ru-Cyrl@320x240", "*@320x240 *-Cyrl") == "*-Cyrl"
+}
+
+test "the largest picture that fits the screen wins, and then the widest" {
+  expect chosen("*@320x240", "* *@128x64 *@320x240 *@480x800") == "*@320x240"
+  expect chosen("*@320x239", "*@128x64 *@320x240") == "*@128x64"
+  expect chosen("*@480x800", "*@400x50 *@320x480") == "*@320x480"
+  expect chosen("*@480x800", "*@240x320 *@320x240") == "*@320x240"
+  expect chosen("fr", "fr@128x64") == "nothing"
+}
+
+test "on_screen leaves a preference's own screen size alone" {
+  context = Context.parse("fr, fr@480x800").on_screen(320, 240)
+  expect "{context.preferences}" == "[fr@320x240, fr@480x800]"
+}
+
+expect Context.new([]).preferences == [Label.neutral()]
+expect Context.parse("fr,,en") fails BadLabel { text: "" }

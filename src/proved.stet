@@ -1,0 +1,60 @@
+// Laws about the choice among one name's variants. This file is only here for its proofs.
+
+import ./context { Context, accepts, beats, choose, rank }
+import ./label { Label }
+
+pub fn selected(context: Context, labels: [Label]) -> Label? {
+  claim (result is none) == every label in labels { not accepts(context, label) }
+  claim if result is some(chosen) {
+    labels.has(chosen)
+      and accepts(context, chosen)
+      and every label in labels { not beats(context, label, chosen) }
+  }
+
+  labels[try choose(context, labels.size, i => labels[i])]
+}
+
+// Nobody is shown a language or a script that they didn't ask for, or a picture that's too large.
+pub proof fn nothing_unwanted_is_selected(context: Context, labels: [Label]) {
+  claim if selected(context, labels) is some(chosen) {
+    (chosen.language == 0 or any wish in context.preferences { wish.language == chosen.language })
+      and (chosen.script == 0 or any wish in context.preferences { wish.script == chosen.script })
+      and any wish in context.preferences {
+        chosen.width <= wish.width and chosen.height <= wish.height
+      }
+  }
+}
+
+// So refusing a repeated label is all that it takes to prevent ties.
+pub proof fn only_equal_labels_tie(context: Context, a: Label, b: Label) {
+  require accepts(context, a)
+
+  claim (a == b) == (not beats(context, a, b) and not beats(context, b, a))
+}
+
+pub proof fn order_is_ignored(context: Context, labels: [Label], shuffled: [Label]) {
+  require is_permutation(labels, shuffled)
+
+  claim selected(context, labels) == selected(context, shuffled)
+}
+
+// Dropping any variants but a context's own doesn't change what it selects.
+pub proof fn losers_can_be_dropped(context: Context, labels: [Label], kept: [Label]) {
+  require every label in kept { labels.has(label) }
+  require if selected(context, labels) is some(chosen) { kept.has(chosen) }
+
+  claim selected(context, kept) == selected(context, labels)
+}
+
+// No variant is hidden by the others: a caller who asks for just its label gets it.
+pub proof fn every_variant_can_be_selected(context: Context, labels: [Label]) {
+  require context.preferences.size == 1, labels.has(context.preferences[0])
+
+  claim selected(context, labels) == context.preferences[0]
+}
+
+pub proof fn neutral_variant_serves_everyone(context: Context, labels: [Label]) {
+  require labels.has(Label.neutral())
+
+  claim selected(context, labels) is not none
+}
