@@ -16,7 +16,7 @@ pub type Capacity = Int where header_size <= it < 1 << 32
 
 // A file's place. Counting back from the end of the disk lets the gap be resized without changing
 // any directory. An empty file is always at distance 0.
-pub data Extent { distance: u32, size: u32 } where size <= distance
+pub data Extent { distance: u32, size: u32 }
 
 pub type Disk {
   bytes: List<u8>,
