@@ -17,7 +17,7 @@ const offset_size = 2
 const name_start = 5
 
 // What's left for entries and their offsets, after the count and the last offset.
-pub const room = block_size - 2 * offset_size
+const room = block_size - 2 * offset_size
 
 pub type Block = [u8; block_size]
 
@@ -118,4 +118,18 @@ fn to_block(sorted: [Entry]) -> Block {
   }
 
   block
+}
+
+fn used_room(block: [u8]) -> Int { offset(block, entry_count(block)) - 2 * offset_size }
+
+// Whether one more variant of this key would fit in the block.
+pub fn has_room_for(block: [u8], key: EntryKey) -> Bool {
+  name_cost = if find(block, key).is_empty() { Entry { key, records: [] }.cost() } else { 0 }
+  used_room(block) + name_cost + record_size <= room
+}
+
+// Returns one block with the entries of two neighbors, if they fit.
+pub fn merged(first: [u8], second: [u8]) -> Block? {
+  if used_room(first) + used_room(second) > room { return none }
+  to_block(entries(first) + entries(second))
 }

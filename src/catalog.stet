@@ -1,0 +1,126 @@
+// The entries of every directory, in one series of blocks that's sorted by directory and then name.
+// Small directories share a block, and a large one takes many.
+//
+// The first key of each block is kept in memory, like the inner nodes of a B-tree, so finding a
+// name reads only the block that holds it.
+
+import ./block { Block, EntryKey }
+import ./disk { Disk, block_size }
+import ./label { Label }
+import ./variant { DirectoryId, Target, Variant }
+
+// A block's first key, and its number on the disk.
+type Fence { directory: DirectoryId, name: List<u8>, number: Size }
+
+fn Fence.new(bytes: [u8], number: Size) -> Fence {
+  first = block.entry_at(bytes, 0).key
+  Fence { directory: first.directory, name: first.name, number }
+}
+
+fn Fence.key(self) -> EntryKey { EntryKey { directory: @directory, name: @name } }
+
+// A block's position is where its fence is in the list, which is in order of key.
+pub type Catalog { pub disk: Disk, fences: List<Fence> = [] }
+
+pub fn Catalog.new(capacity: disk.Capacity) -> Catalog { Catalog { disk: Disk.new(capacity) } }
+
+// A name and all of its variants.
+pub data Named { key: EntryKey, variants: List<Variant> }
+
+fn Catalog.block_at(self, position: Int) -> [u8] { @disk.block(@fences[position].number) }
+
+// Returns the range of positions of the blocks that hold a key, or that it would be added to.
+fn Catalog.span(self, key: EntryKey) -> (Int, Int) {
+  if @fences.is_empty() { return (0, 0) }
+  end = 1 + @fences[1..].partition_point(fence => fence.key() <= key)
+  var start = end - 1
+  while start > 0 and @fences[start - 1].key() == key { start -= 1 }
+  (start, end)
+}
+
+// Gives `inspect` a name's records, which are empty if there's no such name, and the number of
+// blocks that were read to get them.
+pub fn Catalog.look_up<R: Owned>(self, key: EntryKey, inspect: fn([u8], Int) -> R) -> R {
+  (start, end) = @span(key)
+  if end - start == 1 { return inspect(block.find(@block_at(start), key), 1) }
+  var records = List<u8>()
+  for position in start..end { records.extend(block.find(@block_at(position), key)) }
+  inspect(records, end - start)
+}
+
+pub fn Catalog.get(self, key: EntryKey, label: Label) -> Target? {
+  @look_up(key, (records, _) => variant.get(records, label))
+}
+
+// Returns the names in a directory, in order.
+pub fn Catalog.names(self, directory: DirectoryId) -> List<Named> {
+  (start, _) = @span(EntryKey { directory, name: [] })
+  var names = List<Named>()
+  for position in start..@fences.size {
+    if @fences[position].directory > directory { break }
+    for entry in block.entries(@block_at(position)) {
+      if entry.key.directory != directory { continue }
+      variants = variant.decode(entry.records)
+      if edit names.last() is some(last) and last.key == entry.key {
+        last.variants.append(variants)
+      } else {
+        names.push(Named { key: entry.key, variants })
+      }
+    }
+  }
+
+  names
+}
+
+// How much of the disk's gap `set` needs in order to give this key another variant.
+pub fn Catalog.bytes_to_add(self, key: EntryKey) -> Size {
+  (start, end) = @span(key)
+  if start < end and block.has_room_for(@block_at(end - 1), key) { 0 } else { block_size }
+}
+
+// Adds or replaces a variant, or removes it if there's no target.
+pub fn Catalog.set(edit self, key: EntryKey, label: Label, target: Target?) {
+  records = @look_up(key, (old_records, _) => variant.set(old_records, label, target))
+  (start, end) = @span(key)
+  var entries = List<block.Entry>()
+  for position in start..end { entries.append(block.entries(@block_at(position))) }
+  before = entries[..entries.partition_point(entry => entry.key < key)]
+  after = entries[entries.partition_point(entry => entry.key <= key)..]
+  blocks = block.pack(before + block.cut_to_fit(key, records) + after)
+  @replace_blocks(start, end, blocks)
+
+  // Merging at both ends keeps the blocks more than half full on average.
+  @merge_with_previous(start + blocks.size)
+  @merge_with_previous(start)
+}
+
+fn Catalog.replace_blocks(edit self, start: Int, end: Int, blocks: [Block]) {
+  for position in reverse start + blocks.size..end { @remove_block(position) }
+  for i, bytes in blocks {
+    position = start + i
+    if position < end {
+      @fences[position] = Fence.new(bytes, @fences[position].number)
+    } else {
+      @fences.insert(position, Fence.new(bytes, @disk.add_block()))
+    }
+
+    @disk.block(@fences[position].number).copy_from(bytes)
+  }
+}
+
+fn Catalog.merge_with_previous(edit self, position: Int) {
+  if not 0 < position < @fences.size { return }
+  merged = block.merged(@block_at(position - 1), @block_at(position)) else return
+  @replace_blocks(position - 1, position + 1, [merged])
+}
+
+fn Catalog.remove_block(edit self, position: Int) {
+  freed = @fences.remove(position).number
+  @disk.swap_remove_block(freed)
+  moved = @disk.block_count
+  if moved == freed { return }
+  (start, end) = @span(block.entry_at(@disk.block(freed), 0).key)
+  for edit fence in @fences[start..end] {
+    if fence.number == moved { fence.number = freed }
+  }
+}
