@@ -13,6 +13,7 @@ import ./disk { Extent }
 import ./label { Label }
 
 pub const record_size = 20
+pub const root: DirectoryId = 0
 
 pub type DirectoryId = u32
 pub type Target = file(Extent) | directory(DirectoryId)

@@ -1,0 +1,31 @@
+import variantfs { Context, Volume }
+
+// Each path that ends with a slash is a directory, and each file holds its own exact path.
+pub fn volume_of(paths: [Str]) -> Volume {
+  var volume = Volume.new(1 << 15)
+  for path in paths {
+    if path.strip_suffix("/") is some(directory) {
+      volume.add_directory(directory)
+    } else {
+      volume.add_file(path, path)
+    }
+  }
+
+  volume
+}
+
+pub fn terminal_volume() -> Volume {
+  volume_of([
+    "pin", "pin;fr", "pin;sr-Cyrl", "pin;sr-Latn", "logo;*@128x64", "logo;*@320x240",
+    "help;en/", "help;en/card", "help;en/card;de", "help;en/refunds",
+    "help;fr/", "help;fr/card", "help;fr/card;*@320x240",
+  ])
+}
+
+pub fn names(volume: Volume, preferences: Str, path: Str) -> List<Text> {
+  volume.list(Context.parse(preferences), path).map(listed => listed.name)
+}
+
+pub fn variants(volume: Volume, path: Str) -> List<Text> {
+  volume.list_variants(path).map(listed => "{listed.name};{listed.label}")
+}
