@@ -81,19 +81,52 @@ pub fn Volume.list_variants(self, path: Str) -> List<Listed> fails Error {
 
 // Adds a file at an exact path, whose directories have to exist.
 pub fn Volume.add_file(edit self, path: Str, contents: [u8]) fails Error {
+  claim if fails { identical(self, old self) }
+
   place = @locate_vacant(path)
   @make_room(@catalog.bytes_to_add(place.key) + contents.size, path)
-  extent = @catalog.disk.store(contents)
-  @catalog.set(place.key, place.label, :file(extent))
+  @store_file(place, contents)
 }
 
 // Adds an empty directory at an exact path.
 pub fn Volume.add_directory(edit self, path: Str) fails Error {
+  claim if fails { identical(self, old self) }
+
   place = @locate_vacant(path)
   id = @last_directory.checked_add(1) else fail Error { reason: :out_of_ids, path }
   @make_room(@catalog.bytes_to_add(place.key), path)
   @catalog.set(place.key, place.label, :directory(id))
   @last_directory = id
+}
+
+// Gives new contents to the file at an exact path. It only needs room for what the file grows by.
+pub fn Volume.replace_file(edit self, path: Str, contents: [u8]) fails Error {
+  claim if fails { identical(self, old self) }
+
+  place = @locate(path)
+  :file(old_extent) = @existing(place, path) else fail Error { reason: :is_a_directory, path }
+  if contents.size > @free_bytes() + old_extent.size { fail Error { reason: :full, path } }
+
+  // The file is emptied first, so that compacting doesn't take its freed bytes for a live file.
+  @catalog.disk.free(old_extent)
+  @store_file(place, [])
+  if contents.size > @catalog.disk.gap_size() { @catalog.compact() }
+  @store_file(place, contents)
+}
+
+// Removes the file or empty directory at an exact path. The name's other variants stay.
+pub fn Volume.remove(edit self, path: Str) fails Error {
+  claim if fails { identical(self, old self) }
+
+  place = @locate(path)
+  match @existing(place, path) {
+    :file(extent) => @catalog.disk.free(extent)
+    :directory(id) => if not @catalog.names(id).is_empty() {
+      fail Error { reason: :not_empty, path }
+    }
+  }
+
+  @catalog.set(place.key, place.label, none)
 }
 
 // Returns the variant that a reader's path leads to, and how many directory blocks were read.
@@ -148,8 +181,14 @@ fn Volume.existing(self, place: Place, path: Str) -> Target {
   @catalog.get(place.key, place.label) else fail Error { reason: :missing, path }
 }
 
-fn Volume.make_room(self, size: Int, path: Str) {
+fn Volume.make_room(edit self, size: Int, path: Str) {
   if size > @free_bytes() { fail Error { reason: :full, path } }
+  if size > @catalog.disk.gap_size() { @catalog.compact() }
+}
+
+fn Volume.store_file(edit self, place: Place, contents: [u8]) {
+  extent = @catalog.disk.store(contents)
+  @catalog.set(place.key, place.label, :file(extent))
 }
 
 fn directory_of(target: Target, path: Str) -> DirectoryId {

@@ -4,8 +4,8 @@
 // The first key of each block is kept in memory, like the inner nodes of a B-tree, so finding a
 // name reads only the block that holds it.
 
-import ./block { Block, EntryKey }
-import ./disk { Disk, block_size }
+import ./block { Block, Entry, EntryKey }
+import ./disk { Disk, Extent, block_size }
 import ./label { Label }
 import ./variant { DirectoryId, Target, Variant }
 
@@ -82,7 +82,7 @@ pub fn Catalog.bytes_to_add(self, key: EntryKey) -> Size {
 pub fn Catalog.set(edit self, key: EntryKey, label: Label, target: Target?) {
   records = @look_up(key, (old_records, _) => variant.set(old_records, label, target))
   (start, end) = @span(key)
-  var entries = List<block.Entry>()
+  var entries = List<Entry>()
   for position in start..end { entries.append(block.entries(@block_at(position))) }
   before = entries[..entries.partition_point(entry => entry.key < key)]
   after = entries[entries.partition_point(entry => entry.key <= key)..]
@@ -123,4 +123,39 @@ fn Catalog.remove_block(edit self, position: Int) {
   for edit fence in @fences[start..end] {
     if fence.number == moved { fence.number = freed }
   }
+}
+
+// Closes the holes that freed files have left, and updates the records of the files that move.
+pub fn Catalog.compact(edit self) {
+  var files = List<Extent>()
+  for position in 0..@fences.size {
+    for entry in block.entries(@block_at(position)) {
+      for stored in variant.decode(entry.records) {
+        if stored.target is :file(extent) { files.push(extent) }
+      }
+    }
+  }
+
+  distances = @disk.compact(files)
+  for position in 0..@fences.size {
+    entries = block.entries(@block_at(position))
+    records = entries.map(entry => relocated(entry.records, distances))
+    blocks = block.pack(List.filled_by(entries.size, i => Entry {
+      key: entries[i].key,
+      records: records[i],
+    }))
+
+    @replace_blocks(position, position + 1, blocks)
+  }
+}
+
+fn relocated(records: [u8], distances: Map<u32, u32>) -> List<u8> {
+  var variants = variant.decode(records)
+  for edit stored in variants {
+    if edit stored.target is :file(extent) {
+      extent.distance = distances.get(extent.distance) else panic("every file was compacted")
+    }
+  }
+
+  variant.encode(variants)
 }

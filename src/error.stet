@@ -6,6 +6,7 @@ pub table Reason  | message: Str {
   missing         | "no such variant"
   not_a_directory | "a file was found where a directory is needed"
   is_a_directory  | "it's a directory"
+  not_empty       | "the directory isn't empty"
   tie             | "it would tie with the variant that already has this label"
   full            | "the volume is full"
   out_of_ids      | "the volume has used all of its directory ids"

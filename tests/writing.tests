@@ -36,3 +36,39 @@ test "a volume can be filled to its last byte" {
 }
 
 expect "{Error { reason: :full, path: "pin;fr" }}" == "pin;fr: the volume is full"
+
+test "removing a variant uncovers the next best one, and frees its label" {
+  var volume = terminal_volume()
+  french = Context.parse("fr")
+  volume.remove("pin;fr")
+  expect volume.read(french, "pin") == "pin"
+  expect volume.remove("pin;fr") fails Error { reason: :missing, .. }
+  volume.add_file("pin;fr", "Code ?")
+  expect volume.read(french, "pin") == "Code ?"
+}
+
+test "only an empty directory can be removed" {
+  var volume = terminal_volume()
+  volume.remove("help;fr/card")
+  expect volume.remove("help;fr") fails Error { reason: :not_empty, .. }
+  volume.remove("help;fr/card;*@320x240")
+  expect volume.remove("help;fr") succeeds
+  expect volume.remove("/") fails Error { reason: :bad_name, .. }
+}
+
+test "a file that's replaced can use its own bytes and every hole" {
+  var volume = Volume.new(2 * 4096 + 9)
+  for name in ["a", "b", "c"] { volume.add_file(name, name.repeat(3)) }
+  volume.remove("a")
+  anyone = Context.new([])
+  expect volume.replace_file("c", "1234567") fails Error { reason: :full, .. }
+  expect volume.read(anyone, "c") == "ccc"
+  volume.replace_file("c", "123456")
+  expect volume.read(anyone, "b") == "bbb" and volume.read(anyone, "c") == "123456"
+}
+
+test "only a file that exists can be replaced" {
+  var volume = terminal_volume()
+  expect volume.replace_file("pin;de", "") fails Error { reason: :missing, .. }
+  expect volume.replace_file("help;en", "") fails Error { reason: :is_a_directory, .. }
+}
