@@ -37,8 +37,9 @@ pub fn fits(label: Label, preference: Label) -> Bool {
 
 // The greater rank wins, and each field only counts when those above it are equal.
 pub data Rank {
-  // This comes first, or a variant for any language would always beat the caller's second language.
-  has_language: Bool,
+  // For a label with a language, this is its priority. The others come where the caller first lists
+  // the language `*`, or else last, so that they don't hide the caller's second language.
+  language_priority: Int,
   // Minus the position of the first preference that the label fits.
   priority: Int,
   has_script: Bool,
@@ -51,9 +52,16 @@ pub Rank is Ordered
 
 // Returns none for a label that fits no preference.
 pub fn rank(context: Context, label: Label) -> Rank? {
-  position = try context.preferences.find_where(preference => fits(label, preference))
+  preferences = context.preferences
+  position = try preferences.find_where(preference => fits(label, preference))
+  language_position = if label.language != 0 {
+    position
+  } else {
+    preferences.find_where(preference => preference.language == 0) else preferences.size
+  }
+
   Rank {
-    has_language: label.language != 0,
+    language_priority: -language_position,
     priority: -position,
     has_script: label.script != 0,
     area: Int(label.width) * label.height,

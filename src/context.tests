@@ -12,6 +12,13 @@ test "languages are tried in the caller's order, and any of them beats no langua
   expect chosen("fr", "en de") == "nothing"
 }
 
+test "a caller can put the variants with no language ahead of a language" {
+  expect chosen("*@4x1, sr-Cyrl@3x2, uz", "* sr-Cyrl") == "*"
+  expect chosen("en, *, fr", "* fr") == "*"
+  expect chosen("en, *, fr", "* en fr") == "en"
+  expect chosen("ru-Cyrl, *", "* *-Cyrl") == "*-Cyrl"
+}
+
 test "a script has to be asked for, along with its language" {
   expect chosen("sr-Latn", "sr sr-Cyrl sr-Latn") == "sr-Latn"
   expect chosen("sr-Latn", "sr sr-Cyrl") == "sr"

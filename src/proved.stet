@@ -46,9 +46,9 @@ pub proof fn losers_can_be_dropped(context: Context, labels: [Label], kept: [Lab
   claim selected(context, kept) == selected(context, labels)
 }
 
-// No variant is hidden by the others: a caller who asks for just its label gets it.
-pub proof fn every_variant_can_be_selected(context: Context, labels: [Label]) {
-  require context.preferences.size == 1, labels.has(context.preferences[0])
+// No variant is hidden by the others: a caller whose first preference is its label gets it.
+pub proof fn first_preference_wins(context: Context, labels: [Label]) {
+  require labels.has(context.preferences[0])
 
   claim selected(context, labels) == context.preferences[0]
 }
