@@ -13,6 +13,7 @@ import ./src/disk
 import ./src/error
 import ./src/label
 import ./src/path { Steps, is_name, parse_exact_step }
+import ./src/trim
 import ./src/variant { DirectoryId, Target, Variant, root }
 
 pub type Label = label.Label
@@ -22,6 +23,7 @@ pub type Context = context.Context
 pub type Capacity = disk.Capacity
 pub type Error = error.Error
 pub type Reason = error.Reason
+pub type TooSmall = error.TooSmall
 
 pub type Volume { catalog: Catalog, last_directory: DirectoryId = root }
 
@@ -63,8 +65,7 @@ pub fn Volume.read(self, context: Context, path: Str) -> [u8] fails Error {
 pub fn Volume.list(self, context: Context, path: Str) -> List<Listed> fails Error {
   (found, _) = @resolve(context, path)
   @catalog.names(directory_of(found.target, path)).filter_map(named => {
-    position = try choose(context, named.variants.size, i => named.variants[i].label)
-    describe(named.key, named.variants[position])
+    describe(named.key, named.variants[try named.choice(context)])
   })
 }
 
@@ -127,6 +128,21 @@ pub fn Volume.remove(edit self, path: Str) fails Error {
   }
 
   @catalog.set(place.key, place.label, none)
+}
+
+// Returns a copy with only the variants that some context of the fleet gets. It has no free space
+// until it's resized.
+pub fn Volume.trimmed(self, fleet: [Context]) -> Volume {
+  Volume { catalog: trim.trimmed(@catalog, fleet), last_directory: @last_directory }
+}
+
+pub fn Volume.resize(edit self, capacity: Capacity) fails TooSmall {
+  claim if fails { identical(self, old self) }
+
+  needed = @catalog.disk.used_bytes()
+  if capacity < needed { fail TooSmall { needed } }
+  if @capacity() - capacity > @catalog.disk.gap_size() { @catalog.compact() }
+  @catalog.disk.resize(capacity)
 }
 
 // Returns the variant that a reader's path leads to, and how many directory blocks were read.

@@ -5,6 +5,7 @@
 // name reads only the block that holds it.
 
 import ./block { Block, Entry, EntryKey }
+import ./context { Context, choose }
 import ./disk { Disk, Extent, block_size }
 import ./label { Label }
 import ./variant { DirectoryId, Target, Variant }
@@ -26,6 +27,21 @@ pub fn Catalog.new(capacity: disk.Capacity) -> Catalog { Catalog { disk: Disk.ne
 
 // A name and all of its variants.
 pub data Named { key: EntryKey, variants: List<Variant> }
+
+// Returns the position of the variant that a context gets.
+pub fn Named.choice(self, context: Context) -> Int? {
+  choose(context, @variants.size, i => @variants[i].label)
+}
+
+// Writes names that are in order of key to a disk that has their contents and no blocks yet.
+pub fn Catalog.of_names(take disk: Disk, names: [Named]) -> Catalog {
+  records = names.map(named => variant.encode(named.variants))
+  var entries = List<Entry>()
+  for i, named in names { entries.append(block.cut_to_fit(named.key, records[i])) }
+  var catalog = Catalog { disk }
+  catalog.replace_blocks(0, 0, block.pack(entries))
+  catalog
+}
 
 fn Catalog.block_at(self, position: Int) -> [u8] { @disk.block(@fences[position].number) }
 

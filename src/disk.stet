@@ -31,6 +31,7 @@ pub fn Disk.new(capacity: Capacity) -> Disk { Disk { bytes: List.filled(capacity
 pub fn Disk.capacity(self) -> Size { @bytes.size }
 pub fn Disk.gap_size(self) -> Size { @gap_end() - @gap_start() }
 pub fn Disk.free_bytes(self) -> Size { @gap_size() + @holes_size }
+pub fn Disk.used_bytes(self) -> Capacity { @capacity() - @free_bytes() }
 
 fn Disk.gap_start(self) -> Int { block_start(@block_count) }
 fn Disk.gap_end(self) -> Int { @bytes.size - @contents_size }
@@ -99,4 +100,14 @@ pub fn Disk.compact(edit self, take files: List<Extent>) -> Map<u32, u32> {
   @bytes[old_gap_end..old_gap_end + @holes_size].fill(0)
   @holes_size = 0
   distances
+}
+
+// Widens or narrows the gap.
+pub fn Disk.resize(edit self, capacity: Capacity) {
+  require capacity >= @capacity() - @gap_size()
+
+  var bytes = List.filled(capacity, u8(0))
+  bytes[..@gap_start()].copy_from(@bytes[..@gap_start()])
+  bytes[capacity - @contents_size..].copy_from(@bytes[@gap_end()..])
+  @bytes = bytes
 }

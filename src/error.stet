@@ -1,4 +1,4 @@
-// Why a call on a path was refused.
+// Why a call on a volume was refused.
 
 pub table Reason  | message: Str {
   bad_name        | "a name is 1 to 255 bytes with no ;, and isn't . or .."
@@ -16,4 +16,10 @@ pub data Error { reason: Reason, path: Text }
 
 Error is Shown {
   fn text(self) -> Text { "{@path}: {@reason.message}" }
+}
+
+pub data TooSmall { needed: Size }
+
+TooSmall is Shown {
+  fn text(self) -> Text { "the volume needs at least {@needed} bytes" }
 }

@@ -189,3 +189,23 @@ test "every caller opens and lists what the model says" (seed: u64) {
     _ = model.expect_same_view(volume, random_preferences(edit rng))
   }
 }
+
+fn exact_paths(volume: Volume, directory: Str = "") -> List<Text> {
+  var paths = List<Text>()
+  for listed in volume.list_variants(directory) {
+    path = "{directory}/{listed.name};{listed.label}"
+    paths.push(path.trim_prefix("/"))
+    if listed.kind is :directory { paths.append(exact_paths(volume, path)) }
+  }
+
+  paths
+}
+
+test "trimming keeps all that the fleet reads, and nothing else" (seed: u64) {
+  var rng = random.new(seed)
+  (volume, model) = random_volume(edit rng)
+  fleet = List.filled_by(rng.below(6), _ => random_preferences(edit rng))
+  trimmed = volume.trimmed(fleet.map(preferences => context_of(preferences)))
+  reached = fleet.flat_map(preferences => model.expect_same_view(trimmed, preferences))
+  expect Set.of(exact_paths(trimmed)) == Set.of(reached)
+}

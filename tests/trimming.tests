@@ -1,0 +1,45 @@
+import variantfs { Context, Error, TooSmall, Volume }
+import ./samples { terminal_volume, variants }
+
+test "a trimmed volume has only what its fleet gets" {
+  fleet = ["fr@320x240", "ja"].map(text => Context.parse(text))
+  trimmed = terminal_volume().trimmed(fleet)
+  expect variants(trimmed, "/") == ["help;fr", "logo;*@320x240", "pin;*", "pin;fr"]
+  expect variants(trimmed, "help;fr") == ["card;*@320x240"]
+  expect trimmed.read(fleet[0], "help/card") == "help;fr/card;*@320x240"
+  expect trimmed.free_bytes() == 0
+}
+
+test "a context keeps nothing in a directory that it doesn't get" {
+  trimmed = terminal_volume().trimmed(["de, fr", "en"].map(text => Context.parse(text)))
+  expect variants(trimmed, "help;en") == ["card;*", "refunds;*"]
+}
+
+test "an empty fleet keeps nothing" { expect terminal_volume().trimmed([]).capacity() == 4096 }
+
+test "a crowded name is trimmed across its blocks" {
+  var volume = Volume.new(1 << 15)
+  for width in 1..=420 { volume.add_file("logo;*@{width}x64", "{width}") }
+  fleet = List.filled_by(210, i => Context.parse("en@{2 * i + 1}x64"))
+  trimmed = volume.trimmed(fleet)
+  expect variants(trimmed, "/").size == 210
+  for i, context in fleet { expect trimmed.read(context, "logo") == "{2 * i + 1}" }
+}
+
+test "a trimmed volume takes new files once it's resized" {
+  french = Context.parse("fr")
+  var volume = terminal_volume().trimmed([french])
+  expect volume.add_file("tip;fr", "Pourboire ?") fails Error { reason: :full, .. }
+  volume.resize(volume.capacity() + 11)
+  volume.add_file("tip;fr", "Pourboire ?")
+  expect volume.read(french, "tip") == "Pourboire ?" and volume.read(french, "pin") == "pin;fr"
+}
+
+test "a volume shrinks by exactly its free bytes, holes included" {
+  var volume = terminal_volume()
+  volume.remove("pin")
+  needed = volume.capacity() - volume.free_bytes()
+  expect volume.resize(needed - 1) fails TooSmall { .. }
+  volume.resize(needed)
+  expect volume.free_bytes() == 0 and volume.read(Context.parse("fr"), "pin") == "pin;fr"
+}
