@@ -11,6 +11,7 @@ import ./src/catalog { Catalog }
 import ./src/context { choose }
 import ./src/disk
 import ./src/error
+import ./src/image
 import ./src/label
 import ./src/path { Steps, is_name, parse_exact_step }
 import ./src/trim
@@ -24,6 +25,7 @@ pub type Capacity = disk.Capacity
 pub type Error = error.Error
 pub type Reason = error.Reason
 pub type TooSmall = error.TooSmall
+pub type BadImage = image.BadImage
 
 pub type Volume { catalog: Catalog, last_directory: DirectoryId = root }
 
@@ -37,6 +39,15 @@ pub data Listed { name: Text, label: Label, kind: Kind, size: Size }
 
 // Makes an empty volume of this many bytes.
 pub fn Volume.new(capacity: Capacity) -> Volume { Volume { catalog: Catalog.new(capacity) } }
+
+// Turns what `to_image` returned back into a volume, after checking all of it.
+pub fn Volume.mount(take bytes: List<u8>) -> Volume fails BadImage {
+  (catalog, last_directory) = image.mount(bytes)
+  Volume { catalog, last_directory }
+}
+
+// Returns the whole disk, for saving or shipping. Its size is the volume's capacity.
+pub fn Volume.to_image(self) -> List<u8> { image.of_disk(@catalog.disk) }
 
 pub fn Volume.capacity(self) -> Size { @catalog.disk.capacity() }
 

@@ -30,6 +30,8 @@ pub data Entry { key: EntryKey, records: [u8] }
 // How much of a block's room the entry takes.
 fn Entry.cost(self) -> Int { offset_size + name_start + @key.name.size + @records.size }
 
+pub fn Entry.is_full(self) -> Bool { @cost() + record_size > room }
+
 pub fn entry_count(block: [u8]) -> Size { block.load_be16(0) }
 
 fn offset(block: [u8], position: Int) -> Int { block.load_be16(offset_size * (position + 1)) }
@@ -132,4 +134,22 @@ pub fn has_room_for(block: [u8], key: EntryKey) -> Bool {
 pub fn merged(first: [u8], second: [u8]) -> Block? {
   if used_room(first) + used_room(second) > room { return none }
   to_block(entries(first) + entries(second))
+}
+
+// Whether a block from outside can be given to the other functions here.
+pub fn is_well_formed(block: [u8]) -> Bool {
+  require block.size == block_size
+  claim never panics
+
+  count = entry_count(block)
+  first_start = offset_size * (count + 2)
+  if count == 0 or first_start > block_size or offset(block, 0) != first_start { return false }
+  for position in 0..count {
+    (start, end) = (offset(block, position), offset(block, position + 1))
+    if not start + name_start <= end <= block_size { return false }
+    records_size = end - start - name_start - block[start + 4]
+    if records_size <= 0 or records_size % record_size != 0 { return false }
+  }
+
+  true
 }

@@ -43,6 +43,44 @@ pub fn Catalog.of_names(take disk: Disk, names: [Named]) -> Catalog {
   catalog
 }
 
+// Indexes the blocks of a disk from outside, or returns none if they don't make a catalog.
+pub fn Catalog.of_disk(take disk: Disk) -> Catalog? {
+  var fences = List<Fence>(), first_labels = List<Label>()
+  for number in 0..disk.block_count {
+    bytes = disk.block(number)
+    if not block.is_well_formed(bytes) { return none }
+    fences.push(Fence.new(bytes, number))
+    first_labels.push(variant.label_at(block.entry_at(bytes, 0).records, 0))
+  }
+
+  fences.sort_by(fence => (fence.key(), first_labels[fence.number]))
+  catalog = Catalog { disk, fences }
+  if are_in_order(catalog.entries()) { catalog } else { none }
+}
+
+// Whether keys and then labels only rise, and a key repeats only after an entry that's full.
+fn are_in_order(entries: [Entry]) -> Bool {
+  var previous: (EntryKey, Label)? = none
+  for i, entry in entries {
+    if i > 0 and entries[i - 1].key == entry.key and not entries[i - 1].is_full() { return false }
+    for position in 0..variant.count(entry.records) {
+      current = (entry.key, variant.label_at(entry.records, position))
+      if previous is some(before) and before >= current { return false }
+      previous = current
+    }
+  }
+
+  true
+}
+
+pub fn Catalog.entries(self) -> List<Entry> { @entries_in(0, @fences.size) }
+
+fn Catalog.entries_in(self, start: Int, end: Int) -> List<Entry> {
+  var entries = List<Entry>()
+  for position in start..end { entries.append(block.entries(@block_at(position))) }
+  entries
+}
+
 fn Catalog.block_at(self, position: Int) -> [u8] { @disk.block(@fences[position].number) }
 
 // Returns the range of positions of the blocks that hold a key, or that it would be added to.
@@ -98,8 +136,7 @@ pub fn Catalog.bytes_to_add(self, key: EntryKey) -> Size {
 pub fn Catalog.set(edit self, key: EntryKey, label: Label, target: Target?) {
   records = @look_up(key, (old_records, _) => variant.set(old_records, label, target))
   (start, end) = @span(key)
-  var entries = List<Entry>()
-  for position in start..end { entries.append(block.entries(@block_at(position))) }
+  entries = @entries_in(start, end)
   before = entries[..entries.partition_point(entry => entry.key < key)]
   after = entries[entries.partition_point(entry => entry.key <= key)..]
   blocks = block.pack(before + block.cut_to_fit(key, records) + after)
@@ -141,18 +178,20 @@ fn Catalog.remove_block(edit self, position: Int) {
   }
 }
 
-// Closes the holes that freed files have left, and updates the records of the files that move.
-pub fn Catalog.compact(edit self) {
+pub fn Catalog.files(self) -> List<Extent> {
   var files = List<Extent>()
-  for position in 0..@fences.size {
-    for entry in block.entries(@block_at(position)) {
-      for stored in variant.decode(entry.records) {
-        if stored.target is :file(extent) { files.push(extent) }
-      }
+  for entry in @entries() {
+    for stored in variant.decode(entry.records) {
+      if stored.target is :file(extent) { files.push(extent) }
     }
   }
 
-  distances = @disk.compact(files)
+  files
+}
+
+// Closes the holes that freed files have left, and updates the records of the files that move.
+pub fn Catalog.compact(edit self) {
+  distances = @disk.compact(@files())
   for position in 0..@fences.size {
     entries = block.entries(@block_at(position))
     records = entries.map(entry => relocated(entry.records, distances))

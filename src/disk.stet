@@ -19,7 +19,7 @@ pub type Capacity = Int where header_size <= it < 1 << 32
 pub data Extent { distance: u32, size: u32 }
 
 pub type Disk {
-  bytes: List<u8>,
+  pub readonly bytes: List<u8>,
   pub readonly block_count: Size = 0,
   // The size of everything after the gap, including the holes.
   pub readonly contents_size: Size = 0,
@@ -27,6 +27,35 @@ pub type Disk {
 }
 
 pub fn Disk.new(capacity: Capacity) -> Disk { Disk { bytes: List.filled(capacity, u8(0)) } }
+
+// Adopts the bytes of an image, or returns none if its blocks don't fit. `adopt_files` comes next.
+pub fn Disk.of_image(take bytes: List<u8>, block_count: u32) -> Disk? {
+  if block_start(block_count) > try Capacity.of(bytes.size) { return none }
+  Disk { bytes, block_count }
+}
+
+// Marks an image's files as in use. Returns false if they overlap each other or the blocks, or if
+// the bytes that they leave free aren't all zeros, which means that something has been lost.
+pub fn Disk.adopt_files(edit self, take files: List<Extent>) -> Bool {
+  files.sort_by_int(file => Int(file.distance))
+  for file in files {
+    if file.size == 0 and file.distance != 0 { return false }
+    hole_size = Size.of(Int(file.distance) - file.size - @contents_size) else return false
+    if file.distance > @capacity() - @gap_start() { return false }
+    if not is_zeroed(@bytes[@gap_end() - hole_size..@gap_end()]) { return false }
+    @holes_size += hole_size
+    @contents_size = file.distance
+  }
+
+  is_zeroed(@bytes[@gap_start()..@gap_end()])
+}
+
+// With no early exit, this loop is vectorized.
+fn is_zeroed(bytes: [u8]) -> Bool {
+  var bits = u8(0)
+  for byte in bytes { bits |= byte }
+  bits == 0
+}
 
 pub fn Disk.capacity(self) -> Size { @bytes.size }
 pub fn Disk.gap_size(self) -> Size { @gap_end() - @gap_start() }

@@ -178,7 +178,11 @@ fn Model.change_at_random(edit self, edit volume: Volume, edit rng: random.Rng) 
 
 fn random_volume(edit rng: random.Rng) -> (Volume, Model) {
   var volume = Volume.new(2 * 4096 + contents_room), model = Model {}
-  for _ in 0..70 { model.change_at_random(edit volume, edit rng) }
+  for _ in 0..70 {
+    model.change_at_random(edit volume, edit rng)
+    if rng.below(20) == 0 { volume = Volume.mount(volume.to_image()) }
+  }
+
   (volume, model)
 }
 

@@ -1,0 +1,84 @@
+// An image is a copy of the disk with its header filled in. Numbers are big-endian.
+//
+//   8 bytes  "variant1"
+//   4 bytes  the CRC-32C of the rest of the image
+//   4 bytes  the number of directory blocks
+//
+// Mounting works out everything else from the blocks. Anyone can make a checksum match, so it also
+// checks all that the rest of the package takes for granted.
+
+import crc
+import ./catalog { Catalog }
+import ./disk { Disk, header_size }
+import ./label { Label }
+import ./path { is_name }
+import ./variant { DirectoryId, root }
+
+const magic = "variant1"
+const checksum_at = 8
+const block_count_at = 12
+
+pub table BadImage | message: Str {
+  not_an_image     | "this isn't the image of a volume"
+  bad_checksum     | "the image doesn't match its checksum"
+  bad_blocks       | "the image's directory blocks are malformed"
+  bad_tree         | "the image's directories don't form a tree"
+  bad_files        | "the image's files overlap, or aren't where its directories say"
+}
+
+BadImage is Shown {
+  fn text(self) -> Text { @message }
+}
+
+pub fn of_disk(disk: Disk) -> List<u8> {
+  var bytes = disk.bytes
+  bytes[..checksum_at].copy_from(magic)
+  bytes.store_be32(block_count_at, u32(disk.block_count))
+  bytes.store_be32(checksum_at, checksum(bytes))
+  bytes
+}
+
+// Returns an image's catalog, and its highest directory id.
+pub fn mount(take bytes: List<u8>) -> (Catalog, DirectoryId) fails BadImage {
+  if bytes.size < header_size or not bytes.starts_with(magic) { fail :not_an_image }
+  if bytes.load_be32(checksum_at) != checksum(bytes) { fail :bad_checksum }
+  block_count = bytes.load_be32(block_count_at)
+  disk = Disk.of_image(bytes, block_count) else fail :bad_blocks
+  var catalog = Catalog.of_disk(disk) else fail :bad_blocks
+  if not has_valid_entries(catalog) { fail :bad_blocks }
+  last_directory = last_directory_of_tree(catalog) else fail :bad_tree
+  if not catalog.disk.adopt_files(catalog.files()) { fail :bad_files }
+  (catalog, last_directory)
+}
+
+fn checksum(bytes: [u8]) -> u32 { crc.crc32c(0, bytes[block_count_at..]) }
+
+// Whether each name, label and record is one that this package could have written.
+fn has_valid_entries(catalog: Catalog) -> Bool {
+  var labels = Set<Label>()
+  for entry in catalog.entries() {
+    name = entry.key.name.utf8() else return false
+    variants = variant.decode(entry.records)
+    if not is_name(name) or variant.encode(variants) != entry.records { return false }
+    for stored in variants { labels.add(stored.label) }
+  }
+
+  labels.all(label => label == (Label.parse("{label}") catch _ { return false }))
+}
+
+// Returns none if a directory is reached twice, or has entries and isn't reached at all.
+fn last_directory_of_tree(catalog: Catalog) -> DirectoryId? {
+  var reached = Set.of([root]), pending: List<DirectoryId> = [root]
+  while pending.pop() is some(directory) {
+    for named in catalog.names(directory) {
+      for stored in named.variants {
+        :directory(child) = stored.target else continue
+        if not reached.add(child) { return none }
+        pending.push(child)
+      }
+    }
+  }
+
+  if not catalog.entries().all(entry => reached.has(entry.key.directory)) { return none }
+  reached.keys().max()
+}
