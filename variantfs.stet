@@ -119,6 +119,11 @@ pub fn Volume.replace_file(edit self, path: Str, contents: [u8]) fails Error {
   :file(old_extent) = @existing(place, path) else fail Error { reason: :is_a_directory, path }
   if contents.size > @free_bytes() + old_extent.size { fail Error { reason: :full, path } }
 
+  if 0 < contents.size <= old_extent.size {
+    extent = @catalog.disk.overwrite(old_extent, contents)
+    return @catalog.set(place.key, place.label, :file(extent))
+  }
+
   // The file is emptied first, so that compacting doesn't take its freed bytes for a live file.
   @catalog.disk.free(old_extent)
   @store_file(place, [])

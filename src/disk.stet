@@ -113,6 +113,16 @@ pub fn Disk.free(edit self, extent: Extent) {
   @holes_size += extent.size
 }
 
+// Writes over the start of a file, and frees the rest of it.
+pub fn Disk.overwrite(edit self, extent: Extent, contents: [u8]) -> Extent {
+  require 0 < contents.size <= extent.size
+
+  kept = Extent { distance: extent.distance, size: u32(contents.size) }
+  @free(Extent { distance: extent.distance - kept.size, size: extent.size - kept.size })
+  @contents(kept).copy_from(contents)
+  kept
+}
+
 // Closes the holes, given every file on the disk. Returns each file's new distance by its old one.
 pub fn Disk.compact(edit self, take files: List<Extent>) -> Map<u32, u32> {
   files.sort_by_int(file => Int(file.distance))

@@ -67,6 +67,14 @@ test "a file that's replaced can use its own bytes and every hole" {
   expect volume.read(anyone, "b") == "bbb" and volume.read(anyone, "c") == "123456"
 }
 
+test "a file that doesn't grow stays where it is, so a full volume isn't compacted" {
+  var volume = Volume.new(2 * 4096 + 9)
+  for name in ["a", "b", "c"] { volume.add_file(name, name.repeat(3)) }
+  volume.replace_file("a", "123")
+  volume.replace_file("b", "45")
+  expect volume.to_image().ends_with("ccc45\0123") and volume.free_bytes() == 1
+}
+
 test "only a file that exists can be replaced" {
   var volume = terminal_volume()
   expect volume.replace_file("pin;de", "") fails Error { reason: :missing, .. }
