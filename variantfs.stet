@@ -8,7 +8,7 @@ pub module
 
 import ./src/block { EntryKey }
 import ./src/catalog { Catalog }
-import ./src/context { choose }
+import ./src/context { accepts, choose }
 import ./src/disk
 import ./src/error
 import ./src/image
@@ -57,6 +57,7 @@ pub fn Volume.free_bytes(self) -> Size { @catalog.disk.free_bytes() }
 // Follows a path, taking the context's best variant at each step.
 pub fn Volume.open(self, context: Context, path: Str) -> Opened fails Error {
   from self
+  claim if succeeds { accepts(context, result.label) }
 
   (found, directory_reads) = @resolve(context, path)
   contents: [u8] = if found.target is :file(extent) { @catalog.disk.contents(extent) } else { [] }

@@ -1,6 +1,6 @@
 // Laws about the choice among one name's variants. This file is only here for its proofs.
 
-import ./context { Context, accepts, beats, choose, rank }
+import ./context { Context, accepts, beats, choose, fits }
 import ./label { Label }
 
 pub fn selected(context: Context, labels: [Label]) -> Label? {
@@ -14,18 +14,30 @@ pub fn selected(context: Context, labels: [Label]) -> Label? {
   labels[try choose(context, labels.size, i => labels[i])]
 }
 
-// Nobody is shown a language or a script that they didn't ask for, or a picture that's too large.
-pub proof fn nothing_unwanted_is_selected(context: Context, labels: [Label]) {
-  claim if selected(context, labels) is some(chosen) {
-    (chosen.language == 0 or any wish in context.preferences { wish.language == chosen.language })
-      and (chosen.script == 0 or any wish in context.preferences { wish.script == chosen.script })
-      and any wish in context.preferences {
-        chosen.width <= wish.width and chosen.height <= wish.height
-      }
+// `Volume.open` only returns a label that's accepted. So nobody is shown a language or a script
+// that they didn't ask for, or a picture that's too large.
+pub proof fn nothing_unwanted_is_accepted(context: Context, label: Label) {
+  require accepts(context, label)
+
+  claim label.language == 0 or any wish in context.preferences { wish.language == label.language }
+  claim label.script == 0 or any wish in context.preferences { wish.script == label.script }
+  claim any wish in context.preferences {
+    label.width <= wish.width and label.height <= wish.height
   }
 }
 
-// So refusing a repeated label is all that it takes to prevent ties.
+// No script or larger picture costs a caller their first language.
+pub proof fn first_language_is_never_passed_over(
+  context: Context,
+  labels: [Label],
+  offered: Label,
+) {
+  require labels.has(offered), offered.language != 0, fits(offered, context.preferences[0])
+
+  claim selected(context, labels) is some(chosen) and chosen.language == offered.language
+}
+
+// This is why refusing a repeated label is all that it takes to prevent ties.
 pub proof fn only_equal_labels_tie(context: Context, a: Label, b: Label) {
   require accepts(context, a)
 
