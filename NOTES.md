@@ -13,3 +13,13 @@
 5. Trimming never changes what a retained context reads.
 6. A file reads back as it was written, whatever happens to other files, and a damaged image is refused.
 7. Each step of a path takes one directory read, unless that name's variants don't fit in one block.
+
+## Other rules
+- A language is 2 or 3 letters and a script is 4, in either case. They aren't checked against a registry, and no script is inferred from a language. A screen's sides are 1 to 65,535 pixels, and are never rotated.
+- A context made from an empty list asks for `*`. Parsing an empty text is refused.
+- A name is 1 to 255 bytes of UTF-8, has no `/` or `;`, and isn't `.` or `..`. Names are compared, and listed, by their bytes.
+- A path may start with a slash. A doubled or trailing slash is refused.
+- One name may be a file in some variants and a directory in others.
+- A directory that a caller can open is listed, and survives trimming, even if nothing in it suits them.
+- An image holds nothing of what was removed, replaced or trimmed away.
+- Directory ids have 32 bits and only rise, so `add_directory` fails with `:out_of_ids` after about four billion.
