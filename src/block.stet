@@ -32,35 +32,72 @@ fn Entry.cost(self) -> Int { offset_size + name_start + @key.name.size + @record
 
 pub fn Entry.is_full(self) -> Bool { @cost() + record_size > room }
 
-pub fn entry_count(block: [u8]) -> Size { block.load_be16(0) }
+// A block that's well formed. Its methods rely on that, so that a lookup needn't check it again.
+pub type View { bytes: [u8] }
 
-fn offset(block: [u8], position: Int) -> Int { block.load_be16(offset_size * (position + 1)) }
+// Returns none unless these bytes from outside are a block.
+pub fn View.checked(bytes: [u8]) -> View? {
+  claim never panics
 
-pub fn entry_at(block: [u8], position: Int) -> Entry {
-  bytes = block[offset(block, position)..offset(block, position + 1)]
-  name_end = name_start + Int(bytes[4])
+  if bytes.size != block_size { return none }
+  view = View { bytes }
+  count = view.entry_count()
+  first_start = offset_size * (count + 2)
+  if count == 0 or first_start > block_size or view.offset(0) != first_start { return none }
+  for position in 0..count {
+    (start, end) = (view.offset(position), view.offset(position + 1))
+    if not start + name_start <= end <= block_size { return none }
+    records_size = end - start - name_start - bytes[start + 4]
+    if records_size <= 0 or records_size % record_size != 0 { return none }
+  }
+
+  view
+}
+
+// This is only for bytes that `pack` or `merged` made, or that `checked` has accepted.
+pub fn View.trusted(bytes: [u8]) -> View { View { bytes } }
+
+fn View.entry_count(self) -> Size { @bytes.load_be16(0) }
+fn View.offset(self, position: Int) -> Int { @bytes.load_be16(offset_size * (position + 1)) }
+fn View.used_room(self) -> Int { @offset(@entry_count()) - 2 * offset_size }
+
+pub fn View.entry_at(self, position: Int) -> Entry {
+  entry = @bytes[@offset(position)..@offset(position + 1)]
+  name_end = name_start + Int(entry[4])
   Entry {
-    key: EntryKey { directory: bytes.load_be32(0), name: bytes[name_start..name_end] },
-    records: bytes[name_end..],
+    key: EntryKey { directory: entry.load_be32(0), name: entry[name_start..name_end] },
+    records: entry[name_end..],
   }
 }
 
-pub fn entries(block: [u8]) -> List<Entry> {
-  List.filled_by(entry_count(block), position => entry_at(block, position))
+pub fn View.entries(self) -> List<Entry> {
+  List.filled_by(@entry_count(), position => @entry_at(position))
 }
 
 // Returns the records that the block has for a key, which are empty if it has none.
-pub fn find(block: [u8], key: EntryKey) -> [u8] {
-  from block
+pub fn View.find(self, key: EntryKey) -> [u8] {
+  from self
 
-  var low = 0, high: Int = entry_count(block)
+  var low = 0, high: Int = @entry_count()
   while high - low > 1 {
     middle = (low + high) / 2
-    if key < entry_at(block, middle).key { high = middle } else { low = middle }
+    if key < @entry_at(middle).key { high = middle } else { low = middle }
   }
 
-  entry = entry_at(block, low)
-  if entry.key == key { entry.records } else { block[..0] }
+  entry = @entry_at(low)
+  if entry.key == key { entry.records } else { [] }
+}
+
+// Whether one more variant of this key would fit in the block.
+pub fn View.has_room_for(self, key: EntryKey) -> Bool {
+  name_cost = if @find(key).is_empty() { Entry { key, records: [] }.cost() } else { 0 }
+  @used_room() + name_cost + record_size <= room
+}
+
+// Returns one block with the entries of two neighbors, if they fit.
+pub fn merged(first: View, second: View) -> Block? {
+  if first.used_room() + second.used_room() > room { return none }
+  to_block(first.entries() + second.entries())
 }
 
 // Cuts a name's records into entries that each fit in a block.
@@ -120,36 +157,4 @@ fn to_block(sorted: [Entry]) -> Block {
   }
 
   block
-}
-
-fn used_room(block: [u8]) -> Int { offset(block, entry_count(block)) - 2 * offset_size }
-
-// Whether one more variant of this key would fit in the block.
-pub fn has_room_for(block: [u8], key: EntryKey) -> Bool {
-  name_cost = if find(block, key).is_empty() { Entry { key, records: [] }.cost() } else { 0 }
-  used_room(block) + name_cost + record_size <= room
-}
-
-// Returns one block with the entries of two neighbors, if they fit.
-pub fn merged(first: [u8], second: [u8]) -> Block? {
-  if used_room(first) + used_room(second) > room { return none }
-  to_block(entries(first) + entries(second))
-}
-
-// Whether a block from outside can be given to the other functions here.
-pub fn is_well_formed(block: [u8]) -> Bool {
-  require block.size == block_size
-  claim never panics
-
-  count = entry_count(block)
-  first_start = offset_size * (count + 2)
-  if count == 0 or first_start > block_size or offset(block, 0) != first_start { return false }
-  for position in 0..count {
-    (start, end) = (offset(block, position), offset(block, position + 1))
-    if not start + name_start <= end <= block_size { return false }
-    records_size = end - start - name_start - block[start + 4]
-    if records_size <= 0 or records_size % record_size != 0 { return false }
-  }
-
-  true
 }

@@ -24,7 +24,7 @@ test "a key is found only in its own directory, by its whole name" {
     (2, "b", 0),
   ] {
     wanted = entry(directory, name, variants)
-    expect find(block, wanted.key) == wanted.records
+    expect (try View.checked(block)).find(wanted.key) == wanted.records
   }
 }
 
@@ -34,14 +34,14 @@ test "packing keeps every entry, in order" (counts: List<VariantCount>) {
   sorted = List.filled_by(counts.size, i => entry(i, "name", counts[i]))
   blocks = pack(sorted)
   var unpacked = List<Entry>()
-  for block in blocks { unpacked.append(entries(block)) }
+  for block in blocks { unpacked.append((try View.checked(block)).entries()) }
   expect unpacked == sorted
 }
 
 test "a block that overflows is split in half" {
   sorted = List.filled_by(147, i => entry(i, "a", 1))
   expect pack(sorted[..146]).size == 1
-  expect pack(sorted).map(block => entry_count(block)) == [73, 74]
+  expect pack(sorted).map(block => View.trusted(block).entry_count()) == [73, 74]
 }
 
 test "a block holds 191 variants of the longest name" {
@@ -51,3 +51,5 @@ test "a block holds 191 variants of the longest name" {
   expect pieces.map(piece => piece.records.size / record_size) == [191, 191, 18]
   expect pack(pieces).size == 3
 }
+
+expect View.checked([0, 0, 'S', 0, 0x95, 0]) is none

@@ -4,7 +4,7 @@
 // The first key of each block is kept in memory, like the inner nodes of a B-tree, so finding a
 // name reads only the block that holds it.
 
-import ./block { Block, Entry, EntryKey }
+import ./block { Block, Entry, EntryKey, View }
 import ./context { Context, choose }
 import ./disk { Disk, Extent, block_size }
 import ./label { Label }
@@ -13,8 +13,8 @@ import ./variant { DirectoryId, Target, Variant }
 // A block's first key, and its number on the disk.
 type Fence { directory: DirectoryId, name: List<u8>, number: Size }
 
-fn Fence.new(bytes: [u8], number: Size) -> Fence {
-  first = block.entry_at(bytes, 0).key
+fn Fence.new(view: View, number: Size) -> Fence {
+  first = view.entry_at(0).key
   Fence { directory: first.directory, name: first.name, number }
 }
 
@@ -47,10 +47,9 @@ pub fn Catalog.of_names(take disk: Disk, names: [Named]) -> Catalog {
 pub fn Catalog.of_disk(take disk: Disk) -> Catalog? {
   var fences = List<Fence>(), first_labels = List<Label>()
   for number in 0..disk.block_count {
-    bytes = disk.block(number)
-    if not block.is_well_formed(bytes) { return none }
-    fences.push(Fence.new(bytes, number))
-    first_labels.push(variant.label_at(block.entry_at(bytes, 0).records, 0))
+    view = try View.checked(disk.block(number))
+    fences.push(Fence.new(view, number))
+    first_labels.push(variant.label_at(view.entry_at(0).records, 0))
   }
 
   fences.sort_by(fence => (fence.key(), first_labels[fence.number]))
@@ -77,11 +76,13 @@ pub fn Catalog.entries(self) -> List<Entry> { @entries_in(0, @fences.size) }
 
 fn Catalog.entries_in(self, start: Int, end: Int) -> List<Entry> {
   var entries = List<Entry>()
-  for position in start..end { entries.append(block.entries(@block_at(position))) }
+  for position in start..end { entries.append(@block_at(position).entries()) }
   entries
 }
 
-fn Catalog.block_at(self, position: Int) -> [u8] { @disk.block(@fences[position].number) }
+fn Catalog.block_at(self, position: Int) -> View {
+  View.trusted(@disk.block(@fences[position].number))
+}
 
 // Returns the range of positions of the blocks that hold a key, or that it would be added to.
 fn Catalog.span(self, key: EntryKey) -> (Int, Int) {
@@ -96,9 +97,9 @@ fn Catalog.span(self, key: EntryKey) -> (Int, Int) {
 // blocks that were read to get them.
 pub fn Catalog.look_up<R: Owned>(self, key: EntryKey, inspect: fn([u8], Int) -> R) -> R {
   (start, end) = @span(key)
-  if end - start == 1 { return inspect(block.find(@block_at(start), key), 1) }
+  if end - start == 1 { return inspect(@block_at(start).find(key), 1) }
   var records = List<u8>()
-  for position in start..end { records.extend(block.find(@block_at(position), key)) }
+  for position in start..end { records.extend(@block_at(position).find(key)) }
   inspect(records, end - start)
 }
 
@@ -112,7 +113,7 @@ pub fn Catalog.names(self, directory: DirectoryId) -> List<Named> {
   var names = List<Named>()
   for position in start..@fences.size {
     if @fences[position].directory > directory { break }
-    for entry in block.entries(@block_at(position)) {
+    for entry in @block_at(position).entries() {
       if entry.key.directory != directory { continue }
       variants = variant.decode(entry.records)
       if edit names.last() is some(last) and last.key == entry.key {
@@ -129,7 +130,7 @@ pub fn Catalog.names(self, directory: DirectoryId) -> List<Named> {
 // How much of the disk's gap `set` needs in order to give this key another variant.
 pub fn Catalog.bytes_to_add(self, key: EntryKey) -> Size {
   (start, end) = @span(key)
-  if start < end and block.has_room_for(@block_at(end - 1), key) { 0 } else { block_size }
+  if start < end and @block_at(end - 1).has_room_for(key) { 0 } else { block_size }
 }
 
 // Adds or replaces a variant, or removes it if there's no target.
@@ -152,9 +153,9 @@ fn Catalog.replace_blocks(edit self, start: Int, end: Int, blocks: [Block]) {
   for i, bytes in blocks {
     position = start + i
     if position < end {
-      @fences[position] = Fence.new(bytes, @fences[position].number)
+      @fences[position] = Fence.new(View.trusted(bytes), @fences[position].number)
     } else {
-      @fences.insert(position, Fence.new(bytes, @disk.add_block()))
+      @fences.insert(position, Fence.new(View.trusted(bytes), @disk.add_block()))
     }
 
     @disk.block(@fences[position].number).copy_from(bytes)
@@ -172,7 +173,7 @@ fn Catalog.remove_block(edit self, position: Int) {
   @disk.swap_remove_block(freed)
   moved = @disk.block_count
   if moved == freed { return }
-  (start, end) = @span(block.entry_at(@disk.block(freed), 0).key)
+  (start, end) = @span(View.trusted(@disk.block(freed)).entry_at(0).key)
   for edit fence in @fences[start..end] {
     if fence.number == moved { fence.number = freed }
   }
@@ -193,7 +194,7 @@ pub fn Catalog.files(self) -> List<Extent> {
 pub fn Catalog.compact(edit self) {
   distances = @disk.compact(@files())
   for position in 0..@fences.size {
-    entries = block.entries(@block_at(position))
+    entries = @block_at(position).entries()
     records = entries.map(entry => relocated(entry.records, distances))
     blocks = block.pack(List.filled_by(entries.size, i => Entry {
       key: entries[i].key,
