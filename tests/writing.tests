@@ -1,3 +1,4 @@
+import random
 import variantfs { Context, Error, Volume }
 import ./samples { terminal_volume, variants }
 
@@ -79,4 +80,34 @@ test "only a file that exists can be replaced" {
   var volume = terminal_volume()
   expect volume.replace_file("pin;de", "") fails Error { reason: :missing, .. }
   expect volume.replace_file("help;en", "") fails Error { reason: :is_a_directory, .. }
+}
+
+// The model's volumes have one directory block. Here blocks and contents compete for the last
+// bytes.
+test "files survive as a full volume splits, merges and compacts" (seed: u64) {
+  var rng = random.new(seed), volume = Volume.new(8 * 4096), files = Map<Text, Text>()
+  for step in 0..300 {
+    name = "{rng.below(90)}".pad_end(200, '.')
+    contents = "{step} ".repeat(rng.below(150))
+    {
+      if not files.has(name) {
+        volume.add_file(name, contents)
+        files[name] = contents
+      } else if rng.below(2) == 0 {
+        volume.replace_file(name, contents)
+        files[name] = contents
+      } else {
+        expect volume.remove(name) succeeds
+        _ = files.swap_remove(name)
+      }
+    } catch error {
+      expect error.reason == :full and volume.free_bytes() < contents.size + 4096
+    }
+  }
+
+  anyone = Context.new([])
+  for checked in [volume, Volume.mount(volume.to_image()), volume.trimmed([anyone])] {
+    expect checked.list(anyone, "/").map(listed => listed.name) == files.keys().sorted()
+    for name, contents in files { expect checked.read(anyone, name) == contents }
+  }
 }
