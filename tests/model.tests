@@ -9,9 +9,9 @@ data Step { name: Text, tag: Tag }
 // A directory has no contents.
 data Node { parent: List<Step>, step: Step, contents: Text? }
 
-type Model { nodes: List<Node> = [] }
-
-const all_names: List<Text> = ["a", "b", "c"]
+// The names are those that changes draw from, in order. The room for contents is only known if the
+// volume never needs a second directory block.
+type Model { names: List<Text>, contents_room: Int?, nodes: List<Node> = [] }
 
 fn Tag.spelled(self) -> Text {
   "{@language}{@script}{if @width == 0 { "" } else { "@{@width}x{@height}" }}"
@@ -62,7 +62,7 @@ fn Model.expect_same_view(
 ) -> List<Text> {
   context = context_of(preferences)
   var reached = List<Text>(), listing = List<Text>()
-  for name in all_names {
+  for name in @names {
     path = "{parent.map(step => step.name).join("/")}/{name}"
     node = @best(preferences, parent, name) else {
       expect volume.open(context, path) fails Error { reason: :missing, .. }
@@ -107,7 +107,7 @@ fn Model.random_node(self, edit rng: random.Rng) -> Node {
   pick = rng.below(directories.size + 2)
   Node {
     parent: if pick < directories.size { directories[pick].steps() } else { [] },
-    step: Step { name: all_names[rng.below(3)], tag: random_tag(edit rng) },
+    step: Step { name: @names[rng.below(@names.size)], tag: random_tag(edit rng) },
     contents: if rng.below(5) == 0 { none } else { "{rng.below(1000)}.".repeat(rng.below(9)) },
   }
 }
@@ -117,15 +117,21 @@ fn refusal(change: fn() fails Error) -> Reason? {
   none
 }
 
-// These runs never need a second directory block. The contents soon fill this much, so that changes
-// are refused and holes are reused.
-const contents_room = 400
+fn Model.contents_size(self) -> Int { @nodes.sum(node => node.contents?.size else 0) }
 
-fn Model.has_room(self, growth: Int) -> Bool {
-  @nodes.sum(node => node.contents?.size else 0) + growth <= contents_room
+// All that isn't free is the header, the directory blocks or the model's contents.
+fn Model.block_count(self, volume: Volume) -> Int {
+  blocks_size = volume.capacity() - volume.free_bytes() - 4096 - @contents_size()
+  expect blocks_size % 4096 == 0
+  blocks_size / 4096
+}
+
+fn Model.room_left(self, volume: Volume) -> Int {
+  if @contents_room is some(room) { room - @contents_size() } else { volume.free_bytes() }
 }
 
 fn Model.add(edit self, edit volume: Volume, added: Node) {
+  spare = @room_left(volume) - (added.contents?.size else 0)
   outcome = refusal(() => if added.contents is some(contents) {
     volume.add_file(added.path(), contents)
   } else {
@@ -134,8 +140,11 @@ fn Model.add(edit self, edit volume: Volume, added: Node) {
 
   if @nodes.any(node => node.parent == added.parent and node.step == added.step) {
     expect outcome == :tie
-  } else if not @has_room(added.contents?.size else 0) {
+  } else if spare < 0 {
     expect outcome == :full
+  } else if outcome == :full {
+    // The variant may have needed a new directory block.
+    expect @contents_room is none and spare < 4096
   } else {
     expect outcome is none
     @nodes.push(added)
@@ -154,13 +163,14 @@ fn Model.remove(edit self, edit volume: Volume, position: Int) {
 }
 
 fn Model.replace(edit self, edit volume: Volume, position: Int, contents: Str) {
+  room = @room_left(volume)
   outcome = refusal(() => volume.replace_file(@nodes[position].path(), contents))
   old_size = @nodes[position].contents?.size else {
     expect outcome == :is_a_directory
     return
   }
 
-  if not @has_room(contents.size - old_size) {
+  if contents.size - old_size > room {
     expect outcome == :full
   } else {
     expect outcome is none
@@ -176,8 +186,10 @@ fn Model.change_at_random(edit self, edit volume: Volume, edit rng: random.Rng) 
   }
 }
 
-fn random_volume(edit rng: random.Rng) -> (Volume, Model) {
-  var volume = Volume.new(2 * 4096 + contents_room), model = Model {}
+// The contents soon fill this volume, so that changes are refused and holes are reused.
+fn small_volume(edit rng: random.Rng) -> (Volume, Model) {
+  var volume = Volume.new(2 * 4096 + 400)
+  var model = Model { names: ["a", "b", "c"], contents_room: 400 }
   for _ in 0..70 {
     model.change_at_random(edit volume, edit rng)
     if rng.below(20) == 0 { volume = Volume.mount(volume.to_image()) }
@@ -188,7 +200,7 @@ fn random_volume(edit rng: random.Rng) -> (Volume, Model) {
 
 test "every caller opens and lists what the model says" (seed: u64) {
   var rng = random.new(seed)
-  (volume, model) = random_volume(edit rng)
+  (volume, model) = small_volume(edit rng)
   for _ in 0..6 {
     _ = model.expect_same_view(volume, random_preferences(edit rng))
   }
@@ -205,11 +217,90 @@ fn exact_paths(volume: Volume, directory: Str = "") -> List<Text> {
   paths
 }
 
+fn Model.expect_same_when_trimmed(self, volume: Volume, fleet: [List<Tag>]) {
+  trimmed = volume.trimmed(fleet.map(preferences => context_of(preferences)))
+  reached = fleet.flat_map(preferences => @expect_same_view(trimmed, preferences))
+  expect Set.of(exact_paths(trimmed)) == Set.of(reached)
+  expect exact_paths(Volume.mount(trimmed.to_image())) == exact_paths(trimmed)
+}
+
 test "trimming keeps all that the fleet reads, and nothing else" (seed: u64) {
   var rng = random.new(seed)
-  (volume, model) = random_volume(edit rng)
+  (volume, model) = small_volume(edit rng)
   fleet = List.filled_by(rng.below(6), _ => random_preferences(edit rng))
-  trimmed = volume.trimmed(fleet.map(preferences => context_of(preferences)))
-  reached = fleet.flat_map(preferences => model.expect_same_view(trimmed, preferences))
-  expect Set.of(exact_paths(trimmed)) == Set.of(reached)
+  model.expect_same_when_trimmed(volume, fleet)
+}
+
+// Long names fill blocks quickly. Some start with others, and one isn't ASCII.
+fn long_names() -> List<Text> {
+  ["a", "a".repeat(90), "a".repeat(254), "a".repeat(255), "b".repeat(200), "語".repeat(85)]
+}
+
+// Each width is another label, and these sort among the ones that `random_tag` draws.
+fn crowd_tag(width: Int) -> Tag {
+  Tag { language: ["*", "sr", "uz"][width % 3], width, height: 1 }
+}
+
+// Gives one name about as many variants as fill one block or two.
+fn Model.crowd(edit self, edit volume: Volume, edit rng: random.Rng) {
+  Node { parent, step, .. } = @random_node(edit rng)
+  per_block = (4085 - step.name.size) / 20
+  var widths = List.filled_by((1 + rng.below(2)) * per_block - 2 + rng.below(8), i => i + 1)
+  rng.shuffle(edit widths)
+  for width in widths {
+    contents: Text? = if rng.below(100) == 0 { none } else { "{width}" }
+    @add(edit volume, Node { parent, step: Step { ..step, tag: crowd_tag(width) }, contents })
+  }
+}
+
+// A chain of directories that every caller can follow, with crowded names and others around it. It
+// ends up nearly full, so that blocks and contents compete for room.
+fn large_volume(edit rng: random.Rng) -> (Volume, Model) {
+  var volume = Volume.new(1 << 17), model = Model { names: long_names(), contents_room: none }
+  var parent = List<Step>()
+  for _ in 0..3 {
+    step = Step { name: model.names[rng.below(model.names.size)], tag: Tag {} }
+    model.add(edit volume, Node { parent, step, contents: none })
+    parent.push(step)
+  }
+
+  for _ in 0..2 { model.crowd(edit volume, edit rng) }
+  for _ in 0..3 {
+    for _ in 0..120 { model.change_at_random(edit volume, edit rng) }
+    volume.resize(volume.capacity() - volume.free_bytes() + rng.below(3 * 4096))
+
+    // Mounting checks the whole structure, even if its result isn't used.
+    mounted = Volume.mount(volume.to_image())
+    if rng.below(2) == 0 { volume = mounted }
+  }
+
+  (volume, model)
+}
+
+test "a volume of many blocks, with nested and crowded names, agrees with the model" (seed: u64) {
+  set_time_limit(120s)
+  var rng = random.new(seed)
+  (volume, model) = large_volume(edit rng)
+  expect model.block_count(volume) >= 4
+  expect exact_paths(volume).sorted() == model.nodes.map(node => node.path()).sorted()
+
+  fleet = List.filled_by(2 + rng.below(4), _ => {
+    random_preferences(edit rng) + [crowd_tag(1 + rng.below(420))]
+  })
+
+  for preferences in fleet { _ = model.expect_same_view(volume, preferences) }
+  model.expect_same_when_trimmed(volume, fleet)
+}
+
+test "trimming for a fleet with every label keeps the whole root, in no more room" (seed: u64) {
+  set_time_limit(120s)
+  var rng = random.new(seed)
+  (volume, model) = large_volume(edit rng)
+
+  // A caller gets the variant that's their first preference, so crowded names stay crowded.
+  tags = Set.of(model.nodes.map(node => node.step.tag)).keys()
+  trimmed = volume.trimmed(tags.map(tag => context_of([tag])))
+  expect trimmed.capacity() <= volume.capacity() - volume.free_bytes()
+  expect trimmed.list_variants("/") == volume.list_variants("/")
+  expect Volume.mount(trimmed.to_image()).free_bytes() == 0
 }
