@@ -108,3 +108,108 @@ test "an image with any byte of its directory forged is refused, or is a sound v
     expect volume.to_image() == Volume.new(image.size).to_image()
   }
 }
+
+// Five blocks, with a name that fills one and runs into the next, long names and nested
+// directories.
+fn large_image() -> List<u8> {
+  var volume = volume_of(["d;de/", "d;de/e;en/", "d;de/e;en/f;fr", "z"])
+  volume.resize(1 << 16)
+  for width in 1..=206 { volume.add_file("m;*@{width}x1", "{width % 10}") }
+  for number in 10..34 {
+    volume.add_file("d;de/{number}".pad_end(250, '.'), "{number}")
+  }
+
+  volume.resize(volume.capacity() - volume.free_bytes() + 50)
+  volume.to_image()
+}
+
+// Whatever is mounted has to keep the rules: it lists just what opens, trims to a volume that reads
+// the same, and gives back all of its room when it's emptied.
+fn expect_refused_or_sound(take image: List<u8>) {
+  capacity = image.size
+  var volume = Volume.mount(image) catch problem {
+    expect problem is :bad_blocks | :bad_tree | :bad_files
+    return
+  }
+
+  reader = Context.parse("de@205x1, en, fr")
+  expect view(volume.trimmed([reader]), reader, "") == view(volume, reader, "")
+  remove_all(edit volume, "")
+  expect volume.to_image() == Volume.new(capacity).to_image()
+}
+
+// Opens everything that's listed, and returns the paths and contents.
+fn view(volume: Volume, reader: Context, directory: Str) -> List<(Text, List<u8>)> {
+  var seen = List<(Text, List<u8>)>()
+  for listed in volume.list(reader, directory) {
+    path = "{directory}/{listed.name}"
+    opened = volume.open(reader, path)
+    expect opened.label == listed.label and opened.contents.size == listed.size
+    seen.push((path, copy opened.contents))
+    if listed.kind is :directory { seen.append(view(volume, reader, path)) }
+  }
+
+  seen
+}
+
+fn remove_all(edit volume: Volume, directory: Str) {
+  for listed in volume.list_variants(directory) {
+    path = "{directory}/{listed.name};{listed.label}"
+    if listed.kind is :directory { remove_all(edit volume, path) }
+    volume.remove(path)
+  }
+}
+
+test "an image of several blocks with the edges of any block forged is refused, or is sound" {
+  set_time_limit(120s)
+  image = large_image()
+  expect image.load_be32(12) == 5
+  start = 4096 * each(1..=5)
+  count = Int(image.load_be16(start))
+  (first, last) = (image.load_be16(start + 2), image.load_be16(start + 2 * count))
+  end = image.load_be16(start + 2 * count + 2)
+
+  // The count and the offsets, the first and last keys, and the last record.
+  for (from, size) in [(0, Int(first)), (first, 7), (last, 7), (end - 20, 20)] {
+    for at in start + from..start + from + size {
+      for byte in [image[at] +% 1, image[at] -% 1] {
+        expect_refused_or_sound(forged(image, at, [byte]))
+      }
+    }
+  }
+}
+
+data Forgery { block: u8, at: u16, byte: u8 }
+
+test "an image of several blocks with any bytes forged is refused, or is sound" (
+  forgeries: [Forgery; 3],
+) {
+  set_time_limit(120s)
+  var image = large_image()
+  for forgery in forgeries {
+    image = forged(image, 4096 * (1 + Int(forgery.block) % 5) + forgery.at % 4096, [forgery.byte])
+    expect_refused_or_sound(image)
+  }
+}
+
+test "an image's blocks may be in any order, but none may be repeated" {
+  image = large_image()
+  (from, to) = (4096 * each(1..=5), 4096 * each(1..=5))
+  if from == to { return }
+  repeated = forged(image, to, image[from..from + 4096])
+  expect Volume.mount(repeated) fails :bad_blocks
+
+  swapped = Volume.mount(forged(repeated, from, image[to..to + 4096]))
+  reader = Context.parse("de@205x1, en, fr")
+  expect view(swapped, reader, "") == view(Volume.mount(image), reader, "")
+}
+
+test "a crowded name can't repeat a label in its second block, or leave room in its first" {
+  image = large_image()
+  second = try image.find_bytes([0, 205, 0, 1, 0, 0])
+  expect Volume.mount(forged(image, second, [0, 204])) fails :bad_blocks
+
+  // This block has one entry, which ends at 4092.
+  first = try image.find_bytes([0, 1, 0, 6, 15, 252])
+  expect Volume.mount(forged(image, first + 4, u16(4072).be_bytes())) fails :bad_blocks
+}
