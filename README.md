@@ -31,7 +31,7 @@ A **label** is `LANGUAGE[-SCRIPT][@WIDTHxHEIGHT]`, as in `fr`, `sr-Latn@320x240`
 A variant fits a preference that has the variant's language and script, and a screen at least as wide and as tall. A part that the variant leaves out always fits, so the variant `*` serves everyone. A part that the *preference* leaves out offers nothing: `sr` gets neither `sr-Latn` nor `sr@128x64`.
 
 Among the variants that fit some preference, these decide in turn:
-1. The language of the earliest preference that has a variant in it. Variants with no language come last, or where the caller lists the language `*`.
+1. The language: a variant with one comes at the earliest preference that it fits. Variants with no language come last, or where the caller first lists the language `*`.
 2. The earliest preference that the variant fits.
 3. A script beats no script.
 4. The screen with the most pixels, and then the wider one.

@@ -8,12 +8,13 @@ pub module
 
 import ./src/block { EntryKey }
 import ./src/catalog { Catalog }
-import ./src/context { accepts, choose }
+import ./src/context { choose }
 import ./src/disk
 import ./src/error
 import ./src/image
 import ./src/label
 import ./src/path { Steps, is_name, parse_exact_step }
+import ./src/ranking { accepts }
 import ./src/trim
 import ./src/variant { DirectoryId, Target, Variant, root }
 

@@ -3,6 +3,7 @@
 must only panic explicitly
 
 import ./label { BadLabel, Label, Pixels }
+import ./ranking { accepts, beats }
 
 // A caller's preferences, with the most wanted first.
 pub type Context { pub readonly preferences: List<Label> } where preferences.size > 0
@@ -52,6 +53,8 @@ pub Rank is Ordered
 
 // Returns none for a label that fits no preference.
 pub fn rank(context: Context, label: Label) -> Rank? {
+  claim (result is not none) == accepts(context, label)
+
   preferences = context.preferences
   position = try preferences.find_where(preference => fits(label, preference))
   language_position = if label.language != 0 {
@@ -70,14 +73,11 @@ pub fn rank(context: Context, label: Label) -> Rank? {
   }
 }
 
-pub spec fn accepts(context: Context, label: Label) -> Bool {
-  any preference in context.preferences { fits(label, preference) }
-}
-
-pub spec fn beats(context: Context, label: Label, rival: Label) -> Bool {
-  own_rank = rank(context, label) else return false
-  rival_rank = rank(context, rival) else return true
-  own_rank > rival_rank
+// Comparing ranks gives the order that README.md describes.
+pub proof fn ranks_follow_the_rules(context: Context, label: Label, rival: Label) {
+  claim if rank(context, label) is some(own) and rank(context, rival) is some(other) {
+    beats(context, label, rival) == (own > other)
+  }
 }
 
 // Returns the position of the best of `count` labels. They come from a function so that a lookup

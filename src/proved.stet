@@ -1,7 +1,8 @@
 // Laws about the choice among one name's variants. This file is only here for its proofs.
 
-import ./context { Context, accepts, beats, choose, fits }
+import ./context { Context, choose }
 import ./label { Label }
+import ./ranking { accepts, beats, suits }
 
 pub fn selected(context: Context, labels: [Label]) -> Label? {
   claim (result is none) == every label in labels { not accepts(context, label) }
@@ -32,7 +33,7 @@ pub proof fn first_language_is_never_passed_over(
   labels: [Label],
   offered: Label,
 ) {
-  require labels.has(offered), offered.language != 0, fits(offered, context.preferences[0])
+  require labels.has(offered), offered.language != 0, suits(offered, context.preferences[0])
 
   claim selected(context, labels) is some(chosen) and chosen.language == offered.language
 }
