@@ -4,13 +4,13 @@
 must only panic explicitly
 
 // A code holds its letters in ASCII from the top byte down, so codes sort alphabetically. A part
-// that's left out is 0.
+// that's left out is 0. So is the last byte of a language, where a record keeps its kind.
 pub type Label {
   internal language: u32 = 0,
   internal script: u32 = 0,
   internal width: u16 = 0,
   internal height: u16 = 0,
-}
+} where language % 256 == 0
 
 pub Label is Equal, Ordered
 
@@ -49,6 +49,7 @@ fn parse_lower_case(text: Str) -> Label? {
 
 fn parse_code(letters: [u8], shortest: Int, longest: Int) -> u32? {
   require longest <= 4
+  claim if longest < 4 and result is some(code) { code % 256 == 0 }
 
   if not shortest <= letters.size <= longest { return none }
   if not letters.all(letter => letter is 'a'..='z') { return none }

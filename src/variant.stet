@@ -19,8 +19,41 @@ pub type DirectoryId = u32
 pub type Target = file(Extent) | directory(DirectoryId)
 pub data Variant { label: Label, target: Target }
 
+// What some records say.
+pub spec fn variants_in(records: [u8]) -> [Variant] {
+  opaque
+
+  claim result.size == records.size / record_size
+
+  range_list(0, records.size / record_size)
+    .map(i => from_record(records[i * record_size..(i + 1) * record_size]))
+}
+
+// A name's variants are in order of label, and no label comes twice.
+pub spec fn labels_rise(variants: [Variant]) -> Bool {
+  every j in 0..variants.size {
+    every i in 0..j { variants[i].label < variants[j].label }
+  }
+}
+
+// Whether `after` is `before` with this label's variant added, replaced or left out.
+pub spec fn is_update(before: [Variant], after: [Variant], label: Label, target: Target?) -> Bool {
+  (every one in before { one.label == label or after.has(one) })
+    and (every one in after {
+      if one.label == label { one.target == target } else { before.has(one) }
+    })
+    and (target is none or any one in after { one.label == label })
+}
+
 // Returns the target of the record with exactly this label.
 pub fn get(records: [u8], label: Label) -> Target? {
+  spec variants = variants_in(records)
+  proved require labels_rise(variants)
+  claim (result is none) == every one in variants { one.label != label }
+  claim every one in variants {
+    if one.label == label { result == one.target }
+  }
+
   position = count_before(records, label)
   if position == count(records) or label_at(records, position) != label { return none }
   variant_at(records, position).target
@@ -28,22 +61,75 @@ pub fn get(records: [u8], label: Label) -> Target? {
 
 // Returns the records with this label's added or replaced, or left out if there's no target.
 pub fn set(records: [u8], label: Label, target: Target?) -> List<u8> {
-  start = count_before(records, label) * record_size
+  proved require records.size % record_size == 0, labels_rise(variants_in(records))
+  claim result.size % record_size == 0, labels_rise(variants_in(result))
+  claim is_update(variants_in(records), variants_in(result), label, target)
+
+  position = count_before(records, label)
+  start = position * record_size
   end = if get(records, label) is none { start } else { start + record_size }
   var changed = copy records[..start]
   if target is some(present) {
     changed.extend(to_record(Variant { label, target: present }))
   }
 
+  spec middle = changed[start..]
   changed.extend(records[end..])
+  proof {
+    variants_of_joined(records[..start], records[start..])
+    variants_of_joined(records[..end], records[end..])
+    variants_of_joined(records[..start], middle)
+    variants_of_joined(records[..start] + middle, records[end..])
+    spliced(variants_in(records), position, end / record_size, variants_in(middle), label, target)
+  }
+
+  prove variants_in(changed)
+    == variants_in(records)[..position]
+      + variants_in(middle)
+      + variants_in(records)[end / record_size..]
   changed
 }
 
+proof fn spliced(
+  all: [Variant],
+  start: Int,
+  end: Int,
+  middle: [Variant],
+  label: Label,
+  target: Target?,
+) {
+  spec changed = all[..start] + middle + all[end..]
+
+  require 0 <= start <= end <= all.size, labels_rise(all), middle.size <= 1
+  require every i in 0..start { all[i].label < label }
+  require every i in start..end { all[i].label == label }
+  require every i in end..all.size { label < all[i].label }
+  require every one in middle { one.label == label }, middle.first()?.target == target
+
+  claim labels_rise(changed), is_update(all, changed, label, target)
+}
+
+pub proof fn variants_of_joined(first: [u8], second: [u8]) {
+  require first.size % record_size == 0
+  claim variants_in(first + second) == variants_in(first) + variants_in(second)
+
+  unfold variants_in(first + second)
+  unfold variants_in(first)
+  unfold variants_in(second)
+}
+
 fn count_before(records: [u8], label: Label) -> Size {
+  spec variants = variants_in(records)
+  proved require labels_rise(variants)
   claim result <= count(records)
+  claim every i in 0..variants.size { (variants[i].label < label) == (i < result) }
 
   var low = 0, high: Int = count(records)
   while low < high {
+    invariant 0 <= low <= high <= variants.size
+    invariant every i in 0..low { variants[i].label < label }
+    invariant every i in high..variants.size { not variants[i].label < label }
+
     middle = (low + high) / 2
     if label_at(records, middle) < label { low = middle + 1 } else { high = middle }
   }
@@ -52,12 +138,23 @@ fn count_before(records: [u8], label: Label) -> Size {
 }
 
 pub fn encode(variants: [Variant]) -> List<u8> {
+  claim result.size == variants.size * record_size, variants_in(result) == variants
+
   var records = List<u8>()
-  for variant in variants { records.extend(to_record(variant)) }
+  for i, variant in variants {
+    invariant records.size == i * record_size, variants_in(records) == variants[..i]
+
+    record = to_record(variant)
+    proof variants_of_joined(records, record)
+    records.extend(record)
+  }
+
   records
 }
 
 pub fn decode(records: [u8]) -> List<Variant> {
+  claim result == variants_in(records)
+
   List.filled_by(count(records), position => variant_at(records, position))
 }
 
@@ -65,8 +162,21 @@ pub fn count(records: [u8]) -> Size { records.size / record_size }
 
 pub fn label_at(records: [u8], position: Int) -> Label {
   require 0 <= position < count(records)
+  claim result == variants_in(records)[position].label
 
-  record = record_at(records, position)
+  label_of(record_at(records, position))
+}
+
+pub fn variant_at(records: [u8], position: Int) -> Variant {
+  require 0 <= position < count(records)
+  claim result == variants_in(records)[position]
+
+  from_record(record_at(records, position))
+}
+
+fn label_of(record: [u8]) -> Label {
+  require record.size == record_size
+
   Label {
     language: record.load_be32(0) & 0xffff_ff00,
     script: record.load_be32(4),
@@ -75,17 +185,16 @@ pub fn label_at(records: [u8], position: Int) -> Label {
   }
 }
 
-pub fn variant_at(records: [u8], position: Int) -> Variant {
-  require 0 <= position < count(records)
+fn from_record(record: [u8]) -> Variant {
+  require record.size == record_size
 
-  record = record_at(records, position)
   target: Target = if record[3] == 'd' {
     :directory(record.load_be32(12))
   } else {
     :file(Extent { distance: record.load_be32(12), size: record.load_be32(16) })
   }
 
-  Variant { label: label_at(records, position), target }
+  Variant { label: label_of(record), target }
 }
 
 fn record_at(records: [u8], position: Int) -> [u8] {
@@ -95,6 +204,9 @@ fn record_at(records: [u8], position: Int) -> [u8] {
 }
 
 fn to_record(variant: Variant) -> [u8; record_size] {
+  claim from_record(result) == variant
+  claim variants_in(result) == [variant]
+
   var record = [u8(0); record_size]
   record.store_be32(0, variant.label.language)
   record.store_be32(4, variant.label.script)
