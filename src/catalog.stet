@@ -158,7 +158,7 @@ fn Catalog.replace_blocks(edit self, start: Int, end: Int, blocks: [Block]) {
       @fences.insert(position, Fence.new(View.trusted(bytes), @disk.add_block()))
     }
 
-    @disk.block(@fences[position].number).copy_from(bytes)
+    @disk.write_block(@fences[position].number, bytes)
   }
 }
 

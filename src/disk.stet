@@ -6,6 +6,8 @@
 // a file leaves a hole, until `compact` joins the holes to the gap. Whatever is freed is zeroed, so
 // that a removed file isn't shipped in an image.
 
+must only panic explicitly
+
 pub const block_size = 4096
 
 // The header takes a whole block, which keeps the others aligned.
@@ -25,11 +27,64 @@ pub type Disk {
   pub readonly contents_size: Size = 0,
   holes_size: Size = 0,
 }
+  claim header_size + @block_count * block_size + @contents_size <= @bytes.size < 1 << 32
+  claim @holes_size <= @contents_size
 
-pub fn Disk.new(capacity: Capacity) -> Disk { Disk { bytes: List.filled(capacity, u8(0)) } }
+// What each directory block holds, by number.
+pub spec fn Disk.blocks(self) -> [[u8]] { blocks_in(@bytes, @block_count) }
+
+spec fn blocks_in(bytes: [u8], count: Int) -> [[u8]] {
+  opaque
+
+  claim if count >= 0 { result.size == count }
+
+  range_list(0, count).map(number => {
+    start = header_size + number * block_size
+    if 0 <= start <= bytes.size - block_size { bytes[start..start + block_size] } else { [] }
+  })
+}
+
+// Everything after the gap.
+pub spec fn Disk.file_area(self) -> [u8] { @bytes[max(0, @bytes.size - @contents_size)..] }
+
+pub spec fn Extent.is_in(self, area: [u8]) -> Bool {
+  @size <= @distance <= area.size and (@size > 0 or @distance == 0)
+}
+
+pub spec fn Extent.bytes_in(self, area: [u8]) -> [u8] {
+  if @is_in(area) { area[area.size - @distance..area.size - @distance + @size] } else { [] }
+}
+
+pub spec fn Extent.is_apart_from(self, other: Extent) -> Bool {
+  @distance + other.size <= other.distance or other.distance + @size <= @distance
+}
+
+// Whether the files are all in the area, and no two overlap.
+pub spec fn are_laid_out(files: [Extent], area: [u8]) -> Bool {
+  (every file in files { file.is_in(area) }) and every j in 0..files.size {
+    every i in 0..j { files[i].is_apart_from(files[j]) }
+  }
+}
+
+// Whether every file that doesn't overlap `changed` has the same bytes in both areas.
+pub spec fn keeps_others(before: [u8], after: [u8], changed: Extent) -> Bool {
+  every other: Extent {
+    if other.is_in(before) and other.is_apart_from(changed) {
+      other.is_in(after) and other.bytes_in(after) == other.bytes_in(before)
+    }
+  }
+}
+
+pub fn Disk.new(capacity: Capacity) -> Disk {
+  claim result.block_count == 0
+
+  Disk { bytes: List.filled(capacity, u8(0)) }
+}
 
 // Adopts the bytes of an image, or returns none if its blocks don't fit. `adopt_files` comes next.
 pub fn Disk.of_image(take bytes: List<u8>, block_count: u32) -> Disk? {
+  claim if result is some(disk) { disk.contents_size == 0 }
+
   if block_start(block_count) > try Capacity.of(bytes.size) { return none }
   Disk { bytes, block_count }
 }
@@ -37,8 +92,16 @@ pub fn Disk.of_image(take bytes: List<u8>, block_count: u32) -> Disk? {
 // Marks an image's files as in use. Returns false if they overlap each other or the blocks, or if
 // the bytes that they leave free aren't all zeros, which means that something has been lost.
 pub fn Disk.adopt_files(edit self, take files: List<Extent>) -> Bool {
+  claim @blocks() == (old self).blocks()
+  claim if result { are_laid_out(files, @file_area()) }
+
   files.sort_by_int(file => Int(file.distance))
-  for file in files {
+  for done, file in files {
+    invariant @bytes == old @bytes, @block_count == old @block_count
+    invariant block_start(@block_count) + @contents_size <= @bytes.size,
+      @holes_size <= @contents_size
+    invariant are_laid_out(files[..done], @file_area())
+
     if file.size == 0 and file.distance != 0 { return false }
     hole_size = Size.of(Int(file.distance) - file.size - @contents_size) else return false
     if file.distance > @capacity() - @gap_start() { return false }
@@ -47,6 +110,7 @@ pub fn Disk.adopt_files(edit self, take files: List<Extent>) -> Bool {
     @contents_size = file.distance
   }
 
+  proof permutation_all_pairs(files, old files, (a, b) => a.is_apart_from(b))
   is_zeroed(@bytes[@gap_start()..@gap_end()])
 }
 
@@ -64,16 +128,32 @@ pub fn Disk.used_bytes(self) -> Capacity { @capacity() - @free_bytes() }
 
 fn Disk.gap_start(self) -> Int { block_start(@block_count) }
 fn Disk.gap_end(self) -> Int { @bytes.size - @contents_size }
-fn block_start(number: Int) -> Int { header_size + number * block_size }
 
-pub fn Disk.block(self, number: Int) -> edit [u8] {
+fn block_start(number: Int) -> Int {
+  require 0 <= number < 1 << 32
+
+  header_size + number * block_size
+}
+
+pub fn Disk.block(self, number: Int) -> [u8] {
   require 0 <= number < @block_count
+  claim result == @blocks()[number]
 
   @bytes[block_start(number)..block_start(number + 1)]
 }
 
+pub fn Disk.write_block(edit self, number: Int, bytes: [u8]) {
+  require 0 <= number < @block_count, bytes.size == block_size
+  claim @blocks() == (old self).blocks().with_item_at(number, bytes)
+  claim @file_area() == (old self).file_area()
+
+  @bytes[block_start(number)..block_start(number + 1)].copy_from(bytes)
+}
+
 pub fn Disk.add_block(edit self) -> Size {
   require @gap_size() >= block_size
+  claim result == old @block_count, @block_count == result + 1
+  claim @blocks()[..result] == (old self).blocks(), @file_area() == (old self).file_area()
 
   @block_count += 1
   @block_count - 1
@@ -81,69 +161,134 @@ pub fn Disk.add_block(edit self) -> Size {
 
 // Frees a block by moving the last one into its place.
 pub fn Disk.swap_remove_block(edit self, number: Int) {
+  spec before = (old self).blocks()
   require 0 <= number < @block_count
+  claim @block_count == old @block_count - 1, @file_area() == (old self).file_area()
+  claim every i in 0..@block_count {
+    @blocks()[i] == before[if i == number { @block_count } else { i }]
+  }
 
   last = @block_count - 1
   @bytes.copy_items(block_start(last), block_start(number), block_size)
-  @block(last).fill(0)
+  @bytes[block_start(last)..block_start(last + 1)].fill(0)
   @block_count = last
 }
 
-pub fn Disk.contents(self, extent: Extent) -> edit [u8] {
-  start = @bytes.size - extent.distance
-  @bytes[start..start + extent.size]
+pub fn Disk.contents(self, extent: Extent) -> [u8] {
+  require extent.size <= extent.distance <= @contents_size
+  claim result == extent.bytes_in(@file_area())
+
+  @bytes[@start_of(extent)..][..extent.size]
 }
 
+fn Disk.start_of(self, extent: Extent) -> Int { @bytes.size - extent.distance }
+
 // Where `store` would put a file of this size.
-pub fn Disk.next_extent(self, size: Size) -> Extent {
+fn Disk.next_extent(self, size: Size) -> Extent {
+  require size <= @gap_size()
+
   Extent { distance: if size == 0 { 0 } else { u32(@contents_size + size) }, size: u32(size) }
 }
 
 pub fn Disk.store(edit self, contents: [u8]) -> Extent {
   require contents.size <= @gap_size()
+  claim @blocks() == (old self).blocks(), @file_area() == contents + (old self).file_area()
+  claim result.is_in(@file_area()), result.bytes_in(@file_area()) == contents
+  claim every other: Extent {
+    if other.is_in((old self).file_area()) { other.is_apart_from(result) }
+  }
+
+  claim keeps_others((old self).file_area(), @file_area(), result)
 
   extent = @next_extent(contents.size)
   @contents_size += contents.size
-  @contents(extent).copy_from(contents)
+  @bytes[@start_of(extent)..][..extent.size].copy_from(contents)
   extent
 }
 
 pub fn Disk.free(edit self, extent: Extent) {
-  @contents(extent).fill(0)
+  require extent.size <= extent.distance <= @contents_size
+  require extent.size <= @contents_size - @holes_size
+  claim @blocks() == (old self).blocks(), @contents_size == old @contents_size
+  claim keeps_others((old self).file_area(), @file_area(), extent)
+
+  @bytes[@start_of(extent)..][..extent.size].fill(0)
   @holes_size += extent.size
 }
 
 // Writes over the start of a file, and frees the rest of it.
 pub fn Disk.overwrite(edit self, extent: Extent, contents: [u8]) -> Extent {
-  require 0 < contents.size <= extent.size
+  require 0 < contents.size <= extent.size <= extent.distance <= @contents_size
+  require extent.size <= @contents_size - @holes_size
+  claim @blocks() == (old self).blocks()
+  claim result.distance == extent.distance, result.size == contents.size
+  claim result.is_in(@file_area()), result.bytes_in(@file_area()) == contents
+  claim keeps_others((old self).file_area(), @file_area(), extent)
 
   kept = Extent { distance: extent.distance, size: u32(contents.size) }
   @free(Extent { distance: extent.distance - kept.size, size: extent.size - kept.size })
-  @contents(kept).copy_from(contents)
+  @bytes[@start_of(kept)..][..kept.size].copy_from(contents)
   kept
+}
+
+// Where a file is after `compact`.
+pub spec fn Extent.moved_by(self, distances: Map<u32, u32>) -> Extent {
+  Extent { distance: distances.get(@distance) else 0, size: @size }
+}
+
+// Whether the files have the same bytes in their new places, and still don't overlap.
+pub spec fn are_moved(
+  files: [Extent],
+  distances: Map<u32, u32>,
+  before: [u8],
+  after: [u8],
+) -> Bool {
+  every file in files {
+    moved = file.moved_by(distances)
+    distances.has(file.distance)
+      and moved.is_in(after)
+      and moved.bytes_in(after) == file.bytes_in(before)
+      and every other in files {
+        if file.is_apart_from(other) { moved.is_apart_from(other.moved_by(distances)) }
+      }
+  }
 }
 
 // Closes the holes, given every file on the disk. Returns each file's new distance by its old one.
 pub fn Disk.compact(edit self, take files: List<Extent>) -> Map<u32, u32> {
+  spec before = (old self).file_area()
+  proved require are_laid_out(files, before)
+  claim @blocks() == (old self).blocks()
+  claim are_moved(files, result, before, @file_area())
+
   files.sort_by_int(file => Int(file.distance))
+  proof permutation_all_pairs(old files, files, (a, b) => a.is_apart_from(b))
+  prove are_laid_out(files, before)
   old_gap_end = @gap_end()
   var distances = Map<u32, u32>()
   @contents_size = 0
-  for file in files {
+  @holes_size = 0
+  for done, file in files {
+    invariant @block_count == old @block_count, @bytes.size == old @bytes.size, @holes_size == 0
+    invariant @contents_size <= if done == 0 { 0 } else { Int(files[done - 1].distance) }
+    invariant @contents_size <= old @contents_size
+    invariant @bytes[..@bytes.size - @contents_size] == (old @bytes)[..@bytes.size - @contents_size]
+    invariant are_moved(files[..done], distances, before, @file_area())
+
     moved = @next_extent(file.size)
-    @bytes.copy_items(@bytes.size - file.distance, @bytes.size - moved.distance, file.size)
+    @bytes.copy_items(@start_of(file), @start_of(moved), file.size)
     @contents_size += file.size
     distances[file.distance] = moved.distance
   }
 
-  @bytes[old_gap_end..old_gap_end + @holes_size].fill(0)
-  @holes_size = 0
+  @bytes[old_gap_end..@gap_end()].fill(0)
   distances
 }
 
 // Widens or narrows the gap.
 pub fn Disk.resize(edit self, capacity: Capacity) {
   require capacity >= @capacity() - @gap_size()
+  claim @blocks() == (old self).blocks(), @file_area() == (old self).file_area()
 
   var bytes = List.filled(capacity, u8(0))
   bytes[..@gap_start()].copy_from(@bytes[..@gap_start()])

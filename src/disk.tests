@@ -1,7 +1,7 @@
 test "blocks and files share the gap" {
   var disk = Disk.new(header_size + block_size + 5)
   expect disk.add_block() == 0
-  disk.block(0).fill(7)
+  disk.write_block(0, [u8(7); block_size])
   extent = disk.store("hello")
   expect disk.free_bytes() == 0
   expect disk.contents(extent) == "hello" and disk.block(0).all(byte => byte == 7)
@@ -11,7 +11,7 @@ test "the last block takes a removed one's place" {
   var disk = Disk.new(header_size + 3 * block_size)
   for number in 0..3 {
     expect disk.add_block() == number
-    disk.block(number).fill(u8(number + 1))
+    disk.write_block(number, [u8(number + 1); block_size])
   }
 
   disk.swap_remove_block(0)
