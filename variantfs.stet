@@ -8,7 +8,7 @@ pub module
 
 import ./src/block { EntryKey }
 import ./src/catalog { Catalog }
-import ./src/context { choose }
+import ./src/context
 import ./src/disk
 import ./src/error
 import ./src/image
@@ -169,12 +169,8 @@ fn Volume.resolve(self, context: Context, path: Str) -> (Variant, Int) {
   for name in Steps(path) {
     if not is_name(name) { fail Error { reason: :bad_name, path } }
     key = EntryKey { directory: directory_of(current.target, path), name }
-    best: Variant? = @catalog.look_up(key, (records, reads) => {
-      total_reads += reads
-      choose(context, variant.count(records), i => variant.label_at(records, i))
-        .map(position => variant.variant_at(records, position))
-    })
-
+    (best, reads) = @catalog.best(key, context)
+    total_reads += reads
     current = best else fail Error { reason: :missing, path }
   }
 

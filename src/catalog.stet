@@ -4,16 +4,23 @@
 // The first key of each block is kept in memory, like the inner nodes of a B-tree, so finding a
 // name reads only the block that holds it.
 
-import ./block { Block, Entry, EntryKey, View }
+part proofs/index
+
+import ./block {
+  Block, Entry, EntryKey, View, are_sorted, entries_of, entries_of_all, is_block, records_for,
+}
 import ./context { Context, choose }
 import ./disk { Disk, Extent, block_size }
 import ./label { Label }
-import ./variant { DirectoryId, Target, Variant }
+import ./items { Item, files_of, items_of, items_rise, tagged }
+import ./variant { DirectoryId, Target, Variant, labels_rise, record_size, variants_in }
 
 // A block's first key, and its number on the disk.
 type Fence { directory: DirectoryId, name: List<u8>, number: Size }
 
 fn Fence.new(view: View, number: Size) -> Fence {
+  claim result.number == number, result.key() == entries_of(view.bytes)[0].key
+
   first = view.entry_at(0).key
   Fence { directory: first.directory, name: first.name, number }
 }
@@ -23,7 +30,26 @@ fn Fence.key(self) -> EntryKey { EntryKey { directory: @directory, name: @name }
 // A block's position is where its fence is in the list, which is in order of key.
 pub type Catalog { pub disk: Disk, fences: List<Fence> = [] }
 
-pub fn Catalog.new(capacity: disk.Capacity) -> Catalog { Catalog { disk: Disk.new(capacity) } }
+// What the blocks hold, in order of position.
+spec fn Catalog.pages(self) -> [[u8]] { pages_of(@fences, @disk.blocks()) }
+
+pub spec fn Catalog.all_entries(self) -> [Entry] { entries_of_all(@pages()) }
+
+// Every variant of every name. Callers' claims are about this, and not about blocks.
+pub spec fn Catalog.items(self) -> [Item] { items_of(@all_entries()) }
+
+// Each block is well formed, and has one fence with its first key.
+spec fn Catalog.is_indexed(self) -> Bool { is_index(@fences, @disk.blocks()) }
+
+spec fn Catalog.is_sorted(self) -> Bool { @is_indexed() and are_sorted(@all_entries()) }
+
+pub spec fn Catalog.is_valid(self) -> Bool { @is_sorted() and items_rise(@items()) }
+
+pub fn Catalog.new(capacity: disk.Capacity) -> Catalog {
+  claim result.is_valid(), result.items().size == 0
+
+  Catalog { disk: Disk.new(capacity) }
+}
 
 // A name and all of its variants.
 pub data Named { key: EntryKey, variants: List<Variant> }
@@ -72,39 +98,123 @@ fn are_in_order(entries: [Entry]) -> Bool {
   true
 }
 
-pub fn Catalog.entries(self) -> List<Entry> { @entries_in(0, @fences.size) }
+pub fn Catalog.entries(self) -> List<Entry> {
+  proved require @is_indexed()
+  claim result == @all_entries()
+  claim every entry in result { entry.is_whole() }
+
+  @entries_in(0, @fences.size)
+}
 
 fn Catalog.entries_in(self, start: Int, end: Int) -> List<Entry> {
+  proved require @is_indexed(), 0 <= start <= end <= @fences.size
+  claim result == entries_of_all(@pages()[start..end])
+  claim every entry in result { entry.is_whole() }
+
   var entries = List<Entry>()
-  for position in start..end { entries.append(@block_at(position).entries()) }
+  for position in start..end {
+    invariant entries == entries_of_all(@pages()[start..position])
+    invariant every entry in entries { entry.is_whole() }
+
+    proof block.entries_are_whole(@pages()[position])
+    entries.append(@block_at(position).entries())
+  }
+
   entries
 }
 
 fn Catalog.block_at(self, position: Int) -> View {
+  proved require @is_indexed(), 0 <= position < @fences.size
+  claim result.bytes == @pages()[position]
+
   View.trusted(@disk.block(@fences[position].number))
 }
 
 // Returns the range of positions of the blocks that hold a key, or that it would be added to.
-fn Catalog.span(self, key: EntryKey) -> (Int, Int) {
-  if @fences.is_empty() { return (0, 0) }
-  end = 1 + @fences[1..].partition_point(fence => fence.key() <= key)
+fn span_in(fences: [Fence], key: EntryKey) -> (Int, Int) {
+  claim is_span(fences, key, result.0, result.1)
+
+  if fences.is_empty() { return (0, 0) }
+  end = 1 + fences[1..].partition_point(fence => fence.key() <= key)
   var start = end - 1
-  while start > 0 and @fences[start - 1].key() == key { start -= 1 }
+  while start > 0 and fences[start - 1].key() == key {
+    invariant 0 <= start < end, every i in start..end - 1 { fences[i].key() == key }
+
+    start -= 1
+  }
+
+  (start, end)
+}
+
+fn Catalog.span(self, key: EntryKey) -> (Int, Int) {
+  proved require @is_sorted()
+  claim is_span(@fences, key, result.0, result.1), surrounds(@pages(), key, result.0, result.1)
+
+  (start, end) = span_in(@fences, key)
+  proof span_surrounds_key(@fences, @disk.blocks(), key, start, end)
   (start, end)
 }
 
 // Gives `inspect` a name's records, which are empty if there's no such name, and the number of
 // blocks that were read to get them.
-pub fn Catalog.look_up<R: Owned>(self, key: EntryKey, inspect: fn([u8], Int) -> R) -> R {
+inline fn Catalog.look_up<R: Owned>(self, key: EntryKey, inspect: fn([u8], Int) -> R) -> R {
   (start, end) = @span(key)
-  if end - start == 1 { return inspect(@block_at(start).find(key), 1) }
+  if end - start == 1 { return inspect(@find_in_one(start, key), 1) }
+  inspect(@find_in_several(start, end, key), end - start)
+}
+
+fn Catalog.find_in_one(self, position: Int, key: EntryKey) -> [u8] {
+  from self
+  proved require @is_sorted(), surrounds(@pages(), key, position, position + 1)
+  claim result == records_for(@all_entries(), key)
+
+  proof records_are_in_span(@pages(), key, position, position + 1)
+  proof page_is_sorted(@pages(), position)
+  @block_at(position).find(key)
+}
+
+fn Catalog.find_in_several(self, start: Int, end: Int, key: EntryKey) -> List<u8> {
+  proved require @is_sorted(), surrounds(@pages(), key, start, end)
+  claim result == records_for(@all_entries(), key)
+
   var records = List<u8>()
-  for position in start..end { records.extend(@block_at(position).find(key)) }
-  inspect(records, end - start)
+  for position in start..end {
+    invariant records == records_for(entries_of_all(@pages()[start..position]), key)
+
+    proof page_is_sorted(@pages(), position)
+    records.extend(@block_at(position).find(key))
+  }
+
+  proof records_are_in_span(@pages(), key, start, end)
+  records
 }
 
 pub fn Catalog.get(self, key: EntryKey, label: Label) -> Target? {
+  proved require @is_valid()
+  claim (result is none) == every item in @items() { not item.is_at(key, label) }
+  claim if result is some(target) {
+    @items().has(Item { key, variant: Variant { label, target } })
+  }
+
+  proof records_are_the_items(self, key)
   @look_up(key, (records, _) => variant.get(records, label))
+}
+
+// Returns the variant of a name that a context gets, and the number of blocks that were read.
+pub fn Catalog.best(self, key: EntryKey, context: Context) -> (Variant?, Int) {
+  proved require @is_valid()
+  claim items.is_best(@items(), key, context, result.0)
+  claim 0 <= result.1 < 1 << 32
+
+  proof records_are_the_items(self, key)
+  @look_up(key, (records, reads) => (best_of(records, context), reads))
+}
+
+fn best_of(records: [u8], context: Context) -> Variant? {
+  claim items.is_best_of(variants_in(records), context, result)
+
+  position = try choose(context, variant.count(records), i => variant.label_at(records, i))
+  variant.variant_at(records, position)
 }
 
 // Returns the names in a directory, in order.
@@ -129,19 +239,31 @@ pub fn Catalog.names(self, directory: DirectoryId) -> List<Named> {
 
 // How much of the disk's gap `set` needs in order to give this key another variant.
 pub fn Catalog.bytes_to_add(self, key: EntryKey) -> Size {
+  proved require @is_sorted()
+
   (start, end) = @span(key)
   if start < end and @block_at(end - 1).has_room_for(key) { 0 } else { block_size }
 }
 
 // Adds or replaces a variant, or removes it if there's no target.
 pub fn Catalog.set(edit self, key: EntryKey, label: Label, target: Target?) {
+  spec was = old self
+  proved require @is_valid(), key.name.size <= block.max_name_size
+  claim @is_valid(), @disk.file_area() == was.disk.file_area()
+  claim items.is_update(was.items(), @items(), key, label, target)
+
+  proof records_are_the_items(self, key)
   records = @look_up(key, (old_records, _) => variant.set(old_records, label, target))
   (start, end) = @span(key)
   entries = @entries_in(start, end)
-  before = entries[..entries.partition_point(entry => entry.key < key)]
-  after = entries[entries.partition_point(entry => entry.key <= key)..]
-  blocks = block.pack(before + block.cut_to_fit(key, records) + after)
+  first = entries.partition_point(entry => entry.key < key)
+  past = entries.partition_point(entry => entry.key <= key)
+  pieces = block.cut_to_fit(key, records)
+  proof splicing_updates(was.pages(), key, label, target, start, end, first, past, pieces)
+  spec updated = spliced(was.pages(), start, end, first, past, pieces)
+  blocks = block.pack(entries[..first] + pieces + entries[past..])
   @replace_blocks(start, end, blocks)
+  prove @all_entries() == updated
 
   // Merging at both ends keeps the blocks more than half full on average.
   @merge_with_previous(start + blocks.size)
@@ -149,34 +271,98 @@ pub fn Catalog.set(edit self, key: EntryKey, label: Label, target: Target?) {
 }
 
 fn Catalog.replace_blocks(edit self, start: Int, end: Int, blocks: [Block]) {
-  for position in reverse start + blocks.size..end { @remove_block(position) }
-  for i, bytes in blocks {
-    position = start + i
-    if position < end {
-      @fences[position] = Fence.new(View.trusted(bytes), @fences[position].number)
-    } else {
-      @fences.insert(position, Fence.new(View.trusted(bytes), @disk.add_block()))
-    }
+  spec was = old self
+  proved require @is_indexed(), 0 <= start <= end <= @fences.size
+  proved require start + blocks.size >= end or are_sorted(@all_entries())
+  proved require every bytes in blocks { is_block(bytes) }
+  claim @is_indexed(), @disk.file_area() == was.disk.file_area()
+  claim @pages() == was.pages()[..start] + blocks + was.pages()[end..]
 
-    @disk.write_block(@fences[position].number, bytes)
+  kept_end = min(end, start + blocks.size)
+  proof if kept_end < end { fences_follow_entries(@fences, @disk.blocks()) }
+  for position in reverse kept_end..end {
+    invariant @is_indexed(), kept_end == end or fences_rise(@fences)
+    invariant @disk.file_area() == was.disk.file_area()
+    invariant @pages() == was.pages()[..position] + was.pages()[end..]
+
+    @remove_block(position)
+  }
+
+  for i, bytes in blocks {
+    invariant @is_indexed(), @disk.file_area() == was.disk.file_area()
+    invariant @pages()
+      == was.pages()[..start]
+        + blocks[..i]
+        + was.pages()[min(start + i, kept_end)..kept_end]
+        + was.pages()[end..]
+
+    if start + i < end { @rewrite_block(start + i, bytes) } else { @insert_block(start + i, bytes) }
   }
 }
 
+fn Catalog.rewrite_block(edit self, position: Int, bytes: [u8]) {
+  spec was = old self
+  proved require @is_indexed(), 0 <= position < @fences.size, is_block(bytes)
+  claim @is_indexed(), @disk.file_area() == was.disk.file_area()
+  claim @pages() == was.pages().with_item_at(position, bytes)
+
+  number = @fences[position].number
+  @fences[position] = Fence.new(View.trusted(bytes), number)
+  @disk.write_block(number, bytes)
+}
+
+fn Catalog.insert_block(edit self, position: Int, bytes: [u8]) {
+  spec was = old self
+  proved require @is_indexed(), 0 <= position <= @fences.size, is_block(bytes)
+  claim @is_indexed(), @disk.file_area() == was.disk.file_area()
+  claim @pages() == was.pages()[..position] + [bytes] + was.pages()[position..]
+
+  number = @disk.add_block()
+  @fences.insert(position, Fence.new(View.trusted(bytes), number))
+  @disk.write_block(number, bytes)
+  prove @disk.blocks() == was.disk.blocks() + [bytes]
+}
+
 fn Catalog.merge_with_previous(edit self, position: Int) {
+  spec was = old self
+  proved require @is_sorted()
+  claim @is_indexed(),
+    @all_entries() == was.all_entries(),
+    @disk.file_area() == was.disk.file_area()
+
   if not 0 < position < @fences.size { return }
   merged = block.merged(@block_at(position - 1), @block_at(position)) else return
+  proof entries_in_three(@pages(), position - 1, position + 1)
   @replace_blocks(position - 1, position + 1, [merged])
 }
 
 fn Catalog.remove_block(edit self, position: Int) {
+  spec was = old self
+  proved require @is_indexed(), fences_rise(@fences), 0 <= position < @fences.size
+  claim @is_indexed(), fences_rise(@fences), @disk.file_area() == was.disk.file_area()
+  claim @pages() == was.pages().without(position)
+
   freed = @fences.remove(position).number
   @disk.swap_remove_block(freed)
   moved = @disk.block_count
-  if moved == freed { return }
-  (start, end) = @span(View.trusted(@disk.block(freed)).entry_at(0).key)
-  for edit fence in @fences[start..end] {
-    if fence.number == moved { fence.number = freed }
+  spec left = @fences
+  if moved != freed {
+    (start, end) = span_in(@fences, View.trusted(@disk.block(freed)).entry_at(0).key)
+    prove every i, fence in left {
+      if fence.number == moved { start <= i < end }
+    }
+
+    for at in start..end {
+      invariant @fences.size == left.size
+      invariant every i, fence in left {
+        @fences[i] == if i < at { renumbered(fence, moved, freed) } else { fence }
+      }
+
+      if @fences[at].number == moved { @fences[at].number = freed }
+    }
   }
+
+  proof removal_keeps_index(was.fences, was.disk.blocks(), position, @fences, @disk.blocks())
 }
 
 pub fn Catalog.files(self) -> List<Extent> {

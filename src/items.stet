@@ -1,0 +1,137 @@
+// A catalog as claims see it: one list of every variant of every name, with no blocks.
+
+import ./block { Entry, EntryKey, are_sorted, records_for }
+import ./context { Context }
+import ./disk { Extent }
+import ./label { Label }
+import ./ranking { accepts, beats }
+import ./variant { Target, Variant, labels_rise, record_size, variants_in }
+
+pub spec data Item { key: EntryKey, variant: Variant }
+
+pub spec fn Item.is_at(self, key: EntryKey, label: Label) -> Bool {
+  @key == key and @variant.label == label
+}
+
+pub spec fn Item.is_before(self, later: Item) -> Bool {
+  @key < later.key or (@key == later.key and @variant.label < later.variant.label)
+}
+
+// So no name has two variants with the same label.
+pub spec fn items_rise(items: [Item]) -> Bool {
+  every j in 0..items.size {
+    every i in 0..j { items[i].is_before(items[j]) }
+  }
+}
+
+pub spec fn tagged(key: EntryKey, variants: [Variant]) -> [Item] {
+  variants.map(variant => Item { key, variant })
+}
+
+pub spec fn items_of(entries: [Entry]) -> [Item] {
+  entries.flat_map(entry => tagged(entry.key, variants_in(entry.records)))
+}
+
+pub spec fn files_of(items: [Item]) -> [Extent] {
+  items.flat_map(item => if item.variant.target is :file(extent) { [extent] } else { [] })
+}
+
+// Whether `after` is `before` with one variant added, replaced or left out.
+pub spec fn is_update(
+  before: [Item],
+  after: [Item],
+  key: EntryKey,
+  label: Label,
+  target: Target?,
+) -> Bool {
+  (every item in before { item.is_at(key, label) or after.has(item) })
+    and (every item in after {
+      if item.is_at(key, label) { item.variant.target == target } else { before.has(item) }
+    })
+    and (target is none or any item in after { item.is_at(key, label) })
+}
+
+pub spec fn is_best_of(variants: [Variant], context: Context, choice: Variant?) -> Bool {
+  best = choice else return every one in variants { not accepts(context, one.label) }
+  variants.has(best)
+    and accepts(context, best.label)
+    and every one in variants { not beats(context, one.label, best.label) }
+}
+
+pub spec fn is_best(items: [Item], key: EntryKey, context: Context, choice: Variant?) -> Bool {
+  best = choice
+    else return every item in items { item.key != key or not accepts(context, item.variant.label) }
+
+  items.has(Item { key, variant: best }) and accepts(context, best.label) and every item in items {
+    item.key != key or not beats(context, item.variant.label, best.label)
+  }
+}
+
+// A key's records hold its items, even if they're cut into several entries.
+pub proof fn records_hold_items(entries: [Entry], key: EntryKey) {
+  require every entry in entries { entry.is_whole() }
+  claim records_for(entries, key).size % record_size == 0
+  claim items_of(entries).filter(item => item.key == key)
+    == tagged(key, variants_in(records_for(entries, key)))
+
+  if entries.last() is some(last) {
+    spec earlier = entries[..entries.size - 1]
+    records_hold_items(earlier, key)
+    variant.variants_of_joined(records_for(earlier, key), last.records)
+    prove entries == earlier + [last]
+    spec own = tagged(last.key, variants_in(last.records))
+    prove items_of(entries) == items_of(earlier) + own
+    if last.key == key {
+      filter_all(own, item => item.key == key)
+    } else {
+      filter_none(own, item => item.key == key)
+    }
+  }
+}
+
+// The same, for entries that all have that key.
+pub proof fn pieces_hold_items(pieces: [Entry], key: EntryKey) {
+  require every entry in pieces { entry.is_whole() and entry.key == key }
+  claim items_of(pieces) == tagged(key, variants_in(records_for(pieces, key)))
+
+  records_hold_items(pieces, key)
+  filter_all(items_of(pieces), item => item.key == key)
+}
+
+pub proof fn variants_are_the_items(items: [Item], key: EntryKey, variants: [Variant]) {
+  require items_rise(items), items.filter(item => item.key == key) == tagged(key, variants)
+  claim labels_rise(variants), has_variants(items, key, variants)
+
+  prove items_rise(tagged(key, variants))
+  prove every i in 0..variants.size {
+    tagged(key, variants)[i] == Item { key, variant: variants[i] }
+  }
+}
+
+// Whether these are all of a name's variants.
+pub spec fn has_variants(items: [Item], key: EntryKey, variants: [Variant]) -> Bool {
+  (every one in variants { items.has(Item { key, variant: one }) })
+    and every item in items { item.key != key or variants.has(item.variant) }
+}
+
+pub proof fn one_name_is_updated(
+  left: [Item],
+  right: [Item],
+  key: EntryKey,
+  before: [Variant],
+  after: [Variant],
+  label: Label,
+  target: Target?,
+) {
+  spec was = left + tagged(key, before) + right
+  spec now = left + tagged(key, after) + right
+
+  require every item in left { item.key < key }, every item in right { key < item.key }
+  require items_rise(was), labels_rise(after), variant.is_update(before, after, label, target)
+
+  claim items_rise(now), is_update(was, now, key, label, target)
+
+  prove items_rise(left) by { prove left == was[..left.size] }
+  prove items_rise(right) by { prove right == was[was.size - right.size..] }
+  prove items_rise(left + tagged(key, after))
+}
