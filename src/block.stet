@@ -173,6 +173,25 @@ pub fn merged(first: View, second: View) -> Block? {
   to_block(first.entries() + second.entries())
 }
 
+// Returns a block like this one, whose entries have new records of the same sizes.
+pub fn View.with_entries(self, entries: [Entry]) -> Block {
+  spec before = entries_of(@bytes)
+  proved require entries.size == before.size
+  proved require every i, entry in entries {
+    entry.key == before[i].key and entry.records.size == before[i].records.size
+  }
+
+  claim is_block(result), entries_of(result) == entries
+
+  proof {
+    entries_are_whole(@bytes)
+    offsets_add_up(@bytes, before.size)
+  }
+
+  prove total_cost(entries) == total_cost(before)
+  to_block(entries)
+}
+
 // Cuts a name's records into entries that each fit in a block.
 pub fn cut_to_fit(key: EntryKey, records: [u8]) -> List<Entry> {
   require key.name.size <= max_name_size

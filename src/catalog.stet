@@ -4,7 +4,7 @@
 // The first key of each block is kept in memory, like the inner nodes of a B-tree, so finding a
 // name reads only the block that holds it.
 
-part proofs/index
+part proofs/index, proofs/scans
 
 import ./block {
   Block, Entry, EntryKey, View, are_sorted, entries_of, entries_of_all, is_block, records_for,
@@ -12,7 +12,8 @@ import ./block {
 import ./context { Context, choose }
 import ./disk { Disk, Extent, block_size }
 import ./label { Label }
-import ./items { Item, files_of, items_of, items_rise, tagged }
+import ./items { Item, files_are_apart, files_of, items_of, items_rise, tagged }
+import ./model { Node, nodes_of }
 import ./variant { DirectoryId, Target, Variant, labels_rise, record_size, variants_in }
 
 // A block's first key, and its number on the disk.
@@ -45,6 +46,13 @@ spec fn Catalog.is_sorted(self) -> Bool { @is_indexed() and are_sorted(@all_entr
 
 pub spec fn Catalog.is_valid(self) -> Bool { @is_sorted() and items_rise(@items()) }
 
+// Whether it's valid, and each file has its own part of the disk.
+pub spec fn Catalog.is_sound(self) -> Bool {
+  @is_valid() and files_are_apart(@items(), @disk.file_area())
+}
+
+pub spec fn Catalog.nodes(self) -> [Node] { nodes_of(@items(), @disk.file_area()) }
+
 pub fn Catalog.new(capacity: disk.Capacity) -> Catalog {
   claim result.is_valid(), result.items().size == 0
 
@@ -56,41 +64,105 @@ pub data Named { key: EntryKey, variants: List<Variant> }
 
 // Returns the position of the variant that a context gets.
 pub fn Named.choice(self, context: Context) -> Int? {
+  claim if result is some(position) {
+    0 <= position < @variants.size and items.is_best_of(@variants, context, @variants[position])
+  } else {
+    items.is_best_of(@variants, context, none)
+  }
+
   choose(context, @variants.size, i => @variants[i].label)
+}
+
+pub spec fn items_of_names(names: [Named]) -> [Item] {
+  names.flat_map(named => tagged(named.key, named.variants))
+}
+
+pub spec fn keys_rise(names: [Named]) -> Bool {
+  every j in 0..names.size {
+    every i in 0..j { names[i].key < names[j].key }
+  }
 }
 
 // Writes names that are in order of key to a disk that has their contents and no blocks yet.
 pub fn Catalog.of_names(take disk: Disk, names: [Named]) -> Catalog {
+  proved require disk.block_count == 0, keys_rise(names)
+  proved require every named in names { labels_rise(named.variants) }
+  claim result.is_valid(), result.items() == items_of_names(names)
+  claim result.disk.file_area() == disk.file_area()
+
   records = names.map(named => variant.encode(named.variants))
   var entries = List<Entry>()
-  for i, named in names { entries.append(block.cut_to_fit(named.key, records[i])) }
+  for i, named in names {
+    invariant are_sorted(entries), items_of(entries) == items_of_names(names[..i])
+    invariant every entry in entries {
+      entry.is_whole() and i > 0 and entry.key <= names[i - 1].key
+    }
+
+    pieces = block.cut_to_fit(named.key, records[i])
+    proof {
+      items.pieces_hold_items(pieces, named.key)
+      sorted_parts(entries, pieces)
+    }
+
+    entries.append(pieces)
+  }
+
   var catalog = Catalog { disk }
   catalog.replace_blocks(0, 0, block.pack(entries))
+  proof items_of_names_rise(names)
   catalog
 }
 
 // Indexes the blocks of a disk from outside, or returns none if they don't make a catalog.
 pub fn Catalog.of_disk(take disk: Disk) -> Catalog? {
+  claim if result is some(catalog) { catalog.is_valid() and identical(catalog.disk, disk) }
+
   var fences = List<Fence>(), first_labels = List<Label>()
   for number in 0..disk.block_count {
+    invariant fences.size == number, first_labels.size == number
+    invariant every i, fence in fences {
+      fence.number == i
+        and is_block(disk.blocks()[i])
+        and fence.key() == entries_of(disk.blocks()[i])[0].key
+    }
+
     view = try View.checked(disk.block(number))
+    proof block.entries_are_whole(view.bytes)
     fences.push(Fence.new(view, number))
     first_labels.push(variant.label_at(view.entry_at(0).records, 0))
   }
 
+  spec by_number = fences
+  prove is_index(by_number, disk.blocks())
   fences.sort_by(fence => (fence.key(), first_labels[fence.number]))
+  proof index_can_be_reordered(by_number, fences, disk.blocks())
   catalog = Catalog { disk, fences }
   if are_in_order(catalog.entries()) { catalog } else { none }
 }
 
 // Whether keys and then labels only rise, and a key repeats only after an entry that's full.
 fn are_in_order(entries: [Entry]) -> Bool {
+  proved require every entry in entries { entry.is_whole() }
+  claim if result { are_sorted(entries) and items_rise(items_of(entries)) }
+
   var previous: (EntryKey, Label)? = none
   for i, entry in entries {
+    invariant are_sorted(entries[..i]), rises_to(items_of(entries[..i]), previous)
+    invariant i == 0 or previous?.0 == entries[i - 1].key
+
     if i > 0 and entries[i - 1].key == entry.key and not entries[i - 1].is_full() { return false }
+    spec own = tagged(entry.key, variants_in(entry.records))
     for position in 0..variant.count(entry.records) {
+      invariant rises_to(items_of(entries[..i]) + own[..position], previous)
+      invariant if position == 0 {
+        i == 0 or previous?.0 == entries[i - 1].key
+      } else {
+        previous?.0 == entry.key and (i == 0 or entries[i - 1].key <= entry.key)
+      }
+
       current = (entry.key, variant.label_at(entry.records, position))
       if previous is some(before) and before >= current { return false }
+      proof rises_further(items_of(entries[..i]) + own[..position], previous, own[position])
       previous = current
     }
   }
@@ -217,24 +289,83 @@ fn best_of(records: [u8], context: Context) -> Variant? {
   variant.variant_at(records, position)
 }
 
+// Whether these are the names that have items in a directory, in order, each with all its variants.
+pub spec fn are_names_in(all: [Item], directory: DirectoryId, names: [Named]) -> Bool {
+  keys_rise(names)
+    and (every named in names {
+      named.key.directory == directory
+        and named.variants.size > 0
+        and labels_rise(named.variants)
+        and items.has_variants(all, named.key, named.variants)
+    })
+    and every item in all {
+      item.key.directory != directory or any named in names { named.key == item.key }
+    }
+}
+
 // Returns the names in a directory, in order.
 pub fn Catalog.names(self, directory: DirectoryId) -> List<Named> {
+  proved require @is_valid()
+  claim are_names_in(@items(), directory, result)
+
   (start, _) = @span(EntryKey { directory, name: [] })
   var names = List<Named>()
+  spec var done = entries_of_all(@pages()[..start])
+  proof no_names_yet(done, directory)
   for position in start..@fences.size {
-    if @fences[position].directory > directory { break }
-    for entry in @block_at(position).entries() {
-      if entry.key.directory != directory { continue }
-      variants = variant.decode(entry.records)
-      if edit names.last() is some(last) and last.key == entry.key {
-        last.variants.append(variants)
+    invariant done == entries_of_all(@pages()[..position]), have_gathered(done, directory, names)
+
+    proof {
+      fence_bounds_keys(@fences, @disk.blocks(), position)
+      page_is_sorted(@pages(), position)
+    }
+
+    if @fences[position].directory > directory {
+      proof entries_in_three(@pages(), position, position)
+      proof others_add_nothing(done, entries_of_all(@pages()[position..]), directory, names)
+      spec done = @all_entries()
+      break
+    }
+
+    entries = @block_at(position).entries()
+    proof block.entries_are_whole(@pages()[position])
+    for i, entry in entries {
+      invariant done == entries_of_all(@pages()[..position]) + entries[..i]
+      invariant have_gathered(done, directory, names)
+
+      if entry.key.directory == directory {
+        gather(edit names, entry, proof_only(done))
       } else {
-        names.push(Named { key: entry.key, variants })
+        proof others_add_nothing(done, [entry], directory, names)
       }
+
+      spec done = done + [entry]
     }
   }
 
+  prove done == @all_entries(), have_gathered(done, directory, names)
+  proof gathered_names_are_all(self, directory, names)
   names
+}
+
+// Adds an entry's variants to the last name if it continues that, and otherwise adds its name.
+fn gather(edit names: List<Named>, entry: Entry, done: ProofOnly<List<Entry>>) {
+  from entry
+
+  proved require have_gathered(done, entry.key.directory, names), entry.is_whole()
+  proved require every earlier in done { earlier.key <= entry.key }
+  claim have_gathered(done + [entry], entry.key.directory, names)
+
+  variants = variant.decode(entry.records)
+  if edit names.last() is some(last) and last.key == entry.key {
+    last.variants.append(variants)
+  } else {
+    names.push(Named { key: entry.key, variants })
+  }
+
+  spec own = tagged(entry.key, variants_in(entry.records))
+  prove items_of_names(names) == items_of_names(old names) + own
+  proof filter_all(own, item => item.key.directory == entry.key.directory)
 }
 
 // How much of the disk's gap `set` needs in order to give this key another variant.
@@ -366,9 +497,19 @@ fn Catalog.remove_block(edit self, position: Int) {
 }
 
 pub fn Catalog.files(self) -> List<Extent> {
+  proved require @is_valid()
+  claim result == files_of(@items())
+
   var files = List<Extent>()
-  for entry in @entries() {
-    for stored in variant.decode(entry.records) {
+  entries = @entries()
+  for i, entry in entries {
+    invariant files == files_of(items_of(entries[..i]))
+
+    spec earlier = files
+    variants = variant.decode(entry.records)
+    for j, stored in variants {
+      invariant files == earlier + files_of(tagged(entry.key, variants[..j]))
+
       if stored.target is :file(extent) { files.push(extent) }
     }
   }
@@ -378,26 +519,58 @@ pub fn Catalog.files(self) -> List<Extent> {
 
 // Closes the holes that freed files have left, and updates the records of the files that move.
 pub fn Catalog.compact(edit self) {
-  distances = @disk.compact(@files())
-  for position in 0..@fences.size {
-    entries = @block_at(position).entries()
-    records = entries.map(entry => relocated(entry.records, distances))
-    blocks = block.pack(List.filled_by(entries.size, i => Entry {
-      key: entries[i].key,
-      records: records[i],
-    }))
+  spec was = old self
+  proved require @is_sound()
+  claim @is_sound(), @nodes() == was.nodes()
 
-    @replace_blocks(position, position + 1, blocks)
+  proof items.files_are_listed(@items(), @disk.file_area())
+  distances = @disk.compact(@files())
+  spec area = @disk.file_area()
+  for position in 0..@fences.size {
+    invariant @is_indexed(), @fences.size == was.fences.size, @disk.file_area() == area
+    invariant @pages()[position..] == was.pages()[position..]
+    invariant are_relocated(
+      entries_of_all(was.pages()[..position]),
+      entries_of_all(@pages()[..position]),
+      distances,
+    )
+
+    spec done = @pages()[..position]
+    bytes = relocated_block(@block_at(position), distances)
+    proof relocations_join(
+      entries_of_all(was.pages()[..position]),
+      entries_of_all(done),
+      entries_of(was.pages()[position]),
+      entries_of(bytes),
+      distances,
+    )
+    @rewrite_block(position, bytes)
+    prove @pages()[..position + 1] == done + [bytes]
   }
+
+  proof relocating_keeps_order(was.all_entries(), @all_entries(), distances)
+  proof model.moving_keeps_nodes(was.items(), distances, was.disk.file_area(), area)
+}
+
+fn relocated_block(view: View, distances: Map<u32, u32>) -> Block {
+  claim is_block(result), are_relocated(entries_of(view.bytes), entries_of(result), distances)
+
+  entries = view.entries()
+  proof block.entries_are_whole(view.bytes)
+  records = entries.map(entry => relocated(entry.records, distances))
+  view.with_entries(List.filled_by(entries.size, i => Entry {
+    key: entries[i].key,
+    records: records[i],
+  }))
 }
 
 fn relocated(records: [u8], distances: Map<u32, u32>) -> List<u8> {
-  var variants = variant.decode(records)
-  for edit stored in variants {
-    if edit stored.target is :file(extent) {
-      extent.distance = distances.get(extent.distance) else panic("every file was compacted")
-    }
-  }
+  claim result.size == records.size / record_size * record_size
+  claim variants_in(result) == variants_in(records).map(one => items.moved(one, distances))
 
-  variant.encode(variants)
+  variant.encode(variant.decode(records).map(stored => {
+    :file(extent) = stored.target else return stored
+    distance = distances.get(extent.distance) else panic("every file was compacted")
+    Variant { ..stored, target: :file(Extent { ..extent, distance }) }
+  }))
 }

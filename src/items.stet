@@ -2,7 +2,7 @@
 
 import ./block { Entry, EntryKey, are_sorted, records_for }
 import ./context { Context }
-import ./disk { Extent }
+import ./disk { Extent, are_laid_out }
 import ./label { Label }
 import ./ranking { accepts, beats }
 import ./variant { Target, Variant, labels_rise, record_size, variants_in }
@@ -134,4 +134,59 @@ pub proof fn one_name_is_updated(
   prove items_rise(left) by { prove left == was[..left.size] }
   prove items_rise(right) by { prove right == was[was.size - right.size..] }
   prove items_rise(left + tagged(key, after))
+}
+
+pub spec fn files_are_apart(items: [Item], area: [u8]) -> Bool {
+  every item in items {
+    if item.variant.target is :file(extent) {
+      extent.is_in(area) and every other in items {
+        if other.variant.target is :file(other_extent) {
+          other.is_at(item.key, item.variant.label) or extent.is_apart_from(other_extent)
+        }
+      }
+    }
+  }
+}
+
+// The disk is given a list of files, with no names to tell them apart by.
+pub proof fn files_are_listed(items: [Item], area: [u8]) {
+  require items_rise(items)
+  claim files_are_apart(items, area) == are_laid_out(files_of(items), area)
+
+  if items.last() is some(last) {
+    spec earlier = items[..items.size - 1]
+    files_are_listed(earlier, area)
+    prove items == earlier + [last]
+    prove every item in earlier { not item.is_at(last.key, last.variant.label) }
+    prove every item in earlier {
+      if item.variant.target is :file(extent) { files_of(earlier).has(extent) }
+    }
+
+    prove every extent in files_of(earlier) {
+      any item in earlier { item.variant.target == :file(extent) }
+    }
+
+    if last.variant.target is :file(extent) {
+      prove files_of(items) == files_of(earlier) + [extent]
+      spec is_clear = extent.is_in(area)
+        and every other in files_of(earlier) { other.is_apart_from(extent) }
+      prove files_are_apart(items, area) == (files_are_apart(earlier, area) and is_clear)
+      prove every i in 0..files_of(earlier).size { files_of(items)[i] == files_of(earlier)[i] }
+      prove files_of(items)[files_of(earlier).size] == extent
+      prove are_laid_out(files_of(items), area)
+        == (are_laid_out(files_of(earlier), area) and is_clear)
+    } else {
+      prove files_of(items) == files_of(earlier)
+    }
+  }
+}
+
+// A variant after the disk is compacted.
+pub spec fn moved(variant: Variant, distances: Map<u32, u32>) -> Variant {
+  :file(extent) = variant.target else return variant
+  Variant { label: variant.label, target: :file(extent.moved_by(distances)) }
+}
+
+pub spec fn all_moved(items: [Item], distances: Map<u32, u32>) -> [Item] {
+  items.map(item => Item { key: item.key, variant: moved(item.variant, distances) })
 }
