@@ -6,17 +6,46 @@
 
 pub module
 
-import ./src/block { EntryKey }
-import ./src/catalog { Catalog }
+import ./src/block
+import ./src/catalog
+import ./src/changes
 import ./src/context
-import ./src/disk
+import ./src/disk { block_size }
 import ./src/error
 import ./src/image
+import ./src/items
 import ./src/label
-import ./src/path { Steps, is_name, parse_exact_step }
+import ./src/model { follow, is_change, step_from }
+import ./src/path { Steps, is_allowed_name, is_name, parse_exact_step, steps_of }
 import ./src/ranking { accepts }
 import ./src/trim
-import ./src/variant { DirectoryId, Target, Variant, root }
+import ./src/variant { DirectoryId, root }
+
+pub type Named = catalog.Named
+
+pub type Item = items.Item
+
+pub type Target = variant.Target
+
+pub type Extent = disk.Extent
+
+pub type Variant = variant.Variant
+
+pub type Entry = block.Entry
+
+pub type Disk = disk.Disk
+
+pub type Catalog = catalog.Catalog
+
+pub type Place = changes.Place
+
+pub type Content = model.Content
+
+pub type Outcome = model.Outcome
+
+pub type EntryKey = block.EntryKey
+
+pub type Node = model.Node
 
 pub type Label = label.Label
 pub type BadLabel = label.BadLabel
@@ -29,6 +58,16 @@ pub type TooSmall = error.TooSmall
 pub type BadImage = image.BadImage
 
 pub type Volume { catalog: Catalog, last_directory: DirectoryId = root }
+  claim @catalog.is_sound()
+  claim model.has_allowed_names(@catalog.nodes()), model.is_tree(@catalog.nodes(), @last_directory)
+
+// Every variant on the volume, with its contents.
+pub spec fn Volume.nodes(self) -> [Node] { @catalog.nodes() }
+
+// Where a path leads by the rules in src/model.stet.
+pub spec fn Volume.outcome(self, context: Context, path: [u8]) -> Outcome {
+  follow(@nodes(), context, steps_of(path))
+}
 
 pub type Kind = file | directory
 
@@ -39,7 +78,11 @@ pub data Opened { label: Label, kind: Kind, contents: [u8], directory_reads: Int
 pub data Listed { name: Text, label: Label, kind: Kind, size: Size }
 
 // Makes an empty volume of this many bytes.
-pub fn Volume.new(capacity: Capacity) -> Volume { Volume { catalog: Catalog.new(capacity) } }
+pub fn Volume.new(capacity: Capacity) -> Volume {
+  claim result.nodes().size == 0
+
+  Volume { catalog: Catalog.new(capacity) }
+}
 
 // Turns what `to_image` returned back into a volume, after checking all of it.
 pub fn Volume.mount(take bytes: List<u8>) -> Volume fails BadImage {
@@ -59,6 +102,13 @@ pub fn Volume.free_bytes(self) -> Size { @catalog.disk.free_bytes() }
 pub fn Volume.open(self, context: Context, path: Str) -> Opened fails Error {
   from self
   claim if succeeds { accepts(context, result.label) }
+  claim match @outcome(context, path) {
+    :found(label, :file(bytes)) =>
+      succeeds and result.label == label and result.kind == :file and result.contents == bytes
+    :found(label, :directory(_)) =>
+      succeeds and result.label == label and result.kind == :directory and result.contents.size == 0
+    :refused(reason) => fails problem and problem.reason == reason
+  }
 
   (found, directory_reads) = @resolve(context, path)
   contents: [u8] = if found.target is :file(extent) { @catalog.disk.contents(extent) } else { [] }
@@ -68,6 +118,11 @@ pub fn Volume.open(self, context: Context, path: Str) -> Opened fails Error {
 // Returns the contents of the file that `open` finds.
 pub fn Volume.read(self, context: Context, path: Str) -> [u8] fails Error {
   from self
+  claim match @outcome(context, path) {
+    :found(_, :file(bytes)) => succeeds and result == bytes
+    :found(_, :directory(_)) => fails problem and problem.reason == :is_a_directory
+    :refused(reason) => fails problem and problem.reason == reason
+  }
 
   opened = @open(context, path)
   if opened.kind is :directory { fail Error { reason: :is_a_directory, path } }
@@ -76,10 +131,40 @@ pub fn Volume.read(self, context: Context, path: Str) -> [u8] fails Error {
 
 // Returns the names in a directory that this context can open, each with the variant that it gets.
 pub fn Volume.list(self, context: Context, path: Str) -> List<Listed> fails Error {
+  claim match @outcome(context, path) {
+    :found(_, :file(_)) => fails problem and problem.reason == :not_a_directory
+    :found(_, :directory(id)) => succeeds and is_listing(@nodes(), context, id, result)
+    :refused(reason) => fails problem and problem.reason == reason
+  }
+
   (found, _) = @resolve(context, path)
-  @catalog.names(directory_of(found.target, path)).filter_map(named => {
-    describe(named.key, named.variants[try named.choice(context)])
-  })
+  @list_directory(context, directory_of(found.target, path))
+}
+
+// The lines are in order. Each describes what opens by its name, and no other name opens.
+pub spec fn is_listing(
+  nodes: [Node],
+  context: Context,
+  directory: DirectoryId,
+  lines: [Listed],
+) -> Bool {
+  (every i in 1..lines.size { lines[i - 1].name < lines[i].name })
+    and (every line in lines {
+      model.opened_in(nodes, context, directory, line.name) is :found(label, content)
+        and line.describes(label, content)
+    })
+    and every name: Text {
+      if model.opened_in(nodes, context, directory, name) is :found(_, _) {
+        any line in lines { line.name == name }
+      }
+    }
+}
+
+pub spec fn Listed.describes(self, label: Label, content: Content) -> Bool {
+  @label == label and match content {
+    :file(bytes) => @kind == :file and @size == bytes.size
+    :directory(_) => @kind == :directory and @size == 0
+  }
 }
 
 // Returns every variant of every name in the directory at an exact path.
@@ -93,9 +178,24 @@ pub fn Volume.list_variants(self, path: Str) -> List<Listed> fails Error {
   @catalog.names(directory).flat_map(named => named.variants.map(one => describe(named.key, one)))
 }
 
+// Whether a variant is already at this exact path.
+pub spec fn Volume.is_taken(self, place: Place) -> Bool {
+  any node in @nodes() { node.is_at(place.key, place.label) }
+}
+
 // Adds a file at an exact path, whose directories have to exist.
 pub fn Volume.add_file(edit self, path: Str, contents: [u8]) fails Error {
-  claim if fails { identical(self, old self) }
+  spec was = old self
+  claim if fails { identical(self, was) }
+  claim if was.locate(path) returns place {
+    if was.is_taken(place) {
+      fails problem and problem.reason == :tie
+    } else if succeeds {
+      is_change(was.nodes(), @nodes(), place.key, place.label, :file(contents))
+    } else {
+      fails problem and problem.reason == :full and was.free_bytes() < contents.size + block_size
+    }
+  }
 
   place = @locate_vacant(path)
   @make_room(@catalog.bytes_to_add(place.key) + contents.size, path)
@@ -104,48 +204,81 @@ pub fn Volume.add_file(edit self, path: Str, contents: [u8]) fails Error {
 
 // Adds an empty directory at an exact path.
 pub fn Volume.add_directory(edit self, path: Str) fails Error {
-  claim if fails { identical(self, old self) }
+  spec was = old self
+  claim if fails { identical(self, was) }
+  claim if was.locate(path) returns place {
+    if was.is_taken(place) {
+      fails problem and problem.reason == :tie
+    } else if succeeds {
+      is_change(was.nodes(), @nodes(), place.key, place.label, :directory(@last_directory))
+        and every node in @nodes() { node.key.directory != @last_directory }
+    } else {
+      fails problem
+        and (problem.reason == :out_of_ids
+          or (problem.reason == :full and was.free_bytes() < block_size))
+    }
+  }
 
   place = @locate_vacant(path)
   id = @last_directory.checked_add(1) else fail Error { reason: :out_of_ids, path }
   @make_room(@catalog.bytes_to_add(place.key), path)
-  @catalog.set(place.key, place.label, :directory(id))
+  changes.store_directory(edit @catalog, place, id)
   @last_directory = id
+  proof model.change_keeps_rules(
+    was.nodes(),
+    @catalog.nodes(),
+    place.key,
+    place.label,
+    :directory(id),
+    was.last_directory,
+    id,
+  )
 }
 
 // Gives new contents to the file at an exact path. It only needs room for what the file grows by.
 pub fn Volume.replace_file(edit self, path: Str, contents: [u8]) fails Error {
-  claim if fails { identical(self, old self) }
+  spec was = old self
+  claim if fails { identical(self, was) }
+  claim if succeeds and was.locate(path) returns place {
+    was.is_taken(place)
+      and is_change(was.nodes(), @nodes(), place.key, place.label, :file(contents))
+  }
 
   place = @locate(path)
   :file(old_extent) = @existing(place, path) else fail Error { reason: :is_a_directory, path }
   if contents.size > @free_bytes() + old_extent.size { fail Error { reason: :full, path } }
-
-  if 0 < contents.size <= old_extent.size {
-    extent = @catalog.disk.overwrite(old_extent, contents)
-    return @catalog.set(place.key, place.label, :file(extent))
-  }
+  if contents.size <= old_extent.size { return @overwrite_file(place, old_extent, contents) }
 
   // The file is emptied first, so that compacting doesn't take its freed bytes for a live file.
-  @catalog.disk.free(old_extent)
-  @store_file(place, [])
+  @overwrite_file(place, old_extent, [])
   if contents.size > @catalog.disk.gap_size() { @catalog.compact() }
   @store_file(place, contents)
 }
 
 // Removes the file or empty directory at an exact path. The name's other variants stay.
 pub fn Volume.remove(edit self, path: Str) fails Error {
-  claim if fails { identical(self, old self) }
-
-  place = @locate(path)
-  match @existing(place, path) {
-    :file(extent) => @catalog.disk.free(extent)
-    :directory(id) => if not @catalog.names(id).is_empty() {
-      fail Error { reason: :not_empty, path }
-    }
+  spec was = old self
+  claim if fails { identical(self, was) }
+  claim if succeeds and was.locate(path) returns place {
+    was.is_taken(place) and is_change(was.nodes(), @nodes(), place.key, place.label, none)
   }
 
-  @catalog.set(place.key, place.label, none)
+  place = @locate(path)
+  target = @existing(place, path)
+  if target is :directory(id) and not @catalog.names(id).is_empty() {
+    fail Error { reason: :not_empty, path }
+  }
+
+  changes.remove(edit @catalog, place, target)
+  proof model.change_keeps_rules(
+    was.nodes(),
+    @catalog.nodes(),
+    place.key,
+    place.label,
+    none,
+    @last_directory,
+    @last_directory,
+  )
 }
 
 // Returns a copy with only the variants that some context of the fleet gets. It has no free space
@@ -156,6 +289,7 @@ pub fn Volume.trimmed(self, fleet: [Context]) -> Volume {
 
 pub fn Volume.resize(edit self, capacity: Capacity) fails TooSmall {
   claim if fails { identical(self, old self) }
+  claim @nodes() == (old self).nodes()
 
   needed = @catalog.disk.used_bytes()
   if capacity < needed { fail TooSmall { needed } }
@@ -165,26 +299,124 @@ pub fn Volume.resize(edit self, capacity: Capacity) fails TooSmall {
 
 // Returns the variant that a reader's path leads to, and how many directory blocks were read.
 fn Volume.resolve(self, context: Context, path: Str) -> (Variant, Int) {
+  spec steps = steps_of(path)
+  claim if succeeds {
+    @leads_to(@outcome(context, path), result.0) and accepts(context, result.0.label)
+  }
+
+  claim if fails problem { @outcome(context, path) == :refused(problem.reason) }
+
   var current = Variant { label: Label.neutral(), target: :directory(root) }, total_reads = 0
+  spec var done = 0
   for name in Steps(path) {
-    if not is_name(name) { fail Error { reason: :bad_name, path } }
-    key = EntryKey { directory: directory_of(current.target, path), name }
-    (best, reads) = @catalog.best(key, context)
+    invariant 0 <= done <= steps.size, _rest.remaining() == steps[done..]
+    invariant @leads_to(follow(@nodes(), context, steps[..done]), current),
+      accepts(context, current.label)
+
+    prove done < steps.size and steps[done] == name
+    prove follow(@nodes(), context, steps[..done + 1])
+      == step_from(@nodes(), context, follow(@nodes(), context, steps[..done]), name)
+    proof model.refusal_is_final(@nodes(), context, steps, done + 1)
+    (found, reads) = @step(context, current, name, path)
+    current = found
     total_reads += reads
-    current = best else fail Error { reason: :missing, path }
+    spec done += 1
   }
 
   (current, total_reads)
 }
 
-// Where an exact path ends, whether or not there's a variant there.
-data Place { key: EntryKey, label: Label }
+spec fn Volume.leads_to(self, outcome: Outcome, found: Variant) -> Bool {
+  area = @catalog.disk.file_area()
+  outcome == :found(found.label, model.content_of(found.target, area))
+    and if found.target is :file(extent) { extent.is_in(area) }
+}
+
+fn Volume.step(self, context: Context, current: Variant, name: Str, path: Str) -> (Variant, Int) {
+  spec content = model.content_of(current.target, @catalog.disk.file_area())
+  spec outcome = step_from(@nodes(), context, :found(current.label, content), name)
+  claim if succeeds {
+    @leads_to(outcome, result.0) and accepts(context, result.0.label)
+  }
+
+  claim if fails problem { outcome == :refused(problem.reason) }
+
+  if not is_name(name) { fail Error { reason: :bad_name, path } }
+  key = EntryKey { directory: directory_of(current.target, path), name }
+  (best, reads) = @catalog.best(key, context)
+  proof model.best_item_is_best_node(
+    @catalog.items(),
+    @catalog.disk.file_area(),
+    context,
+    key,
+    best,
+  )
+  (best else fail Error { reason: :missing, path }, reads)
+}
+
+fn Volume.list_directory(self, context: Context, directory: DirectoryId) -> List<Listed> {
+  claim is_listing(@nodes(), context, directory, result)
+
+  names = @catalog.names(directory)
+  var lines = List<Listed>()
+  for i, named in names {
+    invariant every j in 1..lines.size { lines[j - 1].name < lines[j].name }
+    invariant every line in lines {
+      i > 0
+        and line.name.bytes <= names[i - 1].key.name
+        and model.opened_in(@nodes(), context, directory, line.name) is :found(label, content)
+        and line.describes(label, content)
+    }
+
+    invariant every j in 0..i {
+      if model.opened_in(@nodes(), context, directory, names[j].key.name) is :found(_, _) {
+        any line in lines { line.name == names[j].key.name }
+      }
+    }
+
+    if @line_for(context, named) is some(line) { lines.push(line) }
+  }
+
+  prove every name: Text {
+    if model.opened_in(@nodes(), context, directory, name) is :found(_, _) {
+      any named in names { named.key.name == name }
+    }
+  }
+
+  lines
+}
+
+fn Volume.line_for(self, context: Context, named: Named) -> Listed? {
+  proved require named.variants.size > 0,
+    items.has_variants(@catalog.items(), named.key, named.variants)
+  claim match model.opened_in(@nodes(), context, named.key.directory, named.key.name) {
+    :found(label, content) =>
+      result is some(line) and line.name == named.key.name and line.describes(label, content)
+    :refused(_) => result is none
+  }
+
+  best = named.choice(context).map(position => named.variants[position])
+  spec area = @catalog.disk.file_area()
+  prove @nodes().has(model.node_of(items.Item { key: named.key, variant: named.variants[0] }, area))
+  proof model.best_item_is_best_node(@catalog.items(), area, context, named.key, best)
+  describe(named.key, try best)
+}
+
+// Whether a variant could be stored there.
+spec fn Volume.can_hold(self, place: Place) -> Bool {
+  is_utf8(place.key.name)
+    and is_allowed_name(place.key.name)
+    and place.key.directory <= @last_directory
+}
 
 fn Volume.locate(self, path: Str) -> Place {
   from path
+  claim if succeeds { @can_hold(result) }
 
   var place: Place? = none
   for step in Steps(path) {
+    invariant if place is some(parent) { @can_hold(parent) }
+
     (name, label) = parse_exact_step(step, path)
     directory = if place is some(parent) {
       directory_of(@existing(parent, path), path)
@@ -198,27 +430,76 @@ fn Volume.locate(self, path: Str) -> Place {
   place else fail Error { reason: :bad_name, path }
 }
 
-fn Volume.locate_vacant(self, path: Str) -> Place {
+inline fn Volume.locate_vacant(self, path: Str) -> Place {
   from path
 
-  // Only equal labels can tie, as src/proved.stet shows.
+  // Only equal labels can tie, as src/ranking.stet shows.
   place = @locate(path)
-  if @catalog.get(place.key, place.label) is not none { fail Error { reason: :tie, path } }
+  if @get(place) is not none { fail Error { reason: :tie, path } }
   place
 }
 
-fn Volume.existing(self, place: Place, path: Str) -> Target {
-  @catalog.get(place.key, place.label) else fail Error { reason: :missing, path }
+inline fn Volume.existing(self, place: Place, path: Str) -> Target {
+  @get(place) else fail Error { reason: :missing, path }
+}
+
+fn Volume.get(self, place: Place) -> Target? {
+  claim (result is not none) == @is_taken(place)
+  claim if result is some(target) { place.holds(@catalog, target) }
+  claim if result is some(:directory(id)) { id <= @last_directory }
+
+  found = @catalog.get(place.key, place.label)
+  prove every item in @catalog.items() {
+    @nodes().has(model.node_of(item, @catalog.disk.file_area()))
+  }
+
+  found
 }
 
 fn Volume.make_room(edit self, size: Int, path: Str) {
+  claim @nodes() == (old self).nodes(), @last_directory == old @last_directory
+  claim if size > (old self).free_bytes() {
+    fails problem and problem.reason == :full and identical(self, old self)
+  } else {
+    succeeds
+  }
+
   if size > @free_bytes() { fail Error { reason: :full, path } }
   if size > @catalog.disk.gap_size() { @catalog.compact() }
 }
 
 fn Volume.store_file(edit self, place: Place, contents: [u8]) {
-  extent = @catalog.disk.store(contents)
-  @catalog.set(place.key, place.label, :file(extent))
+  proved require @can_hold(place)
+  claim is_change((old self).nodes(), @nodes(), place.key, place.label, :file(contents))
+
+  changes.store_file(edit @catalog, place, contents)
+  proof model.change_keeps_rules(
+    (old self).nodes(),
+    @catalog.nodes(),
+    place.key,
+    place.label,
+    :file(contents),
+    @last_directory,
+    @last_directory,
+  )
+}
+
+fn Volume.overwrite_file(edit self, place: Place, extent: Extent, contents: [u8]) {
+  proved require @can_hold(place),
+    place.holds(@catalog, :file(extent)),
+    contents.size <= extent.size
+  claim is_change((old self).nodes(), @nodes(), place.key, place.label, :file(contents))
+
+  changes.overwrite_file(edit @catalog, place, extent, contents)
+  proof model.change_keeps_rules(
+    (old self).nodes(),
+    @catalog.nodes(),
+    place.key,
+    place.label,
+    :file(contents),
+    @last_directory,
+    @last_directory,
+  )
 }
 
 fn directory_of(target: Target, path: Str) -> DirectoryId {

@@ -321,9 +321,11 @@ pub fn Catalog.names(self, directory: DirectoryId) -> List<Named> {
     }
 
     if @fences[position].directory > directory {
-      proof entries_in_three(@pages(), position, position)
-      proof others_add_nothing(done, entries_of_all(@pages()[position..]), directory, names)
-      spec done = @all_entries()
+      spec rest = entries_of_all(@pages()[position..])
+      proof others_add_nothing(done, rest, directory, names)
+      spec done = done + rest
+      prove have_gathered(done, directory, names)
+      prove done == @all_entries() by { entries_in_three(@pages(), position, position) }
       break
     }
 

@@ -1,48 +1,115 @@
 // A volume as its users see it: a list of variants, each with its contents. The claims of the
 // package's calls are stated in these terms.
 
+part proofs/model
+
 import ./block { EntryKey }
+import ./context { Context }
+import ./error { Reason }
+import ./path { is_allowed_name }
+import ./ranking { accepts, beats }
 import ./disk { are_moved }
 import ./items { Item, all_moved, files_are_apart, files_of, items_rise }
 import ./label { Label }
-import ./variant { DirectoryId, Target }
+import ./variant { DirectoryId, Target, Variant, root }
 
 pub spec type Content = file([u8]) | directory(DirectoryId)
 
 // One variant of the name that's in its key.
 pub spec data Node { key: EntryKey, label: Label, content: Content }
 
-pub spec fn content_of(target: Target, area: [u8]) -> Content {
-  match target {
-    :file(extent) => :file(extent.bytes_in(area))
-    :directory(id) => :directory(id)
+pub spec fn Node.is_at(self, key: EntryKey, label: Label) -> Bool {
+  @key == key and @label == label
+}
+
+// No name has two variants with the same label.
+pub spec fn has_no_ties(nodes: [Node]) -> Bool {
+  every a in nodes {
+    every b in nodes { a == b or not b.is_at(a.key, a.label) }
   }
 }
 
-pub spec fn node_of(item: Item, area: [u8]) -> Node {
-  Node { key: item.key, label: item.variant.label, content: content_of(item.variant.target, area) }
+pub spec fn has_allowed_names(nodes: [Node]) -> Bool {
+  every node in nodes { is_utf8(node.key.name) and is_allowed_name(node.key.name) }
 }
 
-pub spec fn nodes_of(items: [Item], area: [u8]) -> [Node] { items.map(item => node_of(item, area)) }
-
-pub proof fn moving_keeps_nodes(
-  items: [Item],
-  distances: Map<u32, u32>,
-  before: [u8],
-  after: [u8],
-) {
-  spec now = all_moved(items, distances)
-
-  require items_rise(items), files_are_apart(items, before)
-  require are_moved(files_of(items), distances, before, after)
-
-  claim items_rise(now),
-    files_are_apart(now, after),
-    nodes_of(now, after) == nodes_of(items, before)
-
-  prove every item in items {
-    if item.variant.target is :file(extent) { files_of(items).has(extent) }
+// No variant leads to the root, and no two lead to one directory. Ids above `last` are unused.
+pub spec fn is_tree(nodes: [Node], last: DirectoryId) -> Bool {
+  every node in nodes {
+    node.key.directory <= last
+      and if node.content is :directory(id) {
+        root < id <= last and every other in nodes {
+          other.content != node.content or other.is_at(node.key, node.label)
+        }
+      }
   }
+}
 
-  prove every i in 0..items.size { node_of(now[i], after) == node_of(items[i], before) }
+pub spec fn differ_only_at(before: [Node], after: [Node], key: EntryKey, label: Label) -> Bool {
+  (every node in before { node.is_at(key, label) or after.has(node) })
+    and every node in after { node.is_at(key, label) or before.has(node) }
+}
+
+// Whether one variant now has this content, or is gone if that's none, and nothing else changed.
+pub spec fn is_change(
+  before: [Node],
+  after: [Node],
+  key: EntryKey,
+  label: Label,
+  content: Content?,
+) -> Bool {
+  differ_only_at(before, after, key, label)
+    and (every node in after {
+      if node.is_at(key, label) { node.content == content }
+    })
+    and (content is none or any node in after { node.is_at(key, label) })
+}
+
+// The choice suits the context and no variant of the name beats it, or else no variant suits it.
+pub spec fn is_best_node(nodes: [Node], context: Context, key: EntryKey, choice: Node?) -> Bool {
+  best = choice
+    else return every node in nodes { node.key != key or not accepts(context, node.label) }
+  nodes.has(best) and best.key == key and accepts(context, best.label) and every node in nodes {
+    node.key != key or not beats(context, node.label, best.label)
+  }
+}
+
+pub spec fn best_node(nodes: [Node], context: Context, key: EntryKey) -> Node? {
+  opaque
+
+  claim is_best_node(nodes, context, key, result)
+
+  last = nodes.last() else return none
+  leader = best_node(nodes[..nodes.size - 1], context, key)
+  if last.key != key or not accepts(context, last.label) { return leader }
+  if leader is some(node) and not beats(context, last.label, node.label) { leader } else { last }
+}
+
+// Where a reader's path leads.
+pub spec type Outcome = found(Label, Content) | refused(Reason)
+
+pub spec fn opened_in(
+  nodes: [Node],
+  context: Context,
+  directory: DirectoryId,
+  name: [u8],
+) -> Outcome {
+  if name.size > 255 or not is_allowed_name(name) { return :refused(:bad_name) }
+  best = best_node(nodes, context, EntryKey { directory, name }) else return :refused(:missing)
+  :found(best.label, best.content)
+}
+
+pub spec fn step_from(nodes: [Node], context: Context, current: Outcome, name: [u8]) -> Outcome {
+  match current {
+    :found(_, :directory(directory)) => opened_in(nodes, context, directory, name)
+    :found(_, :file(_)) =>
+      :refused(if is_allowed_name(name) { :not_a_directory } else { :bad_name })
+    :refused(_) => current
+  }
+}
+
+// Starts at the root, and takes the best variant at each step.
+pub spec fn follow(nodes: [Node], context: Context, steps: [[u8]]) -> Outcome {
+  name = steps.last() else return :found(Label.neutral(), :directory(root))
+  step_from(nodes, context, follow(nodes, context, steps[..steps.size - 1]), name)
 }

@@ -1,6 +1,8 @@
 // Paths start at the root, with or without a leading slash. A reader's path has plain names, as in
 // "help/card.png". An exact path gives each name's label too, as in "help;fr/card.png;*@128x64".
 
+must only panic explicitly
+
 import ./block { max_name_size }
 import ./error { Error }
 import ./label { Label }
@@ -8,21 +10,48 @@ import ./label { Label }
 // Yields what's between a path's slashes. The root has no steps.
 pub type Steps { rest: Str? }
 
+pub spec fn steps_of(path: [u8]) -> [[u8]] {
+  relative = if path.size > 0 and path[0] == '/' { path[1..] } else { path }
+  if relative.size == 0 { [] } else { relative.parts('/') }
+}
+
+pub spec fn Steps.remaining(self) -> [[u8]] {
+  if @rest is some(text) { text.parts('/') } else { [] }
+}
+
 pub fn Steps.new(path: Str) -> Steps {
+  claim result.remaining() == steps_of(path)
+
   relative = path.trim_prefix("/")
   Steps { rest: if relative.is_empty() { none } else { relative } }
 }
 
 pub Steps is Iterator {
   fn next(edit self) -> Str? {
+    claim if result is some(step) {
+      (old self).remaining() == [step.bytes] + @remaining()
+    } else {
+      (old self).remaining().size == 0 and @remaining().size == 0
+    }
+
     (step, rest) = (try @rest).cut('/')
     @rest = rest
     step
   }
 }
 
+pub spec fn is_allowed_name(name: [u8]) -> Bool {
+  opaque
+
+  claim if result { 1 <= name.size <= max_name_size }
+
+  1 <= name.size <= 255 and name != "." and name != ".." and not name.has('/') and not name.has(';')
+}
+
 // An empty name, . and .. are refused, since a caller would expect them to mean some other place.
 pub fn is_name(name: Str) -> Bool {
+  claim result == is_allowed_name(name)
+
   1 <= name.size <= max_name_size
     and name != "."
     and name != ".."
@@ -32,6 +61,8 @@ pub fn is_name(name: Str) -> Bool {
 
 // Reads one step of an exact path. A name by itself has the label `*`.
 pub fn parse_exact_step(step: Str, path: Str) -> (Str, Label) fails Error {
+  claim if succeeds { is_allowed_name(result.0) }
+
   (name, label_text) = step.cut(';')
   if not is_name(name) { fail Error { reason: :bad_name, path } }
   label = Label.parse(label_text else "*") catch _ { fail Error { reason: :bad_label, path } }

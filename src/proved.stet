@@ -38,13 +38,6 @@ pub proof fn first_language_is_never_passed_over(
   claim selected(context, labels) is some(chosen) and chosen.language == offered.language
 }
 
-// This is why refusing a repeated label is all that it takes to prevent ties.
-pub proof fn only_equal_labels_tie(context: Context, a: Label, b: Label) {
-  require accepts(context, a)
-
-  claim (a == b) == (not beats(context, a, b) and not beats(context, b, a))
-}
-
 pub proof fn order_is_ignored(context: Context, labels: [Label], shuffled: [Label]) {
   require is_permutation(labels, shuffled)
 

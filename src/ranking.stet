@@ -44,3 +44,10 @@ pub spec fn beats(context: Context, label: Label, rival: Label) -> Bool {
     (label.width, label.height) > (rival.width, rival.height)
   }
 }
+
+// This is why refusing a repeated label is all that it takes to prevent ties.
+pub proof fn only_equal_labels_tie(context: Context, a: Label, b: Label) {
+  require accepts(context, a)
+
+  claim (a == b) == (not beats(context, a, b) and not beats(context, b, a))
+}

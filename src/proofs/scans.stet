@@ -4,6 +4,8 @@ part of catalog
 
 // The state of `Catalog.names` once it has read these entries.
 spec fn have_gathered(done: [Entry], directory: DirectoryId, names: [Named]) -> Bool {
+  opaque
+
   items_of_names(names) == items_of(done).filter(item => item.key.directory == directory)
     and keys_rise(names)
     and every named in names {

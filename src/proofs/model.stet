@@ -1,0 +1,151 @@
+// How a catalog's items give the model's nodes, and lemmas about both.
+
+part of model
+
+pub spec fn content_of(target: Target, area: [u8]) -> Content {
+  match target {
+    :file(extent) => :file(extent.bytes_in(area))
+    :directory(id) => :directory(id)
+  }
+}
+
+pub spec fn node_of(item: Item, area: [u8]) -> Node {
+  Node { key: item.key, label: item.variant.label, content: content_of(item.variant.target, area) }
+}
+
+pub spec fn nodes_of(items: [Item], area: [u8]) -> [Node] { items.map(item => node_of(item, area)) }
+
+pub proof fn moving_keeps_nodes(
+  items: [Item],
+  distances: Map<u32, u32>,
+  before: [u8],
+  after: [u8],
+) {
+  spec now = all_moved(items, distances)
+
+  require items_rise(items), files_are_apart(items, before)
+  require are_moved(files_of(items), distances, before, after)
+
+  claim items_rise(now),
+    files_are_apart(now, after),
+    nodes_of(now, after) == nodes_of(items, before)
+
+  prove every item in items {
+    if item.variant.target is :file(extent) { files_of(items).has(extent) }
+  }
+
+  prove every i in 0..items.size { node_of(now[i], after) == node_of(items[i], before) }
+}
+
+pub proof fn nodes_have_no_ties(items: [Item], area: [u8]) {
+  require items_rise(items)
+  claim has_no_ties(nodes_of(items, area))
+}
+
+// Without ties, only one choice is the best.
+pub proof fn best_is_unique(nodes: [Node], context: Context, key: EntryKey, choice: Node?) {
+  require has_no_ties(nodes), is_best_node(nodes, context, key, choice)
+  claim best_node(nodes, context, key) == choice
+
+  if choice is some(best) and best_node(nodes, context, key) is some(other) {
+    ranking.only_equal_labels_tie(context, best.label, other.label)
+  }
+}
+
+pub proof fn best_item_is_best_node(
+  all: [Item],
+  area: [u8],
+  context: Context,
+  key: EntryKey,
+  choice: Variant?,
+) {
+  spec node = choice.map(variant => node_of(Item { key, variant }, area))
+
+  require items_rise(all), items.is_best(all, key, context, choice)
+
+  claim best_node(nodes_of(all, area), context, key) == node
+
+  nodes_have_no_ties(all, area)
+  best_is_unique(nodes_of(all, area), context, key, node)
+}
+
+// A lookup never goes back, so a path is refused for the same reason as any start of it.
+pub proof fn refusal_is_final(nodes: [Node], context: Context, steps: [[u8]], count: Int) {
+  require 0 <= count <= steps.size
+  claim if follow(nodes, context, steps[..count]) is :refused(reason) {
+    follow(nodes, context, steps) == :refused(reason)
+  }
+
+  if count < steps.size {
+    refusal_is_final(nodes, context, steps[..steps.size - 1], count)
+  }
+}
+
+// Whether the files of all the other variants have the same bytes in both areas.
+pub spec fn keeps_files(
+  all: [Item],
+  key: EntryKey,
+  label: Label,
+  before: [u8],
+  after: [u8],
+) -> Bool {
+  every item in all {
+    if not item.is_at(key, label) and item.variant.target is :file(extent) {
+      extent.is_in(after) and extent.bytes_in(after) == extent.bytes_in(before)
+    }
+  }
+}
+
+pub proof fn update_is_a_change(
+  was: [Item],
+  now: [Item],
+  before: [u8],
+  after: [u8],
+  key: EntryKey,
+  label: Label,
+  target: Target?,
+) {
+  require files_are_apart(was, before), items.is_update(was, now, key, label, target)
+  require keeps_files(was, key, label, before, after)
+  require if target is some(:file(extent)) {
+    extent.is_in(after) and every item in was {
+      if not item.is_at(key, label) and item.variant.target is :file(other) {
+        other.is_apart_from(extent)
+      }
+    }
+  }
+
+  claim files_are_apart(now, after)
+  claim is_change(
+    nodes_of(was, before),
+    nodes_of(now, after),
+    key,
+    label,
+    target.map(it => content_of(it, after)),
+  )
+
+  prove every item in was {
+    item.is_at(key, label) or node_of(item, after) == node_of(item, before)
+  }
+
+  prove every item in was { nodes_of(was, before).has(node_of(item, before)) }
+  prove every item in now { nodes_of(now, after).has(node_of(item, after)) }
+}
+
+// What `is_change` leaves alone, a volume's rules needn't look at again.
+pub proof fn change_keeps_rules(
+  before: [Node],
+  after: [Node],
+  key: EntryKey,
+  label: Label,
+  content: Content?,
+  old_last: DirectoryId,
+  last: DirectoryId,
+) {
+  require has_allowed_names(before),
+    is_tree(before, old_last),
+    is_change(before, after, key, label, content)
+  require is_utf8(key.name), is_allowed_name(key.name), key.directory <= old_last <= last
+  require if content is some(:directory(id)) { old_last < id <= last }
+  claim has_allowed_names(after), is_tree(after, last)
+}
