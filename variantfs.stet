@@ -86,6 +86,8 @@ pub fn Volume.new(capacity: Capacity) -> Volume {
 
 // Turns what `to_image` returned back into a volume, after checking all of it.
 pub fn Volume.mount(take bytes: List<u8>) -> Volume fails BadImage {
+  claim never panics
+
   (catalog, last_directory) = image.mount(bytes)
   Volume { catalog, last_directory }
 }

@@ -7,11 +7,15 @@
 // Mounting works out everything else from the blocks. Anyone can make a checksum match, so it also
 // checks all that the rest of the package takes for granted.
 
+must only panic explicitly
+
 import crc
-import ./catalog { Catalog }
+import ./catalog { Catalog, items_of_names, names_have_the_items }
 import ./disk { Disk, header_size }
+import ./items { Item }
 import ./label { Label }
-import ./path { is_name }
+import ./model
+import ./path { is_allowed_name, is_name }
 import ./variant { DirectoryId, root }
 
 const magic = "variant1"
@@ -40,6 +44,13 @@ pub fn of_disk(disk: Disk) -> List<u8> {
 
 // Returns an image's catalog, and its highest directory id.
 pub fn mount(take bytes: List<u8>) -> (Catalog, DirectoryId) fails BadImage {
+  claim never panics
+  claim if succeeds {
+    result.0.is_sound()
+      and model.has_allowed_names(result.0.nodes())
+      and model.is_tree(result.0.nodes(), result.1)
+  }
+
   if bytes.size < header_size or not bytes.starts_with(magic) { fail :not_an_image }
   if bytes.load_be32(checksum_at) != checksum(bytes) { fail :bad_checksum }
   block_count = bytes.load_be32(block_count_at)
@@ -48,13 +59,24 @@ pub fn mount(take bytes: List<u8>) -> (Catalog, DirectoryId) fails BadImage {
   if not has_valid_entries(catalog) { fail :bad_blocks }
   last_directory = last_directory_of_tree(catalog) else fail :bad_tree
   if not catalog.disk.adopt_files(catalog.files()) { fail :bad_files }
+  proof items.files_are_listed(catalog.items(), catalog.disk.file_area())
+  proof tree_of_nodes(catalog.items(), catalog.disk.file_area(), last_directory)
   (catalog, last_directory)
 }
 
-fn checksum(bytes: [u8]) -> u32 { crc.crc32c(0, bytes[block_count_at..]) }
+fn checksum(bytes: [u8]) -> u32 {
+  require bytes.size >= header_size
+
+  crc.crc32c(0, bytes[block_count_at..])
+}
 
 // Whether each name, label and record is one that this package could have written.
 fn has_valid_entries(catalog: Catalog) -> Bool {
+  proved require catalog.is_valid()
+  claim if result {
+    every item in catalog.items() { is_utf8(item.key.name) and is_allowed_name(item.key.name) }
+  }
+
   var labels = Set<Label>()
   for entry in catalog.entries() {
     name = entry.key.name.utf8() else return false
@@ -68,17 +90,79 @@ fn has_valid_entries(catalog: Catalog) -> Bool {
 
 // Returns none if a directory is reached twice, or has entries and isn't reached at all.
 fn last_directory_of_tree(catalog: Catalog) -> DirectoryId? {
+  proved require catalog.is_valid()
+  claim if result is some(last) {
+    every item in catalog.items() { item.key.directory <= last }
+      and lead_apart(catalog.items(), last)
+  }
+
   var reached = Set.of([root]), pending: List<DirectoryId> = [root]
+  spec var seen: [Item] = []
   while pending.pop() is some(directory) {
-    for named in catalog.names(directory) {
-      for stored in named.variants {
+    invariant reached.has(root), lead_into(seen, reached)
+    invariant every item in catalog.items() {
+      not reached.has(item.key.directory) or pending.has(item.key.directory) or seen.has(item)
+    }
+
+    names = catalog.names(directory)
+    spec earlier = seen
+    for i, named in names {
+      invariant reached.has(root),
+        lead_into(seen, reached),
+        seen == earlier + items_of_names(names[..i])
+      invariant every item in catalog.items() {
+        not reached.has(item.key.directory)
+          or pending.has(item.key.directory)
+          or earlier.has(item)
+          or item.key.directory == directory
+      }
+
+      for j, stored in named.variants {
+        invariant reached.has(root), lead_into(seen, reached)
+        invariant seen
+          == earlier + items_of_names(names[..i]) + items.tagged(named.key, named.variants[..j])
+        invariant every item in catalog.items() {
+          not reached.has(item.key.directory)
+            or pending.has(item.key.directory)
+            or earlier.has(item)
+            or item.key.directory == directory
+        }
+
+        spec seen = seen + [Item { key: named.key, variant: stored }]
         :directory(child) = stored.target else continue
         if not reached.add(child) { return none }
         pending.push(child)
       }
     }
+
+    proof names_have_the_items(catalog.items(), directory, names)
   }
 
   if not catalog.entries().all(entry => reached.has(entry.key.directory)) { return none }
   reached.keys().max()
+}
+
+// Whether the items lead to different directories, which have all been reached and aren't the root.
+spec fn lead_into(seen: [Item], reached: Set<DirectoryId>) -> Bool {
+  every item in seen {
+    if item.variant.target is :directory(id) {
+      id != root
+        and reached.has(id)
+        and every other in seen { other.variant.target != item.variant.target or other == item }
+    }
+  }
+}
+
+spec fn lead_apart(all: [Item], last: DirectoryId) -> Bool {
+  every item in all {
+    if item.variant.target is :directory(id) {
+      root < id <= last
+        and every other in all { other.variant.target != item.variant.target or other == item }
+    }
+  }
+}
+
+proof fn tree_of_nodes(all: [Item], area: [u8], last: DirectoryId) {
+  require every item in all { item.key.directory <= last }, lead_apart(all, last)
+  claim model.is_tree(model.nodes_of(all, area), last)
 }

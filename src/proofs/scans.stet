@@ -61,6 +61,13 @@ proof fn gathered_names_are_all(catalog: Catalog, directory: DirectoryId, names:
   }
 }
 
+pub proof fn names_have_the_items(all: [Item], directory: DirectoryId, names: [Named]) {
+  require are_names_in(all, directory, names)
+  claim every item in all {
+    item.key.directory != directory or items_of_names(names).has(item)
+  }
+}
+
 pub proof fn items_of_names_rise(names: [Named]) {
   require keys_rise(names), every named in names { labels_rise(named.variants) }
   claim items_rise(items_of_names(names))
