@@ -286,6 +286,10 @@ pub fn Volume.remove(edit self, path: Str) fails Error {
 // Returns a copy with only the variants that some context of the fleet gets. It has no free space
 // until it's resized.
 pub fn Volume.trimmed(self, fleet: [Context]) -> Volume {
+  claim every node in result.nodes() { @nodes().has(node) }
+  claim every context in fleet { model.reads_the_same(@nodes(), result.nodes(), context) }
+
+  proof model.tree_of_items(@catalog.items(), @catalog.disk.file_area(), @last_directory)
   Volume { catalog: trim.trimmed(@catalog, fleet), last_directory: @last_directory }
 }
 

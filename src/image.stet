@@ -60,7 +60,7 @@ pub fn mount(take bytes: List<u8>) -> (Catalog, DirectoryId) fails BadImage {
   last_directory = last_directory_of_tree(catalog) else fail :bad_tree
   if not catalog.disk.adopt_files(catalog.files()) { fail :bad_files }
   proof items.files_are_listed(catalog.items(), catalog.disk.file_area())
-  proof tree_of_nodes(catalog.items(), catalog.disk.file_area(), last_directory)
+  proof model.tree_of_items(catalog.items(), catalog.disk.file_area(), last_directory)
   (catalog, last_directory)
 }
 
@@ -92,8 +92,7 @@ fn has_valid_entries(catalog: Catalog) -> Bool {
 fn last_directory_of_tree(catalog: Catalog) -> DirectoryId? {
   proved require catalog.is_valid()
   claim if result is some(last) {
-    every item in catalog.items() { item.key.directory <= last }
-      and lead_apart(catalog.items(), last)
+    model.has_one_parent_each(catalog.items()) and model.ids_are_at_most(catalog.items(), last)
   }
 
   var reached = Set.of([root]), pending: List<DirectoryId> = [root]
@@ -142,27 +141,9 @@ fn last_directory_of_tree(catalog: Catalog) -> DirectoryId? {
   reached.keys().max()
 }
 
-// Whether the items lead to different directories, which have all been reached and aren't the root.
+// Whether the items lead to different directories, which have all been reached.
 spec fn lead_into(seen: [Item], reached: Set<DirectoryId>) -> Bool {
-  every item in seen {
-    if item.variant.target is :directory(id) {
-      id != root
-        and reached.has(id)
-        and every other in seen { other.variant.target != item.variant.target or other == item }
-    }
+  model.has_one_parent_each(seen) and every item in seen {
+    if item.variant.target is :directory(id) { reached.has(id) }
   }
-}
-
-spec fn lead_apart(all: [Item], last: DirectoryId) -> Bool {
-  every item in all {
-    if item.variant.target is :directory(id) {
-      root < id <= last
-        and every other in all { other.variant.target != item.variant.target or other == item }
-    }
-  }
-}
-
-proof fn tree_of_nodes(all: [Item], area: [u8], last: DirectoryId) {
-  require every item in all { item.key.directory <= last }, lead_apart(all, last)
-  claim model.is_tree(model.nodes_of(all, area), last)
 }

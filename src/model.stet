@@ -113,3 +113,12 @@ pub spec fn follow(nodes: [Node], context: Context, steps: [[u8]]) -> Outcome {
   name = steps.last() else return :found(Label.neutral(), :directory(root))
   step_from(nodes, context, follow(nodes, context, steps[..steps.size - 1]), name)
 }
+
+pub spec data Route { steps: [[u8]] }
+
+// Whether every path has the same outcome for this context in both volumes.
+pub spec fn reads_the_same(first: [Node], second: [Node], context: Context) -> Bool {
+  every route: Route {
+    follow(first, context, route.steps) == follow(second, context, route.steps)
+  }
+}

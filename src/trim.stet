@@ -1,60 +1,245 @@
 // Copies the part of a volume that a fleet of contexts can read.
 
-import ./catalog { Catalog, Named }
+part proofs/trim
+
+import ./block { EntryKey }
+import ./catalog { Catalog, Named, items_of_names, keys_rise }
 import ./context { Context }
 import ./disk { Disk }
-import ./variant { DirectoryId, root }
+import ./items { Item, files_are_apart, is_best, is_best_of, items_rise, tagged }
+import ./model { follow, has_one_parent_each, nodes_of, reads_the_same }
+import ./ranking
+import ./variant { DirectoryId, Variant, labels_rise, root }
 
 // A directory, and the contexts that get it. Only they have a say in what it keeps.
 data Visit { directory: DirectoryId, readers: List<read Context> }
 
 pub fn trimmed(source: Catalog, fleet: [Context]) -> Catalog {
+  proved require source.is_sound(), has_one_parent_each(source.items())
+  claim result.is_sound(), every node in result.nodes() { source.nodes().has(node) }
+  claim every context in fleet { reads_the_same(source.nodes(), result.nodes(), context) }
+
   var kept = selected_names(source, fleet)
+  spec selected = kept
 
   // Part of a volume never takes more room than all of it.
   var disk = Disk.new(source.disk.used_bytes())
-  for edit named in kept {
-    for edit stored in named.variants {
-      if edit stored.target is :file(extent) { extent = disk.store(source.disk.contents(extent)) }
-    }
-  }
-
+  copy_files(edit kept, source.disk, edit disk)
   var catalog = Catalog.of_names(disk, kept)
   catalog.disk.resize(catalog.disk.used_bytes())
+  prove catalog.nodes() == nodes_of(items_of_names(selected), source.disk.file_area())
   catalog
+}
+
+// Stores each file on another disk, and points its variant there.
+fn copy_files(edit names: List<Named>, source: Disk, edit disk: Disk) {
+  spec originals = old names
+  claim disk.block_count == old disk.block_count, have_same_labels(originals, names)
+  claim is_copy(
+    items_of_names(originals),
+    source.file_area(),
+    items_of_names(names),
+    disk.file_area(),
+  )
+
+  for i in 0..names.size {
+    invariant disk.block_count == old disk.block_count, names.size == originals.size
+    invariant have_same_labels(originals[..i], names[..i]), names[i..] == originals[i..]
+    invariant is_copy(
+      items_of_names(originals[..i]),
+      source.file_area(),
+      items_of_names(names[..i]),
+      disk.file_area(),
+    )
+
+    spec done = names[..i]
+    copy_variants(
+      edit names[i],
+      source,
+      edit disk,
+      proof_only(items_of_names(originals[..i])),
+      proof_only(items_of_names(done)),
+    )
+    prove names[..i + 1] == done + [names[i]], originals[..i + 1] == originals[..i] + [originals[i]]
+  }
+}
+
+fn copy_variants(
+  edit named: Named,
+  source: Disk,
+  edit disk: Disk,
+  originals: ProofOnly<List<Item>>,
+  copies: ProofOnly<List<Item>>,
+) {
+  spec was = old named
+  proved require is_copy(originals, source.file_area(), copies, disk.file_area())
+  claim disk.block_count == old disk.block_count, has_same_labels(was, named)
+  claim is_copy(
+    originals + tagged(was.key, was.variants),
+    source.file_area(),
+    copies + tagged(was.key, named.variants),
+    disk.file_area(),
+  )
+
+  for i in 0..named.variants.size {
+    invariant disk.block_count == old disk.block_count, has_same_labels(was, named)
+    invariant named.variants[i..] == was.variants[i..]
+    invariant is_copy(
+      originals + tagged(was.key, was.variants[..i]),
+      source.file_area(),
+      copies + tagged(was.key, named.variants[..i]),
+      disk.file_area(),
+    )
+
+    spec done = named.variants[..i]
+    spec area = disk.file_area()
+    if named.variants[i].target is :file(extent) {
+      named.variants[i].target = :file(disk.store(source.contents(extent)))
+    }
+
+    proof one_more_is_copied(
+      originals + tagged(was.key, was.variants[..i]),
+      copies + tagged(was.key, done),
+      Item { key: was.key, variant: was.variants[i] },
+      Item { key: was.key, variant: named.variants[i] },
+      source.file_area(),
+      area,
+      disk.file_area(),
+    )
+    prove named.variants[..i + 1] == done + [named.variants[i]]
+  }
 }
 
 // Returns the names that the fleet can open, in order of key, with just the variants that it gets.
 fn selected_names(source: Catalog, fleet: [Context]) -> List<Named> {
-  from source
-
-  var everyone = List<read Context>()
-  for context in fleet { everyone.push(context) }
-  var kept = List<Named>(), pending: List<Visit> = [Visit { directory: root, readers: everyone }]
-  while pending.pop() is some(visit) {
-    for named in source.names(visit.directory) {
-      readers_by_choice = group_by_choice(visit.readers, named)
-      if readers_by_choice.is_empty() { continue }
-      variants = readers_by_choice.keys().sorted().map(position => named.variants[position])
-      kept.push(Named { key: named.key, variants })
-      for position, readers in readers_by_choice {
-        if named.variants[position].target is :directory(directory) {
-          pending.push(Visit { directory, readers })
-        }
-      }
-    }
+  from source, fleet
+  spec all = source.items()
+  spec area = source.disk.file_area()
+  proved require source.is_valid(), has_one_parent_each(all)
+  claim keys_rise(result), are_parts_of(all, result)
+  claim every context in fleet {
+    reads_the_same(source.nodes(), nodes_of(items_of_names(result), area), context)
   }
 
+  var everyone = List<read Context>()
+  for i, context in fleet {
+    invariant every reader in fleet[..i] { everyone.has(reader) }
+
+    everyone.push(context)
+  }
+
+  var kept = List<Named>(), pending: List<Visit> = [Visit { directory: root, readers: everyone }]
+  spec var visited: [Visit] = []
+  while pending.pop() is some(visit) {
+    invariant is_walk(all, kept, visited, pending)
+    invariant every context in fleet {
+      reaches(visited, root, context) or reaches(pending, root, context)
+    }
+
+    (names, children) = select_in(source, visit.directory, visit.readers)
+    proof walk_goes_on(all, kept, visited, pending, visit, names, children)
+    spec visited = visited + [visit]
+    kept.append(names)
+    pending.append(children)
+  }
+
+  spec unsorted = kept
   kept.sort_by_int(named => Int(named.key.directory))
+  proof sorting_ends_the_walk(all, unsorted, kept, visited)
+  prove every context in fleet {
+    reads_the_same(source.nodes(), nodes_of(items_of_names(kept), area), context)
+  } by {
+    walk_keeps_reads(all, items_of_names(kept), area, visited, context)
+  }
+
   kept
 }
 
+// Returns what a directory keeps, and the visits to the directories among that.
+fn select_in(
+  source: Catalog,
+  directory: DirectoryId,
+  readers: [read Context],
+) -> (List<Named>, List<Visit>) {
+  from source, readers
+  spec visit = Visit { directory, readers }
+  spec all = source.items()
+  proved require source.is_valid(), has_one_parent_each(all)
+  claim is_selection(all, visit, result.0, result.1)
+
+  names = source.names(directory)
+  var kept = List<Named>(), children = List<Visit>()
+  for i, named in names {
+    invariant has_selected(all, visit, names[..i], kept, children)
+
+    (variants, more) = select_variants(named, readers)
+    proof selection_goes_on(all, visit, names, i, kept, children, variants, more)
+    if not variants.is_empty() { kept.push(Named { key: named.key, variants }) }
+    children.append(more)
+  }
+
+  proof selection_ends(all, visit, names, kept, children)
+  (kept, children)
+}
+
+fn select_variants(named: Named, readers: [read Context]) -> (List<Variant>, List<Visit>) {
+  from readers
+  proved require labels_rise(named.variants)
+  claim are_choices(named.variants, readers, result.0, result.1)
+
+  groups = group_by_choice(readers, named)
+  positions = groups.keys().sorted()
+  prove every j in 0..positions.size {
+    every i in 0..j { positions[i] < positions[j] }
+  }
+
+  var variants = List<Variant>(), children = List<Visit>()
+  for i, position in positions {
+    invariant variants.size == i, every j in 0..i { variants[j] == named.variants[positions[j]] }
+    invariant children.map(child => child.directory) == directories_of(variants)
+    invariant every j in 0..i {
+      if variants[j].target is :directory(id) {
+        every reader in groups[positions[j]] { reaches(children, id, reader) }
+      }
+    }
+
+    chosen = named.variants[position]
+    variants.push(chosen)
+    if chosen.target is :directory(directory) {
+      children.push(Visit { directory, readers: groups[position] })
+    }
+  }
+
+  prove every reader in readers {
+    every one in named.variants {
+      if is_best_of(named.variants, reader, one) {
+        variants.has(one) and if one.target is :directory(id) { reaches(children, id, reader) }
+      }
+    }
+  } by {
+    prove any position in positions {
+      named.variants[position] == one and groups[position].has(reader)
+    }
+  }
+
+  (variants, children)
+}
+
+// Returns the readers of each variant that has any, by its position.
 fn group_by_choice(readers: [read Context], named: Named) -> Map<Int, List<read Context>> {
   from readers
+  proved require labels_rise(named.variants)
+  claim every position, _ in result { 0 <= position < named.variants.size }
+  claim every reader in readers { is_grouped(named.variants, reader, result) }
 
   var groups = Map<Int, List<read Context>>()
-  for reader in readers {
-    if named.choice(reader) is some(position) { groups.get_or_insert(position, []).push(reader) }
+  for i, reader in readers {
+    invariant every position, _ in groups { 0 <= position < named.variants.size }
+    invariant every earlier in readers[..i] { is_grouped(named.variants, earlier, groups) }
+
+    choice = named.choice(reader)
+    proof only_one_is_best(named.variants, reader, choice)
+    if choice is some(position) { groups.get_or_insert(position, []).push(reader) }
   }
 
   groups

@@ -149,3 +149,36 @@ pub proof fn change_keeps_rules(
   require if content is some(:directory(id)) { old_last < id <= last }
   claim has_allowed_names(after), is_tree(after, last)
 }
+
+// Dropping any variants but a context's own doesn't change what it gets.
+pub proof fn losers_can_be_dropped(nodes: [Node], kept: [Node], context: Context, key: EntryKey) {
+  require has_no_ties(nodes), every node in kept { nodes.has(node) }
+  require if best_node(nodes, context, key) is some(best) { kept.has(best) }
+  claim best_node(kept, context, key) == best_node(nodes, context, key)
+
+  best_is_unique(kept, context, key, best_node(nodes, context, key))
+}
+
+// No item leads to the root, and no two lead to one directory.
+pub spec fn has_one_parent_each(all: [Item]) -> Bool {
+  every item in all {
+    if item.variant.target is :directory(id) {
+      id != root
+        and every other in all { other.variant.target != item.variant.target or other == item }
+    }
+  }
+}
+
+pub proof fn tree_of_items(all: [Item], area: [u8], last: DirectoryId) {
+  require items_rise(all)
+  claim is_tree(nodes_of(all, area), last)
+    == (has_one_parent_each(all) and ids_are_at_most(all, last))
+
+  prove every item in all { nodes_of(all, area).has(node_of(item, area)) }
+}
+
+pub spec fn ids_are_at_most(all: [Item], last: DirectoryId) -> Bool {
+  every item in all {
+    item.key.directory <= last and if item.variant.target is :directory(id) { id <= last }
+  }
+}

@@ -1,0 +1,449 @@
+// Why a trimmed volume reads the same: each directory is visited once, with every context that gets
+// it, and keeps each one's best variant of each name.
+
+part of trim
+
+spec fn reaches(visits: [Visit], directory: DirectoryId, context: Context) -> Bool {
+  any visit in visits { visit.directory == directory and visit.readers.has(context) }
+}
+
+spec fn is_grouped(
+  variants: [Variant],
+  reader: Context,
+  groups: Map<Int, List<read Context>>,
+) -> Bool {
+  every position, one in variants {
+    if is_best_of(variants, reader, one) {
+      groups.get(position) is some(group) and group.has(reader)
+    }
+  }
+}
+
+proof fn only_one_is_best(variants: [Variant], reader: Context, choice: Int?) {
+  require labels_rise(variants)
+  require if choice is some(position) {
+    0 <= position < variants.size and is_best_of(variants, reader, variants[position])
+  } else {
+    is_best_of(variants, reader, none)
+  }
+
+  claim every position, one in variants {
+    if is_best_of(variants, reader, one) { choice == position }
+  } by {
+    if choice is some(chosen) {
+      ranking.only_equal_labels_tie(reader, variants[chosen].label, one.label)
+    }
+  }
+}
+
+spec fn directories_of(variants: [Variant]) -> [DirectoryId] {
+  variants.flat_map(one => if one.target is :directory(id) { [id] } else { [] })
+}
+
+// Whether `kept` has each reader's best of a name's variants, and `children` visits its
+// directories.
+spec fn are_choices(
+  variants: [Variant],
+  readers: [read Context],
+  kept: [Variant],
+  children: [Visit],
+) -> Bool {
+  labels_rise(kept)
+    and (every one in kept { variants.has(one) })
+    and children.map(child => child.directory) == directories_of(kept)
+    and every reader in readers {
+      every one in variants {
+        if is_best_of(variants, reader, one) {
+          kept.has(one) and if one.target is :directory(id) { reaches(children, id, reader) }
+        }
+      }
+    }
+}
+
+spec fn are_parts_of(all: [Item], names: [Named]) -> Bool {
+  every named in names {
+    labels_rise(named.variants)
+      and every one in named.variants { all.has(Item { key: named.key, variant: one }) }
+  }
+}
+
+spec fn are_distinct(visits: [Visit]) -> Bool {
+  every j in 0..visits.size {
+    every i in 0..j { visits[i].directory != visits[j].directory }
+  }
+}
+
+// If this is a reader's best variant, it's kept, and the reader goes on to its directory.
+spec fn is_served(all: [Item], item: Item, reader: Context, kept: [Item], visits: [Visit]) -> Bool {
+  if is_best(all, item.key, reader, item.variant) {
+    kept.has(item) and if item.variant.target is :directory(id) { reaches(visits, id, reader) }
+  } else {
+    true
+  }
+}
+
+spec fn serves(all: [Item], visit: Visit, kept: [Item], visits: [Visit]) -> Bool {
+  every reader in visit.readers {
+    every item in all {
+      item.key.directory != visit.directory or is_served(all, item, reader, kept, visits)
+    }
+  }
+}
+
+// The state of `select_in` once it has gone through these names.
+spec fn has_selected(
+  all: [Item],
+  visit: Visit,
+  done: [Named],
+  kept: [Named],
+  children: [Visit],
+) -> Bool {
+  opaque
+
+  keys_rise(kept)
+    and are_parts_of(all, kept)
+    and (every named in kept {
+      any source in done { source.key == named.key }
+    })
+    and are_distinct(children)
+    and (every child in children {
+      any item in all {
+        item.variant.target == :directory(child.directory)
+          and any source in done { source.key == item.key }
+      }
+    })
+    and every reader in visit.readers {
+      every item in all {
+        if any source in done { source.key == item.key } {
+          is_served(all, item, reader, items_of_names(kept), children)
+        }
+      }
+    }
+}
+
+proof fn children_are_distinct(all: [Item], key: EntryKey, variants: [Variant]) {
+  spec ids = directories_of(variants)
+
+  require has_one_parent_each(all), labels_rise(variants)
+  require every one in variants { all.has(Item { key, variant: one }) }
+
+  claim every id in ids {
+    any one in variants { one.target == :directory(id) }
+  }
+
+  claim every j in 0..ids.size {
+    every i in 0..j { ids[i] != ids[j] }
+  }
+
+  if variants.last() is some(last) {
+    spec earlier = variants[..variants.size - 1]
+    children_are_distinct(all, key, earlier)
+    prove ids == directories_of(earlier) + directories_of([last])
+  }
+}
+
+proof fn selection_goes_on(
+  all: [Item],
+  visit: Visit,
+  names: [Named],
+  at: Int,
+  kept: [Named],
+  children: [Visit],
+  variants: List<Variant>,
+  more: [Visit],
+) {
+  spec key = names[at].key
+  spec now = if variants.size == 0 { kept } else { kept + [Named { key, variants }] }
+
+  require has_one_parent_each(all),
+    catalog.are_names_in(all, visit.directory, names),
+    0 <= at < names.size
+  require has_selected(all, visit, names[..at], kept, children)
+  require are_choices(names[at].variants, visit.readers, variants, more)
+
+  claim has_selected(all, visit, names[..at + 1], now, children + more)
+
+  unfold has_selected(all, visit, names[..at], kept, children)
+  unfold has_selected(all, visit, names[..at + 1], now, children + more)
+  children_are_distinct(all, key, variants)
+  prove every source in names[..at] { source.key < key }
+  prove every i in 0..more.size { more[i].directory == directories_of(variants)[i] }
+  prove every child in more {
+    any item in all {
+      item.key == key and item.variant.target == :directory(child.directory)
+    }
+  }
+
+  prove are_distinct(more)
+  prove every child in children {
+    every other in more { child.directory != other.directory }
+  }
+
+  prove are_distinct(children + more)
+  prove items_of_names(now) == items_of_names(kept) + tagged(key, variants)
+  prove every reader in visit.readers {
+    every item in all {
+      item.key != key or is_served(all, item, reader, items_of_names(now), children + more)
+    }
+  } by {
+    prove is_best_of(names[at].variants, reader, item.variant)
+    prove tagged(key, variants).has(item)
+  }
+}
+
+spec fn is_selection(all: [Item], visit: Visit, kept: [Named], children: [Visit]) -> Bool {
+  keys_rise(kept)
+    and are_parts_of(all, kept)
+    and (every named in kept { named.key.directory == visit.directory })
+    and are_distinct(children)
+    and (every child in children { has_parent_in(all, [visit], child) })
+    and serves(all, visit, items_of_names(kept), children)
+}
+
+spec fn has_parent_in(all: [Item], visited: [Visit], child: Visit) -> Bool {
+  any item in all {
+    item.variant.target == :directory(child.directory) and is_visited(visited, item.key.directory)
+  }
+}
+
+spec fn is_visited(visited: [Visit], directory: DirectoryId) -> Bool {
+  any visit in visited { visit.directory == directory }
+}
+
+proof fn selection_ends(
+  all: [Item],
+  visit: Visit,
+  names: [Named],
+  kept: [Named],
+  children: [Visit],
+) {
+  require catalog.are_names_in(all, visit.directory, names),
+    has_selected(all, visit, names, kept, children)
+  claim is_selection(all, visit, kept, children)
+
+  unfold has_selected(all, visit, names, kept, children)
+}
+
+spec fn rise_in_each_directory(names: [Named]) -> Bool {
+  every j in 0..names.size {
+    every i in 0..j {
+      names[i].key.directory != names[j].key.directory or names[i].key < names[j].key
+    }
+  }
+}
+
+// The state of `selected_names`.
+spec fn is_walk(all: [Item], kept: [Named], visited: [Visit], pending: [Visit]) -> Bool {
+  opaque
+
+  rise_in_each_directory(kept)
+    and are_parts_of(all, kept)
+    and (every named in kept { is_visited(visited, named.key.directory) })
+    and are_distinct(pending)
+    and (every visit in pending { not is_visited(visited, visit.directory) })
+    and (every visit in visited + pending {
+      visit.directory == root or has_parent_in(all, visited, visit)
+    })
+    and every visit in visited { serves(all, visit, items_of_names(kept), visited + pending) }
+}
+
+proof fn walk_goes_on(
+  all: [Item],
+  kept: [Named],
+  visited: [Visit],
+  pending: [Visit],
+  visit: Visit,
+  names: [Named],
+  children: [Visit],
+) {
+  spec before = visited + (pending + [visit])
+  spec after = (visited + [visit]) + (pending + children)
+
+  require has_one_parent_each(all), is_walk(all, kept, visited, pending + [visit])
+  require is_selection(all, visit, names, children)
+
+  claim is_walk(all, kept + names, visited + [visit], pending + children)
+
+  unfold is_walk(all, kept, visited, pending + [visit])
+  unfold is_walk(all, kept + names, visited + [visit], pending + children)
+  prove (pending + [visit])[pending.size] == visit
+  prove not is_visited(visited, visit.directory),
+    every other in pending { other.directory != visit.directory }
+
+  // A child's only parent is this directory, which hadn't been visited.
+  prove every child in children {
+    every other in before { other.directory != child.directory }
+  }
+
+  prove every other in before { after.has(other) }
+  prove every other in children { after.has(other) }
+  prove every other in after { before.has(other) or children.has(other) }
+  prove are_distinct(pending + children)
+  prove rise_in_each_directory(kept + names)
+  prove every other in after {
+    other.directory == root or has_parent_in(all, visited + [visit], other)
+  }
+
+  prove every other in visited { serves(all, other, items_of_names(kept + names), after) } by {
+    more_still_serves(all, other, items_of_names(kept), before, items_of_names(kept + names), after)
+  }
+
+  more_still_serves(
+    all,
+    visit,
+    items_of_names(names),
+    children,
+    items_of_names(kept + names),
+    after,
+  )
+}
+
+proof fn more_still_serves(
+  all: [Item],
+  visit: Visit,
+  kept: [Item],
+  visits: [Visit],
+  more_kept: [Item],
+  more_visits: [Visit],
+) {
+  require serves(all, visit, kept, visits)
+  require every item in kept { more_kept.has(item) },
+    every other in visits { more_visits.has(other) }
+  claim serves(all, visit, more_kept, more_visits)
+}
+
+proof fn sorting_ends_the_walk(all: [Item], unsorted: [Named], kept: [Named], visited: [Visit]) {
+  require is_walk(all, unsorted, visited, []), is_permutation(kept, unsorted)
+  require kept.sorted((a, b) => Int(a.key.directory) < Int(b.key.directory))
+  require keeps_ties(kept, unsorted, (a, b) => Int(a.key.directory) < Int(b.key.directory))
+  claim keys_rise(kept),
+    are_parts_of(all, kept),
+    every item in items_of_names(kept) { all.has(item) }
+  claim every visit in visited { serves(all, visit, items_of_names(kept), visited) } by {
+    unfold is_walk(all, unsorted, visited, [])
+    prove every item in items_of_names(unsorted) { items_of_names(kept).has(item) }
+    more_still_serves(all, visit, items_of_names(unsorted), visited, items_of_names(kept), visited)
+  }
+
+  unfold is_walk(all, unsorted, visited, [])
+}
+
+spec fn is_closed(all: [Item], kept: [Item], visited: [Visit]) -> Bool {
+  items_rise(all)
+    and (every item in kept { all.has(item) })
+    and every visit in visited { serves(all, visit, kept, visited) }
+}
+
+proof fn walk_keeps_reads(
+  all: [Item],
+  kept: [Item],
+  area: [u8],
+  visited: [Visit],
+  context: Context,
+) {
+  require is_closed(all, kept, visited), reaches(visited, root, context)
+  claim reads_the_same(nodes_of(all, area), nodes_of(kept, area), context)
+
+  prove every route: model.Route {
+    follow(nodes_of(all, area), context, route.steps)
+      == follow(nodes_of(kept, area), context, route.steps)
+  } by {
+    walk_keeps_route(all, kept, area, visited, context, route.steps)
+  }
+}
+
+proof fn walk_keeps_route(
+  all: [Item],
+  kept: [Item],
+  area: [u8],
+  visited: [Visit],
+  context: Context,
+  steps: [[u8]],
+) {
+  spec outcome = follow(nodes_of(all, area), context, steps)
+
+  require is_closed(all, kept, visited), reaches(visited, root, context)
+
+  claim follow(nodes_of(kept, area), context, steps) == outcome
+  claim if outcome is :found(_, :directory(id)) { reaches(visited, id, context) }
+
+  if steps.last() is some(name) {
+    spec earlier = steps[..steps.size - 1]
+    walk_keeps_route(all, kept, area, visited, context, earlier)
+    if follow(nodes_of(all, area), context, earlier) is :found(_, :directory(directory))
+        and name.size <= 255 {
+      walk_keeps_best(all, kept, area, visited, context, EntryKey { directory, name })
+    }
+  }
+}
+
+proof fn walk_keeps_best(
+  all: [Item],
+  kept: [Item],
+  area: [u8],
+  visited: [Visit],
+  context: Context,
+  key: EntryKey,
+) {
+  spec best = model.best_node(nodes_of(all, area), context, key)
+
+  require is_closed(all, kept, visited), reaches(visited, key.directory, context)
+
+  claim model.best_node(nodes_of(kept, area), context, key) == best
+  claim if best is some(node) and node.content is :directory(id) { reaches(visited, id, context) }
+
+  model.nodes_have_no_ties(all, area)
+  prove every item in all { nodes_of(all, area).has(model.node_of(item, area)) }
+  prove every node in nodes_of(kept, area) { nodes_of(all, area).has(node) }
+  if best is some(node)
+      and all.first_where(item => model.node_of(item, area) == node) is some(item) {
+    prove is_best(all, key, context, item.variant)
+    prove is_served(all, item, context, kept, visited)
+    prove nodes_of(kept, area).has(node)
+  }
+
+  model.losers_can_be_dropped(nodes_of(all, area), nodes_of(kept, area), context, key)
+}
+
+spec fn has_same_labels(original: Named, named: Named) -> Bool {
+  named.key == original.key
+    and named.variants.size == original.variants.size
+    and every i, one in named.variants { one.label == original.variants[i].label }
+}
+
+spec fn have_same_labels(originals: [Named], names: [Named]) -> Bool {
+  names.size == originals.size and every i, named in names { has_same_labels(originals[i], named) }
+}
+
+spec fn is_copy(originals: [Item], source: [u8], copies: [Item], area: [u8]) -> Bool {
+  opaque
+
+  nodes_of(copies, area) == nodes_of(originals, source) and files_are_apart(copies, area)
+}
+
+proof fn one_more_is_copied(
+  originals: [Item],
+  copies: [Item],
+  original: Item,
+  added: Item,
+  source: [u8],
+  before: [u8],
+  after: [u8],
+) {
+  require is_copy(originals, source, copies, before)
+  require model.node_of(added, after) == model.node_of(original, source)
+  require if added.variant.target is :file(extent) {
+    extent.is_in(after) and disk.keeps_others(before, after, extent) and every other: disk.Extent {
+      if other.is_in(before) { other.is_apart_from(extent) }
+    }
+  } else {
+    after == before
+  }
+
+  claim is_copy(originals + [original], source, copies + [added], after)
+
+  unfold is_copy(originals, source, copies, before)
+  prove every item in copies { model.node_of(item, after) == model.node_of(item, before) }
+  prove nodes_of(copies, after) == nodes_of(copies, before)
+  prove files_are_apart(copies + [added], after)
+}
