@@ -64,6 +64,12 @@ pub type Volume { catalog: Catalog, last_directory: DirectoryId = root }
 // Every variant on the volume, with its contents.
 pub spec fn Volume.nodes(self) -> [Node] { @catalog.nodes() }
 
+pub proof fn no_volume_has_a_tie(volume: Volume) {
+  claim model.has_no_ties(volume.nodes())
+
+  model.nodes_have_no_ties(volume.catalog.items(), volume.catalog.disk.file_area())
+}
+
 // Where a path leads by the rules in src/model.stet.
 pub spec fn Volume.outcome(self, context: Context, path: [u8]) -> Outcome {
   follow(@nodes(), context, steps_of(path))

@@ -1,66 +1,132 @@
-// Laws about the choice among one name's variants. This file is only here for its proofs.
+// Laws that compare calls of the package, or that follow from its ranking. This file is only here
+// for its proofs.
 
-import ./context { Context, choose }
-import ./label { Label }
-import ./ranking { accepts, beats, suits }
+import /variantfs { Context, Label, Volume }
+import ./block { EntryKey }
+import ./model { Node, best_node, has_no_ties }
+import ./path { steps_of }
+import ./ranking { suits }
 
-pub fn selected(context: Context, labels: [Label]) -> Label? {
-  claim (result is none) == every label in labels { not accepts(context, label) }
-  claim if result is some(chosen) {
-    labels.has(chosen)
-      and accepts(context, chosen)
-      and every label in labels { not beats(context, label, chosen) }
-  }
+// The volumes may have been built in any order, and be laid out in any way.
+pub proof fn same_variants_open_the_same(
+  first: Volume,
+  second: Volume,
+  context: Context,
+  path: Str,
+) {
+  require every node in first.nodes() { second.nodes().has(node) }
+  require every node in second.nodes() { first.nodes().has(node) }
 
-  labels[try choose(context, labels.size, i => labels[i])]
+  claim first.outcome(context, path) == second.outcome(context, path)
+
+  variantfs.no_volume_has_a_tie(first)
+  order_is_ignored(first.nodes(), second.nodes(), context, steps_of(path))
 }
 
-// `Volume.open` only returns a label that's accepted. So nobody is shown a language or a script
-// that they didn't ask for, or a picture that's too large.
-pub proof fn nothing_unwanted_is_accepted(context: Context, label: Label) {
-  require accepts(context, label)
+proof fn order_is_ignored(first: [Node], second: [Node], context: Context, steps: [[u8]]) {
+  require has_no_ties(first)
+  require every node in first { second.has(node) }, every node in second { first.has(node) }
+  claim model.follow(first, context, steps) == model.follow(second, context, steps)
 
-  claim label.language == 0 or any wish in context.preferences { wish.language == label.language }
-  claim label.script == 0 or any wish in context.preferences { wish.script == label.script }
-  claim any wish in context.preferences {
-    label.width <= wish.width and label.height <= wish.height
+  if steps.last() is some(name) {
+    spec earlier = steps[..steps.size - 1]
+    order_is_ignored(first, second, context, earlier)
+    if model.follow(first, context, earlier) is :found(_, :directory(directory))
+        and name.size <= 255 {
+      model.losers_can_be_dropped(first, second, context, EntryKey { directory, name })
+    }
   }
 }
+
+// `child` is the path of `name` in the directory at `parent`.
+pub proof fn a_listing_shows_exactly_what_opens(
+  volume: Volume,
+  context: Context,
+  parent: Str,
+  name: Text,
+  child: Str,
+) {
+  require steps_of(child) == steps_of(parent) + [name.bytes]
+
+  claim if volume.list(context, parent) returns lines {
+    (volume.open(context, child) succeeds) == any line in lines { line.name == name }
+  }
+
+  claim if volume.list(context, parent) returns lines
+      and volume.open(context, child) returns opened {
+    every line in lines {
+      if line.name == name {
+        line.label == opened.label
+          and line.kind == opened.kind
+          and line.size == opened.contents.size
+      }
+    }
+  }
+
+  // Nothing opens in what can't be listed.
+  claim if volume.list(context, parent) fails { volume.open(context, child) fails }
+
+  prove steps_of(child)[..steps_of(parent).size] == steps_of(parent)
+}
+
+pub proof fn trimming_keeps_what_is_read(
+  volume: Volume,
+  fleet: [Context],
+  context: Context,
+  path: Str,
+) {
+  require fleet.has(context)
+
+  claim if volume.trimmed(fleet) returns trimmed {
+    trimmed.outcome(context, path) == volume.outcome(context, path)
+  }
+
+  claim if volume.trimmed(fleet) returns trimmed {
+    (trimmed.read(context, path) succeeds) == (volume.read(context, path) succeeds)
+  }
+
+  claim if volume.trimmed(fleet) returns trimmed and volume.read(context, path) returns contents {
+    trimmed.read(context, path) == contents
+  }
+
+  if volume.trimmed(fleet) returns trimmed {
+    model.same_for_steps(volume.nodes(), trimmed.nodes(), context, steps_of(path))
+  }
+}
+
+// Nobody is shown a language or a script that they didn't ask for, or a picture that's too large.
+pub proof fn nothing_unwanted_opens(volume: Volume, context: Context, path: Str) {
+  claim if volume.open(context, path) returns opened {
+    label = opened.label
+    (label.language == 0 or any wish in context.preferences { wish.language == label.language })
+      and (label.script == 0 or any wish in context.preferences { wish.script == label.script })
+      and any wish in context.preferences {
+        label.width <= wish.width and label.height <= wish.height
+      }
+  }
+}
+
+// The rest are about `best_node`, which `open`, `read` and `list` are proved to take at each step.
 
 // No script or larger picture costs a caller their first language.
-pub proof fn first_language_is_never_passed_over(
-  context: Context,
-  labels: [Label],
-  offered: Label,
-) {
-  require labels.has(offered), offered.language != 0, suits(offered, context.preferences[0])
+pub proof fn first_language_is_never_passed_over(nodes: [Node], context: Context, offered: Node) {
+  require nodes.has(offered),
+    offered.label.language != 0,
+    suits(offered.label, context.preferences[0])
 
-  claim selected(context, labels) is some(chosen) and chosen.language == offered.language
-}
-
-pub proof fn order_is_ignored(context: Context, labels: [Label], shuffled: [Label]) {
-  require is_permutation(labels, shuffled)
-
-  claim selected(context, labels) == selected(context, shuffled)
-}
-
-// Dropping any variants but a context's own doesn't change what it selects.
-pub proof fn losers_can_be_dropped(context: Context, labels: [Label], kept: [Label]) {
-  require every label in kept { labels.has(label) }
-  require if selected(context, labels) is some(chosen) { kept.has(chosen) }
-
-  claim selected(context, kept) == selected(context, labels)
+  claim best_node(nodes, context, offered.key) is some(chosen)
+    and chosen.label.language == offered.label.language
 }
 
 // No variant is hidden by the others: a caller whose first preference is its label gets it.
-pub proof fn first_preference_wins(context: Context, labels: [Label]) {
-  require labels.has(context.preferences[0])
+pub proof fn first_preference_wins(nodes: [Node], context: Context, offered: Node) {
+  require nodes.has(offered), offered.label == context.preferences[0]
 
-  claim selected(context, labels) == context.preferences[0]
+  claim best_node(nodes, context, offered.key) is some(chosen) and chosen.label == offered.label
 }
 
-pub proof fn neutral_variant_serves_everyone(context: Context, labels: [Label]) {
-  require labels.has(Label.neutral())
+pub proof fn neutral_variant_serves_everyone(nodes: [Node], context: Context, offered: Node) {
+  require nodes.has(offered), offered.label == Label.neutral()
 
-  claim selected(context, labels) is not none
+  claim best_node(nodes, context, offered.key) is not none
 }

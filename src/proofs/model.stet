@@ -182,3 +182,11 @@ pub spec fn ids_are_at_most(all: [Item], last: DirectoryId) -> Bool {
     item.key.directory <= last and if item.variant.target is :directory(id) { id <= last }
   }
 }
+
+pub proof fn same_for_steps(first: [Node], second: [Node], context: Context, steps: [[u8]]) {
+  spec route = Route { steps }
+
+  require reads_the_same(first, second, context)
+
+  claim follow(first, context, route.steps) == follow(second, context, route.steps)
+}
