@@ -230,6 +230,7 @@ pub fn Volume.add_directory(edit self, path: Str) fails Error {
   place = @locate_vacant(path)
   id = @last_directory.checked_add(1) else fail Error { reason: :out_of_ids, path }
   @make_room(@catalog.bytes_to_add(place.key), path)
+  proof @place_is_free(place)
   changes.store_directory(edit @catalog, place, id)
   @last_directory = id
   proof model.change_keeps_rules(
@@ -302,6 +303,8 @@ pub fn Volume.trimmed(self, fleet: [Context]) -> Volume {
 pub fn Volume.resize(edit self, capacity: Capacity) fails TooSmall {
   claim if fails { identical(self, old self) }
   claim @nodes() == (old self).nodes()
+  claim fails == (capacity < (old self).capacity() - (old self).free_bytes())
+  claim if succeeds { @capacity() == capacity }
 
   needed = @catalog.disk.used_bytes()
   if capacity < needed { fail TooSmall { needed } }
@@ -414,6 +417,19 @@ fn Volume.line_for(self, context: Context, named: Named) -> Listed? {
   describe(named.key, try best)
 }
 
+spec fn Volume.is_empty_file(self, place: Place) -> Bool {
+  @nodes().has(Node { key: place.key, label: place.label, content: :file([]) })
+}
+
+proof fn Volume.place_is_free(self, place: Place) {
+  claim if not @is_taken(place) { place.holds(@catalog, none) }
+  claim if @is_empty_file(place) { place.holds(@catalog, :file(changes.no_bytes)) }
+
+  prove every item in @catalog.items() {
+    @nodes().has(model.node_of(item, @catalog.disk.file_area()))
+  }
+}
+
 // Whether a variant could be stored there.
 spec fn Volume.can_hold(self, place: Place) -> Bool {
   is_utf8(place.key.name)
@@ -457,7 +473,7 @@ inline fn Volume.existing(self, place: Place, path: Str) -> Target {
 
 fn Volume.get(self, place: Place) -> Target? {
   claim (result is not none) == @is_taken(place)
-  claim if result is some(target) { place.holds(@catalog, target) }
+  claim place.holds(@catalog, result)
   claim if result is some(:directory(id)) { id <= @last_directory }
 
   found = @catalog.get(place.key, place.label)
@@ -481,9 +497,10 @@ fn Volume.make_room(edit self, size: Int, path: Str) {
 }
 
 fn Volume.store_file(edit self, place: Place, contents: [u8]) {
-  proved require @can_hold(place)
+  proved require @can_hold(place), not @is_taken(place) or @is_empty_file(place)
   claim is_change((old self).nodes(), @nodes(), place.key, place.label, :file(contents))
 
+  proof @place_is_free(place)
   changes.store_file(edit @catalog, place, contents)
   proof model.change_keeps_rules(
     (old self).nodes(),

@@ -12,7 +12,7 @@ import ./block {
 import ./context { Context, choose }
 import ./disk { Disk, Extent, block_size }
 import ./label { Label }
-import ./items { Item, files_are_apart, files_of, items_of, items_rise, tagged }
+import ./items { Item, files_are_apart, files_of, items_of, items_rise, size_of_files, tagged }
 import ./model { Node, nodes_of }
 import ./variant { DirectoryId, Target, Variant, labels_rise, record_size, variants_in }
 
@@ -46,15 +46,17 @@ spec fn Catalog.is_sorted(self) -> Bool { @is_indexed() and are_sorted(@all_entr
 
 pub spec fn Catalog.is_valid(self) -> Bool { @is_sorted() and items_rise(@items()) }
 
-// Whether it's valid, and each file has its own part of the disk.
+// Whether it's valid, each file has its own part of the disk, and all the rest counts as free.
 pub spec fn Catalog.is_sound(self) -> Bool {
-  @is_valid() and files_are_apart(@items(), @disk.file_area())
+  @is_valid()
+    and files_are_apart(@items(), @disk.file_area())
+    and @disk.live_size() == size_of_files(@items())
 }
 
 pub spec fn Catalog.nodes(self) -> [Node] { nodes_of(@items(), @disk.file_area()) }
 
 pub fn Catalog.new(capacity: disk.Capacity) -> Catalog {
-  claim result.is_valid(), result.items().size == 0
+  claim result.is_sound(), result.items().size == 0
 
   Catalog { disk: Disk.new(capacity) }
 }
@@ -88,7 +90,7 @@ pub fn Catalog.of_names(take disk: Disk, names: [Named]) -> Catalog {
   proved require disk.block_count == 0, keys_rise(names)
   proved require every named in names { labels_rise(named.variants) }
   claim result.is_valid(), result.items() == items_of_names(names)
-  claim result.disk.file_area() == disk.file_area()
+  claim result.disk.has_files_of(disk)
 
   records = names.map(named => variant.encode(named.variants))
   var entries = List<Entry>()
@@ -382,7 +384,7 @@ pub fn Catalog.bytes_to_add(self, key: EntryKey) -> Size {
 pub fn Catalog.set(edit self, key: EntryKey, label: Label, target: Target?) {
   spec was = old self
   proved require @is_valid(), key.name.size <= block.max_name_size
-  claim @is_valid(), @disk.file_area() == was.disk.file_area()
+  claim @is_valid(), @disk.has_files_of(was.disk)
   claim items.is_update(was.items(), @items(), key, label, target)
 
   proof records_are_the_items(self, key)
@@ -408,21 +410,21 @@ fn Catalog.replace_blocks(edit self, start: Int, end: Int, blocks: [Block]) {
   proved require @is_indexed(), 0 <= start <= end <= @fences.size
   proved require start + blocks.size >= end or are_sorted(@all_entries())
   proved require every bytes in blocks { is_block(bytes) }
-  claim @is_indexed(), @disk.file_area() == was.disk.file_area()
+  claim @is_indexed(), @disk.has_files_of(was.disk)
   claim @pages() == was.pages()[..start] + blocks + was.pages()[end..]
 
   kept_end = min(end, start + blocks.size)
   proof if kept_end < end { fences_follow_entries(@fences, @disk.blocks()) }
   for position in reverse kept_end..end {
     invariant @is_indexed(), kept_end == end or fences_rise(@fences)
-    invariant @disk.file_area() == was.disk.file_area()
+    invariant @disk.has_files_of(was.disk)
     invariant @pages() == was.pages()[..position] + was.pages()[end..]
 
     @remove_block(position)
   }
 
   for i, bytes in blocks {
-    invariant @is_indexed(), @disk.file_area() == was.disk.file_area()
+    invariant @is_indexed(), @disk.has_files_of(was.disk)
     invariant @pages()
       == was.pages()[..start]
         + blocks[..i]
@@ -436,7 +438,7 @@ fn Catalog.replace_blocks(edit self, start: Int, end: Int, blocks: [Block]) {
 fn Catalog.rewrite_block(edit self, position: Int, bytes: [u8]) {
   spec was = old self
   proved require @is_indexed(), 0 <= position < @fences.size, is_block(bytes)
-  claim @is_indexed(), @disk.file_area() == was.disk.file_area()
+  claim @is_indexed(), @disk.has_files_of(was.disk)
   claim @pages() == was.pages().with_item_at(position, bytes)
 
   number = @fences[position].number
@@ -447,7 +449,7 @@ fn Catalog.rewrite_block(edit self, position: Int, bytes: [u8]) {
 fn Catalog.insert_block(edit self, position: Int, bytes: [u8]) {
   spec was = old self
   proved require @is_indexed(), 0 <= position <= @fences.size, is_block(bytes)
-  claim @is_indexed(), @disk.file_area() == was.disk.file_area()
+  claim @is_indexed(), @disk.has_files_of(was.disk)
   claim @pages() == was.pages()[..position] + [bytes] + was.pages()[position..]
 
   number = @disk.add_block()
@@ -459,9 +461,7 @@ fn Catalog.insert_block(edit self, position: Int, bytes: [u8]) {
 fn Catalog.merge_with_previous(edit self, position: Int) {
   spec was = old self
   proved require @is_sorted()
-  claim @is_indexed(),
-    @all_entries() == was.all_entries(),
-    @disk.file_area() == was.disk.file_area()
+  claim @is_indexed(), @all_entries() == was.all_entries(), @disk.has_files_of(was.disk)
 
   if not 0 < position < @fences.size { return }
   merged = block.merged(@block_at(position - 1), @block_at(position)) else return
@@ -472,7 +472,7 @@ fn Catalog.merge_with_previous(edit self, position: Int) {
 fn Catalog.remove_block(edit self, position: Int) {
   spec was = old self
   proved require @is_indexed(), fences_rise(@fences), 0 <= position < @fences.size
-  claim @is_indexed(), fences_rise(@fences), @disk.file_area() == was.disk.file_area()
+  claim @is_indexed(), fences_rise(@fences), @disk.has_files_of(was.disk)
   claim @pages() == was.pages().without(position)
 
   freed = @fences.remove(position).number
@@ -523,13 +523,14 @@ pub fn Catalog.files(self) -> List<Extent> {
 pub fn Catalog.compact(edit self) {
   spec was = old self
   proved require @is_sound()
-  claim @is_sound(), @nodes() == was.nodes()
+  claim @is_sound(), @nodes() == was.nodes(), @disk.capacity() == was.disk.capacity()
+  claim @disk.gap_size() == was.disk.free_bytes(), @disk.free_bytes() == was.disk.free_bytes()
 
   proof items.files_are_listed(@items(), @disk.file_area())
   distances = @disk.compact(@files())
-  spec area = @disk.file_area()
+  spec compacted = @disk
   for position in 0..@fences.size {
-    invariant @is_indexed(), @fences.size == was.fences.size, @disk.file_area() == area
+    invariant @is_indexed(), @fences.size == was.fences.size, @disk.has_files_of(compacted)
     invariant @pages()[position..] == was.pages()[position..]
     invariant are_relocated(
       entries_of_all(was.pages()[..position]),
@@ -551,7 +552,7 @@ pub fn Catalog.compact(edit self) {
   }
 
   proof relocating_keeps_order(was.all_entries(), @all_entries(), distances)
-  proof model.moving_keeps_nodes(was.items(), distances, was.disk.file_area(), area)
+  proof model.moving_keeps_nodes(was.items(), distances, was.disk.file_area(), @disk.file_area())
 }
 
 fn relocated_block(view: View, distances: Map<u32, u32>) -> Block {

@@ -47,6 +47,26 @@ spec fn blocks_in(bytes: [u8], count: Int) -> [[u8]] {
 // Everything after the gap.
 pub spec fn Disk.file_area(self) -> [u8] { @bytes[max(0, @bytes.size - @contents_size)..] }
 
+// How much of that is in use.
+pub spec fn Disk.live_size(self) -> Int { @contents_size - @holes_size }
+
+// Whether only the blocks may differ.
+pub spec fn Disk.has_files_of(self, other: Disk) -> Bool {
+  @file_area() == other.file_area()
+    and @contents_size == other.contents_size
+    and @live_size() == other.live_size()
+    and @capacity() == other.capacity()
+}
+
+// Whether only the files may differ.
+pub spec fn Disk.has_blocks_of(self, other: Disk) -> Bool {
+  @blocks() == other.blocks()
+    and @block_count == other.block_count
+    and @capacity() == other.capacity()
+}
+
+pub spec fn total_size(files: [Extent]) -> Int { files.sum(file => Int(file.size)) }
+
 pub spec fn Extent.is_in(self, area: [u8]) -> Bool {
   @size <= @distance <= area.size and (@size > 0 or @distance == 0)
 }
@@ -76,7 +96,7 @@ pub spec fn keeps_others(before: [u8], after: [u8], changed: Extent) -> Bool {
 }
 
 pub fn Disk.new(capacity: Capacity) -> Disk {
-  claim result.block_count == 0
+  claim result.block_count == 0, result.contents_size == 0, result.capacity() == capacity
 
   Disk { bytes: List.filled(capacity, u8(0)) }
 }
@@ -92,8 +112,10 @@ pub fn Disk.of_image(take bytes: List<u8>, block_count: u32) -> Disk? {
 // Marks an image's files as in use. Returns false if they overlap each other or the blocks, or if
 // the bytes that they leave free aren't all zeros, which means that something has been lost.
 pub fn Disk.adopt_files(edit self, take files: List<Extent>) -> Bool {
-  claim @blocks() == (old self).blocks()
-  claim if result { are_laid_out(files, @file_area()) }
+  claim @has_blocks_of(old self)
+  claim if result {
+    are_laid_out(files, @file_area()) and @live_size() == (old self).live_size() + total_size(files)
+  }
 
   files.sort_by_int(file => Int(file.distance))
   for done, file in files {
@@ -101,6 +123,7 @@ pub fn Disk.adopt_files(edit self, take files: List<Extent>) -> Bool {
     invariant block_start(@block_count) + @contents_size <= @bytes.size,
       @holes_size <= @contents_size
     invariant are_laid_out(files[..done], @file_area())
+    invariant @live_size() == (old self).live_size() + total_size(files[..done])
 
     if file.size == 0 and file.distance != 0 { return false }
     hole_size = Size.of(Int(file.distance) - file.size - @contents_size) else return false
@@ -145,7 +168,7 @@ pub fn Disk.block(self, number: Int) -> [u8] {
 pub fn Disk.write_block(edit self, number: Int, bytes: [u8]) {
   require 0 <= number < @block_count, bytes.size == block_size
   claim @blocks() == (old self).blocks().with_item_at(number, bytes)
-  claim @file_area() == (old self).file_area()
+  claim @has_files_of(old self)
 
   @bytes[block_start(number)..block_start(number + 1)].copy_from(bytes)
 }
@@ -153,7 +176,7 @@ pub fn Disk.write_block(edit self, number: Int, bytes: [u8]) {
 pub fn Disk.add_block(edit self) -> Size {
   require @gap_size() >= block_size
   claim result == old @block_count, @block_count == result + 1
-  claim @blocks()[..result] == (old self).blocks(), @file_area() == (old self).file_area()
+  claim @blocks()[..result] == (old self).blocks(), @has_files_of(old self)
 
   @block_count += 1
   @block_count - 1
@@ -163,7 +186,7 @@ pub fn Disk.add_block(edit self) -> Size {
 pub fn Disk.swap_remove_block(edit self, number: Int) {
   spec before = (old self).blocks()
   require 0 <= number < @block_count
-  claim @block_count == old @block_count - 1, @file_area() == (old self).file_area()
+  claim @block_count == old @block_count - 1, @has_files_of(old self)
   claim every i in 0..@block_count {
     @blocks()[i] == before[if i == number { @block_count } else { i }]
   }
@@ -192,7 +215,8 @@ fn Disk.next_extent(self, size: Size) -> Extent {
 
 pub fn Disk.store(edit self, contents: [u8]) -> Extent {
   require contents.size <= @gap_size()
-  claim @blocks() == (old self).blocks(), @file_area() == contents + (old self).file_area()
+  claim @has_blocks_of(old self), @live_size() == (old self).live_size() + contents.size
+  claim @contents_size == old @contents_size + contents.size, result.size == contents.size
   claim result.is_in(@file_area()), result.bytes_in(@file_area()) == contents
   claim every other: Extent {
     if other.is_in((old self).file_area()) { other.is_apart_from(result) }
@@ -209,7 +233,8 @@ pub fn Disk.store(edit self, contents: [u8]) -> Extent {
 pub fn Disk.free(edit self, extent: Extent) {
   require extent.size <= extent.distance <= @contents_size
   require extent.size <= @contents_size - @holes_size
-  claim @blocks() == (old self).blocks(), @contents_size == old @contents_size
+  claim @has_blocks_of(old self), @contents_size == old @contents_size
+  claim @live_size() == (old self).live_size() - extent.size
   claim keeps_others((old self).file_area(), @file_area(), extent)
 
   @bytes[@start_of(extent)..][..extent.size].fill(0)
@@ -220,7 +245,8 @@ pub fn Disk.free(edit self, extent: Extent) {
 pub fn Disk.overwrite(edit self, extent: Extent, contents: [u8]) -> Extent {
   require 0 < contents.size <= extent.size <= extent.distance <= @contents_size
   require extent.size <= @contents_size - @holes_size
-  claim @blocks() == (old self).blocks()
+  claim @has_blocks_of(old self), @contents_size == old @contents_size
+  claim @live_size() == (old self).live_size() - extent.size + contents.size
   claim result.distance == extent.distance, result.size == contents.size
   claim result.is_in(@file_area()), result.bytes_in(@file_area()) == contents
   claim keeps_others((old self).file_area(), @file_area(), extent)
@@ -258,7 +284,9 @@ pub spec fn are_moved(
 pub fn Disk.compact(edit self, take files: List<Extent>) -> Map<u32, u32> {
   spec before = (old self).file_area()
   proved require are_laid_out(files, before)
-  claim @blocks() == (old self).blocks()
+  claim @has_blocks_of(old self),
+    @contents_size == total_size(files),
+    @live_size() == @contents_size
   claim are_moved(files, result, before, @file_area())
 
   files.sort_by_int(file => Int(file.distance))
@@ -271,7 +299,7 @@ pub fn Disk.compact(edit self, take files: List<Extent>) -> Map<u32, u32> {
   for done, file in files {
     invariant @block_count == old @block_count, @bytes.size == old @bytes.size, @holes_size == 0
     invariant @contents_size <= if done == 0 { 0 } else { Int(files[done - 1].distance) }
-    invariant @contents_size <= old @contents_size
+    invariant @contents_size <= old @contents_size, @contents_size == total_size(files[..done])
     invariant @bytes[..@bytes.size - @contents_size] == (old @bytes)[..@bytes.size - @contents_size]
     invariant are_moved(files[..done], distances, before, @file_area())
 
@@ -289,6 +317,7 @@ pub fn Disk.compact(edit self, take files: List<Extent>) -> Map<u32, u32> {
 pub fn Disk.resize(edit self, capacity: Capacity) {
   require capacity >= @capacity() - @gap_size()
   claim @blocks() == (old self).blocks(), @file_area() == (old self).file_area()
+  claim @capacity() == capacity, @live_size() == (old self).live_size()
 
   var bytes = List.filled(capacity, u8(0))
   bytes[..@gap_start()].copy_from(@bytes[..@gap_start()])

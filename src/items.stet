@@ -2,7 +2,7 @@
 
 import ./block { Entry, EntryKey, are_sorted, records_for }
 import ./context { Context }
-import ./disk { Extent, are_laid_out }
+import ./disk { Extent, are_laid_out, total_size }
 import ./label { Label }
 import ./ranking { accepts, beats }
 import ./variant { Target, Variant, labels_rise, record_size, variants_in }
@@ -152,6 +152,7 @@ pub spec fn files_are_apart(items: [Item], area: [u8]) -> Bool {
 pub proof fn files_are_listed(items: [Item], area: [u8]) {
   require items_rise(items)
   claim files_are_apart(items, area) == are_laid_out(files_of(items), area)
+  claim size_of_files(items) == total_size(files_of(items))
 
   if items.last() is some(last) {
     spec earlier = items[..items.size - 1]
@@ -189,4 +190,70 @@ pub spec fn moved(variant: Variant, distances: Map<u32, u32>) -> Variant {
 
 pub spec fn all_moved(items: [Item], distances: Map<u32, u32>) -> [Item] {
   items.map(item => Item { key: item.key, variant: moved(item.variant, distances) })
+}
+
+pub spec fn size_of(target: Target?) -> Int {
+  if target is some(:file(extent)) { Int(extent.size) } else { 0 }
+}
+
+pub spec fn size_of_files(items: [Item]) -> Int { items.sum(item => size_of(item.variant.target)) }
+
+pub proof fn part_weighs_less(part: [Item], whole: [Item], weight: fn(Item) -> Int) {
+  require items_rise(part), items_rise(whole), every item in part { whole.has(item) }
+  require every item in whole { weight(item) >= 0 }
+  claim part.sum(weight) <= whole.sum(weight)
+
+  if whole.last() is some(last) {
+    spec earlier = whole[..whole.size - 1]
+    spec rest = if part.last() == last { part[..part.size - 1] } else { part }
+    prove every item in rest { item.is_before(last) }
+    prove every item in rest { earlier.has(item) }
+    part_weighs_less(rest, earlier, weight)
+  }
+}
+
+// The files' total size changes by just what the one at this place does.
+pub proof fn update_changes_size(
+  was: [Item],
+  now: [Item],
+  key: EntryKey,
+  label: Label,
+  old_target: Target?,
+  target: Target?,
+) {
+  spec others = was.filter(item => not item.is_at(key, label))
+  spec new_others = now.filter(item => not item.is_at(key, label))
+
+  require items_rise(was), items_rise(now), is_update(was, now, key, label, target)
+  require has_target(was, key, label, old_target)
+
+  claim size_of_files(now) == size_of_files(was) - size_of(old_target) + size_of(target)
+
+  one_place_aside(was, key, label, old_target)
+  one_place_aside(now, key, label, target)
+  part_weighs_less(others, new_others, item => size_of(item.variant.target))
+  part_weighs_less(new_others, others, item => size_of(item.variant.target))
+}
+
+// Whether this is the target of the variant with this key and label, or none if there isn't one.
+pub spec fn has_target(items: [Item], key: EntryKey, label: Label, target: Target?) -> Bool {
+  present = target else return every item in items { not item.is_at(key, label) }
+  items.has(Item { key, variant: Variant { label, target: present } })
+}
+
+pub proof fn one_place_aside(items: [Item], key: EntryKey, label: Label, target: Target?) {
+  spec others = items.filter(item => not item.is_at(key, label))
+
+  require items_rise(items), has_target(items, key, label, target)
+
+  claim size_of_files(items) == size_of_files(others) + size_of(target), size_of_files(others) >= 0
+
+  if items.find_where(item => item.is_at(key, label)) is some(at) {
+    prove items == items[..at] + [items[at]] + items[at + 1..]
+    filter_all(items[..at], item => not item.is_at(key, label))
+    filter_all(items[at + 1..], item => not item.is_at(key, label))
+    prove others == items[..at] + items[at + 1..]
+  } else {
+    filter_all(items, item => not item.is_at(key, label))
+  }
 }

@@ -9,7 +9,7 @@ import ./error { Reason }
 import ./path { is_allowed_name }
 import ./ranking { accepts, beats }
 import ./disk { are_moved }
-import ./items { Item, all_moved, files_are_apart, files_of, items_rise }
+import ./items { Item, all_moved, files_are_apart, files_of, items_rise, size_of_files }
 import ./label { Label }
 import ./variant { DirectoryId, Target, Variant, root }
 

@@ -6,7 +6,7 @@ import ./block { EntryKey }
 import ./catalog { Catalog, Named, items_of_names, keys_rise }
 import ./context { Context }
 import ./disk { Disk }
-import ./items { Item, files_are_apart, is_best, is_best_of, items_rise, tagged }
+import ./items { Item, files_are_apart, is_best, is_best_of, items_rise, size_of_files, tagged }
 import ./model { follow, has_one_parent_each, nodes_of, reads_the_same }
 import ./ranking
 import ./variant { DirectoryId, Variant, labels_rise, root }
@@ -34,7 +34,8 @@ pub fn trimmed(source: Catalog, fleet: [Context]) -> Catalog {
 // Stores each file on another disk, and points its variant there.
 fn copy_files(edit names: List<Named>, source: Disk, edit disk: Disk) {
   spec originals = old names
-  claim disk.block_count == old disk.block_count, have_same_labels(originals, names)
+  proved require disk.contents_size == 0
+  claim is_filling(old disk, disk), have_same_labels(originals, names)
   claim is_copy(
     items_of_names(originals),
     source.file_area(),
@@ -43,7 +44,7 @@ fn copy_files(edit names: List<Named>, source: Disk, edit disk: Disk) {
   )
 
   for i in 0..names.size {
-    invariant disk.block_count == old disk.block_count, names.size == originals.size
+    invariant is_filling(old disk, disk), names.size == originals.size
     invariant have_same_labels(originals[..i], names[..i]), names[i..] == originals[i..]
     invariant is_copy(
       items_of_names(originals[..i]),
@@ -73,7 +74,8 @@ fn copy_variants(
 ) {
   spec was = old named
   proved require is_copy(originals, source.file_area(), copies, disk.file_area())
-  claim disk.block_count == old disk.block_count, has_same_labels(was, named)
+  proved require disk.live_size() == disk.contents_size
+  claim is_filling(old disk, disk), has_same_labels(was, named)
   claim is_copy(
     originals + tagged(was.key, was.variants),
     source.file_area(),
@@ -82,7 +84,7 @@ fn copy_variants(
   )
 
   for i in 0..named.variants.size {
-    invariant disk.block_count == old disk.block_count, has_same_labels(was, named)
+    invariant is_filling(old disk, disk), has_same_labels(was, named)
     invariant named.variants[i..] == was.variants[i..]
     invariant is_copy(
       originals + tagged(was.key, was.variants[..i]),

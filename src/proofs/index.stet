@@ -13,6 +13,8 @@ spec fn pages_of(fences: [Fence], blocks: [[u8]]) -> [[u8]] {
 spec fn is_index(fences: [Fence], blocks: [[u8]]) -> Bool {
   opaque
 
+  claim if result { fences.size == blocks.size }
+
   fences.size == blocks.size
     and (every bytes in blocks { is_block(bytes) })
     and (every fence in fences {

@@ -26,6 +26,8 @@ pub proof fn moving_keeps_nodes(
   require items_rise(items), files_are_apart(items, before)
   require are_moved(files_of(items), distances, before, after)
 
+  claim size_of_files(now) == size_of_files(items)
+
   claim items_rise(now),
     files_are_apart(now, after),
     nodes_of(now, after) == nodes_of(items, before)

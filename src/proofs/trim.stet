@@ -415,10 +415,16 @@ spec fn have_same_labels(originals: [Named], names: [Named]) -> Bool {
   names.size == originals.size and every i, named in names { has_same_labels(originals[i], named) }
 }
 
+spec fn is_filling(before: Disk, after: Disk) -> Bool {
+  after.has_blocks_of(before) and after.live_size() == after.contents_size
+}
+
 spec fn is_copy(originals: [Item], source: [u8], copies: [Item], area: [u8]) -> Bool {
   opaque
 
-  nodes_of(copies, area) == nodes_of(originals, source) and files_are_apart(copies, area)
+  nodes_of(copies, area) == nodes_of(originals, source)
+    and files_are_apart(copies, area)
+    and size_of_files(copies) == area.size
 }
 
 proof fn one_more_is_copied(
@@ -433,9 +439,12 @@ proof fn one_more_is_copied(
   require is_copy(originals, source, copies, before)
   require model.node_of(added, after) == model.node_of(original, source)
   require if added.variant.target is :file(extent) {
-    extent.is_in(after) and disk.keeps_others(before, after, extent) and every other: disk.Extent {
-      if other.is_in(before) { other.is_apart_from(extent) }
-    }
+    extent.is_in(after)
+      and after.size == before.size + extent.size
+      and disk.keeps_others(before, after, extent)
+      and every other: disk.Extent {
+        if other.is_in(before) { other.is_apart_from(extent) }
+      }
   } else {
     after == before
   }
