@@ -10,7 +10,7 @@
 
 must only panic explicitly
 
-part proofs/block
+part proofs/block, proofs/room
 
 import ./disk { block_size }
 import ./variant { DirectoryId, record_size }
@@ -154,6 +154,10 @@ pub fn View.find(self, key: EntryKey) -> [u8] {
 
 // Whether one more variant of this key would fit in the block.
 pub fn View.has_room_for(self, key: EntryKey) -> Bool {
+  claim if are_sorted(entries_of(@bytes)) { result == has_room(entries_of(@bytes), key) }
+
+  proof entries_are_whole(@bytes)
+  proof whole_entries_have_records(entries_of(@bytes), key)
   name_cost = if @find(key).is_empty() { Entry { key, records: [] }.cost() } else { 0 }
   @used_room() + name_cost + record_size <= room
 }
@@ -218,13 +222,13 @@ pub fn cut_to_fit(key: EntryKey, records: [u8]) -> List<Entry> {
 pub fn pack(sorted: [Entry]) -> List<Block> {
   proved require every entry in sorted { entry.is_whole() }
   claim every block in result { is_block(block) }
-  claim entries_of_all(result) == sorted
+  claim entries_of_all(result) == sorted, result.size == blocks_needed(sorted)
 
   bounds = block_bounds(sorted)
   var blocks = List<Block>()
   for i in 0..bounds.size - 1 {
     invariant every block in blocks { is_block(block) }
-    invariant entries_of_all(blocks) == sorted[..bounds[i]]
+    invariant blocks.size == i, entries_of_all(blocks) == sorted[..bounds[i]]
 
     blocks.push(to_block(sorted[bounds[i]..bounds[i + 1]]))
   }
@@ -235,7 +239,9 @@ pub fn pack(sorted: [Entry]) -> List<Block> {
 // Returns where each block's entries start, and where the last one's end.
 fn block_bounds(sorted: [Entry]) -> List<Int> {
   proved require every entry in sorted { entry.is_whole() }
-  claim result.size > 0, result[0] == 0, result[result.size - 1] == sorted.size
+  claim result.size == blocks_needed(sorted) + 1,
+    result[0] == 0,
+    result[result.size - 1] == sorted.size
   claim every i in 1..result.size { fills_a_block(sorted, result[i - 1], result[i]) }
 
   var bounds = List<Int>(), left = 0
@@ -250,7 +256,7 @@ fn block_bounds(sorted: [Entry]) -> List<Int> {
     }
 
     invariant every i in 1..bounds.size { fills_a_block(sorted, bounds[i - 1], bounds[i]) }
-    invariant 0 <= left <= room
+    invariant 0 <= left < room, bounds.size * room - left == filled(sorted[..position])
 
     if entry.cost() > left {
       bounds.push(position)

@@ -64,6 +64,10 @@ pub fn set(records: [u8], label: Label, target: Target?) -> List<u8> {
   proved require records.size % record_size == 0, labels_rise(variants_in(records))
   claim result.size % record_size == 0, labels_rise(variants_in(result))
   claim is_update(variants_in(records), variants_in(result), label, target)
+  claim -record_size <= result.size - records.size <= record_size
+  claim if result.size > records.size {
+    target is not none and every one in variants_in(records) { one.label != label }
+  }
 
   position = count_before(records, label)
   start = position * record_size

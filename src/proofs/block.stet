@@ -131,6 +131,11 @@ pub proof fn others_have_no_records(entries: [Entry], key: EntryKey) {
   claim records_for(entries, key).size == 0
 }
 
+proof fn whole_entries_have_records(entries: [Entry], key: EntryKey) {
+  require every entry in entries { entry.is_whole() }
+  claim (records_for(entries, key).size > 0) == any entry in entries { entry.key == key }
+}
+
 proof fn only_one_can_match(bytes: [u8], key: EntryKey, at: Int) {
   spec entries = entries_of(bytes)
 

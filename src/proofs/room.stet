@@ -1,0 +1,325 @@
+// How many blocks some entries need. A change is refused before it starts if the disk has no room,
+// so the code has to know that ahead of packing them.
+
+part of block
+
+// The room that's used up, or skipped, by putting each entry in the last block if it fits there.
+spec fn filled(entries: [Entry]) -> Int {
+  claim result >= 0
+
+  last = entries.last() else return 0
+  used = filled(entries[..entries.size - 1])
+  if used % room + last.cost() <= room {
+    used + last.cost()
+  } else {
+    used - used % room + room + last.cost()
+  }
+}
+
+pub spec fn blocks_needed(entries: [Entry]) -> Int {
+  opaque
+
+  claim result >= 0, entries.size > 0 or result == 0
+
+  (filled(entries) + room - 1) / room
+}
+
+pub spec fn are_whole(entries: [Entry]) -> Bool {
+  every entry in entries { entry.is_whole() }
+}
+
+// Whether one more variant of this key would fit beside these entries.
+pub spec fn has_room(entries: [Entry], key: EntryKey) -> Bool {
+  name_cost = if any entry in entries { entry.key == key } {
+    0
+  } else {
+    offset_size + name_start + key.name.size
+  }
+
+  total_cost(entries) + name_cost + record_size <= room
+}
+
+pub proof fn same_sizes_leave_same_room(before: [Entry], after: [Entry], key: EntryKey) {
+  require before.size == after.size
+  require every i, entry in after {
+    entry.key == before[i].key and entry.records.size == before[i].records.size
+  }
+
+  claim has_room(after, key) == has_room(before, key)
+
+  prove total_cost(before) == total_cost(after)
+}
+
+proof fn fills_at_most(first: [Entry], second: [Entry], count: Int) {
+  require filled(first) <= count * room, total_cost(second) <= room
+  claim filled(first + second) <= count * room + total_cost(second)
+
+  if second.last() is some(last) {
+    spec earlier = second[..second.size - 1]
+    fills_at_most(first, earlier, count)
+    prove first + second == (first + earlier) + [last]
+  }
+}
+
+proof fn one_more_block(first: [Entry], second: [Entry]) {
+  require total_cost(second) <= room
+  claim blocks_needed(first + second) <= blocks_needed(first) + 1
+
+  fills_at_most(first, second, blocks_needed(first))
+}
+
+proof fn a_block_each(entries: [Entry]) {
+  require are_whole(entries)
+  claim blocks_needed(entries) <= entries.size
+
+  if entries.last() is some(last) {
+    a_block_each(entries[..entries.size - 1])
+    one_more_block(entries[..entries.size - 1], [last])
+    prove entries == entries[..entries.size - 1] + [last]
+  }
+}
+
+pub proof fn blocks_are_enough(blocks: [[u8]]) {
+  require every bytes in blocks { is_block(bytes) }
+  claim blocks_needed(entries_of_all(blocks)) <= blocks.size
+
+  if blocks.last() is some(last) {
+    spec earlier = blocks[..blocks.size - 1]
+    blocks_are_enough(earlier)
+    offsets_add_up(last, entries_of(last).size)
+    one_more_block(entries_of_all(earlier), entries_of(last))
+    prove entries_of_all(blocks) == entries_of_all(earlier) + entries_of(last)
+  }
+}
+
+// What `first_entry` and the rest of the entries have for a key.
+proof fn first_entry_aside(entries: [Entry], key: EntryKey) {
+  spec first = entries[0]
+  spec rest = entries[1..]
+
+  require entries.size > 0, are_sorted(entries)
+
+  claim are_sorted(rest)
+  claim records_for(entries, key).size
+    == records_for(rest, key).size + if first.key == key { first.records.size } else { 0 }
+  claim if key < first.key or (key == first.key and not first.is_full()) {
+    records_for(rest, key).size == 0
+  }
+
+  prove entries == [first] + rest
+  if key < first.key or (key == first.key and not first.is_full()) {
+    others_have_no_records(rest, key)
+  }
+}
+
+pub spec fn has_fewer_records(small: [Entry], large: [Entry]) -> Bool {
+  every entry in small {
+    records_for(small, entry.key).size <= records_for(large, entry.key).size
+  }
+}
+
+// So part of a volume never takes more blocks than all of it.
+pub proof fn fewer_records_need_fewer_blocks(small: [Entry], large: [Entry]) {
+  require are_sorted(small), are_whole(small), are_sorted(large), are_whole(large)
+  require has_fewer_records(small, large)
+  claim blocks_needed(small) <= blocks_needed(large)
+
+  fewer_records_fill_less([], small, [], large)
+}
+
+proof fn fewer_records_fill_less(
+  small_done: [Entry],
+  small: [Entry],
+  large_done: [Entry],
+  large: [Entry],
+) {
+  require are_sorted(small), are_whole(small), are_sorted(large), are_whole(large)
+  require has_fewer_records(small, large), filled(small_done) <= filled(large_done)
+  claim filled(small_done + small) <= filled(large_done + large)
+  decreases large.size
+
+  if small.size > 0 { first_entry_aside(small, small[0].key) }
+  if large.first() is some(next) {
+    prove large_done + large == (large_done + [next]) + large[1..]
+    first_entry_aside(large, next.key)
+    if small.size > 0 { first_entry_aside(large, small[0].key) }
+    if small.first() is some(own) and own.key == next.key {
+      prove own.records.size <= next.records.size
+      prove has_fewer_records(small[1..], large[1..]) by {
+        prove every entry in small[1..] {
+          records_for(small[1..], entry.key).size <= records_for(large[1..], entry.key).size
+        } by {
+          first_entry_aside(small, entry.key)
+          first_entry_aside(large, entry.key)
+        }
+      }
+
+      prove small_done + small == (small_done + [own]) + small[1..]
+      prove filled(small_done + [own]) <= filled(large_done + [next])
+      fewer_records_fill_less(small_done + [own], small[1..], large_done + [next], large[1..])
+    } else {
+      prove every entry in small { next.key < entry.key }
+      prove every entry in small {
+        records_for(small, entry.key).size <= records_for(large[1..], entry.key).size
+      } by {
+        first_entry_aside(large, entry.key)
+      }
+
+      prove filled(large_done) <= filled(large_done + [next])
+      fewer_records_fill_less(small_done, small, large_done + [next], large[1..])
+    }
+  }
+}
+
+// The entries of one name.
+pub spec fn are_pieces(entries: [Entry], key: EntryKey) -> Bool {
+  are_sorted(entries) and every entry in entries { entry.key == key and entry.is_whole() }
+}
+
+spec fn last_cost(pieces: [Entry]) -> Int {
+  if pieces.last() is some(last) { last.cost() } else { 0 }
+}
+
+// Adding or removing a record only changes a name's last piece, or adds or removes one.
+proof fn only_last_piece_changes(old_pieces: [Entry], pieces: [Entry], key: EntryKey) {
+  spec growth = records_for(pieces, key).size - records_for(old_pieces, key).size
+
+  require are_pieces(old_pieces, key),
+    are_pieces(pieces, key),
+    -record_size <= growth <= record_size
+
+  claim if pieces.size == old_pieces.size {
+    last_cost(pieces) == last_cost(old_pieces) + growth
+  } else if pieces.size > old_pieces.size {
+    pieces.size == old_pieces.size + 1
+      and growth == record_size
+      and last_cost(pieces) == offset_size + name_start + key.name.size + record_size
+      and (old_pieces.size == 0 or last_cost(old_pieces) + record_size > room)
+  } else {
+    growth < 0
+  }
+
+  decreases pieces.size
+
+  if pieces.size > 0 { first_entry_aside(pieces, key) }
+  if pieces.size > 1 { first_entry_aside(pieces[1..], key) }
+  if old_pieces.size > 0 { first_entry_aside(old_pieces, key) }
+  if old_pieces.size > 1 { first_entry_aside(old_pieces[1..], key) }
+  if pieces.size > 2 { first_entry_aside(pieces[2..], key) }
+  if pieces.size > 1 and old_pieces.size > 1 {
+    prove pieces[0].records.size == old_pieces[0].records.size
+    only_last_piece_changes(old_pieces[1..], pieces[1..], key)
+  }
+}
+
+// A name's new pieces take the place of its old ones, the last of which was in one block with
+// `before` and `after`.
+proof fn new_pieces_fit(
+  before: [Entry],
+  old_pieces: [Entry],
+  pieces: [Entry],
+  after: [Entry],
+  key: EntryKey,
+) {
+  spec growth = records_for(pieces, key).size - records_for(old_pieces, key).size
+  spec used = total_cost(before) + last_cost(old_pieces) + total_cost(after)
+  spec name_cost = if old_pieces.size == 0 { offset_size + name_start + key.name.size } else { 0 }
+  spec needed = blocks_needed(before + pieces + after)
+
+  require are_pieces(old_pieces, key),
+    are_pieces(pieces, key),
+    -record_size <= growth <= record_size
+  require are_whole(before),
+    are_whole(after),
+    used <= room,
+    old_pieces.size <= 1 or before.size == 0
+
+  claim needed <= max(old_pieces.size, 1) + 1
+  claim if growth <= 0 or used + name_cost + record_size <= room {
+    needed <= max(old_pieces.size, 1)
+  }
+
+  only_last_piece_changes(old_pieces, pieces, key)
+  each_takes_room(before)
+  each_takes_room(after)
+  if pieces.last() is some(last) {
+    spec earlier = pieces[..pieces.size - 1]
+    if before.size == 0 {
+      a_block_each(earlier)
+      a_block_each(pieces)
+      one_more_block(pieces, after)
+      prove before + pieces + after == pieces + after, pieces + after == earlier + ([last] + after)
+      if last.cost() + total_cost(after) <= room { one_more_block(earlier, [last] + after) }
+    } else {
+      prove pieces == [last]
+      if total_cost(before + pieces + after) <= room {
+        one_more_block([], before + pieces + after)
+      } else if total_cost(before + pieces) <= room {
+        one_more_block([], before + pieces)
+        one_more_block(before + pieces, after)
+      } else {
+        one_more_block([], before)
+        one_more_block(before, pieces + after)
+        prove before + pieces + after == before + (pieces + after)
+      }
+    }
+  } else {
+    one_more_block([], before + pieces + after)
+  }
+}
+
+// The same, for a name whose blocks hold `full`, one to a block, and then `page`.
+pub proof fn splice_fits(
+  full: [Entry],
+  page: [u8],
+  first: Int,
+  past: Int,
+  pieces: [Entry],
+  key: EntryKey,
+) {
+  spec own = entries_of(page)
+  spec inner = full + own
+  spec growth = records_for(pieces, key).size - records_for(inner, key).size
+  spec needed = blocks_needed(inner[..first] + pieces + inner[past..])
+
+  require is_block(page), are_sorted(inner), are_pieces(full, key), are_pieces(pieces, key)
+  require full.size == 0 or own[0].key == key, 0 <= first <= past <= inner.size
+  require every i, entry in inner { (entry.key == key) == (first <= i < past) }
+  require -record_size <= growth <= record_size
+
+  claim needed <= full.size + 2
+  claim if growth <= 0 or has_room(own, key) { needed <= full.size + 1 }
+
+  entries_are_whole(page)
+  offsets_add_up(page, own.size)
+  spec (before, old_pieces, after) = (inner[..first], inner[first..past], inner[past..])
+  prove inner == before + old_pieces + after
+  others_have_no_records(before, key)
+  others_have_no_records(after, key)
+  prove records_for(inner, key) == records_for(old_pieces, key)
+  prove are_pieces(old_pieces, key)
+  if full.size > 0 {
+    prove inner[0].key == key and inner[full.size].key == key
+    prove first == 0
+    prove own.size == 1 or inner[full.size].precedes(inner[full.size + 1])
+    prove past == full.size + 1
+    prove own == [old_pieces[full.size]] + after
+  } else {
+    prove inner == own
+    prove past <= first + 1 by {
+      if first + 1 < past { prove own[first].precedes(own[first + 1]) }
+    }
+  }
+
+  prove total_cost(own) == total_cost(before) + last_cost(old_pieces) + total_cost(after)
+  prove (old_pieces.size > 0) == any entry in own { entry.key == key }
+  new_pieces_fit(before, old_pieces, pieces, after, key)
+}
+
+pub proof fn first_name_fits(pieces: [Entry], key: EntryKey) {
+  require are_pieces(pieces, key), records_for(pieces, key).size <= record_size
+  claim blocks_needed(pieces) <= if records_for(pieces, key).size == 0 { 0 } else { 1 }
+
+  only_last_piece_changes([], pieces, key)
+  a_block_each(pieces)
+}
