@@ -6,6 +6,8 @@
 
 pub module
 
+must only panic explicitly
+
 import ./src/block
 import ./src/catalog
 import ./src/changes
@@ -99,7 +101,12 @@ pub fn Volume.mount(take bytes: List<u8>) -> Volume fails BadImage {
 }
 
 // Returns the whole disk, for saving or shipping. Its size is the volume's capacity.
-pub fn Volume.to_image(self) -> List<u8> { image.of_disk(@catalog.disk) }
+pub fn Volume.to_image(self) -> List<u8> {
+  claim never panics
+  claim result.size == @capacity()
+
+  image.of_disk(@catalog.disk)
+}
 
 pub fn Volume.capacity(self) -> Size { @catalog.disk.capacity() }
 
@@ -109,6 +116,7 @@ pub fn Volume.free_bytes(self) -> Size { @catalog.disk.free_bytes() }
 // Follows a path, taking the context's best variant at each step.
 pub fn Volume.open(self, context: Context, path: Str) -> Opened fails Error {
   from self
+  claim never panics except [too_many_reads]
   claim if succeeds { accepts(context, result.label) }
   claim match @outcome(context, path) {
     :found(label, :file(bytes)) =>
@@ -126,6 +134,7 @@ pub fn Volume.open(self, context: Context, path: Str) -> Opened fails Error {
 // Returns the contents of the file that `open` finds.
 pub fn Volume.read(self, context: Context, path: Str) -> [u8] fails Error {
   from self
+  claim never panics except [too_many_reads]
   claim match @outcome(context, path) {
     :found(_, :file(bytes)) => succeeds and result == bytes
     :found(_, :directory(_)) => fails problem and problem.reason == :is_a_directory
@@ -139,6 +148,7 @@ pub fn Volume.read(self, context: Context, path: Str) -> [u8] fails Error {
 
 // Returns the names in a directory that this context can open, each with the variant that it gets.
 pub fn Volume.list(self, context: Context, path: Str) -> List<Listed> fails Error {
+  claim never panics except [too_many_reads]
   claim match @outcome(context, path) {
     :found(_, :file(_)) => fails problem and problem.reason == :not_a_directory
     :found(_, :directory(id)) => succeeds and is_listing(@nodes(), context, id, result)
@@ -177,7 +187,9 @@ pub spec fn Listed.describes(self, label: Label, content: Content) -> Bool {
 
 // Returns every variant of every name in the directory at an exact path.
 pub fn Volume.list_variants(self, path: Str) -> List<Listed> fails Error {
-  directory = if Steps(path).count() == 0 {
+  claim never panics
+
+  directory = if Steps(path).first() is none {
     root
   } else {
     directory_of(@existing(@locate(path), path), path)
@@ -194,6 +206,7 @@ pub spec fn Volume.is_taken(self, place: Place) -> Bool {
 // Adds a file at an exact path, whose directories have to exist.
 pub fn Volume.add_file(edit self, path: Str, contents: [u8]) fails Error {
   spec was = old self
+  claim never panics
   claim if fails { identical(self, was) }
   claim if was.locate(path) returns place {
     if was.is_taken(place) {
@@ -206,13 +219,14 @@ pub fn Volume.add_file(edit self, path: Str, contents: [u8]) fails Error {
   }
 
   place = @locate_vacant(path)
-  @make_room(@catalog.bytes_to_add(place.key) + contents.size, path)
+  @make_room(place.key, contents.size, path)
   @store_file(place, contents)
 }
 
 // Adds an empty directory at an exact path.
 pub fn Volume.add_directory(edit self, path: Str) fails Error {
   spec was = old self
+  claim never panics
   claim if fails { identical(self, was) }
   claim if was.locate(path) returns place {
     if was.is_taken(place) {
@@ -229,7 +243,7 @@ pub fn Volume.add_directory(edit self, path: Str) fails Error {
 
   place = @locate_vacant(path)
   id = @last_directory.checked_add(1) else fail Error { reason: :out_of_ids, path }
-  @make_room(@catalog.bytes_to_add(place.key), path)
+  @make_room(place.key, 0, path)
   proof @place_is_free(place)
   changes.store_directory(edit @catalog, place, id)
   @last_directory = id
@@ -247,6 +261,7 @@ pub fn Volume.add_directory(edit self, path: Str) fails Error {
 // Gives new contents to the file at an exact path. It only needs room for what the file grows by.
 pub fn Volume.replace_file(edit self, path: Str, contents: [u8]) fails Error {
   spec was = old self
+  claim never panics
   claim if fails { identical(self, was) }
   claim if succeeds and was.locate(path) returns place {
     was.is_taken(place)
@@ -267,6 +282,7 @@ pub fn Volume.replace_file(edit self, path: Str, contents: [u8]) fails Error {
 // Removes the file or empty directory at an exact path. The name's other variants stay.
 pub fn Volume.remove(edit self, path: Str) fails Error {
   spec was = old self
+  claim never panics
   claim if fails { identical(self, was) }
   claim if succeeds and was.locate(path) returns place {
     was.is_taken(place) and is_change(was.nodes(), @nodes(), place.key, place.label, none)
@@ -293,6 +309,8 @@ pub fn Volume.remove(edit self, path: Str) fails Error {
 // Returns a copy with only the variants that some context of the fleet gets. It has no free space
 // until it's resized.
 pub fn Volume.trimmed(self, fleet: [Context]) -> Volume {
+  claim never panics
+  claim result.free_bytes() == 0, result.capacity() <= @capacity() - @free_bytes()
   claim every node in result.nodes() { @nodes().has(node) }
   claim every context in fleet { model.reads_the_same(@nodes(), result.nodes(), context) }
 
@@ -301,6 +319,7 @@ pub fn Volume.trimmed(self, fleet: [Context]) -> Volume {
 }
 
 pub fn Volume.resize(edit self, capacity: Capacity) fails TooSmall {
+  claim never panics
   claim if fails { identical(self, old self) }
   claim @nodes() == (old self).nodes()
   claim fails == (capacity < (old self).capacity() - (old self).free_bytes())
@@ -334,12 +353,15 @@ fn Volume.resolve(self, context: Context, path: Str) -> (Variant, Int) {
     proof model.refusal_is_final(@nodes(), context, steps, done + 1)
     (found, reads) = @step(context, current, name, path)
     current = found
-    total_reads += reads
+    total_reads = total_reads.checked_add(reads) else too_many_reads()
     spec done += 1
   }
 
   (current, total_reads)
 }
+
+// A step reads at most 2^20 blocks, so this would take a path of several terabytes.
+fn too_many_reads() -> never { panic("the count of directory reads overflowed") }
 
 spec fn Volume.leads_to(self, outcome: Outcome, found: Variant) -> Bool {
   area = @catalog.disk.file_area()
@@ -422,7 +444,7 @@ spec fn Volume.is_empty_file(self, place: Place) -> Bool {
 }
 
 proof fn Volume.place_is_free(self, place: Place) {
-  claim if not @is_taken(place) { place.holds(@catalog, none) }
+  claim @is_taken(place) != place.holds(@catalog, none)
   claim if @is_empty_file(place) { place.holds(@catalog, :file(changes.no_bytes)) }
 
   prove every item in @catalog.items() {
@@ -484,20 +506,32 @@ fn Volume.get(self, place: Place) -> Target? {
   found
 }
 
-fn Volume.make_room(edit self, size: Int, path: Str) {
+// Widens the gap, if it has to, for one more variant of this name with contents of this size.
+fn Volume.make_room(edit self, key: EntryKey, contents_size: Size, path: Str) {
   claim @nodes() == (old self).nodes(), @last_directory == old @last_directory
-  claim if size > (old self).free_bytes() {
-    fails problem and problem.reason == :full and identical(self, old self)
-  } else {
-    succeeds
+  claim if succeeds {
+    @catalog.growth_for(key) + contents_size <= @catalog.disk.gap_size()
   }
 
+  claim if fails problem {
+    problem.reason == :full
+      and identical(self, old self)
+      and @free_bytes() < contents_size + block_size
+  }
+
+  size = @catalog.bytes_to_add(key) + contents_size
   if size > @free_bytes() { fail Error { reason: :full, path } }
   if size > @catalog.disk.gap_size() { @catalog.compact() }
 }
 
 fn Volume.store_file(edit self, place: Place, contents: [u8]) {
-  proved require @can_hold(place), not @is_taken(place) or @is_empty_file(place)
+  proved require @can_hold(place)
+  proved require if @is_taken(place) {
+    @is_empty_file(place) and contents.size <= @catalog.disk.gap_size()
+  } else {
+    @catalog.growth_for(place.key) + contents.size <= @catalog.disk.gap_size()
+  }
+
   claim is_change((old self).nodes(), @nodes(), place.key, place.label, :file(contents))
 
   proof @place_is_free(place)
@@ -518,6 +552,7 @@ fn Volume.overwrite_file(edit self, place: Place, extent: Extent, contents: [u8]
     place.holds(@catalog, :file(extent)),
     contents.size <= extent.size
   claim is_change((old self).nodes(), @nodes(), place.key, place.label, :file(contents))
+  claim @free_bytes() >= (old self).free_bytes() + extent.size - contents.size
 
   changes.overwrite_file(edit @catalog, place, extent, contents)
   proof model.change_keeps_rules(

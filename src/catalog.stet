@@ -88,7 +88,11 @@ pub spec fn keys_rise(names: [Named]) -> Bool {
 // Writes names that are in order of key to a disk that has their contents and no blocks yet.
 pub fn Catalog.of_names(take disk: Disk, names: [Named]) -> Catalog {
   proved require disk.block_count == 0, keys_rise(names)
-  proved require every named in names { labels_rise(named.variants) }
+  proved require every named in names {
+    labels_rise(named.variants) and named.key.name.size <= block.max_name_size
+  }
+
+  proved require fit_in(items_of_names(names), disk.gap_size() / block_size)
   claim result.is_valid(), result.items() == items_of_names(names)
   claim result.disk.has_files_of(disk)
 
@@ -109,6 +113,7 @@ pub fn Catalog.of_names(take disk: Disk, names: [Named]) -> Catalog {
     entries.append(pieces)
   }
 
+  proof layout_fits(entries, disk.gap_size() / block_size)
   var catalog = Catalog { disk }
   catalog.replace_blocks(0, 0, block.pack(entries))
   proof items_of_names_rise(names)
@@ -222,6 +227,7 @@ fn span_in(fences: [Fence], key: EntryKey) -> (Int, Int) {
 
 fn Catalog.span(self, key: EntryKey) -> (Int, Int) {
   proved require @is_sorted()
+  claim result == span_in(@fences, key)
   claim is_span(@fences, key, result.0, result.1), surrounds(@pages(), key, result.0, result.1)
 
   (start, end) = span_in(@fences, key)
@@ -296,6 +302,7 @@ pub spec fn are_names_in(all: [Item], directory: DirectoryId, names: [Named]) ->
   keys_rise(names)
     and (every named in names {
       named.key.directory == directory
+        and named.key.name.size <= block.max_name_size
         and named.variants.size > 0
         and labels_rise(named.variants)
         and items.has_variants(all, named.key, named.variants)
@@ -372,18 +379,32 @@ fn gather(edit names: List<Named>, entry: Entry, done: ProofOnly<List<Entry>>) {
   proof filter_all(own, item => item.key.directory == entry.key.directory)
 }
 
+pub spec fn Catalog.growth_for(self, key: EntryKey) -> Int {
+  end = span_in(@fences, key).1
+  if 0 < end <= @fences.size and block.has_room(entries_of(@pages()[end - 1]), key) {
+    0
+  } else {
+    block_size
+  }
+}
+
 // How much of the disk's gap `set` needs in order to give this key another variant.
 pub fn Catalog.bytes_to_add(self, key: EntryKey) -> Size {
   proved require @is_sorted()
+  claim result == @growth_for(key)
 
   (start, end) = @span(key)
+  proof if start < end { page_is_sorted(@pages(), end - 1) }
   if start < end and @block_at(end - 1).has_room_for(key) { 0 } else { block_size }
 }
 
 // Adds or replaces a variant, or removes it if there's no target.
 pub fn Catalog.set(edit self, key: EntryKey, label: Label, target: Target?) {
   spec was = old self
+  spec is_new = target is not none and items.has_target(was.items(), key, label, none)
   proved require @is_valid(), key.name.size <= block.max_name_size
+  proved require if is_new { @growth_for(key) <= @disk.gap_size() }
+  claim is_new or @disk.block_count <= was.disk.block_count
   claim @is_valid(), @disk.has_files_of(was.disk)
   claim items.is_update(was.items(), @items(), key, label, target)
 
@@ -395,6 +416,7 @@ pub fn Catalog.set(edit self, key: EntryKey, label: Label, target: Target?) {
   past = entries.partition_point(entry => entry.key <= key)
   pieces = block.cut_to_fit(key, records)
   proof splicing_updates(was.pages(), key, label, target, start, end, first, past, pieces)
+  proof splice_needs_room(self, key, start, end, first, past, pieces)
   spec updated = spliced(was.pages(), start, end, first, past, pieces)
   blocks = block.pack(entries[..first] + pieces + entries[past..])
   @replace_blocks(start, end, blocks)
@@ -410,6 +432,7 @@ fn Catalog.replace_blocks(edit self, start: Int, end: Int, blocks: [Block]) {
   proved require @is_indexed(), 0 <= start <= end <= @fences.size
   proved require start + blocks.size >= end or are_sorted(@all_entries())
   proved require every bytes in blocks { is_block(bytes) }
+  proved require (blocks.size - (end - start)) * block_size <= @disk.gap_size()
   claim @is_indexed(), @disk.has_files_of(was.disk)
   claim @pages() == was.pages()[..start] + blocks + was.pages()[end..]
 
@@ -440,6 +463,7 @@ fn Catalog.rewrite_block(edit self, position: Int, bytes: [u8]) {
   proved require @is_indexed(), 0 <= position < @fences.size, is_block(bytes)
   claim @is_indexed(), @disk.has_files_of(was.disk)
   claim @pages() == was.pages().with_item_at(position, bytes)
+  claim if entries_of(bytes)[0].key == was.fences[position].key() { @fences == was.fences }
 
   number = @fences[position].number
   @fences[position] = Fence.new(View.trusted(bytes), number)
@@ -449,6 +473,7 @@ fn Catalog.rewrite_block(edit self, position: Int, bytes: [u8]) {
 fn Catalog.insert_block(edit self, position: Int, bytes: [u8]) {
   spec was = old self
   proved require @is_indexed(), 0 <= position <= @fences.size, is_block(bytes)
+  proved require block_size <= @disk.gap_size()
   claim @is_indexed(), @disk.has_files_of(was.disk)
   claim @pages() == was.pages()[..position] + [bytes] + was.pages()[position..]
 
@@ -461,6 +486,7 @@ fn Catalog.insert_block(edit self, position: Int, bytes: [u8]) {
 fn Catalog.merge_with_previous(edit self, position: Int) {
   spec was = old self
   proved require @is_sorted()
+  claim @disk.block_count <= was.disk.block_count
   claim @is_indexed(), @all_entries() == was.all_entries(), @disk.has_files_of(was.disk)
 
   if not 0 < position < @fences.size { return }
@@ -523,14 +549,20 @@ pub fn Catalog.files(self) -> List<Extent> {
 pub fn Catalog.compact(edit self) {
   spec was = old self
   proved require @is_sound()
+  claim never panics
   claim @is_sound(), @nodes() == was.nodes(), @disk.capacity() == was.disk.capacity()
   claim @disk.gap_size() == was.disk.free_bytes(), @disk.free_bytes() == was.disk.free_bytes()
+  claim every key: EntryKey { @growth_for(key) == was.growth_for(key) }
 
   proof items.files_are_listed(@items(), @disk.file_area())
   distances = @disk.compact(@files())
   spec compacted = @disk
   for position in 0..@fences.size {
-    invariant @is_indexed(), @fences.size == was.fences.size, @disk.has_files_of(compacted)
+    invariant @is_indexed(), @fences == was.fences, @disk.has_files_of(compacted)
+    invariant every i in 0..position {
+      are_relocated(entries_of(was.pages()[i]), entries_of(@pages()[i]), distances)
+    }
+
     invariant @pages()[position..] == was.pages()[position..]
     invariant are_relocated(
       entries_of_all(was.pages()[..position]),
@@ -539,6 +571,7 @@ pub fn Catalog.compact(edit self) {
     )
 
     spec done = @pages()[..position]
+    proof page_can_be_relocated(was.pages(), position, distances)
     bytes = relocated_block(@block_at(position), distances)
     proof relocations_join(
       entries_of_all(was.pages()[..position]),
@@ -547,8 +580,20 @@ pub fn Catalog.compact(edit self) {
       entries_of(bytes),
       distances,
     )
+    proof fence_is_first_key(@fences, @disk.blocks(), position)
     @rewrite_block(position, bytes)
     prove @pages()[..position + 1] == done + [bytes]
+  }
+
+  prove every key: EntryKey { @growth_for(key) == was.growth_for(key) } by {
+    spec end = span_in(@fences, key).1
+    if 0 < end <= @fences.size {
+      block.same_sizes_leave_same_room(
+        entries_of(was.pages()[end - 1]),
+        entries_of(@pages()[end - 1]),
+        key,
+      )
+    }
   }
 
   proof relocating_keeps_order(was.all_entries(), @all_entries(), distances)
@@ -556,6 +601,11 @@ pub fn Catalog.compact(edit self) {
 }
 
 fn relocated_block(view: View, distances: Map<u32, u32>) -> Block {
+  proved require every entry in entries_of(view.bytes) {
+    can_relocate(variants_in(entry.records), distances)
+  }
+
+  claim never panics
   claim is_block(result), are_relocated(entries_of(view.bytes), entries_of(result), distances)
 
   entries = view.entries()
@@ -568,6 +618,8 @@ fn relocated_block(view: View, distances: Map<u32, u32>) -> Block {
 }
 
 fn relocated(records: [u8], distances: Map<u32, u32>) -> List<u8> {
+  proved require can_relocate(variants_in(records), distances), records.size <= block_size
+  claim never panics
   claim result.size == records.size / record_size * record_size
   claim variants_in(result) == variants_in(records).map(one => items.moved(one, distances))
 

@@ -25,8 +25,13 @@ pub spec fn Place.is_set(self, before: Catalog, after: Catalog, content: Content
 }
 
 pub fn store_file(edit catalog: Catalog, place: Place, contents: [u8]) {
-  proved require catalog.is_sound(),
-    place.holds(catalog, none) or place.holds(catalog, :file(no_bytes))
+  proved require catalog.is_sound()
+  proved require if place.holds(catalog, none) {
+    catalog.growth_for(place.key) + contents.size <= catalog.disk.gap_size()
+  } else {
+    place.holds(catalog, :file(no_bytes)) and contents.size <= catalog.disk.gap_size()
+  }
+
   claim place.is_set(old catalog, catalog, :file(contents))
 
   extent = catalog.disk.store(contents)
@@ -37,6 +42,7 @@ pub fn store_file(edit catalog: Catalog, place: Place, contents: [u8]) {
 
 pub fn store_directory(edit catalog: Catalog, place: Place, id: DirectoryId) {
   proved require catalog.is_sound(), place.holds(catalog, none)
+  proved require catalog.growth_for(place.key) <= catalog.disk.gap_size()
   claim place.is_set(old catalog, catalog, :directory(id))
 
   catalog.set(place.key, place.label, :directory(id))
@@ -47,6 +53,8 @@ pub fn store_directory(edit catalog: Catalog, place: Place, id: DirectoryId) {
 pub fn overwrite_file(edit catalog: Catalog, place: Place, old_extent: Extent, contents: [u8]) {
   proved require catalog.is_sound(), place.holds(catalog, :file(old_extent))
   proved require contents.size <= old_extent.size
+  claim catalog.disk.free_bytes()
+    >= (old catalog).disk.free_bytes() + old_extent.size - contents.size
   claim place.is_set(old catalog, catalog, :file(contents))
 
   proof items.one_place_aside(catalog.items(), place.key, place.label, :file(old_extent))

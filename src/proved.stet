@@ -48,23 +48,22 @@ pub proof fn a_listing_shows_exactly_what_opens(
 ) {
   require steps_of(child) == steps_of(parent) + [name.bytes]
 
-  claim if volume.list(context, parent) returns lines {
-    (volume.open(context, child) succeeds) == any line in lines { line.name == name }
-  }
-
   claim if volume.list(context, parent) returns lines
       and volume.open(context, child) returns opened {
-    every line in lines {
-      if line.name == name {
-        line.label == opened.label
-          and line.kind == opened.kind
-          and line.size == opened.contents.size
-      }
+    any line in lines {
+      line.name == name
+        and line.label == opened.label
+        and line.kind == opened.kind
+        and line.size == opened.contents.size
     }
   }
 
+  claim if volume.list(context, parent) returns lines and volume.open(context, child) fails {
+    every line in lines { line.name != name }
+  }
+
   // Nothing opens in what can't be listed.
-  claim if volume.list(context, parent) fails { volume.open(context, child) fails }
+  claim if volume.list(context, parent) fails { volume.outcome(context, child) is :refused(_) }
 
   prove steps_of(child)[..steps_of(parent).size] == steps_of(parent)
 }
@@ -81,12 +80,10 @@ pub proof fn trimming_keeps_what_is_read(
     trimmed.outcome(context, path) == volume.outcome(context, path)
   }
 
-  claim if volume.trimmed(fleet) returns trimmed {
-    (trimmed.read(context, path) succeeds) == (volume.read(context, path) succeeds)
-  }
-
-  claim if volume.trimmed(fleet) returns trimmed and volume.read(context, path) returns contents {
-    trimmed.read(context, path) == contents
+  claim if volume.trimmed(fleet) returns trimmed
+      and volume.read(context, path) returns before
+      and trimmed.read(context, path) returns after {
+    after == before
   }
 
   if volume.trimmed(fleet) returns trimmed {

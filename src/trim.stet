@@ -3,9 +3,9 @@
 part proofs/trim
 
 import ./block { EntryKey }
-import ./catalog { Catalog, Named, items_of_names, keys_rise }
+import ./catalog { Catalog, Named, items_of_names, keys_rise, part_fits }
 import ./context { Context }
-import ./disk { Disk }
+import ./disk { Disk, block_size }
 import ./items { Item, files_are_apart, is_best, is_best_of, items_rise, size_of_files, tagged }
 import ./model { follow, has_one_parent_each, nodes_of, reads_the_same }
 import ./ranking
@@ -16,6 +16,7 @@ data Visit { directory: DirectoryId, readers: List<read Context> }
 
 pub fn trimmed(source: Catalog, fleet: [Context]) -> Catalog {
   proved require source.is_sound(), has_one_parent_each(source.items())
+  claim result.disk.free_bytes() == 0, result.disk.capacity() <= source.disk.used_bytes()
   claim result.is_sound(), every node in result.nodes() { source.nodes().has(node) }
   claim every context in fleet { reads_the_same(source.nodes(), result.nodes(), context) }
 
@@ -23,8 +24,13 @@ pub fn trimmed(source: Catalog, fleet: [Context]) -> Catalog {
   spec selected = kept
 
   // Part of a volume never takes more room than all of it.
+  proof selection_is_smaller(source, selected)
   var disk = Disk.new(source.disk.used_bytes())
   copy_files(edit kept, source.disk, edit disk)
+  spec copies = items_of_names(kept)
+  prove nodes_of(copies, disk.file_area())
+    == nodes_of(items_of_names(selected), source.disk.file_area())
+  proof part_fits(source, items_of_names(selected), copies, disk.gap_size() / block_size)
   var catalog = Catalog.of_names(disk, kept)
   catalog.disk.resize(catalog.disk.used_bytes())
   prove catalog.nodes() == nodes_of(items_of_names(selected), source.disk.file_area())
@@ -34,7 +40,8 @@ pub fn trimmed(source: Catalog, fleet: [Context]) -> Catalog {
 // Stores each file on another disk, and points its variant there.
 fn copy_files(edit names: List<Named>, source: Disk, edit disk: Disk) {
   spec originals = old names
-  proved require disk.contents_size == 0
+  proved require disk.contents_size == 0, size_of_files(items_of_names(names)) <= disk.gap_size()
+  proved require files_are_in(items_of_names(names), source.file_area())
   claim is_filling(old disk, disk), have_same_labels(originals, names)
   claim is_copy(
     items_of_names(originals),
@@ -54,6 +61,12 @@ fn copy_files(edit names: List<Named>, source: Disk, edit disk: Disk) {
     )
 
     spec done = names[..i]
+    prove originals == originals[..i] + [originals[i]] + originals[i + 1..]
+    proof start_is_smaller(
+      items_of_names(originals),
+      items_of_names(originals[..i]) + tagged(originals[i].key, originals[i].variants),
+      items_of_names(originals[i + 1..]),
+    )
     copy_variants(
       edit names[i],
       source,
@@ -75,6 +88,8 @@ fn copy_variants(
   spec was = old named
   proved require is_copy(originals, source.file_area(), copies, disk.file_area())
   proved require disk.live_size() == disk.contents_size
+  proved require size_of_files(tagged(named.key, named.variants)) <= disk.gap_size()
+  proved require files_are_in(tagged(named.key, named.variants), source.file_area())
   claim is_filling(old disk, disk), has_same_labels(was, named)
   claim is_copy(
     originals + tagged(was.key, was.variants),
@@ -95,6 +110,10 @@ fn copy_variants(
 
     spec done = named.variants[..i]
     spec area = disk.file_area()
+    spec own = tagged(was.key, was.variants)
+    prove own[i].variant == named.variants[i], own[..i] == tagged(was.key, was.variants[..i])
+    proof start_is_smaller(own, own[..i] + [own[i]], own[i + 1..])
+    prove items.size_of(named.variants[i].target) <= disk.gap_size()
     if named.variants[i].target is :file(extent) {
       named.variants[i].target = :file(disk.store(source.contents(extent)))
     }

@@ -232,6 +232,7 @@ proof fn splicing_updates(
   require labels_rise(variants)
   require variant.is_update(variants_in(records_for(was, key)), variants, label, target)
 
+  claim every i, entry in inner { (entry.key == key) == (first <= i < past) }
   claim first <= past, are_sorted(now), items_rise(items_of(now))
   claim items.is_update(items_of(was), items_of(now), key, label, target)
 
@@ -284,6 +285,73 @@ proof fn pieces_are_replaced(
   prove items_of(was) == items_of(left) + tagged(key, before) + items_of(right)
   prove items_of(now) == items_of(left) + tagged(key, after) + items_of(right)
   items.one_name_is_updated(items_of(left), items_of(right), key, before, after, label, target)
+}
+
+// Each block of a span but the last holds just one full entry.
+proof fn span_starts_full(fences: [Fence], blocks: [[u8]], key: EntryKey, start: Int, last: Int) {
+  spec pages = pages_of(fences, blocks)
+  spec full = entries_of_all(pages[start..last])
+
+  require is_index(fences, blocks),
+    are_sorted(entries_of_all(pages)),
+    0 <= start <= last < fences.size
+  require every i in start..last { fences[i].key() == key },
+    start == last or fences[last].key() <= key
+
+  claim full.size == last - start, every entry in full { entry.key == key and entry.is_whole() }
+  claim start == last or fences[last].key() == key
+
+  if start < last {
+    spec previous = entries_of(pages[last - 1])
+    span_starts_full(fences, blocks, key, start, last - 1)
+    fence_is_first_key(fences, blocks, last - 1)
+    fence_bounds_keys(fences, blocks, last)
+    block.entries_are_whole(pages[last - 1])
+    prove entries_of_all(pages[..last]) == entries_of_all(pages[..last - 1]) + previous
+    prove entries_of_all(pages[..last]).has(previous[0])
+    prove previous.size == 1
+    prove full == entries_of_all(pages[start..last - 1]) + previous
+  }
+}
+
+proof fn splice_needs_room(
+  catalog: Catalog,
+  key: EntryKey,
+  start: Int,
+  end: Int,
+  first: Int,
+  past: Int,
+  pieces: [Entry],
+) {
+  spec pages = catalog.pages()
+  spec inner = entries_of_all(pages[start..end])
+  spec growth = records_for(pieces, key).size - records_for(catalog.all_entries(), key).size
+
+  require catalog.is_sorted(),
+    is_span(catalog.fences, key, start, end),
+    surrounds(pages, key, start, end)
+  require end == span_in(catalog.fences, key).1, 0 <= first <= past <= inner.size
+  require every i, entry in inner { (entry.key == key) == (first <= i < past) }
+  require block.are_pieces(pieces, key), -record_size <= growth <= record_size
+
+  claim (block.blocks_needed(inner[..first] + pieces + inner[past..]) - (end - start)) * block_size
+    <= if growth > 0 { catalog.growth_for(key) } else { 0 }
+
+  records_are_in_span(pages, key, start, end)
+  if start == end {
+    block.first_name_fits(pieces, key)
+    prove inner[..first] + pieces + inner[past..] == pieces
+  } else {
+    spec full = entries_of_all(pages[start..end - 1])
+    span_starts_full(catalog.fences, catalog.disk.blocks(), key, start, end - 1)
+    fence_is_first_key(catalog.fences, catalog.disk.blocks(), end - 1)
+    entries_in_three(pages, start, end)
+    sorted_parts(entries_of_all(pages[..start]) + inner, entries_of_all(pages[end..]))
+    sorted_parts(entries_of_all(pages[..start]), inner)
+    prove inner == full + entries_of(pages[end - 1])
+    sorted_parts(full, entries_of(pages[end - 1]))
+    block.splice_fits(full, pages[end - 1], first, past, pieces, key)
+  }
 }
 
 spec fn renumbered(fence: Fence, from: Size, to: Size) -> Fence {

@@ -48,6 +48,7 @@ proof fn gathered_names_are_all(catalog: Catalog, directory: DirectoryId, names:
   require catalog.is_valid(), have_gathered(catalog.all_entries(), directory, names)
   claim are_names_in(catalog.items(), directory, names)
 
+  all_entries_are_whole(catalog)
   prove every at, named in names {
     labels_rise(named.variants) and items.has_variants(catalog.items(), named.key, named.variants)
   } by {
@@ -99,6 +100,28 @@ proof fn rises_further(all: [Item], last: (EntryKey, Label)?, next: Item) {
   claim rises_to(all + [next], (next.key, next.variant.label))
 }
 
+spec fn can_relocate(variants: [Variant], distances: Map<u32, u32>) -> Bool {
+  every one in variants {
+    if one.target is :file(extent) { distances.has(extent.distance) }
+  }
+}
+
+proof fn page_can_be_relocated(pages: [[u8]], position: Int, distances: Map<u32, u32>) {
+  spec all = items_of(entries_of_all(pages))
+
+  require 0 <= position < pages.size, every file in files_of(all) { distances.has(file.distance) }
+
+  claim every entry in entries_of(pages[position]) {
+    can_relocate(variants_in(entry.records), distances)
+  } by {
+    prove entries_of_all(pages).has(entry)
+    prove every one in variants_in(entry.records) { all.has(Item { key: entry.key, variant: one }) }
+    prove every item in all {
+      if item.variant.target is :file(extent) { files_of(all).has(extent) }
+    }
+  }
+}
+
 spec fn are_relocated(before: [Entry], after: [Entry], distances: Map<u32, u32>) -> Bool {
   before.size == after.size and every i, entry in after {
     entry.key == before[i].key
@@ -129,5 +152,72 @@ proof fn relocating_keeps_order(before: [Entry], after: [Entry], distances: Map<
     prove before == before[..count] + [last] and after == after[..count] + [after[count]]
     prove tagged(last.key, variants_in(after[count].records))
       == items.all_moved(tagged(last.key, variants_in(last.records)), distances)
+  }
+}
+
+spec data Layout { entries: [Entry] }
+
+// Whether these items take at most this many blocks, however their names are cut into entries.
+pub spec fn fit_in(all: [Item], count: Int) -> Bool {
+  opaque
+
+  every layout: Layout {
+    if are_sorted(layout.entries)
+        and block.are_whole(layout.entries)
+        and items_of(layout.entries) == all {
+      block.blocks_needed(layout.entries) <= count
+    }
+  }
+}
+
+proof fn layout_fits(entries: [Entry], count: Int) {
+  spec layout = Layout { entries }
+
+  require are_sorted(entries), block.are_whole(entries), fit_in(items_of(entries), count)
+
+  claim block.blocks_needed(layout.entries) <= count
+
+  unfold fit_in(items_of(entries), count)
+}
+
+// `copies` are some of a catalog's items, with any targets. They fit in as many blocks as it has.
+pub proof fn part_fits(catalog: Catalog, kept: [Item], copies: [Item], count: Int) {
+  require catalog.is_valid(), items_rise(kept), every item in kept { catalog.items().has(item) }
+  require copies.size == kept.size, every i, item in copies { item.key == kept[i].key }
+  require catalog.disk.block_count <= count
+  claim fit_in(copies, count)
+
+  all_entries_are_whole(catalog)
+  prove every i, page in catalog.pages() { is_block(page) } by {
+    fence_is_first_key(catalog.fences, catalog.disk.blocks(), i)
+  }
+
+  block.blocks_are_enough(catalog.pages())
+  prove every layout: Layout {
+    if are_sorted(layout.entries)
+        and block.are_whole(layout.entries)
+        and items_of(layout.entries) == copies {
+      block.blocks_needed(layout.entries) <= count
+    }
+  } by {
+    part_has_fewer_records(layout.entries, catalog.all_entries(), kept)
+    block.fewer_records_need_fewer_blocks(layout.entries, catalog.all_entries())
+  }
+}
+
+proof fn part_has_fewer_records(small: [Entry], large: [Entry], kept: [Item]) {
+  spec copies = items_of(small)
+
+  require block.are_whole(small), block.are_whole(large), items_rise(items_of(large))
+  require items_rise(kept), every item in kept { items_of(large).has(item) }
+  require copies.size == kept.size, every i, item in copies { item.key == kept[i].key }
+
+  claim every entry in small {
+    records_for(small, entry.key).size <= records_for(large, entry.key).size
+  } by {
+    items.records_hold_items(small, entry.key)
+    items.records_hold_items(large, entry.key)
+    items.part_weighs_less(kept, items_of(large), item => if item.key == entry.key { 1 } else { 0 })
+    prove copies.count(item => item.key == entry.key) == kept.count(item => item.key == entry.key)
   }
 }

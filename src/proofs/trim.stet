@@ -62,7 +62,8 @@ spec fn are_choices(
 
 spec fn are_parts_of(all: [Item], names: [Named]) -> Bool {
   every named in names {
-    labels_rise(named.variants)
+    named.key.name.size <= block.max_name_size
+      and labels_rise(named.variants)
       and every one in named.variants { all.has(Item { key: named.key, variant: one }) }
   }
 }
@@ -422,9 +423,12 @@ spec fn is_filling(before: Disk, after: Disk) -> Bool {
 spec fn is_copy(originals: [Item], source: [u8], copies: [Item], area: [u8]) -> Bool {
   opaque
 
+  claim if result { area.size == size_of_files(originals) }
+
   nodes_of(copies, area) == nodes_of(originals, source)
     and files_are_apart(copies, area)
     and size_of_files(copies) == area.size
+    and size_of_files(originals) == area.size
 }
 
 proof fn one_more_is_copied(
@@ -441,6 +445,7 @@ proof fn one_more_is_copied(
   require if added.variant.target is :file(extent) {
     extent.is_in(after)
       and after.size == before.size + extent.size
+      and extent.size == items.size_of(original.variant.target)
       and disk.keeps_others(before, after, extent)
       and every other: disk.Extent {
         if other.is_in(before) { other.is_apart_from(extent) }
@@ -455,4 +460,29 @@ proof fn one_more_is_copied(
   prove every item in copies { model.node_of(item, after) == model.node_of(item, before) }
   prove nodes_of(copies, after) == nodes_of(copies, before)
   prove files_are_apart(copies + [added], after)
+}
+
+spec fn files_are_in(all: [Item], area: [u8]) -> Bool {
+  every item in all {
+    if item.variant.target is :file(extent) { extent.is_in(area) }
+  }
+}
+
+proof fn start_is_smaller(all: [Item], start: [Item], rest: [Item]) {
+  require all == start + rest
+  claim 0 <= size_of_files(start) <= size_of_files(all)
+}
+
+// What's kept is part of the source, so its files have no more bytes.
+proof fn selection_is_smaller(source: Catalog, kept: [Named]) {
+  spec selected = items_of_names(kept)
+
+  require source.is_sound(), keys_rise(kept), are_parts_of(source.items(), kept)
+
+  claim items_rise(selected), every item in selected { source.items().has(item) }
+  claim size_of_files(selected) <= source.disk.live_size(),
+    files_are_in(selected, source.disk.file_area())
+
+  catalog.items_of_names_rise(kept)
+  items.part_weighs_less(selected, source.items(), item => items.size_of(item.variant.target))
 }
