@@ -8,46 +8,20 @@ pub module
 
 must only panic explicitly
 
-import ./src/block
-import ./src/catalog
+import ./src/block { EntryKey }
+import ./src/catalog { Catalog, Named }
 import ./src/changes
 import ./src/context
-import ./src/disk { block_size }
+import ./src/disk { Extent, block_size }
 import ./src/error
 import ./src/image
 import ./src/items
 import ./src/label
-import ./src/model { follow, is_change, step_from }
-import ./src/path { Steps, is_allowed_name, is_name, parse_exact_step, steps_of }
+import ./src/model { Content, Node, Outcome, content_at, follow, is_change, place_at, step_from }
+import ./src/path { Place, Steps, is_allowed_name, is_name, parse_exact_step, steps_of }
 import ./src/ranking { accepts }
 import ./src/trim
-import ./src/variant { DirectoryId, root }
-
-pub type Named = catalog.Named
-
-pub type Item = items.Item
-
-pub type Target = variant.Target
-
-pub type Extent = disk.Extent
-
-pub type Variant = variant.Variant
-
-pub type Entry = block.Entry
-
-pub type Disk = disk.Disk
-
-pub type Catalog = catalog.Catalog
-
-pub type Place = changes.Place
-
-pub type Content = model.Content
-
-pub type Outcome = model.Outcome
-
-pub type EntryKey = block.EntryKey
-
-pub type Node = model.Node
+import ./src/variant { DirectoryId, Target, Variant, root }
 
 pub type Label = label.Label
 pub type BadLabel = label.BadLabel
@@ -64,7 +38,7 @@ pub type Volume { catalog: Catalog, last_directory: DirectoryId = root }
   claim model.has_allowed_names(@catalog.nodes()), model.is_tree(@catalog.nodes(), @last_directory)
 
 // Every variant on the volume, with its contents.
-pub spec fn Volume.nodes(self) -> [Node] { @catalog.nodes() }
+internal spec fn Volume.nodes(self) -> [Node] { @catalog.nodes() }
 
 pub proof fn no_volume_has_a_tie(volume: Volume) {
   claim model.has_no_ties(volume.nodes())
@@ -73,7 +47,7 @@ pub proof fn no_volume_has_a_tie(volume: Volume) {
 }
 
 // Where a path leads by the rules in src/model.stet.
-pub spec fn Volume.outcome(self, context: Context, path: [u8]) -> Outcome {
+internal spec fn Volume.outcome(self, context: Context, path: [u8]) -> Outcome {
   follow(@nodes(), context, steps_of(path))
 }
 
@@ -160,7 +134,7 @@ pub fn Volume.list(self, context: Context, path: Str) -> List<Listed> fails Erro
 }
 
 // The lines are in order. Each describes what opens by its name, and no other name opens.
-pub spec fn is_listing(
+spec fn is_listing(
   nodes: [Node],
   context: Context,
   directory: DirectoryId,
@@ -178,7 +152,7 @@ pub spec fn is_listing(
     }
 }
 
-pub spec fn Listed.describes(self, label: Label, content: Content) -> Bool {
+spec fn Listed.describes(self, label: Label, content: Content) -> Bool {
   @label == label and match content {
     :file(bytes) => @kind == :file and @size == bytes.size
     :directory(_) => @kind == :directory and @size == 0
@@ -198,20 +172,17 @@ pub fn Volume.list_variants(self, path: Str) -> List<Listed> fails Error {
   @catalog.names(directory).flat_map(named => named.variants.map(one => describe(named.key, one)))
 }
 
-// Whether a variant is already at this exact path.
-pub spec fn Volume.is_taken(self, place: Place) -> Bool {
-  any node in @nodes() { node.is_at(place.key, place.label) }
-}
+spec fn Volume.is_taken(self, place: Place) -> Bool { content_at(@nodes(), place) is not none }
 
 // Adds a file at an exact path, whose directories have to exist.
 pub fn Volume.add_file(edit self, path: Str, contents: [u8]) fails Error {
   spec was = old self
   claim never panics
   claim if fails { identical(self, was) }
-  claim if was.locate(path) returns place {
-    if was.is_taken(place) {
-      fails problem and problem.reason == :tie
-    } else if succeeds {
+  claim match place_at(was.nodes(), steps_of(path)) {
+    none => fails
+    some(place) if was.is_taken(place) => fails problem and problem.reason == :tie
+    some(place) => if succeeds {
       is_change(was.nodes(), @nodes(), place.key, place.label, :file(contents))
     } else {
       fails problem and problem.reason == :full and was.free_bytes() < contents.size + block_size
@@ -228,16 +199,14 @@ pub fn Volume.add_directory(edit self, path: Str) fails Error {
   spec was = old self
   claim never panics
   claim if fails { identical(self, was) }
-  claim if was.locate(path) returns place {
-    if was.is_taken(place) {
-      fails problem and problem.reason == :tie
-    } else if succeeds {
+  claim match place_at(was.nodes(), steps_of(path)) {
+    none => fails
+    some(place) if was.is_taken(place) => fails problem and problem.reason == :tie
+    some(place) => if succeeds {
       is_change(was.nodes(), @nodes(), place.key, place.label, :directory(@last_directory))
         and every node in @nodes() { node.key.directory != @last_directory }
     } else {
-      fails problem
-        and (problem.reason == :out_of_ids
-          or (problem.reason == :full and was.free_bytes() < block_size))
+      was.last_directory == u32.max_value() or was.free_bytes() < block_size
     }
   }
 
@@ -263,9 +232,12 @@ pub fn Volume.replace_file(edit self, path: Str, contents: [u8]) fails Error {
   spec was = old self
   claim never panics
   claim if fails { identical(self, was) }
-  claim if succeeds and was.locate(path) returns place {
-    was.is_taken(place)
-      and is_change(was.nodes(), @nodes(), place.key, place.label, :file(contents))
+  claim if place_at(was.nodes(), steps_of(path)) is some(place)
+      and content_at(was.nodes(), place) is some(:file(bytes))
+      and contents.size <= was.free_bytes() + bytes.size {
+    succeeds and is_change(was.nodes(), @nodes(), place.key, place.label, :file(contents))
+  } else {
+    fails
   }
 
   place = @locate(path)
@@ -284,13 +256,17 @@ pub fn Volume.remove(edit self, path: Str) fails Error {
   spec was = old self
   claim never panics
   claim if fails { identical(self, was) }
-  claim if succeeds and was.locate(path) returns place {
-    was.is_taken(place) and is_change(was.nodes(), @nodes(), place.key, place.label, none)
+  claim if place_at(was.nodes(), steps_of(path)) is some(place)
+      and content_at(was.nodes(), place) is some(content)
+      and every node in was.nodes() { content != :directory(node.key.directory) } {
+    succeeds and is_change(was.nodes(), @nodes(), place.key, place.label, none)
+  } else {
+    fails
   }
 
   place = @locate(path)
   target = @existing(place, path)
-  if target is :directory(id) and not @catalog.names(id).is_empty() {
+  if target is :directory(id) and not @is_empty_directory(id) {
     fail Error { reason: :not_empty, path }
   }
 
@@ -444,8 +420,8 @@ spec fn Volume.is_empty_file(self, place: Place) -> Bool {
 }
 
 proof fn Volume.place_is_free(self, place: Place) {
-  claim @is_taken(place) != place.holds(@catalog, none)
-  claim if @is_empty_file(place) { place.holds(@catalog, :file(changes.no_bytes)) }
+  claim @is_taken(place) != changes.holds(@catalog, place, none)
+  claim if @is_empty_file(place) { changes.holds(@catalog, place, :file(changes.no_bytes)) }
 
   prove every item in @catalog.items() {
     @nodes().has(model.node_of(item, @catalog.disk.file_area()))
@@ -461,12 +437,23 @@ spec fn Volume.can_hold(self, place: Place) -> Bool {
 
 fn Volume.locate(self, path: Str) -> Place {
   from path
-  claim if succeeds { @can_hold(result) }
+  spec steps = steps_of(path)
+  claim if succeeds {
+    place_at(@nodes(), steps) == result and @can_hold(result)
+  } else {
+    place_at(@nodes(), steps) is none
+  }
 
   var place: Place? = none
+  spec var done = 0
   for step in Steps(path) {
-    invariant if place is some(parent) { @can_hold(parent) }
+    invariant 0 <= done <= steps.size, _rest.remaining() == steps[done..]
+    invariant place == place_at(@nodes(), steps[..done])
+    invariant if place is some(parent) { @can_hold(parent) } else { done == 0 }
 
+    prove done < steps.size and steps[done] == step
+    prove steps[..done + 1].last() == step.bytes, steps[..done + 1][..done] == steps[..done]
+    proof model.bad_start_has_no_place(@nodes(), steps, done + 1)
     (name, label) = parse_exact_step(step, path)
     directory = if place is some(parent) {
       directory_of(@existing(parent, path), path)
@@ -475,9 +462,25 @@ fn Volume.locate(self, path: Str) -> Place {
     }
 
     place = Place { key: EntryKey { directory, name }, label }
+    spec done += 1
   }
 
   place else fail Error { reason: :bad_name, path }
+}
+
+fn Volume.is_empty_directory(self, id: DirectoryId) -> Bool {
+  claim result == every node in @nodes() { node.key.directory != id }
+
+  names = @catalog.names(id)
+  prove every item in @catalog.items() {
+    @nodes().has(model.node_of(item, @catalog.disk.file_area()))
+  }
+
+  prove if names.first() is some(named) {
+    @catalog.items().has(items.Item { key: named.key, variant: named.variants[0] })
+  }
+
+  names.is_empty()
 }
 
 inline fn Volume.locate_vacant(self, path: Str) -> Place {
@@ -494,10 +497,18 @@ inline fn Volume.existing(self, place: Place, path: Str) -> Target {
 }
 
 fn Volume.get(self, place: Place) -> Target? {
-  claim (result is not none) == @is_taken(place)
-  claim place.holds(@catalog, result)
+  spec area = @catalog.disk.file_area()
+  claim if result is some(target) {
+    content_at(@nodes(), place) == model.content_of(target, area)
+      and if target is :file(extent) { extent.is_in(area) }
+  } else {
+    not @is_taken(place)
+  }
+
+  claim changes.holds(@catalog, place, result)
   claim if result is some(:directory(id)) { id <= @last_directory }
 
+  proof no_volume_has_a_tie(self)
   found = @catalog.get(place.key, place.label)
   prove every item in @catalog.items() {
     @nodes().has(model.node_of(item, @catalog.disk.file_area()))
@@ -549,7 +560,7 @@ fn Volume.store_file(edit self, place: Place, contents: [u8]) {
 
 fn Volume.overwrite_file(edit self, place: Place, extent: Extent, contents: [u8]) {
   proved require @can_hold(place),
-    place.holds(@catalog, :file(extent)),
+    changes.holds(@catalog, place, :file(extent)),
     contents.size <= extent.size
   claim is_change((old self).nodes(), @nodes(), place.key, place.label, :file(contents))
   claim @free_bytes() >= (old self).free_bytes() + extent.size - contents.size

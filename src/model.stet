@@ -6,7 +6,7 @@ part proofs/model
 import ./block { EntryKey }
 import ./context { Context }
 import ./error { Reason }
-import ./path { is_allowed_name }
+import ./path { Place, is_allowed_name, label_in }
 import ./ranking { accepts, beats }
 import ./disk { are_moved }
 import ./items { Item, all_moved, files_are_apart, files_of, items_rise, size_of_files }
@@ -112,6 +112,34 @@ pub spec fn step_from(nodes: [Node], context: Context, current: Outcome, name: [
 pub spec fn follow(nodes: [Node], context: Context, steps: [[u8]]) -> Outcome {
   name = steps.last() else return :found(Label.neutral(), :directory(root))
   step_from(nodes, context, follow(nodes, context, steps[..steps.size - 1]), name)
+}
+
+pub spec fn content_at(nodes: [Node], place: Place) -> Content? {
+  opaque
+
+  claim if result is some(content) {
+    nodes.has(Node { key: place.key, label: place.label, content })
+  } else {
+    every node in nodes { not node.is_at(place.key, place.label) }
+  }
+
+  nodes.first_where(node => node.is_at(place.key, place.label))?.content
+}
+
+// Where a writer's path leads. Each step but the last has to name a directory by its very label.
+pub spec fn place_at(nodes: [Node], steps: [[u8]]) -> Place? {
+  step = try steps.last()
+  if step.size > Size.max_items() or not is_utf8(step) { return none }
+  name = step.cut(';').0
+  if name.size > 255 or not is_allowed_name(name) { return none }
+  label = try label_in(step)
+  if steps.size == 1 {
+    return Place { key: EntryKey { directory: root, name }, label }
+  }
+
+  parent = try place_at(nodes, steps[..steps.size - 1])
+  :directory(directory) = try content_at(nodes, parent) else return none
+  Place { key: EntryKey { directory, name }, label }
 }
 
 pub spec data Route { steps: [[u8]] }

@@ -3,9 +3,12 @@
 
 must only panic explicitly
 
-import ./block { max_name_size }
+import ./block { EntryKey, max_name_size }
 import ./error { Error }
 import ./label { Label }
+
+// Where an exact path ends, whether or not there's a variant there.
+pub data Place { key: EntryKey, label: Label } where key.name.size <= max_name_size
 
 // Yields what's between a path's slashes. The root has no steps.
 pub type Steps { rest: Str? }
@@ -59,12 +62,16 @@ pub fn is_name(name: Str) -> Bool {
     and not name.has(';')
 }
 
-// Reads one step of an exact path. A name by itself has the label `*`.
-pub fn parse_exact_step(step: Str, path: Str) -> (Str, Label) fails Error {
-  claim if succeeds { is_allowed_name(result.0) }
+// Returns the label in one step of an exact path. A name by itself has the label `*`.
+pub fn label_in(step: Str) -> Label? {
+  Label.parse(step.cut(';').1 else "*") catch _ { return none }
+}
 
-  (name, label_text) = step.cut(';')
+pub fn parse_exact_step(step: Str, path: Str) -> (Str, Label) fails Error {
+  claim succeeds == (is_allowed_name(step.cut(';').0) and label_in(step) is not none)
+  claim if succeeds { result.0 == step.cut(';').0 and result.1 == label_in(step) }
+
+  (name, _) = step.cut(';')
   if not is_name(name) { fail Error { reason: :bad_name, path } }
-  label = Label.parse(label_text else "*") catch _ { fail Error { reason: :bad_label, path } }
-  (name, label)
+  (name, label_in(step) else fail Error { reason: :bad_label, path })
 }

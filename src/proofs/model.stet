@@ -83,6 +83,15 @@ pub proof fn refusal_is_final(nodes: [Node], context: Context, steps: [[u8]], co
   }
 }
 
+pub proof fn bad_start_has_no_place(nodes: [Node], steps: [[u8]], count: Int) {
+  require 0 < count <= steps.size
+  claim if place_at(nodes, steps[..count]) is none { place_at(nodes, steps) is none }
+
+  if count < steps.size {
+    bad_start_has_no_place(nodes, steps[..steps.size - 1], count)
+  }
+}
+
 // Whether the files of all the other variants have the same bytes in both areas.
 pub spec fn keeps_files(
   all: [Item],
