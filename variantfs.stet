@@ -8,6 +8,8 @@ pub module
 
 must only panic explicitly
 
+part src/reading, src/writing
+
 import ./src/block { EntryKey }
 import ./src/catalog { Catalog, Named }
 import ./src/changes
@@ -305,292 +307,4 @@ pub fn Volume.resize(edit self, capacity: Capacity) fails TooSmall {
   if capacity < needed { fail TooSmall { needed } }
   if @capacity() - capacity > @catalog.disk.gap_size() { @catalog.compact() }
   @catalog.disk.resize(capacity)
-}
-
-// Returns the variant that a reader's path leads to, and how many directory blocks were read.
-fn Volume.resolve(self, context: Context, path: Str) -> (Variant, Int) {
-  spec steps = steps_of(path)
-  claim if succeeds {
-    @leads_to(@outcome(context, path), result.0) and accepts(context, result.0.label)
-  }
-
-  claim if fails problem { @outcome(context, path) == :refused(problem.reason) }
-
-  var current = Variant { label: Label.neutral(), target: :directory(root) }, total_reads = 0
-  spec var done = 0
-  for name in Steps(path) {
-    invariant 0 <= done <= steps.size, _rest.remaining() == steps[done..]
-    invariant @leads_to(follow(@nodes(), context, steps[..done]), current),
-      accepts(context, current.label)
-
-    prove done < steps.size and steps[done] == name
-    prove follow(@nodes(), context, steps[..done + 1])
-      == step_from(@nodes(), context, follow(@nodes(), context, steps[..done]), name)
-    proof model.refusal_is_final(@nodes(), context, steps, done + 1)
-    (found, reads) = @step(context, current, name, path)
-    current = found
-    total_reads = total_reads.checked_add(reads) else too_many_reads()
-    spec done += 1
-  }
-
-  (current, total_reads)
-}
-
-// A step reads at most 2^20 blocks, so this would take a path of several terabytes.
-fn too_many_reads() -> never { panic("the count of directory reads overflowed") }
-
-spec fn Volume.leads_to(self, outcome: Outcome, found: Variant) -> Bool {
-  area = @catalog.disk.file_area()
-  outcome == :found(found.label, model.content_of(found.target, area))
-    and if found.target is :file(extent) { extent.is_in(area) }
-}
-
-fn Volume.step(self, context: Context, current: Variant, name: Str, path: Str) -> (Variant, Int) {
-  spec content = model.content_of(current.target, @catalog.disk.file_area())
-  spec outcome = step_from(@nodes(), context, :found(current.label, content), name)
-  claim if succeeds {
-    @leads_to(outcome, result.0) and accepts(context, result.0.label)
-  }
-
-  claim if fails problem { outcome == :refused(problem.reason) }
-
-  if not is_name(name) { fail Error { reason: :bad_name, path } }
-  key = EntryKey { directory: directory_of(current.target, path), name }
-  (best, reads) = @catalog.best(key, context)
-  proof model.best_item_is_best_node(
-    @catalog.items(),
-    @catalog.disk.file_area(),
-    context,
-    key,
-    best,
-  )
-  (best else fail Error { reason: :missing, path }, reads)
-}
-
-fn Volume.list_directory(self, context: Context, directory: DirectoryId) -> List<Listed> {
-  claim is_listing(@nodes(), context, directory, result)
-
-  names = @catalog.names(directory)
-  var lines = List<Listed>()
-  for i, named in names {
-    invariant every j in 1..lines.size { lines[j - 1].name < lines[j].name }
-    invariant every line in lines {
-      i > 0
-        and line.name.bytes <= names[i - 1].key.name
-        and model.opened_in(@nodes(), context, directory, line.name) is :found(label, content)
-        and line.describes(label, content)
-    }
-
-    invariant every j in 0..i {
-      if model.opened_in(@nodes(), context, directory, names[j].key.name) is :found(_, _) {
-        any line in lines { line.name == names[j].key.name }
-      }
-    }
-
-    if @line_for(context, named) is some(line) { lines.push(line) }
-  }
-
-  prove every name: Text {
-    if model.opened_in(@nodes(), context, directory, name) is :found(_, _) {
-      any named in names { named.key.name == name }
-    }
-  }
-
-  lines
-}
-
-fn Volume.line_for(self, context: Context, named: Named) -> Listed? {
-  proved require named.variants.size > 0,
-    items.has_variants(@catalog.items(), named.key, named.variants)
-  claim match model.opened_in(@nodes(), context, named.key.directory, named.key.name) {
-    :found(label, content) =>
-      result is some(line) and line.name == named.key.name and line.describes(label, content)
-    :refused(_) => result is none
-  }
-
-  best = named.choice(context).map(position => named.variants[position])
-  spec area = @catalog.disk.file_area()
-  prove @nodes().has(model.node_of(items.Item { key: named.key, variant: named.variants[0] }, area))
-  proof model.best_item_is_best_node(@catalog.items(), area, context, named.key, best)
-  describe(named.key, try best)
-}
-
-spec fn Volume.is_empty_file(self, place: Place) -> Bool {
-  @nodes().has(Node { key: place.key, label: place.label, content: :file([]) })
-}
-
-proof fn Volume.place_is_free(self, place: Place) {
-  claim @is_taken(place) != changes.holds(@catalog, place, none)
-  claim if @is_empty_file(place) { changes.holds(@catalog, place, :file(changes.no_bytes)) }
-
-  prove every item in @catalog.items() {
-    @nodes().has(model.node_of(item, @catalog.disk.file_area()))
-  }
-}
-
-// Whether a variant could be stored there.
-spec fn Volume.can_hold(self, place: Place) -> Bool {
-  is_utf8(place.key.name)
-    and is_allowed_name(place.key.name)
-    and place.key.directory <= @last_directory
-}
-
-fn Volume.locate(self, path: Str) -> Place {
-  from path
-  spec steps = steps_of(path)
-  claim if succeeds {
-    place_at(@nodes(), steps) == result and @can_hold(result)
-  } else {
-    place_at(@nodes(), steps) is none
-  }
-
-  var place: Place? = none
-  spec var done = 0
-  for step in Steps(path) {
-    invariant 0 <= done <= steps.size, _rest.remaining() == steps[done..]
-    invariant place == place_at(@nodes(), steps[..done])
-    invariant if place is some(parent) { @can_hold(parent) } else { done == 0 }
-
-    prove done < steps.size and steps[done] == step
-    prove steps[..done + 1].last() == step.bytes, steps[..done + 1][..done] == steps[..done]
-    proof model.bad_start_has_no_place(@nodes(), steps, done + 1)
-    (name, label) = parse_exact_step(step, path)
-    directory = if place is some(parent) {
-      directory_of(@existing(parent, path), path)
-    } else {
-      root
-    }
-
-    place = Place { key: EntryKey { directory, name }, label }
-    spec done += 1
-  }
-
-  place else fail Error { reason: :bad_name, path }
-}
-
-fn Volume.is_empty_directory(self, id: DirectoryId) -> Bool {
-  claim result == every node in @nodes() { node.key.directory != id }
-
-  names = @catalog.names(id)
-  prove every item in @catalog.items() {
-    @nodes().has(model.node_of(item, @catalog.disk.file_area()))
-  }
-
-  prove if names.first() is some(named) {
-    @catalog.items().has(items.Item { key: named.key, variant: named.variants[0] })
-  }
-
-  names.is_empty()
-}
-
-inline fn Volume.locate_vacant(self, path: Str) -> Place {
-  from path
-
-  // Only equal labels can tie, as src/ranking.stet shows.
-  place = @locate(path)
-  if @get(place) is not none { fail Error { reason: :tie, path } }
-  place
-}
-
-inline fn Volume.existing(self, place: Place, path: Str) -> Target {
-  @get(place) else fail Error { reason: :missing, path }
-}
-
-fn Volume.get(self, place: Place) -> Target? {
-  spec area = @catalog.disk.file_area()
-  claim if result is some(target) {
-    content_at(@nodes(), place) == model.content_of(target, area)
-      and if target is :file(extent) { extent.is_in(area) }
-  } else {
-    not @is_taken(place)
-  }
-
-  claim changes.holds(@catalog, place, result)
-  claim if result is some(:directory(id)) { id <= @last_directory }
-
-  proof no_volume_has_a_tie(self)
-  found = @catalog.get(place.key, place.label)
-  prove every item in @catalog.items() {
-    @nodes().has(model.node_of(item, @catalog.disk.file_area()))
-  }
-
-  found
-}
-
-// Widens the gap, if it has to, for one more variant of this name with contents of this size.
-fn Volume.make_room(edit self, key: EntryKey, contents_size: Size, path: Str) {
-  claim @nodes() == (old self).nodes(), @last_directory == old @last_directory
-  claim if succeeds {
-    @catalog.growth_for(key) + contents_size <= @catalog.disk.gap_size()
-  }
-
-  claim if fails problem {
-    problem.reason == :full
-      and identical(self, old self)
-      and @free_bytes() < contents_size + block_size
-  }
-
-  size = @catalog.bytes_to_add(key) + contents_size
-  if size > @free_bytes() { fail Error { reason: :full, path } }
-  if size > @catalog.disk.gap_size() { @catalog.compact() }
-}
-
-fn Volume.store_file(edit self, place: Place, contents: [u8]) {
-  proved require @can_hold(place)
-  proved require if @is_taken(place) {
-    @is_empty_file(place) and contents.size <= @catalog.disk.gap_size()
-  } else {
-    @catalog.growth_for(place.key) + contents.size <= @catalog.disk.gap_size()
-  }
-
-  claim is_change((old self).nodes(), @nodes(), place.key, place.label, :file(contents))
-
-  proof @place_is_free(place)
-  changes.store_file(edit @catalog, place, contents)
-  proof model.change_keeps_rules(
-    (old self).nodes(),
-    @catalog.nodes(),
-    place.key,
-    place.label,
-    :file(contents),
-    @last_directory,
-    @last_directory,
-  )
-}
-
-fn Volume.overwrite_file(edit self, place: Place, extent: Extent, contents: [u8]) {
-  proved require @can_hold(place),
-    changes.holds(@catalog, place, :file(extent)),
-    contents.size <= extent.size
-  claim is_change((old self).nodes(), @nodes(), place.key, place.label, :file(contents))
-  claim @free_bytes() >= (old self).free_bytes() + extent.size - contents.size
-
-  changes.overwrite_file(edit @catalog, place, extent, contents)
-  proof model.change_keeps_rules(
-    (old self).nodes(),
-    @catalog.nodes(),
-    place.key,
-    place.label,
-    :file(contents),
-    @last_directory,
-    @last_directory,
-  )
-}
-
-fn directory_of(target: Target, path: Str) -> DirectoryId {
-  :directory(id) = target else fail Error { reason: :not_a_directory, path }
-  id
-}
-
-fn kind_of(target: Target) -> Kind {
-  if target is :file(_) { :file } else { :directory }
-}
-
-fn describe(key: EntryKey, found: Variant) -> Listed {
-  Listed {
-    name: key.name.utf8() else panic("names are checked before they reach the catalog"),
-    label: found.label,
-    kind: kind_of(found.target),
-    size: if found.target is :file(extent) { extent.size } else { 0 },
-  }
 }
