@@ -102,6 +102,10 @@ pub fn Volume.open(self, context: Context, path: Str) -> Opened fails Error {
     :refused(reason) => fails problem and problem.reason == reason
   }
 
+  claim if succeeds and every name in steps_of(path) { model.fits_in_a_block(@nodes(), name) } {
+    result.directory_reads == steps_of(path).size
+  }
+
   (found, directory_reads) = @resolve(context, path)
   contents: [u8] = if found.target is :file(extent) { @catalog.disk.contents(extent) } else { [] }
   Opened { label: found.label, kind: kind_of(found.target), contents, directory_reads }

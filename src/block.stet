@@ -23,6 +23,9 @@ const name_start = 5
 // What's left for entries and their offsets, after the count and the last offset.
 const room = block_size - 2 * offset_size
 
+// A block holds this many variants of the longest name.
+pub const least_variants = 191
+
 pub type Block = [u8; block_size]
 
 pub data EntryKey { directory: DirectoryId, name: [u8] }

@@ -284,9 +284,12 @@ pub fn Catalog.get(self, key: EntryKey, label: Label) -> Target? {
 pub fn Catalog.best(self, key: EntryKey, context: Context) -> (Variant?, Int) {
   proved require @is_valid()
   claim items.is_best(@items(), key, context, result.0)
-  claim 0 <= result.1 < 1 << 32
+  claim result.0 is none
+    or result.1 == 1
+    or @items().count(item => item.key == key) > block.least_variants
 
   proof records_are_the_items(self, key)
+  proof several_blocks_are_crowded(self, key)
   @look_up(key, (records, reads) => (best_of(records, context), reads))
 }
 

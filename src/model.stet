@@ -85,6 +85,13 @@ pub spec fn best_node(nodes: [Node], context: Context, key: EntryKey) -> Node? {
   if leader is some(node) and not beats(context, last.label, node.label) { leader } else { last }
 }
 
+// Whether no directory has more variants of this name than surely fit in one block.
+pub spec fn fits_in_a_block(nodes: [Node], name: [u8]) -> Bool {
+  every node in nodes {
+    node.key.name != name or nodes.count(other => other.key == node.key) <= 191
+  }
+}
+
 // Where a reader's path leads.
 pub spec type Outcome = found(Label, Content) | refused(Reason)
 

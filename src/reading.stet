@@ -10,6 +10,9 @@ fn Volume.resolve(self, context: Context, path: Str) -> (Variant, Int) {
   }
 
   claim if fails problem { @outcome(context, path) == :refused(problem.reason) }
+  claim if succeeds and every name in steps { model.fits_in_a_block(@nodes(), name) } {
+    result.1 == steps.size
+  }
 
   var current = Variant { label: Label.neutral(), target: :directory(root) }, total_reads = 0
   spec var done = 0
@@ -17,6 +20,9 @@ fn Volume.resolve(self, context: Context, path: Str) -> (Variant, Int) {
     invariant 0 <= done <= steps.size, _rest.remaining() == steps[done..]
     invariant @leads_to(follow(@nodes(), context, steps[..done]), current),
       accepts(context, current.label)
+    invariant if every step in steps { model.fits_in_a_block(@nodes(), step) } {
+      total_reads == done
+    }
 
     prove done < steps.size and steps[done] == name
     prove follow(@nodes(), context, steps[..done + 1])
@@ -48,6 +54,7 @@ fn Volume.step(self, context: Context, current: Variant, name: Str, path: Str) -
   }
 
   claim if fails problem { outcome == :refused(problem.reason) }
+  claim if succeeds and model.fits_in_a_block(@nodes(), name) { result.1 == 1 }
 
   if not is_name(name) { fail Error { reason: :bad_name, path } }
   key = EntryKey { directory: directory_of(current.target, path), name }
@@ -59,6 +66,7 @@ fn Volume.step(self, context: Context, current: Variant, name: Str, path: Str) -
     key,
     best,
   )
+  prove @nodes().count(node => node.key == key) == @catalog.items().count(item => item.key == key)
   (best else fail Error { reason: :missing, path }, reads)
 }
 

@@ -314,6 +314,41 @@ proof fn span_starts_full(fences: [Fence], blocks: [[u8]], key: EntryKey, start:
   }
 }
 
+proof fn several_blocks_are_crowded(catalog: Catalog, key: EntryKey) {
+  spec pages = catalog.pages()
+  spec start = span_in(catalog.fences, key).0
+  spec end = span_in(catalog.fences, key).1
+
+  require catalog.is_sorted()
+
+  claim end - start <= 1 or catalog.items().count(item => item.key == key) > block.least_variants
+
+  if end - start > 1 {
+    spec (first, second) = (entries_of(pages[start]), entries_of(pages[start + 1]))
+    span_starts_full(catalog.fences, catalog.disk.blocks(), key, start, end - 1)
+    fence_is_first_key(catalog.fences, catalog.disk.blocks(), start)
+    fence_is_first_key(catalog.fences, catalog.disk.blocks(), start + 1)
+    prove first[0].key == key and second[0].key == key
+    entries_in_three(pages, start, start + 2)
+    prove entries_of_all(pages[start..start + 2]) == first + second
+    sorted_parts(
+      entries_of_all(pages[..start]) + (first + second),
+      entries_of_all(pages[start + 2..]),
+    )
+    sorted_parts(entries_of_all(pages[..start]), first + second)
+    sorted_parts(first, second)
+    block.entries_are_whole(pages[start])
+    block.entries_are_whole(pages[start + 1])
+    prove first[0].records.size >= block.least_variants * record_size
+    prove first == [first[0]] + first[1..] and second == [second[0]] + second[1..]
+    prove records_for(first, key).size >= block.least_variants * record_size
+    prove records_for(second, key).size >= record_size
+    prove records_for(catalog.all_entries(), key).size > block.least_variants * record_size
+    all_entries_are_whole(catalog)
+    items.records_hold_items(catalog.all_entries(), key)
+  }
+}
+
 proof fn splice_needs_room(
   catalog: Catalog,
   key: EntryKey,
