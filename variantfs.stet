@@ -71,6 +71,8 @@ pub fn Volume.new(capacity: Capacity) -> Volume {
 // Turns what `to_image` returned back into a volume, after checking all of it.
 pub fn Volume.mount(take bytes: List<u8>) -> Volume fails BadImage {
   claim never panics
+  claim terminates
+  claim if succeeds { result.is_saved_in(bytes) }
 
   (catalog, last_directory) = image.mount(bytes)
   Volume { catalog, last_directory }
@@ -79,9 +81,24 @@ pub fn Volume.mount(take bytes: List<u8>) -> Volume fails BadImage {
 // Returns the whole disk, for saving or shipping. Its size is the volume's capacity.
 pub fn Volume.to_image(self) -> List<u8> {
   claim never panics
-  claim result.size == @capacity()
+  claim result.size == @capacity(), @is_saved_in(result)
 
   image.of_disk(@catalog.disk)
+}
+
+spec fn Volume.is_saved_in(self, bytes: [u8]) -> Bool { image.is_image_of(bytes, @catalog.disk) }
+
+// That `mount` accepts each such image is only tested.
+pub proof fn mounting_gives_back_what_was_saved(volume: Volume) {
+  claim if volume.to_image() returns bytes and Volume.mount(bytes) returns mounted {
+    (every node in volume.nodes() { mounted.nodes().has(node) })
+      and every node in mounted.nodes() { volume.nodes().has(node) }
+  }
+
+  if volume.to_image() returns bytes and Volume.mount(bytes) returns mounted {
+    catalog.same_bytes_have_same_nodes(volume.catalog, mounted.catalog)
+    catalog.same_bytes_have_same_nodes(mounted.catalog, volume.catalog)
+  }
 }
 
 pub fn Volume.capacity(self) -> Size { @catalog.disk.capacity() }

@@ -95,6 +95,23 @@ pub spec fn keeps_others(before: [u8], after: [u8], changed: Extent) -> Bool {
   }
 }
 
+// Whether the disks differ at most in their headers, and in what they count as holes.
+pub spec fn Disk.has_bytes_of(self, other: Disk) -> Bool {
+  @block_count == other.block_count
+    and @bytes.size == other.bytes.size
+    and every i in header_size..@bytes.size { @bytes[i] == other.bytes[i] }
+}
+
+pub proof fn same_bytes_read_the_same(first: Disk, second: Disk) {
+  require first.has_bytes_of(second)
+  claim first.blocks() == second.blocks()
+  claim every file: Extent {
+    if file.is_in(first.file_area()) and file.is_in(second.file_area()) {
+      file.bytes_in(first.file_area()) == file.bytes_in(second.file_area())
+    }
+  }
+}
+
 pub fn Disk.new(capacity: Capacity) -> Disk {
   claim result.block_count == 0, result.contents_size == 0, result.capacity() == capacity
 
@@ -103,7 +120,9 @@ pub fn Disk.new(capacity: Capacity) -> Disk {
 
 // Adopts the bytes of an image, or returns none if its blocks don't fit. `adopt_files` comes next.
 pub fn Disk.of_image(take bytes: List<u8>, block_count: u32) -> Disk? {
-  claim if result is some(disk) { disk.contents_size == 0 }
+  claim if result is some(disk) {
+    disk.bytes == bytes and disk.block_count == block_count and disk.contents_size == 0
+  }
 
   if block_start(block_count) > try Capacity.of(bytes.size) { return none }
   Disk { bytes, block_count }
@@ -112,7 +131,7 @@ pub fn Disk.of_image(take bytes: List<u8>, block_count: u32) -> Disk? {
 // Marks an image's files as in use. Returns false if they overlap each other or the blocks, or if
 // the bytes that they leave free aren't all zeros, which means that something has been lost.
 pub fn Disk.adopt_files(edit self, take files: List<Extent>) -> Bool {
-  claim @has_blocks_of(old self)
+  claim @has_blocks_of(old self), @bytes == old @bytes
   claim if result {
     are_laid_out(files, @file_area()) and @live_size() == (old self).live_size() + total_size(files)
   }

@@ -34,7 +34,16 @@ BadImage is Shown {
   fn text(self) -> Text { @message }
 }
 
+pub spec fn is_image_of(bytes: [u8], disk: Disk) -> Bool {
+  bytes.size == disk.bytes.size
+    and bytes.size >= header_size
+    and bytes[block_count_at..block_count_at + 4].load_be32(0) == disk.block_count
+    and every i in header_size..bytes.size { bytes[i] == disk.bytes[i] }
+}
+
 pub fn of_disk(disk: Disk) -> List<u8> {
+  claim is_image_of(result, disk)
+
   var bytes = disk.bytes
   bytes[..checksum_at].copy_from(magic)
   bytes.store_be32(block_count_at, u32(disk.block_count))
@@ -45,6 +54,8 @@ pub fn of_disk(disk: Disk) -> List<u8> {
 // Returns an image's catalog, and its highest directory id.
 pub fn mount(take bytes: List<u8>) -> (Catalog, DirectoryId) fails BadImage {
   claim never panics
+  claim terminates
+  claim if succeeds { is_image_of(bytes, result.0.disk) }
   claim if succeeds {
     result.0.is_sound()
       and model.has_allowed_names(result.0.nodes())
@@ -98,6 +109,7 @@ fn last_directory_of_tree(catalog: Catalog) -> DirectoryId? {
   var reached = Set.of([root]), pending: List<DirectoryId> = [root]
   spec var seen: [Item] = []
   while pending.pop() is some(directory) {
+    decreases 2 * ((1 << 32) - reached.size) + pending.size
     invariant reached.has(root), lead_into(seen, reached)
     invariant every item in catalog.items() {
       not reached.has(item.key.directory) or pending.has(item.key.directory) or seen.has(item)
@@ -105,7 +117,10 @@ fn last_directory_of_tree(catalog: Catalog) -> DirectoryId? {
 
     names = catalog.names(directory)
     spec earlier = seen
+    spec surplus = pending.size - reached.size
+    spec reached_before = reached.size
     for i, named in names {
+      invariant pending.size - reached.size == surplus, reached.size >= reached_before
       invariant reached.has(root),
         lead_into(seen, reached),
         seen == earlier + items_of_names(names[..i])
@@ -117,6 +132,7 @@ fn last_directory_of_tree(catalog: Catalog) -> DirectoryId? {
       }
 
       for j, stored in named.variants {
+        invariant pending.size - reached.size == surplus, reached.size >= reached_before
         invariant reached.has(root), lead_into(seen, reached)
         invariant seen
           == earlier + items_of_names(names[..i]) + items.tagged(named.key, named.variants[..j])

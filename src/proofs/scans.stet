@@ -221,3 +221,29 @@ proof fn part_has_fewer_records(small: [Entry], large: [Entry], kept: [Item]) {
     prove copies.count(item => item.key == entry.key) == kept.count(item => item.key == entry.key)
   }
 }
+
+// There are as many fences as blocks, and no two have one number, so every block has a fence.
+proof fn every_block_is_a_page(fences: [Fence], blocks: [[u8]]) {
+  require is_index(fences, blocks)
+  claim every bytes in blocks { pages_of(fences, blocks).has(bytes) }
+  claim every page in pages_of(fences, blocks) { blocks.has(page) }
+
+  unfold is_index(fences, blocks)
+  pigeonhole_in_range(fences, fence => fence.number, 0, blocks.size)
+  prove every i, fence in fences { pages_of(fences, blocks)[i] == blocks[fence.number] }
+}
+
+pub proof fn same_bytes_have_same_nodes(first: Catalog, second: Catalog) {
+  require first.is_sound(), second.is_sound(), first.disk.has_bytes_of(second.disk)
+  claim every node in first.nodes() { second.nodes().has(node) }
+
+  disk.same_bytes_read_the_same(first.disk, second.disk)
+  every_block_is_a_page(first.fences, first.disk.blocks())
+  every_block_is_a_page(second.fences, second.disk.blocks())
+  prove every page in first.pages() { second.pages().has(page) }
+  prove every entry in first.all_entries() { second.all_entries().has(entry) }
+  prove every item in first.items() { second.items().has(item) }
+  prove every item in first.items() {
+    model.node_of(item, first.disk.file_area()) == model.node_of(item, second.disk.file_area())
+  }
+}
