@@ -10,6 +10,8 @@ pub type Context { pub readonly preferences: List<Label> } where preferences.siz
 
 // A caller with no preferences is treated as asking for `*`.
 pub fn Context.new(preferences: [Label]) -> Context {
+  claim result.preferences == if preferences.is_empty() { [Label.neutral()] } else { preferences }
+
   Context { preferences: if preferences.is_empty() { [Label.neutral()] } else { copy preferences } }
 }
 
@@ -22,6 +24,17 @@ pub fn Context.parse(text: Str) -> Context fails BadLabel {
 
 // Gives this screen size to each preference that doesn't have its own.
 pub fn Context.on_screen(self, width: Pixels, height: Pixels) -> Context {
+  claim result.preferences.size == @preferences.size
+  claim every i, wish in @preferences {
+    given = result.preferences[i]
+    (given.language, given.script) == (wish.language, wish.script)
+      and if wish.width == 0 {
+        given.width == width and given.height == height
+      } else {
+        given == wish
+      }
+  }
+
   Context.new(@preferences.map(preference => {
     if preference.width != 0 { return preference }
     Label { ..preference, width: u16(width), height: u16(height) }

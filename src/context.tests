@@ -12,6 +12,11 @@ test "languages are tried in the caller's order, and any of them beats no langua
   expect chosen("fr", "en de") == "nothing"
 }
 
+test "a preference only counts for the variants that fit it" {
+  expect chosen("fr@1x1, en, fr@9x9", "en fr@5x5") == "en"
+  expect chosen("sr-Latn, en, sr-Cyrl", "en sr-Cyrl") == "en"
+}
+
 test "a caller can put the variants with no language ahead of a language" {
   expect chosen("*@4x1, sr-Cyrl@3x2, uz", "* sr-Cyrl") == "*"
   expect chosen("en, *, fr", "* fr") == "*"

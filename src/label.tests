@@ -17,3 +17,32 @@ test "a bad screen size is refused" {
   size = each("", "320", "320x", "x240", "0x240", "320x0", "65536x1", "+1x1", "1x1x1", "1x1@1x1")
   expect Label.parse("fr@{size}") fails BadLabel { .. }
 }
+
+type Letter = u8 where 'a' <= it <= 'z'
+
+data Parts { language: ([Letter; 2], Letter?)?, script: [Letter; 4]?, screen: (Pixels, Pixels)? }
+
+fn word(letters: [Letter]) -> Text { letters.map(letter => u8(letter)).utf8_lossy() }
+
+fn Parts.spelled(self) -> Text {
+  var text: Text = if @language is some((start, _)) { word(start) } else { "*" }
+  if @language is some((_, some(third))) { text.add(word([third])) }
+  if @script is some(letters) {
+    text.add("-{word(letters[..1]).upper_ascii()}{word(letters[1..])}")
+  }
+
+  if @screen is some((width, height)) { text.add("@{width}x{height}") }
+  text
+}
+
+// If two spellings gave one label, a variant would be refused that doesn't tie.
+test "every label prints as it was written, and has just the parts that it names" (parts: Parts) {
+  text = parts.spelled()
+  label = Label.parse(text)
+  expect "{label}" == text and Label.parse(text.upper_ascii()) == label
+  expect (label.language == 0) == (parts.language is none)
+  expect (label.script == 0) == (parts.script is none)
+  expect label.width == (parts.screen?.0 else 0) and label.height == (parts.screen?.1 else 0)
+}
+
+expect "{BadLabel { text: "pt-BR" }}".starts_with("\"pt-BR\" isn't a label")

@@ -213,3 +213,21 @@ test "a crowded name can't repeat a label in its second block, or leave room in 
   first = try image.find_bytes([0, 1, 0, 6, 15, 252])
   expect Volume.mount(forged(image, first + 4, u16(4072).be_bytes())) fails :bad_blocks
 }
+
+test "a flipped bit anywhere in an image is noticed" (at: u16, bit: u8) {
+  var image = terminal_volume().to_image()
+  position = Int(at) % image.size
+  image[position] ^= 1 << (bit % 8)
+  expect Volume.mount(image) fails :not_an_image | :bad_checksum
+}
+
+// Mounting checks that free space is all zeros, but not the end of a directory block.
+test "an image has no trace of removed names as blocks split, merge and move" {
+  var volume = Volume.new(1 << 16)
+  names = List.filled_by(60, number => "<{number * 7 % 60}>".pad_end(200, '.'))
+  for name in names { volume.add_file(name, name) }
+  for name in names {
+    volume.remove(name)
+    expect not volume.to_image().contains(name.trim_chars("."))
+  }
+}
