@@ -42,11 +42,7 @@ pub type Volume { catalog: Catalog, last_directory: DirectoryId = root }
 // Every variant on the volume, with its contents.
 internal spec fn Volume.nodes(self) -> [Node] { @catalog.nodes() }
 
-pub proof fn no_volume_has_a_tie(volume: Volume) {
-  claim model.has_no_ties(volume.nodes())
-
-  model.nodes_have_no_ties(volume.catalog.items(), volume.catalog.disk.file_area())
-}
+pub proof fn no_volume_has_a_tie(volume: Volume) { claim model.has_no_ties(volume.nodes()) }
 
 // Where a path leads by the rules in src/model.stet.
 internal spec fn Volume.outcome(self, context: Context, path: [u8]) -> Outcome {
@@ -294,15 +290,6 @@ pub fn Volume.remove(edit self, path: Str) fails Error {
   }
 
   changes.remove(edit @catalog, place, target)
-  proof model.change_keeps_rules(
-    was.nodes(),
-    @catalog.nodes(),
-    place.key,
-    place.label,
-    none,
-    @last_directory,
-    @last_directory,
-  )
 }
 
 // Returns a copy with only the variants that some context of the fleet gets. It has no free space
@@ -313,7 +300,6 @@ pub fn Volume.trimmed(self, fleet: [Context]) -> Volume {
   claim every node in result.nodes() { @nodes().has(node) }
   claim every context in fleet { model.reads_the_same(@nodes(), result.nodes(), context) }
 
-  proof model.tree_of_items(@catalog.items(), @catalog.disk.file_area(), @last_directory)
   Volume { catalog: trim.trimmed(@catalog, fleet), last_directory: @last_directory }
 }
 

@@ -77,10 +77,7 @@ pub fn View.checked(bytes: [u8]) -> View? {
   first_start = offset_size * (count + 2)
   if count == 0 or first_start > block_size or offset(bytes, 0) != first_start { return none }
   for position in 0..count {
-    invariant every i in 0..position { has_entry_at(bytes, i) }
-
     (start, end) = (offset(bytes, position), offset(bytes, position + 1))
-    prove if is_block(bytes) { has_entry_at(bytes, position) }
     if not start + name_start <= end <= block_size { return none }
     records_size = end - start - name_start - bytes[start + 4]
     if records_size <= 0 or records_size % record_size != 0 { return none }
@@ -119,7 +116,6 @@ pub fn View.entry_at(self, position: Int) -> Entry {
   proved require 0 <= position < entries_of(@bytes).size
   claim result == entries_of(@bytes)[position]
 
-  prove has_entry_at(@bytes, position)
   entry = @bytes[offset(@bytes, position)..offset(@bytes, position + 1)]
   name_end = name_start + Int(entry[4])
   Entry {
@@ -143,7 +139,6 @@ pub fn View.find(self, key: EntryKey) -> [u8] {
   var low = 0, high: Int = @entry_count()
   while high - low > 1 {
     invariant 0 <= low < high <= entries.size
-    invariant low == 0 or not key < entries[low].key
     invariant high == entries.size or key < entries[high].key
 
     middle = (low + high) / 2
@@ -160,7 +155,6 @@ pub fn View.has_room_for(self, key: EntryKey) -> Bool {
   claim if are_sorted(entries_of(@bytes)) { result == has_room(entries_of(@bytes), key) }
 
   proof entries_are_whole(@bytes)
-  proof whole_entries_have_records(entries_of(@bytes), key)
   name_cost = if @find(key).is_empty() { Entry { key, records: [] }.cost() } else { 0 }
   @used_room() + name_cost + record_size <= room
 }
@@ -172,10 +166,7 @@ pub fn merged(first: View, second: View) -> Block? {
   }
 
   if first.used_room() + second.used_room() > room { return none }
-  proof {
-    entries_are_whole(first.bytes)
-    entries_are_whole(second.bytes)
-  }
+  proof entries_are_whole(first.bytes)
 
   to_block(first.entries() + second.entries())
 }
@@ -190,12 +181,8 @@ pub fn View.with_entries(self, entries: [Entry]) -> Block {
 
   claim is_block(result), entries_of(result) == entries
 
-  proof {
-    entries_are_whole(@bytes)
-    offsets_add_up(@bytes, before.size)
-  }
+  proof offsets_add_up(@bytes, before.size)
 
-  prove total_cost(entries) == total_cost(before)
   to_block(entries)
 }
 
@@ -229,12 +216,7 @@ pub fn pack(sorted: [Entry]) -> List<Block> {
 
   bounds = block_bounds(sorted)
   var blocks = List<Block>()
-  for i in 0..bounds.size - 1 {
-    invariant every block in blocks { is_block(block) }
-    invariant blocks.size == i, entries_of_all(blocks) == sorted[..bounds[i]]
-
-    blocks.push(to_block(sorted[bounds[i]..bounds[i + 1]]))
-  }
+  for i in 0..bounds.size - 1 { blocks.push(to_block(sorted[bounds[i]..bounds[i + 1]])) }
 
   blocks
 }
@@ -273,8 +255,6 @@ fn block_bounds(sorted: [Entry]) -> List<Int> {
   // every later name that was added to it would take a new block.
   if bounds.size >= 2 {
     start = bounds[bounds.size - 2]
-    spec uneven = bounds[bounds.size - 1] - start
-    prove fills_two_blocks(sorted[start..], uneven)
     bounds[bounds.size - 1] = start + most_even_cut(sorted[start..])
   }
 
@@ -308,13 +288,11 @@ fn to_block(sorted: [Entry]) -> Block {
   proved require every entry in sorted { entry.is_whole() }
   claim is_block(result), entries_of(result) == sorted
 
-  proof costs_add_up(sorted)
   var block = [u8(0); block_size], at = offset_size * (sorted.size + 2)
   block.store_be16(0, u16(sorted.size))
   block.store_be16(offset_size, u16(at))
   for position, entry in sorted {
     invariant at == offset_size * (sorted.size + 2 - position) + total_cost(sorted[..position])
-    invariant has_written(block, sorted, position, at)
 
     spec earlier = block
     spec start = at

@@ -11,8 +11,8 @@ import ./block {
 }
 import ./context { Context, choose }
 import ./disk { Disk, Extent, block_size }
-import ./label { Label }
 import ./items { Item, files_are_apart, files_of, items_of, items_rise, size_of_files, tagged }
+import ./label { Label }
 import ./model { Node, nodes_of }
 import ./variant { DirectoryId, Target, Variant, labels_rise, record_size, variants_in }
 
@@ -105,15 +105,10 @@ pub fn Catalog.of_names(take disk: Disk, names: [Named]) -> Catalog {
     }
 
     pieces = block.cut_to_fit(named.key, records[i])
-    proof {
-      items.pieces_hold_items(pieces, named.key)
-      sorted_parts(entries, pieces)
-    }
-
+    proof items.pieces_hold_items(pieces, named.key)
     entries.append(pieces)
   }
 
-  proof layout_fits(entries, disk.gap_size() / block_size)
   var catalog = Catalog { disk }
   catalog.replace_blocks(0, 0, block.pack(entries))
   proof items_of_names_rise(names)
@@ -126,21 +121,12 @@ pub fn Catalog.of_disk(take disk: Disk) -> Catalog? {
 
   var fences = List<Fence>(), first_labels = List<Label>()
   for number in 0..disk.block_count {
-    invariant fences.size == number, first_labels.size == number
-    invariant every i, fence in fences {
-      fence.number == i
-        and is_block(disk.blocks()[i])
-        and fence.key() == entries_of(disk.blocks()[i])[0].key
-    }
-
     view = try View.checked(disk.block(number))
-    proof block.entries_are_whole(view.bytes)
     fences.push(Fence.new(view, number))
     first_labels.push(variant.label_at(view.entry_at(0).records, 0))
   }
 
   spec by_number = fences
-  prove is_index(by_number, disk.blocks())
   fences.sort_by(fence => (fence.key(), first_labels[fence.number]))
   proof index_can_be_reordered(by_number, fences, disk.blocks())
   catalog = Catalog { disk, fences }
@@ -161,11 +147,6 @@ fn are_in_order(entries: [Entry]) -> Bool {
     spec own = tagged(entry.key, variants_in(entry.records))
     for position in 0..variant.count(entry.records) {
       invariant rises_to(items_of(entries[..i]) + own[..position], previous)
-      invariant if position == 0 {
-        i == 0 or previous?.0 == entries[i - 1].key
-      } else {
-        previous?.0 == entry.key and (i == 0 or entries[i - 1].key <= entry.key)
-      }
 
       current = (entry.key, variant.label_at(entry.records, position))
       if previous is some(before) and before >= current { return false }
@@ -193,7 +174,6 @@ fn Catalog.entries_in(self, start: Int, end: Int) -> List<Entry> {
   var entries = List<Entry>()
   for position in start..end {
     invariant entries == entries_of_all(@pages()[start..position])
-    invariant every entry in entries { entry.is_whole() }
 
     proof block.entries_are_whole(@pages()[position])
     entries.append(@block_at(position).entries())
@@ -216,12 +196,7 @@ fn span_in(fences: [Fence], key: EntryKey) -> (Int, Int) {
   if fences.is_empty() { return (0, 0) }
   end = 1 + fences[1..].partition_point(fence => fence.key() <= key)
   var start = end - 1
-  while start > 0 and fences[start - 1].key() == key {
-    invariant 0 <= start < end, every i in start..end - 1 { fences[i].key() == key }
-
-    start -= 1
-  }
-
+  while start > 0 and fences[start - 1].key() == key { start -= 1 }
   (start, end)
 }
 
@@ -382,6 +357,7 @@ fn gather(edit names: List<Named>, entry: Entry, done: ProofOnly<List<Entry>>) {
   proof filter_all(own, item => item.key.directory == entry.key.directory)
 }
 
+// A block if the key's last block has no room for another variant, and otherwise nothing.
 pub spec fn Catalog.growth_for(self, key: EntryKey) -> Int {
   end = span_in(@fences, key).1
   if 0 < end <= @fences.size and block.has_room(entries_of(@pages()[end - 1]), key) {
@@ -397,7 +373,6 @@ pub fn Catalog.bytes_to_add(self, key: EntryKey) -> Size {
   claim result == @growth_for(key)
 
   (start, end) = @span(key)
-  proof if start < end { page_is_sorted(@pages(), end - 1) }
   if start < end and @block_at(end - 1).has_room_for(key) { 0 } else { block_size }
 }
 
@@ -442,15 +417,12 @@ fn Catalog.replace_blocks(edit self, start: Int, end: Int, blocks: [Block]) {
   kept_end = min(end, start + blocks.size)
   proof if kept_end < end { fences_follow_entries(@fences, @disk.blocks()) }
   for position in reverse kept_end..end {
-    invariant @is_indexed(), kept_end == end or fences_rise(@fences)
-    invariant @disk.has_files_of(was.disk)
     invariant @pages() == was.pages()[..position] + was.pages()[end..]
 
     @remove_block(position)
   }
 
   for i, bytes in blocks {
-    invariant @is_indexed(), @disk.has_files_of(was.disk)
     invariant @pages()
       == was.pages()[..start]
         + blocks[..i]
@@ -483,7 +455,6 @@ fn Catalog.insert_block(edit self, position: Int, bytes: [u8]) {
   number = @disk.add_block()
   @fences.insert(position, Fence.new(View.trusted(bytes), number))
   @disk.write_block(number, bytes)
-  prove @disk.blocks() == was.disk.blocks() + [bytes]
 }
 
 fn Catalog.merge_with_previous(edit self, position: Int) {
@@ -494,7 +465,6 @@ fn Catalog.merge_with_previous(edit self, position: Int) {
 
   if not 0 < position < @fences.size { return }
   merged = block.merged(@block_at(position - 1), @block_at(position)) else return
-  proof entries_in_three(@pages(), position - 1, position + 1)
   @replace_blocks(position - 1, position + 1, [merged])
 }
 
@@ -507,19 +477,9 @@ fn Catalog.remove_block(edit self, position: Int) {
   freed = @fences.remove(position).number
   @disk.swap_remove_block(freed)
   moved = @disk.block_count
-  spec left = @fences
   if moved != freed {
     (start, end) = span_in(@fences, View.trusted(@disk.block(freed)).entry_at(0).key)
-    prove every i, fence in left {
-      if fence.number == moved { start <= i < end }
-    }
-
     for at in start..end {
-      invariant @fences.size == left.size
-      invariant every i, fence in left {
-        @fences[i] == if i < at { renumbered(fence, moved, freed) } else { fence }
-      }
-
       if @fences[at].number == moved { @fences[at].number = freed }
     }
   }
@@ -533,9 +493,7 @@ pub fn Catalog.files(self) -> List<Extent> {
 
   var files = List<Extent>()
   entries = @entries()
-  for i, entry in entries {
-    invariant files == files_of(items_of(entries[..i]))
-
+  for entry in entries {
     spec earlier = files
     variants = variant.decode(entry.records)
     for j, stored in variants {

@@ -7,6 +7,7 @@ import ./model { Content, is_change }
 import ./path { Place }
 import ./variant { DirectoryId, Target }
 
+// The extent of every empty file.
 pub const no_bytes = Extent { distance: 0, size: 0 }
 
 pub spec fn holds(catalog: Catalog, place: Place, target: Target?) -> Bool {
@@ -69,7 +70,6 @@ pub fn remove(edit catalog: Catalog, place: Place, target: Target) {
   proved require catalog.is_sound(), holds(catalog, place, target)
   claim is_set(old catalog, catalog, place, none)
 
-  proof items.one_place_aside(catalog.items(), place.key, place.label, target)
   if target is :file(extent) { catalog.disk.free(extent) }
   catalog.set(place.key, place.label, none)
   proof only_place_changed(old catalog, catalog, place, target, none)

@@ -120,7 +120,6 @@ fn last_directory_of_tree(catalog: Catalog) -> DirectoryId? {
     spec surplus = pending.size - reached.size
     spec reached_before = reached.size
     for i, named in names {
-      invariant pending.size - reached.size == surplus, reached.size >= reached_before
       invariant reached.has(root),
         lead_into(seen, reached),
         seen == earlier + items_of_names(names[..i])

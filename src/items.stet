@@ -78,9 +78,7 @@ pub proof fn records_hold_items(entries: [Entry], key: EntryKey) {
     spec earlier = entries[..entries.size - 1]
     records_hold_items(earlier, key)
     variant.variants_of_joined(records_for(earlier, key), last.records)
-    prove entries == earlier + [last]
     spec own = tagged(last.key, variants_in(last.records))
-    prove items_of(entries) == items_of(earlier) + own
     if last.key == key {
       filter_all(own, item => item.key == key)
     } else {
@@ -95,17 +93,11 @@ pub proof fn pieces_hold_items(pieces: [Entry], key: EntryKey) {
   claim items_of(pieces) == tagged(key, variants_in(records_for(pieces, key)))
 
   records_hold_items(pieces, key)
-  filter_all(items_of(pieces), item => item.key == key)
 }
 
 pub proof fn variants_are_the_items(items: [Item], key: EntryKey, variants: [Variant]) {
   require items_rise(items), items.filter(item => item.key == key) == tagged(key, variants)
   claim labels_rise(variants), has_variants(items, key, variants)
-
-  prove items_rise(tagged(key, variants))
-  prove every i in 0..variants.size {
-    tagged(key, variants)[i] == Item { key, variant: variants[i] }
-  }
 }
 
 // Whether these are all of a name's variants.
@@ -132,8 +124,6 @@ pub proof fn one_name_is_updated(
   claim items_rise(now), is_update(was, now, key, label, target)
 
   prove items_rise(left) by { prove left == was[..left.size] }
-  prove items_rise(right) by { prove right == was[was.size - right.size..] }
-  prove items_rise(left + tagged(key, after))
 }
 
 pub spec fn files_are_apart(items: [Item], area: [u8]) -> Bool {
@@ -157,7 +147,6 @@ pub proof fn files_are_listed(items: [Item], area: [u8]) {
   if items.last() is some(last) {
     spec earlier = items[..items.size - 1]
     files_are_listed(earlier, area)
-    prove items == earlier + [last]
     prove every item in earlier { not item.is_at(last.key, last.variant.label) }
     prove every item in earlier {
       if item.variant.target is :file(extent) { files_of(earlier).has(extent) }
@@ -168,16 +157,9 @@ pub proof fn files_are_listed(items: [Item], area: [u8]) {
     }
 
     if last.variant.target is :file(extent) {
-      prove files_of(items) == files_of(earlier) + [extent]
       spec is_clear = extent.is_in(area)
         and every other in files_of(earlier) { other.is_apart_from(extent) }
       prove files_are_apart(items, area) == (files_are_apart(earlier, area) and is_clear)
-      prove every i in 0..files_of(earlier).size { files_of(items)[i] == files_of(earlier)[i] }
-      prove files_of(items)[files_of(earlier).size] == extent
-      prove are_laid_out(files_of(items), area)
-        == (are_laid_out(files_of(earlier), area) and is_clear)
-    } else {
-      prove files_of(items) == files_of(earlier)
     }
   }
 }
@@ -206,8 +188,6 @@ pub proof fn part_weighs_less(part: [Item], whole: [Item], weight: fn(Item) -> I
   if whole.last() is some(last) {
     spec earlier = whole[..whole.size - 1]
     spec rest = if part.last() == last { part[..part.size - 1] } else { part }
-    prove every item in rest { item.is_before(last) }
-    prove every item in rest { earlier.has(item) }
     part_weighs_less(rest, earlier, weight)
   }
 }
@@ -229,7 +209,6 @@ pub proof fn update_changes_size(
 
   claim size_of_files(now) == size_of_files(was) - size_of(old_target) + size_of(target)
 
-  one_place_aside(was, key, label, old_target)
   one_place_aside(now, key, label, target)
   part_weighs_less(others, new_others, item => size_of(item.variant.target))
   part_weighs_less(new_others, others, item => size_of(item.variant.target))
@@ -253,7 +232,5 @@ pub proof fn one_place_aside(items: [Item], key: EntryKey, label: Label, target:
     filter_all(items[..at], item => not item.is_at(key, label))
     filter_all(items[at + 1..], item => not item.is_at(key, label))
     prove others == items[..at] + items[at + 1..]
-  } else {
-    filter_all(items, item => not item.is_at(key, label))
   }
 }

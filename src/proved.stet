@@ -19,7 +19,6 @@ pub proof fn same_variants_open_the_same(
 
   claim first.outcome(context, path) == second.outcome(context, path)
 
-  variantfs.no_volume_has_a_tie(first)
   order_is_ignored(first.nodes(), second.nodes(), context, steps_of(path))
 }
 
@@ -84,10 +83,6 @@ pub proof fn trimming_keeps_what_is_read(
       and volume.read(context, path) returns before
       and trimmed.read(context, path) returns after {
     after == before
-  }
-
-  if volume.trimmed(fleet) returns trimmed {
-    model.same_for_steps(volume.nodes(), trimmed.nodes(), context, steps_of(path))
   }
 }
 

@@ -20,13 +20,7 @@ fn Volume.resolve(self, context: Context, path: Str) -> (Variant, Int) {
     invariant 0 <= done <= steps.size, _rest.remaining() == steps[done..]
     invariant @leads_to(follow(@nodes(), context, steps[..done]), current),
       accepts(context, current.label)
-    invariant if every step in steps { model.fits_in_a_block(@nodes(), step) } {
-      total_reads == done
-    }
 
-    prove done < steps.size and steps[done] == name
-    prove follow(@nodes(), context, steps[..done + 1])
-      == step_from(@nodes(), context, follow(@nodes(), context, steps[..done]), name)
     proof model.refusal_is_final(@nodes(), context, steps, done + 1)
     (found, reads) = @step(context, current, name, path)
     current = found
@@ -76,7 +70,6 @@ fn Volume.list_directory(self, context: Context, directory: DirectoryId) -> List
   names = @catalog.names(directory)
   var lines = List<Listed>()
   for i, named in names {
-    invariant every j in 1..lines.size { lines[j - 1].name < lines[j].name }
     invariant every line in lines {
       i > 0
         and line.name.bytes <= names[i - 1].key.name
@@ -113,7 +106,6 @@ fn Volume.line_for(self, context: Context, named: Named) -> Listed? {
 
   best = named.choice(context).map(position => named.variants[position])
   spec area = @catalog.disk.file_area()
-  prove @nodes().has(model.node_of(items.Item { key: named.key, variant: named.variants[0] }, area))
   proof model.best_item_is_best_node(@catalog.items(), area, context, named.key, best)
   describe(named.key, try best)
 }

@@ -33,7 +33,6 @@ pub fn trimmed(source: Catalog, fleet: [Context]) -> Catalog {
   proof part_fits(source, items_of_names(selected), copies, disk.gap_size() / block_size)
   var catalog = Catalog.of_names(disk, kept)
   catalog.disk.resize(catalog.disk.used_bytes())
-  prove catalog.nodes() == nodes_of(items_of_names(selected), source.disk.file_area())
   catalog
 }
 
@@ -51,7 +50,6 @@ fn copy_files(edit names: List<Named>, source: Disk, edit disk: Disk) {
   )
 
   for i in 0..names.size {
-    invariant is_filling(old disk, disk), names.size == originals.size
     invariant have_same_labels(originals[..i], names[..i]), names[i..] == originals[i..]
     invariant is_copy(
       items_of_names(originals[..i]),
@@ -78,6 +76,7 @@ fn copy_files(edit names: List<Named>, source: Disk, edit disk: Disk) {
   }
 }
 
+// `originals` and `copies` are the items that earlier calls have done.
 fn copy_variants(
   edit named: Named,
   source: Disk,
@@ -99,7 +98,6 @@ fn copy_variants(
   )
 
   for i in 0..named.variants.size {
-    invariant is_filling(old disk, disk), has_same_labels(was, named)
     invariant named.variants[i..] == was.variants[i..]
     invariant is_copy(
       originals + tagged(was.key, was.variants[..i]),
@@ -112,8 +110,6 @@ fn copy_variants(
     spec area = disk.file_area()
     spec own = tagged(was.key, was.variants)
     prove own[i].variant == named.variants[i], own[..i] == tagged(was.key, was.variants[..i])
-    proof start_is_smaller(own, own[..i] + [own[i]], own[i + 1..])
-    prove items.size_of(named.variants[i].target) <= disk.gap_size()
     if named.variants[i].target is :file(extent) {
       named.variants[i].target = :file(disk.store(source.contents(extent)))
     }
@@ -143,12 +139,7 @@ fn selected_names(source: Catalog, fleet: [Context]) -> List<Named> {
   }
 
   var everyone = List<read Context>()
-  for i, context in fleet {
-    invariant every reader in fleet[..i] { everyone.has(reader) }
-
-    everyone.push(context)
-  }
-
+  for context in fleet { everyone.push(context) }
   var kept = List<Named>(), pending: List<Visit> = [Visit { directory: root, readers: everyone }]
   spec var visited: [Visit] = []
   while pending.pop() is some(visit) {
@@ -191,18 +182,17 @@ fn select_in(
   names = source.names(directory)
   var kept = List<Named>(), children = List<Visit>()
   for i, named in names {
-    invariant has_selected(all, visit, names[..i], kept, children)
-
     (variants, more) = select_variants(named, readers)
     proof selection_goes_on(all, visit, names, i, kept, children, variants, more)
     if not variants.is_empty() { kept.push(Named { key: named.key, variants }) }
     children.append(more)
   }
 
-  proof selection_ends(all, visit, names, kept, children)
   (kept, children)
 }
 
+// Returns the variants of a name that some reader gets, and the visits to the directories among
+// them.
 fn select_variants(named: Named, readers: [read Context]) -> (List<Variant>, List<Visit>) {
   from readers
   proved require labels_rise(named.variants)
@@ -217,7 +207,6 @@ fn select_variants(named: Named, readers: [read Context]) -> (List<Variant>, Lis
   var variants = List<Variant>(), children = List<Visit>()
   for i, position in positions {
     invariant variants.size == i, every j in 0..i { variants[j] == named.variants[positions[j]] }
-    invariant children.map(child => child.directory) == directories_of(variants)
     invariant every j in 0..i {
       if variants[j].target is :directory(id) {
         every reader in groups[positions[j]] { reaches(children, id, reader) }

@@ -116,10 +116,6 @@ proof fn spliced(
 pub proof fn variants_of_joined(first: [u8], second: [u8]) {
   require first.size % record_size == 0
   claim variants_in(first + second) == variants_in(first) + variants_in(second)
-
-  unfold variants_in(first + second)
-  unfold variants_in(first)
-  unfold variants_in(second)
 }
 
 fn count_before(records: [u8], label: Label) -> Size {
@@ -130,8 +126,6 @@ fn count_before(records: [u8], label: Label) -> Size {
 
   var low = 0, high: Int = count(records)
   while low < high {
-    invariant 0 <= low <= high <= variants.size
-    invariant every i in 0..low { variants[i].label < label }
     invariant every i in high..variants.size { not variants[i].label < label }
 
     middle = (low + high) / 2
@@ -145,11 +139,8 @@ pub fn encode(variants: [Variant]) -> List<u8> {
   claim result.size == variants.size * record_size, variants_in(result) == variants
 
   var records = List<u8>()
-  for i, variant in variants {
-    invariant records.size == i * record_size, variants_in(records) == variants[..i]
-
+  for variant in variants {
     record = to_record(variant)
-    proof variants_of_joined(records, record)
     records.extend(record)
   }
 

@@ -9,10 +9,6 @@ spec fn Volume.is_empty_file(self, place: Place) -> Bool {
 proof fn Volume.place_is_free(self, place: Place) {
   claim @is_taken(place) != changes.holds(@catalog, place, none)
   claim if @is_empty_file(place) { changes.holds(@catalog, place, :file(changes.no_bytes)) }
-
-  prove every item in @catalog.items() {
-    @nodes().has(model.node_of(item, @catalog.disk.file_area()))
-  }
 }
 
 // Whether a variant could be stored there.
@@ -22,6 +18,7 @@ spec fn Volume.can_hold(self, place: Place) -> Bool {
     and place.key.directory <= @last_directory
 }
 
+// Returns where an exact path ends.
 fn Volume.locate(self, path: Str) -> Place {
   from path
   spec steps = steps_of(path)
@@ -38,7 +35,6 @@ fn Volume.locate(self, path: Str) -> Place {
     invariant place == place_at(@nodes(), steps[..done])
     invariant if place is some(parent) { @can_hold(parent) } else { done == 0 }
 
-    prove done < steps.size and steps[done] == step
     prove steps[..done + 1].last() == step.bytes, steps[..done + 1][..done] == steps[..done]
     proof model.bad_start_has_no_place(@nodes(), steps, done + 1)
     (name, label) = parse_exact_step(step, path)
@@ -59,9 +55,6 @@ fn Volume.is_empty_directory(self, id: DirectoryId) -> Bool {
   claim result == every node in @nodes() { node.key.directory != id }
 
   names = @catalog.names(id)
-  prove every item in @catalog.items() {
-    @nodes().has(model.node_of(item, @catalog.disk.file_area()))
-  }
 
   prove if names.first() is some(named) {
     @catalog.items().has(items.Item { key: named.key, variant: named.variants[0] })
@@ -97,9 +90,6 @@ fn Volume.get(self, place: Place) -> Target? {
 
   proof no_volume_has_a_tie(self)
   found = @catalog.get(place.key, place.label)
-  prove every item in @catalog.items() {
-    @nodes().has(model.node_of(item, @catalog.disk.file_area()))
-  }
 
   found
 }
@@ -153,13 +143,4 @@ fn Volume.overwrite_file(edit self, place: Place, extent: Extent, contents: [u8]
   claim @free_bytes() >= (old self).free_bytes() + extent.size - contents.size
 
   changes.overwrite_file(edit @catalog, place, extent, contents)
-  proof model.change_keeps_rules(
-    (old self).nodes(),
-    @catalog.nodes(),
-    place.key,
-    place.label,
-    :file(contents),
-    @last_directory,
-    @last_directory,
-  )
 }

@@ -84,11 +84,7 @@ proof fn offsets_add_up(bytes: [u8], count: Int) {
     == offset_size * (entries.size + 2 - count) + total_cost(entries[..count])
   claim start_of(bytes, count) <= block_size
 
-  if count > 0 {
-    offsets_add_up(bytes, count - 1)
-    prove has_entry_at(bytes, count - 1)
-    prove entries[count - 1] == entry_in(bytes, count - 1)
-  }
+  if count > 0 { offsets_add_up(bytes, count - 1) }
 }
 
 // A block has only whole entries, and one that's full has no neighbors there.
@@ -102,22 +98,12 @@ pub proof fn entries_are_whole(bytes: [u8]) {
   }
 
   offsets_add_up(bytes, entries.size)
-  prove every i in 0..entries.size {
-    entries[i].records.size > 0
-      and entries[i].records.size % record_size == 0
-      and entries[i].key.name.size <= max_name_size
-  } by {
-    prove has_entry_at(bytes, i)
-    prove entries[i] == entry_in(bytes, i)
-  }
 
   prove every i in 0..entries.size {
     entries[i].cost() + record_size * (entries.size - 1) <= room
   } by {
     each_takes_room(entries[..i])
     each_takes_room(entries[i + 1..])
-    prove total_cost(entries)
-      == total_cost(entries[..i]) + entries[i].cost() + total_cost(entries[i + 1..])
   }
 }
 
@@ -131,11 +117,6 @@ pub proof fn others_have_no_records(entries: [Entry], key: EntryKey) {
   claim records_for(entries, key).size == 0
 }
 
-proof fn whole_entries_have_records(entries: [Entry], key: EntryKey) {
-  require every entry in entries { entry.is_whole() }
-  claim (records_for(entries, key).size > 0) == any entry in entries { entry.key == key }
-}
-
 proof fn only_one_can_match(bytes: [u8], key: EntryKey, at: Int) {
   spec entries = entries_of(bytes)
 
@@ -145,10 +126,8 @@ proof fn only_one_can_match(bytes: [u8], key: EntryKey, at: Int) {
 
   claim records_for(entries, key) == if entries[at].key == key { entries[at].records } else { [] }
 
-  entries_are_whole(bytes)
   others_have_no_records(entries[..at], key)
   others_have_no_records(entries[at + 1..], key)
-  prove entries == entries[..at] + [entries[at]] + entries[at + 1..]
 }
 
 // The state of `to_block` once it has written this many entries, which end at `end`.
@@ -196,15 +175,10 @@ proof fn one_more_is_written(
   claim has_written(after, entries, done + 1, end)
 
   prove every i in 0..=done { start_of(after, i) == start_of(before, i) }
-  prove every i in 0..done {
-    is_spelled_at(after, entries[i], start_of(before, i), start_of(before, i + 1))
-  }
 }
 
 proof fn all_are_written(bytes: [u8], entries: [Entry], end: Int) {
   require has_written(bytes, entries, entries.size, end), entries.size > 0
   require every entry in entries { entry.is_whole() }
   claim is_block(bytes), entries_of(bytes) == entries
-
-  prove every i in 0..entries.size { has_entry_at(bytes, i) and entry_in(bytes, i) == entries[i] }
 }

@@ -53,8 +53,6 @@ proof fn entries_in_three(pages: [[u8]], start: Int, end: Int) {
     == entries_of_all(pages[..start])
       + entries_of_all(pages[start..end])
       + entries_of_all(pages[end..])
-
-  prove pages == pages[..start] + pages[start..end] + pages[end..]
 }
 
 spec fn all_precede(first: [Entry], second: [Entry]) -> Bool {
@@ -66,9 +64,6 @@ spec fn all_precede(first: [Entry], second: [Entry]) -> Bool {
 proof fn sorted_parts(first: [Entry], second: [Entry]) {
   claim are_sorted(first + second)
     == (are_sorted(first) and are_sorted(second) and all_precede(first, second))
-
-  prove every i in 0..first.size { (first + second)[i] == first[i] }
-  prove every i in 0..second.size { (first + second)[first.size + i] == second[i] }
 }
 
 proof fn page_is_sorted(pages: [[u8]], position: Int) {
@@ -79,11 +74,6 @@ proof fn page_is_sorted(pages: [[u8]], position: Int) {
   require 0 <= position < pages.size, are_sorted(entries_of_all(pages))
 
   claim are_sorted(own), all_precede(earlier, own), all_precede(own, later)
-
-  entries_in_three(pages, position, position + 1)
-  prove entries_of_all(pages[position..position + 1]) == own
-  sorted_parts(earlier + own, later)
-  sorted_parts(earlier, own)
 }
 
 proof fn fence_is_first_key(fences: [Fence], blocks: [[u8]], position: Int) {
@@ -105,9 +95,6 @@ proof fn fences_follow_entries(fences: [Fence], blocks: [[u8]]) {
     every i in 0..j { fences[i].key() <= fences[j].key() }
   } by {
     fence_bounds_keys(fences, blocks, j)
-    fence_is_first_key(fences, blocks, i)
-    prove pages[..j][i] == pages[i]
-    prove entries_of_all(pages[..j]).has(entries_of(pages[i])[0])
   }
 }
 
@@ -124,8 +111,6 @@ proof fn fence_bounds_keys(fences: [Fence], blocks: [[u8]], position: Int) {
 
   fence_is_first_key(fences, blocks, position)
   page_is_sorted(pages, position)
-  prove entries_of_all(pages[position..])
-    == entries_of(pages[position]) + entries_of_all(pages[position + 1..])
 }
 
 proof fn span_surrounds_key(fences: [Fence], blocks: [[u8]], key: EntryKey, start: Int, end: Int) {
@@ -158,7 +143,6 @@ proof fn records_are_in_span(pages: [[u8]], key: EntryKey, start: Int, end: Int)
   claim records_for(entries_of_all(pages), key)
     == records_for(entries_of_all(pages[start..end]), key)
 
-  entries_in_three(pages, start, end)
   block.others_have_no_records(entries_of_all(pages[..start]), key)
   block.others_have_no_records(entries_of_all(pages[end..]), key)
 }
@@ -243,10 +227,8 @@ proof fn splicing_updates(
     (entry.key < key) == (i < first) and (key < entry.key) == (i >= past)
   }
 
-  prove first <= past
   spec left = entries_of_all(pages[..start]) + inner[..first]
   spec right = inner[past..] + entries_of_all(pages[end..])
-  prove was == left + inner[first..past] + right
   pieces_are_replaced(left, inner[first..past], pieces, right, key, label, target)
 }
 
@@ -273,15 +255,9 @@ proof fn pieces_are_replaced(
   claim are_sorted(now), items_rise(items_of(now))
   claim items.is_update(items_of(was), items_of(now), key, label, target)
 
-  sorted_parts(left + old_pieces, right)
-  sorted_parts(left, old_pieces)
-  sorted_parts(left, pieces)
-  sorted_parts(left + pieces, right)
   block.others_have_no_records(left, key)
   block.others_have_no_records(right, key)
-  prove records_for(was, key) == records_for(old_pieces, key)
   items.pieces_hold_items(old_pieces, key)
-  items.pieces_hold_items(pieces, key)
   prove items_of(was) == items_of(left) + tagged(key, before) + items_of(right)
   prove items_of(now) == items_of(left) + tagged(key, after) + items_of(right)
   items.one_name_is_updated(items_of(left), items_of(right), key, before, after, label, target)
@@ -302,15 +278,9 @@ proof fn span_starts_full(fences: [Fence], blocks: [[u8]], key: EntryKey, start:
   claim start == last or fences[last].key() == key
 
   if start < last {
-    spec previous = entries_of(pages[last - 1])
     span_starts_full(fences, blocks, key, start, last - 1)
-    fence_is_first_key(fences, blocks, last - 1)
     fence_bounds_keys(fences, blocks, last)
     block.entries_are_whole(pages[last - 1])
-    prove entries_of_all(pages[..last]) == entries_of_all(pages[..last - 1]) + previous
-    prove entries_of_all(pages[..last]).has(previous[0])
-    prove previous.size == 1
-    prove full == entries_of_all(pages[start..last - 1]) + previous
   }
 }
 
@@ -373,18 +343,10 @@ proof fn splice_needs_room(
     <= if growth > 0 { catalog.growth_for(key) } else { 0 }
 
   records_are_in_span(pages, key, start, end)
-  if start == end {
-    block.first_name_fits(pieces, key)
-    prove inner[..first] + pieces + inner[past..] == pieces
-  } else {
+  if start == end {} else {
     spec full = entries_of_all(pages[start..end - 1])
     span_starts_full(catalog.fences, catalog.disk.blocks(), key, start, end - 1)
-    fence_is_first_key(catalog.fences, catalog.disk.blocks(), end - 1)
     entries_in_three(pages, start, end)
-    sorted_parts(entries_of_all(pages[..start]) + inner, entries_of_all(pages[end..]))
-    sorted_parts(entries_of_all(pages[..start]), inner)
-    prove inner == full + entries_of(pages[end - 1])
-    sorted_parts(full, entries_of(pages[end - 1]))
     block.splice_fits(full, pages[end - 1], first, past, pieces, key)
   }
 }
@@ -414,12 +376,4 @@ proof fn removal_keeps_index(
 
   claim is_index(fences, blocks), fences_rise(fences)
   claim pages_of(fences, blocks) == pages_of(old_fences, old_blocks).without(position)
-
-  unfold is_index(old_fences, old_blocks)
-  prove every i, fence in fences {
-    original = old_fences[if i < position { i } else { i + 1 }]
-    fence.number < blocks.size
-      and fence.key() == original.key()
-      and blocks[fence.number] == old_blocks[original.number]
-  }
 }

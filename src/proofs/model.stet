@@ -48,10 +48,6 @@ pub proof fn nodes_have_no_ties(items: [Item], area: [u8]) {
 pub proof fn best_is_unique(nodes: [Node], context: Context, key: EntryKey, choice: Node?) {
   require has_no_ties(nodes), is_best_node(nodes, context, key, choice)
   claim best_node(nodes, context, key) == choice
-
-  if choice is some(best) and best_node(nodes, context, key) is some(other) {
-    ranking.only_equal_labels_tie(context, best.label, other.label)
-  }
 }
 
 pub proof fn best_item_is_best_node(
@@ -67,7 +63,6 @@ pub proof fn best_item_is_best_node(
 
   claim best_node(nodes_of(all, area), context, key) == node
 
-  nodes_have_no_ties(all, area)
   best_is_unique(nodes_of(all, area), context, key, node)
 }
 
@@ -138,9 +133,6 @@ pub proof fn update_is_a_change(
   prove every item in was {
     item.is_at(key, label) or node_of(item, after) == node_of(item, before)
   }
-
-  prove every item in was { nodes_of(was, before).has(node_of(item, before)) }
-  prove every item in now { nodes_of(now, after).has(node_of(item, after)) }
 }
 
 // What `is_change` leaves alone, a volume's rules needn't look at again.
@@ -184,8 +176,6 @@ pub proof fn tree_of_items(all: [Item], area: [u8], last: DirectoryId) {
   require items_rise(all)
   claim is_tree(nodes_of(all, area), last)
     == (has_one_parent_each(all) and ids_are_at_most(all, last))
-
-  prove every item in all { nodes_of(all, area).has(node_of(item, area)) }
 }
 
 pub spec fn ids_are_at_most(all: [Item], last: DirectoryId) -> Bool {

@@ -46,8 +46,6 @@ pub proof fn same_sizes_leave_same_room(before: [Entry], after: [Entry], key: En
   }
 
   claim has_room(after, key) == has_room(before, key)
-
-  prove total_cost(before) == total_cost(after)
 }
 
 proof fn fills_at_most(first: [Entry], second: [Entry], count: Int) {
@@ -57,7 +55,6 @@ proof fn fills_at_most(first: [Entry], second: [Entry], count: Int) {
   if second.last() is some(last) {
     spec earlier = second[..second.size - 1]
     fills_at_most(first, earlier, count)
-    prove first + second == (first + earlier) + [last]
   }
 }
 
@@ -72,11 +69,7 @@ proof fn a_block_each(entries: [Entry]) {
   require are_whole(entries)
   claim blocks_needed(entries) <= entries.size
 
-  if entries.last() is some(last) {
-    a_block_each(entries[..entries.size - 1])
-    one_more_block(entries[..entries.size - 1], [last])
-    prove entries == entries[..entries.size - 1] + [last]
-  }
+  if entries.last() is some(last) { a_block_each(entries[..entries.size - 1]) }
 }
 
 pub proof fn blocks_are_enough(blocks: [[u8]]) {
@@ -88,11 +81,10 @@ pub proof fn blocks_are_enough(blocks: [[u8]]) {
     blocks_are_enough(earlier)
     offsets_add_up(last, entries_of(last).size)
     one_more_block(entries_of_all(earlier), entries_of(last))
-    prove entries_of_all(blocks) == entries_of_all(earlier) + entries_of(last)
   }
 }
 
-// What `first_entry` and the rest of the entries have for a key.
+// How a key's records are shared between the first entry and the rest.
 proof fn first_entry_aside(entries: [Entry], key: EntryKey) {
   spec first = entries[0]
   spec rest = entries[1..]
@@ -104,11 +96,6 @@ proof fn first_entry_aside(entries: [Entry], key: EntryKey) {
     == records_for(rest, key).size + if first.key == key { first.records.size } else { 0 }
   claim if key < first.key or (key == first.key and not first.is_full()) {
     records_for(rest, key).size == 0
-  }
-
-  prove entries == [first] + rest
-  if key < first.key or (key == first.key and not first.is_full()) {
-    others_have_no_records(rest, key)
   }
 }
 
@@ -204,10 +191,7 @@ proof fn only_last_piece_changes(old_pieces: [Entry], pieces: [Entry], key: Entr
   if pieces.size > 0 { first_entry_aside(pieces, key) }
   if pieces.size > 1 { first_entry_aside(pieces[1..], key) }
   if old_pieces.size > 0 { first_entry_aside(old_pieces, key) }
-  if old_pieces.size > 1 { first_entry_aside(old_pieces[1..], key) }
-  if pieces.size > 2 { first_entry_aside(pieces[2..], key) }
   if pieces.size > 1 and old_pieces.size > 1 {
-    prove pieces[0].records.size == old_pieces[0].records.size
     only_last_piece_changes(old_pieces[1..], pieces[1..], key)
   }
 }
@@ -240,27 +224,20 @@ proof fn new_pieces_fit(
   }
 
   only_last_piece_changes(old_pieces, pieces, key)
-  each_takes_room(before)
-  each_takes_room(after)
   if pieces.last() is some(last) {
     spec earlier = pieces[..pieces.size - 1]
     if before.size == 0 {
       a_block_each(earlier)
       a_block_each(pieces)
-      one_more_block(pieces, after)
-      prove before + pieces + after == pieces + after, pieces + after == earlier + ([last] + after)
       if last.cost() + total_cost(after) <= room { one_more_block(earlier, [last] + after) }
     } else {
-      prove pieces == [last]
       if total_cost(before + pieces + after) <= room {
         one_more_block([], before + pieces + after)
       } else if total_cost(before + pieces) <= room {
         one_more_block([], before + pieces)
-        one_more_block(before + pieces, after)
       } else {
         one_more_block([], before)
         one_more_block(before, pieces + after)
-        prove before + pieces + after == before + (pieces + after)
       }
     }
   } else {
@@ -299,27 +276,19 @@ pub proof fn splice_fits(
   prove records_for(inner, key) == records_for(old_pieces, key)
   prove are_pieces(old_pieces, key)
   if full.size > 0 {
-    prove inner[0].key == key and inner[full.size].key == key
     prove first == 0
     prove own.size == 1 or inner[full.size].precedes(inner[full.size + 1])
-    prove past == full.size + 1
     prove own == [old_pieces[full.size]] + after
   } else {
     prove inner == own
-    prove past <= first + 1 by {
-      if first + 1 < past { prove own[first].precedes(own[first + 1]) }
-    }
+    prove past <= first + 1
   }
 
   prove total_cost(own) == total_cost(before) + last_cost(old_pieces) + total_cost(after)
-  prove (old_pieces.size > 0) == any entry in own { entry.key == key }
   new_pieces_fit(before, old_pieces, pieces, after, key)
 }
 
 pub proof fn first_name_fits(pieces: [Entry], key: EntryKey) {
   require are_pieces(pieces, key), records_for(pieces, key).size <= record_size
   claim blocks_needed(pieces) <= if records_for(pieces, key).size == 0 { 0 } else { 1 }
-
-  only_last_piece_changes([], pieces, key)
-  a_block_each(pieces)
 }

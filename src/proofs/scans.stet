@@ -77,16 +77,12 @@ pub proof fn items_of_names_rise(names: [Named]) {
     spec earlier = names[..names.size - 1]
     items_of_names_rise(earlier)
     prove items_of_names(names) == items_of_names(earlier) + tagged(last.key, last.variants)
-    prove every item in items_of_names(earlier) { item.key < last.key }
   }
 }
 
 proof fn index_can_be_reordered(before: [Fence], after: [Fence], blocks: [[u8]]) {
   require is_index(before, blocks), is_permutation(before, after)
   claim is_index(after, blocks)
-
-  unfold is_index(before, blocks)
-  permutation_all_pairs(before, after, (a, b) => a.number != b.number)
 }
 
 // Whether the items rise, and `last` is the key and label of the last one.
@@ -149,9 +145,6 @@ proof fn relocating_keeps_order(before: [Entry], after: [Entry], distances: Map<
   if before.last() is some(last) {
     spec count = before.size - 1
     relocating_keeps_order(before[..count], after[..count], distances)
-    prove before == before[..count] + [last] and after == after[..count] + [after[count]]
-    prove tagged(last.key, variants_in(after[count].records))
-      == items.all_moved(tagged(last.key, variants_in(last.records)), distances)
   }
 }
 
@@ -170,16 +163,6 @@ pub spec fn fit_in(all: [Item], count: Int) -> Bool {
   }
 }
 
-proof fn layout_fits(entries: [Entry], count: Int) {
-  spec layout = Layout { entries }
-
-  require are_sorted(entries), block.are_whole(entries), fit_in(items_of(entries), count)
-
-  claim block.blocks_needed(layout.entries) <= count
-
-  unfold fit_in(items_of(entries), count)
-}
-
 // `copies` are some of a catalog's items, with any targets. They fit in as many blocks as it has.
 pub proof fn part_fits(catalog: Catalog, kept: [Item], copies: [Item], count: Int) {
   require catalog.is_valid(), items_rise(kept), every item in kept { catalog.items().has(item) }
@@ -188,9 +171,6 @@ pub proof fn part_fits(catalog: Catalog, kept: [Item], copies: [Item], count: In
   claim fit_in(copies, count)
 
   all_entries_are_whole(catalog)
-  prove every i, page in catalog.pages() { is_block(page) } by {
-    fence_is_first_key(catalog.fences, catalog.disk.blocks(), i)
-  }
 
   block.blocks_are_enough(catalog.pages())
   prove every layout: Layout {
@@ -228,9 +208,7 @@ proof fn every_block_is_a_page(fences: [Fence], blocks: [[u8]]) {
   claim every bytes in blocks { pages_of(fences, blocks).has(bytes) }
   claim every page in pages_of(fences, blocks) { blocks.has(page) }
 
-  unfold is_index(fences, blocks)
   pigeonhole_in_range(fences, fence => fence.number, 0, blocks.size)
-  prove every i, fence in fences { pages_of(fences, blocks)[i] == blocks[fence.number] }
 }
 
 pub proof fn same_bytes_have_same_nodes(first: Catalog, second: Catalog) {
@@ -238,12 +216,8 @@ pub proof fn same_bytes_have_same_nodes(first: Catalog, second: Catalog) {
   claim every node in first.nodes() { second.nodes().has(node) }
 
   disk.same_bytes_read_the_same(first.disk, second.disk)
-  every_block_is_a_page(first.fences, first.disk.blocks())
   every_block_is_a_page(second.fences, second.disk.blocks())
   prove every page in first.pages() { second.pages().has(page) }
   prove every entry in first.all_entries() { second.all_entries().has(entry) }
   prove every item in first.items() { second.items().has(item) }
-  prove every item in first.items() {
-    model.node_of(item, first.disk.file_area()) == model.node_of(item, second.disk.file_area())
-  }
 }

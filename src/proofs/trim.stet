@@ -29,10 +29,6 @@ proof fn only_one_is_best(variants: [Variant], reader: Context, choice: Int?) {
 
   claim every position, one in variants {
     if is_best_of(variants, reader, one) { choice == position }
-  } by {
-    if choice is some(chosen) {
-      ranking.only_equal_labels_tie(reader, variants[chosen].label, one.label)
-    }
   }
 }
 
@@ -139,7 +135,6 @@ proof fn children_are_distinct(all: [Item], key: EntryKey, variants: [Variant]) 
   if variants.last() is some(last) {
     spec earlier = variants[..variants.size - 1]
     children_are_distinct(all, key, earlier)
-    prove ids == directories_of(earlier) + directories_of([last])
   }
 }
 
@@ -164,24 +159,9 @@ proof fn selection_goes_on(
 
   claim has_selected(all, visit, names[..at + 1], now, children + more)
 
-  unfold has_selected(all, visit, names[..at], kept, children)
-  unfold has_selected(all, visit, names[..at + 1], now, children + more)
   children_are_distinct(all, key, variants)
-  prove every source in names[..at] { source.key < key }
   prove every i in 0..more.size { more[i].directory == directories_of(variants)[i] }
-  prove every child in more {
-    any item in all {
-      item.key == key and item.variant.target == :directory(child.directory)
-    }
-  }
 
-  prove are_distinct(more)
-  prove every child in children {
-    every other in more { child.directory != other.directory }
-  }
-
-  prove are_distinct(children + more)
-  prove items_of_names(now) == items_of_names(kept) + tagged(key, variants)
   prove every reader in visit.readers {
     every item in all {
       item.key != key or is_served(all, item, reader, items_of_names(now), children + more)
@@ -209,20 +189,6 @@ spec fn has_parent_in(all: [Item], visited: [Visit], child: Visit) -> Bool {
 
 spec fn is_visited(visited: [Visit], directory: DirectoryId) -> Bool {
   any visit in visited { visit.directory == directory }
-}
-
-proof fn selection_ends(
-  all: [Item],
-  visit: Visit,
-  names: [Named],
-  kept: [Named],
-  children: [Visit],
-) {
-  require catalog.are_names_in(all, visit.directory, names),
-    has_selected(all, visit, names, kept, children)
-  claim is_selection(all, visit, kept, children)
-
-  unfold has_selected(all, visit, names, kept, children)
 }
 
 spec fn rise_in_each_directory(names: [Named]) -> Bool {
@@ -265,22 +231,11 @@ proof fn walk_goes_on(
 
   claim is_walk(all, kept + names, visited + [visit], pending + children)
 
-  unfold is_walk(all, kept, visited, pending + [visit])
-  unfold is_walk(all, kept + names, visited + [visit], pending + children)
-  prove (pending + [visit])[pending.size] == visit
-  prove not is_visited(visited, visit.directory),
-    every other in pending { other.directory != visit.directory }
-
   // A child's only parent is this directory, which hadn't been visited.
   prove every child in children {
     every other in before { other.directory != child.directory }
   }
 
-  prove every other in before { after.has(other) }
-  prove every other in children { after.has(other) }
-  prove every other in after { before.has(other) or children.has(other) }
-  prove are_distinct(pending + children)
-  prove rise_in_each_directory(kept + names)
   prove every other in after {
     other.directory == root or has_parent_in(all, visited + [visit], other)
   }
@@ -288,15 +243,6 @@ proof fn walk_goes_on(
   prove every other in visited { serves(all, other, items_of_names(kept + names), after) } by {
     more_still_serves(all, other, items_of_names(kept), before, items_of_names(kept + names), after)
   }
-
-  more_still_serves(
-    all,
-    visit,
-    items_of_names(names),
-    children,
-    items_of_names(kept + names),
-    after,
-  )
 }
 
 proof fn more_still_serves(
@@ -321,12 +267,8 @@ proof fn sorting_ends_the_walk(all: [Item], unsorted: [Named], kept: [Named], vi
     are_parts_of(all, kept),
     every item in items_of_names(kept) { all.has(item) }
   claim every visit in visited { serves(all, visit, items_of_names(kept), visited) } by {
-    unfold is_walk(all, unsorted, visited, [])
-    prove every item in items_of_names(unsorted) { items_of_names(kept).has(item) }
     more_still_serves(all, visit, items_of_names(unsorted), visited, items_of_names(kept), visited)
   }
-
-  unfold is_walk(all, unsorted, visited, [])
 }
 
 spec fn is_closed(all: [Item], kept: [Item], visited: [Visit]) -> Bool {
@@ -393,14 +335,9 @@ proof fn walk_keeps_best(
   claim model.best_node(nodes_of(kept, area), context, key) == best
   claim if best is some(node) and node.content is :directory(id) { reaches(visited, id, context) }
 
-  model.nodes_have_no_ties(all, area)
-  prove every item in all { nodes_of(all, area).has(model.node_of(item, area)) }
-  prove every node in nodes_of(kept, area) { nodes_of(all, area).has(node) }
   if best is some(node)
       and all.first_where(item => model.node_of(item, area) == node) is some(item) {
-    prove is_best(all, key, context, item.variant)
     prove is_served(all, item, context, kept, visited)
-    prove nodes_of(kept, area).has(node)
   }
 
   model.losers_can_be_dropped(nodes_of(all, area), nodes_of(kept, area), context, key)
@@ -456,10 +393,7 @@ proof fn one_more_is_copied(
 
   claim is_copy(originals + [original], source, copies + [added], after)
 
-  unfold is_copy(originals, source, copies, before)
   prove every item in copies { model.node_of(item, after) == model.node_of(item, before) }
-  prove nodes_of(copies, after) == nodes_of(copies, before)
-  prove files_are_apart(copies + [added], after)
 }
 
 spec fn files_are_in(all: [Item], area: [u8]) -> Bool {
