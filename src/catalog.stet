@@ -4,7 +4,7 @@
 // The first key of each block is kept in memory, like the inner nodes of a B-tree, so finding a
 // name reads only the block that holds it.
 
-part proofs/index, proofs/scans
+part updates, compaction, proofs/index, proofs/scans
 
 import ./block {
   Block, Entry, EntryKey, View, are_sorted, entries_of, entries_of_all, is_block, records_for,
@@ -357,136 +357,6 @@ fn gather(edit names: List<Named>, entry: Entry, done: ProofOnly<List<Entry>>) {
   proof filter_all(own, item => item.key.directory == entry.key.directory)
 }
 
-// A block if the key's last block has no room for another variant, and otherwise nothing.
-pub spec fn Catalog.growth_for(self, key: EntryKey) -> Int {
-  end = span_in(@fences, key).1
-  if 0 < end <= @fences.size and block.has_room(entries_of(@pages()[end - 1]), key) {
-    0
-  } else {
-    block_size
-  }
-}
-
-// How much of the disk's gap `set` needs in order to give this key another variant.
-pub fn Catalog.bytes_to_add(self, key: EntryKey) -> Size {
-  proved require @is_sorted()
-  claim result == @growth_for(key)
-
-  (start, end) = @span(key)
-  if start < end and @block_at(end - 1).has_room_for(key) { 0 } else { block_size }
-}
-
-// Adds or replaces a variant, or removes it if there's no target.
-pub fn Catalog.set(edit self, key: EntryKey, label: Label, target: Target?) {
-  spec was = old self
-  spec is_new = target is not none and items.has_target(was.items(), key, label, none)
-  proved require @is_valid(), key.name.size <= block.max_name_size
-  proved require if is_new { @growth_for(key) <= @disk.gap_size() }
-  claim is_new or @disk.block_count <= was.disk.block_count
-  claim @is_valid(), @disk.has_files_of(was.disk)
-  claim items.is_update(was.items(), @items(), key, label, target)
-
-  proof records_are_the_items(self, key)
-  records = @look_up(key, (old_records, _) => variant.set(old_records, label, target))
-  (start, end) = @span(key)
-  entries = @entries_in(start, end)
-  first = entries.partition_point(entry => entry.key < key)
-  past = entries.partition_point(entry => entry.key <= key)
-  pieces = block.cut_to_fit(key, records)
-  proof splicing_updates(was.pages(), key, label, target, start, end, first, past, pieces)
-  proof splice_needs_room(self, key, start, end, first, past, pieces)
-  spec updated = spliced(was.pages(), start, end, first, past, pieces)
-  blocks = block.pack(entries[..first] + pieces + entries[past..])
-  @replace_blocks(start, end, blocks)
-  prove @all_entries() == updated
-
-  // Merging at both ends keeps the blocks more than half full on average.
-  @merge_with_previous(start + blocks.size)
-  @merge_with_previous(start)
-}
-
-fn Catalog.replace_blocks(edit self, start: Int, end: Int, blocks: [Block]) {
-  spec was = old self
-  proved require @is_indexed(), 0 <= start <= end <= @fences.size
-  proved require start + blocks.size >= end or are_sorted(@all_entries())
-  proved require every bytes in blocks { is_block(bytes) }
-  proved require (blocks.size - (end - start)) * block_size <= @disk.gap_size()
-  claim @is_indexed(), @disk.has_files_of(was.disk)
-  claim @pages() == was.pages()[..start] + blocks + was.pages()[end..]
-
-  kept_end = min(end, start + blocks.size)
-  proof if kept_end < end { fences_follow_entries(@fences, @disk.blocks()) }
-  for position in reverse kept_end..end {
-    invariant @pages() == was.pages()[..position] + was.pages()[end..]
-
-    @remove_block(position)
-  }
-
-  for i, bytes in blocks {
-    invariant @pages()
-      == was.pages()[..start]
-        + blocks[..i]
-        + was.pages()[min(start + i, kept_end)..kept_end]
-        + was.pages()[end..]
-
-    if start + i < end { @rewrite_block(start + i, bytes) } else { @insert_block(start + i, bytes) }
-  }
-}
-
-fn Catalog.rewrite_block(edit self, position: Int, bytes: [u8]) {
-  spec was = old self
-  proved require @is_indexed(), 0 <= position < @fences.size, is_block(bytes)
-  claim @is_indexed(), @disk.has_files_of(was.disk)
-  claim @pages() == was.pages().with_item_at(position, bytes)
-  claim if entries_of(bytes)[0].key == was.fences[position].key() { @fences == was.fences }
-
-  number = @fences[position].number
-  @fences[position] = Fence.new(View.trusted(bytes), number)
-  @disk.write_block(number, bytes)
-}
-
-fn Catalog.insert_block(edit self, position: Int, bytes: [u8]) {
-  spec was = old self
-  proved require @is_indexed(), 0 <= position <= @fences.size, is_block(bytes)
-  proved require block_size <= @disk.gap_size()
-  claim @is_indexed(), @disk.has_files_of(was.disk)
-  claim @pages() == was.pages()[..position] + [bytes] + was.pages()[position..]
-
-  number = @disk.add_block()
-  @fences.insert(position, Fence.new(View.trusted(bytes), number))
-  @disk.write_block(number, bytes)
-}
-
-fn Catalog.merge_with_previous(edit self, position: Int) {
-  spec was = old self
-  proved require @is_sorted()
-  claim @disk.block_count <= was.disk.block_count
-  claim @is_indexed(), @all_entries() == was.all_entries(), @disk.has_files_of(was.disk)
-
-  if not 0 < position < @fences.size { return }
-  merged = block.merged(@block_at(position - 1), @block_at(position)) else return
-  @replace_blocks(position - 1, position + 1, [merged])
-}
-
-fn Catalog.remove_block(edit self, position: Int) {
-  spec was = old self
-  proved require @is_indexed(), fences_rise(@fences), 0 <= position < @fences.size
-  claim @is_indexed(), fences_rise(@fences), @disk.has_files_of(was.disk)
-  claim @pages() == was.pages().without(position)
-
-  freed = @fences.remove(position).number
-  @disk.swap_remove_block(freed)
-  moved = @disk.block_count
-  if moved != freed {
-    (start, end) = span_in(@fences, View.trusted(@disk.block(freed)).entry_at(0).key)
-    for at in start..end {
-      if @fences[at].number == moved { @fences[at].number = freed }
-    }
-  }
-
-  proof removal_keeps_index(was.fences, was.disk.blocks(), position, @fences, @disk.blocks())
-}
-
 pub fn Catalog.files(self) -> List<Extent> {
   proved require @is_valid()
   claim result == files_of(@items())
@@ -504,89 +374,4 @@ pub fn Catalog.files(self) -> List<Extent> {
   }
 
   files
-}
-
-// Closes the holes that freed files have left, and updates the records of the files that move.
-pub fn Catalog.compact(edit self) {
-  spec was = old self
-  proved require @is_sound()
-  claim never panics
-  claim @is_sound(), @nodes() == was.nodes(), @disk.capacity() == was.disk.capacity()
-  claim @disk.gap_size() == was.disk.free_bytes(), @disk.free_bytes() == was.disk.free_bytes()
-  claim every key: EntryKey { @growth_for(key) == was.growth_for(key) }
-
-  proof items.files_are_listed(@items(), @disk.file_area())
-  distances = @disk.compact(@files())
-  spec compacted = @disk
-  for position in 0..@fences.size {
-    invariant @is_indexed(), @fences == was.fences, @disk.has_files_of(compacted)
-    invariant every i in 0..position {
-      are_relocated(entries_of(was.pages()[i]), entries_of(@pages()[i]), distances)
-    }
-
-    invariant @pages()[position..] == was.pages()[position..]
-    invariant are_relocated(
-      entries_of_all(was.pages()[..position]),
-      entries_of_all(@pages()[..position]),
-      distances,
-    )
-
-    spec done = @pages()[..position]
-    proof page_can_be_relocated(was.pages(), position, distances)
-    bytes = relocated_block(@block_at(position), distances)
-    proof relocations_join(
-      entries_of_all(was.pages()[..position]),
-      entries_of_all(done),
-      entries_of(was.pages()[position]),
-      entries_of(bytes),
-      distances,
-    )
-    proof fence_is_first_key(@fences, @disk.blocks(), position)
-    @rewrite_block(position, bytes)
-    prove @pages()[..position + 1] == done + [bytes]
-  }
-
-  prove every key: EntryKey { @growth_for(key) == was.growth_for(key) } by {
-    spec end = span_in(@fences, key).1
-    if 0 < end <= @fences.size {
-      block.same_sizes_leave_same_room(
-        entries_of(was.pages()[end - 1]),
-        entries_of(@pages()[end - 1]),
-        key,
-      )
-    }
-  }
-
-  proof relocating_keeps_order(was.all_entries(), @all_entries(), distances)
-  proof model.moving_keeps_nodes(was.items(), distances, was.disk.file_area(), @disk.file_area())
-}
-
-fn relocated_block(view: View, distances: Map<u32, u32>) -> Block {
-  proved require every entry in entries_of(view.bytes) {
-    can_relocate(variants_in(entry.records), distances)
-  }
-
-  claim never panics
-  claim is_block(result), are_relocated(entries_of(view.bytes), entries_of(result), distances)
-
-  entries = view.entries()
-  proof block.entries_are_whole(view.bytes)
-  records = entries.map(entry => relocated(entry.records, distances))
-  view.with_entries(List.filled_by(entries.size, i => Entry {
-    key: entries[i].key,
-    records: records[i],
-  }))
-}
-
-fn relocated(records: [u8], distances: Map<u32, u32>) -> List<u8> {
-  proved require can_relocate(variants_in(records), distances), records.size <= block_size
-  claim never panics
-  claim result.size == records.size / record_size * record_size
-  claim variants_in(result) == variants_in(records).map(one => items.moved(one, distances))
-
-  variant.encode(variant.decode(records).map(stored => {
-    :file(extent) = stored.target else return stored
-    distance = distances.get(extent.distance) else panic("every file was compacted")
-    Variant { ..stored, target: :file(Extent { ..extent, distance }) }
-  }))
 }

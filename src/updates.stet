@@ -1,0 +1,133 @@
+// Changes one variant in a catalog, and splits and merges its blocks.
+
+part of catalog
+
+// A block if the key's last block has no room for another variant, and otherwise nothing.
+pub spec fn Catalog.growth_for(self, key: EntryKey) -> Int {
+  end = span_in(@fences, key).1
+  if 0 < end <= @fences.size and block.has_room(entries_of(@pages()[end - 1]), key) {
+    0
+  } else {
+    block_size
+  }
+}
+
+// How much of the disk's gap `set` needs in order to give this key another variant.
+pub fn Catalog.bytes_to_add(self, key: EntryKey) -> Size {
+  proved require @is_sorted()
+  claim result == @growth_for(key)
+
+  (start, end) = @span(key)
+  if start < end and @block_at(end - 1).has_room_for(key) { 0 } else { block_size }
+}
+
+// Adds or replaces a variant, or removes it if there's no target.
+pub fn Catalog.set(edit self, key: EntryKey, label: Label, target: Target?) {
+  spec was = old self
+  spec is_new = target is not none and items.has_target(was.items(), key, label, none)
+  proved require @is_valid(), key.name.size <= block.max_name_size
+  proved require if is_new { @growth_for(key) <= @disk.gap_size() }
+  claim is_new or @disk.block_count <= was.disk.block_count
+  claim @is_valid(), @disk.has_files_of(was.disk)
+  claim items.is_update(was.items(), @items(), key, label, target)
+
+  proof records_are_the_items(self, key)
+  records = @look_up(key, (old_records, _) => variant.set(old_records, label, target))
+  (start, end) = @span(key)
+  entries = @entries_in(start, end)
+  first = entries.partition_point(entry => entry.key < key)
+  past = entries.partition_point(entry => entry.key <= key)
+  pieces = block.cut_to_fit(key, records)
+  proof splicing_updates(was.pages(), key, label, target, start, end, first, past, pieces)
+  proof splice_needs_room(self, key, start, end, first, past, pieces)
+  spec updated = spliced(was.pages(), start, end, first, past, pieces)
+  blocks = block.pack(entries[..first] + pieces + entries[past..])
+  @replace_blocks(start, end, blocks)
+  prove @all_entries() == updated
+
+  // Merging at both ends keeps the blocks more than half full on average.
+  @merge_with_previous(start + blocks.size)
+  @merge_with_previous(start)
+}
+
+fn Catalog.replace_blocks(edit self, start: Int, end: Int, blocks: [Block]) {
+  spec was = old self
+  proved require @is_indexed(), 0 <= start <= end <= @fences.size
+  proved require start + blocks.size >= end or are_sorted(@all_entries())
+  proved require every bytes in blocks { is_block(bytes) }
+  proved require (blocks.size - (end - start)) * block_size <= @disk.gap_size()
+  claim @is_indexed(), @disk.has_files_of(was.disk)
+  claim @pages() == was.pages()[..start] + blocks + was.pages()[end..]
+
+  kept_end = min(end, start + blocks.size)
+  proof if kept_end < end { fences_follow_entries(@fences, @disk.blocks()) }
+  for position in reverse kept_end..end {
+    invariant @pages() == was.pages()[..position] + was.pages()[end..]
+
+    @remove_block(position)
+  }
+
+  for i, bytes in blocks {
+    invariant @pages()
+      == was.pages()[..start]
+        + blocks[..i]
+        + was.pages()[min(start + i, kept_end)..kept_end]
+        + was.pages()[end..]
+
+    if start + i < end { @rewrite_block(start + i, bytes) } else { @insert_block(start + i, bytes) }
+  }
+}
+
+fn Catalog.rewrite_block(edit self, position: Int, bytes: [u8]) {
+  spec was = old self
+  proved require @is_indexed(), 0 <= position < @fences.size, is_block(bytes)
+  claim @is_indexed(), @disk.has_files_of(was.disk)
+  claim @pages() == was.pages().with_item_at(position, bytes)
+  claim if entries_of(bytes)[0].key == was.fences[position].key() { @fences == was.fences }
+
+  number = @fences[position].number
+  @fences[position] = Fence.new(View.trusted(bytes), number)
+  @disk.write_block(number, bytes)
+}
+
+fn Catalog.insert_block(edit self, position: Int, bytes: [u8]) {
+  spec was = old self
+  proved require @is_indexed(), 0 <= position <= @fences.size, is_block(bytes)
+  proved require block_size <= @disk.gap_size()
+  claim @is_indexed(), @disk.has_files_of(was.disk)
+  claim @pages() == was.pages()[..position] + [bytes] + was.pages()[position..]
+
+  number = @disk.add_block()
+  @fences.insert(position, Fence.new(View.trusted(bytes), number))
+  @disk.write_block(number, bytes)
+}
+
+fn Catalog.merge_with_previous(edit self, position: Int) {
+  spec was = old self
+  proved require @is_sorted()
+  claim @disk.block_count <= was.disk.block_count
+  claim @is_indexed(), @all_entries() == was.all_entries(), @disk.has_files_of(was.disk)
+
+  if not 0 < position < @fences.size { return }
+  merged = block.merged(@block_at(position - 1), @block_at(position)) else return
+  @replace_blocks(position - 1, position + 1, [merged])
+}
+
+fn Catalog.remove_block(edit self, position: Int) {
+  spec was = old self
+  proved require @is_indexed(), fences_rise(@fences), 0 <= position < @fences.size
+  claim @is_indexed(), fences_rise(@fences), @disk.has_files_of(was.disk)
+  claim @pages() == was.pages().without(position)
+
+  freed = @fences.remove(position).number
+  @disk.swap_remove_block(freed)
+  moved = @disk.block_count
+  if moved != freed {
+    (start, end) = span_in(@fences, View.trusted(@disk.block(freed)).entry_at(0).key)
+    for at in start..end {
+      if @fences[at].number == moved { @fences[at].number = freed }
+    }
+  }
+
+  proof removal_keeps_index(was.fences, was.disk.blocks(), position, @fences, @disk.blocks())
+}
