@@ -154,6 +154,7 @@ proof fn selection_goes_on(
   require has_one_parent_each(all),
     catalog.are_names_in(all, visit.directory, names),
     0 <= at < names.size
+  require variants.size <= Size.max_items()
   require has_selected(all, visit, names[..at], kept, children)
   require are_choices(names[at].variants, visit.readers, variants, more)
 
