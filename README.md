@@ -72,19 +72,39 @@ A write that needs the space that earlier files left compacts the whole volume, 
 
 ## What's proved
 
-- `open` never returns a variant labeled with a language or script that the caller didn't ask for, or with a screen larger than they can take.
+The claims are on the calls in variantfs.stet, with laws that compare calls in src/proved.stet. They're stated in terms of a plain list of variants (src/model.stet) and the ranking above (src/ranking.stet), and hold for every volume, whether it was built, trimmed or mounted.
+
+**Reading**
+- `open`, `read` and `list` take the best variant at every step of a path, by the whole ranking, and otherwise fail with the right reason. So nobody gets a language or script that they didn't ask for, or a picture that's too large.
+- Volumes with the same variants give the same answers, whatever order those were added in.
+- A listing has exactly the names that the caller can open, in order, each with the label, kind and size that opens.
+- `open` counts one directory read for each step, if no name on the path has more than 191 variants in any directory.
+
+**Changing**
+- No name has two variants with one label, and two different labels never tie. Adding one that would tie fails with `:tie`.
+- A change sets just the variant at its exact path, and every other variant keeps its contents. So a file reads back as it was written. `resize` changes no variant.
 - A change that's refused leaves the volume exactly as it was.
-- Of the choice among one name's variants (src/proved.stet):
-  - A variant is chosen whenever one fits, and the order of the variants doesn't matter.
-  - Two different labels never tie.
-  - If a variant with a language fits the caller's first preference, they get that language. If one has exactly that preference's label, they get that variant.
-  - Dropping variants that a context doesn't get never changes what it gets.
+- An add at a vacant exact path succeeds if there's room for its contents and one block, and for a directory, an id is left. `replace_file` succeeds just when the file exists and there's room for its growth, `remove` just when it names a file or an empty directory, and `resize` just when what's in use fits.
+
+**Trimming**
+- For each context of the fleet, every path leads to the same variant and contents in the trimmed volume, or is refused for the same reason.
+- The trimmed volume has only variants of the original, and is no larger than what the original has in use.
+
+**Images**
+- `mount` ends without a panic on any bytes. What it accepts has no ties, no files that overlap and no directory with two parents.
+- If `mount` accepts what `to_image` returned, it has the same variants and contents.
+
+**Panics.** No call on a volume panics, and every index and sum in the package is proved to be in range. The exception is a reader's path of several terabytes, whose count of directory reads could overflow.
+
+The proofs rely on the claims of Stet's own library, and on memory not running out. Of the calls, only `mount` is proved to end. A program that imports the package proves part of it again, which takes about a minute the first time.
 
 ## What's only tested
 
-Parsing labels, storing and finding variants, and the rest of the ranking are only tested. So are these rules about a whole volume:
-- A repeated label is refused, a file reads back as written, and a listing shows exactly what can be opened. Trimming keeps all that the fleet reads, and nothing else. Random changes are compared with a plain model (tests/model.tests).
-- A step takes one directory read unless the name overflows a block.
-- `mount` refuses a damaged image. It checks a CRC and the whole structure on every call. That doesn't show who made an image, so sign one that crosses an untrusted network.
+- Parsing and printing labels, and `Context.parse`. The proofs start from the labels that those give.
+- That `mount` accepts every image that `to_image` makes.
+- That `mount` refuses a damaged image. It checks a CRC on every call, and that every directory can be reached. That doesn't show who made an image, so sign one that crosses an untrusted network.
+- That trimming keeps nothing that the fleet doesn't get.
+- That an image holds nothing of what was removed, replaced or trimmed away.
+- What `list_variants` returns, and most of the reasons that a refused change gives.
 
-Indexes and sums in the storage code that aren't proved are checked at run time, and panic if they're out of range.
+Random changes are compared with a plain model (tests/model.tests), on small volumes and on ones of many blocks with nested directories and crowded names. tests/images.tests forges images of one block and of several.
