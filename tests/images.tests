@@ -77,6 +77,18 @@ test "a forged image can't bring in a tie, a loop, an orphan or an overlap" {
   expect Volume.mount(with_forged_record("sr\0f", 15, [50])) fails :bad_files
 }
 
+test "an image with bytes in its padding is refused" {
+  image = volume_of(["pin"]).to_image()
+  expect Volume.mount(forged(image, 100, "4111111111111111")) fails :not_an_image
+  expect Volume.mount(forged(image, 8000, "4111111111111111")) fails :bad_blocks
+}
+
+test "an image whose block ends before its last variant is refused" {
+  image = volume_of(["help;en/", "help;fr/"]).to_image()
+  end = image.load_be16(4096 + 4)
+  expect Volume.mount(forged(image, 4096 + 4, (end - 20).be_bytes())) fails :bad_blocks
+}
+
 test "directory ids don't wrap around to the root's" {
   image = volume_of(["a;de/"]).to_image()
   var volume = Volume.mount(forged(image, try image.find_bytes("de\0d") + 12, [255, 255, 255, 255]))
