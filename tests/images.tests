@@ -1,5 +1,5 @@
 import crc
-import variantfs { Context, Error, Volume }
+import variantfs { Context, Error, Listed, Volume }
 import ./samples { terminal_volume, variants, volume_of }
 
 test "a mounted image reads as its volume did, and can be changed" {
@@ -214,6 +214,33 @@ test "an image's blocks may be in any order, but none may be repeated" {
   swapped = Volume.mount(forged(repeated, from, image[to..to + 4096]))
   reader = Context.parse("de@205x1, en, fr")
   expect view(swapped, reader, "") == view(Volume.mount(image), reader, "")
+}
+
+// All that the calls show of a volume with nothing but files, in its root.
+fn files_in(volume: Volume) -> List<(Listed, List<u8>)> {
+  volume.list_variants("/").map(listed => {
+    (listed, copy volume.read(Context.new([listed.label]), listed.name))
+  })
+}
+
+// It has a header, two blocks, a gap, two files and a hole between them.
+fn volume_with_every_part() -> Volume {
+  var volume = Volume.new(3 * 4096 + 50)
+  for name in ["a;fr", "hole", "b;sr-Latn@2x2"] { volume.add_file(name, name) }
+  for number in 10..26 { volume.add_file("{number}".pad_end(250, '.'), "") }
+  volume.remove("hole")
+  volume
+}
+
+test "no byte of an image can change without being refused or showing in the volume" {
+  set_time_limit(120s)
+  volume = volume_with_every_part()
+  (image, files) = (volume.to_image(), files_in(volume))
+  expect image.load_be32(12) == 2
+  for at in 12..image.size {
+    mounted = Volume.mount(forged(image, at, [image[at] ^ 1])) catch _ { continue }
+    expect files_in(mounted) != files
+  }
 }
 
 test "a crowded name can't repeat a label in its second block, or leave room in its first" {

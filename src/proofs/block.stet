@@ -26,7 +26,8 @@ pub spec fn is_block(bytes: [u8]) -> Bool {
   bytes.size == block_size
     and count > 0
     and start_of(bytes, 0) == offset_size * (count + 2) <= block_size
-    and every position in 0..count { has_entry_at(bytes, position) }
+    and (every position in 0..count { has_entry_at(bytes, position) })
+    and every at in start_of(bytes, count)..block_size { bytes[at] == 0 }
 }
 
 spec fn entry_in(bytes: [u8], position: Int) -> Entry {
@@ -139,6 +140,7 @@ spec fn has_written(bytes: [u8], entries: [Entry], done: Int, end: Int) -> Bool 
     and start_of(bytes, 0) == first
     and start_of(bytes, done) == end
     and first <= end <= block_size
+    and (every at in end..block_size { bytes[at] == 0 })
     and every i in 0..done {
       first <= start_of(bytes, i)
         and start_of(bytes, i + 1) <= end
@@ -170,7 +172,7 @@ proof fn one_more_is_written(
   require has_written(before, entries, done, start), done < entries.size
   require is_spelled_at(after, entries[done], start, end), start_of(after, done + 1) == end
   require after[..offset_size * (done + 2)] == before[..offset_size * (done + 2)]
-  require after[first..start] == before[first..start]
+  require after[first..start] == before[first..start], after[end..] == before[end..]
 
   claim has_written(after, entries, done + 1, end)
 
