@@ -12,7 +12,7 @@ must only panic explicitly
 
 part proofs/block, proofs/room
 
-import ./disk { block_size }
+import ./disk { block_size, is_zeroed }
 import ./variant { DirectoryId, record_size }
 
 pub const max_name_size = 255
@@ -83,6 +83,7 @@ pub fn View.checked(bytes: [u8]) -> View? {
     if records_size <= 0 or records_size % record_size != 0 { return none }
   }
 
+  if not is_zeroed(bytes[offset(bytes, count)..]) { return none }
   View { bytes }
 }
 

@@ -157,9 +157,16 @@ pub fn Disk.adopt_files(edit self, take files: List<Extent>) -> Bool {
 }
 
 // With no early exit, this loop is vectorized.
-fn is_zeroed(bytes: [u8]) -> Bool {
+pub fn is_zeroed(bytes: [u8]) -> Bool {
+  claim result == every byte in bytes { byte == 0 }
+
   var bits = u8(0)
-  for byte in bytes { bits |= byte }
+  for at, byte in bytes {
+    invariant (bits == 0) == every earlier in bytes[..at] { earlier == 0 }
+
+    bits |= byte
+  }
+
   bits == 0
 }
 

@@ -3,6 +3,7 @@
 //   8 bytes  "variant1"
 //   4 bytes  the CRC-32C of the rest of the image
 //   4 bytes  the number of directory blocks
+//   the rest of the header's block is zeros
 //
 // Mounting works out everything else from the blocks. Anyone can make a checksum match, so it also
 // checks all that the rest of the package takes for granted.
@@ -11,7 +12,7 @@ must only panic explicitly
 
 import crc
 import ./catalog { Catalog, items_of_names, names_have_the_items }
-import ./disk { Disk, header_size }
+import ./disk { Disk, header_size, is_zeroed }
 import ./items { Item }
 import ./label { Label }
 import ./model
@@ -21,6 +22,7 @@ import ./variant { DirectoryId, root }
 const magic = "variant1"
 const checksum_at = 8
 const block_count_at = 12
+const padding_at = 16
 
 pub table BadImage | message: Str {
   not_an_image     | "this isn't the image of a volume"
@@ -64,6 +66,7 @@ pub fn mount(take bytes: List<u8>) -> (Catalog, DirectoryId) fails BadImage {
 
   if bytes.size < header_size or not bytes.starts_with(magic) { fail :not_an_image }
   if bytes.load_be32(checksum_at) != checksum(bytes) { fail :bad_checksum }
+  if not is_zeroed(bytes[padding_at..header_size]) { fail :not_an_image }
   block_count = bytes.load_be32(block_count_at)
   disk = Disk.of_image(bytes, block_count) else fail :bad_blocks
   var catalog = Catalog.of_disk(disk) else fail :bad_blocks

@@ -260,7 +260,6 @@ test "a flipped bit anywhere in an image is noticed" (at: u16, bit: u8) {
   expect Volume.mount(image) fails :not_an_image | :bad_checksum
 }
 
-// Mounting checks that free space is all zeros, but not the end of a directory block.
 test "an image has no trace of removed names as blocks split, merge and move" {
   var volume = Volume.new(1 << 16)
   names = List.filled_by(60, number => "<{number * 7 % 60}>".pad_end(200, '.'))
