@@ -111,3 +111,15 @@ test "files survive as a full volume splits, merges and compacts" (seed: u64) {
     for name, contents in files { expect checked.read(anyone, name) == contents }
   }
 }
+
+test "a large directory can be emptied by a caller who tries to remove it after each file" {
+  var volume = Volume.new(1 << 23)
+  volume.add_directory("old")
+  for number in 0..100_000 { volume.add_file("old/{number}", "") }
+  for number in 0..100_000 {
+    expect volume.remove("old") fails Error { reason: :not_empty, .. }
+    volume.remove("old/{number}")
+  }
+
+  expect volume.remove("old") succeeds
+}
