@@ -285,7 +285,7 @@ pub fn Volume.remove(edit self, path: Str) fails Error {
 
   place = @locate(path)
   target = @existing(place, path)
-  if target is :directory(id) and not @is_empty_directory(id) {
+  if target is :directory(id) and @catalog.has_names_in(id) {
     fail Error { reason: :not_empty, path }
   }
 

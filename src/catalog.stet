@@ -275,6 +275,18 @@ fn best_of(records: [u8], context: Context) -> Variant? {
   variant.variant_at(records, position)
 }
 
+// Whether a directory has anything in it. This reads one block, however large the directory is.
+pub fn Catalog.has_names_in(self, directory: DirectoryId) -> Bool {
+  proved require @is_valid()
+  claim result == any item in @items() { item.key.directory == directory }
+
+  // Its first name is in the block where the empty name would go, or else starts the next one.
+  (start, end) = @span(EntryKey { directory, name: [] })
+  proof directory_starts_in_span(self, directory, start, end)
+  (end < @fences.size and @fences[end].directory == directory)
+    or @entries_in(start, end).any(entry => entry.key.directory == directory)
+}
+
 // Whether these are the names that have items in a directory, in order, each with all its variants.
 pub spec fn are_names_in(all: [Item], directory: DirectoryId, names: [Named]) -> Bool {
   keys_rise(names)

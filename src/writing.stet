@@ -51,18 +51,6 @@ fn Volume.locate(self, path: Str) -> Place {
   place else fail Error { reason: :bad_name, path }
 }
 
-fn Volume.is_empty_directory(self, id: DirectoryId) -> Bool {
-  claim result == every node in @nodes() { node.key.directory != id }
-
-  names = @catalog.names(id)
-
-  prove if names.first() is some(named) {
-    @catalog.items().has(items.Item { key: named.key, variant: named.variants[0] })
-  }
-
-  names.is_empty()
-}
-
 inline fn Volume.locate_vacant(self, path: Str) -> Place {
   from path
 

@@ -30,6 +30,33 @@ proof fn others_add_nothing(done: [Entry], more: [Entry], directory: DirectoryId
   filter_none(items_of(more), item => item.key.directory == directory)
 }
 
+proof fn directory_starts_in_span(catalog: Catalog, directory: DirectoryId, start: Int, end: Int) {
+  spec key = EntryKey { directory, name: [] }
+  spec (pages, fences) = (catalog.pages(), catalog.fences)
+
+  require catalog.is_valid(), is_span(fences, key, start, end), surrounds(pages, key, start, end)
+
+  claim (any item in catalog.items() { item.key.directory == directory })
+    == ((end < fences.size and fences[end].directory == directory)
+      or any entry in entries_of_all(pages[start..end]) { entry.key.directory == directory })
+
+  all_entries_are_whole(catalog)
+  entries_in_three(pages, start, end)
+  if end < fences.size {
+    fence_bounds_keys(fences, catalog.disk.blocks(), end)
+    fence_is_first_key(fences, catalog.disk.blocks(), end)
+    prove catalog.all_entries().has(entries_of(pages[end])[0])
+  }
+
+  prove every entry in catalog.all_entries() {
+    catalog.items().has(Item { key: entry.key, variant: variants_in(entry.records)[0] })
+  }
+
+  prove every item in catalog.items() {
+    any entry in catalog.all_entries() { entry.key == item.key }
+  }
+}
+
 proof fn a_name_has_its_items(names: [Named], at: Int) {
   spec named = names[at]
 
