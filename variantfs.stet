@@ -60,6 +60,7 @@ pub data Listed { name: Text, label: Label, kind: Kind, size: Size }
 // Makes an empty volume of this many bytes.
 pub fn Volume.new(capacity: Capacity) -> Volume {
   claim result.nodes().size == 0
+  claim result.capacity() == capacity, result.free_bytes() == capacity - 4096
 
   Volume { catalog: Catalog.new(capacity) }
 }
@@ -100,7 +101,14 @@ pub proof fn mounting_gives_back_what_was_saved(volume: Volume) {
 pub fn Volume.capacity(self) -> Size { @catalog.disk.capacity() }
 
 // A new variant takes the size of its contents, and sometimes a directory block of 4,096 bytes.
-pub fn Volume.free_bytes(self) -> Size { @catalog.disk.free_bytes() }
+pub fn Volume.free_bytes(self) -> Size {
+  // All is free but the header, the directory blocks and the files' contents.
+  claim result
+    == @capacity() - 4096 * (1 + @catalog.disk.block_count) - model.size_of_contents(@nodes())
+
+  proof model.contents_take_the_files_size(@catalog.items(), @catalog.disk.file_area())
+  @catalog.disk.free_bytes()
+}
 
 // Follows a path, taking the context's best variant at each step.
 pub fn Volume.open(self, context: Context, path: Str) -> Opened fails Error {
@@ -198,6 +206,7 @@ pub fn Volume.add_file(edit self, path: Str, contents: [u8]) fails Error {
   spec was = old self
   claim never panics
   claim if fails { identical(self, was) }
+  claim @capacity() == was.capacity()
   claim match place_at(was.nodes(), steps_of(path)) {
     none => fails
     some(place) if was.is_taken(place) => fails problem and problem.reason == :tie
@@ -218,6 +227,7 @@ pub fn Volume.add_directory(edit self, path: Str) fails Error {
   spec was = old self
   claim never panics
   claim if fails { identical(self, was) }
+  claim @capacity() == was.capacity()
   claim match place_at(was.nodes(), steps_of(path)) {
     none => fails
     some(place) if was.is_taken(place) => fails problem and problem.reason == :tie
@@ -225,7 +235,12 @@ pub fn Volume.add_directory(edit self, path: Str) fails Error {
       is_change(was.nodes(), @nodes(), place.key, place.label, :directory(@last_directory))
         and every node in @nodes() { node.key.directory != @last_directory }
     } else {
-      was.last_directory == u32.max_value() or was.free_bytes() < block_size
+      fails problem
+        and if was.last_directory == u32.max_value() {
+          problem.reason == :out_of_ids
+        } else {
+          problem.reason == :full and was.free_bytes() < block_size
+        }
     }
   }
 
@@ -251,6 +266,7 @@ pub fn Volume.replace_file(edit self, path: Str, contents: [u8]) fails Error {
   spec was = old self
   claim never panics
   claim if fails { identical(self, was) }
+  claim @capacity() == was.capacity()
   claim if place_at(was.nodes(), steps_of(path)) is some(place)
       and content_at(was.nodes(), place) is some(:file(bytes))
       and contents.size <= was.free_bytes() + bytes.size {
@@ -275,6 +291,7 @@ pub fn Volume.remove(edit self, path: Str) fails Error {
   spec was = old self
   claim never panics
   claim if fails { identical(self, was) }
+  claim @capacity() == was.capacity()
   claim if place_at(was.nodes(), steps_of(path)) is some(place)
       and content_at(was.nodes(), place) is some(content)
       and every node in was.nodes() { content != :directory(node.key.directory) } {
@@ -308,7 +325,11 @@ pub fn Volume.resize(edit self, capacity: Capacity) fails TooSmall {
   claim if fails { identical(self, old self) }
   claim @nodes() == (old self).nodes()
   claim fails == (capacity < (old self).capacity() - (old self).free_bytes())
-  claim if succeeds { @capacity() == capacity }
+  claim if fails problem { problem.needed == @capacity() - @free_bytes() }
+  claim if succeeds {
+    @capacity() == capacity
+      and @free_bytes() == (old self).free_bytes() + capacity - (old self).capacity()
+  }
 
   needed = @catalog.disk.used_bytes()
   if capacity < needed { fail TooSmall { needed } }

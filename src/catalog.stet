@@ -57,6 +57,7 @@ pub spec fn Catalog.nodes(self) -> [Node] { nodes_of(@items(), @disk.file_area()
 
 pub fn Catalog.new(capacity: disk.Capacity) -> Catalog {
   claim result.is_sound(), result.items().size == 0
+  claim result.disk.capacity() == capacity, result.disk.block_count == 0
 
   Catalog { disk: Disk.new(capacity) }
 }

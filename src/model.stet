@@ -22,6 +22,10 @@ pub spec fn Node.is_at(self, key: EntryKey, label: Label) -> Bool {
   @key == key and @label == label
 }
 
+pub spec fn size_of_contents(nodes: [Node]) -> Int {
+  nodes.sum(node => if node.content is :file(bytes) { bytes.size } else { 0 })
+}
+
 // No name has two variants with the same label.
 pub spec fn has_no_ties(nodes: [Node]) -> Bool {
   every a in nodes {

@@ -85,6 +85,7 @@ fn Volume.get(self, place: Place) -> Target? {
 // Widens the gap, if it has to, for one more variant of this name with contents of this size.
 fn Volume.make_room(edit self, key: EntryKey, contents_size: Size, path: Str) {
   claim @nodes() == (old self).nodes(), @last_directory == old @last_directory
+  claim @capacity() == (old self).capacity()
   claim if succeeds {
     @catalog.growth_for(key) + contents_size <= @catalog.disk.gap_size()
   }
@@ -109,6 +110,7 @@ fn Volume.store_file(edit self, place: Place, contents: [u8]) {
   }
 
   claim is_change((old self).nodes(), @nodes(), place.key, place.label, :file(contents))
+  claim @capacity() == (old self).capacity()
 
   proof @place_is_free(place)
   changes.store_file(edit @catalog, place, contents)
@@ -128,6 +130,7 @@ fn Volume.overwrite_file(edit self, place: Place, extent: Extent, contents: [u8]
     changes.holds(@catalog, place, :file(extent)),
     contents.size <= extent.size
   claim is_change((old self).nodes(), @nodes(), place.key, place.label, :file(contents))
+  claim @capacity() == (old self).capacity()
   claim @free_bytes() >= (old self).free_bytes() + extent.size - contents.size
 
   changes.overwrite_file(edit @catalog, place, extent, contents)

@@ -123,3 +123,22 @@ test "a large directory can be emptied by a caller who tries to remove it after 
 
   expect volume.remove("old") succeeds
 }
+
+// The claims take the number of directory blocks as they find it.
+test "directory blocks stay half full on average as names come and go" (seed: u64) {
+  var rng = random.new(seed), volume = Volume.new(1 << 18)
+  var names = List.filled_by(300, number => "{number}".pad_end(3 + rng.below(253), '.'))
+  var entries_size = 0
+  for is_adding in [true, false] {
+    rng.shuffle(edit names)
+    for name in names {
+      if is_adding { volume.add_file(name, "") } else { volume.remove(name) }
+
+      // An offset, a directory's id, the name's size, the name and one record.
+      size = 2 + 4 + 1 + name.size + 20
+      entries_size += if is_adding { size } else { -size }
+      blocks = (volume.capacity() - volume.free_bytes()) / 4096 - 1
+      expect blocks / 2 * 4092 <= entries_size
+    }
+  }
+}

@@ -39,6 +39,16 @@ pub proof fn moving_keeps_nodes(
   prove every i in 0..items.size { node_of(now[i], after) == node_of(items[i], before) }
 }
 
+pub proof fn contents_take_the_files_size(items: [Item], area: [u8]) {
+  require every item in items {
+    if item.variant.target is :file(extent) { extent.is_in(area) }
+  }
+
+  claim size_of_contents(nodes_of(items, area)) == size_of_files(items)
+
+  if items.size > 0 { contents_take_the_files_size(items[..items.size - 1], area) }
+}
+
 pub proof fn nodes_have_no_ties(items: [Item], area: [u8]) {
   require items_rise(items)
   claim has_no_ties(nodes_of(items, area))
