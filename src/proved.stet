@@ -1,38 +1,81 @@
 // Laws that compare calls of the package, or that follow from its ranking. This file is only here
 // for its proofs.
 
-import /variantfs { Context, Label, Volume }
+import /variantfs { Context, Label, Volume, no_volume_has_a_tie }
 import ./block { EntryKey }
-import ./model { Node, best_node, has_no_ties }
+import ./model { Content, Node, Outcome, best_node, follow, has_no_ties }
 import ./path { steps_of }
 import ./ranking { suits }
+import ./variant { DirectoryId, root }
+
+// A directory's id depends on when it was added, and no call shows it. So two volumes have the same
+// variants if they differ only by a numbering, which gives the second one's id for each of the
+// first one's. An id that it leaves out is the same in both.
+type Numbering = Map<DirectoryId, DirectoryId>
+
+spec fn new_id(id: DirectoryId, ids: Numbering) -> DirectoryId { ids.get(id) else id }
+
+spec fn new_content(content: Content, ids: Numbering) -> Content {
+  if content is :directory(id) { :directory(new_id(id, ids)) } else { content }
+}
+
+spec fn new_key(key: EntryKey, ids: Numbering) -> EntryKey {
+  EntryKey { directory: new_id(key.directory, ids), name: key.name }
+}
+
+spec fn new_node(node: Node, ids: Numbering) -> Node {
+  Node { key: new_key(node.key, ids), label: node.label, content: new_content(node.content, ids) }
+}
+
+spec fn new_outcome(outcome: Outcome, ids: Numbering) -> Outcome {
+  :found(label, content) = outcome else return outcome
+  :found(label, new_content(content, ids))
+}
+
+spec fn have_same_variants(first: [Node], second: [Node], ids: Numbering) -> Bool {
+  new_id(root, ids) == root
+    and (every a: DirectoryId {
+      every b: DirectoryId { a == b or new_id(a, ids) != new_id(b, ids) }
+    })
+    and (every node in first { second.has(new_node(node, ids)) })
+    and every node in second {
+      any original in first { new_node(original, ids) == node }
+    }
+}
 
 // The volumes may have been built in any order, and be laid out in any way.
 pub proof fn same_variants_open_the_same(
   first: Volume,
   second: Volume,
+  ids: Numbering,
   context: Context,
   path: Str,
 ) {
-  require every node in first.nodes() { second.nodes().has(node) }
-  require every node in second.nodes() { first.nodes().has(node) }
+  require have_same_variants(first.nodes(), second.nodes(), ids)
 
-  claim first.outcome(context, path) == second.outcome(context, path)
+  claim new_outcome(first.outcome(context, path), ids) == second.outcome(context, path)
 
-  order_is_ignored(first.nodes(), second.nodes(), context, steps_of(path))
+  no_volume_has_a_tie(second)
+  order_is_ignored(first.nodes(), second.nodes(), ids, context, steps_of(path))
 }
 
-proof fn order_is_ignored(first: [Node], second: [Node], context: Context, steps: [[u8]]) {
-  require has_no_ties(first)
-  require every node in first { second.has(node) }, every node in second { first.has(node) }
-  claim model.follow(first, context, steps) == model.follow(second, context, steps)
+proof fn order_is_ignored(
+  first: [Node],
+  second: [Node],
+  ids: Numbering,
+  context: Context,
+  steps: [[u8]],
+) {
+  require has_no_ties(second), have_same_variants(first, second, ids)
+  claim new_outcome(follow(first, context, steps), ids) == follow(second, context, steps)
 
   if steps.last() is some(name) {
     spec earlier = steps[..steps.size - 1]
-    order_is_ignored(first, second, context, earlier)
-    if model.follow(first, context, earlier) is :found(_, :directory(directory))
-        and name.size <= 255 {
-      model.losers_can_be_dropped(first, second, context, EntryKey { directory, name })
+    order_is_ignored(first, second, ids, context, earlier)
+    if follow(first, context, earlier) is :found(_, :directory(directory)) and name.size <= 255 {
+      spec key = EntryKey { directory, name }
+      spec best = best_node(first, context, key).map(node => new_node(node, ids))
+      model.best_is_unique(second, context, new_key(key, ids), best)
     }
   }
 }
