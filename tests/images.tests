@@ -12,6 +12,32 @@ test "a mounted image reads as its volume did, and can be changed" {
   expect variants(Volume.mount(Volume.new(4096).to_image()), "/") == []
 }
 
+// Images outlive the code that made them, and a round trip can't see a change to both directions.
+test "the format of an image, worked by hand" {
+  var image = List.filled(2 * 4096 + 8, u8(0))
+  header = concat(["variant1", [0, 0, 0, 0], [0, 0, 0, 1]])
+  offsets: List<u8> = [0, 2, 0, 8, 0, 37, 0, 85]
+  help = concat([[0, 0, 0, 0, 4], "help"])
+  filipino = concat(["fil", "d", [0, 0, 0, 0], [0, 0, 0, 0], [0, 0, 0, 1, 0, 0, 0, 0]])
+  pin = concat([[0, 0, 0, 1, 3], "pin"])
+  neutral = concat([[0, 0, 0], "f", [0, 0, 0, 0], [0, 0, 0, 0], [0, 0, 0, 3, 0, 0, 0, 3]])
+  serbian = concat(["sr\0", "f", "latn", [1, 64, 0, 240], [0, 0, 0, 7, 0, 0, 0, 4]])
+  block = concat([offsets, help, filipino, pin, neutral, serbian])
+  image[..header.size].copy_from(header)
+  image[4096..4096 + block.size].copy_from(block)
+  image = forged(image, image.size - 7, "UnosPIN")
+
+  var volume = Volume.new(image.size)
+  volume.add_directory("help;fil")
+  volume.add_file("help;fil/pin", "PIN")
+  volume.add_file("help;fil/pin;sr-Latn@320x240", "Unos")
+  expect volume.to_image() == image
+
+  mounted = Volume.mount(image)
+  expect mounted.read(Context.parse("fil"), "help/pin") == "PIN"
+  expect mounted.read(Context.parse("sr-Latn@320x240, fil"), "help/pin") == "Unos"
+}
+
 test "mounting puts a crowded name's blocks back in order" {
   var volume = Volume.new(1 << 16)
   for name in ["z", "logo"] {

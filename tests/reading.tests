@@ -27,6 +27,19 @@ test "a listing has the names that the caller can open, and the variant of each"
   expect variants(volume, "help;en") == ["card;*", "card;de", "refunds;*"]
 }
 
+test "list_variants describes every variant at an exact path, whoever could open it" {
+  volume = volume_of(["a;de/", "a;de/terms;en", "a;de/terms;de/", "a;de/b;*@9x9", "a;fr"])
+  expect volume.list_variants("a;de") == [
+    Listed { name: "b", label: Label.parse("*@9x9"), kind: :file, size: 12 },
+    Listed { name: "terms", label: Label.parse("de"), kind: :directory, size: 0 },
+    Listed { name: "terms", label: Label.parse("en"), kind: :file, size: 13 },
+  ]
+  expect volume.list_variants("a") fails Error { reason: :missing, .. }
+  expect volume.list_variants("a;fr") fails Error { reason: :not_a_directory, .. }
+  expect volume.list_variants("a;german") fails Error { reason: :bad_label, .. }
+  expect volume.list_variants("a;de/") fails Error { reason: :bad_name, .. }
+}
+
 test "one name can be a file for some callers and a directory for others" {
   volume = volume_of(["terms;en", "terms;de/", "terms;de/1"])
   (english, german) = (Context.parse("en"), Context.parse("de"))
