@@ -26,7 +26,7 @@ demo/main.stet is a longer example. Build it with `stet build demo/main.stet -o 
 
 ## Which variant opens
 
-A **label** is `LANGUAGE[-SCRIPT][@WIDTHxHEIGHT]`, as in `fr`, `sr-Latn@320x240` or `*@128x64`, where `*` stands for no language. A **context** is a list of labels: the caller's preferences, with the most wanted first.
+A **label** is `LANGUAGE[-SCRIPT][@WIDTHxHEIGHT]`, as in `fr`, `sr-Latn@320x240` or `*@128x64`, where `*` stands for no language. A **context** is a list of labels: the caller's preferences, with the most wanted first. `on_screen(width, height)` gives a screen to each preference that has none, and leaves the others as they are.
 
 A variant fits a preference that has the variant's language and script, and a screen at least as wide and as tall. A part that the variant leaves out always fits, so the variant `*` serves everyone. A part that the *preference* leaves out offers nothing: `sr` gets neither `sr-Latn` nor `sr@128x64`.
 
@@ -61,7 +61,7 @@ A call on a path fails with an `Error`, whose `reason` is a case such as `:missi
 
 A name's variants are 20-byte records right after it, in a 4,096-byte directory block. Each block's first name is kept in memory, so a path step reads one block however large the directory is. A block holds about 200 variants of a name (at least 191). A name with more takes another read for each further block.
 
-These times are from bench/main.stet, for paths of two steps:
+These times are from bench/main.stet, for paths of two steps and a fleet of one context:
 
 | Volume | `open` | `add_file` | `trimmed` | Save and mount |
 |-|-|-|-|-|
@@ -70,13 +70,15 @@ These times are from bench/main.stet, for paths of two steps:
 
 A write that needs the space that earlier files left compacts the whole volume, which takes 100 to 300 ms at these sizes. So leave spare room in a volume that changes often.
 
+Trimming takes time for each context, so give a fleet one for each kind of terminal. An add rewrites all of its name's variants, and a new block shifts the list of first names, so adds slow down in extreme volumes: 20,000 variants of one name take about a second to add, and a million names of 255 bytes up to 20 seconds.
+
 ## What's proved
 
 The claims are on the calls in variantfs.stet, with laws that compare calls in src/proved.stet. They're stated in terms of a plain list of variants (src/model.stet) and the ranking above (src/ranking.stet), and hold for every volume, whether it was built, trimmed or mounted.
 
 **Reading**
 - `open`, `read` and `list` take the best variant at every step of a path, by the whole ranking, and otherwise fail with the right reason. So nobody gets a language or script that they didn't ask for, or a picture that's too large.
-- Volumes with the same variants give the same answers, whatever order those were added in.
+- Volumes with the same variants give the same answers, whatever order their files and directories were added in.
 - A listing has exactly the names that the caller can open, in order, each with the label, kind and size that opens.
 - `open` counts one directory read for each step, if no name on the path has more than 191 variants in any directory.
 
@@ -85,6 +87,7 @@ The claims are on the calls in variantfs.stet, with laws that compare calls in s
 - A change sets just the variant at its exact path, and every other variant keeps its contents. So a file reads back as it was written. `resize` changes no variant.
 - A change that's refused leaves the volume exactly as it was.
 - An add at a vacant exact path succeeds if there's room for its contents and one block, and for a directory, an id is left. `replace_file` succeeds just when the file exists and there's room for its growth, `remove` just when it names a file or an empty directory, and `resize` just when what's in use fits.
+- That room, `free_bytes()`, is the capacity less the header, the directory blocks and the files' contents. Only `resize` changes the capacity.
 
 **Trimming**
 - For each context of the fleet, every path leads to the same variant and contents in the trimmed volume, or is refused for the same reason.
@@ -92,6 +95,7 @@ The claims are on the calls in variantfs.stet, with laws that compare calls in s
 
 **Images**
 - `mount` ends without a panic on any bytes. What it accepts has no ties, no files that overlap and no directory with two parents.
+- A directory block has only zeros after its entries.
 - If `mount` accepts what `to_image` returned, it has the same variants and contents.
 
 **Panics.** No call on a volume panics, and every index and sum in the package is proved to be in range. The exception is a reader's path of several terabytes, whose count of directory reads could overflow.
@@ -102,9 +106,11 @@ The proofs rely on the claims of Stet's own library, and on memory not running o
 
 - Parsing and printing labels, and `Context.parse`. The proofs start from the labels that those give.
 - That `mount` accepts every image that `to_image` makes.
-- That `mount` refuses a damaged image. It checks a CRC on every call, and that every directory can be reached. That doesn't show who made an image, so sign one that crosses an untrusted network.
+- That `mount` refuses a damaged image. It checks a CRC on every call, that every directory can be reached, and that the header's padding and the free space are zeros. That doesn't show who made an image, so sign one that crosses an untrusted network.
 - That trimming keeps nothing that the fleet doesn't get.
 - That an image holds nothing of what was removed, replaced or trimmed away.
+- That directory blocks stay half full on average, and that a call on one path doesn't go through a whole directory unless it lists it or compacts the volume.
+- The bytes of the image format.
 - What `list_variants` returns, and most of the reasons that a refused change gives.
 
 Random changes are compared with a plain model (tests/model.tests), on small volumes and on ones of many blocks with nested directories and crowded names. tests/images.tests forges images of one block and of several.
