@@ -140,6 +140,8 @@ pub fn View.find(self, key: EntryKey) -> [u8] {
   var low = 0, high: Int = @entry_count()
   while high - low > 1 {
     invariant 0 <= low < high <= entries.size
+
+    // The key can't be at `high` or after it.
     invariant high == entries.size or key < entries[high].key
 
     middle = (low + high) / 2
@@ -299,7 +301,6 @@ fn to_block(sorted: [Entry]) -> Block {
     spec start = at
     prove total_cost(sorted[..position + 1]) == total_cost(sorted[..position]) + entry.cost()
     name_end = at + name_start + entry.key.name.size
-    prove name_end + entry.records.size <= block_size
     block.store_be32(at, entry.key.directory)
     block[at + 4] = u8(entry.key.name.size)
     block[at + name_start..name_end].copy_from(entry.key.name)

@@ -138,9 +138,6 @@ pub fn Disk.adopt_files(edit self, take files: List<Extent>) -> Bool {
 
   files.sort_by_int(file => Int(file.distance))
   for done, file in files {
-    invariant @bytes == old @bytes, @block_count == old @block_count
-    invariant block_start(@block_count) + @contents_size <= @bytes.size,
-      @holes_size <= @contents_size
     invariant are_laid_out(files[..done], @file_area())
     invariant @live_size() == (old self).live_size() + total_size(files[..done])
 
@@ -161,12 +158,7 @@ pub fn is_zeroed(bytes: [u8]) -> Bool {
   claim result == every byte in bytes { byte == 0 }
 
   var bits = u8(0)
-  for at, byte in bytes {
-    invariant (bits == 0) == every earlier in bytes[..at] { earlier == 0 }
-
-    bits |= byte
-  }
-
+  for byte in bytes { bits |= byte }
   bits == 0
 }
 

@@ -79,11 +79,7 @@ pub proof fn records_hold_items(entries: [Entry], key: EntryKey) {
     records_hold_items(earlier, key)
     variant.variants_of_joined(records_for(earlier, key), last.records)
     spec own = tagged(last.key, variants_in(last.records))
-    if last.key == key {
-      filter_all(own, item => item.key == key)
-    } else {
-      filter_none(own, item => item.key == key)
-    }
+    if last.key == key { filter_all(own, item => item.key == key) }
   }
 }
 
@@ -147,7 +143,6 @@ pub proof fn files_are_listed(items: [Item], area: [u8]) {
   if items.last() is some(last) {
     spec earlier = items[..items.size - 1]
     files_are_listed(earlier, area)
-    prove every item in earlier { not item.is_at(last.key, last.variant.label) }
     prove every item in earlier {
       if item.variant.target is :file(extent) { files_of(earlier).has(extent) }
     }

@@ -1,7 +1,7 @@
 // Laws that compare calls of the package, or that follow from its ranking. This file is only here
 // for its proofs.
 
-import /variantfs { Context, Label, Volume, no_volume_has_a_tie }
+import /variantfs { Context, Label, Volume }
 import ./block { EntryKey }
 import ./model { Content, Node, Outcome, best_node, follow, has_no_ties }
 import ./path { steps_of }
@@ -55,7 +55,6 @@ pub proof fn same_variants_open_the_same(
 
   claim new_outcome(first.outcome(context, path), ids) == second.outcome(context, path)
 
-  no_volume_has_a_tie(second)
   order_is_ignored(first.nodes(), second.nodes(), ids, context, steps_of(path))
 }
 

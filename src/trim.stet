@@ -123,7 +123,6 @@ fn copy_variants(
       area,
       disk.file_area(),
     )
-    prove named.variants[..i + 1] == done + [named.variants[i]]
   }
 }
 

@@ -175,8 +175,6 @@ proof fn one_more_is_written(
   require after[first..start] == before[first..start], after[end..] == before[end..]
 
   claim has_written(after, entries, done + 1, end)
-
-  prove every i in 0..=done { start_of(after, i) == start_of(before, i) }
 }
 
 proof fn all_are_written(bytes: [u8], entries: [Entry], end: Int) {

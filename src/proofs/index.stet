@@ -170,7 +170,6 @@ proof fn records_are_the_items(catalog: Catalog, key: EntryKey) {
 
   all_entries_are_whole(catalog)
   items.records_hold_items(catalog.all_entries(), key)
-  items.variants_are_the_items(catalog.items(), key, variants_in(records))
 }
 
 // All the entries, with `pieces` in place of those from `first` to `past` in a range of pages.
@@ -256,7 +255,6 @@ proof fn pieces_are_replaced(
   claim items.is_update(items_of(was), items_of(now), key, label, target)
 
   block.others_have_no_records(left, key)
-  block.others_have_no_records(right, key)
   items.pieces_hold_items(old_pieces, key)
   prove items_of(was) == items_of(left) + tagged(key, before) + items_of(right)
   prove items_of(now) == items_of(left) + tagged(key, after) + items_of(right)

@@ -127,8 +127,6 @@ proof fn fewer_records_fill_less(
 
   if small.size > 0 { first_entry_aside(small, small[0].key) }
   if large.first() is some(next) {
-    prove large_done + large == (large_done + [next]) + large[1..]
-    first_entry_aside(large, next.key)
     if small.size > 0 { first_entry_aside(large, small[0].key) }
     if small.first() is some(own) and own.key == next.key {
       prove own.records.size <= next.records.size
@@ -136,23 +134,12 @@ proof fn fewer_records_fill_less(
         prove every entry in small[1..] {
           records_for(small[1..], entry.key).size <= records_for(large[1..], entry.key).size
         } by {
-          first_entry_aside(small, entry.key)
           first_entry_aside(large, entry.key)
         }
       }
 
-      prove small_done + small == (small_done + [own]) + small[1..]
-      prove filled(small_done + [own]) <= filled(large_done + [next])
       fewer_records_fill_less(small_done + [own], small[1..], large_done + [next], large[1..])
     } else {
-      prove every entry in small { next.key < entry.key }
-      prove every entry in small {
-        records_for(small, entry.key).size <= records_for(large[1..], entry.key).size
-      } by {
-        first_entry_aside(large, entry.key)
-      }
-
-      prove filled(large_done) <= filled(large_done + [next])
       fewer_records_fill_less(small_done, small, large_done + [next], large[1..])
     }
   }
@@ -189,7 +176,6 @@ proof fn only_last_piece_changes(old_pieces: [Entry], pieces: [Entry], key: Entr
   decreases pieces.size
 
   if pieces.size > 0 { first_entry_aside(pieces, key) }
-  if pieces.size > 1 { first_entry_aside(pieces[1..], key) }
   if old_pieces.size > 0 { first_entry_aside(old_pieces, key) }
   if pieces.size > 1 and old_pieces.size > 1 {
     only_last_piece_changes(old_pieces[1..], pieces[1..], key)
@@ -273,8 +259,6 @@ pub proof fn splice_fits(
   prove inner == before + old_pieces + after
   others_have_no_records(before, key)
   others_have_no_records(after, key)
-  prove records_for(inner, key) == records_for(old_pieces, key)
-  prove are_pieces(old_pieces, key)
   if full.size > 0 {
     prove first == 0
     prove own.size == 1 or inner[full.size].precedes(inner[full.size + 1])

@@ -237,10 +237,6 @@ proof fn walk_goes_on(
     every other in before { other.directory != child.directory }
   }
 
-  prove every other in after {
-    other.directory == root or has_parent_in(all, visited + [visit], other)
-  }
-
   prove every other in visited { serves(all, other, items_of_names(kept + names), after) } by {
     more_still_serves(all, other, items_of_names(kept), before, items_of_names(kept + names), after)
   }
@@ -393,8 +389,6 @@ proof fn one_more_is_copied(
   }
 
   claim is_copy(originals + [original], source, copies + [added], after)
-
-  prove every item in copies { model.node_of(item, after) == model.node_of(item, before) }
 }
 
 spec fn files_are_in(all: [Item], area: [u8]) -> Bool {
