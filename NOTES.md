@@ -1,11 +1,7 @@
 # Notes
 
 ## Open questions
-- **Does a language include a region?** SPEC.md names language, script and screen size only, so `pt-BR` is refused rather than read as `pt`.
-- **What counts as a tie?** SPEC.md doesn't say how variants are ranked. The ranking in README.md orders any two different labels, so only a second variant with the same label is refused. Refusing `fr` beside `*@320x240` as well would rule out ordinary volumes.
-- **Should a directory fall back on its other variants?** SPEC.md resolves each step to the best variant, so it doesn't: a file that's only in the English `help` is missing for a caller who gets the French one.
 - **Should `on_screen` limit a preference that has a screen already?** It leaves that one alone, so that a caller can list several sizes. But then `Context.parse("fr").on_screen(480, 800).on_screen(128, 64)` still gets pictures for 480x800. It could replace the size, or cap it.
-- **Where does a variant with no language rank?** It follows README.md, which gives two odd results. `fr, *@320x240` gets `*` rather than `*@320x240`, since `*` already fits `fr`. And `*, en, fr@320x240` gets `*@320x240` rather than `en`, though only the last preference has that screen. Ranking it only by the `*` preferences that it fits, and otherwise last, would turn both around.
 - **Must a variant that was just removed fit again?** On a volume with no free block, such as a trimmed one, adding it back can fail with `:full`, because its name now sorts into a block that's full (6 of 1,000 names in one trial). `replace_file` doesn't have that problem. An add could try the next block before it takes a new one.
 
 ## Rules that must always hold
@@ -19,6 +15,7 @@
 
 ## Other rules
 - A language is 2 or 3 letters and a script is 4, in either case. They aren't checked against a registry, and no script is inferred from a language. A screen's sides are 1 to 65,535 pixels, and are never rotated.
+- A language has no region for now, so `pt-BR` is refused rather than read as `pt`.
 - A context made from an empty list asks for `*`. Parsing an empty text is refused.
 - A name is 1 to 255 bytes of UTF-8, has no `/` or `;`, and isn't `.` or `..`. Names are compared, and listed, by their bytes.
 - A path may start with a slash. A doubled or trailing slash is refused.
@@ -27,3 +24,4 @@
 - An image holds nothing of what was removed, replaced or trimmed away.
 - An image's padding and free space are zeros, and `mount` refuses one where they aren't.
 - Directory ids have 32 bits and only rise, so `add_directory` fails with `:out_of_ids` after about four billion.
+- The slow, extreme volumes that README.md describes may stay slow.

@@ -36,6 +36,8 @@ Among the variants that fit some preference, these decide in turn:
 3. A script beats no script.
 4. The screen with the most pixels, and then the wider one.
 
+So `fr, *@320x240` gets `*` rather than `*@320x240`, since `*` already fits `fr`. The way to state a screen is `on_screen`: `Context.parse("fr").on_screen(320, 240)` gets `*@320x240`.
+
 Only equal labels can tie, so a name refuses a second variant with the same label. Directories have variants too. A lookup takes the best at each step, and never goes back to try another.
 
 ## Calls

@@ -24,6 +24,11 @@ test "a caller can put the variants with no language ahead of a language" {
   expect chosen("ru-Cyrl, *", "* *-Cyrl") == "*-Cyrl"
 }
 
+test "a screen in a later preference doesn't outrank a variant that fits an earlier one" {
+  expect chosen("fr, *@320x240", "* *@320x240") == "*"
+  expect chosen("fr@320x240", "* *@320x240") == "*@320x240"
+}
+
 test "a script has to be asked for, along with its language" {
   expect chosen("sr-Latn", "sr sr-Cyrl sr-Latn") == "sr-Latn"
   expect chosen("sr-Latn", "sr sr-Cyrl") == "sr"
