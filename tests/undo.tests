@@ -1,0 +1,70 @@
+// A removal can be undone straight away, however little room is free.
+
+import variantfs { Context, Error, Volume }
+
+fn prompt_path(number: Int) -> Text { "prompts/p{number.zero_pad(3)};fr" }
+
+// A trimmed volume with 300 French files, or empty directories if there are no contents.
+fn trimmed_prompts(contents: Str?) -> Volume {
+  var volume = Volume.new(1 << 20)
+  volume.add_directory("prompts")
+  for number in 0..300 { add(edit volume, prompt_path(number), contents) }
+  volume.trimmed([Context.parse("fr")])
+}
+
+fn add(edit volume: Volume, path: Str, contents: Str?) {
+  if contents is some(text) { volume.add_file(path, text) } else { volume.add_directory(path) }
+}
+
+fn expect_all_prompts(volume: Volume) {
+  french = Context.parse("fr")
+  listing = volume.list(french, "prompts")
+  expect listing.size == 300
+  for listed in listing {
+    expect volume.open(french, "prompts/{listed.name}").directory_reads == 2
+  }
+}
+
+test "any file of a trimmed volume can be removed and put back" {
+  trimmed = trimmed_prompts("Code ?")
+  (contents, is_remounted) = (each("Code ?", "Code"), each(false, true))
+  for number in 0..300 {
+    var volume = copy trimmed
+    volume.remove(prompt_path(number))
+    if is_remounted { volume = Volume.mount(volume.to_image()) }
+    expect volume.add_file(prompt_path(number), contents) succeeds
+    expect volume.capacity() == trimmed.capacity()
+    expect volume.read(Context.parse("fr"), "prompts/p{number.zero_pad(3)}") == contents
+    expect_all_prompts(volume)
+  }
+}
+
+test "any empty directory of a trimmed volume can be removed and put back" {
+  trimmed = trimmed_prompts(none)
+  for number in 0..300 {
+    var volume = copy trimmed
+    volume.remove(prompt_path(number))
+    expect volume.add_directory(prompt_path(number)) succeeds
+    expect volume.capacity() == trimmed.capacity()
+    expect_all_prompts(volume)
+  }
+}
+
+test "a variant of a name that overflows its block can be removed and put back" {
+  var master = Volume.new(1 << 20)
+  for width in 1..=205 { master.add_file("logo;*@{width}x64", "x") }
+  for number in 0..100 { master.add_file("z{number.zero_pad(3)}", "x") }
+  var volume = master.trimmed(List.filled_by(205, i => Context.parse("en@{i + 1}x64")))
+  volume.remove("logo;*@7x64")
+  expect volume.add_file("logo;*@7x64", "x") succeeds
+  expect "{volume.open(Context.parse("en@7x64"), "logo").label}" == "*@7x64"
+}
+
+test "an add that's refused doesn't keep a removal from being undone" {
+  var volume = trimmed_prompts("Code ?")
+  volume.remove("prompts/p130;fr")
+  image = volume.to_image()
+  expect volume.add_file("prompts/p130;fr", "x".repeat(5000)) fails Error { reason: :full, .. }
+  expect volume.to_image() == image
+  expect volume.add_file("prompts/p130;fr", "Code ?") succeeds
+}
