@@ -3,7 +3,7 @@
 
 import /variantfs { Context, Label, Volume }
 import ./block { EntryKey }
-import ./model { Content, Node, Outcome, best_node, follow, has_no_ties }
+import ./model { Content, Node, Outcome, best_node, content_at, follow, has_no_ties, place_at }
 import ./path { steps_of }
 import ./ranking { suits }
 import ./variant { DirectoryId, root }
@@ -126,6 +126,37 @@ pub proof fn trimming_keeps_what_is_read(
       and trimmed.read(context, path) returns after {
     after == before
   }
+}
+
+// A removal can be undone straight away, however little room is free.
+pub fn removed_file_can_be_put_back(
+  take volume: Volume,
+  path: Str,
+  contents: [u8],
+  is_remounted: Bool,
+) {
+  proved require place_at(volume.nodes(), steps_of(path)) is some(place)
+    and content_at(volume.nodes(), place) is some(:file(bytes))
+    and contents.size <= bytes.size
+  claim succeeds
+
+  volume.remove(path)
+  if is_remounted {
+    volume = Volume.mount(volume.to_image()) catch _ { return }
+  }
+
+  volume.add_file(path, contents)
+}
+
+pub fn removed_directory_can_be_put_back(take volume: Volume, path: Str, is_remounted: Bool) {
+  claim if fails problem { problem.reason == :out_of_ids }
+
+  volume.remove(path) catch _ { return }
+  if is_remounted {
+    volume = Volume.mount(volume.to_image()) catch _ { return }
+  }
+
+  volume.add_directory(path)
 }
 
 // Nobody is shown a language or a script that they didn't ask for, or a picture that's too large.

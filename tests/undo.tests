@@ -1,5 +1,6 @@
 // A removal can be undone straight away, however little room is free.
 
+import random
 import variantfs { Context, Error, Volume }
 
 fn prompt_path(number: Int) -> Text { "prompts/p{number.zero_pad(3)};fr" }
@@ -67,4 +68,44 @@ test "an add that's refused doesn't keep a removal from being undone" {
   expect volume.add_file("prompts/p130;fr", "x".repeat(5000)) fails Error { reason: :full, .. }
   expect volume.to_image() == image
   expect volume.add_file("prompts/p130;fr", "Code ?") succeeds
+}
+
+// A directory has no contents.
+data Stored { path: Text, contents: Text? }
+
+// Returns a trimmed volume, whose blocks are as full as they can be, and each name's last variant.
+// Its names are of any size, and some have about as many variants as fill one block or two.
+fn packed_volume(edit rng: random.Rng) -> (Volume, List<Stored>) {
+  var volume = Volume.new(1 << 20), last_variants = List<Stored>()
+  for directory in ["a", "b"] { volume.add_directory(directory) }
+  for number in 0..1 + rng.below(60) {
+    name = "{number}".pad_end(2 + rng.below(254), '.')
+    path = "{["", "a", "b"][rng.below(3)]}/{name}"
+    crowd = (1 + rng.below(2)) * ((4085 - name.size) / 20) - 1 + rng.below(4)
+    count = if rng.below(20) == 0 { crowd } else { 1 + rng.below(2) }
+    for width in 1..count { volume.add_file("{path};*@{width}x1", "") }
+    contents: Text? = if rng.below(4) == 0 { none } else { "x".repeat(rng.below(9)) }
+    last = Stored { path: "{path};*@{count}x1", contents }
+    add(edit volume, last.path, last.contents)
+    last_variants.push(last)
+  }
+
+  fleet = List.filled_by(410, i => Context.parse("*@{i + 1}x1"))
+  (volume.trimmed(fleet), last_variants)
+}
+
+test "every removal can be undone with no byte to spare, as a volume empties" (seed: u64) {
+  set_time_limit(120s)
+  var rng = random.new(seed)
+  var (volume, variants) = packed_volume(edit rng)
+  rng.shuffle(edit variants)
+  for stored in variants {
+    volume.resize(volume.capacity() - volume.free_bytes())
+    before = ["", "a", "b"].map(directory => volume.list_variants(directory))
+    volume.remove(stored.path)
+    if rng.below(4) == 0 { volume = Volume.mount(volume.to_image()) }
+    expect add(edit volume, stored.path, stored.contents) succeeds
+    expect ["", "a", "b"].map(directory => volume.list_variants(directory)) == before
+    if rng.below(3) == 0 { volume.remove(stored.path) }
+  }
 }
