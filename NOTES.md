@@ -2,7 +2,6 @@
 
 ## Open questions
 - **Should `on_screen` limit a preference that has a screen already?** It leaves that one alone, so that a caller can list several sizes. But then `Context.parse("fr").on_screen(480, 800).on_screen(128, 64)` still gets pictures for 480x800. It could replace the size, or cap it.
-- **Must a variant that was just removed fit again?** On a volume with no free block, such as a trimmed one, adding it back can fail with `:full`, because its name now sorts into a block that's full (6 of 1,000 names in one trial). `replace_file` doesn't have that problem. An add could try the next block before it takes a new one.
 
 ## Rules that must always hold
 1. I get the variant that best suits my preferences, and never one in a language or script that I didn't ask for, or too large for the screen that I asked for.
@@ -12,6 +11,7 @@
 5. Trimming never changes what a retained context reads.
 6. A file reads back as it was written, whatever happens to other files, and a damaged image is refused.
 7. Each step of a path takes one directory read, unless that name's variants don't fit in one block.
+8. I can always undo a removal straight away, by adding back what I removed. The one exception is a directory for which no id is left.
 
 ## Other rules
 - A language is 2 or 3 letters and a script is 4, in either case. They aren't checked against a registry, and no script is inferred from a language. A screen's sides are 1 to 65,535 pixels, and are never rotated.

@@ -57,6 +57,8 @@ Readers use a plain path, such as `help/card`. Writers use an **exact path**, su
 | `resize(capacity)`, `capacity()`, `free_bytes()` | Changes or reports the volume's size |
 | `to_image()`, `Volume.mount(bytes)` | Turns a volume into bytes, and back |
 
+If the last change was a removal, that variant can be added back, as the same kind and with contents no larger. That holds however little room is free, and even if the volume was saved and mounted in between. The one exception is a directory for which no id is left.
+
 A call on a path fails with an `Error`, whose `reason` is a case such as `:missing`, `:tie` or `:full` (src/error.stet).
 
 ## Layout and speed
@@ -90,6 +92,7 @@ The claims are on the calls in variantfs.stet, with laws that compare calls in s
 - A change that's refused leaves the volume exactly as it was.
 - An add at a vacant exact path succeeds if there's room for its contents and one block, and for a directory, an id is left. `replace_file` succeeds just when the file exists and there's room for its growth, `remove` just when it names a file or an empty directory, and `resize` just when what's in use fits.
 - That room, `free_bytes()`, is the capacity less the header, the directory blocks and the files' contents. Only `resize` changes the capacity.
+- Straight after a removal, a file can be added back with contents no larger, and a directory if an id is left. That holds too if the volume is saved in between and `mount` accepts the image.
 
 **Trimming**
 - For each context of the fleet, every path leads to the same variant and contents in the trimmed volume, or is refused for the same reason.
@@ -98,7 +101,7 @@ The claims are on the calls in variantfs.stet, with laws that compare calls in s
 **Images**
 - `mount` ends without a panic on any bytes. What it accepts has no ties, no files that overlap and no directory with two parents.
 - A directory block has only zeros after its entries.
-- If `mount` accepts what `to_image` returned, it has the same variants and contents.
+- If `mount` accepts what `to_image` returned, it has the same variants and contents, and the same room for an add.
 
 **Panics.** No call on a volume panics, and every index and sum in the package is proved to be in range. The exception is a reader's path of several terabytes, whose count of directory reads could overflow.
 

@@ -88,13 +88,12 @@ spec fn Volume.is_saved_in(self, bytes: [u8]) -> Bool { image.is_image_of(bytes,
 // That `mount` accepts each such image is only tested.
 pub proof fn mounting_gives_back_what_was_saved(volume: Volume) {
   claim if volume.to_image() returns bytes and Volume.mount(bytes) returns mounted {
-    (every node in volume.nodes() { mounted.nodes().has(node) })
-      and every node in mounted.nodes() { volume.nodes().has(node) }
+    mounted.nodes() == volume.nodes()
+      and every key: EntryKey { mounted.room_for(key) == volume.room_for(key) }
   }
 
   if volume.to_image() returns bytes and Volume.mount(bytes) returns mounted {
-    catalog.same_bytes_have_same_nodes(volume.catalog, mounted.catalog)
-    catalog.same_bytes_have_same_nodes(mounted.catalog, volume.catalog)
+    catalog.same_bytes_make_same_catalog(volume.catalog, mounted.catalog)
   }
 }
 
@@ -108,6 +107,11 @@ pub fn Volume.free_bytes(self) -> Size {
 
   proof model.contents_take_the_files_size(@catalog.items(), @catalog.disk.file_area())
   @catalog.disk.free_bytes()
+}
+
+// The largest contents that a new variant of this name can have. It's negative if none would fit.
+internal spec fn Volume.room_for(self, key: EntryKey) -> Int {
+  @catalog.disk.free_bytes() - @catalog.growth_for(key)
 }
 
 // Follows a path, taking the context's best variant at each step.
@@ -213,7 +217,10 @@ pub fn Volume.add_file(edit self, path: Str, contents: [u8]) fails Error {
     some(place) => if succeeds {
       is_change(was.nodes(), @nodes(), place.key, place.label, :file(contents))
     } else {
-      fails problem and problem.reason == :full and was.free_bytes() < contents.size + block_size
+      fails problem
+        and problem.reason == :full
+        and was.free_bytes() < contents.size + block_size
+        and was.room_for(place.key) < contents.size
     }
   }
 
@@ -239,7 +246,7 @@ pub fn Volume.add_directory(edit self, path: Str) fails Error {
         and if was.last_directory == u32.max_value() {
           problem.reason == :out_of_ids
         } else {
-          problem.reason == :full and was.free_bytes() < block_size
+          problem.reason == :full and was.free_bytes() < block_size and was.room_for(place.key) < 0
         }
     }
   }
@@ -286,16 +293,23 @@ pub fn Volume.replace_file(edit self, path: Str, contents: [u8]) fails Error {
   @store_file(place, contents)
 }
 
-// Removes the file or empty directory at an exact path. The name's other variants stay.
+// Removes the file or empty directory at an exact path. The name's other variants stay. Until the
+// next change, there's room to add it back.
 pub fn Volume.remove(edit self, path: Str) fails Error {
   spec was = old self
   claim never panics
   claim if fails { identical(self, was) }
   claim @capacity() == was.capacity()
+  claim if succeeds {
+    place_at(@nodes(), steps_of(path)) == place_at(was.nodes(), steps_of(path))
+  }
+
   claim if place_at(was.nodes(), steps_of(path)) is some(place)
       and content_at(was.nodes(), place) is some(content)
       and every node in was.nodes() { content != :directory(node.key.directory) } {
-    succeeds and is_change(was.nodes(), @nodes(), place.key, place.label, none)
+    succeeds
+      and is_change(was.nodes(), @nodes(), place.key, place.label, none)
+      and @room_for(place.key) >= if content is :file(bytes) { bytes.size } else { 0 }
   } else {
     fails
   }
@@ -307,6 +321,8 @@ pub fn Volume.remove(edit self, path: Str) fails Error {
   }
 
   changes.remove(edit @catalog, place, target)
+  proof no_volume_has_a_tie(was)
+  proof model.removal_keeps_places(was.nodes(), @catalog.nodes(), place, steps_of(path))
 }
 
 // Returns a copy with only the variants that some context of the fleet gets. It has no free space

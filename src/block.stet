@@ -162,6 +162,14 @@ pub fn View.has_room_for(self, key: EntryKey) -> Bool {
   @used_room() + name_cost + record_size <= room
 }
 
+// Whether one more variant of this key would start a new entry after all of the block's.
+pub fn View.ends_before(self, key: EntryKey) -> Bool {
+  claim result == ends_before(entries_of(@bytes), key)
+
+  last = @entry_at(@entry_count() - 1)
+  last.key < key or (last.key == key and last.is_full())
+}
+
 // Returns one block with the entries of two neighbors, if they fit.
 pub fn merged(first: View, second: View) -> Block? {
   claim if result is some(block) {

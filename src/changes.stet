@@ -69,6 +69,7 @@ pub fn overwrite_file(edit catalog: Catalog, place: Place, old_extent: Extent, c
 pub fn remove(edit catalog: Catalog, place: Place, target: Target) {
   proved require catalog.is_sound(), holds(catalog, place, target)
   claim is_set(old catalog, catalog, place, none)
+  claim catalog.growth_for(place.key) + size_of(target) <= catalog.disk.free_bytes()
 
   if target is :file(extent) { catalog.disk.free(extent) }
   catalog.set(place.key, place.label, none)

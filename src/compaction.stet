@@ -44,13 +44,8 @@ pub fn Catalog.compact(edit self) {
 
   prove every key: EntryKey { @growth_for(key) == was.growth_for(key) } by {
     spec end = span_in(@fences, key).1
-    if 0 < end <= @fences.size {
-      block.same_sizes_leave_same_room(
-        entries_of(was.pages()[end - 1]),
-        entries_of(@pages()[end - 1]),
-        key,
-      )
-    }
+    relocating_keeps_room(was.pages(), @pages(), distances, end - 1, key)
+    relocating_keeps_room(was.pages(), @pages(), distances, end, key)
   }
 
   proof relocating_keeps_order(was.all_entries(), @all_entries(), distances)

@@ -46,7 +46,7 @@ pub spec fn is_image_of(bytes: [u8], disk: Disk) -> Bool {
 pub fn of_disk(disk: Disk) -> List<u8> {
   claim is_image_of(result, disk)
 
-  var bytes = disk.bytes
+  var bytes = copy disk.bytes
   bytes[..checksum_at].copy_from(magic)
   bytes.store_be32(block_count_at, u32(disk.block_count))
   bytes.store_be32(checksum_at, checksum(bytes))

@@ -142,17 +142,20 @@ pub fn removed_file_can_be_put_back(
 
   volume.remove(path)
   if is_remounted {
+    proof variantfs.mounting_gives_back_what_was_saved(volume)
     volume = Volume.mount(volume.to_image()) catch _ { return }
   }
 
   volume.add_file(path, contents)
 }
 
+// `add_directory` only gives that reason once the highest id has been used.
 pub fn removed_directory_can_be_put_back(take volume: Volume, path: Str, is_remounted: Bool) {
   claim if fails problem { problem.reason == :out_of_ids }
 
   volume.remove(path) catch _ { return }
   if is_remounted {
+    proof variantfs.mounting_gives_back_what_was_saved(volume)
     volume = Volume.mount(volume.to_image()) catch _ { return }
   }
 

@@ -2,23 +2,48 @@
 
 part of catalog
 
-// A block if the key's last block has no room for another variant, and otherwise nothing.
+// The least of the gap that `set` needs in order to give this key another variant.
 pub spec fn Catalog.growth_for(self, key: EntryKey) -> Int {
   end = span_in(@fences, key).1
-  if 0 < end <= @fences.size and block.has_room(entries_of(@pages()[end - 1]), key) {
-    0
-  } else {
-    block_size
-  }
+  if has_room_at(@pages(), end - 1, key) or spills_at(@pages(), end, key) { 0 } else { block_size }
 }
 
-// How much of the disk's gap `set` needs in order to give this key another variant.
+spec fn has_room_at(pages: [[u8]], position: Int, key: EntryKey) -> Bool {
+  pages.get(position) is some(page) and block.has_room(entries_of(page), key)
+}
+
+spec fn spills_at(pages: [[u8]], position: Int, key: EntryKey) -> Bool {
+  0 < position < pages.size
+    and block.ends_before(entries_of(pages[position - 1]), key)
+    and not has_room_at(pages, position - 1, key)
+    and has_room_at(pages, position, key)
+}
+
+// How much of the gap `set` takes for that if it's there: a block, if the key's last one is full.
 pub fn Catalog.bytes_to_add(self, key: EntryKey) -> Size {
   proved require @is_sorted()
-  claim result == @growth_for(key)
+  claim result
+    == if has_room_at(@pages(), span_in(@fences, key).1 - 1, key) { 0 } else { block_size }
 
   (start, end) = @span(key)
   if start < end and @block_at(end - 1).has_room_for(key) { 0 } else { block_size }
+}
+
+// Whether another variant would come just after the key's last block, which is full, and fits at
+// the start of the next. That's where the room is once a block's first entry has been removed.
+pub fn Catalog.can_spill(self, key: EntryKey) -> Bool {
+  proved require @is_sorted()
+  claim result == spills_at(@pages(), span_in(@fences, key).1, key)
+
+  (_, end) = @span(key)
+  if not 0 < end < @fences.size { return false }
+  proof {
+    page_is_sorted(@pages(), end - 1)
+    page_is_sorted(@pages(), end)
+  }
+
+  last = @block_at(end - 1)
+  last.ends_before(key) and not last.has_room_for(key) and @block_at(end).has_room_for(key)
 }
 
 // Adds or replaces a variant, or removes it if there's no target.
@@ -31,19 +56,38 @@ pub fn Catalog.set(edit self, key: EntryKey, label: Label, target: Target?) {
   claim @is_valid(), @disk.has_files_of(was.disk)
   claim items.is_update(was.items(), @items(), key, label, target)
 
+  // A removal frees a block, or else leaves room for the variant in those that there are.
+  claim if target is none and not items.has_target(was.items(), key, label, none) {
+    @disk.block_count < was.disk.block_count or @growth_for(key) == 0
+  }
+
   proof records_are_the_items(self, key)
   records = @look_up(key, (old_records, _) => variant.set(old_records, label, target))
-  (start, end) = @span(key)
+  (start, span_end) = @span(key)
+
+  // With no room to split a full block, the next one is packed along with it.
+  is_spilling = target is not none and @disk.gap_size() < block_size and @can_spill(key)
+  end = if is_spilling { span_end + 1 } else { span_end }
   entries = @entries_in(start, end)
   first = entries.partition_point(entry => entry.key < key)
   past = entries.partition_point(entry => entry.key <= key)
   pieces = block.cut_to_fit(key, records)
   proof splicing_updates(was.pages(), key, label, target, start, end, first, past, pieces)
-  proof splice_needs_room(self, key, start, end, first, past, pieces)
+  proof if is_spilling {
+    spill_needs_no_room(self, key, start, span_end, first, past, pieces)
+  } else {
+    splice_needs_room(self, key, start, end, first, past, pieces)
+  }
+
   spec updated = spliced(was.pages(), start, end, first, past, pieces)
+  spec new_pieces = pieces
   blocks = block.pack(entries[..first] + pieces + entries[past..])
   @replace_blocks(start, end, blocks)
   prove @all_entries() == updated
+  spec has_shrunk = target is none and records.size < records_for(was.all_entries(), key).size
+  proof if has_shrunk and blocks.size == end - start {
+    removal_leaves_room(was, self, key, start, end, first, past, new_pieces)
+  }
 
   // Merging at both ends keeps the blocks more than half full on average.
   @merge_with_previous(start + blocks.size)
@@ -105,7 +149,7 @@ fn Catalog.insert_block(edit self, position: Int, bytes: [u8]) {
 fn Catalog.merge_with_previous(edit self, position: Int) {
   spec was = old self
   proved require @is_sorted()
-  claim @disk.block_count <= was.disk.block_count
+  claim @disk.block_count < was.disk.block_count or identical(self, was)
   claim @is_indexed(), @all_entries() == was.all_entries(), @disk.has_files_of(was.disk)
 
   if not 0 < position < @fences.size { return }

@@ -69,6 +69,10 @@ pub fn set(records: [u8], label: Label, target: Target?) -> List<u8> {
     target is not none and every one in variants_in(records) { one.label != label }
   }
 
+  claim if target is none and any one in variants_in(records) { one.label == label } {
+    result.size < records.size
+  }
+
   position = count_before(records, label)
   start = position * record_size
   end = if get(records, label) is none { start } else { start + record_size }

@@ -91,12 +91,11 @@ fn Volume.make_room(edit self, key: EntryKey, contents_size: Size, path: Str) {
   }
 
   claim if fails problem {
-    problem.reason == :full
-      and identical(self, old self)
-      and @free_bytes() < contents_size + block_size
+    problem.reason == :full and identical(self, old self) and @room_for(key) < contents_size
   }
 
-  size = @catalog.bytes_to_add(key) + contents_size
+  var size = @catalog.bytes_to_add(key) + contents_size
+  if size > @free_bytes() and @catalog.can_spill(key) { size = contents_size }
   if size > @free_bytes() { fail Error { reason: :full, path } }
   if size > @catalog.disk.gap_size() { @catalog.compact() }
 }

@@ -215,7 +215,10 @@ proof fn splicing_updates(
   require labels_rise(variants)
   require variant.is_update(variants_in(records_for(was, key)), variants, label, target)
 
-  claim every i, entry in inner { (entry.key == key) == (first <= i < past) }
+  claim every i, entry in inner {
+    (entry.key < key) == (i < first) and (key < entry.key) == (i >= past)
+  }
+
   claim first <= past, are_sorted(now), items_rise(items_of(now))
   claim items.is_update(items_of(was), items_of(now), key, label, target)
 
@@ -317,6 +320,34 @@ proof fn several_blocks_are_crowded(catalog: Catalog, key: EntryKey) {
   }
 }
 
+proof fn span_is_laid_out(
+  catalog: Catalog,
+  key: EntryKey,
+  start: Int,
+  end: Int,
+  first: Int,
+  past: Int,
+) {
+  spec pages = catalog.pages()
+  spec inner = entries_of_all(pages[start..end])
+  spec full = entries_of_all(pages[start..end - 1])
+
+  require catalog.is_sorted(), is_span(catalog.fences, key, start, end), start < end
+  require 0 <= first <= past <= inner.size
+  require every i, entry in inner { (entry.key == key) == (first <= i < past) }
+
+  claim inner == full + entries_of(pages[end - 1]), full.size == end - 1 - start
+  claim block.is_laid_out(full, pages[end - 1], first, past, key)
+
+  span_starts_full(catalog.fences, catalog.disk.blocks(), key, start, end - 1)
+  fence_is_first_key(catalog.fences, catalog.disk.blocks(), end - 1)
+  entries_in_three(pages, start, end)
+  sorted_parts(entries_of_all(pages[..start]) + inner, entries_of_all(pages[end..]))
+  sorted_parts(entries_of_all(pages[..start]), inner)
+  prove inner == full + entries_of(pages[end - 1])
+  sorted_parts(full, entries_of(pages[end - 1]))
+}
+
 proof fn splice_needs_room(
   catalog: Catalog,
   key: EntryKey,
@@ -333,20 +364,134 @@ proof fn splice_needs_room(
   require catalog.is_sorted(),
     is_span(catalog.fences, key, start, end),
     surrounds(pages, key, start, end)
-  require end == span_in(catalog.fences, key).1, 0 <= first <= past <= inner.size
+  require 0 <= first <= past <= inner.size
   require every i, entry in inner { (entry.key == key) == (first <= i < past) }
   require block.are_pieces(pieces, key), -record_size <= growth <= record_size
 
-  claim (block.blocks_needed(inner[..first] + pieces + inner[past..]) - (end - start)) * block_size
-    <= if growth > 0 { catalog.growth_for(key) } else { 0 }
+  claim block.blocks_needed(inner[..first] + pieces + inner[past..]) - (end - start)
+    <= if growth > 0 and not has_room_at(pages, end - 1, key) { 1 } else { 0 }
 
   records_are_in_span(pages, key, start, end)
-  if start == end {} else {
-    spec full = entries_of_all(pages[start..end - 1])
-    span_starts_full(catalog.fences, catalog.disk.blocks(), key, start, end - 1)
-    entries_in_three(pages, start, end)
-    block.splice_fits(full, pages[end - 1], first, past, pieces, key)
+  if start < end {
+    span_is_laid_out(catalog, key, start, end, first, past)
+    block.splice_fits(
+      entries_of_all(pages[start..end - 1]),
+      pages[end - 1],
+      first,
+      past,
+      pieces,
+      key,
+    )
+  } else {
+    block.first_name_fits(pieces, key)
   }
+}
+
+// The same, when the block after the span is packed along with it.
+proof fn spill_needs_no_room(
+  catalog: Catalog,
+  key: EntryKey,
+  start: Int,
+  end: Int,
+  first: Int,
+  past: Int,
+  pieces: [Entry],
+) {
+  spec pages = catalog.pages()
+  spec wide = entries_of_all(pages[start..end + 1])
+  spec growth = records_for(pieces, key).size - records_for(catalog.all_entries(), key).size
+
+  require catalog.is_sorted(), is_span(catalog.fences, key, start, end)
+  require surrounds(pages, key, start, end), spills_at(pages, end, key)
+  require 0 <= first <= past <= wide.size
+  require every i, entry in wide {
+    (entry.key < key) == (i < first) and (key < entry.key) == (i >= past)
+  }
+
+  require block.are_pieces(pieces, key), -record_size <= growth <= record_size
+
+  claim block.blocks_needed(wide[..first] + pieces + wide[past..]) <= end + 1 - start
+
+  spec (inner, next) = (entries_of_all(pages[start..end]), entries_of(pages[end]))
+  spec own = entries_of(pages[end - 1])
+  prove wide == inner + next
+  prove pages[end..] == [pages[end]] + pages[end + 1..]
+  prove every entry in next { key < entry.key }
+  fence_is_first_key(catalog.fences, catalog.disk.blocks(), end)
+  prove inner == entries_of_all(pages[start..end - 1]) + own
+  prove wide[inner.size] == next[0], wide[inner.size - 1] == own[own.size - 1]
+  prove past == inner.size
+  prove wide[..first] == inner[..first], wide[past..] == next
+  records_are_in_span(pages, key, start, end)
+  span_is_laid_out(catalog, key, start, end, first, past)
+  block.spill_fits(entries_of_all(pages[start..end - 1]), pages[end - 1], next, first, pieces, key)
+}
+
+// An add finds any block that has room for its variant, and that the order of keys lets it go in.
+proof fn room_is_found(catalog: Catalog, key: EntryKey, position: Int) {
+  spec pages = catalog.pages()
+
+  require catalog.is_sorted(), has_room_at(pages, position, key)
+  require every entry in entries_of_all(pages[..position]) {
+    entry.precedes(Entry { key, records: [] })
+  }
+
+  require every entry in entries_of_all(pages[position + 1..]) { key < entry.key }
+
+  claim catalog.growth_for(key) == 0
+
+  spec end = span_in(catalog.fences, key).1
+  if end - 1 > position {
+    fence_is_first_key(catalog.fences, catalog.disk.blocks(), end - 1)
+    prove pages[position + 1..].has(pages[end - 1])
+    prove entries_of_all(pages[position + 1..]).has(entries_of(pages[end - 1])[0])
+  } else if end < position {
+    fence_is_first_key(catalog.fences, catalog.disk.blocks(), end)
+    prove pages[..position].has(pages[end])
+    prove entries_of_all(pages[..position]).has(entries_of(pages[end])[0])
+  } else if end == position {
+    spec own = entries_of(pages[end - 1])
+    fence_is_first_key(catalog.fences, catalog.disk.blocks(), end - 1)
+    prove entries_of_all(pages[..position]) == entries_of_all(pages[..end - 1]) + own
+    prove block.ends_before(own, key)
+  }
+}
+
+// `now` is `was` with one variant fewer, in as many blocks.
+proof fn removal_leaves_room(
+  was: Catalog,
+  now: Catalog,
+  key: EntryKey,
+  start: Int,
+  end: Int,
+  first: Int,
+  past: Int,
+  pieces: [Entry],
+) {
+  spec (before, after) = (was.pages(), now.pages())
+  spec inner = entries_of_all(before[start..end])
+  spec growth = records_for(pieces, key).size - records_for(was.all_entries(), key).size
+
+  require was.is_sorted(), now.is_sorted(), after.size == before.size
+  require is_span(was.fences, key, start, end), surrounds(before, key, start, end)
+  require 0 <= first <= past <= inner.size
+  require every i, entry in inner { (entry.key == key) == (first <= i < past) }
+  require block.are_pieces(pieces, key), -record_size <= growth < 0
+  require after[..start] == before[..start], after[end..] == before[end..]
+  require entries_of_all(after[start..end]) == inner[..first] + pieces + inner[past..]
+
+  claim now.growth_for(key) == 0
+
+  records_are_in_span(before, key, start, end)
+  span_is_laid_out(was, key, start, end, first, past)
+  prove every i in 0..after.size { is_block(after[i]) } by {
+    fence_is_first_key(now.fences, now.disk.blocks(), i)
+  }
+
+  spec full = entries_of_all(before[start..end - 1])
+  block.last_block_has_room(full, before[end - 1], first, past, pieces, key, after[start..end])
+  prove after[..end - 1] == before[..start] + after[start..end][..full.size]
+  room_is_found(now, key, end - 1)
 }
 
 spec fn renumbered(fence: Fence, from: Size, to: Size) -> Fence {

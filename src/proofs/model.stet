@@ -201,3 +201,22 @@ pub proof fn same_for_steps(first: [Node], second: [Node], context: Context, ste
 
   claim follow(first, context, route.steps) == follow(second, context, route.steps)
 }
+
+// Removing a file or an empty directory doesn't cut off the path to any variant, even to itself.
+pub proof fn removal_keeps_places(before: [Node], after: [Node], removed: Place, steps: [[u8]]) {
+  require has_no_ties(before), is_change(before, after, removed.key, removed.label, none)
+  require every node in before {
+    content_at(before, removed) != :directory(node.key.directory)
+  }
+
+  require place_at(before, steps) is some(place) and content_at(before, place) is not none
+  claim place_at(after, steps) == place_at(before, steps)
+
+  if steps.size > 1 {
+    spec earlier = steps[..steps.size - 1]
+    removal_keeps_places(before, after, removed, earlier)
+    prove if place_at(before, earlier) is some(parent) {
+      content_at(after, parent) == content_at(before, parent)
+    }
+  }
+}

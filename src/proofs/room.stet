@@ -39,6 +39,11 @@ pub spec fn has_room(entries: [Entry], key: EntryKey) -> Bool {
   total_cost(entries) + name_cost + record_size <= room
 }
 
+// Whether one more variant of this key would start a new entry after these.
+pub spec fn ends_before(entries: [Entry], key: EntryKey) -> Bool {
+  entries.last() is some(last) and last.precedes(Entry { key, records: [] })
+}
+
 pub proof fn same_sizes_leave_same_room(before: [Entry], after: [Entry], key: EntryKey) {
   require before.size == after.size
   require every i, entry in after {
@@ -46,6 +51,7 @@ pub proof fn same_sizes_leave_same_room(before: [Entry], after: [Entry], key: En
   }
 
   claim has_room(after, key) == has_room(before, key)
+  claim ends_before(after, key) == ends_before(before, key)
 }
 
 proof fn fills_at_most(first: [Entry], second: [Entry], count: Int) {
@@ -231,27 +237,31 @@ proof fn new_pieces_fit(
   }
 }
 
-// The same, for a name whose blocks hold `full`, one to a block, and then `page`.
-pub proof fn splice_fits(
-  full: [Entry],
-  page: [u8],
-  first: Int,
-  past: Int,
-  pieces: [Entry],
-  key: EntryKey,
-) {
+// Whether a name's blocks hold `full`, one to a block, and then `page`, and its own entries are
+// those from `first` to `past`.
+pub spec fn is_laid_out(full: [Entry], page: [u8], first: Int, past: Int, key: EntryKey) -> Bool {
+  inner = full + entries_of(page)
+  is_block(page)
+    and are_sorted(inner)
+    and are_pieces(full, key)
+    and (full.size == 0 or entries_of(page)[0].key == key)
+    and 0 <= first <= past <= inner.size
+    and every i, entry in inner { (entry.key == key) == (first <= i < past) }
+}
+
+// Only the name's last piece shares a block with other names.
+proof fn last_piece_is_in_page(full: [Entry], page: [u8], first: Int, past: Int, key: EntryKey) {
   spec own = entries_of(page)
   spec inner = full + own
-  spec growth = records_for(pieces, key).size - records_for(inner, key).size
-  spec needed = blocks_needed(inner[..first] + pieces + inner[past..])
 
-  require is_block(page), are_sorted(inner), are_pieces(full, key), are_pieces(pieces, key)
-  require full.size == 0 or own[0].key == key, 0 <= first <= past <= inner.size
-  require every i, entry in inner { (entry.key == key) == (first <= i < past) }
-  require -record_size <= growth <= record_size
+  require is_laid_out(full, page, first, past, key)
 
-  claim needed <= full.size + 2
-  claim if growth <= 0 or has_room(own, key) { needed <= full.size + 1 }
+  claim are_whole(inner), are_pieces(inner[first..past], key)
+  claim records_for(inner, key).size == records_for(inner[first..past], key).size
+  claim if full.size > 0 { first == 0 and past == full.size + 1 } else { past <= first + 1 }
+  claim total_cost(own)
+    == total_cost(inner[..first]) + last_cost(inner[first..past]) + total_cost(inner[past..])
+  claim total_cost(own) <= room
 
   entries_are_whole(page)
   offsets_add_up(page, own.size)
@@ -267,9 +277,136 @@ pub proof fn splice_fits(
     prove inner == own
     prove past <= first + 1
   }
+}
 
-  prove total_cost(own) == total_cost(before) + last_cost(old_pieces) + total_cost(after)
-  new_pieces_fit(before, old_pieces, pieces, after, key)
+// How many blocks a name's new pieces take, along with the other names of its blocks.
+pub proof fn splice_fits(
+  full: [Entry],
+  page: [u8],
+  first: Int,
+  past: Int,
+  pieces: [Entry],
+  key: EntryKey,
+) {
+  spec own = entries_of(page)
+  spec inner = full + own
+  spec growth = records_for(pieces, key).size - records_for(inner, key).size
+  spec needed = blocks_needed(inner[..first] + pieces + inner[past..])
+
+  require is_laid_out(full, page, first, past, key)
+  require are_pieces(pieces, key), -record_size <= growth <= record_size
+
+  claim needed <= full.size + 2
+  claim if growth <= 0 or has_room(own, key) { needed <= full.size + 1 }
+
+  last_piece_is_in_page(full, page, first, past, key)
+  new_pieces_fit(inner[..first], inner[first..past], pieces, inner[past..], key)
+}
+
+// The same, if a new entry would come after all of those, and fits in the block that's next.
+pub proof fn spill_fits(
+  full: [Entry],
+  page: [u8],
+  next: [Entry],
+  first: Int,
+  pieces: [Entry],
+  key: EntryKey,
+) {
+  spec inner = full + entries_of(page)
+  spec growth = records_for(pieces, key).size - records_for(inner, key).size
+
+  require is_laid_out(full, page, first, inner.size, key), ends_before(entries_of(page), key)
+  require are_pieces(pieces, key), -record_size <= growth <= record_size
+  require has_room(next, key), every entry in next { entry.key != key }
+
+  claim blocks_needed(inner[..first] + pieces + next) <= full.size + 2
+
+  if growth <= 0 {
+    splice_fits(full, page, first, inner.size, pieces, key)
+    prove inner[..first] + pieces + inner[inner.size..] == inner[..first] + pieces
+    one_more_block(inner[..first] + pieces, next)
+  } else {
+    spec old_pieces = inner[first..inner.size]
+    last_piece_is_in_page(full, page, first, inner.size, key)
+    only_last_piece_changes(old_pieces, pieces, key)
+    prove old_pieces.size == 0 or old_pieces[old_pieces.size - 1].is_full()
+    prove pieces.size == old_pieces.size + 1
+    spec (earlier, last) = (pieces[..old_pieces.size], pieces[old_pieces.size])
+    if old_pieces.size == 0 {
+      prove inner[..first] + earlier == entries_of(page)
+      one_more_block([], entries_of(page))
+    } else {
+      entries_are_whole(page)
+      prove first == 0
+      a_block_each(earlier)
+    }
+
+    prove blocks_needed(inner[..first] + earlier) <= full.size + 1
+    one_more_block(inner[..first] + earlier, [last] + next)
+    prove inner[..first] + pieces + next == (inner[..first] + earlier) + ([last] + next)
+  }
+}
+
+proof fn full_entries_are_alone(blocks: [[u8]], count: Int) {
+  spec entries = entries_of_all(blocks)
+
+  require every bytes in blocks { is_block(bytes) }
+  require 0 <= count <= blocks.size, count <= entries.size
+  require every i in 0..count { entries[i].is_full() }
+
+  claim entries_of_all(blocks[..count]) == entries[..count]
+
+  if count > 0 {
+    full_entries_are_alone(blocks, count - 1)
+    spec own = entries_of(blocks[count - 1])
+    prove blocks == blocks[..count - 1] + [blocks[count - 1]] + blocks[count..]
+    prove entries == entries[..count - 1] + own + entries_of_all(blocks[count..])
+    entries_are_whole(blocks[count - 1])
+    prove own[0] == entries[count - 1]
+    prove own.size == 1
+    prove blocks[..count] == blocks[..count - 1] + [blocks[count - 1]]
+  }
+}
+
+// If a name that loses a variant keeps as many blocks, the last of them has room for that variant.
+pub proof fn last_block_has_room(
+  full: [Entry],
+  page: [u8],
+  first: Int,
+  past: Int,
+  pieces: [Entry],
+  key: EntryKey,
+  blocks: [[u8]],
+) {
+  spec inner = full + entries_of(page)
+  spec growth = records_for(pieces, key).size - records_for(inner, key).size
+
+  require is_laid_out(full, page, first, past, key)
+  require are_pieces(pieces, key), -record_size <= growth < 0
+  require blocks.size == full.size + 1, every bytes in blocks { is_block(bytes) }
+  require entries_of_all(blocks) == inner[..first] + pieces + inner[past..]
+
+  claim has_room(entries_of(blocks[full.size]), key)
+  claim every entry in entries_of_all(blocks[..full.size]) { entry.key == key and entry.is_full() }
+
+  spec (before, old_pieces, after) = (inner[..first], inner[first..past], inner[past..])
+  last_piece_is_in_page(full, page, first, past, key)
+  only_last_piece_changes(pieces, old_pieces, key)
+  prove full.size <= pieces.size <= full.size + 1
+  prove every i in 0..full.size { pieces[i].is_full() }
+  full_entries_are_alone(blocks, full.size)
+  prove entries_of_all(blocks[..full.size]) == pieces[..full.size]
+  prove blocks == blocks[..full.size] + [blocks[full.size]]
+  spec rest = pieces[full.size..]
+  prove entries_of(blocks[full.size]) == before + rest + after
+  if pieces.size == old_pieces.size {
+    prove rest.size == 1
+    prove last_cost(pieces) + record_size <= last_cost(old_pieces)
+    prove entries_of(blocks[full.size]).has(rest[0])
+    prove total_cost(rest) == last_cost(pieces)
+  } else {
+    prove rest.size == 0
+  }
 }
 
 pub proof fn first_name_fits(pieces: [Entry], key: EntryKey) {

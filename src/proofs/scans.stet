@@ -175,6 +175,29 @@ proof fn relocating_keeps_order(before: [Entry], after: [Entry], distances: Map<
   }
 }
 
+proof fn relocating_keeps_room(
+  before: [[u8]],
+  after: [[u8]],
+  distances: Map<u32, u32>,
+  position: Int,
+  key: EntryKey,
+) {
+  require before.size == after.size
+  require every i in 0..after.size {
+    are_relocated(entries_of(before[i]), entries_of(after[i]), distances)
+  }
+
+  claim has_room_at(after, position, key) == has_room_at(before, position, key)
+  claim if 0 <= position < after.size {
+    block.ends_before(entries_of(after[position]), key)
+      == block.ends_before(entries_of(before[position]), key)
+  }
+
+  if 0 <= position < after.size {
+    block.same_sizes_leave_same_room(entries_of(before[position]), entries_of(after[position]), key)
+  }
+}
+
 spec data Layout { entries: [Entry] }
 
 // Whether these items take at most this many blocks, however their names are cut into entries.
@@ -238,13 +261,81 @@ proof fn every_block_is_a_page(fences: [Fence], blocks: [[u8]]) {
   pigeonhole_in_range(fences, fence => fence.number, 0, blocks.size)
 }
 
-pub proof fn same_bytes_have_same_nodes(first: Catalog, second: Catalog) {
+spec fn first_item(page: [u8]) -> Item? { items_of(entries_of(page)).first() }
+
+spec fn is_earlier_page(page: [u8], later: [u8]) -> Bool {
+  first_item(page) is some(item) and first_item(later) is some(other) and item.is_before(other)
+}
+
+proof fn page_is_earlier(catalog: Catalog, i: Int, j: Int) {
+  spec pages = catalog.pages()
+
+  require catalog.is_valid(), 0 <= i < j < pages.size
+
+  claim is_earlier_page(pages[i], pages[j])
+
+  page_starts_at(catalog, i)
+  page_starts_at(catalog, j)
+  prove pages[..j] == pages[..i] + [pages[i]] + pages[i + 1..j]
+  prove items_of(entries_of_all(pages[..i])).size < items_of(entries_of_all(pages[..j])).size
+}
+
+proof fn page_starts_at(catalog: Catalog, position: Int) {
+  spec pages = catalog.pages()
+  spec earlier = items_of(entries_of_all(pages[..position]))
+
+  require catalog.is_valid(), 0 <= position < pages.size
+
+  claim earlier.size < catalog.items().size
+  claim first_item(pages[position]) == catalog.items()[earlier.size]
+
+  spec own = entries_of(pages[position])
+  fence_is_first_key(catalog.fences, catalog.disk.blocks(), position)
+  block.entries_are_whole(pages[position])
+  prove own == [own[0]] + own[1..]
+  prove items_of(own).size > 0
+  entries_in_three(pages, position, position + 1)
+  prove catalog.items() == earlier + items_of(own) + items_of(entries_of_all(pages[position + 1..]))
+}
+
+// Blocks only make a catalog in one order.
+proof fn same_blocks_make_same_pages(first: Catalog, second: Catalog) {
+  spec (pages, others) = (first.pages(), second.pages())
+
+  require first.is_valid(), second.is_valid(), first.disk.blocks() == second.disk.blocks()
+
+  claim pages == others
+
+  every_block_is_a_page(first.fences, first.disk.blocks())
+  every_block_is_a_page(second.fences, second.disk.blocks())
+  prove every j in 0..pages.size {
+    every i in 0..j {
+      is_earlier_page(pages[i], pages[j]) and is_earlier_page(others[i], others[j])
+    }
+  } by {
+    page_is_earlier(first, i, j)
+    page_is_earlier(second, i, j)
+  }
+
+  same_members_sorted(pages, others, (a, b) => is_earlier_page(a, b))
+}
+
+pub proof fn same_bytes_make_same_catalog(first: Catalog, second: Catalog) {
   require first.is_sound(), second.is_sound(), first.disk.has_bytes_of(second.disk)
-  claim every node in first.nodes() { second.nodes().has(node) }
+  claim first.nodes() == second.nodes(), first.disk.free_bytes() == second.disk.free_bytes()
+  claim every key: EntryKey { first.growth_for(key) == second.growth_for(key) }
 
   disk.same_bytes_read_the_same(first.disk, second.disk)
-  every_block_is_a_page(second.fences, second.disk.blocks())
-  prove every page in first.pages() { second.pages().has(page) }
-  prove every entry in first.all_entries() { second.all_entries().has(entry) }
-  prove every item in first.items() { second.items().has(item) }
+  same_blocks_make_same_pages(first, second)
+  prove first.items() == second.items()
+  prove every i in 0..first.items().size { first.nodes()[i] == second.nodes()[i] }
+  prove every i in 0..first.fences.size { first.fences[i].key() == second.fences[i].key() } by {
+    fence_is_first_key(first.fences, first.disk.blocks(), i)
+    fence_is_first_key(second.fences, second.disk.blocks(), i)
+  }
+
+  fences_follow_entries(first.fences, first.disk.blocks())
+  prove every key: EntryKey {
+    span_in(first.fences, key).1 == span_in(second.fences, key).1
+  }
 }
