@@ -45,9 +45,9 @@ test "the largest picture that fits the screen wins, and then the widest" {
   expect chosen("fr", "fr@128x64") == "nothing"
 }
 
-test "on_screen leaves a preference's own screen size alone" {
-  context = Context.parse("fr, fr@480x800").on_screen(320, 240)
-  expect "{context.preferences}" == "[fr@320x240, fr@480x800]"
+test "on_screen caps each side of every preference, and keeps those that become equal" {
+  context = Context.parse("fr, fr@480x800, sr-Latn@480x200, *@128x64").on_screen(320, 240)
+  expect "{context.preferences}" == "[fr@320x240, fr@320x240, sr-Latn@320x200, *@128x64]"
 }
 
 expect Context.new([]).preferences == [Label.neutral()]

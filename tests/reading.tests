@@ -40,6 +40,20 @@ test "list_variants describes every variant at an exact path, whoever could open
   expect volume.list_variants("a;de/") fails Error { reason: :bad_name, .. }
 }
 
+test "a terminal gets no picture that's larger than the screen that it stated" {
+  terminal = each(
+    Context.parse("fr").on_screen(480, 800).on_screen(128, 64),
+    Context.parse("fr").on_screen(128, 64).on_screen(480, 800),
+    Context.parse("fr@480x800").on_screen(128, 64),
+  )
+
+  var volume = volume_of(["logo;*@128x64", "logo;*@480x800"])
+  expect "{volume.open(terminal, "logo").label}" == "*@128x64"
+  volume.remove("logo;*@128x64")
+  expect volume.open(terminal, "logo") fails Error { reason: :missing, .. }
+  expect volume.list(terminal, "/").is_empty()
+}
+
 test "one name can be a file for some callers and a directory for others" {
   volume = volume_of(["terms;en", "terms;de/", "terms;de/1"])
   (english, german) = (Context.parse("en"), Context.parse("de"))
