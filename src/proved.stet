@@ -1,7 +1,7 @@
 // Laws that compare calls of the package, or that follow from its ranking. This file is only here
 // for its proofs.
 
-import /variantfs { Context, Label, Volume }
+import /variantfs { Context, Label, Pixels, Volume }
 import ./block { EntryKey }
 import ./model { Content, Node, Outcome, best_node, content_at, follow, has_no_ties, place_at }
 import ./path { steps_of }
@@ -171,6 +171,23 @@ pub proof fn nothing_unwanted_opens(volume: Volume, context: Context, path: Str)
       and any wish in context.preferences {
         label.width <= wish.width and label.height <= wish.height
       }
+  }
+}
+
+// Once a caller has stated their screen, nothing that they open or list is wider or taller than it.
+pub proof fn nothing_is_too_large_for_the_screen(
+  volume: Volume,
+  context: Context,
+  width: Pixels,
+  height: Pixels,
+  path: Str,
+) {
+  claim if volume.open(context.on_screen(width, height), path) returns opened {
+    opened.label.width <= width and opened.label.height <= height
+  }
+
+  claim if volume.list(context.on_screen(width, height), path) returns lines {
+    every line in lines { line.label.width <= width and line.label.height <= height }
   }
 }
 
