@@ -1,10 +1,10 @@
 # Notes
 
 ## Open questions
-- **Should `on_screen` limit a preference that has a screen already?** It leaves that one alone, so that a caller can list several sizes. But then `Context.parse("fr").on_screen(480, 800).on_screen(128, 64)` still gets pictures for 480x800. It could replace the size, or cap it.
+None.
 
 ## Rules that must always hold
-1. I get the variant that best suits my preferences, and never one in a language or script that I didn't ask for, or too large for the screen that I asked for.
+1. I get the variant that best suits my preferences, and never one in a language or script that I didn't ask for, or too large for my screen. Once I've stated my screen, nothing that I open or list is labeled wider or taller than it.
 2. The same preferences always select the same variant, in whatever order the variants were added.
 3. A variant that would create a tie is refused, and a refused change leaves the volume as it was.
 4. A listing shows exactly the names that I can open.

@@ -26,7 +26,7 @@ demo/main.stet is a longer example. Build it with `stet build demo/main.stet -o 
 
 ## Which variant opens
 
-A **label** is `LANGUAGE[-SCRIPT][@WIDTHxHEIGHT]`, as in `fr`, `sr-Latn@320x240` or `*@128x64`, where `*` stands for no language. A **context** is a list of labels: the caller's preferences, with the most wanted first. `on_screen(width, height)` gives a screen to each preference that has none, and leaves the others as they are.
+A **label** is `LANGUAGE[-SCRIPT][@WIDTHxHEIGHT]`, as in `fr`, `sr-Latn@320x240` or `*@128x64`, where `*` stands for no language. A **context** is a list of labels: the caller's preferences, with the most wanted first. `on_screen(width, height)` states the real screen. A preference with no screen gets that one, and one with a screen gets the lesser of the two widths and the lesser of the two heights.
 
 A variant fits a preference that has the variant's language and script, and a screen at least as wide and as tall. A part that the variant leaves out always fits, so the variant `*` serves everyone. A part that the *preference* leaves out offers nothing: `sr` gets neither `sr-Latn` nor `sr@128x64`.
 
@@ -81,7 +81,8 @@ Trimming takes time for each context, so give a fleet one for each kind of termi
 The claims are on the calls in variantfs.stet, with laws that compare calls in src/proved.stet. They're stated in terms of a plain list of variants (src/model.stet) and the ranking above (src/ranking.stet), and hold for every volume, whether it was built, trimmed or mounted.
 
 **Reading**
-- `open`, `read` and `list` take the best variant at every step of a path, by the whole ranking, and otherwise fail with the right reason. So nobody gets a language or script that they didn't ask for, or a picture that's too large.
+- `open`, `read` and `list` take the best variant at every step of a path, by the whole ranking, and otherwise fail with the right reason. So nobody gets a language or script that they didn't ask for.
+- After `on_screen`, nothing that's opened or listed is labeled wider or taller than that screen, whatever the preferences said before.
 - Volumes with the same variants give the same answers, whatever order their files and directories were added in.
 - A listing has exactly the names that the caller can open, in order, each with the label, kind and size that opens.
 - `open` counts one directory read for each step, if no name on the path has more than 191 variants in any directory.

@@ -22,7 +22,7 @@ pub fn Context.parse(text: Str) -> Context fails BadLabel {
   Context.new(preferences)
 }
 
-// Gives this screen size to each preference that doesn't have its own.
+// States the caller's real screen. A preference with no screen gets it, and any other is capped.
 pub fn Context.on_screen(self, width: Pixels, height: Pixels) -> Context {
   claim result.preferences.size == @preferences.size
   claim every i, wish in @preferences {
@@ -31,13 +31,20 @@ pub fn Context.on_screen(self, width: Pixels, height: Pixels) -> Context {
       and if wish.width == 0 {
         given.width == width and given.height == height
       } else {
-        given == wish
+        given.width == min(Int(wish.width), width) and given.height == min(Int(wish.height), height)
       }
   }
 
   Context.new(@preferences.map(preference => {
-    if preference.width != 0 { return preference }
-    Label { ..preference, width: u16(width), height: u16(height) }
+    if preference.width == 0 {
+      return Label { ..preference, width: u16(width), height: u16(height) }
+    }
+
+    Label {
+      ..preference,
+      width: min(preference.width, u16(width)),
+      height: min(preference.height, u16(height)),
+    }
   }))
 }
 
