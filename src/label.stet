@@ -29,7 +29,30 @@ pub fn Label.neutral() -> Label { Label {} }
 
 // Reads LANGUAGE[-SCRIPT][@WIDTHxHEIGHT] in either case, where the language may be `*`.
 pub fn Label.parse(text: Str) -> Label fails BadLabel {
+  claim succeeds == is_label(text.lower_ascii())
+
   parse_lower_case(text.lower_ascii()) else fail BadLabel { text }
+}
+
+// Whether a text in lower case is a label.
+pub spec fn is_label(text: [u8]) -> Bool {
+  opaque
+
+  (locale, screen) = text.cut('@')
+  (language, script) = locale.cut('-')
+  (language == "*" or (2 <= language.size <= 3 and are_letters(language)))
+    and (if script is some(letters) { letters.size == 4 and are_letters(letters) })
+    and if screen is some(size) {
+      size.cut('x') is (width, some(height)) and is_side(width) and is_side(height)
+    }
+}
+
+spec fn are_letters(text: [u8]) -> Bool {
+  every byte in text { 'a' <= byte <= 'z' }
+}
+
+spec fn is_side(digits: [u8]) -> Bool {
+  digits.parse_digits(10) is some(pixels) and 1 <= pixels <= 65_535
 }
 
 fn parse_lower_case(text: Str) -> Label? {

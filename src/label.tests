@@ -13,6 +13,31 @@ test "a bad language or script is refused" {
   expect Label.parse(text) fails BadLabel { .. }
 }
 
+test "each place in a language or a script takes the ASCII letters, and no other character" {
+  (before, after) = each(
+    ("", "r"),
+    ("f", ""),
+    ("", "il"),
+    ("f", "l"),
+    ("fi", ""),
+    ("sr-", "atn"),
+    ("sr-L", "tn"),
+    ("sr-La", "n"),
+    ("sr-Lat", ""),
+  )
+
+  // These go past the Kelvin sign, whose lower case in Unicode is k.
+  for number in 0..0x2200 {
+    character = try Char.of(u32(number))
+    text = "{before}{character}{after}"
+    if character is 'a'..='z' | 'A'..='Z' {
+      expect "{Label.parse(text)}".lower_ascii() == text.lower_ascii()
+    } else {
+      expect Label.parse(text) fails BadLabel { .. }
+    }
+  }
+}
+
 test "a bad screen size is refused" {
   size = each("", "320", "320x", "x240", "0x240", "320x0", "65536x1", "+1x1", "1x1x1", "1x1@1x1")
   expect Label.parse("fr@{size}") fails BadLabel { .. }

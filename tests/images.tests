@@ -103,6 +103,10 @@ test "a forged image can't bring in a tie, a loop, an orphan or an overlap" {
   expect Volume.mount(with_forged_record("sr\0f", 15, [50])) fails :bad_files
 }
 
+test "a forged image can't bring in a language or a script that isn't letters" {
+  expect Volume.mount(with_forged_record("sr\0f", each(2, 7), "_")) fails :bad_blocks
+}
+
 test "an image with bytes in its padding is refused" {
   image = volume_of(["pin"]).to_image()
   expect Volume.mount(forged(image, 100, "4111111111111111")) fails :not_an_image

@@ -1,5 +1,5 @@
 import random
-import variantfs { Context, Error, Volume }
+import variantfs { BadLabel, Context, Error, Label, Volume }
 import ./samples { terminal_volume, variants }
 
 test "a variant that would tie is refused, however it's spelled" {
@@ -18,6 +18,14 @@ test "a writer's path has to name each variant exactly" {
   for path in ["", "/", ";fr", "..", "help;en/"] {
     expect volume.add_file(path, "") fails Error { reason: :bad_name, .. }
   }
+}
+
+test "a language or a script with an underscore is refused wherever a label is given" {
+  text = each("fr_", "sr-Lat_")
+  expect Label.parse(text) fails BadLabel { .. }
+  expect Context.parse(text) fails BadLabel { .. }
+  var volume = terminal_volume()
+  expect volume.add_file("pin;{text}", "") fails Error { reason: :bad_label, .. }
 }
 
 test "a name has at most 255 bytes" {
