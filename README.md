@@ -82,6 +82,7 @@ The claims are on the calls in variantfs.stet, with laws that compare calls in s
 
 **Labels and contexts**
 - `Label.parse` accepts just the texts of the form above, in either case: a language of 2 or 3 ASCII letters or `*`, a script of 4 ASCII letters, and sides from 1 to 65,535.
+- `Context.parse` gives every preference of its text, in order, and fails just when one of them isn't a label.
 
 **Reading**
 - `open`, `read` and `list` take the best variant at every step of a path, by the whole ranking, and otherwise fail with the right reason. So nobody gets a language or script that they didn't ask for.
@@ -114,7 +115,6 @@ The proofs rely on the claims of Stet's own library, and on memory not running o
 ## What's only tested
 
 - That a parsed label has the parts that its text names, and printing labels. The other proofs start from the labels that `Label.parse` gives.
-- `Context.parse`.
 - That `mount` accepts every image that `to_image` makes.
 - That `mount` refuses a damaged image. It checks a CRC on every call, that every directory can be reached, and that the header's padding and the free space are zeros. That doesn't show who made an image, so sign one that crosses an untrusted network.
 - That trimming keeps nothing that the fleet doesn't get.

@@ -17,9 +17,30 @@ pub fn Context.new(preferences: [Label]) -> Context {
 
 // Reads labels with commas between them, as in "sr-Latn, en".
 pub fn Context.parse(text: Str) -> Context fails BadLabel {
+  spec parts = text.parts(',')
+  claim succeeds == every part in parts { label_in(part) is not none }
+  claim if succeeds {
+    result.preferences.size == parts.size
+      and every i, preference in result.preferences { preference == label_in(parts[i]) }
+  }
+
   var preferences = List<Label>()
-  for preference in text.split(',') { preferences.push(Label.parse(preference.trim())) }
+  for preference in text.split(',') {
+    invariant preferences.size <= parts.size, _rest.remaining() == parts[preferences.size..]
+    invariant every i, earlier in preferences { earlier == label_in(parts[i]) }
+
+    prove preference.bytes == parts[preferences.size]
+    preferences.push(Label.parse(preference.trim()))
+  }
+
   Context.new(preferences)
+}
+
+// The label in one of those parts, which may have white space around it.
+spec fn label_in(part: [u8]) -> Label? {
+  text = part.trim()
+  if text.size > Size.max_items() or not is_utf8(text) { return none }
+  if Label.parse(text) returns parsed { parsed } else { none }
 }
 
 // States the caller's real screen. A preference with no screen gets it, and any other is capped.

@@ -50,5 +50,32 @@ test "on_screen caps each side of every preference, and keeps those that become 
   expect "{context.preferences}" == "[fr@320x240, fr@320x240, sr-Latn@320x200, *@128x64]"
 }
 
+data Wish { language: Choice, has_script: Bool, width: u16, is_spaced: Bool }
+
+// There are few, so that preferences repeat.
+type Choice = Int where 0 <= it < 5
+
+fn Wish.spelled(self) -> Text {
+  var text: Text = ["*", "de", "en", "fil", "sr"][@language]
+  if @has_script { text.add("-Latn") }
+  if @width > 0 { text.add("@{@width}x64") }
+  text
+}
+
+test "a parsed context has every preference of its text, in order" (first: Wish, rest: List<Wish>) {
+  wishes = [first] + rest
+  text = wishes.map(wish => wish.spelled().pad_start(if wish.is_spaced { 20 } else { 0 })).join(",")
+  expect Context.parse(text).preferences.map(it => "{it}") == wishes.map(wish => wish.spelled())
+}
+
+test "a long list is read to its end, and a bad label is refused anywhere in it" {
+  texts = List.filled_by(each(9, 300, 70_000), i => "en@{1 + i % 500}x{1 + i / 500}")
+  expect Context.parse(texts.join(", ")).preferences.map(it => "{it}") == texts
+  for position in [0, texts.size / 2, texts.size] {
+    damaged = texts[..position] + ["f1"] + texts[position..]
+    expect Context.parse(damaged.join(", ")) fails BadLabel { text: "f1" }
+  }
+}
+
 expect Context.new([]).preferences == [Label.neutral()]
 expect Context.parse("fr,,en") fails BadLabel { text: "" }

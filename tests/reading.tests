@@ -1,4 +1,4 @@
-import variantfs { Context, Error, Label, Listed, Volume }
+import variantfs { BadLabel, Context, Error, Label, Listed, Volume }
 import ./samples { names, terminal_volume, variants, volume_of }
 
 test "each step of a path takes the caller's best variant" {
@@ -7,6 +7,14 @@ test "each step of a path takes the caller's best variant" {
   expect volume.read(Context.parse("ja"), "/pin") == "pin"
   expect volume.read(Context.parse("fr@480x800"), "help/card") == "help;fr/card;*@320x240"
   expect volume.read(Context.parse("de, en"), "help/card") == "help;en/card;de"
+}
+
+test "a caller's twelfth preference counts too" {
+  first_eleven = "da, de, el, es, fi, hu, it, ja, ko, nl, pl"
+  context = Context.parse("{first_eleven}, fr")
+  expect context.preferences.size == 12
+  expect "{volume_of(["pin", "pin;fr"]).open(context, "pin").label}" == "fr"
+  expect Context.parse("{first_eleven}, f1") fails BadLabel { text: "f1" }
 }
 
 test "a lookup doesn't go back to try a worse directory" {
