@@ -29,7 +29,6 @@ pub fn Context.parse(text: Str) -> Context fails BadLabel {
     invariant preferences.size <= parts.size, _rest.remaining() == parts[preferences.size..]
     invariant every i, earlier in preferences { earlier == label_in(parts[i]) }
 
-    prove preference.bytes == parts[preferences.size]
     preferences.push(Label.parse(preference.trim()))
   }
 

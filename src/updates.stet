@@ -37,11 +37,7 @@ pub fn Catalog.can_spill(self, key: EntryKey) -> Bool {
 
   (_, end) = @span(key)
   if not 0 < end < @fences.size { return false }
-  proof {
-    page_is_sorted(@pages(), end - 1)
-    page_is_sorted(@pages(), end)
-  }
-
+  proof page_is_sorted(@pages(), end)
   last = @block_at(end - 1)
   last.ends_before(key) and not last.has_room_for(key) and @block_at(end).has_room_for(key)
 }

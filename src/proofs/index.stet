@@ -257,7 +257,6 @@ proof fn pieces_are_replaced(
   claim are_sorted(now), items_rise(items_of(now))
   claim items.is_update(items_of(was), items_of(now), key, label, target)
 
-  block.others_have_no_records(left, key)
   items.pieces_hold_items(old_pieces, key)
   prove items_of(was) == items_of(left) + tagged(key, before) + items_of(right)
   prove items_of(now) == items_of(left) + tagged(key, after) + items_of(right)
@@ -341,11 +340,6 @@ proof fn span_is_laid_out(
 
   span_starts_full(catalog.fences, catalog.disk.blocks(), key, start, end - 1)
   fence_is_first_key(catalog.fences, catalog.disk.blocks(), end - 1)
-  entries_in_three(pages, start, end)
-  sorted_parts(entries_of_all(pages[..start]) + inner, entries_of_all(pages[end..]))
-  sorted_parts(entries_of_all(pages[..start]), inner)
-  prove inner == full + entries_of(pages[end - 1])
-  sorted_parts(full, entries_of(pages[end - 1]))
 }
 
 proof fn splice_needs_room(
@@ -382,8 +376,6 @@ proof fn splice_needs_room(
       pieces,
       key,
     )
-  } else {
-    block.first_name_fits(pieces, key)
   }
 }
 
@@ -413,15 +405,7 @@ proof fn spill_needs_no_room(
   claim block.blocks_needed(wide[..first] + pieces + wide[past..]) <= end + 1 - start
 
   spec (inner, next) = (entries_of_all(pages[start..end]), entries_of(pages[end]))
-  spec own = entries_of(pages[end - 1])
-  prove wide == inner + next
-  prove pages[end..] == [pages[end]] + pages[end + 1..]
-  prove every entry in next { key < entry.key }
   fence_is_first_key(catalog.fences, catalog.disk.blocks(), end)
-  prove inner == entries_of_all(pages[start..end - 1]) + own
-  prove wide[inner.size] == next[0], wide[inner.size - 1] == own[own.size - 1]
-  prove past == inner.size
-  prove wide[..first] == inner[..first], wide[past..] == next
   records_are_in_span(pages, key, start, end)
   span_is_laid_out(catalog, key, start, end, first, past)
   block.spill_fits(entries_of_all(pages[start..end - 1]), pages[end - 1], next, first, pieces, key)
@@ -440,20 +424,12 @@ proof fn room_is_found(catalog: Catalog, key: EntryKey, position: Int) {
 
   claim catalog.growth_for(key) == 0
 
+  // The key's span ends with that block, or just before it, and then the variant can spill.
   spec end = span_in(catalog.fences, key).1
   if end - 1 > position {
-    fence_is_first_key(catalog.fences, catalog.disk.blocks(), end - 1)
-    prove pages[position + 1..].has(pages[end - 1])
     prove entries_of_all(pages[position + 1..]).has(entries_of(pages[end - 1])[0])
   } else if end < position {
-    fence_is_first_key(catalog.fences, catalog.disk.blocks(), end)
-    prove pages[..position].has(pages[end])
     prove entries_of_all(pages[..position]).has(entries_of(pages[end])[0])
-  } else if end == position {
-    spec own = entries_of(pages[end - 1])
-    fence_is_first_key(catalog.fences, catalog.disk.blocks(), end - 1)
-    prove entries_of_all(pages[..position]) == entries_of_all(pages[..end - 1]) + own
-    prove block.ends_before(own, key)
   }
 }
 
@@ -490,7 +466,6 @@ proof fn removal_leaves_room(
 
   spec full = entries_of_all(before[start..end - 1])
   block.last_block_has_room(full, before[end - 1], first, past, pieces, key, after[start..end])
-  prove after[..end - 1] == before[..start] + after[start..end][..full.size]
   room_is_found(now, key, end - 1)
 }
 

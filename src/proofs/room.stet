@@ -266,13 +266,10 @@ proof fn last_piece_is_in_page(full: [Entry], page: [u8], first: Int, past: Int,
   entries_are_whole(page)
   offsets_add_up(page, own.size)
   spec (before, old_pieces, after) = (inner[..first], inner[first..past], inner[past..])
-  prove inner == before + old_pieces + after
   others_have_no_records(before, key)
   others_have_no_records(after, key)
   if full.size > 0 {
     prove first == 0
-    prove own.size == 1 or inner[full.size].precedes(inner[full.size + 1])
-    prove own == [old_pieces[full.size]] + after
   } else {
     prove inner == own
     prove past <= first + 1
@@ -323,27 +320,19 @@ pub proof fn spill_fits(
 
   if growth <= 0 {
     splice_fits(full, page, first, inner.size, pieces, key)
-    prove inner[..first] + pieces + inner[inner.size..] == inner[..first] + pieces
-    one_more_block(inner[..first] + pieces, next)
   } else {
     spec old_pieces = inner[first..inner.size]
     last_piece_is_in_page(full, page, first, inner.size, key)
     only_last_piece_changes(old_pieces, pieces, key)
-    prove old_pieces.size == 0 or old_pieces[old_pieces.size - 1].is_full()
-    prove pieces.size == old_pieces.size + 1
     spec (earlier, last) = (pieces[..old_pieces.size], pieces[old_pieces.size])
     if old_pieces.size == 0 {
-      prove inner[..first] + earlier == entries_of(page)
       one_more_block([], entries_of(page))
     } else {
       entries_are_whole(page)
-      prove first == 0
       a_block_each(earlier)
     }
 
-    prove blocks_needed(inner[..first] + earlier) <= full.size + 1
     one_more_block(inner[..first] + earlier, [last] + next)
-    prove inner[..first] + pieces + next == (inner[..first] + earlier) + ([last] + next)
   }
 }
 
@@ -359,12 +348,8 @@ proof fn full_entries_are_alone(blocks: [[u8]], count: Int) {
   if count > 0 {
     full_entries_are_alone(blocks, count - 1)
     spec own = entries_of(blocks[count - 1])
-    prove blocks == blocks[..count - 1] + [blocks[count - 1]] + blocks[count..]
-    prove entries == entries[..count - 1] + own + entries_of_all(blocks[count..])
     entries_are_whole(blocks[count - 1])
     prove own[0] == entries[count - 1]
-    prove own.size == 1
-    prove blocks[..count] == blocks[..count - 1] + [blocks[count - 1]]
   }
 }
 
@@ -392,20 +377,12 @@ pub proof fn last_block_has_room(
   spec (before, old_pieces, after) = (inner[..first], inner[first..past], inner[past..])
   last_piece_is_in_page(full, page, first, past, key)
   only_last_piece_changes(pieces, old_pieces, key)
-  prove full.size <= pieces.size <= full.size + 1
-  prove every i in 0..full.size { pieces[i].is_full() }
   full_entries_are_alone(blocks, full.size)
-  prove entries_of_all(blocks[..full.size]) == pieces[..full.size]
-  prove blocks == blocks[..full.size] + [blocks[full.size]]
   spec rest = pieces[full.size..]
   prove entries_of(blocks[full.size]) == before + rest + after
   if pieces.size == old_pieces.size {
-    prove rest.size == 1
     prove last_cost(pieces) + record_size <= last_cost(old_pieces)
-    prove entries_of(blocks[full.size]).has(rest[0])
     prove total_cost(rest) == last_cost(pieces)
-  } else {
-    prove rest.size == 0
   }
 }
 

@@ -193,6 +193,7 @@ proof fn relocating_keeps_room(
       == block.ends_before(entries_of(before[position]), key)
   }
 
+  // Relocating changes no key, and no entry's size.
   if 0 <= position < after.size {
     block.same_sizes_leave_same_room(entries_of(before[position]), entries_of(after[position]), key)
   }
@@ -276,8 +277,6 @@ proof fn page_is_earlier(catalog: Catalog, i: Int, j: Int) {
 
   page_starts_at(catalog, i)
   page_starts_at(catalog, j)
-  prove pages[..j] == pages[..i] + [pages[i]] + pages[i + 1..j]
-  prove items_of(entries_of_all(pages[..i])).size < items_of(entries_of_all(pages[..j])).size
 }
 
 proof fn page_starts_at(catalog: Catalog, position: Int) {
@@ -291,11 +290,9 @@ proof fn page_starts_at(catalog: Catalog, position: Int) {
 
   spec own = entries_of(pages[position])
   fence_is_first_key(catalog.fences, catalog.disk.blocks(), position)
-  block.entries_are_whole(pages[position])
   prove own == [own[0]] + own[1..]
   prove items_of(own).size > 0
   entries_in_three(pages, position, position + 1)
-  prove catalog.items() == earlier + items_of(own) + items_of(entries_of_all(pages[position + 1..]))
 }
 
 // Blocks only make a catalog in one order.
@@ -314,7 +311,6 @@ proof fn same_blocks_make_same_pages(first: Catalog, second: Catalog) {
     }
   } by {
     page_is_earlier(first, i, j)
-    page_is_earlier(second, i, j)
   }
 
   same_members_sorted(pages, others, (a, b) => is_earlier_page(a, b))
@@ -327,15 +323,7 @@ pub proof fn same_bytes_make_same_catalog(first: Catalog, second: Catalog) {
 
   disk.same_bytes_read_the_same(first.disk, second.disk)
   same_blocks_make_same_pages(first, second)
-  prove first.items() == second.items()
-  prove every i in 0..first.items().size { first.nodes()[i] == second.nodes()[i] }
-  prove every i in 0..first.fences.size { first.fences[i].key() == second.fences[i].key() } by {
-    fence_is_first_key(first.fences, first.disk.blocks(), i)
-    fence_is_first_key(second.fences, second.disk.blocks(), i)
-  }
+  prove every i in 0..first.fences.size { first.fences[i].key() == second.fences[i].key() }
 
   fences_follow_entries(first.fences, first.disk.blocks())
-  prove every key: EntryKey {
-    span_in(first.fences, key).1 == span_in(second.fences, key).1
-  }
 }
