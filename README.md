@@ -97,7 +97,7 @@ The claims are on the calls in variantfs.stet, with laws that compare calls in s
 - A change that's refused leaves the volume exactly as it was.
 - An add at a vacant exact path succeeds if there's room for its contents and one block, and for a directory, an id is left. `replace_file` succeeds just when the file exists and there's room for its growth, `remove` just when it names a file or an empty directory, and `resize` just when what's in use fits.
 - That room, `free_bytes()`, is the capacity less the header, the directory blocks and the files' contents. Only `resize` changes the capacity.
-- Straight after a removal, a file can be added back with contents no larger, and a directory if an id is left. That holds too if the volume is saved in between and `mount` accepts the image.
+- Straight after a removal, a file can be added back with contents no larger, and adding a directory back can only fail with `:out_of_ids`. That holds too if the volume is saved in between and `mount` accepts the image.
 
 **Trimming**
 - For each context of the fleet, every path leads to the same variant and contents in the trimmed volume, or is refused for the same reason.
@@ -117,6 +117,7 @@ The proofs rely on the claims of Stet's own library, and on memory not running o
 - That a parsed label has the parts that its text names, and printing labels. The other proofs start from the labels that `Label.parse` gives.
 - That `mount` accepts every image that `to_image` makes.
 - That `mount` refuses a damaged image. It checks a CRC on every call, that every directory can be reached, and that the header's padding and the free space are zeros. That doesn't show who made an image, so sign one that crosses an untrusted network.
+- That a mounted volume has directory ids left, unless its image uses the highest.
 - That trimming keeps nothing that the fleet doesn't get.
 - That an image holds nothing of what was removed, replaced or trimmed away.
 - That directory blocks stay half full on average, and that a call on one path doesn't go through a whole directory unless it lists it or compacts the volume.
