@@ -10,12 +10,17 @@ None.
 4. A listing shows exactly the names that I can open.
 5. Trimming never changes what a retained context reads.
 6. A file reads back as it was written, whatever happens to other files, and a damaged image is refused.
-7. Each step of a path takes one directory read, unless that name's variants don't fit in one block.
+7. Each step of a path takes one directory read, unless that name's variants don't fit in one block. 191 always fit, with or without regions.
 8. I can always undo a removal straight away, by adding back what I removed. The one exception is a directory for which no id is left.
+9. I never open or list a variant for a region that isn't in my preferences, and never pass through such a directory.
+10. Where none of a name's variants has a region, I get just what I'd get with the regions left out of my preferences, as I did before there were regions.
+11. Only equal labels tie, and every region reads back as written after saving and mounting.
+12. An image from before regions still mounts, and gives the same answers. A volume that holds no region saves in that format, whatever it held before. The release from before regions refuses an image that has any.
 
 ## Other rules
 - A language is 2 or 3 letters and a script is 4, in either case. They aren't checked against a registry, and no script is inferred from a language. A screen's sides are 1 to 65,535 pixels, and are never rotated.
-- A language has no region for now, so `pt-BR` is refused rather than read as `pt`.
+- A stated region is the region alone, in either case, with no `-` or white space around it. Any other text fails with a `BadLabel` that holds it.
+- `mount` refuses an image with a region that no label could have, as `:bad_blocks`.
 - A context made from an empty list asks for `*`. Parsing an empty text is refused.
 - A name is 1 to 255 bytes of UTF-8, has no `/` or `;`, and isn't `.` or `..`. Names are compared, and listed, by their bytes.
 - A path may start with a slash. A doubled or trailing slash is refused.
