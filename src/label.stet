@@ -4,15 +4,18 @@
 must only panic explicitly
 
 // A code holds its letters in ASCII from the top byte down, so codes sort alphabetically. A part
-// that's left out is 0. So is the last byte of a language, where a record keeps its kind.
+// that's left out is 0. So is the last byte of a language's code, where a record keeps its kind.
 pub type Label {
   internal language: u32 = 0,
-  internal script: u32 = 0,
+  internal script: Script = 0,
   internal width: u16 = 0,
   internal height: u16 = 0,
 } where language % 256 == 0
 
 pub Label is Equal, Ordered
+
+// A script's code with only the low five bits of each letter, which number them from 1 to 26.
+pub type Script = u32 where it < 1 << 20
 
 pub type Pixels = Int where 1 <= it <= 65_535
 
@@ -60,7 +63,7 @@ fn parse_lower_case(text: Str) -> Label? {
   (language, script) = locale.cut('-')
   var label = Label {}
   if language != "*" { label.language = try parse_code(language, 2, 3) }
-  if script is some(letters) { label.script = try parse_code(letters, 4, 4) }
+  if script is some(letters) { label.script = script_of_code(try parse_code(letters, 4, 4)) }
   if screen is some(size) {
     (width, height) = size.cut('x')
     label.width = try parse_pixels(width)
@@ -81,6 +84,21 @@ fn parse_code(letters: [u8], shortest: Int, longest: Int) -> u32? {
   padded.load_be32(0)
 }
 
+pub fn script_of_code(code: u32) -> Script {
+  ((code >> 9) & (31 << 15)) | ((code >> 6) & (31 << 10)) | ((code >> 3) & (31 << 5)) | (code & 31)
+}
+
+pub fn code_of_script(script: Script) -> u32 {
+  claim script_of_code(result) == script
+
+  if script == 0 { return 0 }
+  0x6060_6060
+    | ((script & (31 << 15)) << 9)
+    | ((script & (31 << 10)) << 6)
+    | ((script & (31 << 5)) << 3)
+    | (script & 31)
+}
+
 fn parse_pixels(digits: Str) -> u16? { u16(try Pixels.of(try digits.parse_digits(10))) }
 
 fn code_letters(code: u32) -> List<u8> { code.be_bytes().filter(letter => letter != 0) }
@@ -88,7 +106,7 @@ fn code_letters(code: u32) -> List<u8> { code.be_bytes().filter(letter => letter
 Label is Shown {
   fn text(self) -> Text {
     var text: Text = if @language == 0 { "*" } else { code_letters(@language).utf8_lossy() }
-    script = code_letters(@script)
+    script = code_letters(code_of_script(@script))
     if not script.is_empty() {
       text.add("-{script[..1].upper_ascii().utf8_lossy()}{script[1..].utf8_lossy()}")
     }

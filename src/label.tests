@@ -8,6 +8,13 @@ test "spellings of one label are equal" {
   expect Label.parse("*") == Label.neutral()
 }
 
+test "scripts sort alphabetically" {
+  labels = ["*", "*-Aaaa", "*-Aaaz", "*-Aaba", "*-Azzz", "*-Baaa", "*-Zzzz", "aa"].map(
+    text => Label.parse(text)
+  )
+  expect labels.is_sorted()
+}
+
 test "a bad language or script is refused" {
   text = each("", "f", "fren", "f1", "é", " fr", "fr-", "-Latn", "pt-BR", "sr-Latn-RS", "**")
   expect Label.parse(text) fails BadLabel { .. }

@@ -10,7 +10,7 @@
 must only panic explicitly
 
 import ./disk { Extent }
-import ./label { Label }
+import ./label { Label, code_of_script, script_of_code }
 
 pub const record_size = 20
 pub const root: DirectoryId = 0
@@ -178,7 +178,7 @@ fn label_of(record: [u8]) -> Label {
 
   Label {
     language: record.load_be32(0) & 0xffff_ff00,
-    script: record.load_be32(4),
+    script: script_of_code(record.load_be32(4)),
     width: record.load_be16(8),
     height: record.load_be16(10),
   }
@@ -208,7 +208,7 @@ fn to_record(variant: Variant) -> [u8; record_size] {
 
   var record = [u8(0); record_size]
   record.store_be32(0, variant.label.language)
-  record.store_be32(4, variant.label.script)
+  record.store_be32(4, code_of_script(variant.label.script))
   record.store_be16(8, variant.label.width)
   record.store_be16(10, variant.label.height)
   match variant.target {

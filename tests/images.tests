@@ -107,6 +107,18 @@ test "a forged image can't bring in a language or a script that isn't letters" {
   expect Volume.mount(with_forged_record("sr\0f", each(2, 7), "_")) fails :bad_blocks
 }
 
+test "a forged script is refused unless it's four letters in lower case" {
+  offset = each(4..8)
+  for byte in 0..256 {
+    image = with_forged_record("sr\0f", offset, [u8(byte)])
+    if u8(byte) is 'a'..='z' {
+      expect Volume.mount(image).to_image() == image
+    } else {
+      expect Volume.mount(image) fails :bad_blocks
+    }
+  }
+}
+
 test "an image with bytes in its padding is refused" {
   image = volume_of(["pin"]).to_image()
   expect Volume.mount(forged(image, 100, "4111111111111111")) fails :not_an_image
