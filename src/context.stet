@@ -47,7 +47,7 @@ pub fn Context.on_screen(self, width: Pixels, height: Pixels) -> Context {
   claim result.preferences.size == @preferences.size
   claim every i, wish in @preferences {
     given = result.preferences[i]
-    (given.language, given.script) == (wish.language, wish.script)
+    (given.language, given.script, given.region) == (wish.language, wish.script, wish.region)
       and if wish.width == 0 {
         given.width == width and given.height == height
       } else {
@@ -72,6 +72,7 @@ pub fn Context.on_screen(self, width: Pixels, height: Pixels) -> Context {
 pub fn fits(label: Label, preference: Label) -> Bool {
   (label.language == 0 or label.language == preference.language)
     and (label.script == 0 or label.script == preference.script)
+    and (label.region == 0 or label.region == preference.region)
     and label.width <= preference.width
     and label.height <= preference.height
 }
@@ -84,6 +85,7 @@ pub data Rank {
   // Minus the position of the first preference that the label fits.
   priority: Int,
   has_script: Bool,
+  has_region: Bool,
   area: Int,
   width: u16,
   height: u16,
@@ -107,6 +109,7 @@ pub fn rank(context: Context, label: Label) -> Rank? {
     language_priority: -language_position,
     priority: -position,
     has_script: label.script != 0,
+    has_region: label.region != 0,
     area: Int(label.width) * label.height,
     width: label.width,
     height: label.height,

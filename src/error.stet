@@ -2,7 +2,7 @@
 
 pub table Reason  | message: Str {
   bad_name        | "a name is 1 to 255 bytes with no ;, and isn't . or .."
-  bad_label       | "what follows a ; has to be a label, such as fr, sr-Latn or *@320x240"
+  bad_label       | "what follows a ; has to be a label, such as fr, pt-BR, sr-Latn or *@320x240"
   missing         | "no such variant"
   not_a_directory | "a file was found where a directory is needed"
   is_a_directory  | "it's a directory"

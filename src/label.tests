@@ -16,11 +16,30 @@ test "scripts sort alphabetically" {
 }
 
 test "a bad language or script is refused" {
-  text = each("", "f", "fren", "f1", "é", " fr", "fr-", "-Latn", "pt-BR", "sr-Latn-RS", "**")
+  text = each("", "f", "fren", "f1", "é", " fr", "fr-", "-Latn", "sr-Lat", "sr-Lat-RS", "**")
   expect Label.parse(text) fails BadLabel { .. }
 }
 
-test "each place in a language or a script takes the ASCII letters, and no other character" {
+test "a region prints in capitals, with its leading zeros" {
+  labels =
+    ["PT-br", "es-419", "en-001", "ZH-hant-tw@320x240", "*-ch"].map(text => Label.parse(text))
+  expect "{labels}" == "[pt-BR, es-419, en-001, zh-Hant-TW@320x240, *-CH]"
+}
+
+test "each place in a region of digits takes the ASCII digits, and no other character" {
+  (before, after) = each(("es-", "19"), ("es-4", "9"), ("es-Latn-41", ""))
+  for number in 0..0x2200 {
+    character = try Char.of(u32(number))
+    text = "{before}{character}{after}"
+    if character is '0'..='9' {
+      expect "{Label.parse(text)}" == text
+    } else {
+      expect Label.parse(text) fails BadLabel { .. }
+    }
+  }
+}
+
+test "each place in a language, a script or a region takes the ASCII letters, and nothing else" {
   (before, after) = each(
     ("", "r"),
     ("f", ""),
@@ -31,6 +50,8 @@ test "each place in a language or a script takes the ASCII letters, and no other
     ("sr-L", "tn"),
     ("sr-La", "n"),
     ("sr-Lat", ""),
+    ("pt-", "R"),
+    ("sr-Latn-R", ""),
   )
 
   // These go past the Kelvin sign, whose lower case in Unicode is k.
@@ -52,7 +73,15 @@ test "a bad screen size is refused" {
 
 type Letter = u8 where 'a' <= it <= 'z'
 
-data Parts { language: ([Letter; 2], Letter?)?, script: [Letter; 4]?, screen: (Pixels, Pixels)? }
+type Digit = u8 where '0' <= it <= '9'
+type RegionParts = letters([Letter; 2]) | digits([Digit; 3])
+
+data Parts {
+  language: ([Letter; 2], Letter?)?,
+  script: [Letter; 4]?,
+  region: RegionParts?,
+  screen: (Pixels, Pixels)?,
+}
 
 fn word(letters: [Letter]) -> Text { letters.map(letter => u8(letter)).utf8_lossy() }
 
@@ -63,6 +92,8 @@ fn Parts.spelled(self) -> Text {
     text.add("-{word(letters[..1]).upper_ascii()}{word(letters[1..])}")
   }
 
+  if @region is some(:letters(letters)) { text.add("-{word(letters).upper_ascii()}") }
+  if @region is some(:digits(digits)) { text.add("-{digits.map(digit => u8(digit)).utf8_lossy()}") }
   if @screen is some((width, height)) { text.add("@{width}x{height}") }
   text
 }
@@ -74,7 +105,8 @@ test "every label prints as it was written, and has just the parts that it names
   expect "{label}" == text and Label.parse(text.upper_ascii()) == label
   expect (label.language == 0) == (parts.language is none)
   expect (label.script == 0) == (parts.script is none)
+  expect (label.region == 0) == (parts.region is none)
   expect label.width == (parts.screen?.0 else 0) and label.height == (parts.screen?.1 else 0)
 }
 
-expect "{BadLabel { text: "pt-BR" }}".starts_with("\"pt-BR\" isn't a label")
+expect "{BadLabel { text: "pt_BR" }}".starts_with("\"pt_BR\" isn't a label")

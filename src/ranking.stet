@@ -9,6 +9,7 @@ import ./label { Label }
 pub spec fn suits(label: Label, preference: Label) -> Bool {
   if label.language != 0 and label.language != preference.language { return false }
   if label.script != 0 and label.script != preference.script { return false }
+  if label.region != 0 and label.region != preference.region { return false }
   label.width <= preference.width and label.height <= preference.height
 }
 
@@ -37,6 +38,8 @@ pub spec fn beats(context: Context, label: Label, rival: Label) -> Bool {
     first_suited(context, label) < first_suited(context, rival)
   } else if (label.script == 0) != (rival.script == 0) {
     rival.script == 0
+  } else if (label.region == 0) != (rival.region == 0) {
+    rival.region == 0
   } else if pixels(label) != pixels(rival) {
     pixels(label) > pixels(rival)
   } else {

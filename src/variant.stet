@@ -6,6 +6,11 @@
 //   4 bytes  the script, in lower case
 //   4 bytes  the screen's width and then its height
 //   8 bytes  a file's distance from the end of the disk and its size, or a directory's id and zeros
+//
+// A label with a region takes no more room. Its kind is 'F' or 'D', and the next 4 bytes hold the
+// script in 20 bits and then the region in 12, as src/label.stet numbers them. So an image with no
+// regions is just as it was before there were any, and that release refuses an image that has some,
+// since it only mounts the kinds that it writes.
 
 must only panic explicitly
 
@@ -176,9 +181,12 @@ pub fn variant_at(records: [u8], position: Int) -> Variant {
 fn label_of(record: [u8]) -> Label {
   require record.size == record_size
 
+  has_region = record[3] is 'F' | 'D'
+  word = record.load_be32(4)
   Label {
     language: record.load_be32(0) & 0xffff_ff00,
-    script: script_of_code(record.load_be32(4)),
+    script: if has_region { word >> 12 } else { script_of_code(word) },
+    region: if has_region { u16(word & 0xfff) } else { 0 },
     width: record.load_be16(8),
     height: record.load_be16(10),
   }
@@ -187,7 +195,7 @@ fn label_of(record: [u8]) -> Label {
 fn from_record(record: [u8]) -> Variant {
   require record.size == record_size
 
-  target: Target = if record[3] == 'd' {
+  target: Target = if record[3] is 'd' | 'D' {
     :directory(record.load_be32(12))
   } else {
     :file(Extent { distance: record.load_be32(12), size: record.load_be32(16) })
@@ -206,19 +214,24 @@ fn to_record(variant: Variant) -> [u8; record_size] {
   claim from_record(result) == variant
   claim variants_in(result) == [variant]
 
+  label = variant.label
+  has_region = label.region != 0
   var record = [u8(0); record_size]
-  record.store_be32(0, variant.label.language)
-  record.store_be32(4, code_of_script(variant.label.script))
-  record.store_be16(8, variant.label.width)
-  record.store_be16(10, variant.label.height)
+  record.store_be32(0, label.language)
+  record.store_be32(
+    4,
+    if has_region { (label.script << 12) | label.region } else { code_of_script(label.script) },
+  )
+  record.store_be16(8, label.width)
+  record.store_be16(10, label.height)
   match variant.target {
     :file(extent) => {
-      record[3] = 'f'
+      record[3] = if has_region { 'F' } else { 'f' }
       record.store_be32(12, extent.distance)
       record.store_be32(16, extent.size)
     }
     :directory(id) => {
-      record[3] = 'd'
+      record[3] = if has_region { 'D' } else { 'd' }
       record.store_be32(12, id)
     }
   }

@@ -119,6 +119,29 @@ test "a forged script is refused unless it's four letters in lower case" {
   }
 }
 
+test "a forged image can't bring in a region that no label could have" {
+  var volume = Volume.new(2 * 4096)
+  volume.add_file("pin;{each("fr", "fr-Latn")}-CA", "")
+  image = volume.to_image()
+  at = try image.find_bytes("fr\0F") + 6
+  for number in 0..1 << 12 {
+    changed = forged(image, at, ((image.load_be16(at) & 0xf000) | u16(number)).be_bytes())
+    if 1 <= number <= 1676 {
+      expect Volume.mount(changed).to_image() == changed
+    } else {
+      expect Volume.mount(changed) fails :bad_blocks
+    }
+  }
+}
+
+test "a forged image can't bring in a script that isn't letters beside a region" {
+  image = volume_of(["pin;sr-Latn-RS"]).to_image()
+  at = try image.find_bytes("sr\0F") + 4
+  (shift, number) = (each(12, 17, 22, 27), u32(each(0, 27, 31)))
+  word = (image.load_be32(at) & ~(u32(31) << shift)) | (number << shift)
+  expect Volume.mount(forged(image, at, word.be_bytes())) fails :bad_blocks
+}
+
 test "an image with bytes in its padding is refused" {
   image = volume_of(["pin"]).to_image()
   expect Volume.mount(forged(image, 100, "4111111111111111")) fails :not_an_image
