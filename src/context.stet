@@ -2,7 +2,7 @@
 
 must only panic explicitly
 
-import ./label { BadLabel, Label, Pixels }
+import ./label { BadLabel, Label, Pixels, Region }
 import ./ranking { accepts, beats }
 
 // A caller's preferences, with the most wanted first.
@@ -77,15 +77,44 @@ pub fn fits(label: Label, preference: Label) -> Bool {
     and label.height <= preference.height
 }
 
+// Neighbors that are equal apart from their regions form a run.
+fn share_a_run(first: Label, second: Label) -> Bool {
+  Label { ..first, region: second.region } == second
+}
+
+// Returns the position at which a preference's run starts.
+fn start_of_run(preferences: [Label], position: Int) -> Int {
+  require 0 <= position < preferences.size
+
+  var start = position
+  while start > 0 and share_a_run(preferences[start - 1], preferences[position]) { start -= 1 }
+  start
+}
+
+// Returns the position at which a run first has this region, or else the one just after the run.
+fn place_in_run(preferences: [Label], start: Int, region: Region) -> Int {
+  require 0 <= start < preferences.size
+
+  var place = start
+  while place < preferences.size
+      and preferences[place].region != region
+      and share_a_run(preferences[place], preferences[start]) {
+    place += 1
+  }
+
+  place
+}
+
 // The greater rank wins, and each field only counts when those above it are equal.
 pub data Rank {
   // For a label with a language, this is its priority. The others come where the caller first lists
   // the language `*`, or else last, so that they don't hide the caller's second language.
   language_priority: Int,
-  // Minus the position of the first preference that the label fits.
+  // Minus the position at which the first run that the label fits starts.
   priority: Int,
   has_script: Bool,
-  has_region: Bool,
+  // Minus the place of the label's region in that run.
+  region_priority: Int,
   area: Int,
   width: u16,
   height: u16,
@@ -99,17 +128,18 @@ pub fn rank(context: Context, label: Label) -> Rank? {
 
   preferences = context.preferences
   position = try preferences.find_where(preference => fits(label, preference))
+  start = start_of_run(preferences, position)
   language_position = if label.language != 0 {
-    position
+    start
   } else {
     preferences.find_where(preference => preference.language == 0) else preferences.size
   }
 
   Rank {
     language_priority: -language_position,
-    priority: -position,
+    priority: -start,
     has_script: label.script != 0,
-    has_region: label.region != 0,
+    region_priority: -place_in_run(preferences, start, label.region),
     area: Int(label.width) * label.height,
     width: label.width,
     height: label.height,

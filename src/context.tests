@@ -45,6 +45,26 @@ test "the largest picture that fits the screen wins, and then the widest" {
   expect chosen("fr", "fr@128x64") == "nothing"
 }
 
+test "within a run, a script counts before the order of regions" {
+  expect chosen("zh-Hant-HK, zh-Hant-TW", "zh-HK zh-Hant-TW") == "zh-Hant-TW"
+  expect chosen("zh-Hant-HK, zh-TW", "zh-HK zh-Hant-TW") == "zh-HK"
+  expect chosen("zh-HK, zh-Hant-TW", "zh zh-Hant-TW") == "zh"
+}
+
+test "a region that's repeated comes at its first place, and no region may come between" {
+  expect chosen("es-MX, es-419, es-MX", "es-419 es-MX") == "es-MX"
+  expect chosen("es-AR, es, es-MX, es", "es es-MX") == "es"
+  expect chosen("es-AR, es-MX, en, es", "es es-MX") == "es-MX"
+  expect chosen("en, es-AR, es-MX", "es es-MX") == "es-MX"
+}
+
+test "a region doesn't put a variant with no language ahead of a language, or of an earlier run" {
+  expect chosen("fr-CH, en", "*-CH en") == "en"
+  expect chosen("*-CH, en", "*-CH en") == "*-CH"
+  expect chosen("fr, *-CH", "* *-CH") == "*"
+  expect chosen("fr-FR, fr-CH", "* *-CH") == "*-CH"
+}
+
 test "on_screen caps each side of every preference, and keeps those that become equal" {
   context = Context.parse("fr, fr@480x800, sr-Latn@480x200, *@128x64").on_screen(320, 240)
   expect "{context.preferences}" == "[fr@320x240, fr@320x240, sr-Latn@320x200, *@128x64]"

@@ -21,10 +21,39 @@ spec fn first_suited(context: Context, label: Label) -> Int {
   context.preferences.find_where(wish => suits(label, wish)) else context.preferences.size
 }
 
+spec fn are_alike(a: Label, b: Label) -> Bool {
+  a.language == b.language and a.script == b.script and a.width == b.width and a.height == b.height
+}
+
+// A run is known by where it starts, which is after the last earlier preference that's unlike it.
+spec fn run_of(context: Context, position: Int) -> Int {
+  wish = context.preferences.get(position) else return context.preferences.size
+  1 + (context.preferences[..position].find_last_where(other => not are_alike(other, wish)) else -1)
+}
+
+spec fn first_run(context: Context, label: Label) -> Int {
+  run_of(context, first_suited(context, label))
+}
+
+spec fn wishes_in(context: Context, run: Int) -> [Label] {
+  first = context.preferences.get(run) else return []
+  rest = context.preferences[run..]
+  rest[..rest.find_where(wish => not are_alike(wish, first)) else rest.size]
+}
+
+// A variant with no region comes where its run first has no region, or else last.
+spec fn region_turn(context: Context, label: Label) -> Int {
+  wishes = wishes_in(context, first_run(context, label))
+  wishes.find_where(wish => wish.region == label.region) else wishes.size
+}
+
 // A variant with no language comes where the caller lists `*`, or else last.
 spec fn turn(context: Context, label: Label) -> Int {
-  if label.language != 0 { return first_suited(context, label) }
-  context.preferences.find_where(wish => wish.language == 0) else context.preferences.size
+  if label.language != 0 { return first_run(context, label) }
+  run_of(
+    context,
+    context.preferences.find_where(wish => wish.language == 0) else context.preferences.size,
+  )
 }
 
 spec fn pixels(label: Label) -> Int { Int(label.width) * label.height }
@@ -34,12 +63,12 @@ pub spec fn beats(context: Context, label: Label, rival: Label) -> Bool {
   if not accepts(context, rival) { return true }
   if turn(context, label) != turn(context, rival) {
     turn(context, label) < turn(context, rival)
-  } else if first_suited(context, label) != first_suited(context, rival) {
-    first_suited(context, label) < first_suited(context, rival)
+  } else if first_run(context, label) != first_run(context, rival) {
+    first_run(context, label) < first_run(context, rival)
   } else if (label.script == 0) != (rival.script == 0) {
     rival.script == 0
-  } else if (label.region == 0) != (rival.region == 0) {
-    rival.region == 0
+  } else if region_turn(context, label) != region_turn(context, rival) {
+    region_turn(context, label) < region_turn(context, rival)
   } else if pixels(label) != pixels(rival) {
     pixels(label) > pixels(rival)
   } else {

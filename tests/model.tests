@@ -3,7 +3,14 @@
 import random
 import variantfs { Context, Error, Reason, Volume }
 
-data Tag { language: Text = "*", script: Text = "", width: Int = 0, height: Int = 0 }
+data Tag {
+  language: Text = "*",
+  script: Text = "",
+  region: Text = "",
+  width: Int = 0,
+  height: Int = 0,
+}
+
 data Step { name: Text, tag: Tag }
 
 // A directory has no contents.
@@ -14,7 +21,7 @@ data Node { parent: List<Step>, step: Step, contents: Text? }
 type Model { names: List<Text>, contents_room: Int?, nodes: List<Node> = [] }
 
 fn Tag.spelled(self) -> Text {
-  "{@language}{@script}{if @width == 0 { "" } else { "@{@width}x{@height}" }}"
+  "{@language}{@script}{@region}{if @width == 0 { "" } else { "@{@width}x{@height}" }}"
 }
 
 fn Node.steps(self) -> List<Step> { @parent + [@step] }
@@ -23,18 +30,30 @@ fn Node.path(self) -> Text {
   @steps().map(step => "{step.name};{step.tag.spelled()}").join("/")
 }
 
-fn Model.best(self, preferences: [Tag], parent: [Step], name: Str) -> Node? {
-  variants = @nodes.filter(node => node.step.name == name and node.parent == parent)
-  for preference in preferences + [Tag {}] {
-    attempts: List<Tag> = if preference.language == "*" {
-      preferences.map(tag => Tag { ..tag, language: "*" })
-    } else {
-      [preference]
+fn runs_of(preferences: [Tag]) -> List<List<Tag>> {
+  var runs = List<List<Tag>>()
+  for i, tag in preferences {
+    if i == 0 or Tag { ..preferences[i - 1], region: "" } != Tag { ..tag, region: "" } {
+      runs.push([])
     }
 
+    runs[runs.size - 1].push(tag)
+  }
+
+  runs
+}
+
+fn Model.best(self, preferences: [Tag], parent: [Step], name: Str) -> Node? {
+  variants = @nodes.filter(node => node.step.name == name and node.parent == parent)
+  runs = runs_of(preferences)
+  for run in runs + runs_of([Tag {}]) {
+    language = run[0].language
+    attempts: List<List<Tag>> = if language == "*" { runs } else { [run] }
     for attempt in attempts {
-      for script in [attempt.script, ""] {
-        if largest_for(variants, Tag { ..attempt, script }) is some(node) { return node }
+      for script in [attempt[0].script, ""] {
+        for tag in attempt + [Tag { ..attempt[0], region: "" }] {
+          if largest_for(variants, Tag { ..tag, language, script }) is some(node) { return node }
+        }
       }
     }
   }
@@ -45,7 +64,7 @@ fn Model.best(self, preferences: [Tag], parent: [Step], name: Str) -> Node? {
 fn largest_for(variants: [Node], wanted: Tag) -> Node? {
   suitable = variants.filter(node => {
     tag = node.step.tag
-    (tag.language, tag.script) == (wanted.language, wanted.script)
+    (tag.language, tag.script, tag.region) == (wanted.language, wanted.script, wanted.region)
       and tag.width <= wanted.width
       and tag.height <= wanted.height
   })
@@ -88,18 +107,30 @@ fn context_of(preferences: [Tag]) -> Context {
   Context.parse(preferences.map(tag => tag.spelled()).join(","))
 }
 
+fn random_region(edit rng: random.Rng) -> Text { ["", "", "", "-150", "-BA", "-RS"][rng.below(6)] }
+
 fn random_tag(edit rng: random.Rng) -> Tag {
   (width, height) = [(0, 0), (0, 0), (0, 0), (2, 3), (3, 2), (4, 1), (4, 4)][rng.below(7)]
   Tag {
     language: ["*", "sr", "uz"][rng.below(3)],
     script: ["", "", "-Latn", "-Cyrl"][rng.below(4)],
+    region: random_region(edit rng),
     width,
     height,
   }
 }
 
+// One to three runs, each of one to three preferences.
 fn random_preferences(edit rng: random.Rng) -> List<Tag> {
-  List.filled_by(1 + rng.below(3), _ => random_tag(edit rng))
+  var preferences = List<Tag>()
+  for _ in 0..1 + rng.below(3) {
+    tag = random_tag(edit rng)
+    for _ in 0..1 + rng.below(3) {
+      preferences.push(Tag { ..tag, region: random_region(edit rng) })
+    }
+  }
+
+  preferences
 }
 
 fn Model.random_node(self, edit rng: random.Rng) -> Node {
@@ -206,6 +237,21 @@ test "every caller opens and lists what the model says" (seed: u64) {
   }
 }
 
+// Here the variants are close enough that every rule of the ranking gets to decide.
+test "a name's variants are opened in the model's order, as the best is removed" (seed: u64) {
+  var rng = random.new(seed), volume = Volume.new(2 * 4096)
+  var model = Model { names: ["a"], contents_room: 0 }
+  for _ in 0..80 {
+    step = Step { name: "a", tag: random_tag(edit rng) }
+    model.add(edit volume, Node { parent: [], step, contents: "" })
+  }
+
+  preferences = random_preferences(edit rng)
+  while model.expect_same_view(volume, preferences).first() is some(path) {
+    model.remove(edit volume, try model.nodes.find_where(node => node.path() == path))
+  }
+}
+
 fn exact_paths(volume: Volume, directory: Str = "") -> List<Text> {
   var paths = List<Text>()
   for listed in volume.list_variants(directory) {
@@ -238,7 +284,12 @@ fn long_names() -> List<Text> {
 
 // Each width is another label, and these sort among the ones that `random_tag` draws.
 fn crowd_tag(width: Int) -> Tag {
-  Tag { language: ["*", "sr", "uz"][width % 3], width, height: 1 }
+  Tag {
+    language: ["*", "sr", "uz"][width % 3],
+    region: ["", "", "-150", "-RS"][width % 4],
+    width,
+    height: 1,
+  }
 }
 
 // Gives one name about as many variants as fill one block or two.

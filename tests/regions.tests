@@ -44,6 +44,25 @@ test "a variant with a region only fits that region, and one with none fits any"
   expect opened(volume, "pt-AO, pt-PT, en", "pin") == "pt-PT"
 }
 
+test "neighbors that differ only in region are one run, in which the first region wins" {
+  volume = volume_of(["pin;en", "pin;es", "pin;es-419", "pin;es-ES"])
+  for preferences in ["es-MX, es-419, es", "es-MX, es-419"] {
+    expect opened(volume, preferences, "pin") == "es-419"
+  }
+
+  for preferences in ["es-MX", "es-MX, es, es-419", "es-MX, en, es-419"] {
+    expect opened(volume, preferences, "pin") == "es"
+  }
+}
+
+test "stating a screen can make two runs one" {
+  volume = volume_of(["pin;en", "pin;es", "pin;es-419", "pin;es-ES"])
+  context = Context.parse("es-MX@480x800, es-419@320x240")
+  expect volume.read(context, "pin") == "pin;es"
+  expect "{context.on_screen(128, 64).preferences}" == "[es-MX@128x64, es-419@128x64]"
+  expect volume.read(context.on_screen(128, 64), "pin") == "pin;es-419"
+}
+
 test "a script counts before a region, and a region before a screen" {
   volume = volume_of(["pin;zh-Hant", "pin;zh-TW", "pin;zh@320x240"])
   expect opened(volume, "zh-Hant-TW@320x240", "pin") == "zh-Hant"
