@@ -2,7 +2,7 @@
 
 must only panic explicitly
 
-import ./label { BadLabel, Label, Pixels, Region }
+import ./label { BadLabel, Label, Pixels, Region, is_region, region_named }
 import ./ranking { accepts, beats }
 
 // A caller's preferences, with the most wanted first.
@@ -66,6 +66,27 @@ pub fn Context.on_screen(self, width: Pixels, height: Pixels) -> Context {
       height: min(preference.height, u16(height)),
     }
   }))
+}
+
+// States the caller's own region, such as "CH" or "419". Each preference that doesn't have it gets
+// a copy that does, just before it.
+pub fn Context.in_region(self, text: Str) -> Context fails BadLabel {
+  claim never panics
+  claim succeeds == is_region(text.lower_ascii())
+  claim if succeeds and region_named(text) returns region {
+    result.preferences == @preferences.flat_map(wish => {
+      if wish.region == region { [wish] } else { [Label { ..wish, region }, wish] }
+    })
+  }
+
+  region = region_named(text)
+  var preferences = List<Label>()
+  for preference in @preferences {
+    if preference.region != region { preferences.push(Label { ..preference, region }) }
+    preferences.push(preference)
+  }
+
+  Context { preferences }
 }
 
 // Whether a preference offers everything that a variant's label names.

@@ -31,7 +31,8 @@ pub data BadLabel { text: Text }
 
 BadLabel is Shown {
   fn text(self) -> Text {
-    "\"{@text}\" isn't a label, such as fr, pt-BR, es-419, sr-Latn@320x240, *-Cyrl, *@128x64 or *"
+    "\"{@text}\" isn't a label, such as fr, pt-BR, sr-Latn@320x240, *-Cyrl, *@128x64 or *, "
+      + "or was stated as a region and isn't one, such as CH or 419"
   }
 }
 
@@ -43,6 +44,14 @@ pub fn Label.parse(text: Str) -> Label fails BadLabel {
   claim succeeds == is_label(text.lower_ascii())
 
   parse_lower_case(text.lower_ascii()) else fail BadLabel { text }
+}
+
+// Reads a region by itself, in either case.
+pub fn region_named(text: Str) -> Region fails BadLabel {
+  claim succeeds == is_region(text.lower_ascii())
+  claim if succeeds { result != 0 }
+
+  parse_region(text.lower_ascii()) else fail BadLabel { text }
 }
 
 // Whether a text in lower case is a label.

@@ -70,6 +70,40 @@ test "a script counts before a region, and a region before a screen" {
   expect opened(volume, "zh-HK@320x240", "pin") == "zh@320x240"
 }
 
+test "stating a region puts a copy with it before each preference that lacks it" {
+  swiss = Context.parse("pt-BR, fr-CH, en@128x64").in_region("ch")
+  expect "{swiss.preferences}" == "[pt-CH, pt-BR, fr-CH, en-CH@128x64, en@128x64]"
+  mexican = Context.parse("es").in_region("419").in_region("MX")
+  expect "{mexican.preferences}" == "[es-MX, es-419, es-MX, es]"
+  repeated = Context.parse("sr-Latn, sr-Latn").in_region("000").in_region("000")
+  expect repeated.preferences.map(label => "{label}")
+    == ["sr-Latn-000", "sr-Latn-000", "sr-Latn", "sr-Latn-000", "sr-Latn-000", "sr-Latn"]
+  expect "{Context.new([]).in_region("CH").preferences}" == "[*-CH, *]"
+}
+
+test "only a region can be stated as one" {
+  text = each("CHE", "fr-CH", "CH@1x1", "", "-CH", " CH", "CH,FR", "Latn", "*", "41", "+41", "é")
+  expect Context.parse("fr").in_region(text) fails BadLabel { text: refused } and refused == text
+}
+
+fn listing(volume: Volume, context: Context) -> List<Text> {
+  volume.list(context, "/").map(listed => {
+    expect volume.open(context, listed.name).label == listed.label
+    "{listed.name};{listed.label}"
+  })
+}
+
+test "a terminal's region comes before the card's, in the card's languages" {
+  volume = volume_of([
+    "logo", "logo;*-BR", "logo;*-CH", "pin;en-CH", "pin;pt", "pin;pt-BR",
+    "terms;en", "terms;en-CH", "terms;fr-CH",
+  ])
+
+  card = Context.parse("pt-BR, en")
+  expect listing(volume, card) == ["logo;*-BR", "pin;pt-BR", "terms;en"]
+  expect listing(volume, card.in_region("CH")) == ["logo;*-CH", "pin;pt-BR", "terms;en-CH"]
+}
+
 test "a directory can have a region, and a lookup doesn't go back from it" {
   volume = volume_of(["tax;fr/", "tax;fr/name", "tax;fr/rate", "tax;fr-CA/", "tax;fr-CA/name"])
   expect volume.read(Context.parse("fr-CA"), "tax/name") == "tax;fr-CA/name"
