@@ -174,6 +174,10 @@ pub proof fn ranks_follow_the_rules(context: Context, label: Label, rival: Label
   }
 }
 
+fn has_language(context: Context, language: u32) -> Bool {
+  language == 0 or context.preferences.any(preference => preference.language == language)
+}
+
 // Returns the position of the best of `count` labels. They come from a function so that a lookup
 // can read them where they lie in a block.
 pub fn choose(context: Context, count: Size, label_at: pure fn(Int) -> Label) -> Int? {
@@ -194,6 +198,8 @@ pub fn choose(context: Context, count: Size, label_at: pure fn(Int) -> Label) ->
       every i in 0..position { not accepts(context, label_at(i)) }
     }
 
+    // Most variants are in other languages, and skipping them here saves unpacking their labels.
+    if not has_language(context, label_at(position).language) { continue }
     candidate = rank(context, label_at(position)) else continue
     if best is some((_, best_rank)) and candidate <= best_rank { continue }
     best = (position, candidate)
