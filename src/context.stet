@@ -3,7 +3,7 @@
 must only panic explicitly
 
 import ./label { BadLabel, Label, Pixels, Region, is_region, region_named }
-import ./ranking { accepts, beats }
+import ./ranking { accepts, beats, first_run, region_turn, run_of, turn, turn_in }
 
 // A caller's preferences, with the most wanted first.
 pub type Context { pub readonly preferences: List<Label> } where preferences.size > 0
@@ -104,18 +104,22 @@ fn share_a_run(first: Label, second: Label) -> Bool {
 }
 
 // Returns the position at which a preference's run starts.
-fn start_of_run(preferences: [Label], position: Int) -> Int {
-  require 0 <= position < preferences.size
+fn start_of_run(context: Context, position: Int) -> Size {
+  require 0 <= position < context.preferences.size
+  claim result == run_of(context, position), result <= position
 
+  preferences = context.preferences
   var start = position
   while start > 0 and share_a_run(preferences[start - 1], preferences[position]) { start -= 1 }
   start
 }
 
-// Returns the position at which a run first has this region, or else the one just after the run.
-fn place_in_run(preferences: [Label], start: Int, region: Region) -> Int {
-  require 0 <= start < preferences.size
+// Returns how far into a run it first has this region, or else the run's length.
+fn place_in_run(context: Context, start: Int, region: Region) -> Size {
+  require 0 <= start < context.preferences.size
+  claim result == turn_in(context, start, region)
 
+  preferences = context.preferences
   var place = start
   while place < preferences.size
       and preferences[place].region != region
@@ -123,7 +127,7 @@ fn place_in_run(preferences: [Label], start: Int, region: Region) -> Int {
     place += 1
   }
 
-  place
+  place - start
 }
 
 // The greater rank wins, and each field only counts when those above it are equal.
@@ -146,10 +150,15 @@ pub Rank is Ordered
 // Returns none for a label that fits no preference.
 pub fn rank(context: Context, label: Label) -> Rank? {
   claim (result is not none) == accepts(context, label)
+  claim if result is some(own) {
+    own.language_priority == -turn(context, label)
+      and own.priority == -first_run(context, label)
+      and own.region_priority == -region_turn(context, label)
+  }
 
   preferences = context.preferences
   position = try preferences.find_where(preference => fits(label, preference))
-  start = start_of_run(preferences, position)
+  start = start_of_run(context, position)
   language_position = if label.language != 0 {
     start
   } else {
@@ -160,7 +169,7 @@ pub fn rank(context: Context, label: Label) -> Rank? {
     language_priority: -language_position,
     priority: -start,
     has_script: label.script != 0,
-    region_priority: -place_in_run(preferences, start, label.region),
+    region_priority: -place_in_run(context, start, label.region),
     area: Int(label.width) * label.height,
     width: label.width,
     height: label.height,

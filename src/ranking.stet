@@ -2,7 +2,7 @@
 // src/context.stet, so that a slip there can't change both.
 
 import ./context { Context }
-import ./label { Label }
+import ./label { Label, Region }
 
 // A part that the variant leaves out always fits, and one that the preference leaves out offers
 // nothing.
@@ -26,12 +26,14 @@ spec fn are_alike(a: Label, b: Label) -> Bool {
 }
 
 // A run is known by where it starts, which is after the last earlier preference that's unlike it.
-spec fn run_of(context: Context, position: Int) -> Int {
+pub spec fn run_of(context: Context, position: Int) -> Int {
   wish = context.preferences.get(position) else return context.preferences.size
   1 + (context.preferences[..position].find_last_where(other => not are_alike(other, wish)) else -1)
 }
 
-spec fn first_run(context: Context, label: Label) -> Int {
+pub spec fn first_run(context: Context, label: Label) -> Int {
+  opaque
+
   run_of(context, first_suited(context, label))
 }
 
@@ -41,14 +43,22 @@ spec fn wishes_in(context: Context, run: Int) -> [Label] {
   rest[..rest.find_where(wish => not are_alike(wish, first)) else rest.size]
 }
 
-// A variant with no region comes where its run first has no region, or else last.
-spec fn region_turn(context: Context, label: Label) -> Int {
-  wishes = wishes_in(context, first_run(context, label))
-  wishes.find_where(wish => wish.region == label.region) else wishes.size
+// Where a run first has this region, or else last. That goes for having no region too.
+pub spec fn turn_in(context: Context, run: Int, region: Region) -> Int {
+  opaque
+
+  wishes = wishes_in(context, run)
+  wishes.find_where(wish => wish.region == region) else wishes.size
+}
+
+pub spec fn region_turn(context: Context, label: Label) -> Int {
+  turn_in(context, first_run(context, label), label.region)
 }
 
 // A variant with no language comes where the caller lists `*`, or else last.
-spec fn turn(context: Context, label: Label) -> Int {
+pub spec fn turn(context: Context, label: Label) -> Int {
+  opaque
+
   if label.language != 0 { return first_run(context, label) }
   run_of(
     context,
