@@ -3,9 +3,10 @@
 
 import /variantfs { Context, Label, Pixels, Volume }
 import ./block { EntryKey }
+import ./earlier_ranking
 import ./model { Content, Node, Outcome, best_node, content_at, follow, has_no_ties, place_at }
 import ./path { steps_of }
-import ./ranking { suits }
+import ./ranking { accepts, beats, suits }
 import ./variant { DirectoryId, root }
 
 // A directory's id depends on when it was added, and no call shows it. So two volumes have the same
@@ -191,6 +192,55 @@ pub proof fn nothing_is_too_large_for_the_screen(
   }
 }
 
+// Stating a region afterward doesn't undo that.
+pub proof fn a_region_keeps_to_the_screen(
+  volume: Volume,
+  context: Context,
+  width: Pixels,
+  height: Pixels,
+  region: Str,
+  path: Str,
+) {
+  claim if context.on_screen(width, height).in_region(region) returns terminal
+      and volume.open(terminal, path) returns opened {
+    opened.label.width <= width and opened.label.height <= height
+  }
+
+  claim if context.on_screen(width, height).in_region(region) returns terminal
+      and volume.list(terminal, path) returns lines {
+    every line in lines { line.label.width <= width and line.label.height <= height }
+  }
+
+  if context.on_screen(width, height).in_region(region) returns terminal {
+    prove every wish in terminal.preferences { wish.width <= width and wish.height <= height }
+    only_what_fits_is_listed(volume, terminal, path)
+  }
+}
+
+proof fn only_what_fits_is_listed(volume: Volume, context: Context, path: Str) {
+  claim if volume.list(context, path) returns lines {
+    every line in lines { accepts(context, line.label) }
+  }
+}
+
+spec fn is_for_own_region(context: Context, label: Label) -> Bool {
+  label.region == 0 or any wish in context.preferences { wish.region == label.region }
+}
+
+// Nobody opens or lists a variant for a region that they didn't ask for, or passes through one.
+pub proof fn no_other_region_is_reached(volume: Volume, context: Context, path: Str, depth: Int) {
+  require 0 <= depth <= steps_of(path).size
+
+  claim if volume.open(context, path) returns opened { is_for_own_region(context, opened.label) }
+  claim if volume.list(context, path) returns lines {
+    every line in lines { is_for_own_region(context, line.label) }
+  }
+
+  claim if follow(volume.nodes(), context, steps_of(path)[..depth]) is :found(label, _) {
+    is_for_own_region(context, label)
+  }
+}
+
 // The rest are about `best_node`, which `open`, `read` and `list` are proved to take at each step.
 
 // No script or larger picture costs a caller their first language.
@@ -214,4 +264,56 @@ pub proof fn neutral_variant_serves_everyone(nodes: [Node], context: Context, of
   require nodes.has(offered), offered.label == Label.neutral()
 
   claim best_node(nodes, context, offered.key) is not none
+}
+
+spec fn leaves_out_regions(context: Context, plain: Context) -> Bool {
+  plain.preferences == context.preferences.map(wish => Label { ..wish, region: 0 })
+}
+
+// Where a name has no regions, a caller gets what they got before there were any.
+pub proof fn regions_only_matter_to_names_that_have_them(
+  nodes: [Node],
+  context: Context,
+  plain: Context,
+  key: EntryKey,
+) {
+  spec variants = nodes.filter(node => node.key == key)
+
+  require leaves_out_regions(context, plain), every node in variants { node.label.region == 0 }
+
+  claim if best_node(nodes, context, key) is some(chosen) {
+    earlier_ranking.accepts(plain, chosen.label)
+      and every node in variants { not earlier_ranking.beats(plain, node.label, chosen.label) }
+  } else {
+    every node in variants { not earlier_ranking.accepts(plain, node.label) }
+  }
+
+  prove every node in variants { comes_as_before(context, plain, node.label) } by {
+    regions_move_nothing_else(context, plain, node.label)
+  }
+}
+
+spec fn comes_as_before(context: Context, plain: Context, label: Label) -> Bool {
+  accepts(context, label) == earlier_ranking.accepts(plain, label)
+    and ranking.first_run(context, label) == earlier_ranking.first_suited(plain, label)
+    and ranking.turn(context, label) == earlier_ranking.turn(plain, label)
+}
+
+// A variant with no region fits all of a run or none of it, so it first fits where a run starts.
+proof fn regions_move_nothing_else(context: Context, plain: Context, label: Label) {
+  require leaves_out_regions(context, plain), label.region == 0
+  claim comes_as_before(context, plain, label)
+}
+
+// Stating a region hides none of a directory's names from a caller.
+pub proof fn a_region_takes_nothing_away(
+  nodes: [Node],
+  context: Context,
+  region: Str,
+  key: EntryKey,
+) {
+  claim if context.in_region(region) returns terminal
+      and best_node(nodes, context, key) is not none {
+    best_node(nodes, terminal, key) is not none
+  }
 }

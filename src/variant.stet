@@ -214,6 +214,9 @@ fn to_record(variant: Variant) -> [u8; record_size] {
   claim from_record(result) == variant
   claim variants_in(result) == [variant]
 
+  // The release from before regions refuses any other kind.
+  claim (result[3] is 'f' | 'd') == (variant.label.region == 0)
+
   label = variant.label
   has_region = label.region != 0
   var record = [u8(0); record_size]
