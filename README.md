@@ -1,6 +1,6 @@
 # variantfs
 
-A file system on a simulated volume, in which one name holds variants for different languages, scripts and screens. Each caller's preferences decide which one opens.
+A file system on a simulated volume, in which one name holds variants for different languages, scripts, regions and screens. Each caller's preferences decide which one opens.
 
 Add the package with `stet add DIR local/variantfs`, where DIR is this folder.
 
@@ -26,19 +26,52 @@ demo/main.stet is a longer example. Build it with `stet build demo/main.stet -o 
 
 ## Which variant opens
 
-A **label** is `LANGUAGE[-SCRIPT][@WIDTHxHEIGHT]`, as in `fr`, `sr-Latn@320x240` or `*@128x64`, where `*` stands for no language. A **context** is a list of labels: the caller's preferences, with the most wanted first. `on_screen(width, height)` states the real screen. A preference with no screen gets that one, and one with a screen gets the lesser of the two widths and the lesser of the two heights.
+A **label** is `LANGUAGE[-SCRIPT][-REGION][@WIDTHxHEIGHT]`, as in `fr`, `pt-BR`, `sr-Latn@320x240` or `*@128x64`, where `*` stands for no language. A **context** is a list of labels: the caller's preferences, with the most wanted first. `on_screen(width, height)` states the real screen. A preference with no screen gets that one, and one with a screen gets the lesser of the two widths and the lesser of the two heights. Their regions stay as they are.
 
-A variant fits a preference that has the variant's language and script, and a screen at least as wide and as tall. A part that the variant leaves out always fits, so the variant `*` serves everyone. A part that the *preference* leaves out offers nothing: `sr` gets neither `sr-Latn` nor `sr@128x64`.
+A variant fits a preference that has the variant's language, script and region, and a screen at least as wide and as tall. A part that the variant leaves out always fits, so the variant `*` serves everyone. A part that the *preference* leaves out offers nothing: `sr` gets none of `sr-Latn`, `sr-RS` and `sr@128x64`.
 
-Among the variants that fit some preference, these decide in turn:
-1. The language: a variant with one comes at the earliest preference that it fits. Variants with no language come last, or where the caller first lists the language `*`.
-2. The earliest preference that the variant fits.
+Preferences that are next to each other, and equal apart from their regions, form a **run**. Any other preference is a run by itself. A variant fits a run if it fits any preference in it.
+
+Among the variants that fit some run, these decide in turn:
+1. The language: a variant with one comes at the earliest run that it fits. Variants with no language come last, or where the caller first lists the language `*`.
+2. The earliest run that the variant fits.
 3. A script beats no script.
-4. The screen with the most pixels, and then the wider one.
+4. The region that comes first in that run. A variant with no region comes where the run first has a preference with no region, or else last.
+5. The screen with the most pixels, and then the wider one.
 
 So `fr, *@320x240` gets `*` rather than `*@320x240`, since `*` already fits `fr`. The way to state a screen is `on_screen`: `Context.parse("fr").on_screen(320, 240)` gets `*@320x240`.
 
 Only equal labels can tie, so a name refuses a second variant with the same label. Directories have variants too. A lookup takes the best at each step, and never goes back to try another.
+
+## Regions
+
+A **region** is two ASCII letters in either case, or three ASCII digits, as in `pt-BR`, `es-419`, `zh-Hant-TW@320x240` or `*-CH`. It prints in capitals, with any leading zeros. Regions aren't checked against a registry, and none is inferred or contains another. So `pt-BR` can get `pt`, but neither `pt` nor `pt-AO` gets `pt-BR`.
+
+To fall back from one region to another, list them side by side. `es-MX, es-419, es` is one run, so it gets `es-419` rather than `es`. `es-MX, en, es-419` is three, and gets `es`. Runs are taken at the lookup, so `on_screen` can join two by making their screens equal.
+
+A card gives the cardholder's languages, but the terminal knows the country. `in_region(text)` puts a copy with that region just before each preference that doesn't have it already, and drops or reorders nothing. It fails with `BadLabel` if the text isn't a region.
+
+```stet
+import local/variantfs { Context, Volume }
+
+fn main() {
+  var volume = Volume.new(1 << 20)
+  volume.add_file("logo", "Cards")
+  volume.add_file("logo;*-BR", "Brazilian cards")
+  volume.add_file("logo;*-CH", "Swiss cards")
+  volume.add_file("pin;en-CH", "Enter PIN")
+  volume.add_file("pin;pt-BR", "Digite a senha")
+
+  terminal = Context.parse("pt-BR, en").in_region("CH")
+  Console.print("{terminal.preferences}")                    // [pt-CH, pt-BR, en-CH, en]
+  Console.print(volume.read(terminal, "logo").utf8_lossy())  // Swiss cards
+  Console.print(volume.read(terminal, "pin").utf8_lossy())   // Digite a senha
+}
+```
+
+Adding `*-CH` to the end of the list wouldn't get that logo, since `*` fits an earlier run. A region can be stated again, which can double the number of preferences each time.
+
+Images from before there were regions still mount. A volume that holds no region saves in that same format, whatever it held earlier, so older terminals can mount it. They refuse an image that holds a region, with `:bad_blocks`.
 
 ## Calls
 
@@ -52,7 +85,7 @@ Readers use a plain path, such as `help/card`. Writers use an **exact path**, su
 | `list(context, path)` | Lists the names that the context can open |
 | `add_file(exact, contents)`, `add_directory(exact)` | Adds a variant |
 | `replace_file(exact, contents)`, `remove(exact)` | Changes or removes one variant |
-| `list_variants(exact)` | Lists every variant in a directory |
+| `list_variants(exact)` | Lists every variant in a directory. A name's are in order of language, script, region and screen, with no region first and digits before letters |
 | `trimmed(contexts)` | Returns a copy with just what those contexts get, and no free space |
 | `resize(capacity)`, `capacity()`, `free_bytes()` | Changes or reports the volume's size |
 | `to_image()`, `Volume.mount(bytes)` | Turns a volume into bytes, and back |
@@ -63,7 +96,7 @@ A call on a path fails with an `Error`, whose `reason` is a case such as `:missi
 
 ## Layout and speed
 
-A name's variants are 20-byte records right after it, in a 4,096-byte directory block. Each block's first name is kept in memory, so a path step reads one block however large the directory is. A block holds about 200 variants of a name (at least 191). A name with more takes another read for each further block.
+A name's variants are 20-byte records right after it, with or without regions, in a 4,096-byte directory block. Each block's first name is kept in memory, so a path step reads one block however large the directory is. A block holds about 200 variants of a name (at least 191). A name with more takes another read for each further block.
 
 These times are from bench/main.stet, for paths of two steps and a fleet of one context:
 
@@ -74,19 +107,23 @@ These times are from bench/main.stet, for paths of two steps and a fleet of one 
 
 A write that needs the space that earlier files left compacts the whole volume, which takes 100 to 300 ms at these sizes. So leave spare room in a volume that changes often.
 
-Trimming takes time for each context, so give a fleet one for each kind of terminal. An add rewrites all of its name's variants, and a new block shifts the list of first names, so adds slow down in extreme volumes: 20,000 variants of one name take about a second to add, and a million names of 255 bytes up to 20 seconds.
+A lookup may compare each of a name's variants with each preference, which takes 6 ms for all 1,676 regions and a run of them all. Trimming takes time for each context, so give a fleet one for each kind of terminal. An add rewrites all of its name's variants, and a new block shifts the list of first names, so adds slow down in extreme volumes: 20,000 variants of one name take about a second to add, and a million names of 255 bytes up to 20 seconds.
 
 ## What's proved
 
 The claims are on the calls in variantfs.stet, with laws that compare calls in src/proved.stet. They're stated in terms of a plain list of variants (src/model.stet) and the ranking above (src/ranking.stet), and hold for every volume, whether it was built, trimmed or mounted.
 
 **Labels and contexts**
-- `Label.parse` accepts just the texts of the form above, in either case: a language of 2 or 3 ASCII letters or `*`, a script of 4 ASCII letters, and sides from 1 to 65,535.
+- `Label.parse` accepts just the texts of the form above, in either case: a language of 2 or 3 ASCII letters or `*`, a script of 4 ASCII letters, a region of 2 ASCII letters or 3 digits, and sides from 1 to 65,535.
 - `Context.parse` gives every preference of its text, in order, and fails just when one of them isn't a label.
+- `in_region` fails just when its text isn't a region, and never panics. It adds just the copies described above. `on_screen` changes no preference's language, script or region.
 
 **Reading**
 - `open`, `read` and `list` take the best variant at every step of a path, by the whole ranking, and otherwise fail with the right reason. So nobody gets a language or script that they didn't ask for.
-- After `on_screen`, nothing that's opened or listed is labeled wider or taller than that screen, whatever the preferences said before.
+- Nobody opens or lists a variant for a region that isn't in their preferences, or passes through such a directory.
+- Where none of a name's variants has a region, the one that's taken is the best by the ranking from before regions (src/earlier_ranking.stet), with the regions left out of the preferences.
+- Stating a region hides none of a directory's names. It may choose another variant of that directory, though, with other names in it.
+- After `on_screen`, nothing that's opened or listed is labeled wider or taller than that screen, whatever the preferences said before, and even if a region is stated next.
 - Volumes with the same variants give the same answers, whatever order their files and directories were added in.
 - A listing has exactly the names that the caller can open, in order, each with the label, kind and size that opens.
 - `open` counts one directory read for each step, if no name on the path has more than 191 variants in any directory.
@@ -106,7 +143,7 @@ The claims are on the calls in variantfs.stet, with laws that compare calls in s
 **Images**
 - `mount` ends without a panic on any bytes. What it accepts has no ties, no files that overlap and no directory with two parents.
 - A directory block has only zeros after its entries.
-- If `mount` accepts what `to_image` returned, it has the same variants and contents, and the same room for an add.
+- If `mount` accepts what `to_image` returned, it has the same variants and contents, regions included, and the same room for an add.
 
 **Panics.** No call on a volume panics, and every index and sum in the package is proved to be in range. The exception is a reader's path of several terabytes, whose count of directory reads could overflow.
 
@@ -114,14 +151,14 @@ The proofs rely on the claims of Stet's own library, and on memory not running o
 
 ## What's only tested
 
-- That a parsed label has the parts that its text names, and printing labels. The other proofs start from the labels that `Label.parse` gives.
+- That a parsed label or a stated region has the parts that its text names, and printing labels. The other proofs start from what parsing gives. All 1,676 regions are parsed, saved, mounted, printed and opened.
 - That `mount` accepts every image that `to_image` makes.
-- That `mount` refuses a damaged image. It checks a CRC on every call, that every directory can be reached, and that the header's padding and the free space are zeros. That doesn't show who made an image, so sign one that crosses an untrusted network.
+- That `mount` refuses a damaged image. It checks a CRC on every call, that every directory can be reached, that every label and region is one that a text could give, and that the header's padding and the free space are zeros. That doesn't show who made an image, so sign one that crosses an untrusted network.
 - That a mounted volume has directory ids left, unless its image uses the highest.
 - That trimming keeps nothing that the fleet doesn't get.
 - That an image holds nothing of what was removed, replaced or trimmed away.
 - That directory blocks stay half full on average, and that a call on one path doesn't go through a whole directory unless it lists it or compacts the volume.
-- The bytes of the image format.
+- The bytes of the image format, and that a volume with no regions has the earlier ones. A record is proved to have one of the earlier kinds just when it has no region. That the earlier release refuses the others was tried by hand.
 - What `list_variants` returns, and most of the reasons that a refused change gives.
 
 Random changes are compared with a plain model (tests/model.tests), on small volumes and on ones of many blocks with nested directories and crowded names. tests/images.tests forges images of one block and of several.

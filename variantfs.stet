@@ -1,4 +1,5 @@
-// A file system in which one name holds variants for different languages, scripts and screens.
+// A file system in which one name holds variants for different languages, scripts, regions and
+// screens.
 //
 // A reader gives a Context and a plain path, such as "help/card.png", and gets the best variant at
 // each step. A writer gives an exact path, such as "help;fr/card.png;*@128x64", in which a name
