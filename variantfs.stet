@@ -255,7 +255,6 @@ pub fn Volume.add_directory(edit self, path: Str) fails Error {
   place = @locate_vacant(path)
   id = @last_directory.checked_add(1) else fail Error { reason: :out_of_ids, path }
   @make_room(place.key, 0, path)
-  proof @place_is_free(place)
   changes.store_directory(edit @catalog, place, id)
   @last_directory = id
   proof model.change_keeps_rules(

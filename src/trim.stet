@@ -199,6 +199,8 @@ fn select_variants(named: Named, readers: [read Context]) -> (List<Variant>, Lis
 
   groups = group_by_choice(readers, named)
   positions = groups.keys().sorted()
+
+  // No position comes twice, so the kept variants' labels rise.
   prove every j in 0..positions.size {
     every i in 0..j { positions[i] < positions[j] }
   }
@@ -224,10 +226,6 @@ fn select_variants(named: Named, readers: [read Context]) -> (List<Variant>, Lis
       if is_best_of(named.variants, reader, one) {
         variants.has(one) and if one.target is :directory(id) { reaches(children, id, reader) }
       }
-    }
-  } by {
-    prove any position in positions {
-      named.variants[position] == one and groups[position].has(reader)
     }
   }
 

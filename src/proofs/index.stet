@@ -339,7 +339,6 @@ proof fn span_is_laid_out(
   claim block.is_laid_out(full, pages[end - 1], first, past, key)
 
   span_starts_full(catalog.fences, catalog.disk.blocks(), key, start, end - 1)
-  fence_is_first_key(catalog.fences, catalog.disk.blocks(), end - 1)
 }
 
 proof fn splice_needs_room(
@@ -405,7 +404,6 @@ proof fn spill_needs_no_room(
   claim block.blocks_needed(wide[..first] + pieces + wide[past..]) <= end + 1 - start
 
   spec (inner, next) = (entries_of_all(pages[start..end]), entries_of(pages[end]))
-  fence_is_first_key(catalog.fences, catalog.disk.blocks(), end)
   records_are_in_span(pages, key, start, end)
   span_is_laid_out(catalog, key, start, end, first, past)
   block.spill_fits(entries_of_all(pages[start..end - 1]), pages[end - 1], next, first, pieces, key)

@@ -268,12 +268,7 @@ proof fn last_piece_is_in_page(full: [Entry], page: [u8], first: Int, past: Int,
   spec (before, old_pieces, after) = (inner[..first], inner[first..past], inner[past..])
   others_have_no_records(before, key)
   others_have_no_records(after, key)
-  if full.size > 0 {
-    prove first == 0
-  } else {
-    prove inner == own
-    prove past <= first + 1
-  }
+  if full.size == 0 { prove past <= first + 1 }
 }
 
 // How many blocks a name's new pieces take, along with the other names of its blocks.
