@@ -327,13 +327,20 @@ pub fn Volume.remove(edit self, path: Str) fails Error {
 
 // Returns a copy with only the variants that some context of the fleet gets. It has no free space
 // until it's resized.
-pub fn Volume.trimmed(self, fleet: [Context]) -> Volume {
+//
+// With `leave_out_copies`, a file that has a region gives way to the one with the same contents and
+// the same label less the region, unless some context would then read something else.
+pub fn Volume.trimmed(self, fleet: [Context], leave_out_copies: Bool = false) -> Volume {
   claim never panics
   claim result.free_bytes() == 0, result.capacity() <= @capacity() - @free_bytes()
   claim every node in result.nodes() { @nodes().has(node) }
-  claim every context in fleet { model.reads_the_same(@nodes(), result.nodes(), context) }
+  claim leave_out_copies
+    or every context in fleet { model.reads_the_same(@nodes(), result.nodes(), context) }
 
-  Volume { catalog: trim.trimmed(@catalog, fleet), last_directory: @last_directory }
+  Volume {
+    catalog: trim.trimmed(@catalog, fleet, leave_out_copies),
+    last_directory: @last_directory,
+  }
 }
 
 pub fn Volume.resize(edit self, capacity: Capacity) fails TooSmall {

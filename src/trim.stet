@@ -5,6 +5,7 @@ part proofs/trim
 import ./block { EntryKey }
 import ./catalog { Catalog, Named, items_of_names, keys_rise, part_fits }
 import ./context { Context }
+import ./copies { Groups, positions_without_copies }
 import ./disk { Disk, block_size }
 import ./items { Item, files_are_apart, is_best, is_best_of, items_rise, size_of_files, tagged }
 import ./model { follow, has_one_parent_each, nodes_of, reads_the_same }
@@ -14,13 +15,14 @@ import ./variant { DirectoryId, Variant, labels_rise, root }
 // A directory, and the contexts that get it. Only they have a say in what it keeps.
 data Visit { directory: DirectoryId, readers: List<read Context> }
 
-pub fn trimmed(source: Catalog, fleet: [Context]) -> Catalog {
+pub fn trimmed(source: Catalog, fleet: [Context], leave_out_copies: Bool) -> Catalog {
   proved require source.is_sound(), has_one_parent_each(source.items())
   claim result.disk.free_bytes() == 0, result.disk.capacity() <= source.disk.used_bytes()
   claim result.is_sound(), every node in result.nodes() { source.nodes().has(node) }
-  claim every context in fleet { reads_the_same(source.nodes(), result.nodes(), context) }
+  claim leave_out_copies
+    or every context in fleet { reads_the_same(source.nodes(), result.nodes(), context) }
 
-  var kept = selected_names(source, fleet)
+  var kept = selected_names(source, fleet, leave_out_copies)
   spec selected = kept
 
   // Part of a volume never takes more room than all of it.
@@ -127,7 +129,7 @@ fn copy_variants(
 }
 
 // Returns the names that the fleet can open, in order of key, with just the variants that it gets.
-fn selected_names(source: Catalog, fleet: [Context]) -> List<Named> {
+fn selected_names(source: Catalog, fleet: [Context], leave_out_copies: Bool) -> List<Named> {
   from source, fleet
   spec all = source.items()
   spec area = source.disk.file_area()
@@ -147,7 +149,7 @@ fn selected_names(source: Catalog, fleet: [Context]) -> List<Named> {
       reaches(visited, root, context) or reaches(pending, root, context)
     }
 
-    (names, children) = select_in(source, visit.directory, visit.readers)
+    (names, children) = select_in(source, visit.directory, visit.readers, leave_out_copies)
     proof walk_goes_on(all, kept, visited, pending, visit, names, children)
     spec visited = visited + [visit]
     kept.append(names)
@@ -171,6 +173,7 @@ fn select_in(
   source: Catalog,
   directory: DirectoryId,
   readers: [read Context],
+  leave_out_copies: Bool,
 ) -> (List<Named>, List<Visit>) {
   from source, readers
   spec visit = Visit { directory, readers }
@@ -181,7 +184,7 @@ fn select_in(
   names = source.names(directory)
   var kept = List<Named>(), children = List<Visit>()
   for i, named in names {
-    (variants, more) = select_variants(named, readers)
+    (variants, more) = select_variants(named, readers, source.disk, leave_out_copies)
     proof selection_goes_on(all, visit, names, i, kept, children, variants, more)
     if not variants.is_empty() { kept.push(Named { key: named.key, variants }) }
     children.append(more)
@@ -192,13 +195,22 @@ fn select_in(
 
 // Returns the variants of a name that some reader gets, and the visits to the directories among
 // them.
-fn select_variants(named: Named, readers: [read Context]) -> (List<Variant>, List<Visit>) {
+fn select_variants(
+  named: Named,
+  readers: [read Context],
+  disk: Disk,
+  leave_out_copies: Bool,
+) -> (List<Variant>, List<Visit>) {
   from readers
   proved require labels_rise(named.variants)
   claim are_choices(named.variants, readers, result.0, result.1)
 
   groups = group_by_choice(readers, named)
-  positions = groups.keys().sorted()
+  positions = if leave_out_copies {
+    positions_without_copies(named.variants, groups, disk)
+  } else {
+    groups.keys().sorted()
+  }
 
   // No position comes twice, so the kept variants' labels rise.
   prove every j in 0..positions.size {
@@ -233,7 +245,7 @@ fn select_variants(named: Named, readers: [read Context]) -> (List<Variant>, Lis
 }
 
 // Returns the readers of each variant that has any, by its position.
-fn group_by_choice(readers: [read Context], named: Named) -> Map<Int, List<read Context>> {
+fn group_by_choice(readers: [read Context], named: Named) -> Groups {
   from readers
   proved require labels_rise(named.variants)
   claim every position, _ in result { 0 <= position < named.variants.size }
