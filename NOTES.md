@@ -29,7 +29,7 @@
 - One name may be a file in some variants and a directory in others.
 - A directory that a caller can open is listed, and survives trimming, even if nothing in it suits them.
 - When copies are left out, a context may get a variant other than its copy's original, if that's a file with the same contents and suits it better. The original is still kept.
-- If not all of a name's copies can be left out, those whose own contexts would read something else stay. Then each of those, in order of label, is left out after all if no context would now read anything else. The order of the fleet doesn't matter, and the result isn't always the smallest possible.
+- If not all of a name's copies can be left out, those whose own contexts would read something else stay. Then any of those that no context needs after all is left out, one at a time and lowest label first. The order of the fleet doesn't matter, and the result isn't always the smallest possible.
 - An image holds nothing of what was removed, replaced or trimmed away.
 - An image's padding and free space are zeros, and `mount` refuses one where they aren't.
 - Directory ids have 32 bits and only rise, so `add_directory` fails with `:out_of_ids` after about four billion.

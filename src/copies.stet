@@ -18,15 +18,24 @@ data Swap { position: Int, original: Int }
 
 // Returns the positions of the variants to keep, in order.
 pub fn positions_without_copies(variants: [Variant], groups: Groups, disk: Disk) -> List<Int> {
-  var swaps = groups.keys().sorted().filter_map(position => swap_for(variants, position, disk))
+  wanted = groups.keys().sorted().filter_map(position => swap_for(variants, position, disk))
+  var swaps = copy wanted
 
   // A copy that stays may in turn come between another copy and its original, so this repeats.
   loop {
     kept = positions_after(swaps, variants.size, groups)
     count = swaps.size
     swaps.retain(swap => is_harmless(swap, kept, variants, groups, disk))
-    if swaps.size == count { return kept }
+    if swaps.size == count { break }
   }
+
+  // A swap may have been held back by the original of another that was held back too.
+  var held = wanted.filter(swap => not swaps.has(swap))
+  while held.find_where(swap => are_harmless([swap] + swaps, variants, groups, disk)) is some(i) {
+    swaps.push(held.remove(i))
+  }
+
+  positions_after(swaps, variants.size, groups)
 }
 
 // Returns none unless the variant at this position is a copy.
@@ -60,6 +69,11 @@ fn positions_after(swaps: [Swap], count: Size, groups: Groups) -> List<Int> {
   }
 
   positions
+}
+
+fn are_harmless(swaps: [Swap], variants: [Variant], groups: Groups, disk: Disk) -> Bool {
+  kept = positions_after(swaps, variants.size, groups)
+  swaps.all(swap => is_harmless(swap, kept, variants, groups, disk))
 }
 
 // Whether each of a copy's readers gets the same contents from the variants that are kept.

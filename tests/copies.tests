@@ -142,7 +142,20 @@ test "a copy stays if its reader would get another copy's original, or a copy th
   ])
 
   expect kept_for(volume, ["fr-BE@9x9", "fr-CH@9x9"]) == ["pin;fr@9x9", "pin;fr-BE"]
-  expect kept_for(volume, ["fr-BE@9x9", "fr-CH@9x9, fr-BE@9x9"]) == ["pin;fr-BE", "pin;fr-CH@9x9"]
+  expect kept_for(volume, ["fr-BE@9x9", "fr-CH@9x9, fr-BE@9x9"]) == ["pin;fr", "pin;fr-CH@9x9"]
+  expect kept_for(volume, ["fr-BE@9x9", "fr-CH@9x9, fr-BE@9x9", "fr@9x9"])
+    == ["pin;fr@9x9", "pin;fr-BE", "pin;fr-CH@9x9"]
+}
+
+test "a copy doesn't stay because of an original that isn't kept after all" {
+  volume = holding([
+    ("Code ?", ["pin;fr", "pin;fr-BE"]),
+    ("Votre code ?", ["pin;fr@9x9", "pin;fr-CH@9x9"]),
+    ("NIP ?", ["pin;fr-CA"]),
+  ])
+
+  expect kept_for(volume, ["fr-BE@9x9", "fr-CH@9x9, fr-CA@9x9", "fr-CA"])
+    == ["pin;fr", "pin;fr-CA", "pin;fr-CH@9x9"]
 }
 
 test "a copy is left out if its reader would get another file with the same contents" {

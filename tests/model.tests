@@ -275,6 +275,95 @@ test "trimming keeps all that the fleet reads, and nothing else" (seed: u64) {
   (volume, model) = small_volume(edit rng)
   fleet = List.filled_by(rng.below(6), _ => random_preferences(edit rng))
   model.expect_same_when_trimmed(volume, fleet)
+  model.expect_copies_left_out(volume, fleet)
+}
+
+// Returns none unless this is a copy.
+fn Model.original_of(self, node: Node) -> Node? {
+  if node.step.tag.region == "" or node.contents is none { return none }
+  original = Node { ..node, step: Step { ..node.step, tag: Tag { ..node.step.tag, region: "" } } }
+  if @nodes.has(original) { original } else { none }
+}
+
+// Keeps the original instead of each copy, apart from those that stay.
+fn Model.without_copies(self, plain: [Node], staying: [Node]) -> Model {
+  kept = plain.map(node => if staying.has(node) { node } else { @original_of(node) else node })
+  Model { ..self, nodes: @nodes.filter(node => kept.has(node)) }
+}
+
+// The variants that a caller gets, in a directory and below it.
+fn Model.reached(self, preferences: [Tag], parent: [Step] = []) -> List<Node> {
+  @names.filter_map(name => @best(preferences, parent, name)).flat_map(node => {
+    if node.contents is none { [node] + @reached(preferences, node.steps()) } else { [node] }
+  })
+}
+
+// All that a fleet can read, without the files' labels.
+fn Model.readings(self, fleet: [List<Tag>]) -> List<(List<Step>, Text, Text?)> {
+  fleet.flat_map(preferences => {
+    @reached(preferences).map(node => (node.parent, node.step.name, node.contents))
+  })
+}
+
+fn Model.expect_copies_left_out(self, volume: Volume, fleet: [List<Tag>]) {
+  contexts = fleet.map(preferences => context_of(preferences))
+  trimmed = volume.trimmed(contexts, leave_out_copies: true)
+  paths = exact_paths(trimmed)
+  plain = fleet.flat_map(preferences => @reached(preferences))
+  staying = plain.filter(node => @original_of(node) is not none and paths.has(node.path()))
+  expected = @without_copies(plain, staying)
+  expect paths.sorted() == expected.nodes.map(node => node.path()).sorted()
+  for preferences in fleet { _ = expected.expect_same_view(trimmed, preferences) }
+
+  // Everyone reads what they did, and a copy only stays for the sake of that.
+  readings = @readings(fleet)
+  expect expected.readings(fleet) == readings
+  expect staying.is_empty() or @without_copies(plain, []).readings(fleet) != readings
+  for one in staying {
+    expect @without_copies(plain, staying.filter(other => other != one)).readings(fleet) != readings
+  }
+
+  today = volume.trimmed(contexts)
+  expect paths.size <= exact_paths(today).size and trimmed.capacity() <= today.capacity()
+  expect expected.contents_size() <= @without_copies(plain, plain).contents_size()
+  expect Volume.mount(trimmed.to_image()).free_bytes() == 0
+  expect volume.trimmed(contexts.reversed(), leave_out_copies: true).to_image()
+    == trimmed.to_image()
+}
+
+// These are so close that a variant often ranks between a copy and its original.
+fn close_tag(edit rng: random.Rng) -> Tag {
+  (width, height) = [(0, 0), (2, 3), (4, 4)][rng.below(3)]
+  region = ["", "-150", "-BA", "-HR", "-ME", "-RS"][rng.below(6)]
+  Tag { language: if rng.below(8) == 0 { "*" } else { "sr" }, region, width, height }
+}
+
+// Most files hold the usual text for their screen, and so are copies or originals.
+fn volume_of_copies(edit rng: random.Rng) -> (Volume, Model) {
+  var volume = Volume.new(1 << 15), model = Model { names: ["a", "b"], contents_room: none }
+  var parents: List<List<Step>> = [[]]
+  for _ in 0..120 {
+    step = Step { name: model.names[rng.below(2)], tag: close_tag(edit rng) }
+    size = if rng.below(5) == 0 { rng.below(5) } else { step.tag.width }
+    contents: Text? = if rng.below(20) == 0 { none } else { "x".repeat(size) }
+    node = Node { parent: parents[rng.below(min(parents.size, 2))], step, contents }
+    model.add(edit volume, node)
+    if contents is none and model.nodes.has(node) { parents.push(node.steps()) }
+  }
+
+  (volume, model)
+}
+
+test "a copy is left out unless the fleet would then read something else" (seed: u64) {
+  set_time_limit(120s)
+  var rng = random.new(seed)
+  (volume, model) = volume_of_copies(edit rng)
+  for _ in 0..4 {
+    model.expect_copies_left_out(volume, List.filled_by(1 + rng.below(7), _ => {
+      tag = close_tag(edit rng)
+      List.filled_by(1 + rng.below(3), _ => Tag { ..tag, region: close_tag(edit rng).region })
+    }))
+  }
 }
 
 // Long names fill blocks quickly. Some start with others, and one isn't ASCII.
