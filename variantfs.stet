@@ -334,6 +334,10 @@ pub fn Volume.trimmed(self, fleet: [Context], leave_out_copies: Bool = false) ->
   claim never panics
   claim result.free_bytes() == 0, result.capacity() <= @capacity() - @free_bytes()
   claim every node in result.nodes() { @nodes().has(node) }
+  claim every context in fleet {
+    model.reads_the_same_contents(@nodes(), result.nodes(), context)
+  }
+
   claim leave_out_copies
     or every context in fleet { model.reads_the_same(@nodes(), result.nodes(), context) }
 

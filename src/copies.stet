@@ -5,8 +5,11 @@
 // reader's run, or a variant for another screen. So a copy stays if its readers would otherwise
 // get different contents.
 
+part proofs/copies
+
 import ./context { Context, choose }
 import ./disk { Disk }
+import ./items { is_best_of }
 import ./label { Label }
 import ./variant { Variant }
 
@@ -18,28 +21,69 @@ data Swap { position: Int, original: Int }
 
 // Returns the positions of the variants to keep, in order.
 pub fn positions_without_copies(variants: [Variant], groups: Groups, disk: Disk) -> List<Int> {
-  wanted = groups.keys().sorted().filter_map(position => swap_for(variants, position, disk))
+  spec area = disk.file_area()
+  proved require are_in(variants, area),
+    every position, _ in groups { 0 <= position < variants.size }
+  claim are_rising_positions(result, variants.size)
+  claim every position, readers in groups {
+    result.has(position) or every reader in readers {
+      gets_equal_file(variants_at(variants, result), reader, variants[position], area)
+    }
+  }
+
+  claim every position in result {
+    groups.has(position) or any regional, _ in groups {
+      not result.has(regional) and is_copy_of(variants[regional], variants[position], area)
+    }
+  }
+
+  wanted = all_swaps(variants, groups, disk)
   var swaps = copy wanted
 
   // A copy that stays may in turn come between another copy and its original, so this repeats.
   loop {
-    kept = positions_after(swaps, variants.size, groups)
-    count = swaps.size
-    swaps.retain(swap => is_harmless(swap, kept, variants, groups, disk))
-    if swaps.size == count { break }
+    invariant are_swaps(swaps, variants, groups, area)
+
+    harmless = harmless_among(swaps, variants, groups, disk)
+    if harmless.size == swaps.size { break }
+    swaps = harmless
   }
 
   // A swap may have been held back by the original of another that was held back too.
   var held = wanted.filter(swap => not swaps.has(swap))
-  while held.find_where(swap => are_harmless([swap] + swaps, variants, groups, disk)) is some(i) {
-    swaps.push(held.remove(i))
+  while held.find_where(swap => are_harmless([swap] + copy swaps, variants, groups, disk))
+      is some(i) {
+    invariant are_swaps(swaps, variants, groups, area), are_swaps(held, variants, groups, area)
+    invariant change_nothing(swaps, variants, groups, area)
+
+    swaps.insert(0, held.remove(i))
   }
 
   positions_after(swaps, variants.size, groups)
 }
 
+// Returns a swap for each copy that has readers, in order of label.
+fn all_swaps(variants: [Variant], groups: Groups, disk: Disk) -> List<Swap> {
+  spec area = disk.file_area()
+  proved require are_in(variants, area),
+    every position, _ in groups { 0 <= position < variants.size }
+  claim are_swaps(result, variants, groups, area)
+
+  var swaps = List<Swap>()
+  for position in groups.keys().sorted() {
+    if swap_for(variants, position, disk) is some(swap) { swaps.push(swap) }
+  }
+
+  swaps
+}
+
 // Returns none unless the variant at this position is a copy.
 fn swap_for(variants: [Variant], position: Int, disk: Disk) -> Swap? {
+  proved require are_in(variants, disk.file_area()), 0 <= position < variants.size
+  claim if result is some(swap) {
+    swap.position == position and is_swap(swap, variants, disk.file_area())
+  }
+
   regional = variants[position]
   if regional.label.region == 0 { return none }
   label = Label { ..regional.label, region: 0 }
@@ -50,6 +94,9 @@ fn swap_for(variants: [Variant], position: Int, disk: Disk) -> Swap? {
 }
 
 fn are_equal_files(first: Variant, second: Variant, disk: Disk) -> Bool {
+  proved require are_in([first, second], disk.file_area())
+  claim result == hold_the_same(first, second, disk.file_area())
+
   :file(first_extent) = first.target else return false
   :file(second_extent) = second.target else return false
   disk.contents(first_extent) == disk.contents(second_extent)
@@ -57,30 +104,83 @@ fn are_equal_files(first: Variant, second: Variant, disk: Disk) -> Bool {
 
 // Returns the positions that are kept after these swaps, of a name with `count` variants.
 fn positions_after(swaps: [Swap], count: Size, groups: Groups) -> List<Int> {
+  proved require are_apart(swaps, count)
+  claim result == kept_after(swaps, count, groups)
+
   var is_kept = List.filled_by(count, position => groups.has(position))
-  for swap in swaps {
+  for i, swap in swaps {
+    invariant is_kept.size == count,
+      every position in 0..count { is_kept[position] == stays(position, swaps[..i], groups) }
+
     is_kept[swap.position] = false
     is_kept[swap.original] = true
   }
 
   var positions = List<Int>()
   for position in 0..count {
+    invariant positions == kept_after(swaps, position, groups)
+
     if is_kept[position] { positions.push(position) }
   }
 
   positions
 }
 
+fn variants_after(swaps: [Swap], variants: [Variant], groups: Groups) -> List<Variant> {
+  proved require are_apart(swaps, variants.size)
+  claim result == variants_at(variants, kept_after(swaps, variants.size, groups))
+
+  var kept = List<Variant>()
+  for position in positions_after(swaps, variants.size, groups) { kept.push(variants[position]) }
+  kept
+}
+
+// Returns the swaps whose readers would get the same contents, if all of them were made.
+fn harmless_among(swaps: [Swap], variants: [Variant], groups: Groups, disk: Disk) -> List<Swap> {
+  spec area = disk.file_area()
+  proved require are_in(variants, area), are_swaps(swaps, variants, groups, area)
+  claim are_swaps(result, variants, groups, area)
+  claim if result.size == swaps.size { change_nothing(swaps, variants, groups, area) }
+
+  kept = variants_after(swaps, variants, groups)
+  var harmless = List<Swap>()
+  for i, swap in swaps {
+    invariant are_swaps(harmless, variants, groups, area), harmless.size <= i
+    invariant harmless.size < i
+      or every earlier in swaps[..i] { changes_nothing(earlier, kept, variants, groups, area) }
+
+    if is_harmless(swap, kept, variants, groups, disk) { harmless.push(swap) }
+  }
+
+  harmless
+}
+
+// This stops at the first swap that does harm.
 fn are_harmless(swaps: [Swap], variants: [Variant], groups: Groups, disk: Disk) -> Bool {
-  kept = positions_after(swaps, variants.size, groups)
+  proved require are_in(variants, disk.file_area()),
+    are_swaps(swaps, variants, groups, disk.file_area())
+  claim if result { change_nothing(swaps, variants, groups, disk.file_area()) }
+
+  kept = variants_after(swaps, variants, groups)
   swaps.all(swap => is_harmless(swap, kept, variants, groups, disk))
 }
 
 // Whether each of a copy's readers gets the same contents from the variants that are kept.
-fn is_harmless(swap: Swap, kept: [Int], variants: [Variant], groups: Groups, disk: Disk) -> Bool {
+fn is_harmless(
+  swap: Swap,
+  kept: [Variant],
+  variants: [Variant],
+  groups: Groups,
+  disk: Disk,
+) -> Bool {
+  spec area = disk.file_area()
+  proved require are_in(variants, area), is_swap(swap, variants, area), groups.has(swap.position)
+  proved require are_in(kept, area)
+  claim if result { changes_nothing(swap, kept, variants, groups, area) }
+
+  original = variants[swap.original]
   groups[swap.position].all(reader => {
-    choice = choose(reader, kept.size, i => variants[kept[i]].label) else return false
-    kept[choice] == swap.original
-      or are_equal_files(variants[kept[choice]], variants[swap.position], disk)
+    found = kept[choose(reader, kept.size, i => kept[i].label) else return false]
+    found == original or are_equal_files(found, original, disk)
   })
 }

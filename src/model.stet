@@ -161,3 +161,18 @@ pub spec fn reads_the_same(first: [Node], second: [Node], context: Context) -> B
     follow(first, context, route.steps) == follow(second, context, route.steps)
   }
 }
+
+// Whether two outcomes are equal, or are files that differ only in their labels.
+pub spec fn Outcome.has_contents_of(self, other: Outcome) -> Bool {
+  if self is :found(_, :file(bytes)) and other is :found(_, :file(other_bytes)) {
+    bytes == other_bytes
+  } else {
+    self == other
+  }
+}
+
+pub spec fn reads_the_same_contents(first: [Node], second: [Node], context: Context) -> Bool {
+  every route: Route {
+    follow(first, context, route.steps).has_contents_of(follow(second, context, route.steps))
+  }
+}

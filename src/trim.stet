@@ -5,10 +5,10 @@ part proofs/trim
 import ./block { EntryKey }
 import ./catalog { Catalog, Named, items_of_names, keys_rise, part_fits }
 import ./context { Context }
-import ./copies { Groups, positions_without_copies }
+import ./copies { Groups, are_in, gets_equal_file, positions_without_copies, variants_at }
 import ./disk { Disk, block_size }
 import ./items { Item, files_are_apart, is_best, is_best_of, items_rise, size_of_files, tagged }
-import ./model { follow, has_one_parent_each, nodes_of, reads_the_same }
+import ./model { follow, has_one_parent_each, nodes_of, reads_the_same, reads_the_same_contents }
 import ./ranking
 import ./variant { DirectoryId, Variant, labels_rise, root }
 
@@ -19,6 +19,10 @@ pub fn trimmed(source: Catalog, fleet: [Context], leave_out_copies: Bool) -> Cat
   proved require source.is_sound(), has_one_parent_each(source.items())
   claim result.disk.free_bytes() == 0, result.disk.capacity() <= source.disk.used_bytes()
   claim result.is_sound(), every node in result.nodes() { source.nodes().has(node) }
+  claim every context in fleet {
+    reads_the_same_contents(source.nodes(), result.nodes(), context)
+  }
+
   claim leave_out_copies
     or every context in fleet { reads_the_same(source.nodes(), result.nodes(), context) }
 
@@ -133,24 +137,23 @@ fn selected_names(source: Catalog, fleet: [Context], leave_out_copies: Bool) -> 
   from source, fleet
   spec all = source.items()
   spec area = source.disk.file_area()
-  proved require source.is_valid(), has_one_parent_each(all)
+  spec terms = Terms { area, leave_out_copies }
+  proved require source.is_sound(), has_one_parent_each(all)
   claim keys_rise(result), are_parts_of(all, result)
-  claim every context in fleet {
-    reads_the_same(source.nodes(), nodes_of(items_of_names(result), area), context)
-  }
+  claim every context in fleet { keeps_reads(all, terms, result, context) }
 
   var everyone = List<read Context>()
   for context in fleet { everyone.push(context) }
   var kept = List<Named>(), pending: List<Visit> = [Visit { directory: root, readers: everyone }]
   spec var visited: [Visit] = []
   while pending.pop() is some(visit) {
-    invariant is_walk(all, kept, visited, pending)
+    invariant is_walk(all, terms, kept, visited, pending)
     invariant every context in fleet {
       reaches(visited, root, context) or reaches(pending, root, context)
     }
 
     (names, children) = select_in(source, visit.directory, visit.readers, leave_out_copies)
-    proof walk_goes_on(all, kept, visited, pending, visit, names, children)
+    proof walk_goes_on(all, terms, kept, visited, pending, visit, names, children)
     spec visited = visited + [visit]
     kept.append(names)
     pending.append(children)
@@ -158,11 +161,9 @@ fn selected_names(source: Catalog, fleet: [Context], leave_out_copies: Bool) -> 
 
   spec unsorted = kept
   kept.sort_by_int(named => Int(named.key.directory))
-  proof sorting_ends_the_walk(all, unsorted, kept, visited)
-  prove every context in fleet {
-    reads_the_same(source.nodes(), nodes_of(items_of_names(kept), area), context)
-  } by {
-    walk_keeps_reads(all, items_of_names(kept), area, visited, context)
+  proof sorting_ends_the_walk(all, terms, unsorted, kept, visited)
+  prove every context in fleet { keeps_reads(all, terms, kept, context) } by {
+    walk_keeps_reads(all, terms, kept, visited, context)
   }
 
   kept
@@ -178,14 +179,15 @@ fn select_in(
   from source, readers
   spec visit = Visit { directory, readers }
   spec all = source.items()
-  proved require source.is_valid(), has_one_parent_each(all)
-  claim is_selection(all, visit, result.0, result.1)
+  spec terms = Terms { area: source.disk.file_area(), leave_out_copies }
+  proved require source.is_sound(), has_one_parent_each(all)
+  claim is_selection(all, terms, visit, result.0, result.1)
 
   names = source.names(directory)
   var kept = List<Named>(), children = List<Visit>()
   for i, named in names {
     (variants, more) = select_variants(named, readers, source.disk, leave_out_copies)
-    proof selection_goes_on(all, visit, names, i, kept, children, variants, more)
+    proof selection_goes_on(all, terms, visit, names, i, kept, children, variants, more)
     if not variants.is_empty() { kept.push(Named { key: named.key, variants }) }
     children.append(more)
   }
@@ -202,8 +204,9 @@ fn select_variants(
   leave_out_copies: Bool,
 ) -> (List<Variant>, List<Visit>) {
   from readers
-  proved require labels_rise(named.variants)
-  claim are_choices(named.variants, readers, result.0, result.1)
+  spec terms = Terms { area: disk.file_area(), leave_out_copies }
+  proved require labels_rise(named.variants), are_in(named.variants, terms.area)
+  claim are_choices(named.variants, terms, readers, result.0, result.1)
 
   groups = group_by_choice(readers, named)
   positions = if leave_out_copies {
@@ -233,10 +236,12 @@ fn select_variants(
     }
   }
 
+  prove variants == variants_at(named.variants, positions)
   prove every reader in readers {
     every one in named.variants {
       if is_best_of(named.variants, reader, one) {
-        variants.has(one) and if one.target is :directory(id) { reaches(children, id, reader) }
+        gives(variants, terms, reader, one)
+          and if one.target is :directory(id) { reaches(children, id, reader) }
       }
     }
   }

@@ -1,7 +1,15 @@
 // Why a trimmed volume reads the same: each directory is visited once, with every context that gets
-// it, and keeps each one's best variant of each name.
+// it, and keeps each one's best variant of each name, or else lets it get a file that's equal.
 
 part of trim
+
+// What decides whether one file may stand in for another: the source's contents, and the request.
+spec data Terms { area: [u8], leave_out_copies: Bool }
+
+// Whether a name's kept variants will do for a reader whose best was `wanted`.
+spec fn gives(kept: [Variant], terms: Terms, reader: Context, wanted: Variant) -> Bool {
+  kept.has(wanted) or (terms.leave_out_copies and gets_equal_file(kept, reader, wanted, terms.area))
+}
 
 spec fn reaches(visits: [Visit], directory: DirectoryId, context: Context) -> Bool {
   any visit in visits { visit.directory == directory and visit.readers.has(context) }
@@ -36,10 +44,10 @@ spec fn directories_of(variants: [Variant]) -> [DirectoryId] {
   variants.flat_map(one => if one.target is :directory(id) { [id] } else { [] })
 }
 
-// Whether `kept` has each reader's best of a name's variants, and `children` visits its
-// directories.
+// Whether `kept` will do for each reader of a name, and `children` visits its directories.
 spec fn are_choices(
   variants: [Variant],
+  terms: Terms,
   readers: [read Context],
   kept: [Variant],
   children: [Visit],
@@ -50,7 +58,8 @@ spec fn are_choices(
     and every reader in readers {
       every one in variants {
         if is_best_of(variants, reader, one) {
-          kept.has(one) and if one.target is :directory(id) { reaches(children, id, reader) }
+          gives(kept, terms, reader, one)
+            and if one.target is :directory(id) { reaches(children, id, reader) }
         }
       }
     }
@@ -70,19 +79,28 @@ spec fn are_distinct(visits: [Visit]) -> Bool {
   }
 }
 
-// If this is a reader's best variant, it's kept, and the reader goes on to its directory.
-spec fn is_served(all: [Item], item: Item, reader: Context, kept: [Item], visits: [Visit]) -> Bool {
+// If this is a reader's best variant, what's kept will do, and the reader goes on to its directory.
+spec fn is_served(
+  all: [Item],
+  terms: Terms,
+  item: Item,
+  reader: Context,
+  kept: [Named],
+  visits: [Visit],
+) -> Bool {
   if is_best(all, item.key, reader, item.variant) {
-    kept.has(item) and if item.variant.target is :directory(id) { reaches(visits, id, reader) }
+    (any named in kept {
+      named.key == item.key and gives(named.variants, terms, reader, item.variant)
+    }) and if item.variant.target is :directory(id) { reaches(visits, id, reader) }
   } else {
     true
   }
 }
 
-spec fn serves(all: [Item], visit: Visit, kept: [Item], visits: [Visit]) -> Bool {
+spec fn serves(all: [Item], terms: Terms, visit: Visit, kept: [Named], visits: [Visit]) -> Bool {
   every reader in visit.readers {
     every item in all {
-      item.key.directory != visit.directory or is_served(all, item, reader, kept, visits)
+      item.key.directory != visit.directory or is_served(all, terms, item, reader, kept, visits)
     }
   }
 }
@@ -90,6 +108,7 @@ spec fn serves(all: [Item], visit: Visit, kept: [Item], visits: [Visit]) -> Bool
 // The state of `select_in` once it has gone through these names.
 spec fn has_selected(
   all: [Item],
+  terms: Terms,
   visit: Visit,
   done: [Named],
   kept: [Named],
@@ -112,7 +131,7 @@ spec fn has_selected(
     and every reader in visit.readers {
       every item in all {
         if any source in done { source.key == item.key } {
-          is_served(all, item, reader, items_of_names(kept), children)
+          is_served(all, terms, item, reader, kept, children)
         }
       }
     }
@@ -140,6 +159,7 @@ proof fn children_are_distinct(all: [Item], key: EntryKey, variants: [Variant]) 
 
 proof fn selection_goes_on(
   all: [Item],
+  terms: Terms,
   visit: Visit,
   names: [Named],
   at: Int,
@@ -155,17 +175,17 @@ proof fn selection_goes_on(
     catalog.are_names_in(all, visit.directory, names),
     0 <= at < names.size
   require variants.size <= Size.max_items()
-  require has_selected(all, visit, names[..at], kept, children)
-  require are_choices(names[at].variants, visit.readers, variants, more)
+  require has_selected(all, terms, visit, names[..at], kept, children)
+  require are_choices(names[at].variants, terms, visit.readers, variants, more)
 
-  claim has_selected(all, visit, names[..at + 1], now, children + more)
+  claim has_selected(all, terms, visit, names[..at + 1], now, children + more)
 
   children_are_distinct(all, key, variants)
   prove every i in 0..more.size { more[i].directory == directories_of(variants)[i] }
 
   prove every reader in visit.readers {
     every item in all {
-      item.key != key or is_served(all, item, reader, items_of_names(now), children + more)
+      item.key != key or is_served(all, terms, item, reader, now, children + more)
     }
   } by {
     prove is_best_of(names[at].variants, reader, item.variant)
@@ -173,13 +193,19 @@ proof fn selection_goes_on(
   }
 }
 
-spec fn is_selection(all: [Item], visit: Visit, kept: [Named], children: [Visit]) -> Bool {
+spec fn is_selection(
+  all: [Item],
+  terms: Terms,
+  visit: Visit,
+  kept: [Named],
+  children: [Visit],
+) -> Bool {
   keys_rise(kept)
     and are_parts_of(all, kept)
     and (every named in kept { named.key.directory == visit.directory })
     and are_distinct(children)
     and (every child in children { has_parent_in(all, [visit], child) })
-    and serves(all, visit, items_of_names(kept), children)
+    and serves(all, terms, visit, kept, children)
 }
 
 spec fn has_parent_in(all: [Item], visited: [Visit], child: Visit) -> Bool {
@@ -201,7 +227,13 @@ spec fn rise_in_each_directory(names: [Named]) -> Bool {
 }
 
 // The state of `selected_names`.
-spec fn is_walk(all: [Item], kept: [Named], visited: [Visit], pending: [Visit]) -> Bool {
+spec fn is_walk(
+  all: [Item],
+  terms: Terms,
+  kept: [Named],
+  visited: [Visit],
+  pending: [Visit],
+) -> Bool {
   opaque
 
   rise_in_each_directory(kept)
@@ -212,11 +244,12 @@ spec fn is_walk(all: [Item], kept: [Named], visited: [Visit], pending: [Visit]) 
     and (every visit in visited + pending {
       visit.directory == root or has_parent_in(all, visited, visit)
     })
-    and every visit in visited { serves(all, visit, items_of_names(kept), visited + pending) }
+    and every visit in visited { serves(all, terms, visit, kept, visited + pending) }
 }
 
 proof fn walk_goes_on(
   all: [Item],
+  terms: Terms,
   kept: [Named],
   visited: [Visit],
   pending: [Visit],
@@ -227,117 +260,168 @@ proof fn walk_goes_on(
   spec before = visited + (pending + [visit])
   spec after = (visited + [visit]) + (pending + children)
 
-  require has_one_parent_each(all), is_walk(all, kept, visited, pending + [visit])
-  require is_selection(all, visit, names, children)
+  require has_one_parent_each(all), is_walk(all, terms, kept, visited, pending + [visit])
+  require is_selection(all, terms, visit, names, children)
 
-  claim is_walk(all, kept + names, visited + [visit], pending + children)
+  claim is_walk(all, terms, kept + names, visited + [visit], pending + children)
 
   // A child's only parent is this directory, which hadn't been visited.
   prove every child in children {
     every other in before { other.directory != child.directory }
   }
 
-  prove every other in visited { serves(all, other, items_of_names(kept + names), after) } by {
-    more_still_serves(all, other, items_of_names(kept), before, items_of_names(kept + names), after)
+  prove every other in visited { serves(all, terms, other, kept + names, after) } by {
+    more_still_serves(all, terms, other, kept, before, kept + names, after)
   }
 }
 
 proof fn more_still_serves(
   all: [Item],
+  terms: Terms,
   visit: Visit,
-  kept: [Item],
+  kept: [Named],
   visits: [Visit],
-  more_kept: [Item],
+  more_kept: [Named],
   more_visits: [Visit],
 ) {
-  require serves(all, visit, kept, visits)
-  require every item in kept { more_kept.has(item) },
+  require serves(all, terms, visit, kept, visits)
+  require every named in kept { more_kept.has(named) },
     every other in visits { more_visits.has(other) }
-  claim serves(all, visit, more_kept, more_visits)
+  claim serves(all, terms, visit, more_kept, more_visits)
 }
 
-proof fn sorting_ends_the_walk(all: [Item], unsorted: [Named], kept: [Named], visited: [Visit]) {
-  require is_walk(all, unsorted, visited, []), is_permutation(kept, unsorted)
+proof fn sorting_ends_the_walk(
+  all: [Item],
+  terms: Terms,
+  unsorted: [Named],
+  kept: [Named],
+  visited: [Visit],
+) {
+  require is_walk(all, terms, unsorted, visited, []), is_permutation(kept, unsorted)
   require kept.sorted((a, b) => Int(a.key.directory) < Int(b.key.directory))
   require keeps_ties(kept, unsorted, (a, b) => Int(a.key.directory) < Int(b.key.directory))
   claim keys_rise(kept),
     are_parts_of(all, kept),
     every item in items_of_names(kept) { all.has(item) }
-  claim every visit in visited { serves(all, visit, items_of_names(kept), visited) } by {
-    more_still_serves(all, visit, items_of_names(unsorted), visited, items_of_names(kept), visited)
+  claim every visit in visited { serves(all, terms, visit, kept, visited) } by {
+    more_still_serves(all, terms, visit, unsorted, visited, kept, visited)
   }
 }
 
-spec fn is_closed(all: [Item], kept: [Item], visited: [Visit]) -> Bool {
+spec fn is_closed(all: [Item], terms: Terms, kept: [Named], visited: [Visit]) -> Bool {
   items_rise(all)
-    and (every item in kept { all.has(item) })
-    and every visit in visited { serves(all, visit, kept, visited) }
+    and keys_rise(kept)
+    and are_parts_of(all, kept)
+    and (every item in items_of_names(kept) { all.has(item) })
+    and every visit in visited { serves(all, terms, visit, kept, visited) }
+}
+
+spec fn keeps_reads(all: [Item], terms: Terms, kept: [Named], context: Context) -> Bool {
+  (before, after) = (nodes_of(all, terms.area), nodes_of(items_of_names(kept), terms.area))
+  reads_the_same_contents(before, after, context)
+    and (terms.leave_out_copies or reads_the_same(before, after, context))
+}
+
+spec fn agree(terms: Terms, before: model.Outcome, after: model.Outcome) -> Bool {
+  before.has_contents_of(after) and (terms.leave_out_copies or before == after)
 }
 
 proof fn walk_keeps_reads(
   all: [Item],
-  kept: [Item],
-  area: [u8],
+  terms: Terms,
+  kept: [Named],
   visited: [Visit],
   context: Context,
 ) {
-  require is_closed(all, kept, visited), reaches(visited, root, context)
-  claim reads_the_same(nodes_of(all, area), nodes_of(kept, area), context)
+  require is_closed(all, terms, kept, visited), reaches(visited, root, context)
+  claim keeps_reads(all, terms, kept, context)
 
   prove every route: model.Route {
-    follow(nodes_of(all, area), context, route.steps)
-      == follow(nodes_of(kept, area), context, route.steps)
+    agree(
+      terms,
+      follow(nodes_of(all, terms.area), context, route.steps),
+      follow(nodes_of(items_of_names(kept), terms.area), context, route.steps),
+    )
   } by {
-    walk_keeps_route(all, kept, area, visited, context, route.steps)
+    walk_keeps_route(all, terms, kept, visited, context, route.steps)
   }
 }
 
 proof fn walk_keeps_route(
   all: [Item],
-  kept: [Item],
-  area: [u8],
+  terms: Terms,
+  kept: [Named],
   visited: [Visit],
   context: Context,
   steps: [[u8]],
 ) {
-  spec outcome = follow(nodes_of(all, area), context, steps)
+  spec outcome = follow(nodes_of(all, terms.area), context, steps)
 
-  require is_closed(all, kept, visited), reaches(visited, root, context)
+  require is_closed(all, terms, kept, visited), reaches(visited, root, context)
 
-  claim follow(nodes_of(kept, area), context, steps) == outcome
+  claim agree(terms, outcome, follow(nodes_of(items_of_names(kept), terms.area), context, steps))
   claim if outcome is :found(_, :directory(id)) { reaches(visited, id, context) }
 
   if steps.last() is some(name) {
     spec earlier = steps[..steps.size - 1]
-    walk_keeps_route(all, kept, area, visited, context, earlier)
-    if follow(nodes_of(all, area), context, earlier) is :found(_, :directory(directory))
+    walk_keeps_route(all, terms, kept, visited, context, earlier)
+    if follow(nodes_of(all, terms.area), context, earlier) is :found(_, :directory(directory))
         and name.size <= 255 {
-      walk_keeps_best(all, kept, area, visited, context, EntryKey { directory, name })
+      walk_keeps_best(all, terms, kept, visited, context, EntryKey { directory, name })
     }
   }
 }
 
 proof fn walk_keeps_best(
   all: [Item],
-  kept: [Item],
-  area: [u8],
+  terms: Terms,
+  kept: [Named],
   visited: [Visit],
   context: Context,
   key: EntryKey,
 ) {
+  spec area = terms.area
   spec best = model.best_node(nodes_of(all, area), context, key)
+  spec now = model.best_node(nodes_of(items_of_names(kept), area), context, key)
 
-  require is_closed(all, kept, visited), reaches(visited, key.directory, context)
+  require is_closed(all, terms, kept, visited), reaches(visited, key.directory, context)
 
-  claim model.best_node(nodes_of(kept, area), context, key) == best
+  claim now == best
+    or (terms.leave_out_copies
+      and best?.content is some(:file(_))
+      and now?.content == best?.content)
   claim if best is some(node) and node.content is :directory(id) { reaches(visited, id, context) }
 
   if best is some(node)
       and all.first_where(item => model.node_of(item, area) == node) is some(item) {
-    prove is_served(all, item, context, kept, visited)
+    prove is_served(all, terms, item, context, kept, visited)
+    if kept.first_where(named => named.key == key) is some(named) {
+      prove gives(named.variants, terms, context, item.variant)
+      prove items.has_variants(items_of_names(kept), key, named.variants)
+      if named.variants.has(item.variant) {
+        model.losers_can_be_dropped(
+          nodes_of(all, area),
+          nodes_of(items_of_names(kept), area),
+          context,
+          key,
+        )
+      } else {
+        spec other = named.variants.first_where(
+          one => is_best_of(named.variants, context, one)
+            and copies.hold_the_same(one, item.variant, area)
+        )
+        catalog.items_of_names_rise(kept)
+        model.best_item_is_best_node(items_of_names(kept), area, context, key, other)
+      }
+    }
+  } else {
+    model.losers_can_be_dropped(
+      nodes_of(all, area),
+      nodes_of(items_of_names(kept), area),
+      context,
+      key,
+    )
   }
-
-  model.losers_can_be_dropped(nodes_of(all, area), nodes_of(kept, area), context, key)
 }
 
 spec fn has_same_labels(original: Named, named: Named) -> Bool {

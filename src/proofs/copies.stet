@@ -1,0 +1,97 @@
+// The terms in which the swaps of one name are described.
+
+part of copies
+
+pub spec fn are_in(variants: [Variant], area: [u8]) -> Bool {
+  every one in variants {
+    if one.target is :file(extent) { extent.is_in(area) }
+  }
+}
+
+pub spec fn hold_the_same(first: Variant, second: Variant, area: [u8]) -> Bool {
+  first.target is :file(one)
+    and second.target is :file(other)
+    and one.bytes_in(area) == other.bytes_in(area)
+}
+
+pub spec fn is_copy_of(regional: Variant, original: Variant, area: [u8]) -> Bool {
+  regional.label.region != 0
+    and original.label == Label { ..regional.label, region: 0 }
+    and hold_the_same(original, regional, area)
+}
+
+// Whether the reader's best of the kept variants is a file with the contents of the wanted one.
+pub spec fn gets_equal_file(kept: [Variant], reader: Context, wanted: Variant, area: [u8]) -> Bool {
+  any one in kept {
+    is_best_of(kept, reader, one) and hold_the_same(one, wanted, area)
+  }
+}
+
+pub spec fn are_rising_positions(positions: [Int], count: Int) -> Bool {
+  (every position in positions { 0 <= position < count }) and every j in 0..positions.size {
+    every i in 0..j { positions[i] < positions[j] }
+  }
+}
+
+pub spec fn variants_at(variants: [Variant], positions: [Int]) -> [Variant] {
+  opaque
+
+  claim if every position in positions { 0 <= position < variants.size } {
+    result.size == positions.size and every i, one in result { one == variants[positions[i]] }
+  }
+
+  last = positions.last() else return []
+  earlier = variants_at(variants, positions[..positions.size - 1])
+  if variants.get(last) is some(one) { earlier + [one] } else { earlier }
+}
+
+spec fn is_swap(swap: Swap, variants: [Variant], area: [u8]) -> Bool {
+  0 <= swap.position < variants.size
+    and 0 <= swap.original < variants.size
+    and is_copy_of(variants[swap.position], variants[swap.original], area)
+}
+
+spec fn are_swaps(swaps: [Swap], variants: [Variant], groups: Groups, area: [u8]) -> Bool {
+  every swap in swaps { is_swap(swap, variants, area) and groups.has(swap.position) }
+}
+
+// No variant is both a copy and an original.
+spec fn are_apart(swaps: [Swap], count: Int) -> Bool {
+  every swap in swaps {
+    0 <= swap.position < count
+      and 0 <= swap.original < count
+      and every other in swaps { other.original != swap.position }
+  }
+}
+
+spec fn stays(position: Int, swaps: [Swap], groups: Groups) -> Bool {
+  (any swap in swaps { swap.original == position })
+    or (groups.has(position) and every swap in swaps { swap.position != position })
+}
+
+spec fn kept_after(swaps: [Swap], count: Int, groups: Groups) -> [Int] {
+  decreases count
+  claim are_rising_positions(result, count)
+  claim every position in 0..count { result.has(position) == stays(position, swaps, groups) }
+
+  if count <= 0 { return [] }
+  earlier = kept_after(swaps, count - 1, groups)
+  if stays(count - 1, swaps, groups) { earlier + [count - 1] } else { earlier }
+}
+
+spec fn changes_nothing(
+  swap: Swap,
+  kept: [Variant],
+  variants: [Variant],
+  groups: Groups,
+  area: [u8],
+) -> Bool {
+  groups.get(swap.position) is some(readers)
+    and variants.get(swap.position) is some(wanted)
+    and every reader in readers { gets_equal_file(kept, reader, wanted, area) }
+}
+
+spec fn change_nothing(swaps: [Swap], variants: [Variant], groups: Groups, area: [u8]) -> Bool {
+  kept = variants_at(variants, kept_after(swaps, variants.size, groups))
+  every swap in swaps { changes_nothing(swap, kept, variants, groups, area) }
+}
