@@ -340,6 +340,7 @@ pub fn Volume.trimmed(self, fleet: [Context], leave_out_copies: Bool = false) ->
 
   claim leave_out_copies
     or every context in fleet { model.reads_the_same(@nodes(), result.nodes(), context) }
+  claim model.keeps_nothing_else(@nodes(), result.nodes(), fleet, leave_out_copies)
 
   Volume {
     catalog: trim.trimmed(@catalog, fleet, leave_out_copies),

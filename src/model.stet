@@ -176,3 +176,40 @@ pub spec fn reads_the_same_contents(first: [Node], second: [Node], context: Cont
     follow(first, context, route.steps).has_contents_of(follow(second, context, route.steps))
   }
 }
+
+// Whether some path takes this context to the directory.
+pub spec fn leads_into(nodes: [Node], context: Context, directory: DirectoryId) -> Bool {
+  any route: Route {
+    follow(nodes, context, route.steps) is :found(_, :directory(id)) and id == directory
+  }
+}
+
+// Whether some context of the fleet opens this variant.
+pub spec fn is_opened(nodes: [Node], fleet: [Context], node: Node) -> Bool {
+  any context in fleet {
+    leads_into(nodes, context, node.key.directory)
+      and opened_in(nodes, context, node.key.directory, node.key.name)
+        == :found(node.label, node.content)
+  }
+}
+
+pub spec fn Node.is_copy_of(self, original: Node) -> Bool {
+  @content is :file(_)
+    and @label.region != 0
+    and original == Node { ..self, label: Label { ..@label, region: 0 } }
+}
+
+// The fleet opens each variant that's kept, or else a copy of it that was left out.
+pub spec fn keeps_nothing_else(
+  nodes: [Node],
+  kept: [Node],
+  fleet: [Context],
+  leave_out_copies: Bool,
+) -> Bool {
+  every node in kept {
+    is_opened(nodes, fleet, node)
+      or (leave_out_copies and any other in nodes {
+        other.is_copy_of(node) and is_opened(nodes, fleet, other) and not kept.has(other)
+      })
+  }
+}

@@ -1,6 +1,6 @@
 // Copies the part of a volume that a fleet of contexts can read.
 
-part proofs/trim
+part proofs/trim, proofs/needs
 
 import ./block { EntryKey }
 import ./catalog { Catalog, Named, items_of_names, keys_rise, part_fits }
@@ -8,7 +8,10 @@ import ./context { Context }
 import ./copies { Groups, are_in, gets_equal_file, positions_without_copies, variants_at }
 import ./disk { Disk, block_size }
 import ./items { Item, files_are_apart, is_best, is_best_of, items_rise, size_of_files, tagged }
-import ./model { follow, has_one_parent_each, nodes_of, reads_the_same, reads_the_same_contents }
+import ./model {
+  follow, has_allowed_names, has_one_parent_each, keeps_nothing_else, leads_into, nodes_of,
+  reads_the_same, reads_the_same_contents,
+}
 import ./ranking
 import ./variant { DirectoryId, Variant, labels_rise, root }
 
@@ -16,7 +19,9 @@ import ./variant { DirectoryId, Variant, labels_rise, root }
 data Visit { directory: DirectoryId, readers: List<read Context> }
 
 pub fn trimmed(source: Catalog, fleet: [Context], leave_out_copies: Bool) -> Catalog {
-  proved require source.is_sound(), has_one_parent_each(source.items())
+  proved require source.is_sound(),
+    has_one_parent_each(source.items()),
+    has_allowed_names(source.nodes())
   claim result.disk.free_bytes() == 0, result.disk.capacity() <= source.disk.used_bytes()
   claim result.is_sound(), every node in result.nodes() { source.nodes().has(node) }
   claim every context in fleet {
@@ -25,6 +30,7 @@ pub fn trimmed(source: Catalog, fleet: [Context], leave_out_copies: Bool) -> Cat
 
   claim leave_out_copies
     or every context in fleet { reads_the_same(source.nodes(), result.nodes(), context) }
+  claim keeps_nothing_else(source.nodes(), result.nodes(), fleet, leave_out_copies)
 
   var kept = selected_names(source, fleet, leave_out_copies)
   spec selected = kept
@@ -138,22 +144,31 @@ fn selected_names(source: Catalog, fleet: [Context], leave_out_copies: Bool) -> 
   spec all = source.items()
   spec area = source.disk.file_area()
   spec terms = Terms { area, leave_out_copies }
-  proved require source.is_sound(), has_one_parent_each(all)
+  proved require source.is_sound(), has_one_parent_each(all), has_allowed_names(source.nodes())
   claim keys_rise(result), are_parts_of(all, result)
   claim every context in fleet { keeps_reads(all, terms, result, context) }
+  claim keeps_nothing_else(
+    source.nodes(),
+    nodes_of(items_of_names(result), area),
+    fleet,
+    leave_out_copies,
+  )
 
   var everyone = List<read Context>()
   for context in fleet { everyone.push(context) }
   var kept = List<Named>(), pending: List<Visit> = [Visit { directory: root, readers: everyone }]
   spec var visited: [Visit] = []
+  proof walk_starts_with_fleet(all, terms, fleet, pending)
   while pending.pop() is some(visit) {
     invariant is_walk(all, terms, kept, visited, pending)
+    invariant is_for_fleet(all, terms, fleet, kept, pending)
     invariant every context in fleet {
       reaches(visited, root, context) or reaches(pending, root, context)
     }
 
     (names, children) = select_in(source, visit.directory, visit.readers, leave_out_copies)
     proof walk_goes_on(all, terms, kept, visited, pending, visit, names, children)
+    proof walk_stays_with_fleet(all, terms, fleet, kept, pending, visit, names, children)
     spec visited = visited + [visit]
     kept.append(names)
     pending.append(children)
@@ -162,6 +177,7 @@ fn selected_names(source: Catalog, fleet: [Context], leave_out_copies: Bool) -> 
   spec unsorted = kept
   kept.sort_by_int(named => Int(named.key.directory))
   proof sorting_ends_the_walk(all, terms, unsorted, kept, visited)
+  proof walk_keeps_nothing_else(all, terms, fleet, unsorted, kept)
   prove every context in fleet { keeps_reads(all, terms, kept, context) } by {
     walk_keeps_reads(all, terms, kept, visited, context)
   }
@@ -182,12 +198,16 @@ fn select_in(
   spec terms = Terms { area: source.disk.file_area(), leave_out_copies }
   proved require source.is_sound(), has_one_parent_each(all)
   claim is_selection(all, terms, visit, result.0, result.1)
+  claim is_for_visit(all, terms, visit, result.0, result.1)
 
   names = source.names(directory)
   var kept = List<Named>(), children = List<Visit>()
   for i, named in names {
+    invariant is_for_visit(all, terms, visit, kept, children)
+
     (variants, more) = select_variants(named, readers, source.disk, leave_out_copies)
     proof selection_goes_on(all, terms, visit, names, i, kept, children, variants, more)
+    proof selection_stays_with_visit(all, terms, visit, named, kept, children, variants, more)
     if not variants.is_empty() { kept.push(Named { key: named.key, variants }) }
     children.append(more)
   }
@@ -207,6 +227,8 @@ fn select_variants(
   spec terms = Terms { area: disk.file_area(), leave_out_copies }
   proved require labels_rise(named.variants), are_in(named.variants, terms.area)
   claim are_choices(named.variants, terms, readers, result.0, result.1)
+  claim are_for_readers(named.variants, terms, readers, result.0),
+    are_led_by(named.variants, readers, result.1)
 
   groups = group_by_choice(readers, named)
   positions = if leave_out_copies {
@@ -214,6 +236,8 @@ fn select_variants(
   } else {
     groups.keys().sorted()
   }
+
+  proof positions_are_for_readers(named.variants, terms, readers, groups, positions)
 
   // No position comes twice, so the kept variants' labels rise.
   prove every j in 0..positions.size {
@@ -228,6 +252,8 @@ fn select_variants(
         every reader in groups[positions[j]] { reaches(children, id, reader) }
       }
     }
+
+    invariant are_led_by(named.variants, readers, children)
 
     chosen = named.variants[position]
     variants.push(chosen)
@@ -255,11 +281,13 @@ fn group_by_choice(readers: [read Context], named: Named) -> Groups {
   proved require labels_rise(named.variants)
   claim every position, _ in result { 0 <= position < named.variants.size }
   claim every reader in readers { is_grouped(named.variants, reader, result) }
+  claim are_choosers(named.variants, readers, result)
 
   var groups = Map<Int, List<read Context>>()
   for i, reader in readers {
     invariant every position, _ in groups { 0 <= position < named.variants.size }
     invariant every earlier in readers[..i] { is_grouped(named.variants, earlier, groups) }
+    invariant are_choosers(named.variants, readers, groups)
 
     choice = named.choice(reader)
     proof only_one_is_best(named.variants, reader, choice)

@@ -1,0 +1,283 @@
+// Why a trimmed volume has nothing that its fleet doesn't need: only the contexts that get a
+// directory visit it, and whatever it keeps is the best of one of them, or the original of that.
+
+part of trim
+
+// Each group has readers, who all get its variant.
+spec fn are_choosers(variants: [Variant], readers: [read Context], groups: Groups) -> Bool {
+  every position, group in groups {
+    group.size > 0
+      and variants.get(position) is some(one)
+      and every reader in group { readers.has(reader) and is_best_of(variants, reader, one) }
+  }
+}
+
+// Whether a variant is the wanted one, or is kept in its place.
+spec fn stands_for(one: Variant, wanted: Variant, kept: [Variant], terms: Terms) -> Bool {
+  one == wanted
+    or (terms.leave_out_copies
+      and not kept.has(wanted)
+      and copies.is_copy_of(wanted, one, terms.area))
+}
+
+spec fn are_led_by(variants: [Variant], readers: [read Context], children: [Visit]) -> Bool {
+  every child in children {
+    every reader in child.readers {
+      readers.has(reader) and any one in variants {
+        one.target == :directory(child.directory) and is_best_of(variants, reader, one)
+      }
+    }
+  }
+}
+
+spec fn are_for_readers(
+  variants: [Variant],
+  terms: Terms,
+  readers: [read Context],
+  kept: [Variant],
+) -> Bool {
+  opaque
+
+  every one in kept {
+    any wanted in variants {
+      stands_for(one, wanted, kept, terms)
+        and any reader in readers { is_best_of(variants, reader, wanted) }
+    }
+  }
+}
+
+proof fn positions_are_for_readers(
+  variants: [Variant],
+  terms: Terms,
+  readers: [read Context],
+  groups: Groups,
+  positions: [Int],
+) {
+  spec kept = variants_at(variants, positions)
+
+  require labels_rise(variants), are_choosers(variants, readers, groups)
+  require every position in positions { 0 <= position < variants.size }
+  require every position in positions {
+    groups.has(position)
+      or (terms.leave_out_copies and any regional, _ in groups {
+        not positions.has(regional)
+          and copies.is_copy_of(variants[regional], variants[position], terms.area)
+      })
+  }
+
+  claim are_for_readers(variants, terms, readers, kept)
+
+  prove every position, group in groups {
+    readers.has(group[0]) and is_best_of(variants, group[0], variants[position])
+  }
+
+  prove every position, _ in groups { positions.has(position) or not kept.has(variants[position]) }
+}
+
+spec fn is_best_for(all: [Item], item: Item, reader: Context) -> Bool {
+  is_best(all, item.key, reader, item.variant)
+}
+
+spec fn is_for_visit(
+  all: [Item],
+  terms: Terms,
+  visit: Visit,
+  kept: [Named],
+  children: [Visit],
+) -> Bool {
+  opaque
+
+  claim if kept.size == 0 and children.size == 0 { result }
+
+  (every named in kept {
+    named.key.directory == visit.directory and every one in named.variants {
+      any item in all {
+        item.key == named.key
+          and stands_for(one, item.variant, named.variants, terms)
+          and any reader in visit.readers { is_best_for(all, item, reader) }
+      }
+    }
+  })
+    and every child in children {
+      every reader in child.readers {
+        visit.readers.has(reader) and any item in all {
+          item.key.directory == visit.directory
+            and item.variant.target == :directory(child.directory)
+            and is_best_for(all, item, reader)
+        }
+      }
+    }
+}
+
+proof fn selection_stays_with_visit(
+  all: [Item],
+  terms: Terms,
+  visit: Visit,
+  named: Named,
+  kept: [Named],
+  children: [Visit],
+  variants: List<Variant>,
+  more: [Visit],
+) {
+  spec now = if variants.size == 0 { kept } else { kept + [Named { key: named.key, variants }] }
+
+  require named.key.directory == visit.directory
+  require items.has_variants(all, named.key, named.variants), variants.size <= Size.max_items()
+  require is_for_visit(all, terms, visit, kept, children)
+  require are_for_readers(named.variants, terms, visit.readers, variants),
+    are_led_by(named.variants, visit.readers, more)
+
+  claim is_for_visit(all, terms, visit, now, children + more)
+
+  prove every reader in visit.readers {
+    every one in named.variants {
+      if is_best_of(named.variants, reader, one) {
+        is_best_for(all, Item { key: named.key, variant: one }, reader)
+      }
+    }
+  }
+}
+
+spec fn is_for_fleet(
+  all: [Item],
+  terms: Terms,
+  fleet: [Context],
+  kept: [Named],
+  pending: [Visit],
+) -> Bool {
+  opaque
+
+  nodes = nodes_of(all, terms.area)
+  (every named in kept {
+    every one in named.variants {
+      any item in all {
+        item.key == named.key
+          and stands_for(one, item.variant, named.variants, terms)
+          and model.is_opened(nodes, fleet, model.node_of(item, terms.area))
+      }
+    }
+  })
+    and every visit in pending {
+      every reader in visit.readers {
+        fleet.has(reader) and leads_into(nodes, reader, visit.directory)
+      }
+    }
+}
+
+proof fn walk_starts_with_fleet(all: [Item], terms: Terms, fleet: [Context], pending: [Visit]) {
+  spec route = model.Route { steps: [] }
+
+  require every visit in pending {
+    visit.directory == root and every reader in visit.readers { fleet.has(reader) }
+  }
+
+  claim is_for_fleet(all, terms, fleet, [], pending)
+
+  prove every context in fleet {
+    follow(nodes_of(all, terms.area), context, route.steps) is :found(_, :directory(id))
+      and id == root
+  }
+}
+
+// A reader opens their best item, and goes on into it if it's a directory.
+proof fn best_is_opened(all: [Item], area: [u8], item: Item, reader: Context) {
+  spec nodes = nodes_of(all, area)
+  spec node = model.node_of(item, area)
+
+  require items_rise(all), has_allowed_names(nodes), is_best_for(all, item, reader)
+  require leads_into(nodes, reader, item.key.directory)
+
+  claim model.opened_in(nodes, reader, item.key.directory, item.key.name)
+    == :found(node.label, node.content)
+  claim if item.variant.target is :directory(id) { leads_into(nodes, reader, id) }
+
+  model.best_item_is_best_node(all, area, reader, item.key, item.variant)
+  prove every route: model.Route {
+    if follow(nodes, reader, route.steps) is :found(_, :directory(parent))
+        and parent == item.key.directory
+        and item.variant.target is :directory(id) {
+      leads_into(nodes, reader, id)
+    }
+  } by {
+    spec longer = model.Route { steps: route.steps + [item.key.name] }
+    prove longer.steps[..longer.steps.size - 1] == route.steps
+    prove follow(nodes, reader, longer.steps) == :found(node.label, node.content)
+  }
+}
+
+proof fn walk_stays_with_fleet(
+  all: [Item],
+  terms: Terms,
+  fleet: [Context],
+  kept: [Named],
+  pending: [Visit],
+  visit: Visit,
+  names: [Named],
+  children: [Visit],
+) {
+  spec nodes = nodes_of(all, terms.area)
+
+  require items_rise(all), has_allowed_names(nodes)
+  require is_for_fleet(all, terms, fleet, kept, pending + [visit]),
+    is_for_visit(all, terms, visit, names, children)
+
+  claim is_for_fleet(all, terms, fleet, kept + names, pending + children)
+
+  prove every reader in visit.readers {
+    fleet.has(reader) and leads_into(nodes, reader, visit.directory)
+  }
+
+  prove every reader in visit.readers {
+    every item in all {
+      if item.key.directory == visit.directory and is_best_for(all, item, reader) {
+        model.is_opened(nodes, fleet, model.node_of(item, terms.area))
+          and if item.variant.target is :directory(id) { leads_into(nodes, reader, id) }
+      }
+    }
+  } by {
+    best_is_opened(all, terms.area, item, reader)
+  }
+}
+
+proof fn walk_keeps_nothing_else(
+  all: [Item],
+  terms: Terms,
+  fleet: [Context],
+  unsorted: [Named],
+  kept: [Named],
+) {
+  require items_rise(all),
+    is_for_fleet(all, terms, fleet, unsorted, []),
+    is_permutation(kept, unsorted)
+  require keys_rise(kept), are_parts_of(all, kept)
+  claim keeps_nothing_else(
+    nodes_of(all, terms.area),
+    nodes_of(items_of_names(kept), terms.area),
+    fleet,
+    terms.leave_out_copies,
+  )
+
+  prove every named in kept {
+    every one in named.variants {
+      every item in all {
+        if item.key == named.key
+            and item.variant != one
+            and stands_for(one, item.variant, named.variants, terms) {
+          model.node_of(item, terms.area)
+              .is_copy_of(model.node_of(Item { key: named.key, variant: one }, terms.area))
+            and not nodes_of(items_of_names(kept), terms.area).has(model.node_of(item, terms.area))
+        }
+      }
+    }
+  } by {
+    copy_is_left_out(all, terms.area, kept, named, item)
+  }
+}
+
+proof fn copy_is_left_out(all: [Item], area: [u8], kept: [Named], named: Named, item: Item) {
+  require items_rise(all), keys_rise(kept), are_parts_of(all, kept), kept.has(named), all.has(item)
+  require item.key == named.key, not named.variants.has(item.variant)
+  claim not nodes_of(items_of_names(kept), area).has(model.node_of(item, area))
+
+  prove every other in items_of_names(kept) { all.has(other) and other != item }
+}
