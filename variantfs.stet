@@ -45,6 +45,10 @@ internal spec fn Volume.nodes(self) -> [Node] { @catalog.nodes() }
 
 pub proof fn no_volume_has_a_tie(volume: Volume) { claim model.has_no_ties(volume.nodes()) }
 
+internal proof fn no_variant_comes_twice(volume: Volume) {
+  claim model.are_distinct(volume.nodes())
+}
+
 // Where a path leads by the rules in src/model.stet.
 internal spec fn Volume.outcome(self, context: Context, path: [u8]) -> Outcome {
   follow(@nodes(), context, steps_of(path))

@@ -33,6 +33,12 @@ pub spec fn has_no_ties(nodes: [Node]) -> Bool {
   }
 }
 
+pub spec fn are_distinct(nodes: [Node]) -> Bool {
+  every j in 0..nodes.size {
+    every i in 0..j { nodes[i] != nodes[j] }
+  }
+}
+
 pub spec fn has_allowed_names(nodes: [Node]) -> Bool {
   every node in nodes { is_utf8(node.key.name) and is_allowed_name(node.key.name) }
 }

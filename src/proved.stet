@@ -129,6 +129,124 @@ pub proof fn trimming_keeps_what_is_read(
   }
 }
 
+// Only a file's label can change. A path that was refused is refused for the same reason.
+pub proof fn leaving_out_copies_keeps_what_is_read(
+  volume: Volume,
+  fleet: [Context],
+  context: Context,
+  path: Str,
+) {
+  require fleet.has(context)
+
+  claim if volume.trimmed(fleet, leave_out_copies: true) returns trimmed {
+    volume.outcome(context, path).has_contents_of(trimmed.outcome(context, path))
+  }
+
+  claim if volume.trimmed(fleet, leave_out_copies: true) returns trimmed
+      and volume.read(context, path) returns before
+      and trimmed.read(context, path) returns after {
+    after == before
+  }
+
+  spec route = model.Route { steps: steps_of(path) }
+  prove if volume.trimmed(fleet, leave_out_copies: true) returns trimmed {
+    follow(volume.nodes(), context, route.steps)
+      .has_contents_of(follow(trimmed.nodes(), context, route.steps))
+  }
+}
+
+pub proof fn leaving_out_copies_never_keeps_more(volume: Volume, fleet: [Context]) {
+  claim if volume.trimmed(fleet) returns plain
+      and volume.trimmed(fleet, leave_out_copies: true) returns trimmed {
+    trimmed.nodes().size <= plain.nodes().size
+      and model.size_of_contents(trimmed.nodes()) <= model.size_of_contents(plain.nodes())
+  }
+
+  if volume.trimmed(fleet) returns plain
+      and volume.trimmed(fleet, leave_out_copies: true) returns trimmed {
+    prove every node in volume.nodes() {
+      if model.is_opened(volume.nodes(), fleet, node) { plain.nodes().has(node) }
+    } by {
+      opened_variant_is_kept(volume.nodes(), plain.nodes(), fleet, node)
+    }
+
+    variantfs.no_variant_comes_twice(trimmed)
+    originals_take_no_more(trimmed.nodes(), plain.nodes())
+  }
+}
+
+proof fn opened_variant_is_kept(nodes: [Node], kept: [Node], fleet: [Context], node: Node) {
+  require model.is_opened(nodes, fleet, node),
+    every context in fleet { model.reads_the_same(nodes, kept, context) }
+  claim kept.has(node)
+
+  prove every context in fleet {
+    every route: model.Route {
+      if follow(nodes, context, route.steps) is :found(_, :directory(id))
+          and id == node.key.directory {
+        model.opened_in(kept, context, id, node.key.name)
+          == model.opened_in(nodes, context, id, node.key.name)
+      }
+    }
+  } by {
+    spec longer = route.steps + [node.key.name]
+    prove longer[..longer.size - 1] == route.steps
+    model.same_for_steps(nodes, kept, context, route.steps)
+    model.same_for_steps(nodes, kept, context, longer)
+  }
+}
+
+// Each variant that's kept can be paired with a different one of `plain` that's just as large.
+proof fn originals_take_no_more(kept: [Node], plain: [Node]) {
+  require model.are_distinct(kept),
+    every node in kept {
+      plain.has(node) or any other in plain { other.is_copy_of(node) and not kept.has(other) }
+    }
+
+  claim kept.size <= plain.size, model.size_of_contents(kept) <= model.size_of_contents(plain)
+  decreases kept.size
+
+  if kept.last() is some(last)
+      and plain.find_where(
+        other => other == last or (other.is_copy_of(last) and not kept.has(other))
+      ) is some(at) {
+    spec rest = plain[..at] + plain[at + 1..]
+    prove plain == plain[..at] + [plain[at]] + plain[at + 1..]
+    prove every other in plain { other == plain[at] or rest.has(other) }
+    originals_take_no_more(kept[..kept.size - 1], rest)
+  }
+}
+
+// What's at an exact path of a trimmed volume is at that path in the original, with those contents.
+pub proof fn trimming_moves_nothing(
+  volume: Volume,
+  fleet: [Context],
+  leave_out_copies: Bool,
+  path: Str,
+) {
+  claim if volume.trimmed(fleet, leave_out_copies) returns trimmed
+      and place_at(trimmed.nodes(), steps_of(path)) is some(place)
+      and content_at(trimmed.nodes(), place) is some(content) {
+    place_at(volume.nodes(), steps_of(path)) == place
+      and content_at(volume.nodes(), place) == content
+  }
+
+  variantfs.no_volume_has_a_tie(volume)
+  if volume.trimmed(fleet, leave_out_copies) returns trimmed {
+    part_has_same_places(volume.nodes(), trimmed.nodes(), steps_of(path))
+  }
+}
+
+proof fn part_has_same_places(nodes: [Node], kept: [Node], steps: [[u8]]) {
+  require has_no_ties(nodes), every node in kept { nodes.has(node) }
+  claim if place_at(kept, steps) is some(place) {
+    place_at(nodes, steps) == place
+      and (content_at(kept, place) is none or content_at(nodes, place) == content_at(kept, place))
+  }
+
+  if steps.size > 1 { part_has_same_places(nodes, kept, steps[..steps.size - 1]) }
+}
+
 // A removal can be undone straight away, however little room is free.
 pub fn removed_file_can_be_put_back(
   take volume: Volume,
