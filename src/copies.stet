@@ -118,8 +118,6 @@ fn positions_after(swaps: [Swap], count: Size, groups: Groups) -> List<Int> {
 
   var positions = List<Int>()
   for position in 0..count {
-    invariant positions == kept_after(swaps, position, groups)
-
     if is_kept[position] { positions.push(position) }
   }
 
@@ -145,7 +143,6 @@ fn harmless_among(swaps: [Swap], variants: [Variant], groups: Groups, disk: Disk
   kept = variants_after(swaps, variants, groups)
   var harmless = List<Swap>()
   for i, swap in swaps {
-    invariant are_swaps(harmless, variants, groups, area), harmless.size <= i
     invariant harmless.size < i
       or every earlier in swaps[..i] { changes_nothing(earlier, kept, variants, groups, area) }
 

@@ -147,12 +147,6 @@ pub proof fn leaving_out_copies_keeps_what_is_read(
       and trimmed.read(context, path) returns after {
     after == before
   }
-
-  spec route = model.Route { steps: steps_of(path) }
-  prove if volume.trimmed(fleet, leave_out_copies: true) returns trimmed {
-    follow(volume.nodes(), context, route.steps)
-      .has_contents_of(follow(trimmed.nodes(), context, route.steps))
-  }
 }
 
 pub proof fn leaving_out_copies_never_keeps_more(volume: Volume, fleet: [Context]) {
@@ -190,8 +184,6 @@ proof fn opened_variant_is_kept(nodes: [Node], kept: [Node], fleet: [Context], n
     }
   } by {
     spec longer = route.steps + [node.key.name]
-    prove longer[..longer.size - 1] == route.steps
-    model.same_for_steps(nodes, kept, context, route.steps)
     model.same_for_steps(nodes, kept, context, longer)
   }
 }
@@ -211,8 +203,6 @@ proof fn originals_take_no_more(kept: [Node], plain: [Node]) {
         other => other == last or (other.is_copy_of(last) and not kept.has(other))
       ) is some(at) {
     spec rest = plain[..at] + plain[at + 1..]
-    prove plain == plain[..at] + [plain[at]] + plain[at + 1..]
-    prove every other in plain { other == plain[at] or rest.has(other) }
     originals_take_no_more(kept[..kept.size - 1], rest)
   }
 }

@@ -203,8 +203,6 @@ fn select_in(
   names = source.names(directory)
   var kept = List<Named>(), children = List<Visit>()
   for i, named in names {
-    invariant is_for_visit(all, terms, visit, kept, children)
-
     (variants, more) = select_variants(named, readers, source.disk, leave_out_copies)
     proof selection_goes_on(all, terms, visit, names, i, kept, children, variants, more)
     proof selection_stays_with_visit(all, terms, visit, named, kept, children, variants, more)
@@ -252,8 +250,6 @@ fn select_variants(
         every reader in groups[positions[j]] { reaches(children, id, reader) }
       }
     }
-
-    invariant are_led_by(named.variants, readers, children)
 
     chosen = named.variants[position]
     variants.push(chosen)

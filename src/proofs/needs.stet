@@ -128,14 +128,6 @@ proof fn selection_stays_with_visit(
     are_led_by(named.variants, visit.readers, more)
 
   claim is_for_visit(all, terms, visit, now, children + more)
-
-  prove every reader in visit.readers {
-    every one in named.variants {
-      if is_best_of(named.variants, reader, one) {
-        is_best_for(all, Item { key: named.key, variant: one }, reader)
-      }
-    }
-  }
 }
 
 spec fn is_for_fleet(
@@ -165,18 +157,11 @@ spec fn is_for_fleet(
 }
 
 proof fn walk_starts_with_fleet(all: [Item], terms: Terms, fleet: [Context], pending: [Visit]) {
-  spec route = model.Route { steps: [] }
-
   require every visit in pending {
     visit.directory == root and every reader in visit.readers { fleet.has(reader) }
   }
 
   claim is_for_fleet(all, terms, fleet, [], pending)
-
-  prove every context in fleet {
-    follow(nodes_of(all, terms.area), context, route.steps) is :found(_, :directory(id))
-      and id == root
-  }
 }
 
 // A reader opens their best item, and goes on into it if it's a directory.
@@ -200,7 +185,6 @@ proof fn best_is_opened(all: [Item], area: [u8], item: Item, reader: Context) {
     }
   } by {
     spec longer = model.Route { steps: route.steps + [item.key.name] }
-    prove longer.steps[..longer.steps.size - 1] == route.steps
     prove follow(nodes, reader, longer.steps) == :found(node.label, node.content)
   }
 }
@@ -222,10 +206,6 @@ proof fn walk_stays_with_fleet(
     is_for_visit(all, terms, visit, names, children)
 
   claim is_for_fleet(all, terms, fleet, kept + names, pending + children)
-
-  prove every reader in visit.readers {
-    fleet.has(reader) and leads_into(nodes, reader, visit.directory)
-  }
 
   prove every reader in visit.readers {
     every item in all {

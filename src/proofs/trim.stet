@@ -189,7 +189,6 @@ proof fn selection_goes_on(
     }
   } by {
     prove is_best_of(names[at].variants, reader, item.variant)
-    prove tagged(key, variants).has(item)
   }
 }
 
@@ -270,9 +269,7 @@ proof fn walk_goes_on(
     every other in before { other.directory != child.directory }
   }
 
-  prove every other in visited { serves(all, terms, other, kept + names, after) } by {
-    more_still_serves(all, terms, other, kept, before, kept + names, after)
-  }
+  prove every other in visited { serves(all, terms, other, kept + names, after) }
 }
 
 proof fn more_still_serves(
@@ -396,7 +393,6 @@ proof fn walk_keeps_best(
       and all.first_where(item => model.node_of(item, area) == node) is some(item) {
     prove is_served(all, terms, item, context, kept, visited)
     if kept.first_where(named => named.key == key) is some(named) {
-      prove gives(named.variants, terms, context, item.variant)
       prove items.has_variants(items_of_names(kept), key, named.variants)
       if named.variants.has(item.variant) {
         model.losers_can_be_dropped(
