@@ -172,3 +172,11 @@ test "a context has no say over the copies in a directory that it doesn't get" {
   fleet = fleet_of(["fr-BE", "fr-CA", "en, fr-BE, fr-CA"])
   expect variants(volume.trimmed(fleet, leave_out_copies: true), "a;fr") == ["pin;fr", "pin;fr-CA"]
 }
+
+test "a copy finds its original in another of a crowded name's blocks" {
+  regions = List.filled_by(450, number => "es-{number.zero_pad(3)}")
+  var volume = holding([("PIN", ["pin;es"]), ("NIP", ["pin;es-MX"])])
+  for region in regions { volume.add_file("pin;{region}", "PIN") }
+  expect kept_for(volume, regions.map(region => region[..]) + ["es-MX", "es-449, es-MX"])
+    == ["pin;es", "pin;es-449", "pin;es-MX"]
+}
