@@ -73,6 +73,14 @@ Adding `*-CH` to the end of the list wouldn't get that logo, since `*` fits an e
 
 Images from before there were regions still mount. A volume that holds no region saves in that same format, whatever it held earlier, so older terminals can mount it. They refuse an image that holds a region, with `:bad_blocks`.
 
+## Leaving out copies
+
+A file with a region is a **copy** if its name also has a file with the same contents and the same label less the region, which is its **original**. So `pin;fr-CA@128x64` can be a copy of `pin;fr@128x64`, but not of `pin;fr`. Empty files count, and directories don't.
+
+`volume.trimmed(fleet, leave_out_copies: true)` keeps the original wherever a plain trim would keep a copy. Several copies come down to that one file, and opening and listing show its label.
+
+Every context still reads the same contents, so a copy stays if another kept variant would otherwise be read in its place. For the two contexts `fr-BE, fr-CA` and `fr-CA`, `pin;fr-BE` stays unless `pin;fr-CA` has the same contents, since the first context would take that over `pin;fr`.
+
 ## Calls
 
 Readers use a plain path, such as `help/card`. Writers use an **exact path**, such as `help;fr/card;*@128x64`, in which a name by itself means its `*` variant.
@@ -87,6 +95,7 @@ Readers use a plain path, such as `help/card`. Writers use an **exact path**, su
 | `replace_file(exact, contents)`, `remove(exact)` | Changes or removes one variant |
 | `list_variants(exact)` | Lists every variant in a directory. A name's are in order of language, script, region and screen, with no region first and digits before letters |
 | `trimmed(contexts)` | Returns a copy with just what those contexts get, and no free space |
+| `trimmed(contexts, leave_out_copies: true)` | The same, with originals in place of their regional copies |
 | `resize(capacity)`, `capacity()`, `free_bytes()` | Changes or reports the volume's size |
 | `to_image()`, `Volume.mount(bytes)` | Turns a volume into bytes, and back |
 
@@ -107,7 +116,7 @@ These times are from bench/main.stet, for paths of two steps and a fleet of one 
 
 A write that needs the space that earlier files left compacts the whole volume, which takes 100 to 300 ms at these sizes. So leave spare room in a volume that changes often.
 
-A lookup may compare each of a name's variants with each preference, which takes 6 ms for all 1,676 regions and a run of them all. Trimming takes time for each context, so give a fleet one for each kind of terminal. An add rewrites all of its name's variants, and a new block shifts the list of first names, so adds slow down in extreme volumes: 20,000 variants of one name take about a second to add, and a million names of 255 bytes up to 20 seconds.
+A lookup may compare each of a name's variants with each preference, which takes 6 ms for all 1,676 regions and a run of them all. Trimming takes time for each context, so give a fleet one for each kind of terminal. Leaving out copies takes about as long: 1.5 s for a 4 GiB volume of a million copies. A name takes further passes where its copies have to stay, and a chain of 1,675 that each stay because of the one before takes 25 s. An add rewrites all of its name's variants, and a new block shifts the list of first names, so adds slow down in extreme volumes: 20,000 variants of one name take about a second to add, and a million names of 255 bytes up to 20 seconds.
 
 ## What's proved
 
@@ -137,8 +146,10 @@ The claims are on the calls in variantfs.stet, with laws that compare calls in s
 - Straight after a removal, a file can be added back with contents no larger, and adding a directory back can only fail with `:out_of_ids`. That holds too if the volume is saved in between and `mount` accepts the image.
 
 **Trimming**
-- For each context of the fleet, every path leads to the same variant and contents in the trimmed volume, or is refused for the same reason.
-- The trimmed volume has only variants of the original, and is no larger than what the original has in use.
+- For each context of the fleet, every path leads to the same variant and contents in the trimmed volume, or is refused for the same reason. If copies are left out, a file's label may differ, and nothing else.
+- The trimmed volume has only variants of the volume that was trimmed, at the same exact paths and with the same contents. It has no free space, and is no larger than what that volume has in use.
+- Each variant that's kept is one that the fleet opened before the trim, or, if copies are left out, the original of a copy that it opened and that's now gone.
+- Leaving out copies never keeps more variants, or more bytes of contents, than a plain trim for the same fleet.
 
 **Images**
 - `mount` ends without a panic on any bytes. What it accepts has no ties, no files that overlap and no directory with two parents.
@@ -155,7 +166,7 @@ The proofs rely on the claims of Stet's own library, and on memory not running o
 - That `mount` accepts every image that `to_image` makes.
 - That `mount` refuses a damaged image. It checks a CRC on every call, that every directory can be reached, that every label and region is one that a text could give, and that the header's padding and the free space are zeros. That doesn't show who made an image, so sign one that crosses an untrusted network.
 - That a mounted volume has directory ids left, unless its image uses the highest.
-- That trimming keeps nothing that the fleet doesn't get.
+- That every copy that can be left out is, with its original in its place, that nothing else is left out, and that the order of the fleet doesn't matter.
 - That an image holds nothing of what was removed, replaced or trimmed away.
 - That directory blocks stay half full on average, and that a call on one path doesn't go through a whole directory unless it lists it or compacts the volume.
 - The bytes of the image format, and that a volume with no regions has the earlier ones. A record is proved to have one of the earlier kinds just when it has no region. That the earlier release refuses the others was tried by hand.
