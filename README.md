@@ -125,7 +125,7 @@ The claims are on the calls in variantfs.stet, with laws that compare calls in s
 **Labels and contexts**
 - `Label.parse` accepts just the texts of the form above, in either case: a language of 2 or 3 ASCII letters or `*`, a script of 4 ASCII letters, a region of 2 ASCII letters or 3 digits, and sides from 1 to 65,535.
 - `Context.parse` gives every preference of its text, in order, and fails just when one of them isn't a label.
-- `in_region` fails just when its text isn't a region, and never panics. It adds just the copies described above. `on_screen` changes no preference's language, script or region.
+- `in_region` fails just when its text isn't a region, and never panics. It adds just the preferences described under Regions. `on_screen` changes no preference's language, script or region.
 
 **Reading**
 - `open`, `read` and `list` take the best variant at every step of a path, by the whole ranking, and otherwise fail with the right reason. So nobody gets a language or script that they didn't ask for.
@@ -141,32 +141,36 @@ The claims are on the calls in variantfs.stet, with laws that compare calls in s
 - No name has two variants with one label, and two different labels never tie. Adding one that would tie fails with `:tie`.
 - A change sets just the variant at its exact path, and every other variant keeps its contents. So a file reads back as it was written. `resize` changes no variant.
 - A change that's refused leaves the volume exactly as it was.
-- An add at a vacant exact path succeeds if there's room for its contents and one block, and for a directory, an id is left. `replace_file` succeeds just when the file exists and there's room for its growth, `remove` just when it names a file or an empty directory, and `resize` just when what's in use fits.
-- That room, `free_bytes()`, is the capacity less the header, the directory blocks and the files' contents. Only `resize` changes the capacity.
+- Adding a new variant to a directory succeeds if there's room for its contents and one block. A new directory also needs one of the four billion ids to be left.
+- `replace_file` succeeds just when the file exists and there's room for its growth, `remove` just when it names a file or an empty directory, and `resize` just when what's in use fits.
+- The room that's left, `free_bytes()`, is the capacity less the header, the directory blocks and the files' contents. Only `resize` changes the capacity.
 - Straight after a removal, a file can be added back with contents no larger, and adding a directory back can only fail with `:out_of_ids`. That holds too if the volume is saved in between and `mount` accepts the image.
 
-**Trimming**
+**Trimming** for a fleet, which is the list of contexts that you pass
 - For each context of the fleet, every path leads to the same variant and contents in the trimmed volume, or is refused for the same reason. If copies are left out, a file's label may differ, and nothing else.
+- That covers only those very contexts. Any other may read something else, even one that just combines their preferences. So trimming for the two contexts `fr-BE` and `fr-CA` doesn't cover `fr-BE, fr-CA`.
 - The trimmed volume has only variants of the volume that was trimmed, at the same exact paths and with the same contents. It has no free space, and is no larger than what that volume has in use.
-- Each variant that's kept is one that the fleet opened before the trim, or, if copies are left out, the original of a copy that it opened and that's now gone.
-- Leaving out copies never keeps more variants, or more bytes of contents, than a plain trim for the same fleet.
+- A trim keeps only variants that the fleet could open before it. The one exception is an original, where a copy that the fleet opened has been left out.
+- Leaving out copies never keeps more variants, or more bytes of contents, than a plain trim for the same fleet. That it leaves out any at all is only tested.
 
 **Images**
 - `mount` ends without a panic on any bytes. What it accepts has no ties, no files that overlap and no directory with two parents.
 - A directory block has only zeros after its entries.
 - If `mount` accepts what `to_image` returned, it has the same variants and contents, regions included, and the same room for an add.
 
-**Panics.** No call on a volume panics, and every index and sum in the package is proved to be in range. The exception is a reader's path of several terabytes, whose count of directory reads could overflow.
+**Panics.** No call on a volume panics, and every index and sum in the package is proved to be in range. There are two exceptions:
+- A capacity has to be at least 4,096 bytes and under 4 GiB, and a screen's sides from 1 to 65,535. Passing any other number to `Volume.new`, `resize` or `on_screen` panics in your own code, so check one that comes from outside.
+- A reader's path of several terabytes could overflow the count of directory reads.
 
 The proofs rely on the claims of Stet's own library, and on memory not running out. Of the calls, only `mount` is proved to end. A program that imports the package proves part of it again, which takes about a minute the first time.
 
 ## What's only tested
 
-- That a parsed label or a stated region has the parts that its text names, and printing labels. The other proofs start from what parsing gives. All 1,676 regions are parsed, saved, mounted, printed and opened.
+- That a parsed label or a stated region has the parts that its text names, that an exact path's label is the one after its `;`, or else `*`, and printing labels. The other proofs start from what parsing gives. All 1,676 regions are parsed, saved, mounted, printed and opened.
 - That `mount` accepts every image that `to_image` makes.
 - That `mount` refuses a damaged image. It checks a CRC on every call, that every directory can be reached, that every label and region is one that a text could give, and that the header's padding and the free space are zeros. That doesn't show who made an image, so sign one that crosses an untrusted network.
 - That a mounted volume has directory ids left, unless its image uses the highest.
-- That every copy that can be left out is, with its original in its place, that nothing else is left out, and that the order of the fleet doesn't matter.
+- That asking to leave out copies puts each one's original in its place, and leaves out nothing else, whatever the order of the fleet. A copy stays only if leaving out that one too would change what the fleet reads. So two may stay that could have gone together.
 - That an image holds nothing of what was removed, replaced or trimmed away.
 - That directory blocks stay half full on average, and that a call on one path doesn't go through a whole directory unless it lists it or compacts the volume.
 - The bytes of the image format, and that a volume with no regions has the earlier ones. A record is proved to have one of the earlier kinds just when it has no region. That the earlier release refuses the others was tried by hand.
