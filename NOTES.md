@@ -1,14 +1,14 @@
 # Notes
 
 ## Open questions
-- **May a copy stay when leaving it out would change what a terminal reads?** The ticket on regional copies says to keep the original in place of every copy, but that can break rule 5. Say `pin;fr` and `pin;fr-BE` hold `Code ?`, `pin;fr-CA` holds `NIP ?`, and the fleet has the contexts `fr-BE, fr-CA` and `fr-CA`. Without `pin;fr-BE`, the first would read `NIP ?`. A variant for another screen can come between a copy and its original in the same way. For now rule 5 wins, and such a copy stays.
+None.
 
 ## Rules that must always hold
 1. I get the variant that best suits my preferences, and never one in a language or script that I didn't ask for, or too large for my screen. Once I've stated my screen, nothing that I open or list is labeled wider or taller than it.
 2. The same preferences always select the same variant, in whatever order the variants were added.
 3. A variant that would create a tie is refused, and a refused change leaves the volume as it was.
 4. A listing shows exactly the names that I can open.
-5. Trimming never changes what a retained context reads. If I ask for copies to be left out, a file's label may change, but never its contents.
+5. Trimming never changes what a retained context reads. If I ask for copies to be left out, a file's label may change, but never its contents, so a copy stays where leaving it out would change them. A context outside the fleet is promised nothing.
 6. A file reads back as it was written, whatever happens to other files, and a damaged image is refused.
 7. Each step of a path takes one directory read, unless that name's variants don't fit in one block. 191 always fit, with or without regions.
 8. I can always undo a removal straight away, by adding back what I removed. The one exception is a directory for which no id is left.

@@ -41,7 +41,7 @@ Among the variants that fit some run, these decide in turn:
 
 So `fr, *@320x240` gets `*` rather than `*@320x240`, since `*` already fits `fr`. The way to state a screen is `on_screen`: `Context.parse("fr").on_screen(320, 240)` gets `*@320x240`.
 
-Only equal labels can tie, so a name refuses a second variant with the same label. Directories have variants too. A lookup takes the best at each step, and never goes back to try another.
+Only equal labels can tie, so a name refuses a second variant with the same label. Directories have variants too. A lookup takes the best at each step, and never goes back to try another. So a regional directory has to hold every file that its readers need.
 
 ## Regions
 
@@ -79,7 +79,9 @@ A file with a region is a **copy** if its name also has a file with the same con
 
 `volume.trimmed(fleet, leave_out_copies: true)` keeps the original wherever a plain trim would keep a copy. Several copies come down to that one file, and opening and listing show its label.
 
-Every context still reads the same contents, so a copy stays if another kept variant would otherwise be read in its place. For the two contexts `fr-BE, fr-CA` and `fr-CA`, `pin;fr-BE` stays unless `pin;fr-CA` has the same contents, since the first context would take that over `pin;fr`.
+Every context still reads the same contents, so a copy stays if another kept variant would otherwise be read in its place. For the two contexts `fr-BE, fr-CA` and `fr-CA`, `pin;fr-BE` stays unless `pin;fr-CA` has the same contents, since the first context would take that over `pin;fr`. The result isn't always the smallest possible, and a context may see the label of another file with the same contents.
+
+A trim promises nothing to a context outside its fleet, so **a fleet has to list each pairing of card and terminal that it serves.** The contexts `fr-BE` and `fr-CA` don't cover a Canadian card in a Belgian terminal, which asks for `fr-BE, fr-CA`. Such a fleet may keep most of its copies, since one region whose contents differ can hold back the copy of every region that it's paired with.
 
 ## Calls
 
