@@ -19,6 +19,13 @@ pub type Groups = Map<Int, List<read Context>>
 // The positions of a copy that has readers, and of the original that could be kept instead.
 data Swap { position: Int, original: Int }
 
+// The variants that are left after some swaps.
+data Kept { positions: List<Int>, labels: List<Label> }
+
+// What comparing a name's files has shown so far, by their positions. Files can be large, so they
+// mustn't be compared again for each reader or pass. Those of one class are known to be equal.
+data Findings { classes: List<Int>, unequal: Set<(Int, Int)> }
+
 // Returns the positions of the variants to keep, in order.
 pub fn positions_without_copies(variants: [Variant], groups: Groups, disk: Disk) -> List<Int> {
   spec area = disk.file_area()
@@ -39,22 +46,24 @@ pub fn positions_without_copies(variants: [Variant], groups: Groups, disk: Disk)
 
   wanted = all_swaps(variants, groups, disk)
   var swaps = copy wanted
+  var known = Findings { classes: List.filled_by(variants.size, i => i), unequal: Set() }
 
   // A copy that stays may in turn come between another copy and its original, so this repeats.
   loop {
-    invariant are_swaps(swaps, variants, groups, area)
+    invariant are_swaps(swaps, variants, groups, area), known.are_true(variants, area)
 
-    harmless = harmless_among(swaps, variants, groups, disk)
+    harmless = harmless_among(swaps, variants, groups, disk, edit known)
     if harmless.size == swaps.size { break }
     swaps = harmless
   }
 
   // A swap may have been held back by the original of another that was held back too.
   var held = wanted.filter(swap => not swaps.has(swap))
-  while held.find_where(swap => are_harmless([swap] + copy swaps, variants, groups, disk))
-      is some(i) {
+  while held.find_where(
+    swap => are_harmless([swap] + copy swaps, variants, groups, disk, edit known)
+  ) is some(i) {
     invariant are_swaps(swaps, variants, groups, area), are_swaps(held, variants, groups, area)
-    invariant change_nothing(swaps, variants, groups, area)
+    invariant change_nothing(swaps, variants, groups, area), known.are_true(variants, area)
 
     swaps.insert(0, held.remove(i))
   }
@@ -124,60 +133,108 @@ fn positions_after(swaps: [Swap], count: Size, groups: Groups) -> List<Int> {
   positions
 }
 
-fn variants_after(swaps: [Swap], variants: [Variant], groups: Groups) -> List<Variant> {
+fn Kept.after(swaps: [Swap], variants: [Variant], groups: Groups) -> Kept {
   proved require are_apart(swaps, variants.size)
-  claim result == variants_at(variants, kept_after(swaps, variants.size, groups))
+  claim result.positions == kept_after(swaps, variants.size, groups), result.is_part_of(variants)
 
-  var kept = List<Variant>()
-  for position in positions_after(swaps, variants.size, groups) { kept.push(variants[position]) }
-  kept
+  positions = positions_after(swaps, variants.size, groups)
+  var labels = List<Label>()
+  for position in positions { labels.push(variants[position].label) }
+  Kept { positions, labels }
 }
 
 // Returns the swaps whose readers would get the same contents, if all of them were made.
-fn harmless_among(swaps: [Swap], variants: [Variant], groups: Groups, disk: Disk) -> List<Swap> {
+fn harmless_among(
+  swaps: [Swap],
+  variants: [Variant],
+  groups: Groups,
+  disk: Disk,
+  edit known: Findings,
+) -> List<Swap> {
   spec area = disk.file_area()
   proved require are_in(variants, area), are_swaps(swaps, variants, groups, area)
-  claim are_swaps(result, variants, groups, area)
+  proved require known.are_true(variants, area)
+  claim are_swaps(result, variants, groups, area), known.are_true(variants, area)
   claim if result.size == swaps.size { change_nothing(swaps, variants, groups, area) }
 
-  kept = variants_after(swaps, variants, groups)
+  kept = Kept.after(swaps, variants, groups)
   var harmless = List<Swap>()
   for i, swap in swaps {
-    invariant harmless.size < i
-      or every earlier in swaps[..i] { changes_nothing(earlier, kept, variants, groups, area) }
+    invariant known.are_true(variants, area)
+    invariant harmless.size < i or every earlier in swaps[..i] {
+      changes_nothing(earlier, variants_at(variants, kept.positions), variants, groups, area)
+    }
 
-    if is_harmless(swap, kept, variants, groups, disk) { harmless.push(swap) }
+    if is_harmless(swap, kept, variants, groups, disk, edit known) { harmless.push(swap) }
   }
 
   harmless
 }
 
 // This stops at the first swap that does harm.
-fn are_harmless(swaps: [Swap], variants: [Variant], groups: Groups, disk: Disk) -> Bool {
-  proved require are_in(variants, disk.file_area()),
-    are_swaps(swaps, variants, groups, disk.file_area())
-  claim if result { change_nothing(swaps, variants, groups, disk.file_area()) }
+fn are_harmless(
+  swaps: [Swap],
+  variants: [Variant],
+  groups: Groups,
+  disk: Disk,
+  edit known: Findings,
+) -> Bool {
+  spec area = disk.file_area()
+  proved require are_in(variants, area), are_swaps(swaps, variants, groups, area)
+  proved require known.are_true(variants, area)
+  claim known.are_true(variants, area)
+  claim if result { change_nothing(swaps, variants, groups, area) }
 
-  kept = variants_after(swaps, variants, groups)
-  swaps.all(swap => is_harmless(swap, kept, variants, groups, disk))
+  kept = Kept.after(swaps, variants, groups)
+  swaps.all(swap => is_harmless(swap, kept, variants, groups, disk, edit known))
 }
 
 // Whether each of a copy's readers gets the same contents from the variants that are kept.
 fn is_harmless(
   swap: Swap,
-  kept: [Variant],
+  kept: Kept,
   variants: [Variant],
   groups: Groups,
   disk: Disk,
+  edit known: Findings,
 ) -> Bool {
   spec area = disk.file_area()
   proved require are_in(variants, area), is_swap(swap, variants, area), groups.has(swap.position)
-  proved require are_in(kept, area)
-  claim if result { changes_nothing(swap, kept, variants, groups, area) }
+  proved require kept.is_part_of(variants), known.are_true(variants, area)
+  claim known.are_true(variants, area)
+  claim if result {
+    changes_nothing(swap, variants_at(variants, kept.positions), variants, groups, area)
+  }
 
-  original = variants[swap.original]
   groups[swap.position].all(reader => {
-    found = kept[choose(reader, kept.size, i => kept[i].label) else return false]
-    found == original or are_equal_files(found, original, disk)
+    found = choose(reader, kept.labels.size, i => kept.labels[i]) else return false
+    known.are_equal(kept.positions[found], swap.original, variants, disk)
   })
+}
+
+// Whether a variant is a file with an original's contents. This only reads them if it has to.
+fn Findings.are_equal(
+  edit self,
+  found: Int,
+  original: Int,
+  variants: [Variant],
+  disk: Disk,
+) -> Bool {
+  spec area = disk.file_area()
+  proved require are_in(variants, area), @are_true(variants, area)
+  proved require 0 <= found < variants.size, 0 <= original < variants.size
+  proved require variants[original].target is :file(_)
+  claim @are_true(variants, area),
+    result == hold_the_same(variants[found], variants[original], area)
+
+  (found_class, original_class) = (@classes[found], @classes[original])
+  if found_class == original_class { return true }
+  if @unequal.has((found, original)) { return false }
+  if not are_equal_files(variants[found], variants[original], disk) {
+    @unequal.add((found, original))
+    return false
+  }
+
+  @classes = @classes.map(class => if class == found_class { original_class } else { class })
+  true
 }

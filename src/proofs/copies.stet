@@ -45,6 +45,24 @@ pub spec fn variants_at(variants: [Variant], positions: [Int]) -> [Variant] {
   if variants.get(last) is some(one) { earlier + [one] } else { earlier }
 }
 
+spec fn Kept.is_part_of(self, variants: [Variant]) -> Bool {
+  @labels.size == @positions.size and every i, position in @positions {
+    0 <= position < variants.size and @labels[i] == variants[position].label
+  }
+}
+
+spec fn Findings.are_true(self, variants: [Variant], area: [u8]) -> Bool {
+  @classes.size == variants.size and every i, first in variants {
+    every j, second in variants {
+      if hold_the_same(first, second, area) {
+        not @unequal.has((i, j))
+      } else {
+        i == j or @classes[i] != @classes[j]
+      }
+    }
+  }
+}
+
 spec fn is_swap(swap: Swap, variants: [Variant], area: [u8]) -> Bool {
   0 <= swap.position < variants.size
     and 0 <= swap.original < variants.size
