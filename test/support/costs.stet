@@ -45,3 +45,10 @@ pub fn paired_fleet() -> List<Context> {
 
   fleet
 }
+
+// The peak is that of the whole script so far.
+pub fn check_memory(title: Str, most_mib: Int) {
+  :ok(_, _, peak) = Process.resource_usage() else panic("can't measure this process")
+  Console.print("{title}: {peak >> 20} MiB")
+  check(peak < most_mib << 20, "{title} to take less than {most_mib} MiB")
+}
