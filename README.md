@@ -120,6 +120,8 @@ A write that needs the space that earlier files left compacts the whole volume, 
 
 A lookup may compare each of a name's variants with each preference, which takes 6 ms for all 1,676 regions and a run of them all. Trimming takes time for each context, so give a fleet one for each kind of terminal. Leaving out copies takes about as long: 1.5 s for a 4 GiB volume of a million copies. It doesn't compare files again for each context, so large files and a large fleet don't multiply. A name takes further passes where its copies have to stay, and a chain of 1,675 that each stay because of the one before takes 25 s. An add rewrites all of its name's variants, and a new block shifts the list of first names, so adds slow down in extreme volumes: 20,000 variants of one name take about a second to add, and a million names of 255 bytes up to 20 seconds.
 
+A trim's memory doesn't grow with the number of directories that are side by side: 50,000 of them and 15,000 contexts take about 30 MiB. A deep path can take another 8 bytes for each context and step, counting only the steps that have another name's directory beside them. That's 120 MiB for 1,000 such steps and 15,000 contexts.
+
 ## What's proved
 
 The claims are on the calls in variantfs.stet, with laws that compare calls in src/proved.stet. They're stated in terms of a plain list of variants (src/model.stet) and the ranking above (src/ranking.stet), and hold for every volume, whether it was built, trimmed or mounted.
@@ -175,7 +177,7 @@ The proofs rely on the claims of Stet's own library, and on memory not running o
 - That asking to leave out copies puts each one's original in its place, and leaves out nothing else, whatever the order of the fleet. A copy stays only if leaving out that one too would change what the fleet reads. So two may stay that could have gone together.
 - That an image holds nothing of what was removed, replaced or trimmed away.
 - That directory blocks stay half full on average, and that a call on one path doesn't go through a whole directory unless it lists it or compacts the volume.
-- That a trim's time doesn't grow as the files' sizes times the contexts (test/copies_time.stet).
+- That a trim's time doesn't grow as the files' sizes times the contexts (test/copies_time.stet), or its memory as the side-by-side directories times the contexts (test/trim_memory.stet).
 - The bytes of the image format, and that a volume with no regions has the earlier ones. A record is proved to have one of the earlier kinds just when it has no region. That the earlier release refuses the others was tried by hand.
 - What `list_variants` returns, and most of the reasons that a refused change gives.
 

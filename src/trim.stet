@@ -18,6 +18,9 @@ import ./variant { DirectoryId, Variant, labels_rise, root }
 // A directory, and the contexts that get it. Only they have a say in what it keeps.
 data Visit { directory: DirectoryId, readers: List<read Context> }
 
+// A visit that has been through the first `done` of its directory's names.
+data Progress { visit: Visit, names: List<Named>, done: Size = 0 }
+
 pub fn trimmed(source: Catalog, fleet: [Context], leave_out_copies: Bool) -> Catalog {
   proved require source.is_sound(),
     has_one_parent_each(source.items()),
@@ -139,6 +142,9 @@ fn copy_variants(
 }
 
 // Returns the names that the fleet can open, in order of key, with just the variants that it gets.
+//
+// This takes one name at a time, and finishes its directories before it starts on another name's.
+// Those of one name share out the readers, so the stack holds each at most once for each level.
 fn selected_names(source: Catalog, fleet: [Context], leave_out_copies: Bool) -> List<Named> {
   from source, fleet
   spec all = source.items()
@@ -156,27 +162,38 @@ fn selected_names(source: Catalog, fleet: [Context], leave_out_copies: Bool) -> 
 
   var everyone = List<read Context>()
   for context in fleet { everyone.push(context) }
-  var kept = List<Named>(), pending: List<Visit> = [Visit { directory: root, readers: everyone }]
-  spec var visited: [Visit] = []
+  start = Visit { directory: root, readers: everyone }
+  spec var visited: [Visit] = [start]
+  spec var finished: [EntryKey] = []
+  var kept = List<Named>(), pending = started(source, [start])
   proof walk_starts_with_fleet(all, terms, fleet, pending)
-  while pending.pop() is some(visit) {
-    invariant is_walk(all, terms, kept, visited, pending)
+  while pending.pop() is some(current) {
+    invariant is_walk(all, terms, kept, visited, finished, pending)
     invariant is_for_fleet(all, terms, fleet, kept, pending)
-    invariant every context in fleet {
-      reaches(visited, root, context) or reaches(pending, root, context)
+    invariant every context in fleet { reaches(visited, root, context) }
+
+    named = current.names.get(current.done) else {
+      proof visit_ends(all, terms, kept, visited, finished, pending, current)
+      continue
     }
 
-    (names, children) = select_in(source, visit.directory, visit.readers, leave_out_copies)
-    proof walk_goes_on(all, terms, kept, visited, pending, visit, names, children)
-    proof walk_stays_with_fleet(all, terms, fleet, kept, pending, visit, names, children)
-    spec visited = visited + [visit]
-    kept.append(names)
-    pending.append(children)
+    (variants, visits) =
+      select_variants(named, current.visit.readers, source.disk, leave_out_copies)
+    spec entered = visits
+    children = started(source, visits)
+    spec step = Step { below: pending, current, variants, visits: entered, children }
+    spec earlier = kept
+    if not variants.is_empty() { kept.push(Named { key: named.key, variants }) }
+    go_on(edit pending, current, children)
+    proof walk_goes_on(all, terms, earlier, visited, finished, step, pending)
+    proof walk_stays_with_fleet(all, terms, fleet, earlier, step, pending)
+    spec visited = visited + step.visits
+    spec finished = finished + [step.key()]
   }
 
   spec unsorted = kept
   kept.sort_by_int(named => Int(named.key.directory))
-  proof sorting_ends_the_walk(all, terms, unsorted, kept, visited)
+  proof sorting_ends_the_walk(all, terms, unsorted, kept, visited, finished)
   proof walk_keeps_nothing_else(all, terms, fleet, unsorted, kept)
   prove every context in fleet { keeps_reads(all, terms, kept, context) } by {
     walk_keeps_reads(all, terms, kept, visited, context)
@@ -185,33 +202,37 @@ fn selected_names(source: Catalog, fleet: [Context], leave_out_copies: Bool) -> 
   kept
 }
 
-// Returns what a directory keeps, and the visits to the directories among that.
-fn select_in(
-  source: Catalog,
-  directory: DirectoryId,
-  readers: [read Context],
-  leave_out_copies: Bool,
-) -> (List<Named>, List<Visit>) {
-  from source, readers
-  spec visit = Visit { directory, readers }
-  spec all = source.items()
-  spec terms = Terms { area: source.disk.file_area(), leave_out_copies }
-  proved require source.is_sound(), has_one_parent_each(all)
-  claim is_selection(all, terms, visit, result.0, result.1)
-  claim is_for_visit(all, terms, visit, result.0, result.1)
+fn started(source: Catalog, take visits: List<Visit>) -> List<Progress> {
+  from source, visits
+  proved require source.is_valid()
+  claim are_started(source.items(), visits, result)
 
-  names = source.names(directory)
-  var kept = List<Named>(), children = List<Visit>()
-  for i, named in names {
-    (variants, more) = select_variants(named, readers, source.disk, leave_out_copies)
-    proof selection_goes_on(all, terms, visit, names, i, kept, children, variants, more)
-    proof selection_stays_with_visit(all, terms, visit, named, kept, children, variants, more)
-    if not variants.is_empty() { kept.push(Named { key: named.key, variants }) }
-    children.append(more)
+  var all = List<Progress>()
+  for visit in take visits {
+    all.push(Progress { names: source.names(visit.directory), visit })
   }
 
-  (kept, children)
+  all
 }
+
+// Puts a visit back on the stack after one of its names, along with that name's directories.
+fn go_on(edit pending: List<Progress>, take current: Progress, take children: List<Progress>) {
+  from current, children
+  proved require current.done < current.names.size
+  claim is_restacked(old pending, current.advanced(), children, pending)
+
+  current.done += 1
+  if not children.is_empty() and current.names[current.done..].any(has_directory) {
+    pending.push(current)
+    pending.append(children)
+  } else {
+    // Its last files come first, so that its readers needn't be kept all the way down a deep path.
+    pending.append(children)
+    pending.push(current)
+  }
+}
+
+fn has_directory(named: Named) -> Bool { named.variants.any(one => one.target is :directory(_)) }
 
 // Returns the variants of a name that some reader gets, and the visits to the directories among
 // them.

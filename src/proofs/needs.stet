@@ -78,64 +78,12 @@ spec fn is_best_for(all: [Item], item: Item, reader: Context) -> Bool {
   is_best(all, item.key, reader, item.variant)
 }
 
-spec fn is_for_visit(
-  all: [Item],
-  terms: Terms,
-  visit: Visit,
-  kept: [Named],
-  children: [Visit],
-) -> Bool {
-  opaque
-
-  claim if kept.size == 0 and children.size == 0 { result }
-
-  (every named in kept {
-    named.key.directory == visit.directory and every one in named.variants {
-      any item in all {
-        item.key == named.key
-          and stands_for(one, item.variant, named.variants, terms)
-          and any reader in visit.readers { is_best_for(all, item, reader) }
-      }
-    }
-  })
-    and every child in children {
-      every reader in child.readers {
-        visit.readers.has(reader) and any item in all {
-          item.key.directory == visit.directory
-            and item.variant.target == :directory(child.directory)
-            and is_best_for(all, item, reader)
-        }
-      }
-    }
-}
-
-proof fn selection_stays_with_visit(
-  all: [Item],
-  terms: Terms,
-  visit: Visit,
-  named: Named,
-  kept: [Named],
-  children: [Visit],
-  variants: List<Variant>,
-  more: [Visit],
-) {
-  spec now = if variants.size == 0 { kept } else { kept + [Named { key: named.key, variants }] }
-
-  require named.key.directory == visit.directory
-  require items.has_variants(all, named.key, named.variants), variants.size <= Size.max_items()
-  require is_for_visit(all, terms, visit, kept, children)
-  require are_for_readers(named.variants, terms, visit.readers, variants),
-    are_led_by(named.variants, visit.readers, more)
-
-  claim is_for_visit(all, terms, visit, now, children + more)
-}
-
 spec fn is_for_fleet(
   all: [Item],
   terms: Terms,
   fleet: [Context],
   kept: [Named],
-  pending: [Visit],
+  pending: [Progress],
 ) -> Bool {
   opaque
 
@@ -149,16 +97,16 @@ spec fn is_for_fleet(
       }
     }
   })
-    and every visit in pending {
-      every reader in visit.readers {
-        fleet.has(reader) and leads_into(nodes, reader, visit.directory)
+    and every one in pending {
+      every reader in one.visit.readers {
+        fleet.has(reader) and leads_into(nodes, reader, one.visit.directory)
       }
     }
 }
 
-proof fn walk_starts_with_fleet(all: [Item], terms: Terms, fleet: [Context], pending: [Visit]) {
-  require every visit in pending {
-    visit.directory == root and every reader in visit.readers { fleet.has(reader) }
+proof fn walk_starts_with_fleet(all: [Item], terms: Terms, fleet: [Context], pending: [Progress]) {
+  require every one in pending {
+    one.visit.directory == root and every reader in one.visit.readers { fleet.has(reader) }
   }
 
   claim is_for_fleet(all, terms, fleet, [], pending)
@@ -194,18 +142,20 @@ proof fn walk_stays_with_fleet(
   terms: Terms,
   fleet: [Context],
   kept: [Named],
-  pending: [Visit],
-  visit: Visit,
-  names: [Named],
-  children: [Visit],
+  step: Step,
+  after: [Progress],
 ) {
   spec nodes = nodes_of(all, terms.area)
+  spec visit = step.current.visit
+  spec named = step.current.names[step.current.done]
 
-  require items_rise(all), has_allowed_names(nodes)
-  require is_for_fleet(all, terms, fleet, kept, pending + [visit]),
-    is_for_visit(all, terms, visit, names, children)
+  require items_rise(all), has_allowed_names(nodes), step.leads_to(all, terms, after)
+  require catalog.are_names_in(all, visit.directory, step.current.names)
+  require is_for_fleet(all, terms, fleet, kept, step.below + [step.current])
+  require are_for_readers(named.variants, terms, visit.readers, step.variants),
+    are_led_by(named.variants, visit.readers, step.visits)
 
-  claim is_for_fleet(all, terms, fleet, kept + names, pending + children)
+  claim is_for_fleet(all, terms, fleet, step.added_to(kept), after)
 
   prove every reader in visit.readers {
     every item in all {
@@ -216,6 +166,33 @@ proof fn walk_stays_with_fleet(
     }
   } by {
     best_is_opened(all, terms.area, item, reader)
+  }
+
+  prove every wanted in named.variants {
+    every reader in visit.readers {
+      if is_best_of(named.variants, reader, wanted) {
+        all.has(Item { key: named.key, variant: wanted })
+          and is_best_for(all, Item { key: named.key, variant: wanted }, reader)
+      }
+    }
+  }
+
+  prove every one in step.variants {
+    any item in all {
+      item.key == named.key
+        and stands_for(one, item.variant, step.variants, terms)
+        and model.is_opened(nodes, fleet, model.node_of(item, terms.area))
+    }
+  }
+
+  prove every child in step.visits {
+    every reader in child.readers {
+      fleet.has(reader) and leads_into(nodes, reader, child.directory)
+    }
+  }
+
+  prove every one in after {
+    step.below.has(one) or one.visit == visit or step.visits.has(one.visit)
   }
 }
 

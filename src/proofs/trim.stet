@@ -73,9 +73,9 @@ spec fn are_parts_of(all: [Item], names: [Named]) -> Bool {
   }
 }
 
-spec fn are_distinct(visits: [Visit]) -> Bool {
-  every j in 0..visits.size {
-    every i in 0..j { visits[i].directory != visits[j].directory }
+spec fn are_distinct(pending: [Progress]) -> Bool {
+  every j in 0..pending.size {
+    every i in 0..j { pending[i].visit.directory != pending[j].visit.directory }
   }
 }
 
@@ -105,38 +105,6 @@ spec fn serves(all: [Item], terms: Terms, visit: Visit, kept: [Named], visits: [
   }
 }
 
-// The state of `select_in` once it has gone through these names.
-spec fn has_selected(
-  all: [Item],
-  terms: Terms,
-  visit: Visit,
-  done: [Named],
-  kept: [Named],
-  children: [Visit],
-) -> Bool {
-  opaque
-
-  keys_rise(kept)
-    and are_parts_of(all, kept)
-    and (every named in kept {
-      any source in done { source.key == named.key }
-    })
-    and are_distinct(children)
-    and (every child in children {
-      any item in all {
-        item.variant.target == :directory(child.directory)
-          and any source in done { source.key == item.key }
-      }
-    })
-    and every reader in visit.readers {
-      every item in all {
-        if any source in done { source.key == item.key } {
-          is_served(all, terms, item, reader, kept, children)
-        }
-      }
-    }
-}
-
 proof fn children_are_distinct(all: [Item], key: EntryKey, variants: [Variant]) {
   spec ids = directories_of(variants)
 
@@ -157,62 +125,6 @@ proof fn children_are_distinct(all: [Item], key: EntryKey, variants: [Variant]) 
   }
 }
 
-proof fn selection_goes_on(
-  all: [Item],
-  terms: Terms,
-  visit: Visit,
-  names: [Named],
-  at: Int,
-  kept: [Named],
-  children: [Visit],
-  variants: List<Variant>,
-  more: [Visit],
-) {
-  spec key = names[at].key
-  spec now = if variants.size == 0 { kept } else { kept + [Named { key, variants }] }
-
-  require has_one_parent_each(all),
-    catalog.are_names_in(all, visit.directory, names),
-    0 <= at < names.size
-  require variants.size <= Size.max_items()
-  require has_selected(all, terms, visit, names[..at], kept, children)
-  require are_choices(names[at].variants, terms, visit.readers, variants, more)
-
-  claim has_selected(all, terms, visit, names[..at + 1], now, children + more)
-
-  children_are_distinct(all, key, variants)
-  prove every i in 0..more.size { more[i].directory == directories_of(variants)[i] }
-
-  prove every reader in visit.readers {
-    every item in all {
-      item.key != key or is_served(all, terms, item, reader, now, children + more)
-    }
-  } by {
-    prove is_best_of(names[at].variants, reader, item.variant)
-  }
-}
-
-spec fn is_selection(
-  all: [Item],
-  terms: Terms,
-  visit: Visit,
-  kept: [Named],
-  children: [Visit],
-) -> Bool {
-  keys_rise(kept)
-    and are_parts_of(all, kept)
-    and (every named in kept { named.key.directory == visit.directory })
-    and are_distinct(children)
-    and (every child in children { has_parent_in(all, [visit], child) })
-    and serves(all, terms, visit, kept, children)
-}
-
-spec fn has_parent_in(all: [Item], visited: [Visit], child: Visit) -> Bool {
-  any item in all {
-    item.variant.target == :directory(child.directory) and is_visited(visited, item.key.directory)
-  }
-}
-
 spec fn is_visited(visited: [Visit], directory: DirectoryId) -> Bool {
   any visit in visited { visit.directory == directory }
 }
@@ -225,25 +137,267 @@ spec fn rise_in_each_directory(names: [Named]) -> Bool {
   }
 }
 
-// The state of `selected_names`.
+spec fn are_started(all: [Item], visits: [Visit], children: [Progress]) -> Bool {
+  children.size == visits.size and every i, child in children {
+    child.visit == visits[i]
+      and child.done == 0
+      and catalog.are_names_in(all, child.visit.directory, child.names)
+  }
+}
+
+spec fn Progress.advanced(self) -> Progress {
+  if @done < @names.size <= Size.max_items() { Progress { ..self, done: @done + 1 } } else { self }
+}
+
+// Whether the visit has yet to come to this key.
+spec fn Progress.awaits(self, key: EntryKey) -> Bool {
+  key.directory == @visit.directory and @done < @names.size and @names[@done].key <= key
+}
+
+spec fn is_awaited(pending: [Progress], key: EntryKey, reader: Context) -> Bool {
+  any one in pending { one.awaits(key) and one.visit.readers.has(reader) }
+}
+
+// Each directory is entered once, since its only parent is a name that's finished once.
+spec fn takes_each_name_once(
+  all: [Item],
+  visited: [Visit],
+  finished: [EntryKey],
+  pending: [Progress],
+) -> Bool {
+  opaque
+
+  are_distinct(pending)
+    and (every key in finished { is_visited(visited, key.directory) })
+    and (every one in pending {
+      visited.has(one.visit)
+        and catalog.are_names_in(all, one.visit.directory, one.names)
+        and every key in finished { not one.awaits(key) }
+    })
+    and every visit in visited {
+      visit.directory == root or any item in all {
+        item.variant.target == :directory(visit.directory) and finished.has(item.key)
+      }
+    }
+}
+
+spec fn will_serve(
+  all: [Item],
+  terms: Terms,
+  kept: [Named],
+  visited: [Visit],
+  pending: [Progress],
+) -> Bool {
+  opaque
+
+  every visit in visited {
+    every reader in visit.readers {
+      every item in all {
+        item.key.directory != visit.directory
+          or is_awaited(pending, item.key, reader)
+          or is_served(all, terms, item, reader, kept, visited)
+      }
+    }
+  }
+}
+
+// The state of `selected_names`. `visited` has every visit that has started, and `finished` has the
+// keys of the names that have been dealt with.
 spec fn is_walk(
   all: [Item],
   terms: Terms,
   kept: [Named],
   visited: [Visit],
-  pending: [Visit],
+  finished: [EntryKey],
+  pending: [Progress],
 ) -> Bool {
   opaque
 
   rise_in_each_directory(kept)
     and are_parts_of(all, kept)
-    and (every named in kept { is_visited(visited, named.key.directory) })
-    and are_distinct(pending)
-    and (every visit in pending { not is_visited(visited, visit.directory) })
-    and (every visit in visited + pending {
-      visit.directory == root or has_parent_in(all, visited, visit)
-    })
-    and every visit in visited { serves(all, terms, visit, kept, visited + pending) }
+    and (every named in kept { finished.has(named.key) })
+    and takes_each_name_once(all, visited, finished, pending)
+    and will_serve(all, terms, kept, visited, pending)
+}
+
+proof fn visit_ends(
+  all: [Item],
+  terms: Terms,
+  kept: [Named],
+  visited: [Visit],
+  finished: [EntryKey],
+  pending: [Progress],
+  current: Progress,
+) {
+  require is_walk(all, terms, kept, visited, finished, pending + [current])
+  require current.done >= current.names.size
+  claim is_walk(all, terms, kept, visited, finished, pending)
+}
+
+// One turn of that loop: the visit on top of the stack, and what its next name gave.
+spec data Step {
+  below: [Progress],
+  current: Progress,
+  variants: List<Variant>,
+  visits: [Visit],
+  children: [Progress],
+}
+
+spec fn Step.key(self) -> EntryKey {
+  @current.names.get(@current.done)?.key else EntryKey { directory: root, name: [] }
+}
+
+spec fn Step.added_to(self, kept: [Named]) -> [Named] {
+  if 0 < @variants.size <= Size.max_items() {
+    kept + [Named { key: @key(), variants: @variants }]
+  } else {
+    kept
+  }
+}
+
+spec fn is_restacked(
+  below: [Progress],
+  current: Progress,
+  children: [Progress],
+  after: [Progress],
+) -> Bool {
+  after == below + [current] + children or after == below + children + [current]
+}
+
+spec fn Step.leads_to(self, all: [Item], terms: Terms, after: [Progress]) -> Bool {
+  @current.names.get(@current.done) is some(named)
+    and @variants.size <= Size.max_items()
+    and @current.names.size <= Size.max_items()
+    and are_choices(named.variants, terms, @current.visit.readers, @variants, @visits)
+    and are_started(all, @visits, @children)
+    and is_restacked(@below, @current.advanced(), @children, after)
+}
+
+proof fn no_name_is_taken_again(
+  all: [Item],
+  terms: Terms,
+  visited: [Visit],
+  finished: [EntryKey],
+  step: Step,
+  after: [Progress],
+) {
+  spec key = step.key()
+  spec now = finished + [key]
+
+  require has_one_parent_each(all), step.leads_to(all, terms, after)
+  require takes_each_name_once(all, visited, finished, step.below + [step.current])
+
+  claim takes_each_name_once(all, visited + step.visits, now, after)
+
+  prove step.current.awaits(key), not finished.has(key)
+  prove every one in step.variants { all.has(Item { key, variant: one }) }
+  children_are_distinct(all, key, step.variants)
+  prove every i in 0..step.visits.size {
+    step.visits[i].directory == directories_of(step.variants)[i]
+  }
+
+  prove every child in step.visits {
+    any item in all {
+      item.variant.target == :directory(child.directory) and item.key == key
+    }
+  }
+
+  // A child's only parent is this name, which hadn't been finished.
+  prove every child in step.visits { not is_visited(visited, child.directory) }
+  prove every child in step.children {
+    step.visits.has(child.visit) and not is_visited(visited, child.visit.directory)
+  }
+
+  prove every one in step.below {
+    one.visit.directory != key.directory and visited.has(one.visit)
+  }
+
+  prove are_distinct(step.children), are_distinct(step.below)
+  prove are_distinct(after)
+  prove every other in now { is_visited(visited, other.directory) }
+  prove every other in now { not step.current.advanced().awaits(other) }
+  prove every one in after {
+    step.below.has(one) or one == step.current.advanced() or step.children.has(one)
+  }
+
+  prove every one in after {
+    every other in now { not one.awaits(other) }
+  }
+
+  prove every one in after { (visited + step.visits).has(one.visit) }
+  prove every one in after { catalog.are_names_in(all, one.visit.directory, one.names) }
+}
+
+proof fn name_is_served(
+  all: [Item],
+  terms: Terms,
+  kept: [Named],
+  visited: [Visit],
+  step: Step,
+  after: [Progress],
+) {
+  spec current = step.current
+  spec now = step.added_to(kept)
+  spec entered = visited + step.visits
+
+  require step.leads_to(all, terms, after),
+    catalog.are_names_in(all, current.visit.directory, current.names)
+  require will_serve(all, terms, kept, visited, step.below + [current])
+
+  claim will_serve(all, terms, now, entered, after)
+
+  prove every reader in current.visit.readers {
+    every item in all {
+      item.key != step.key() or is_served(all, terms, item, reader, now, entered)
+    }
+  } by {
+    prove is_best_of(current.names[current.done].variants, reader, item.variant)
+  }
+
+  prove every item in all {
+    if current.awaits(item.key) {
+      item.key == step.key() or current.advanced().awaits(item.key)
+    }
+  }
+
+  prove after.has(current.advanced()), every one in step.below { after.has(one) }
+  prove every child in step.children {
+    after.has(child) and every item in all {
+      item.key.directory != child.visit.directory or child.awaits(item.key)
+    }
+  }
+
+  prove every visit in step.visits {
+    any child in step.children { child.visit == visit }
+  }
+
+  prove every visit in step.visits {
+    every reader in visit.readers {
+      every item in all {
+        item.key.directory != visit.directory or is_awaited(after, item.key, reader)
+      }
+    }
+  }
+
+  prove every visit in visited {
+    every reader in visit.readers {
+      every item in all {
+        if is_served(all, terms, item, reader, kept, visited) {
+          is_served(all, terms, item, reader, now, entered)
+        }
+      }
+    }
+  }
+
+  prove every visit in visited {
+    every reader in visit.readers {
+      every item in all {
+        if is_awaited(step.below + [current], item.key, reader) {
+          is_awaited(after, item.key, reader) or is_served(all, terms, item, reader, now, entered)
+        }
+      }
+    }
+  }
 }
 
 proof fn walk_goes_on(
@@ -251,25 +405,28 @@ proof fn walk_goes_on(
   terms: Terms,
   kept: [Named],
   visited: [Visit],
-  pending: [Visit],
-  visit: Visit,
-  names: [Named],
-  children: [Visit],
+  finished: [EntryKey],
+  step: Step,
+  after: [Progress],
 ) {
-  spec before = visited + (pending + [visit])
-  spec after = (visited + [visit]) + (pending + children)
+  require has_one_parent_each(all), step.leads_to(all, terms, after)
+  require is_walk(all, terms, kept, visited, finished, step.below + [step.current])
 
-  require has_one_parent_each(all), is_walk(all, terms, kept, visited, pending + [visit])
-  require is_selection(all, terms, visit, names, children)
+  claim is_walk(
+    all,
+    terms,
+    step.added_to(kept),
+    visited + step.visits,
+    finished + [step.key()],
+    after,
+  )
+  claim catalog.are_names_in(all, step.current.visit.directory, step.current.names)
 
-  claim is_walk(all, terms, kept + names, visited + [visit], pending + children)
+  prove catalog.are_names_in(all, step.current.visit.directory, step.current.names)
+  prove every named in kept { not step.current.awaits(named.key) }
 
-  // A child's only parent is this directory, which hadn't been visited.
-  prove every child in children {
-    every other in before { other.directory != child.directory }
-  }
-
-  prove every other in visited { serves(all, terms, other, kept + names, after) }
+  no_name_is_taken_again(all, terms, visited, finished, step, after)
+  name_is_served(all, terms, kept, visited, step, after)
 }
 
 proof fn more_still_serves(
@@ -293,8 +450,9 @@ proof fn sorting_ends_the_walk(
   unsorted: [Named],
   kept: [Named],
   visited: [Visit],
+  finished: [EntryKey],
 ) {
-  require is_walk(all, terms, unsorted, visited, []), is_permutation(kept, unsorted)
+  require is_walk(all, terms, unsorted, visited, finished, []), is_permutation(kept, unsorted)
   require kept.sorted((a, b) => Int(a.key.directory) < Int(b.key.directory))
   require keeps_ties(kept, unsorted, (a, b) => Int(a.key.directory) < Int(b.key.directory))
   claim keys_rise(kept),
