@@ -2,7 +2,7 @@
 
 import random
 import variantfs { Context, Volume }
-import ./support/costs { check, check_memory, language, paired_fleet, variants }
+import ./costs { check, check_memory, language, paired_fleet, variants }
 
 fn merchants() {
   var volume = Volume.new(8 << 20)

@@ -1,4 +1,4 @@
-// What the scripts in test/ share. They check the time and memory that large volumes take.
+// What the programs that test/costs.sh runs have in common.
 
 import unix { Process }
 import variantfs { Context, Volume }
