@@ -3,7 +3,7 @@
 # optimized, which a script in Stet isn't.
 set -eu
 
-for name in copies_time trim_memory; do
+for name in copies_time trim_memory update_time; do
   stet build "bench/$name.stet" -o "tmp/$name"
   "tmp/$name"
 done

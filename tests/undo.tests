@@ -70,6 +70,26 @@ test "an add that's refused doesn't keep a removal from being undone" {
   expect volume.add_file("prompts/p130;fr", "Code ?") succeeds
 }
 
+test "a file that's put back smaller leaves no trace, and the rest of its room can be used" {
+  french = Context.parse("fr")
+  var master = Volume.new(1 << 20)
+  for name in ["a", "b", "c"] { master.add_file(name, name.upper_ascii().repeat(200)) }
+  var volume = master.trimmed([french])
+  expect volume.capacity() == 8792
+
+  volume.remove("b")
+  expect volume.add_file("b", "D".repeat(201)) fails Error { reason: :full, .. }
+  volume.add_file("b", "D".repeat(50))
+  expect volume.free_bytes() == 150 and not volume.to_image().contains("BB")
+  volume.add_file("d", "E".repeat(150))
+  expect volume.free_bytes() == 0
+
+  mounted = Volume.mount(volume.to_image())
+  for (name, letter, size) in [("a", "A", 200), ("b", "D", 50), ("c", "C", 200), ("d", "E", 150)] {
+    expect mounted.read(french, name) == letter.repeat(size)
+  }
+}
+
 // A directory has no contents.
 data Stored { path: Text, contents: Text? }
 
