@@ -3,6 +3,7 @@
 
 import /variantfs { Context, Label, Pixels, Volume }
 import ./block { EntryKey }
+import ./catalog { Catalog }
 import ./earlier_ranking
 import ./model { Content, Node, Outcome, best_node, content_at, follow, has_no_ties, place_at }
 import ./path { steps_of }
@@ -237,7 +238,8 @@ proof fn part_has_same_places(nodes: [Node], kept: [Node], steps: [[u8]]) {
   if steps.size > 1 { part_has_same_places(nodes, kept, steps[..steps.size - 1]) }
 }
 
-// A removal can be undone straight away, however little room is free.
+// A removal can be undone straight away, however little room is free. Compacting is the one step of
+// a change that goes through the whole volume, and an undo only needs it after a mount.
 pub fn removed_file_can_be_put_back(
   take volume: Volume,
   path: Str,
@@ -248,6 +250,7 @@ pub fn removed_file_can_be_put_back(
     and content_at(volume.nodes(), place) is some(:file(bytes))
     and contents.size <= bytes.size
   claim succeeds
+  claim if not is_remounted { Catalog.compact never called }
 
   volume.remove(path)
   if is_remounted {
@@ -261,6 +264,11 @@ pub fn removed_file_can_be_put_back(
 // `add_directory` only gives that reason once the highest id has been used.
 pub fn removed_directory_can_be_put_back(take volume: Volume, path: Str, is_remounted: Bool) {
   claim if fails problem { problem.reason == :out_of_ids }
+  claim if not is_remounted
+      and place_at(volume.nodes(), steps_of(path)) is some(place)
+      and content_at(volume.nodes(), place) is some(:directory(_)) {
+    Catalog.compact never called
+  }
 
   volume.remove(path) catch _ { return }
   if is_remounted {

@@ -129,3 +129,56 @@ test "every removal can be undone with no byte to spare, as a volume empties" (s
     if rng.below(3) == 0 { volume.remove(stored.path) }
   }
 }
+
+// No file's contents are part of another's, or of its own earlier ones.
+fn marked(number: Int, version: Int, size: Size) -> Text {
+  "<{number}.{version}>".pad_end(size, '-')
+}
+
+// Moving the other files is what takes time. The holes here soon add up to more than a block, while
+// the gap has less than two, so a full block could often be split by compacting.
+test "putting a variant back moves no other file, and leaves none of its old contents" (seed: u64) {
+  set_time_limit(120s)
+  var rng = random.new(seed), master = Volume.new(1 << 17), stored = List<Stored>()
+  for number in 0..60 {
+    contents: Text? = match rng.below(6) {
+      0 => none
+      1 => ""
+      else => marked(number, 0, 10 + rng.below(900))
+    }
+
+    path = "{number}".pad_end(100 + rng.below(156), '.')
+    add(edit master, path, contents)
+    stored.push(Stored { path, contents })
+  }
+
+  anyone = Context.new([])
+  var volume = master.trimmed([anyone])
+  volume.resize(volume.capacity() + rng.below(2) * rng.below(2 * 4096))
+  var image = volume.to_image()
+  var places = stored.map(one => image.find_bytes(one.contents else ""))
+  for version in 1..100 {
+    number = rng.below(stored.size)
+    Stored { path, contents } = copy stored[number]
+    size = contents?.size else 0
+    if size > 0 {
+      stored[number].contents = marked(number, version, 10 + rng.below(size - 9))
+    }
+
+    volume.remove(path)
+    add(edit volume, path, stored[number].contents)
+
+    image = volume.to_image()
+    expect size == 0 or not image.contains(contents else "")
+    places[number] = image.find_bytes(stored[number].contents else "")
+    for i, one in stored {
+      expect image[try places[i]..].starts_with(one.contents else "")
+    }
+  }
+
+  // Mounting checks that all the free space is zeros.
+  mounted = Volume.mount(image)
+  for one in stored {
+    expect mounted.open(anyone, one.path).contents == (one.contents else "")
+  }
+}
