@@ -101,7 +101,7 @@ Readers use a plain path, such as `help/card`. Writers use an **exact path**, su
 | `resize(capacity)`, `capacity()`, `free_bytes()` | Changes or reports the volume's size |
 | `to_image()`, `Volume.mount(bytes)` | Turns a volume into bytes, and back |
 
-If the last change was a removal, that variant can be added back, as the same kind and with contents no larger. That holds however little room is free, and even if the volume was saved and mounted in between. The one exception is a directory for which no id is left.
+If the last change was a removal, that variant can be added back, as the same kind and with contents no larger. That holds however little room is free, and even if the volume was saved and mounted in between. The one exception is a directory for which no id is left. A file goes back where it lay, so this takes about as long as any other add, unless the volume was mounted in between.
 
 A call on a path fails with an `Error`, whose `reason` is a case such as `:missing`, `:tie` or `:full` (src/error.stet).
 
@@ -116,7 +116,7 @@ These times are from bench/main.stet, for paths of two steps and a fleet of one 
 | 2,000 names in 40 languages for 4 screens | 0.6 µs, or 0.2 µs once trimmed | 1.6 µs | 4 ms | 125 ms |
 | 1,000,000 names in one directory | 1.2 µs | 2.9 µs | 390 ms | 330 ms |
 
-A write that needs the space that earlier files left compacts the whole volume, which takes 100 to 300 ms at these sizes. So leave spare room in a volume that changes often.
+A write that needs the space that earlier files left compacts the whole volume, which takes 100 to 300 ms at these sizes. So leave spare room in a volume that changes often. Replacing a file with contents no larger never compacts, and nor does adding back the variant that was just removed. Only the last removal is remembered, so on a full volume, add each file back before removing the next.
 
 A lookup may compare each of a name's variants with each preference, which takes 6 ms for all 1,676 regions and a run of them all. Trimming takes time for each context, so give a fleet one for each kind of terminal. Leaving out copies takes about as long: 1.5 s for a 4 GiB volume of a million copies. It doesn't compare files again for each context, so large files and a large fleet don't multiply. A name takes further passes where its copies have to stay, and a chain of 1,675 that each stay because of the one before takes 25 s. An add rewrites all of its name's variants, and a new block shifts the list of first names, so adds slow down in extreme volumes: 20,000 variants of one name take about a second to add, and a million names of 255 bytes up to 20 seconds.
 
@@ -148,7 +148,7 @@ The claims are on the calls in variantfs.stet, with laws that compare calls in s
 - Adding a new variant to a directory succeeds if there's room for its contents and one block. A new directory also needs one of the four billion ids to be left.
 - `replace_file` succeeds just when the file exists and there's room for its growth, `remove` just when it names a file or an empty directory, and `resize` just when what's in use fits.
 - The room that's left, `free_bytes()`, is the capacity less the header, the directory blocks and the files' contents. Only `resize` changes the capacity.
-- Straight after a removal, a file can be added back with contents no larger, and adding a directory back can only fail with `:out_of_ids`. That holds too if the volume is saved in between and `mount` accepts the image.
+- Straight after a removal, a file can be added back with contents no larger, and adding a directory back can only fail with `:out_of_ids`. That holds too if the volume is saved in between and `mount` accepts the image. If it isn't mounted in between, neither call compacts the volume.
 
 **Trimming** for a fleet, which is the list of contexts that you pass
 - For each context of the fleet, every path leads to the same variant and contents in the trimmed volume, or is refused for the same reason. If copies are left out, a file's label may differ, and nothing else.
@@ -177,7 +177,7 @@ The proofs rely on the claims of Stet's own library, and on memory not running o
 - That asking to leave out copies puts each one's original in its place, and leaves out nothing else, whatever the order of the fleet. A copy stays only if leaving out that one too would change what the fleet reads. So two may stay that could have gone together.
 - That an image holds nothing of what was removed, replaced or trimmed away.
 - That directory blocks stay half full on average, and that a call on one path doesn't go through a whole directory unless it lists it or compacts the volume.
-- That a trim's time doesn't grow as the files' sizes times the contexts (bench/copies_time.stet), or its memory as the side-by-side directories times the contexts (bench/trim_memory.stet).
+- That a trim's time doesn't grow as the files' sizes times the contexts (bench/copies_time.stet), or its memory as the side-by-side directories times the contexts (bench/trim_memory.stet), and how long removing and adding back takes (bench/update_time.stet). test/costs.sh runs those.
 - The bytes of the image format, and that a volume with no regions has the earlier ones. A record is proved to have one of the earlier kinds just when it has no region. That the earlier release refuses the others was tried by hand.
 - What `list_variants` returns, and most of the reasons that a refused change gives.
 

@@ -36,9 +36,21 @@ pub type Reason = error.Reason
 pub type TooSmall = error.TooSmall
 pub type BadImage = image.BadImage
 
-pub type Volume { catalog: Catalog, last_directory: DirectoryId = root }
+pub type Volume {
+  catalog: Catalog,
+  last_directory: DirectoryId = root,
+  // Until the next change, this lets the variant be added back without compacting. It isn't saved.
+  last_removal: Removal? = none,
+}
   claim @catalog.is_sound()
+  claim if @last_removal is some(removal) {
+    changes.has_room_to_restore(@catalog, removal.key(), removal.target)
+  }
   claim model.has_allowed_names(@catalog.nodes()), model.is_tree(@catalog.nodes(), @last_directory)
+
+type Removal { directory: DirectoryId, name: List<u8>, label: Label, target: Target }
+
+fn Removal.key(self) -> EntryKey { EntryKey { directory: @directory, name: @name } }
 
 // Every variant on the volume, with its contents.
 internal spec fn Volume.nodes(self) -> [Node] { @catalog.nodes() }
@@ -230,6 +242,10 @@ pub fn Volume.add_file(edit self, path: Str, contents: [u8]) fails Error {
   }
 
   place = @locate_vacant(path)
+  if @removed_from(place) is some(:file(hole)) and contents.size <= hole.size {
+    return @restore_file(place, hole, contents)
+  }
+
   @make_room(place.key, contents.size, path)
   @store_file(place, contents)
 }
@@ -258,7 +274,8 @@ pub fn Volume.add_directory(edit self, path: Str) fails Error {
 
   place = @locate_vacant(path)
   id = @last_directory.checked_add(1) else fail Error { reason: :out_of_ids, path }
-  @make_room(place.key, 0, path)
+  if @removed_from(place) is not some(:directory(_)) { @make_room(place.key, 0, path) }
+  @last_removal = none
   changes.store_directory(edit @catalog, place, id)
   @last_directory = id
   proof model.change_keeps_rules(
@@ -298,7 +315,7 @@ pub fn Volume.replace_file(edit self, path: Str, contents: [u8]) fails Error {
 }
 
 // Removes the file or empty directory at an exact path. The name's other variants stay. Until the
-// next change, there's room to add it back.
+// next change, there's room to add it back, and that doesn't compact the volume.
 pub fn Volume.remove(edit self, path: Str) fails Error {
   spec was = old self
   claim never panics
@@ -325,6 +342,13 @@ pub fn Volume.remove(edit self, path: Str) fails Error {
   }
 
   changes.remove(edit @catalog, place, target)
+  @last_removal = Removal {
+    directory: place.key.directory,
+    name: place.key.name,
+    label: place.label,
+    target,
+  }
+
   proof no_volume_has_a_tie(was)
   proof model.removal_keeps_places(was.nodes(), @catalog.nodes(), place, steps_of(path))
 }
@@ -365,6 +389,7 @@ pub fn Volume.resize(edit self, capacity: Capacity) fails TooSmall {
 
   needed = @catalog.disk.used_bytes()
   if capacity < needed { fail TooSmall { needed } }
+  @last_removal = none
   if @capacity() - capacity > @catalog.disk.gap_size() { @catalog.compact() }
   @catalog.disk.resize(capacity)
 }

@@ -43,7 +43,7 @@ fn main() {
   var roomy = copy full
   roomy.resize(full.capacity() + (1 << 20))
   for size in [200, 100] {
-    _ = updated(roomy, 160, size)
-    _ = updated(full, 160, size)
+    _ = updated(copy roomy, 160, size)
+    _ = updated(copy full, 160, size)
   }
 }

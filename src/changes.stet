@@ -1,5 +1,6 @@
 // The changes to one variant, each of which keeps the catalog in step with the disk's files.
 
+import ./block { EntryKey }
 import ./catalog { Catalog }
 import ./disk { Extent }
 import ./items { size_of }
@@ -21,6 +22,19 @@ pub spec fn is_set(before: Catalog, after: Catalog, place: Place, content: Conte
     and is_change(before.nodes(), after.nodes(), place.key, place.label, content)
 }
 
+// Whether a variant could have this target without compacting: the gap has any block that its name
+// needs, and a file's bytes are still a hole.
+pub spec fn has_room_to_restore(catalog: Catalog, key: EntryKey, target: Target) -> Bool {
+  catalog.growth_for(key) <= catalog.disk.gap_size()
+    and if target is :file(hole) {
+      hole.is_in(catalog.disk.file_area())
+        and hole.size <= catalog.disk.free_bytes() - catalog.disk.gap_size()
+        and every item in catalog.items() {
+          if item.variant.target is :file(other) { other.is_apart_from(hole) }
+        }
+    }
+}
+
 pub fn store_file(edit catalog: Catalog, place: Place, contents: [u8]) {
   proved require catalog.is_sound()
   proved require if holds(catalog, place, none) {
@@ -35,6 +49,17 @@ pub fn store_file(edit catalog: Catalog, place: Place, contents: [u8]) {
   catalog.set(place.key, place.label, :file(extent))
   spec replaced: Target? = if holds(old catalog, place, none) { none } else { :file(no_bytes) }
   proof only_place_changed(old catalog, catalog, place, replaced, :file(extent))
+}
+
+// Stores a file in the hole that its removal left.
+pub fn restore_file(edit catalog: Catalog, place: Place, hole: Extent, contents: [u8]) {
+  proved require catalog.is_sound(), holds(catalog, place, none)
+  proved require has_room_to_restore(catalog, place.key, :file(hole)), contents.size <= hole.size
+  claim is_set(old catalog, catalog, place, :file(contents))
+
+  extent = catalog.disk.refill(hole, contents)
+  catalog.set(place.key, place.label, :file(extent))
+  proof only_place_changed(old catalog, catalog, place, none, :file(extent))
 }
 
 pub fn store_directory(edit catalog: Catalog, place: Place, id: DirectoryId) {
@@ -69,7 +94,7 @@ pub fn overwrite_file(edit catalog: Catalog, place: Place, old_extent: Extent, c
 pub fn remove(edit catalog: Catalog, place: Place, target: Target) {
   proved require catalog.is_sound(), holds(catalog, place, target)
   claim is_set(old catalog, catalog, place, none)
-  claim catalog.growth_for(place.key) + size_of(target) <= catalog.disk.free_bytes()
+  claim has_room_to_restore(catalog, place.key, target)
 
   if target is :file(extent) { catalog.disk.free(extent) }
   catalog.set(place.key, place.label, none)

@@ -3,8 +3,8 @@
 //   | header | directory blocks → |  gap  | ← file contents |
 //
 // Each file is one run of bytes, so a short prompt wastes nothing and a read needs no copy. Freeing
-// a file leaves a hole, until `compact` joins the holes to the gap. Whatever is freed is zeroed, so
-// that a removed file isn't shipped in an image.
+// a file leaves a hole, until `refill` uses it or `compact` joins the holes to the gap. Whatever is
+// freed is zeroed, so that a removed file isn't shipped in an image.
 
 must only panic explicitly
 
@@ -257,6 +257,26 @@ pub fn Disk.free(edit self, extent: Extent) {
 
   @bytes[@start_of(extent)..][..extent.size].fill(0)
   @holes_size += extent.size
+}
+
+// Stores a file at the start of a hole that `free` left.
+pub fn Disk.refill(edit self, hole: Extent, contents: [u8]) -> Extent {
+  require contents.size <= hole.size <= hole.distance <= @contents_size
+  require hole.size <= @holes_size
+  claim @has_blocks_of(old self), @contents_size == old @contents_size
+  claim @live_size() == (old self).live_size() + contents.size, result.size == contents.size
+  claim result.size == 0 or result.distance == hole.distance
+  claim result.is_in(@file_area()), result.bytes_in(@file_area()) == contents
+  claim keeps_others((old self).file_area(), @file_area(), hole)
+
+  extent = Extent {
+    distance: if contents.is_empty() { 0 } else { hole.distance },
+    size: u32(contents.size),
+  }
+
+  @bytes[@start_of(extent)..][..extent.size].copy_from(contents)
+  @holes_size -= extent.size
+  extent
 }
 
 // Writes over the start of a file, and frees the rest of it.

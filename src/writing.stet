@@ -82,6 +82,12 @@ fn Volume.get(self, place: Place) -> Target? {
   found
 }
 
+// Returns what was at this place, if the last change removed it.
+fn Volume.removed_from(self, place: Place) -> Target? {
+  removal = try @last_removal
+  if removal.key() == place.key and removal.label == place.label { removal.target } else { none }
+}
+
 // Widens the gap, if it has to, for one more variant of this name with contents of this size.
 fn Volume.make_room(edit self, key: EntryKey, contents_size: Size, path: Str) {
   claim @nodes() == (old self).nodes(), @last_directory == old @last_directory
@@ -97,6 +103,7 @@ fn Volume.make_room(edit self, key: EntryKey, contents_size: Size, path: Str) {
   var size = @catalog.bytes_to_add(key) + contents_size
   if size > @free_bytes() and @catalog.can_spill(key) { size = contents_size }
   if size > @free_bytes() { fail Error { reason: :full, path } }
+  @last_removal = none
   if size > @catalog.disk.gap_size() { @catalog.compact() }
 }
 
@@ -112,7 +119,28 @@ fn Volume.store_file(edit self, place: Place, contents: [u8]) {
   claim @capacity() == (old self).capacity()
 
   proof @place_is_free(place)
+  @last_removal = none
   changes.store_file(edit @catalog, place, contents)
+  proof model.change_keeps_rules(
+    (old self).nodes(),
+    @catalog.nodes(),
+    place.key,
+    place.label,
+    :file(contents),
+    @last_directory,
+    @last_directory,
+  )
+}
+
+fn Volume.restore_file(edit self, place: Place, hole: Extent, contents: [u8]) {
+  proved require @can_hold(place), not @is_taken(place)
+  proved require @removed_from(place) == :file(hole), contents.size <= hole.size
+  claim is_change((old self).nodes(), @nodes(), place.key, place.label, :file(contents))
+  claim @capacity() == (old self).capacity()
+
+  proof @place_is_free(place)
+  @last_removal = none
+  changes.restore_file(edit @catalog, place, hole, contents)
   proof model.change_keeps_rules(
     (old self).nodes(),
     @catalog.nodes(),
@@ -132,5 +160,6 @@ fn Volume.overwrite_file(edit self, place: Place, extent: Extent, contents: [u8]
   claim @capacity() == (old self).capacity()
   claim @free_bytes() >= (old self).free_bytes() + extent.size - contents.size
 
+  @last_removal = none
   changes.overwrite_file(edit @catalog, place, extent, contents)
 }
