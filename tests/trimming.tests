@@ -43,3 +43,18 @@ test "a volume shrinks by exactly its free bytes, holes included" {
   volume.resize(needed)
   expect volume.free_bytes() == 0 and volume.read(Context.parse("fr"), "pin") == "pin;fr"
 }
+
+test "a size that's too small is refused, even if no volume could have it" {
+  var volume = Volume.new(1 << 20)
+  volume.add_file("pin", "1234")
+  image = volume.to_image()
+  size = try each("8195", "4096", "4095", "0", "-1", "{Int.min_value()}").to_int()
+  expect volume.resize(size) fails TooSmall { needed: 8196 }
+  expect volume.capacity() == 1 << 20 and volume.to_image() == image
+  expect volume.resize(8196) succeeds
+}
+
+test "an empty volume needs its header" {
+  var volume = Volume.new(1 << 20)
+  expect volume.resize(try "4095".to_int()) fails TooSmall { needed: 4096 }
+}
