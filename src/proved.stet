@@ -279,6 +279,17 @@ pub fn removed_directory_can_be_put_back(take volume: Volume, path: Str, is_remo
   volume.add_directory(path)
 }
 
+// This takes a plain number and makes the call, so it covers a panic in the caller's own code too.
+pub fn too_small_a_size_is_refused(edit volume: Volume, size: Int) {
+  spec needed = (old volume).capacity() - (old volume).free_bytes()
+  proved require size < volume.capacity() - volume.free_bytes()
+  claim never panics
+  claim fails problem and problem.needed == needed
+  claim identical(volume, old volume)
+
+  volume.resize(size)
+}
+
 // Nobody is shown a language or a script that they didn't ask for, or a picture that's too large.
 pub proof fn nothing_unwanted_opens(volume: Volume, context: Context, path: Str) {
   claim if volume.open(context, path) returns opened {
