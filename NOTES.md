@@ -19,6 +19,7 @@ None.
 13. Leaving out copies never keeps more variants, or more bytes of contents, than a plain trim for the same fleet.
 14. Every file in a trimmed volume is in the volume that I trimmed, at the same exact path and with the same contents.
 15. A trim's time doesn't grow as the files' sizes times the contexts, and its memory doesn't grow as the side-by-side directories times the contexts.
+16. Resizing to less than a volume needs is always refused, and never panics.
 
 ## Other rules
 - A language is 2 or 3 letters and a script is 4, in either case. They aren't checked against a registry, and no script is inferred from a language. A screen's sides are 1 to 65,535 pixels, and are never rotated.

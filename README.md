@@ -98,7 +98,7 @@ Readers use a plain path, such as `help/card`. Writers use an **exact path**, su
 | `list_variants(exact)` | Lists every variant in a directory. A name's are in order of language, script, region and screen, with no region first and digits before letters |
 | `trimmed(contexts)` | Returns a copy with just what those contexts get, and no free space |
 | `trimmed(contexts, leave_out_copies: true)` | The same, with originals in place of their regional copies |
-| `resize(capacity)`, `capacity()`, `free_bytes()` | Changes or reports the volume's size |
+| `resize(capacity)`, `capacity()`, `free_bytes()` | Changes or reports the volume's size. Any size below what's in use fails with a `TooSmall` that has the size `needed` |
 | `to_image()`, `Volume.mount(bytes)` | Turns a volume into bytes, and back |
 
 If the last change was a removal, that variant can be added back, as the same kind and with contents no larger. That holds however little room is free, and even if the volume was saved and mounted in between. The one exception is a directory for which no id is left. A file goes back where it lay, so this takes about as long as any other add, unless the volume was mounted in between.
@@ -147,6 +147,7 @@ The claims are on the calls in variantfs.stet, with laws that compare calls in s
 - A change that's refused leaves the volume exactly as it was.
 - Adding a new variant to a directory succeeds if there's room for its contents and one block. A new directory also needs one of the four billion ids to be left.
 - `replace_file` succeeds just when the file exists and there's room for its growth, `remove` just when it names a file or an empty directory, and `resize` just when what's in use fits.
+- Resizing to less than a volume needs, even to zero or a negative size, fails with `TooSmall` and that need, and never panics.
 - The room that's left, `free_bytes()`, is the capacity less the header, the directory blocks and the files' contents. Only `resize` changes the capacity.
 - Straight after a removal, a file can be added back with contents no larger, and adding a directory back can only fail with `:out_of_ids`. That holds too if the volume is saved in between and `mount` accepts the image. If it isn't mounted in between, neither call compacts the volume.
 
@@ -163,7 +164,7 @@ The claims are on the calls in variantfs.stet, with laws that compare calls in s
 - If `mount` accepts what `to_image` returned, it has the same variants and contents, regions included, and the same room for an add.
 
 **Panics.** No call on a volume panics, and every index and sum in the package is proved to be in range. There are two exceptions:
-- A capacity has to be at least 4,096 bytes and under 4 GiB, and a screen's sides from 1 to 65,535. Passing any other number to `Volume.new`, `resize` or `on_screen` panics in your own code, so check one that comes from outside.
+- A capacity has to be under 4 GiB, a new volume's at least 4,096 bytes, and a screen's sides from 1 to 65,535. Passing any other number to `Volume.new`, `resize` or `on_screen` panics in your own code, so check one that comes from outside.
 - A reader's path of several terabytes could overflow the count of directory reads.
 
 The proofs rely on the claims of Stet's own library, and on memory not running out. Of the calls, only `mount` is proved to end. A program that imports the package proves part of it again, which takes about a minute the first time.

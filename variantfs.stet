@@ -36,6 +36,9 @@ pub type Reason = error.Reason
 pub type TooSmall = error.TooSmall
 pub type BadImage = image.BadImage
 
+// This has no lower limit, so that `resize` gets to refuse every size that's too small.
+pub type WantedCapacity = Int where it < 1 << 32
+
 pub type Volume {
   catalog: Catalog,
   last_directory: DirectoryId = root,
@@ -376,7 +379,7 @@ pub fn Volume.trimmed(self, fleet: [Context], leave_out_copies: Bool = false) ->
   }
 }
 
-pub fn Volume.resize(edit self, capacity: Capacity) fails TooSmall {
+pub fn Volume.resize(edit self, capacity: WantedCapacity) fails TooSmall {
   claim never panics
   claim if fails { identical(self, old self) }
   claim @nodes() == (old self).nodes()
