@@ -24,7 +24,7 @@ data Kept { positions: List<Int>, labels: List<Label> }
 
 // What comparing a name's files has shown so far, by their positions. Files can be large, so they
 // mustn't be compared again for each reader or pass. Those of one class are known to be equal.
-data Findings { classes: List<Int>, unequal: Set<(Int, Int)> }
+data Findings { classes: List<Int> = [], unequal: Set<(Int, Int)> = Set() }
 
 // Returns the positions of the variants to keep, in order.
 pub fn positions_without_copies(variants: [Variant], groups: Groups, disk: Disk) -> List<Int> {
@@ -45,8 +45,7 @@ pub fn positions_without_copies(variants: [Variant], groups: Groups, disk: Disk)
   }
 
   wanted = all_swaps(variants, groups, disk)
-  var swaps = copy wanted
-  var known = Findings { classes: List.filled_by(variants.size, i => i), unequal: Set() }
+  var swaps = copy wanted, known = Findings {}
 
   // A copy that stays may in turn come between another copy and its original, so this repeats.
   loop {
@@ -226,6 +225,13 @@ fn Findings.are_equal(
   proved require variants[original].target is :file(_)
   claim @are_true(variants, area),
     result == hold_the_same(variants[found], variants[original], area)
+
+  if found == original { return true }
+
+  // Most names never get this far, so the classes wait until now.
+  if @classes.is_empty() {
+    @classes = List.filled_by(variants.size, position => position)
+  }
 
   (found_class, original_class) = (@classes[found], @classes[original])
   if found_class == original_class { return true }

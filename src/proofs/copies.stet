@@ -52,6 +52,7 @@ spec fn Kept.is_part_of(self, variants: [Variant]) -> Bool {
 }
 
 spec fn Findings.are_true(self, variants: [Variant], area: [u8]) -> Bool {
+  if @classes.is_empty() { return @unequal.is_empty() }
   @classes.size == variants.size and every i, first in variants {
     every j, second in variants {
       if hold_the_same(first, second, area) {
