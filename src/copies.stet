@@ -159,7 +159,6 @@ fn harmless_among(
   kept = Kept.after(swaps, variants, groups)
   var harmless = List<Swap>()
   for i, swap in swaps {
-    invariant known.are_true(variants, area)
     invariant harmless.size < i or every earlier in swaps[..i] {
       changes_nothing(earlier, variants_at(variants, kept.positions), variants, groups, area)
     }

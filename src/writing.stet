@@ -138,7 +138,6 @@ fn Volume.restore_file(edit self, place: Place, hole: Extent, contents: [u8]) {
   claim is_change((old self).nodes(), @nodes(), place.key, place.label, :file(contents))
   claim @capacity() == (old self).capacity()
 
-  proof @place_is_free(place)
   @last_removal = none
   changes.restore_file(edit @catalog, place, hole, contents)
   proof model.change_keeps_rules(

@@ -177,22 +177,10 @@ proof fn walk_stays_with_fleet(
     }
   }
 
-  prove every one in step.variants {
-    any item in all {
-      item.key == named.key
-        and stands_for(one, item.variant, step.variants, terms)
-        and model.is_opened(nodes, fleet, model.node_of(item, terms.area))
-    }
-  }
-
   prove every child in step.visits {
     every reader in child.readers {
       fleet.has(reader) and leads_into(nodes, reader, child.directory)
     }
-  }
-
-  prove every one in after {
-    step.below.has(one) or one.visit == visit or step.visits.has(one.visit)
   }
 }
 

@@ -290,11 +290,7 @@ proof fn no_name_is_taken_again(
   claim takes_each_name_once(all, visited + step.visits, now, after)
 
   prove step.current.awaits(key), not finished.has(key)
-  prove every one in step.variants { all.has(Item { key, variant: one }) }
   children_are_distinct(all, key, step.variants)
-  prove every i in 0..step.visits.size {
-    step.visits[i].directory == directories_of(step.variants)[i]
-  }
 
   prove every child in step.visits {
     any item in all {
@@ -304,9 +300,6 @@ proof fn no_name_is_taken_again(
 
   // A child's only parent is this name, which hadn't been finished.
   prove every child in step.visits { not is_visited(visited, child.directory) }
-  prove every child in step.children {
-    step.visits.has(child.visit) and not is_visited(visited, child.visit.directory)
-  }
 
   prove every one in step.below {
     one.visit.directory != key.directory and visited.has(one.visit)
@@ -315,17 +308,6 @@ proof fn no_name_is_taken_again(
   prove are_distinct(step.children), are_distinct(step.below)
   prove are_distinct(after)
   prove every other in now { is_visited(visited, other.directory) }
-  prove every other in now { not step.current.advanced().awaits(other) }
-  prove every one in after {
-    step.below.has(one) or one == step.current.advanced() or step.children.has(one)
-  }
-
-  prove every one in after {
-    every other in now { not one.awaits(other) }
-  }
-
-  prove every one in after { (visited + step.visits).has(one.visit) }
-  prove every one in after { catalog.are_names_in(all, one.visit.directory, one.names) }
 }
 
 proof fn name_is_served(
@@ -366,38 +348,6 @@ proof fn name_is_served(
       item.key.directory != child.visit.directory or child.awaits(item.key)
     }
   }
-
-  prove every visit in step.visits {
-    any child in step.children { child.visit == visit }
-  }
-
-  prove every visit in step.visits {
-    every reader in visit.readers {
-      every item in all {
-        item.key.directory != visit.directory or is_awaited(after, item.key, reader)
-      }
-    }
-  }
-
-  prove every visit in visited {
-    every reader in visit.readers {
-      every item in all {
-        if is_served(all, terms, item, reader, kept, visited) {
-          is_served(all, terms, item, reader, now, entered)
-        }
-      }
-    }
-  }
-
-  prove every visit in visited {
-    every reader in visit.readers {
-      every item in all {
-        if is_awaited(step.below + [current], item.key, reader) {
-          is_awaited(after, item.key, reader) or is_served(all, terms, item, reader, now, entered)
-        }
-      }
-    }
-  }
 }
 
 proof fn walk_goes_on(
@@ -421,9 +371,6 @@ proof fn walk_goes_on(
     after,
   )
   claim catalog.are_names_in(all, step.current.visit.directory, step.current.names)
-
-  prove catalog.are_names_in(all, step.current.visit.directory, step.current.names)
-  prove every named in kept { not step.current.awaits(named.key) }
 
   no_name_is_taken_again(all, terms, visited, finished, step, after)
   name_is_served(all, terms, kept, visited, step, after)
