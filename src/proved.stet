@@ -239,7 +239,7 @@ proof fn part_has_same_places(nodes: [Node], kept: [Node], steps: [[u8]]) {
 }
 
 // A removal can be undone straight away, however little room is free. Compacting is the one step of
-// a change that goes through the whole volume, and an undo only needs it after a mount.
+// an add that goes through the whole volume, and an undo only needs it after a mount.
 pub fn removed_file_can_be_put_back(
   take volume: Volume,
   path: Str,

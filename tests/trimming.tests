@@ -17,6 +17,27 @@ test "a context keeps nothing in a directory that it doesn't get" {
 
 test "an empty fleet keeps nothing" { expect terminal_volume().trimmed([]).capacity() == 4096 }
 
+// The checksums are from the release that went through a whole directory before any inside it.
+test "a trim's image doesn't depend on the order in which it visits directories" {
+  var volume = Volume.new(1 << 18)
+  for parent in ["", "/b;fr", "/d;fr-CH", "/b;fr/a;*", "/a;*", "/b;fr/a;*/d;fr"] {
+    for name in ["d", "c", "b", "a", "e"] {
+      for label in ["fr-CH", "*", "fr"] {
+        path = "{parent}/{name};{label}"
+        if name is "c" | "e" {
+          volume.add_file(path, parent + name)
+        } else {
+          volume.add_directory(path)
+        }
+      }
+    }
+  }
+
+  fleet = ["fr", "fr-CH", "de"].map(text => Context.parse(text))
+  checksums = [false, true].map(is_asked => volume.trimmed(fleet, is_asked).to_image().load_be32(8))
+  expect checksums == [1_507_076_851, 1_856_942_854]
+}
+
 test "a crowded name is trimmed across its blocks" {
   var volume = Volume.new(1 << 15)
   for width in 1..=420 { volume.add_file("logo;*@{width}x64", "{width}") }
