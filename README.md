@@ -120,7 +120,7 @@ A write that needs the space that earlier files left compacts the whole volume, 
 
 A lookup may compare each of a name's variants with each preference, which takes 6 ms for all 1,676 regions and a run of them all. Trimming takes time for each context, so give a fleet one for each kind of terminal. Leaving out copies takes about as long: 1.5 s for a 4 GiB volume of a million copies. It doesn't compare files again for each context, so large files and a large fleet don't multiply. A name takes further passes where its copies have to stay, and a chain of 1,675 that each stay because of the one before takes 25 s. An add rewrites all of its name's variants, and a new block shifts the list of first names, so adds slow down in extreme volumes: 20,000 variants of one name take about a second to add, and a million names of 255 bytes up to 20 seconds.
 
-A trim's memory doesn't grow with the number of directories that are side by side: 50,000 of them and 15,000 contexts take about 30 MiB. A deep path can take another 8 bytes for each context and step, counting only the steps that have another name's directory beside them. That's 120 MiB for 1,000 such steps and 15,000 contexts.
+In a trim, directories that are side by side take no memory for each context: 50,000 of them and 15,000 contexts take about 30 MiB. A deep path can take another 8 bytes for each context and step, counting only the steps that have another name's directory beside them. That's 120 MiB for 1,000 such steps and 15,000 contexts.
 
 ## What's proved
 
@@ -149,7 +149,7 @@ The claims are on the calls in variantfs.stet, with laws that compare calls in s
 - `replace_file` succeeds just when the file exists and there's room for its growth, `remove` just when it names a file or an empty directory, and `resize` just when what's in use fits.
 - Resizing to less than a volume needs, even to zero or a negative size, fails with `TooSmall` and that need, and never panics.
 - The room that's left, `free_bytes()`, is the capacity less the header, the directory blocks and the files' contents. Only `resize` changes the capacity.
-- Straight after a removal, a file can be added back with contents no larger, and adding a directory back can only fail with `:out_of_ids`. That holds too if the volume is saved in between and `mount` accepts the image. If it isn't mounted in between, neither call compacts the volume.
+- Straight after a removal, a file can be added back with contents no larger, and adding a directory back can only fail with `:out_of_ids`. That holds too if the volume is saved in between and `mount` accepts the image. If it isn't mounted in between, neither the removal nor the add compacts the volume.
 
 **Trimming** for a fleet, which is the list of contexts that you pass
 - For each context of the fleet, every path leads to the same variant and contents in the trimmed volume, or is refused for the same reason. If copies are left out, a file's label may differ, and nothing else.

@@ -222,11 +222,11 @@ fn go_on(edit pending: List<Progress>, take current: Progress, take children: Li
   claim is_restacked(old pending, current.advanced(), children, pending)
 
   current.done += 1
-  if not children.is_empty() and current.names[current.done..].any(has_directory) {
+  if children.is_empty() or current.names[current.done..].any(has_directory) {
     pending.push(current)
     pending.append(children)
   } else {
-    // Its last files come first, so that its readers needn't be kept all the way down a deep path.
+    // Only files are left, so it finishes first, and doesn't hold its readers down a deep path.
     pending.append(children)
     pending.push(current)
   }
