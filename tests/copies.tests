@@ -158,6 +158,23 @@ test "a copy doesn't stay because of an original that isn't kept after all" {
     == ["pin;fr", "pin;fr-CA", "pin;fr-CH@9x9"]
 }
 
+test "if either of two copies could go, but not both, the one with the lower label does" {
+  volume = holding([
+    ("Code ?", ["pin;fr", "pin;fr-BE", "pin;fr-CH"]),
+    ("Votre code ?", ["pin;fr@320x240"]),
+  ])
+
+  fleet = fleet_of(["fr-BE, fr-CH", "fr-CH, fr-BE", "fr"]).map(card => card.on_screen(320, 240))
+  trimmed = volume.trimmed(each(fleet, fleet.reversed()), leave_out_copies: true)
+  expect variants(trimmed, "/") == ["pin;fr", "pin;fr@320x240", "pin;fr-CH"]
+  for context in fleet[..2] {
+    file = trimmed.open(context, "pin")
+    expect "{file.label}" == "fr-CH" and file.contents == "Code ?"
+  }
+
+  expect trimmed.read(fleet[2], "pin") == "Votre code ?"
+}
+
 test "a copy is left out if its reader would get another file with the same contents" {
   volume = holding([("Code ?", ["pin;fr", "pin;fr-BE", "pin;fr@9x9"])])
   expect kept_for(volume, ["fr-BE@9x9", "fr@9x9"]) == ["pin;fr", "pin;fr@9x9"]

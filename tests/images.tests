@@ -1,6 +1,6 @@
 import crc
 import variantfs { Context, Error, Listed, Volume }
-import ./samples { terminal_volume, variants, volume_of }
+import ./samples { full_volume, terminal_volume, variants, volume_of }
 
 test "a mounted image reads as its volume did, and can be changed" {
   original = terminal_volume()
@@ -69,6 +69,13 @@ test "an image that's cut short, extended or has a flipped bit is refused" {
     damaged[at] ^= 1
     expect Volume.mount(damaged) fails :bad_checksum
   }
+}
+
+test "a refused image prints what's wrong with it" {
+  var image = full_volume().to_image()
+  image[image.size - 1] ^= 1
+  expect Volume.mount(image) fails damaged and "{damaged}" == "the image doesn't match its checksum"
+  expect Volume.mount([]) fails empty and "{empty}" == "this isn't the image of a volume"
 }
 
 // Overwrites part of an image, and makes its checksum match.

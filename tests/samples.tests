@@ -22,6 +22,13 @@ pub fn terminal_volume() -> Volume {
   ])
 }
 
+// It has no free space, and its files a, b and c hold aaa, bbb and ccc.
+pub fn full_volume() -> Volume {
+  var volume = Volume.new(2 * 4096 + 9)
+  for name in ["a", "b", "c"] { volume.add_file(name, name.repeat(3)) }
+  volume
+}
+
 pub fn names(volume: Volume, preferences: Str, path: Str) -> List<Text> {
   volume.list(Context.parse(preferences), path).map(listed => listed.name)
 }

@@ -1,5 +1,5 @@
 import variantfs { Context, Error, TooSmall, Volume }
-import ./samples { terminal_volume, variants }
+import ./samples { full_volume, terminal_volume, variants }
 
 test "a trimmed volume has only what its fleet gets" {
   fleet = ["fr@320x240", "ja"].map(text => Context.parse(text))
@@ -78,4 +78,9 @@ test "a size that's too small is refused, even if no volume could have it" {
 test "an empty volume needs its header" {
   var volume = Volume.new(1 << 20)
   expect volume.resize(try "4095".to_int()) fails TooSmall { needed: 4096 }
+}
+
+test "a refused resize prints the size that's needed" {
+  var volume = full_volume()
+  expect volume.resize(8200) fails problem and "{problem}" == "the volume needs at least 8201 bytes"
 }

@@ -1,6 +1,6 @@
 import random
 import variantfs { BadLabel, Context, Error, Label, Volume }
-import ./samples { terminal_volume, variants }
+import ./samples { full_volume, terminal_volume, variants }
 
 test "a variant that would tie is refused, however it's spelled" {
   var volume = terminal_volume()
@@ -66,8 +66,7 @@ test "only an empty directory can be removed" {
 }
 
 test "a file that's replaced can use its own bytes and every hole" {
-  var volume = Volume.new(2 * 4096 + 9)
-  for name in ["a", "b", "c"] { volume.add_file(name, name.repeat(3)) }
+  var volume = full_volume()
   volume.remove("a")
   anyone = Context.new([])
   expect volume.replace_file("c", "1234567") fails Error { reason: :full, .. }
@@ -77,8 +76,7 @@ test "a file that's replaced can use its own bytes and every hole" {
 }
 
 test "a file that doesn't grow stays where it is, so a full volume isn't compacted" {
-  var volume = Volume.new(2 * 4096 + 9)
-  for name in ["a", "b", "c"] { volume.add_file(name, name.repeat(3)) }
+  var volume = full_volume()
   volume.replace_file("a", "123")
   volume.replace_file("b", "45")
   expect volume.to_image().ends_with("ccc45\0123") and volume.free_bytes() == 1
