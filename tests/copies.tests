@@ -1,21 +1,8 @@
 import variantfs { Context, Volume }
-import ./samples { variants }
-
-// Each text comes with the exact paths of the files that hold it.
-fn holding(texts: [(Str, [Str])], directories: [Str] = []) -> Volume {
-  var volume = Volume.new(1 << 15)
-  for directory in directories { volume.add_directory(directory) }
-  for (text, paths) in texts {
-    for path in paths { volume.add_file(path, text) }
-  }
-
-  volume
-}
-
-fn fleet_of(texts: [Str]) -> List<Context> { texts.map(text => Context.parse(text)) }
+import ./samples { fleet_of, variants, volume_of }
 
 fn pins() -> Volume {
-  holding([("Code ?", ["pin;fr", "pin;fr-BE", "pin;fr-CH"]), ("NIP ?", ["pin;fr-CA"])])
+  volume_of(holding: [("Code ?", ["pin;fr", "pin;fr-BE", "pin;fr-CH"]), ("NIP ?", ["pin;fr-CA"])])
 }
 
 test "copies come down to their original, but only when that's asked for" {
@@ -37,7 +24,7 @@ test "a volume that's left with only originals saves in the format from before r
   trimmed = pins().trimmed(fleet_of(["fr-BE", "fr-CH"]), leave_out_copies: true)
   expect variants(trimmed, "/") == ["pin;fr"] and trimmed.free_bytes() == 0
   expect trimmed.to_image()
-    == holding([("Code ?", ["pin;fr"])]).trimmed(fleet_of(["fr"])).to_image()
+    == volume_of(holding: [("Code ?", ["pin;fr"])]).trimmed(fleet_of(["fr"])).to_image()
 }
 
 test "an original isn't kept unless one of its copies would have been" {
@@ -47,7 +34,7 @@ test "an original isn't kept unless one of its copies would have been" {
 }
 
 test "a copy needs an original with the same contents and all the rest of its label" {
-  volume = holding([
+  volume = volume_of(holding: [
     ("Merci", ["tip;fr-BE", "tip;fr-CH"]),
     ("Au revoir", ["bye;fr", "bye;fr-BE@128x64"]),
     ("OK", ["ok;fr"]),
@@ -60,7 +47,7 @@ test "a copy needs an original with the same contents and all the rest of its la
 }
 
 test "a copy may have a script, a screen, no language or no contents" {
-  volume = holding([
+  volume = volume_of(holding: [
     ("Cards", ["logo;*@320x240", "logo;*-CH@320x240"]),
     ("PIN", ["pin;zh-Hant", "pin;zh-Hant-TW"]),
     ("", ["note;zh", "note;zh-TW"]),
@@ -73,7 +60,10 @@ test "a copy may have a script, a screen, no language or no contents" {
 
 test "a directory is never a copy or an original, though the files in it may be" {
   cards = ["help;fr/card;fr", "help;fr/card;fr-CA", "help;fr-CA/card;fr", "help;fr-CA/card;fr-CA"]
-  volume = holding([("Carte", cards), ("", ["menu;fr-CA"])], ["help;fr", "help;fr-CA", "menu;fr"])
+  volume = volume_of(["help;fr/", "help;fr-CA/", "menu;fr/"], holding: [
+    ("Carte", cards),
+    ("", ["menu;fr-CA"]),
+  ])
   trimmed = volume.trimmed(fleet_of(["fr-CA"]), leave_out_copies: true)
   expect variants(trimmed, "/") == ["help;fr-CA", "menu;fr-CA"]
   expect variants(trimmed, "help;fr-CA") == ["card;fr"]
@@ -89,7 +79,7 @@ test "2,000 names in 20 regions come down to 2,000 files, each a single read awa
     for region in regions { volume.add_file("{name};{region}", text) }
   }
 
-  fleet = regions.map(region => Context.parse(region))
+  fleet = fleet_of(regions.map(region => region[..]))
   mounted = Volume.mount(volume.trimmed(fleet, leave_out_copies: true).to_image())
   expect variants(mounted, "/").sorted() == List.filled_by(2000, name => "{name};es").sorted()
   for context in fleet {
@@ -123,20 +113,24 @@ test "a copy stays if its reader would get their next region instead" {
 }
 
 test "a copy stays if its reader would get a variant for another screen instead" {
-  larger = holding([("Code ?", ["pin;fr", "pin;fr-BE"]), ("Votre code ?", ["pin;fr@320x240"])])
+  larger =
+    volume_of(holding: [("Code ?", ["pin;fr", "pin;fr-BE"]), ("Votre code ?", ["pin;fr@320x240"])])
   expect kept_for(larger, ["fr-BE@320x240", "fr@320x240"]) == ["pin;fr@320x240", "pin;fr-BE"]
 
-  smaller = holding([("Code ?", ["pin;fr-BE"]), ("Votre code ?", ["pin;fr@9x9", "pin;fr-BE@9x9"])])
+  smaller = volume_of(holding: [
+    ("Code ?", ["pin;fr-BE"]),
+    ("Votre code ?", ["pin;fr@9x9", "pin;fr-BE@9x9"]),
+  ])
   expect kept_for(smaller, ["fr-BE@9x9", "fr-BE"]) == ["pin;fr-BE", "pin;fr-BE@9x9"]
 }
 
 test "an empty copy stays if its reader would get a directory instead" {
-  volume = holding([("", ["pin;fr", "pin;fr-BE"])], ["pin;fr-CA"])
+  volume = volume_of(["pin;fr-CA/"], holding: [("", ["pin;fr", "pin;fr-BE"])])
   expect kept_for(volume, ["fr-BE, fr-CA", "fr-CA"]) == ["pin;fr-BE", "pin;fr-CA"]
 }
 
 test "a copy stays if its reader would get another copy's original, or a copy that stayed" {
-  volume = holding([
+  volume = volume_of(holding: [
     ("Code ?", ["pin;fr", "pin;fr-BE"]),
     ("Votre code ?", ["pin;fr@9x9", "pin;fr-CH@9x9"]),
   ])
@@ -148,7 +142,7 @@ test "a copy stays if its reader would get another copy's original, or a copy th
 }
 
 test "a copy doesn't stay because of an original that isn't kept after all" {
-  volume = holding([
+  volume = volume_of(holding: [
     ("Code ?", ["pin;fr", "pin;fr-BE"]),
     ("Votre code ?", ["pin;fr@9x9", "pin;fr-CH@9x9"]),
     ("NIP ?", ["pin;fr-CA"]),
@@ -159,7 +153,7 @@ test "a copy doesn't stay because of an original that isn't kept after all" {
 }
 
 test "if either of two copies could go, but not both, the one with the lower label does" {
-  volume = holding([
+  volume = volume_of(holding: [
     ("Code ?", ["pin;fr", "pin;fr-BE", "pin;fr-CH"]),
     ("Votre code ?", ["pin;fr@320x240"]),
   ])
@@ -176,15 +170,15 @@ test "if either of two copies could go, but not both, the one with the lower lab
 }
 
 test "a copy is left out if its reader would get another file with the same contents" {
-  volume = holding([("Code ?", ["pin;fr", "pin;fr-BE", "pin;fr@9x9"])])
+  volume = volume_of(holding: [("Code ?", ["pin;fr", "pin;fr-BE", "pin;fr@9x9"])])
   expect kept_for(volume, ["fr-BE@9x9", "fr@9x9"]) == ["pin;fr", "pin;fr@9x9"]
 }
 
 test "a context has no say over the copies in a directory that it doesn't get" {
-  volume = holding(
-    [("Code ?", ["a;fr/pin;fr", "a;fr/pin;fr-BE"]), ("NIP ?", ["a;fr/pin;fr-CA"])],
-    ["a;fr", "a;en"],
-  )
+  volume = volume_of(["a;fr/", "a;en/"], holding: [
+    ("Code ?", ["a;fr/pin;fr", "a;fr/pin;fr-BE"]),
+    ("NIP ?", ["a;fr/pin;fr-CA"]),
+  ])
 
   fleet = fleet_of(["fr-BE", "fr-CA", "en, fr-BE, fr-CA"])
   expect variants(volume.trimmed(fleet, leave_out_copies: true), "a;fr") == ["pin;fr", "pin;fr-CA"]
@@ -192,7 +186,7 @@ test "a context has no say over the copies in a directory that it doesn't get" {
 
 test "a copy finds its original in another of a crowded name's blocks" {
   regions = List.filled_by(450, number => "es-{number.zero_pad(3)}")
-  var volume = holding([("PIN", ["pin;es"]), ("NIP", ["pin;es-MX"])])
+  var volume = volume_of(holding: [("PIN", ["pin;es"]), ("NIP", ["pin;es-MX"])])
   for region in regions { volume.add_file("pin;{region}", "PIN") }
   expect kept_for(volume, regions.map(region => region[..]) + ["es-MX", "es-449, es-MX"])
     == ["pin;es", "pin;es-449", "pin;es-MX"]

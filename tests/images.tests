@@ -167,12 +167,14 @@ test "directory ids don't wrap around to the root's" {
   expect volume.add_directory("b") fails Error { reason: :out_of_ids, .. }
 }
 
-fn rewrite_and_remove_all(edit volume: Volume, directory: Str) {
+// With `fill_first`, each file first grows to take all of the free space.
+fn remove_all(edit volume: Volume, directory: Str, fill_first: Bool = false) {
   for listed in volume.list_variants(directory) {
     path = "{directory}/{listed.name};{listed.label}"
-    match listed.kind {
-      :directory => rewrite_and_remove_all(edit volume, path)
-      :file => volume.replace_file(path, "x".repeat(listed.size + volume.free_bytes()))
+    if listed.kind is :directory {
+      remove_all(edit volume, path, fill_first)
+    } else if fill_first {
+      volume.replace_file(path, "x".repeat(listed.size + volume.free_bytes()))
     }
 
     volume.remove(path)
@@ -188,7 +190,7 @@ test "an image with any byte of its directory forged is refused, or is a sound v
       continue
     }
 
-    rewrite_and_remove_all(edit volume, "")
+    remove_all(edit volume, "", fill_first: true)
     expect volume.to_image() == Volume.new(image.size).to_image()
   }
 }
@@ -234,14 +236,6 @@ fn view(volume: Volume, reader: Context, directory: Str) -> List<(Text, List<u8>
   }
 
   seen
-}
-
-fn remove_all(edit volume: Volume, directory: Str) {
-  for listed in volume.list_variants(directory) {
-    path = "{directory}/{listed.name};{listed.label}"
-    if listed.kind is :directory { remove_all(edit volume, path) }
-    volume.remove(path)
-  }
 }
 
 test "an image of several blocks with the edges of any block forged is refused, or is sound" {

@@ -1,5 +1,5 @@
 import variantfs { BadLabel, Context, Error, Label, Volume }
-import ./samples { names, variants, volume_of }
+import ./samples { fleet_of, names, variants, volume_of }
 
 fn opened(volume: Volume, preferences: Str, path: Str) -> Text {
   "{volume.open(Context.parse(preferences), path).label}"
@@ -125,7 +125,7 @@ test "variants are listed by language, script, region and screen, and only equal
 }
 
 test "trimming keeps the fleet's regions, and one can be removed and put back" {
-  var volume = tax_volume().trimmed([Context.parse("fr-CA"), Context.parse("fr-BE")])
+  var volume = tax_volume().trimmed(fleet_of(["fr-CA", "fr-BE"]))
   expect variants(volume, "/") == ["tax;fr", "tax;fr-CA"]
   volume.remove("tax;fr-CA")
   expect volume.add_file("tax;fr-CA", "tax;fr-CA") succeeds

@@ -1,7 +1,8 @@
 import variantfs { Context, Volume }
 
-// Each path that ends with a slash is a directory, and each file holds its own exact path.
-pub fn volume_of(paths: [Str]) -> Volume {
+// Each of the paths that ends with a slash is a directory, and each other is a file that holds its
+// own exact path. Each text in `holding` comes with the exact paths of more files, which hold it.
+pub fn volume_of(paths: [Str] = [], holding: [(Str, [Str])] = []) -> Volume {
   var volume = Volume.new(1 << 15)
   for path in paths {
     if path.strip_suffix("/") is some(directory) {
@@ -9,6 +10,10 @@ pub fn volume_of(paths: [Str]) -> Volume {
     } else {
       volume.add_file(path, path)
     }
+  }
+
+  for (text, files) in holding {
+    for path in files { volume.add_file(path, text) }
   }
 
   volume
@@ -28,6 +33,8 @@ pub fn full_volume() -> Volume {
   for name in ["a", "b", "c"] { volume.add_file(name, name.repeat(3)) }
   volume
 }
+
+pub fn fleet_of(texts: [Str]) -> List<Context> { texts.map(text => Context.parse(text)) }
 
 pub fn names(volume: Volume, preferences: Str, path: Str) -> List<Text> {
   volume.list(Context.parse(preferences), path).map(listed => listed.name)

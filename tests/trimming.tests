@@ -1,8 +1,8 @@
 import variantfs { Context, Error, TooSmall, Volume }
-import ./samples { full_volume, terminal_volume, variants }
+import ./samples { fleet_of, full_volume, terminal_volume, variants }
 
 test "a trimmed volume has only what its fleet gets" {
-  fleet = ["fr@320x240", "ja"].map(text => Context.parse(text))
+  fleet = fleet_of(["fr@320x240", "ja"])
   trimmed = terminal_volume().trimmed(fleet)
   expect variants(trimmed, "/") == ["help;fr", "logo;*@320x240", "pin;*", "pin;fr"]
   expect variants(trimmed, "help;fr") == ["card;*@320x240"]
@@ -11,7 +11,7 @@ test "a trimmed volume has only what its fleet gets" {
 }
 
 test "a context keeps nothing in a directory that it doesn't get" {
-  trimmed = terminal_volume().trimmed(["de, fr", "en"].map(text => Context.parse(text)))
+  trimmed = terminal_volume().trimmed(fleet_of(["de, fr", "en"]))
   expect variants(trimmed, "help;en") == ["card;*", "refunds;*"]
 }
 
@@ -33,7 +33,7 @@ test "a trim's image doesn't depend on the order in which it visits directories"
     }
   }
 
-  fleet = ["fr", "fr-CH", "de"].map(text => Context.parse(text))
+  fleet = fleet_of(["fr", "fr-CH", "de"])
   checksums = [false, true].map(is_asked => volume.trimmed(fleet, is_asked).to_image().load_be32(8))
   expect checksums == [1_507_076_851, 1_856_942_854]
 }
