@@ -323,8 +323,8 @@ fn Model.expect_copies_left_out(self, volume: Volume, fleet: [List<Tag>]) {
     expect @without_copies(plain, staying.filter(other => other != one)).readings(fleet) != readings
   }
 
-  today = volume.trimmed(contexts)
-  expect paths.size <= exact_paths(today).size and trimmed.capacity() <= today.capacity()
+  plain_trim = volume.trimmed(contexts)
+  expect paths.size <= exact_paths(plain_trim).size and trimmed.capacity() <= plain_trim.capacity()
   expect expected.contents_size() <= @without_copies(plain, plain).contents_size()
   expect Volume.mount(trimmed.to_image()).free_bytes() == 0
   expect volume.trimmed(contexts.reversed(), leave_out_copies: true).to_image()

@@ -28,3 +28,15 @@ test "every call on one path stays quick in a large directory, even when it's re
     volume.remove("large/new")
   }
 }
+
+test "a large directory can be emptied by a caller who tries to remove it after each file" {
+  var volume = Volume.new(1 << 23)
+  volume.add_directory("old")
+  for number in 0..100_000 { volume.add_file("old/{number}", "") }
+  for number in 0..100_000 {
+    expect volume.remove("old") fails Error { reason: :not_empty, .. }
+    volume.remove("old/{number}")
+  }
+
+  expect volume.remove("old") succeeds
+}

@@ -88,8 +88,7 @@ test "only a file that exists can be replaced" {
   expect volume.replace_file("help;en", "") fails Error { reason: :is_a_directory, .. }
 }
 
-// The model's volumes have one directory block. Here blocks and contents compete for the last
-// bytes.
+// The names are long, so that directory blocks and contents compete for the last bytes.
 test "files survive as a full volume splits, merges and compacts" (seed: u64) {
   var rng = random.new(seed), volume = Volume.new(8 * 4096), files = Map<Text, Text>()
   for step in 0..300 {
@@ -116,18 +115,6 @@ test "files survive as a full volume splits, merges and compacts" (seed: u64) {
     expect checked.list(anyone, "/").map(listed => listed.name) == files.keys().sorted()
     for name, contents in files { expect checked.read(anyone, name) == contents }
   }
-}
-
-test "a large directory can be emptied by a caller who tries to remove it after each file" {
-  var volume = Volume.new(1 << 23)
-  volume.add_directory("old")
-  for number in 0..100_000 { volume.add_file("old/{number}", "") }
-  for number in 0..100_000 {
-    expect volume.remove("old") fails Error { reason: :not_empty, .. }
-    volume.remove("old/{number}")
-  }
-
-  expect volume.remove("old") succeeds
 }
 
 // The claims take the number of directory blocks as they find it.
