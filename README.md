@@ -178,7 +178,7 @@ The proofs rely on the claims of Stet's own library, and on memory not running o
 - That asking to leave out copies puts each one's original in its place, and leaves out nothing else, whatever the order of the fleet. A copy stays only if leaving out that one too would change what the fleet reads. So two may stay that could have gone together.
 - That an image holds nothing of what was removed, replaced or trimmed away.
 - That directory blocks stay half full on average, and that a call on one path doesn't go through a whole directory unless it lists it or compacts the volume.
-- That a trim's time doesn't grow as the files' sizes times the contexts (bench/copies_time.stet), or its memory as the side-by-side directories times the contexts (bench/trim_memory.stet), and how long removing and adding back takes (bench/update_time.stet). test/costs.sh runs those.
+- That a trim's time doesn't grow as the files' sizes times the contexts (tests/costs/copies_time.stet), or its memory as the side-by-side directories times the contexts (tests/costs/trim_memory.stet), and how long removing and adding back takes (tests/costs/update_time.stet). test/costs.sh runs those.
 - The bytes of the image format, and that a volume with no regions has the earlier ones. A record is proved to have one of the earlier kinds just when it has no region. That the earlier release refuses the others was tried by hand.
 - What `list_variants` returns, and most of the reasons that a refused change gives.
 

@@ -2,15 +2,12 @@
 
 import random
 import variantfs { Context, Volume }
+import /tests/costs/helpers { language }
 
 const all_screens: List<Text> = ["", "@128x64", "@320x240", "@480x800"]
 const lookups = 1_000_000
 
 data Shape { names: Size, languages: Size, screens: Size, file_size: Size }
-
-fn language(number: Int) -> Text {
-  [number / 676, number / 26 % 26, number % 26].map(letter => u8('a') + u8(letter)).utf8_lossy()
-}
 
 fn timed<R: Owned, E>(title: Str, count: Int, work: fn() -> R fails E) -> R fails E {
   start = Clock.monotonic()

@@ -4,6 +4,6 @@
 set -eu
 
 for name in copies_time trim_memory update_time; do
-  stet build "bench/$name.stet" -o "tmp/$name"
+  stet build "tests/costs/$name.stet" -o "tmp/$name"
   "tmp/$name"
 done

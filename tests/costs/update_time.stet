@@ -1,7 +1,7 @@
 // Removing a file and adding it back mustn't take time for the whole volume, however full that is.
 
 import variantfs { Context, Volume }
-import ./costs { check, check_time, time_of }
+import ./helpers { check, check_time, time_of }
 
 const file_count = 320_000
 

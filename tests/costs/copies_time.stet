@@ -2,7 +2,7 @@
 
 import random
 import variantfs { Context, Volume }
-import ./costs { check, check_time, paired_fleet, time_of, variants }
+import ./helpers { check, check_time, paired_fleet, time_of, variants }
 
 fn one_large_name(last_byte_for_screen: u8, expected: [Text]) {
   var volume = Volume.new(61 << 20), contents = List.filled(20 << 20, u8(1))

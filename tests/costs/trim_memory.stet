@@ -2,7 +2,7 @@
 
 import random
 import variantfs { Context, Volume }
-import ./costs { check, check_memory, language, paired_fleet, variants }
+import ./helpers { check, check_memory, language, paired_fleet, variants }
 
 fn merchants() {
   var volume = Volume.new(8 << 20)

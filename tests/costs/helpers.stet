@@ -1,4 +1,4 @@
-// What the programs that test/costs.sh runs have in common.
+// What this folder's programs have in common. They're tests, which test/costs.sh builds and runs.
 
 import unix { Process }
 import variantfs { Context, Volume }
@@ -28,6 +28,7 @@ pub fn variants(volume: Volume, path: Str) -> List<Text> {
   volume.list_variants(path).map(listed => "{listed.name};{listed.label}")
 }
 
+// Returns "aa" for 0, "ab" for 1, and so on.
 pub fn language(number: Int) -> Text {
   "{Char(u8('a' + number / 26))}{Char(u8('a' + number % 26))}"
 }
