@@ -13,9 +13,9 @@ part src/reading, src/writing
 
 import ./src/block { EntryKey }
 import ./src/catalog { Catalog, Named }
-import ./src/changes
+import ./src/changes { Stored }
 import ./src/context
-import ./src/disk { Extent, block_size }
+import ./src/disk { Extent, Site, block_size }
 import ./src/error
 import ./src/image
 import ./src/items
@@ -47,11 +47,11 @@ pub type Volume {
 }
   claim @catalog.is_sound()
   claim if @last_removal is some(removal) {
-    changes.has_room_to_restore(@catalog, removal.key(), removal.target)
+    changes.has_room_for(@catalog, removal.key(), removal.hole.size, :hole(removal.hole))
   }
   claim model.has_allowed_names(@catalog.nodes()), model.is_tree(@catalog.nodes(), @last_directory)
 
-type Removal { directory: DirectoryId, name: List<u8>, label: Label, target: Target }
+type Removal { directory: DirectoryId, name: List<u8>, label: Label, kind: Kind, hole: Extent }
 
 fn Removal.key(self) -> EntryKey { EntryKey { directory: @directory, name: @name } }
 
@@ -245,12 +245,9 @@ pub fn Volume.add_file(edit self, path: Str, contents: [u8]) fails Error {
   }
 
   place = @locate_vacant(path)
-  if @removed_from(place) is some(:file(hole)) and contents.size <= hole.size {
-    return @restore_file(place, hole, contents)
-  }
-
-  @make_room(place.key, contents.size, path)
-  @store_file(place, contents)
+  site = @make_room(place, :file, contents.size, path)
+  proof @place_is_free(place)
+  @store(place, :file(contents, site))
 }
 
 // Adds an empty directory at an exact path.
@@ -277,19 +274,9 @@ pub fn Volume.add_directory(edit self, path: Str) fails Error {
 
   place = @locate_vacant(path)
   id = @last_directory.checked_add(1) else fail Error { reason: :out_of_ids, path }
-  if @removed_from(place) is not some(:directory(_)) { @make_room(place.key, 0, path) }
-  @last_removal = none
-  changes.store_directory(edit @catalog, place, id)
-  @last_directory = id
-  proof model.change_keeps_rules(
-    was.nodes(),
-    @catalog.nodes(),
-    place.key,
-    place.label,
-    :directory(id),
-    was.last_directory,
-    id,
-  )
+  _ = @make_room(place, :directory, 0, path)
+  proof @place_is_free(place)
+  @store(place, :directory(id))
 }
 
 // Gives new contents to the file at an exact path. It only needs room for what the file grows by.
@@ -309,12 +296,13 @@ pub fn Volume.replace_file(edit self, path: Str, contents: [u8]) fails Error {
   place = @locate(path)
   :file(old_extent) = @existing(place, path) else fail Error { reason: :is_a_directory, path }
   if contents.size > @free_bytes() + old_extent.size { fail Error { reason: :full, path } }
-  if contents.size <= old_extent.size { return @overwrite_file(place, old_extent, contents) }
+  if contents.size <= old_extent.size { return @store(place, :file(contents, :over(old_extent))) }
 
   // The file is emptied first, so that compacting doesn't take its freed bytes for a live file.
-  @overwrite_file(place, old_extent, [])
-  if contents.size > @catalog.disk.gap_size() { @catalog.compact() }
-  @store_file(place, contents)
+  @store(place, :file([], :over(old_extent)))
+  @widen_gap(contents.size)
+  proof @place_is_free(place)
+  @store(place, :file(contents, :gap))
 }
 
 // Removes the file or empty directory at an exact path. The name's other variants stay. Until the
@@ -344,12 +332,13 @@ pub fn Volume.remove(edit self, path: Str) fails Error {
     fail Error { reason: :not_empty, path }
   }
 
-  changes.remove(edit @catalog, place, target)
+  hole = changes.remove(edit @catalog, place, target)
   @last_removal = Removal {
     directory: place.key.directory,
     name: place.key.name,
     label: place.label,
-    target,
+    kind: kind_of(target),
+    hole,
   }
 
   proof no_volume_has_a_tie(was)
@@ -392,7 +381,6 @@ pub fn Volume.resize(edit self, capacity: WantedCapacity) fails TooSmall {
 
   needed = @catalog.disk.used_bytes()
   if capacity < needed { fail TooSmall { needed } }
-  @last_removal = none
-  if @capacity() - capacity > @catalog.disk.gap_size() { @catalog.compact() }
+  @widen_gap(@capacity() - capacity)
   @catalog.disk.resize(capacity)
 }

@@ -2,14 +2,23 @@
 
 import ./block { EntryKey }
 import ./catalog { Catalog }
-import ./disk { Extent }
+import ./disk { Extent, Site }
 import ./items { size_of }
 import ./model { Content, is_change }
 import ./path { Place }
 import ./variant { DirectoryId, Target }
 
-// The extent of every empty file.
-pub const no_bytes = Extent { distance: 0, size: 0 }
+pub const no_bytes = Extent.new(0, 0)
+
+// What a change puts at a place.
+pub type Stored = file([u8], Site) | directory(DirectoryId)
+
+pub spec fn Stored.content(self) -> Content {
+  match self {
+    :file(contents, _) => :file(contents)
+    :directory(id) => :directory(id)
+  }
+}
 
 pub spec fn holds(catalog: Catalog, place: Place, target: Target?) -> Bool {
   items.has_target(catalog.items(), place.key, place.label, target)
@@ -22,83 +31,68 @@ pub spec fn is_set(before: Catalog, after: Catalog, place: Place, content: Conte
     and is_change(before.nodes(), after.nodes(), place.key, place.label, content)
 }
 
-// Whether a variant could have this target without compacting: the gap has any block that its name
-// needs, and a file's bytes are still a hole.
-pub spec fn has_room_to_restore(catalog: Catalog, key: EntryKey, target: Target) -> Bool {
-  catalog.growth_for(key) <= catalog.disk.gap_size()
-    and if target is :file(hole) {
-      hole.is_in(catalog.disk.file_area())
-        and hole.size <= catalog.disk.free_bytes() - catalog.disk.gap_size()
-        and every item in catalog.items() {
-          if item.variant.target is :file(other) { other.is_apart_from(hole) }
-        }
-    }
+// Whether a new variant of this name, with contents of this size, can be stored at this site
+// without compacting. Any directory block that it needs comes out of the gap.
+pub spec fn has_room_for(catalog: Catalog, key: EntryKey, size: Int, site: Site) -> Bool {
+  catalog.disk.can_store(size, site) and match site {
+    :gap => catalog.growth_for(key) + size <= catalog.disk.gap_size()
+    :hole(hole) => catalog.growth_for(key) <= catalog.disk.gap_size()
+      and every item in catalog.items() {
+        if item.variant.target is :file(other) { other.is_apart_from(hole) }
+      }
+    :over(_) => false
+  }
 }
 
-pub fn store_file(edit catalog: Catalog, place: Place, contents: [u8]) {
-  proved require catalog.is_sound()
-  proved require if holds(catalog, place, none) {
-    catalog.growth_for(place.key) + contents.size <= catalog.disk.gap_size()
-  } else {
-    holds(catalog, place, :file(no_bytes)) and contents.size <= catalog.disk.gap_size()
+// A file can be new, go over the one at its place, or be stored in the gap if that one is empty.
+pub spec fn can_store(catalog: Catalog, place: Place, stored: Stored) -> Bool {
+  match stored {
+    :file(contents, :over(file)) =>
+      holds(catalog, place, :file(file)) and contents.size <= file.size
+    :file(contents, :gap) if holds(catalog, place, :file(no_bytes)) =>
+      contents.size <= catalog.disk.gap_size()
+    :file(contents, site) =>
+      holds(catalog, place, none) and has_room_for(catalog, place.key, contents.size, site)
+    :directory(_) => holds(catalog, place, none) and has_room_for(catalog, place.key, 0, :gap)
+  }
+}
+
+pub fn store(edit catalog: Catalog, place: Place, stored: Stored) {
+  proved require catalog.is_sound(), can_store(catalog, place, stored)
+  claim is_set(old catalog, catalog, place, stored.content())
+  claim if stored is :file(contents, :over(file)) {
+    catalog.disk.free_bytes() >= (old catalog).disk.free_bytes() + file.size - contents.size
   }
 
-  claim is_set(old catalog, catalog, place, :file(contents))
-
-  extent = catalog.disk.store(contents)
-  catalog.set(place.key, place.label, :file(extent))
-  spec replaced: Target? = if holds(old catalog, place, none) { none } else { :file(no_bytes) }
-  proof only_place_changed(old catalog, catalog, place, replaced, :file(extent))
-}
-
-// Stores a file in the hole that its removal left.
-pub fn restore_file(edit catalog: Catalog, place: Place, hole: Extent, contents: [u8]) {
-  proved require catalog.is_sound(), holds(catalog, place, none)
-  proved require has_room_to_restore(catalog, place.key, :file(hole)), contents.size <= hole.size
-  claim is_set(old catalog, catalog, place, :file(contents))
-
-  extent = catalog.disk.refill(hole, contents)
-  catalog.set(place.key, place.label, :file(extent))
-  proof only_place_changed(old catalog, catalog, place, none, :file(extent))
-}
-
-pub fn store_directory(edit catalog: Catalog, place: Place, id: DirectoryId) {
-  proved require catalog.is_sound(), holds(catalog, place, none)
-  proved require catalog.growth_for(place.key) <= catalog.disk.gap_size()
-  claim is_set(old catalog, catalog, place, :directory(id))
-
-  catalog.set(place.key, place.label, :directory(id))
-  proof only_place_changed(old catalog, catalog, place, none, :directory(id))
-}
-
-// Gives a file new contents where it lies, so they can't be larger than the old ones.
-pub fn overwrite_file(edit catalog: Catalog, place: Place, old_extent: Extent, contents: [u8]) {
-  proved require catalog.is_sound(), holds(catalog, place, :file(old_extent))
-  proved require contents.size <= old_extent.size
-  claim catalog.disk.free_bytes()
-    >= (old catalog).disk.free_bytes() + old_extent.size - contents.size
-  claim is_set(old catalog, catalog, place, :file(contents))
-
-  proof items.one_place_aside(catalog.items(), place.key, place.label, :file(old_extent))
-  var extent = no_bytes
-  if contents.is_empty() {
-    catalog.disk.free(old_extent)
+  spec replaced: Target? = if stored is :file(_, :over(file)) {
+    :file(file)
+  } else if holds(catalog, place, none) {
+    none
   } else {
-    extent = catalog.disk.overwrite(old_extent, contents)
+    :file(no_bytes)
   }
 
-  catalog.set(place.key, place.label, :file(extent))
-  proof only_place_changed(old catalog, catalog, place, :file(old_extent), :file(extent))
+  proof items.one_place_aside(catalog.items(), place.key, place.label, replaced)
+  target: Target = match stored {
+    :file(contents, site) => :file(catalog.disk.store(contents, site))
+    :directory(id) => :directory(id)
+  }
+
+  catalog.set(place.key, place.label, target)
+  proof only_place_changed(old catalog, catalog, place, replaced, target)
 }
 
-pub fn remove(edit catalog: Catalog, place: Place, target: Target) {
+// Returns the hole that this leaves, which is empty for a directory.
+pub fn remove(edit catalog: Catalog, place: Place, target: Target) -> Extent {
   proved require catalog.is_sound(), holds(catalog, place, target)
   claim is_set(old catalog, catalog, place, none)
-  claim has_room_to_restore(catalog, place.key, target)
+  claim result.size == size_of(target), has_room_for(catalog, place.key, result.size, :hole(result))
 
-  if target is :file(extent) { catalog.disk.free(extent) }
+  hole = if target is :file(extent) { extent } else { no_bytes }
+  catalog.disk.free(hole)
   catalog.set(place.key, place.label, none)
   proof only_place_changed(old catalog, catalog, place, target, none)
+  hole
 }
 
 proof fn only_place_changed(

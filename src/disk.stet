@@ -3,8 +3,8 @@
 //   | header | directory blocks → |  gap  | ← file contents |
 //
 // Each file is one run of bytes, so a short prompt wastes nothing and a read needs no copy. Freeing
-// a file leaves a hole, until `refill` uses it or `compact` joins the holes to the gap. Whatever is
-// freed is zeroed, so that a removed file isn't shipped in an image.
+// a file leaves a hole, until `store` is told to use it or `compact` joins the holes to the gap.
+// Whatever is freed is zeroed, so that a removed file isn't shipped in an image.
 
 must only panic explicitly
 
@@ -17,8 +17,30 @@ pub const header_size = block_size
 pub type Capacity = Int where header_size <= it < 1 << 32
 
 // A file's place. Counting back from the end of the disk lets the gap be resized without changing
-// any directory. An empty file is always at distance 0.
+// any directory.
 pub data Extent { distance: u32, size: u32 }
+
+// An empty file is always at distance 0, wherever it was stored.
+pub fn Extent.new(distance: u32, size: u32) -> Extent {
+  Extent { distance: if size == 0 { 0 } else { distance }, size }
+}
+
+// Where a file's contents are to be stored: at the end of the gap, at the start of a hole that
+// `free` left, or over the start of an old file, the rest of which is freed.
+pub type Site = gap | hole(Extent) | over(Extent)
+
+// The size of the file that storing here replaces.
+pub spec fn Site.replaced_size(self) -> Int {
+  if self is :over(file) { Int(file.size) } else { 0 }
+}
+
+// Whether a file is clear of whatever is stored here.
+pub spec fn Site.is_apart_from(self, file: Extent) -> Bool {
+  match self {
+    :gap => true
+    :hole(extent) | :over(extent) => file.is_apart_from(extent)
+  }
+}
 
 pub type Disk {
   pub readonly bytes: List<u8>,
@@ -224,28 +246,52 @@ pub fn Disk.contents(self, extent: Extent) -> [u8] {
 
 fn Disk.start_of(self, extent: Extent) -> Int { @bytes.size - extent.distance }
 
-// Where `store` would put a file of this size.
-fn Disk.next_extent(self, size: Size) -> Extent {
-  require size <= @gap_size()
-
-  Extent { distance: if size == 0 { 0 } else { u32(@contents_size + size) }, size: u32(size) }
+// Whether the site is on this disk, and contents of this size fit there.
+pub spec fn Disk.can_store(self, size: Int, site: Site) -> Bool {
+  match site {
+    :gap => size <= @gap_size()
+    :hole(hole) => size <= hole.size <= @holes_size and hole.is_in(@file_area())
+    :over(file) => size <= file.size <= @live_size() and file.is_in(@file_area())
+  }
 }
 
-pub fn Disk.store(edit self, contents: [u8]) -> Extent {
-  require contents.size <= @gap_size()
-  claim @has_blocks_of(old self), @live_size() == (old self).live_size() + contents.size
-  claim @contents_size == old @contents_size + contents.size, result.size == contents.size
+pub fn Disk.store(edit self, contents: [u8], site: Site = :gap) -> Extent {
+  spec before = (old self).file_area()
+  proved require @can_store(contents.size, site)
+  claim @has_blocks_of(old self)
+  claim @live_size() == (old self).live_size() - site.replaced_size() + contents.size
+  claim @contents_size == old @contents_size + if site is :gap { contents.size } else { 0 }
+  claim result.size == contents.size
   claim result.is_in(@file_area()), result.bytes_in(@file_area()) == contents
   claim every other: Extent {
-    if other.is_in((old self).file_area()) { other.is_apart_from(result) }
+    if other.is_in(before) and site.is_apart_from(other) {
+      other.is_apart_from(result)
+        and other.is_in(@file_area())
+        and other.bytes_in(@file_area()) == other.bytes_in(before)
+    }
   }
 
-  claim keeps_others((old self).file_area(), @file_area(), result)
-
-  extent = @next_extent(contents.size)
-  @contents_size += contents.size
+  extent = @allocate(u32(contents.size), site)
   @bytes[@start_of(extent)..][..extent.size].copy_from(contents)
   extent
+}
+
+// Counts this many of a site's bytes as in use, and returns their place.
+inline fn Disk.allocate(edit self, size: u32, site: Site) -> Extent {
+  match site {
+    :gap => {
+      @contents_size += size
+      Extent.new(u32(@contents_size), size)
+    }
+    :hole(hole) => {
+      @holes_size -= size
+      Extent.new(hole.distance, size)
+    }
+    :over(file) => {
+      @free(Extent.new(file.distance - size, file.size - size))
+      Extent.new(file.distance, size)
+    }
+  }
 }
 
 pub fn Disk.free(edit self, extent: Extent) {
@@ -257,42 +303,6 @@ pub fn Disk.free(edit self, extent: Extent) {
 
   @bytes[@start_of(extent)..][..extent.size].fill(0)
   @holes_size += extent.size
-}
-
-// Stores a file at the start of a hole that `free` left.
-pub fn Disk.refill(edit self, hole: Extent, contents: [u8]) -> Extent {
-  require contents.size <= hole.size <= hole.distance <= @contents_size
-  require hole.size <= @holes_size
-  claim @has_blocks_of(old self), @contents_size == old @contents_size
-  claim @live_size() == (old self).live_size() + contents.size, result.size == contents.size
-  claim result.size == 0 or result.distance == hole.distance
-  claim result.is_in(@file_area()), result.bytes_in(@file_area()) == contents
-  claim keeps_others((old self).file_area(), @file_area(), hole)
-
-  extent = Extent {
-    distance: if contents.is_empty() { 0 } else { hole.distance },
-    size: u32(contents.size),
-  }
-
-  @bytes[@start_of(extent)..][..extent.size].copy_from(contents)
-  @holes_size -= extent.size
-  extent
-}
-
-// Writes over the start of a file, and frees the rest of it.
-pub fn Disk.overwrite(edit self, extent: Extent, contents: [u8]) -> Extent {
-  require 0 < contents.size <= extent.size <= extent.distance <= @contents_size
-  require extent.size <= @contents_size - @holes_size
-  claim @has_blocks_of(old self), @contents_size == old @contents_size
-  claim @live_size() == (old self).live_size() - extent.size + contents.size
-  claim result.distance == extent.distance, result.size == contents.size
-  claim result.is_in(@file_area()), result.bytes_in(@file_area()) == contents
-  claim keeps_others((old self).file_area(), @file_area(), extent)
-
-  kept = Extent { distance: extent.distance, size: u32(contents.size) }
-  @free(Extent { distance: extent.distance - kept.size, size: extent.size - kept.size })
-  @bytes[@start_of(kept)..][..kept.size].copy_from(contents)
-  kept
 }
 
 // Where a file is after `compact`.
@@ -341,9 +351,8 @@ pub fn Disk.compact(edit self, take files: List<Extent>) -> Map<u32, u32> {
     invariant @bytes[..@bytes.size - @contents_size] == (old @bytes)[..@bytes.size - @contents_size]
     invariant are_moved(files[..done], distances, before, @file_area())
 
-    moved = @next_extent(file.size)
+    moved = @allocate(file.size, :gap)
     @bytes.copy_items(@start_of(file), @start_of(moved), file.size)
-    @contents_size += file.size
     distances[file.distance] = moved.distance
   }
 

@@ -30,3 +30,14 @@ test "compacting returns holes to the gap, and leaves no stale bytes" {
   expect disk.bytes[header_size..] == "\0\0\0threeone"
   expect distances.get(files[3].distance) == 8
 }
+
+test "a file can be stored in a hole or over another, and leaves zeros after it" {
+  var disk = Disk.new(header_size + 9)
+  files = ["aaa", "bbb", "ccc"].map(text => disk.store(text))
+  (contents, is_freed) = (each("", "X", "XXX"), each(false, true))
+  if is_freed { disk.free(files[1]) }
+  extent = disk.store(contents, if is_freed { :hole(files[1]) } else { :over(files[1]) })
+  expect disk.contents(extent) == contents and (extent.distance == 0) == contents.is_empty()
+  expect disk.bytes[header_size..] == "ccc{contents.pad_end(3, '\0')}aaa"
+  expect disk.gap_size() == 0 and disk.free_bytes() == 3 - contents.size
+}

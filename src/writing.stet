@@ -1,4 +1,4 @@
-// Follows a writer's exact path, and makes room for a change.
+// Follows a writer's exact path, makes room for a change, and stores it.
 
 part of variantfs
 
@@ -82,83 +82,60 @@ fn Volume.get(self, place: Place) -> Target? {
   found
 }
 
-// Returns what was at this place, if the last change removed it.
-fn Volume.removed_from(self, place: Place) -> Target? {
+// Returns the hole that a new variant goes back into, if adding it undoes the last change.
+fn Volume.hole_for(self, place: Place, kind: Kind, size: Size) -> Extent? {
   removal = try @last_removal
-  if removal.key() == place.key and removal.label == place.label { removal.target } else { none }
+  is_same = removal.key() == place.key and removal.label == place.label and removal.kind == kind
+  if is_same and size <= removal.hole.size { removal.hole } else { none }
 }
 
-// Widens the gap, if it has to, for one more variant of this name with contents of this size.
-fn Volume.make_room(edit self, key: EntryKey, contents_size: Size, path: Str) {
+// Makes room for a new variant with contents of this size, and returns where those go.
+fn Volume.make_room(edit self, place: Place, kind: Kind, size: Size, path: Str) -> Site {
   claim @nodes() == (old self).nodes(), @last_directory == old @last_directory
   claim @capacity() == (old self).capacity()
-  claim if succeeds {
-    @catalog.growth_for(key) + contents_size <= @catalog.disk.gap_size()
-  }
-
+  claim if succeeds { changes.has_room_for(@catalog, place.key, size, result) }
   claim if fails problem {
-    problem.reason == :full and identical(self, old self) and @room_for(key) < contents_size
+    problem.reason == :full and identical(self, old self) and @room_for(place.key) < size
   }
 
-  var size = @catalog.bytes_to_add(key) + contents_size
-  if size > @free_bytes() and @catalog.can_spill(key) { size = contents_size }
-  if size > @free_bytes() { fail Error { reason: :full, path } }
+  if @hole_for(place, kind, size) is some(hole) { return :hole(hole) }
+
+  var needed = @catalog.bytes_to_add(place.key) + size
+  if needed > @free_bytes() and @catalog.can_spill(place.key) { needed = size }
+  if needed > @free_bytes() { fail Error { reason: :full, path } }
+  @widen_gap(needed)
+  :gap
+}
+
+// Compacts the volume if its gap is smaller than this. Either way it's the start of a change, so
+// the last removal is forgotten.
+inline fn Volume.widen_gap(edit self, size: Int) {
   @last_removal = none
   if size > @catalog.disk.gap_size() { @catalog.compact() }
 }
 
-fn Volume.store_file(edit self, place: Place, contents: [u8]) {
-  proved require @can_hold(place)
-  proved require if @is_taken(place) {
-    @is_empty_file(place) and contents.size <= @catalog.disk.gap_size()
-  } else {
-    @catalog.growth_for(place.key) + contents.size <= @catalog.disk.gap_size()
+// Puts a file or a new directory at a place, once there's room for it.
+fn Volume.store(edit self, place: Place, stored: Stored) {
+  spec was = old self
+  proved require @can_hold(place), changes.can_store(@catalog, place, stored)
+  proved require if stored is :directory(id) { id > @last_directory }
+  claim is_change(was.nodes(), @nodes(), place.key, place.label, stored.content())
+  claim @capacity() == was.capacity()
+  claim @last_directory == if stored is :directory(id) { id } else { was.last_directory }
+  claim if stored is :file(contents, :over(file)) {
+    @free_bytes() >= was.free_bytes() + file.size - contents.size
   }
 
-  claim is_change((old self).nodes(), @nodes(), place.key, place.label, :file(contents))
-  claim @capacity() == (old self).capacity()
-
-  proof @place_is_free(place)
   @last_removal = none
-  changes.store_file(edit @catalog, place, contents)
+  changes.store(edit @catalog, place, stored)
+  if stored is :directory(id) { @last_directory = id }
   proof model.change_keeps_rules(
-    (old self).nodes(),
+    was.nodes(),
     @catalog.nodes(),
     place.key,
     place.label,
-    :file(contents),
-    @last_directory,
-    @last_directory,
-  )
-}
-
-fn Volume.restore_file(edit self, place: Place, hole: Extent, contents: [u8]) {
-  proved require @can_hold(place), not @is_taken(place)
-  proved require @removed_from(place) == :file(hole), contents.size <= hole.size
-  claim is_change((old self).nodes(), @nodes(), place.key, place.label, :file(contents))
-  claim @capacity() == (old self).capacity()
-
-  @last_removal = none
-  changes.restore_file(edit @catalog, place, hole, contents)
-  proof model.change_keeps_rules(
-    (old self).nodes(),
-    @catalog.nodes(),
-    place.key,
-    place.label,
-    :file(contents),
-    @last_directory,
+    stored.content(),
+    was.last_directory,
     @last_directory,
   )
-}
-
-fn Volume.overwrite_file(edit self, place: Place, extent: Extent, contents: [u8]) {
-  proved require @can_hold(place),
-    changes.holds(@catalog, place, :file(extent)),
-    contents.size <= extent.size
-  claim is_change((old self).nodes(), @nodes(), place.key, place.label, :file(contents))
-  claim @capacity() == (old self).capacity()
-  claim @free_bytes() >= (old self).free_bytes() + extent.size - contents.size
-
-  @last_removal = none
-  changes.overwrite_file(edit @catalog, place, extent, contents)
 }
