@@ -13,7 +13,7 @@ test "a catalog agrees with a Map as it fills and empties" (seed: u64) {
     name = "{number}".pad_end(6 * number + 21, '.')
     key = EntryKey { directory: u32(rng.below(3)), name }
     label = screen(1 + rng.below(3))
-    gap_size = catalog.disk.gap_size() - catalog.bytes_to_add(key)
+    gap_size = catalog.disk.gap_size() - catalog.bytes_to_add(key, spare: catalog.disk.gap_size())
     catalog.set(key, label, :directory(u32(step)))
     expect catalog.disk.gap_size() >= gap_size
     model[(key.directory, name, label)] = :directory(u32(step))

@@ -2,7 +2,8 @@
 
 part of catalog
 
-// The least of the gap that `set` needs in order to give this key another variant.
+// The least of the gap that `set` needs in order to give this key another variant. It's what
+// `bytes_to_add` answers when no block can be spared.
 pub spec fn Catalog.growth_for(self, key: EntryKey) -> Int {
   end = span_in(@fences, key).1
   if has_room_at(@pages(), end - 1, key) or spills_at(@pages(), end, key) { 0 } else { block_size }
@@ -19,22 +20,28 @@ spec fn spills_at(pages: [[u8]], position: Int, key: EntryKey) -> Bool {
     and has_room_at(pages, position, key)
 }
 
-// How much of the gap `set` takes for that if it's there: a block, if the key's last one is full.
-pub fn Catalog.bytes_to_add(self, key: EntryKey) -> Size {
+// Returns the bytes of directory blocks that another variant of this name takes, if `spare` bytes
+// are there for them. It takes none if it fits in the name's last block, or spills into the next.
+// Otherwise a block is split, which takes a new one. The answer is more than `spare` only if
+// there's no way to add the variant.
+pub fn Catalog.bytes_to_add(self, key: EntryKey, spare: Int) -> Size {
+  spec fits = has_room_at(@pages(), span_in(@fences, key).1 - 1, key)
   proved require @is_sorted()
-  claim result
-    == if has_room_at(@pages(), span_in(@fences, key).1 - 1, key) { 0 } else { block_size }
+  claim result == if spare < block_size or fits { @growth_for(key) } else { block_size }
 
   (start, end) = @span(key)
-  if start < end and @block_at(end - 1).has_room_for(key) { 0 } else { block_size }
+  if start < end and @block_at(end - 1).has_room_for(key) { return 0 }
+  if @spills(key, spare) { 0 } else { block_size }
 }
 
-// Whether another variant would come just after the key's last block, which is full, and fits at
-// the start of the next. That's where the room is once a block's first entry has been removed.
-pub fn Catalog.can_spill(self, key: EntryKey) -> Bool {
+// Whether another variant of this name goes at the start of the next block, because its own is full
+// and there aren't the spare bytes to split that. It has to sort after all of its own block, and
+// fit in the next. That's where the room is once a block's first entry has been removed.
+fn Catalog.spills(self, key: EntryKey, spare: Int) -> Bool {
   proved require @is_sorted()
-  claim result == spills_at(@pages(), span_in(@fences, key).1, key)
+  claim result == (spare < block_size and spills_at(@pages(), span_in(@fences, key).1, key))
 
+  if spare >= block_size { return false }
   (_, end) = @span(key)
   if not 0 < end < @fences.size { return false }
   proof page_is_sorted(@pages(), end)
@@ -42,7 +49,8 @@ pub fn Catalog.can_spill(self, key: EntryKey) -> Bool {
   last.ends_before(key) and not last.has_room_for(key) and @block_at(end).has_room_for(key)
 }
 
-// Adds or replaces a variant, or removes it if there's no target.
+// Adds or replaces a variant, or removes it if there's no target. A file's contents are stored
+// first, so all of the gap is spare.
 pub fn Catalog.set(edit self, key: EntryKey, label: Label, target: Target?) {
   spec was = old self
   spec is_new = target is not none and items.has_target(was.items(), key, label, none)
@@ -61,8 +69,8 @@ pub fn Catalog.set(edit self, key: EntryKey, label: Label, target: Target?) {
   records = @look_up(key, (old_records, _) => variant.set(old_records, label, target))
   (start, span_end) = @span(key)
 
-  // With no room to split a full block, the next one is packed along with it.
-  is_spilling = target is not none and @disk.gap_size() < block_size and @can_spill(key)
+  // To spill, the next block is packed along with the name's own.
+  is_spilling = target is not none and @spills(key, spare: @disk.gap_size())
   end = if is_spilling { span_end + 1 } else { span_end }
   entries = @entries_in(start, end)
   first = entries.partition_point(entry => entry.key < key)

@@ -100,8 +100,8 @@ fn Volume.make_room(edit self, place: Place, kind: Kind, size: Size, path: Str) 
 
   if @hole_for(place, kind, size) is some(hole) { return :hole(hole) }
 
-  var needed = @catalog.bytes_to_add(place.key) + size
-  if needed > @free_bytes() and @catalog.can_spill(place.key) { needed = size }
+  // Any block that's counted here is then in the gap, so `Catalog.set` makes the same choice.
+  needed = size + @catalog.bytes_to_add(place.key, spare: @free_bytes() - size)
   if needed > @free_bytes() { fail Error { reason: :full, path } }
   @widen_gap(needed)
   :gap
