@@ -4,6 +4,11 @@
 // An original ranks below its copy, and another variant may rank between them: the next region in a
 // reader's run, or a variant for another screen. So a copy stays if its readers would otherwise
 // get different contents.
+//
+// Keeping an original in place of its copy is a swap. Which swaps are safe depends on which others
+// are made, so they're chosen by two searches:
+// 1. `drop_unsafe` starts from every swap, and drops swaps until those that are left are safe.
+// 2. `take_back` then tries the dropped ones again, one at a time.
 
 part proofs/copies
 
@@ -22,9 +27,20 @@ data Swap { position: Int, original: Int }
 // The variants that are left after some swaps.
 data Kept { positions: List<Int>, labels: List<Label> }
 
+// One name, while its swaps are chosen.
+type Search {
+  variants: [Variant],
+  groups: read Groups,
+  disk: read Disk,
+  comparisons: Comparisons = Comparisons {},
+}
+  claim are_in(@variants, @disk.file_area())
+  claim every position, _ in @groups { 0 <= position < @variants.size }
+  claim @comparisons.are_true(@variants, @disk.file_area())
+
 // What comparing a name's files has shown so far, by their positions. Files can be large, so they
 // mustn't be compared again for each reader or pass. Those of one class are known to be equal.
-data Findings { classes: List<Int> = [], unequal: Set<(Int, Int)> = Set() }
+data Comparisons { classes: List<Int> = [], unequal: Set<(Int, Int)> = Set() }
 
 // Returns the positions of the variants to keep, in order.
 pub fn positions_without_copies(variants: [Variant], groups: Groups, disk: Disk) -> List<Int> {
@@ -44,81 +60,122 @@ pub fn positions_without_copies(variants: [Variant], groups: Groups, disk: Disk)
     }
   }
 
-  wanted = all_swaps(variants, groups, disk)
-  var swaps = copy wanted, known = Findings {}
-
-  // A copy that stays may in turn come between another copy and its original, so this repeats.
-  loop {
-    invariant are_swaps(swaps, variants, groups, area), known.are_true(variants, area)
-
-    harmless = harmless_among(swaps, variants, groups, disk, edit known)
-    if harmless.size == swaps.size { break }
-    swaps = harmless
-  }
-
-  // A swap may have been held back by the original of another that was held back too.
-  var held = wanted.filter(swap => not swaps.has(swap))
-  while held.find_where(
-    swap => are_harmless([swap] + copy swaps, variants, groups, disk, edit known)
-  ) is some(i) {
-    invariant are_swaps(swaps, variants, groups, area), are_swaps(held, variants, groups, area)
-    invariant change_nothing(swaps, variants, groups, area), known.are_true(variants, area)
-
-    swaps.insert(0, held.remove(i))
-  }
-
-  positions_after(swaps, variants.size, groups)
+  var search = Search { variants, groups, disk }
+  wanted = search.all_swaps()
+  safe = search.drop_unsafe(copy wanted)
+  dropped = wanted.filter(swap => not safe.has(swap))
+  swaps = search.take_back(dropped, safe)
+  search.positions_after(swaps)
 }
 
 // Returns a swap for each copy that has readers, in order of label.
-fn all_swaps(variants: [Variant], groups: Groups, disk: Disk) -> List<Swap> {
-  spec area = disk.file_area()
-  proved require are_in(variants, area),
-    every position, _ in groups { 0 <= position < variants.size }
-  claim are_swaps(result, variants, groups, area)
+fn Search.all_swaps(self) -> List<Swap> {
+  claim @allows(result)
 
   var swaps = List<Swap>()
-  for position in groups.keys().sorted() {
-    if swap_for(variants, position, disk) is some(swap) { swaps.push(swap) }
+  for position in @groups.keys().sorted() {
+    if @swap_for(position) is some(swap) { swaps.push(swap) }
   }
 
   swaps
 }
 
 // Returns none unless the variant at this position is a copy.
-fn swap_for(variants: [Variant], position: Int, disk: Disk) -> Swap? {
-  proved require are_in(variants, disk.file_area()), 0 <= position < variants.size
+fn Search.swap_for(self, position: Int) -> Swap? {
+  proved require 0 <= position < @variants.size
   claim if result is some(swap) {
-    swap.position == position and is_swap(swap, variants, disk.file_area())
+    swap.position == position and is_swap(swap, @variants, @disk.file_area())
   }
 
-  regional = variants[position]
+  regional = @variants[position]
   if regional.label.region == 0 { return none }
   label = Label { ..regional.label, region: 0 }
-  original = variants.partition_point(one => one.label < label)
-  found = try variants.get(original)
-  if found.label != label or not are_equal_files(found, regional, disk) { return none }
+  original = @variants.partition_point(one => one.label < label)
+  found = try @variants.get(original)
+  if found.label != label or not are_equal_files(found, regional, @disk) { return none }
   Swap { position, original }
 }
 
-fn are_equal_files(first: Variant, second: Variant, disk: Disk) -> Bool {
-  proved require are_in([first, second], disk.file_area())
-  claim result == hold_the_same(first, second, disk.file_area())
+// Drops each swap whose readers would get other contents if all were made. A copy that stays may in
+// turn come between another copy and its original, so this repeats until none is dropped.
+fn Search.drop_unsafe(edit self, take swaps: List<Swap>) -> List<Swap> {
+  proved require @allows(swaps)
+  claim @allows(result), @are_safe(result)
 
-  :file(first_extent) = first.target else return false
-  :file(second_extent) = second.target else return false
-  disk.contents(first_extent) == disk.contents(second_extent)
+  loop {
+    invariant @allows(swaps)
+
+    kept = @kept_by(swaps)
+    var left = List<Swap>()
+    for i, swap in swaps {
+      invariant @allows(left), left.size <= i
+      invariant left.size < i or every earlier in swaps[..i] { @is_safe(earlier, kept.positions) }
+
+      if @readers_get_the_same(swap, kept) { left.push(swap) }
+    }
+
+    if left.size == swaps.size { return swaps }
+    swaps = left
+  }
 }
 
-// Returns the positions that are kept after these swaps, of a name with `count` variants.
-fn positions_after(swaps: [Swap], count: Size, groups: Groups) -> List<Int> {
-  proved require are_apart(swaps, count)
-  claim result == kept_after(swaps, count, groups)
+// A swap may have been dropped because of the original of another that was dropped too. This adds
+// the first dropped swap that can join the safe ones after all, and repeats until none can.
+fn Search.take_back(edit self, take dropped: List<Swap>, take safe: List<Swap>) -> List<Swap> {
+  proved require @allows(dropped), @allows(safe), @are_safe(safe)
+  claim @allows(result), @are_safe(result)
 
-  var is_kept = List.filled_by(count, position => groups.has(position))
+  while dropped.find_where(candidate => @can_join(candidate, safe)) is some(i) {
+    invariant @allows(dropped), @allows(safe), @are_safe(safe)
+
+    safe.insert(0, dropped.remove(i))
+  }
+
+  safe
+}
+
+// Whether the swaps would all be safe with one more.
+fn Search.can_join(edit self, candidate: Swap, safe: [Swap]) -> Bool {
+  proved require @allows([candidate]), @allows(safe)
+  claim if result { @are_safe([candidate] + safe) }
+
+  // The candidate has been unsafe before, so checking it first usually spares checking the others.
+  swaps = [candidate] + copy safe
+  kept = @kept_by(swaps)
+  swaps.all(swap => @readers_get_the_same(swap, kept))
+}
+
+// Whether each of a copy's readers gets the same contents from the variants that are kept.
+fn Search.readers_get_the_same(edit self, swap: Swap, kept: Kept) -> Bool {
+  proved require @allows([swap]), kept.is_part_of(@variants)
+  claim if result { @is_safe(swap, kept.positions) }
+
+  @groups[swap.position].all(reader => {
+    found = choose(reader, kept.labels.size, i => kept.labels[i]) else return false
+    @comparisons.are_equal(kept.positions[found], swap.original, @variants, @disk)
+  })
+}
+
+fn Search.kept_by(self, swaps: [Swap]) -> Kept {
+  proved require @allows(swaps)
+  claim result.positions == kept_after(swaps, @variants.size, @groups), result.is_part_of(@variants)
+
+  positions = @positions_after(swaps)
+  var labels = List<Label>()
+  for position in positions { labels.push(@variants[position].label) }
+  Kept { positions, labels }
+}
+
+// Returns the positions that are kept after these swaps.
+fn Search.positions_after(self, swaps: [Swap]) -> List<Int> {
+  proved require are_apart(swaps, @variants.size)
+  claim result == kept_after(swaps, @variants.size, @groups)
+
+  count = @variants.size
+  var is_kept = List.filled_by(count, position => @groups.has(position))
   for i, swap in swaps {
     invariant is_kept.size == count,
-      every position in 0..count { is_kept[position] == stays(position, swaps[..i], groups) }
+      every position in 0..count { is_kept[position] == stays(position, swaps[..i], @groups) }
 
     is_kept[swap.position] = false
     is_kept[swap.original] = true
@@ -132,86 +189,8 @@ fn positions_after(swaps: [Swap], count: Size, groups: Groups) -> List<Int> {
   positions
 }
 
-fn Kept.after(swaps: [Swap], variants: [Variant], groups: Groups) -> Kept {
-  proved require are_apart(swaps, variants.size)
-  claim result.positions == kept_after(swaps, variants.size, groups), result.is_part_of(variants)
-
-  positions = positions_after(swaps, variants.size, groups)
-  var labels = List<Label>()
-  for position in positions { labels.push(variants[position].label) }
-  Kept { positions, labels }
-}
-
-// Returns the swaps whose readers would get the same contents, if all of them were made.
-fn harmless_among(
-  swaps: [Swap],
-  variants: [Variant],
-  groups: Groups,
-  disk: Disk,
-  edit known: Findings,
-) -> List<Swap> {
-  spec area = disk.file_area()
-  proved require are_in(variants, area), are_swaps(swaps, variants, groups, area)
-  proved require known.are_true(variants, area)
-  claim are_swaps(result, variants, groups, area), known.are_true(variants, area)
-  claim if result.size == swaps.size { change_nothing(swaps, variants, groups, area) }
-
-  kept = Kept.after(swaps, variants, groups)
-  var harmless = List<Swap>()
-  for i, swap in swaps {
-    invariant harmless.size < i or every earlier in swaps[..i] {
-      changes_nothing(earlier, variants_at(variants, kept.positions), variants, groups, area)
-    }
-
-    if is_harmless(swap, kept, variants, groups, disk, edit known) { harmless.push(swap) }
-  }
-
-  harmless
-}
-
-// This stops at the first swap that does harm.
-fn are_harmless(
-  swaps: [Swap],
-  variants: [Variant],
-  groups: Groups,
-  disk: Disk,
-  edit known: Findings,
-) -> Bool {
-  spec area = disk.file_area()
-  proved require are_in(variants, area), are_swaps(swaps, variants, groups, area)
-  proved require known.are_true(variants, area)
-  claim known.are_true(variants, area)
-  claim if result { change_nothing(swaps, variants, groups, area) }
-
-  kept = Kept.after(swaps, variants, groups)
-  swaps.all(swap => is_harmless(swap, kept, variants, groups, disk, edit known))
-}
-
-// Whether each of a copy's readers gets the same contents from the variants that are kept.
-fn is_harmless(
-  swap: Swap,
-  kept: Kept,
-  variants: [Variant],
-  groups: Groups,
-  disk: Disk,
-  edit known: Findings,
-) -> Bool {
-  spec area = disk.file_area()
-  proved require are_in(variants, area), is_swap(swap, variants, area), groups.has(swap.position)
-  proved require kept.is_part_of(variants), known.are_true(variants, area)
-  claim known.are_true(variants, area)
-  claim if result {
-    changes_nothing(swap, variants_at(variants, kept.positions), variants, groups, area)
-  }
-
-  groups[swap.position].all(reader => {
-    found = choose(reader, kept.labels.size, i => kept.labels[i]) else return false
-    known.are_equal(kept.positions[found], swap.original, variants, disk)
-  })
-}
-
 // Whether a variant is a file with an original's contents. This only reads them if it has to.
-fn Findings.are_equal(
+fn Comparisons.are_equal(
   edit self,
   found: Int,
   original: Int,
@@ -242,4 +221,13 @@ fn Findings.are_equal(
 
   @classes = @classes.map(class => if class == found_class { original_class } else { class })
   true
+}
+
+fn are_equal_files(first: Variant, second: Variant, disk: Disk) -> Bool {
+  proved require are_in([first, second], disk.file_area())
+  claim result == hold_the_same(first, second, disk.file_area())
+
+  :file(first_extent) = first.target else return false
+  :file(second_extent) = second.target else return false
+  disk.contents(first_extent) == disk.contents(second_extent)
 }

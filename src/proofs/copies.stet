@@ -51,7 +51,7 @@ spec fn Kept.is_part_of(self, variants: [Variant]) -> Bool {
   }
 }
 
-spec fn Findings.are_true(self, variants: [Variant], area: [u8]) -> Bool {
+spec fn Comparisons.are_true(self, variants: [Variant], area: [u8]) -> Bool {
   if @classes.is_empty() { return @unequal.is_empty() }
   @classes.size == variants.size and every i, first in variants {
     every j, second in variants {
@@ -70,8 +70,11 @@ spec fn is_swap(swap: Swap, variants: [Variant], area: [u8]) -> Bool {
     and is_copy_of(variants[swap.position], variants[swap.original], area)
 }
 
-spec fn are_swaps(swaps: [Swap], variants: [Variant], groups: Groups, area: [u8]) -> Bool {
-  every swap in swaps { is_swap(swap, variants, area) and groups.has(swap.position) }
+// Whether each of these swaps a copy that has readers for its original.
+spec fn Search.allows(self, swaps: [Swap]) -> Bool {
+  every swap in swaps {
+    is_swap(swap, @variants, @disk.file_area()) and @groups.has(swap.position)
+  }
 }
 
 // No variant is both a copy and an original.
@@ -98,19 +101,17 @@ spec fn kept_after(swaps: [Swap], count: Int, groups: Groups) -> [Int] {
   if stays(count - 1, swaps, groups) { earlier + [count - 1] } else { earlier }
 }
 
-spec fn changes_nothing(
-  swap: Swap,
-  kept: [Variant],
-  variants: [Variant],
-  groups: Groups,
-  area: [u8],
-) -> Bool {
-  groups.get(swap.position) is some(readers)
-    and variants.get(swap.position) is some(wanted)
-    and every reader in readers { gets_equal_file(kept, reader, wanted, area) }
+// Whether the copy's readers get its contents from the variants at these positions.
+spec fn Search.is_safe(self, swap: Swap, kept: [Int]) -> Bool {
+  @groups.get(swap.position) is some(readers)
+    and @variants.get(swap.position) is some(wanted)
+    and every reader in readers {
+      gets_equal_file(variants_at(@variants, kept), reader, wanted, @disk.file_area())
+    }
 }
 
-spec fn change_nothing(swaps: [Swap], variants: [Variant], groups: Groups, area: [u8]) -> Bool {
-  kept = variants_at(variants, kept_after(swaps, variants.size, groups))
-  every swap in swaps { changes_nothing(swap, kept, variants, groups, area) }
+// Whether that holds for each of the swaps, once all of them are made.
+spec fn Search.are_safe(self, swaps: [Swap]) -> Bool {
+  kept = kept_after(swaps, @variants.size, @groups)
+  every swap in swaps { @is_safe(swap, kept) }
 }
