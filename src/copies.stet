@@ -150,10 +150,36 @@ fn Search.readers_get_the_same(edit self, swap: Swap, kept: Kept) -> Bool {
   proved require @allows([swap]), kept.is_part_of(@variants)
   claim if result { @is_safe(swap, kept.positions) }
 
-  @groups[swap.position].all(reader => {
-    found = choose(reader, kept.labels.size, i => kept.labels[i]) else return false
-    @comparisons.are_equal(kept.positions[found], swap.original, @variants, @disk)
-  })
+  readers = @groups[swap.position]
+  for i, reader in readers {
+    invariant @comparisons.are_true(@variants, @disk.file_area())
+    invariant every earlier in readers[..i] {
+      gets_equal_file(
+        variants_at(@variants, kept.positions),
+        earlier,
+        @variants[swap.position],
+        @disk.file_area(),
+      )
+    }
+
+    found = @choice(reader, kept) else return false
+    if not @comparisons.are_equal(found, swap.original, @variants, @disk) { return false }
+  }
+
+  true
+}
+
+// Returns the position, among all of the name's variants, of the kept one that a reader gets.
+fn Search.choice(self, reader: Context, kept: Kept) -> Int? {
+  proved require kept.is_part_of(@variants)
+  claim if result is some(position) {
+    0 <= position < @variants.size
+      and is_best_of(variants_at(@variants, kept.positions), reader, @variants[position])
+  }
+
+  found = try choose(reader, kept.labels.size, i => kept.labels[i])
+  prove variants_at(@variants, kept.positions)[found] == @variants[kept.positions[found]]
+  kept.positions[found]
 }
 
 fn Search.kept_by(self, swaps: [Swap]) -> Kept {
