@@ -277,7 +277,9 @@ pub fn Disk.store(edit self, contents: [u8], site: Site = :gap) -> Extent {
 }
 
 // Counts this many of a site's bytes as in use, and returns their place.
-inline fn Disk.allocate(edit self, size: u32, site: Site) -> Extent {
+fn Disk.allocate(edit self, size: u32, site: Site) -> Extent {
+  proved require @can_store(size, site)
+
   match site {
     :gap => {
       @contents_size += size
