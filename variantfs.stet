@@ -345,8 +345,8 @@ pub fn Volume.remove(edit self, path: Str) fails Error {
   proof model.removal_keeps_places(was.nodes(), @catalog.nodes(), place, steps_of(path))
 }
 
-// Returns a copy with only the variants that some context of the fleet gets. It has no free space
-// until it's resized.
+// Returns a new volume with only the variants that some context of the fleet gets. It has no free
+// space until it's resized.
 //
 // With `leave_out_copies`, a file that has a region gives way to the one with the same contents and
 // the same label less the region, unless some context would then read something else.

@@ -16,7 +16,7 @@ import ./context { Context, choose }
 import ./disk { Disk }
 import ./items { is_best_of }
 import ./label { Label }
-import ./variant { Variant }
+import ./variant { Variant, files_are_in }
 
 // The readers of each of a name's variants that has any, by its position.
 pub type Groups = Map<Int, List<read Context>>
@@ -34,7 +34,7 @@ type Search {
   disk: read Disk,
   comparisons: Comparisons = Comparisons {},
 }
-  claim are_in(@variants, @disk.file_area())
+  claim files_are_in(@variants, @disk.file_area())
   claim every position, _ in @groups { 0 <= position < @variants.size }
   claim @comparisons.are_true(@variants, @disk.file_area())
 
@@ -45,7 +45,7 @@ data Comparisons { classes: List<Int> = [], unequal: Set<(Int, Int)> = Set() }
 // Returns the positions of the variants to keep, in order.
 pub fn positions_without_copies(variants: [Variant], groups: Groups, disk: Disk) -> List<Int> {
   spec area = disk.file_area()
-  proved require are_in(variants, area),
+  proved require files_are_in(variants, area),
     every position, _ in groups { 0 <= position < variants.size }
   claim are_rising_positions(result, variants.size)
   claim every position, readers in groups {
@@ -224,7 +224,7 @@ fn Comparisons.are_equal(
   disk: Disk,
 ) -> Bool {
   spec area = disk.file_area()
-  proved require are_in(variants, area), @are_true(variants, area)
+  proved require files_are_in(variants, area), @are_true(variants, area)
   proved require 0 <= found < variants.size, 0 <= original < variants.size
   proved require variants[original].target is :file(_)
   claim @are_true(variants, area),
@@ -250,7 +250,7 @@ fn Comparisons.are_equal(
 }
 
 fn are_equal_files(first: Variant, second: Variant, disk: Disk) -> Bool {
-  proved require are_in([first, second], disk.file_area())
+  proved require files_are_in([first, second], disk.file_area())
   claim result == hold_the_same(first, second, disk.file_area())
 
   :file(first_extent) = first.target else return false

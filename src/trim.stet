@@ -1,19 +1,20 @@
-// Copies the part of a volume that a fleet of contexts can read.
+// Makes a new volume from the part of another that a fleet of contexts can read.
 
 part proofs/trim, proofs/needs
 
 import ./block { EntryKey }
 import ./catalog { Catalog, Named, items_of_names, keys_rise, part_fits }
 import ./context { Context }
-import ./copies { Groups, are_in, gets_equal_file, positions_without_copies, variants_at }
+import ./copies { Groups, gets_equal_file, positions_without_copies, variants_at }
 import ./disk { Disk, block_size }
-import ./items { Item, files_are_apart, is_best, is_best_of, items_rise, size_of_files, tagged }
+import ./items { Item, is_best, is_best_of, items_rise, size_of_files, tagged }
 import ./model {
   follow, has_allowed_names, has_one_parent_each, keeps_nothing_else, leads_into, nodes_of,
   reads_the_same, reads_the_same_contents,
 }
 import ./ranking
-import ./variant { DirectoryId, Variant, labels_rise, root }
+import ./transfer { transfer_files }
+import ./variant { DirectoryId, Variant, files_are_in, labels_rise, root }
 
 // A directory, and the contexts that get it. Only they have a say in what it keeps.
 data Visit { directory: DirectoryId, readers: List<read Context> }
@@ -41,104 +42,14 @@ pub fn trimmed(source: Catalog, fleet: [Context], leave_out_copies: Bool) -> Cat
   // Part of a volume never takes more room than all of it.
   proof selection_is_smaller(source, selected)
   var disk = Disk.new(source.disk.used_bytes())
-  copy_files(edit kept, source.disk, edit disk)
-  spec copies = items_of_names(kept)
-  prove nodes_of(copies, disk.file_area())
+  transfer_files(edit kept, source.disk, edit disk)
+  spec received = items_of_names(kept)
+  prove nodes_of(received, disk.file_area())
     == nodes_of(items_of_names(selected), source.disk.file_area())
-  proof part_fits(source, items_of_names(selected), copies, disk.gap_size() / block_size)
+  proof part_fits(source, items_of_names(selected), received, disk.gap_size() / block_size)
   var catalog = Catalog.of_names(disk, kept)
   catalog.disk.resize(catalog.disk.used_bytes())
   catalog
-}
-
-// Stores each file on another disk, and points its variant there.
-fn copy_files(edit names: List<Named>, source: Disk, edit disk: Disk) {
-  spec originals = old names
-  proved require disk.contents_size == 0, size_of_files(items_of_names(names)) <= disk.gap_size()
-  proved require files_are_in(items_of_names(names), source.file_area())
-  claim is_filling(old disk, disk), have_same_labels(originals, names)
-  claim is_copy(
-    items_of_names(originals),
-    source.file_area(),
-    items_of_names(names),
-    disk.file_area(),
-  )
-
-  for i in 0..names.size {
-    invariant have_same_labels(originals[..i], names[..i]), names[i..] == originals[i..]
-    invariant is_copy(
-      items_of_names(originals[..i]),
-      source.file_area(),
-      items_of_names(names[..i]),
-      disk.file_area(),
-    )
-
-    spec done = names[..i]
-    prove originals == originals[..i] + [originals[i]] + originals[i + 1..]
-    proof start_is_smaller(
-      items_of_names(originals),
-      items_of_names(originals[..i]) + tagged(originals[i].key, originals[i].variants),
-      items_of_names(originals[i + 1..]),
-    )
-    copy_variants(
-      edit names[i],
-      source,
-      edit disk,
-      proof_only(items_of_names(originals[..i])),
-      proof_only(items_of_names(done)),
-    )
-    prove names[..i + 1] == done + [names[i]], originals[..i + 1] == originals[..i] + [originals[i]]
-  }
-}
-
-// `originals` and `copies` are the items that earlier calls have done.
-fn copy_variants(
-  edit named: Named,
-  source: Disk,
-  edit disk: Disk,
-  originals: ProofOnly<List<Item>>,
-  copies: ProofOnly<List<Item>>,
-) {
-  spec was = old named
-  proved require is_copy(originals, source.file_area(), copies, disk.file_area())
-  proved require disk.live_size() == disk.contents_size
-  proved require size_of_files(tagged(named.key, named.variants)) <= disk.gap_size()
-  proved require files_are_in(tagged(named.key, named.variants), source.file_area())
-  claim is_filling(old disk, disk), has_same_labels(was, named)
-  claim is_copy(
-    originals + tagged(was.key, was.variants),
-    source.file_area(),
-    copies + tagged(was.key, named.variants),
-    disk.file_area(),
-  )
-
-  for i in 0..named.variants.size {
-    invariant named.variants[i..] == was.variants[i..]
-    invariant is_copy(
-      originals + tagged(was.key, was.variants[..i]),
-      source.file_area(),
-      copies + tagged(was.key, named.variants[..i]),
-      disk.file_area(),
-    )
-
-    spec done = named.variants[..i]
-    spec area = disk.file_area()
-    spec own = tagged(was.key, was.variants)
-    prove own[i].variant == named.variants[i], own[..i] == tagged(was.key, was.variants[..i])
-    if named.variants[i].target is :file(extent) {
-      named.variants[i].target = :file(disk.store(source.contents(extent)))
-    }
-
-    proof one_more_is_copied(
-      originals + tagged(was.key, was.variants[..i]),
-      copies + tagged(was.key, done),
-      Item { key: was.key, variant: was.variants[i] },
-      Item { key: was.key, variant: named.variants[i] },
-      source.file_area(),
-      area,
-      disk.file_area(),
-    )
-  }
 }
 
 // Returns the names that the fleet can open, in order of key, with just the variants that it gets.
@@ -244,7 +155,7 @@ fn select_variants(
 ) -> (List<Variant>, List<Visit>) {
   from readers
   spec terms = Terms { area: disk.file_area(), leave_out_copies }
-  proved require labels_rise(named.variants), are_in(named.variants, terms.area)
+  proved require labels_rise(named.variants), files_are_in(named.variants, terms.area)
   claim are_choices(named.variants, terms, readers, result.0, result.1)
   claim are_for_readers(named.variants, terms, readers, result.0),
     are_led_by(named.variants, readers, result.1)

@@ -41,6 +41,13 @@ pub spec fn labels_rise(variants: [Variant]) -> Bool {
   }
 }
 
+// Whether each of the files among these lies in this area of a disk.
+pub spec fn files_are_in(variants: [Variant], area: [u8]) -> Bool {
+  every one in variants {
+    if one.target is :file(extent) { extent.is_in(area) }
+  }
+}
+
 // Whether `after` is `before` with this label's variant added, replaced or left out.
 pub spec fn is_update(before: [Variant], after: [Variant], label: Label, target: Target?) -> Bool {
   (every one in before { one.label == label or after.has(one) })

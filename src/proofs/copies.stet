@@ -2,12 +2,6 @@
 
 part of copies
 
-pub spec fn are_in(variants: [Variant], area: [u8]) -> Bool {
-  every one in variants {
-    if one.target is :file(extent) { extent.is_in(area) }
-  }
-}
-
 pub spec fn hold_the_same(first: Variant, second: Variant, area: [u8]) -> Bool {
   first.target is :file(one)
     and second.target is :file(other)

@@ -525,68 +525,6 @@ proof fn walk_keeps_best(
   }
 }
 
-spec fn has_same_labels(original: Named, named: Named) -> Bool {
-  named.key == original.key
-    and named.variants.size == original.variants.size
-    and every i, one in named.variants { one.label == original.variants[i].label }
-}
-
-spec fn have_same_labels(originals: [Named], names: [Named]) -> Bool {
-  names.size == originals.size and every i, named in names { has_same_labels(originals[i], named) }
-}
-
-spec fn is_filling(before: Disk, after: Disk) -> Bool {
-  after.has_blocks_of(before) and after.live_size() == after.contents_size
-}
-
-spec fn is_copy(originals: [Item], source: [u8], copies: [Item], area: [u8]) -> Bool {
-  opaque
-
-  claim if result { area.size == size_of_files(originals) }
-
-  nodes_of(copies, area) == nodes_of(originals, source)
-    and files_are_apart(copies, area)
-    and size_of_files(copies) == area.size
-    and size_of_files(originals) == area.size
-}
-
-proof fn one_more_is_copied(
-  originals: [Item],
-  copies: [Item],
-  original: Item,
-  added: Item,
-  source: [u8],
-  before: [u8],
-  after: [u8],
-) {
-  require is_copy(originals, source, copies, before)
-  require model.node_of(added, after) == model.node_of(original, source)
-  require if added.variant.target is :file(extent) {
-    extent.is_in(after)
-      and after.size == before.size + extent.size
-      and extent.size == items.size_of(original.variant.target)
-      and disk.keeps_others(before, after, extent)
-      and every other: disk.Extent {
-        if other.is_in(before) { other.is_apart_from(extent) }
-      }
-  } else {
-    after == before
-  }
-
-  claim is_copy(originals + [original], source, copies + [added], after)
-}
-
-spec fn files_are_in(all: [Item], area: [u8]) -> Bool {
-  every item in all {
-    if item.variant.target is :file(extent) { extent.is_in(area) }
-  }
-}
-
-proof fn start_is_smaller(all: [Item], start: [Item], rest: [Item]) {
-  require all == start + rest
-  claim 0 <= size_of_files(start) <= size_of_files(all)
-}
-
 // What's kept is part of the source, so its files have no more bytes.
 proof fn selection_is_smaller(source: Catalog, kept: [Named]) {
   spec selected = items_of_names(kept)
@@ -594,8 +532,8 @@ proof fn selection_is_smaller(source: Catalog, kept: [Named]) {
   require source.is_sound(), keys_rise(kept), are_parts_of(source.items(), kept)
 
   claim items_rise(selected), every item in selected { source.items().has(item) }
-  claim size_of_files(selected) <= source.disk.live_size(),
-    files_are_in(selected, source.disk.file_area())
+  claim size_of_files(selected) <= source.disk.live_size()
+  claim every named in kept { files_are_in(named.variants, source.disk.file_area()) }
 
   catalog.items_of_names_rise(kept)
   items.part_weighs_less(selected, source.items(), item => items.size_of(item.variant.target))
