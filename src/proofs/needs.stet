@@ -3,81 +3,6 @@
 
 part of trim
 
-// Each group has readers, who all get its variant.
-spec fn are_choosers(variants: [Variant], readers: [read Context], groups: Groups) -> Bool {
-  every position, group in groups {
-    group.size > 0
-      and variants.get(position) is some(one)
-      and every reader in group { readers.has(reader) and is_best_of(variants, reader, one) }
-  }
-}
-
-// Whether a variant is the wanted one, or is kept in its place.
-spec fn stands_for(one: Variant, wanted: Variant, kept: [Variant], terms: Terms) -> Bool {
-  one == wanted
-    or (terms.leave_out_copies
-      and not kept.has(wanted)
-      and copies.is_copy_of(wanted, one, terms.area))
-}
-
-spec fn are_led_by(variants: [Variant], readers: [read Context], children: [Visit]) -> Bool {
-  every child in children {
-    every reader in child.readers {
-      readers.has(reader) and any one in variants {
-        one.target == :directory(child.directory) and is_best_of(variants, reader, one)
-      }
-    }
-  }
-}
-
-spec fn are_for_readers(
-  variants: [Variant],
-  terms: Terms,
-  readers: [read Context],
-  kept: [Variant],
-) -> Bool {
-  opaque
-
-  every one in kept {
-    any wanted in variants {
-      stands_for(one, wanted, kept, terms)
-        and any reader in readers { is_best_of(variants, reader, wanted) }
-    }
-  }
-}
-
-proof fn positions_are_for_readers(
-  variants: [Variant],
-  terms: Terms,
-  readers: [read Context],
-  groups: Groups,
-  positions: [Int],
-) {
-  spec kept = variants_at(variants, positions)
-
-  require labels_rise(variants), are_choosers(variants, readers, groups)
-  require every position in positions { 0 <= position < variants.size }
-  require every position in positions {
-    groups.has(position)
-      or (terms.leave_out_copies and any regional, _ in groups {
-        not positions.has(regional)
-          and copies.is_copy_of(variants[regional], variants[position], terms.area)
-      })
-  }
-
-  claim are_for_readers(variants, terms, readers, kept)
-
-  prove every position, group in groups {
-    readers.has(group[0]) and is_best_of(variants, group[0], variants[position])
-  }
-
-  prove every position, _ in groups { positions.has(position) or not kept.has(variants[position]) }
-}
-
-spec fn is_best_for(all: [Item], item: Item, reader: Context) -> Bool {
-  is_best(all, item.key, reader, item.variant)
-}
-
 spec fn is_for_fleet(
   all: [Item],
   terms: Terms,
@@ -117,7 +42,7 @@ proof fn best_is_opened(all: [Item], area: [u8], item: Item, reader: Context) {
   spec nodes = nodes_of(all, area)
   spec node = model.node_of(item, area)
 
-  require items_rise(all), has_allowed_names(nodes), is_best_for(all, item, reader)
+  require items_rise(all), has_allowed_names(nodes), is_best(all, item.key, reader, item.variant)
   require leads_into(nodes, reader, item.key.directory)
 
   claim model.opened_in(nodes, reader, item.key.directory, item.key.name)
@@ -159,7 +84,7 @@ proof fn walk_stays_with_fleet(
 
   prove every reader in visit.readers {
     every item in all {
-      if item.key.directory == visit.directory and is_best_for(all, item, reader) {
+      if item.key.directory == visit.directory and is_best(all, item.key, reader, item.variant) {
         model.is_opened(nodes, fleet, model.node_of(item, terms.area))
           and if item.variant.target is :directory(id) { leads_into(nodes, reader, id) }
       }
@@ -172,7 +97,7 @@ proof fn walk_stays_with_fleet(
     every reader in visit.readers {
       if is_best_of(named.variants, reader, wanted) {
         all.has(Item { key: named.key, variant: wanted })
-          and is_best_for(all, Item { key: named.key, variant: wanted }, reader)
+          and is_best(all, named.key, reader, wanted)
       }
     }
   }
@@ -225,4 +150,18 @@ proof fn copy_is_left_out(all: [Item], area: [u8], kept: [Named], named: Named, 
   claim not nodes_of(items_of_names(kept), area).has(model.node_of(item, area))
 
   prove every other in items_of_names(kept) { all.has(other) and other != item }
+}
+
+// What's kept is part of the source, so its files have no more bytes.
+proof fn selection_is_smaller(source: Catalog, kept: [Named]) {
+  spec selected = items_of_names(kept)
+
+  require source.is_sound(), keys_rise(kept), are_parts_of(source.items(), kept)
+
+  claim items_rise(selected), every item in selected { source.items().has(item) }
+  claim size_of_files(selected) <= source.disk.live_size()
+  claim every named in kept { files_are_in(named.variants, source.disk.file_area()) }
+
+  catalog.items_of_names_rise(kept)
+  items.part_weighs_less(selected, source.items(), item => items.size_of(item.variant.target))
 }

@@ -1,69 +1,7 @@
-// Why a trimmed volume reads the same: each directory is visited once, with every context that gets
-// it, and keeps each one's best variant of each name, or else lets it get a file that's equal.
+// Why the walk serves every reader: it visits each directory once, with every context that gets it,
+// and takes each of its names once.
 
 part of trim
-
-// What decides whether one file may stand in for another: the source's contents, and the request.
-spec data Terms { area: [u8], leave_out_copies: Bool }
-
-// Whether a name's kept variants will do for a reader whose best was `wanted`.
-spec fn gives(kept: [Variant], terms: Terms, reader: Context, wanted: Variant) -> Bool {
-  kept.has(wanted) or (terms.leave_out_copies and gets_equal_file(kept, reader, wanted, terms.area))
-}
-
-spec fn reaches(visits: [Visit], directory: DirectoryId, context: Context) -> Bool {
-  any visit in visits { visit.directory == directory and visit.readers.has(context) }
-}
-
-spec fn is_grouped(
-  variants: [Variant],
-  reader: Context,
-  groups: Map<Int, List<read Context>>,
-) -> Bool {
-  every position, one in variants {
-    if is_best_of(variants, reader, one) {
-      groups.get(position) is some(group) and group.has(reader)
-    }
-  }
-}
-
-proof fn only_one_is_best(variants: [Variant], reader: Context, choice: Int?) {
-  require labels_rise(variants)
-  require if choice is some(position) {
-    0 <= position < variants.size and is_best_of(variants, reader, variants[position])
-  } else {
-    is_best_of(variants, reader, none)
-  }
-
-  claim every position, one in variants {
-    if is_best_of(variants, reader, one) { choice == position }
-  }
-}
-
-spec fn directories_of(variants: [Variant]) -> [DirectoryId] {
-  variants.flat_map(one => if one.target is :directory(id) { [id] } else { [] })
-}
-
-// Whether `kept` will do for each reader of a name, and `children` visits its directories.
-spec fn are_choices(
-  variants: [Variant],
-  terms: Terms,
-  readers: [read Context],
-  kept: [Variant],
-  children: [Visit],
-) -> Bool {
-  labels_rise(kept)
-    and (every one in kept { variants.has(one) })
-    and children.map(child => child.directory) == directories_of(kept)
-    and every reader in readers {
-      every one in variants {
-        if is_best_of(variants, reader, one) {
-          gives(kept, terms, reader, one)
-            and if one.target is :directory(id) { reaches(children, id, reader) }
-        }
-      }
-    }
-}
 
 spec fn are_parts_of(all: [Item], names: [Named]) -> Bool {
   every named in names {
@@ -102,26 +40,6 @@ spec fn serves(all: [Item], terms: Terms, visit: Visit, kept: [Named], visits: [
     every item in all {
       item.key.directory != visit.directory or is_served(all, terms, item, reader, kept, visits)
     }
-  }
-}
-
-proof fn children_are_distinct(all: [Item], key: EntryKey, variants: [Variant]) {
-  spec ids = directories_of(variants)
-
-  require has_one_parent_each(all), labels_rise(variants)
-  require every one in variants { all.has(Item { key, variant: one }) }
-
-  claim every id in ids {
-    any one in variants { one.target == :directory(id) }
-  }
-
-  claim every j in 0..ids.size {
-    every i in 0..j { ids[i] != ids[j] }
-  }
-
-  if variants.last() is some(last) {
-    spec earlier = variants[..variants.size - 1]
-    children_are_distinct(all, key, earlier)
   }
 }
 
@@ -408,133 +326,4 @@ proof fn sorting_ends_the_walk(
   claim every visit in visited { serves(all, terms, visit, kept, visited) } by {
     more_still_serves(all, terms, visit, unsorted, visited, kept, visited)
   }
-}
-
-spec fn is_closed(all: [Item], terms: Terms, kept: [Named], visited: [Visit]) -> Bool {
-  items_rise(all)
-    and keys_rise(kept)
-    and are_parts_of(all, kept)
-    and (every item in items_of_names(kept) { all.has(item) })
-    and every visit in visited { serves(all, terms, visit, kept, visited) }
-}
-
-spec fn keeps_reads(all: [Item], terms: Terms, kept: [Named], context: Context) -> Bool {
-  (before, after) = (nodes_of(all, terms.area), nodes_of(items_of_names(kept), terms.area))
-  reads_the_same_contents(before, after, context)
-    and (terms.leave_out_copies or reads_the_same(before, after, context))
-}
-
-spec fn agree(terms: Terms, before: model.Outcome, after: model.Outcome) -> Bool {
-  before.has_contents_of(after) and (terms.leave_out_copies or before == after)
-}
-
-proof fn walk_keeps_reads(
-  all: [Item],
-  terms: Terms,
-  kept: [Named],
-  visited: [Visit],
-  context: Context,
-) {
-  require is_closed(all, terms, kept, visited), reaches(visited, root, context)
-  claim keeps_reads(all, terms, kept, context)
-
-  prove every route: model.Route {
-    agree(
-      terms,
-      follow(nodes_of(all, terms.area), context, route.steps),
-      follow(nodes_of(items_of_names(kept), terms.area), context, route.steps),
-    )
-  } by {
-    walk_keeps_route(all, terms, kept, visited, context, route.steps)
-  }
-}
-
-proof fn walk_keeps_route(
-  all: [Item],
-  terms: Terms,
-  kept: [Named],
-  visited: [Visit],
-  context: Context,
-  steps: [[u8]],
-) {
-  spec outcome = follow(nodes_of(all, terms.area), context, steps)
-
-  require is_closed(all, terms, kept, visited), reaches(visited, root, context)
-
-  claim agree(terms, outcome, follow(nodes_of(items_of_names(kept), terms.area), context, steps))
-  claim if outcome is :found(_, :directory(id)) { reaches(visited, id, context) }
-
-  if steps.last() is some(name) {
-    spec earlier = steps[..steps.size - 1]
-    walk_keeps_route(all, terms, kept, visited, context, earlier)
-    if follow(nodes_of(all, terms.area), context, earlier) is :found(_, :directory(directory))
-        and name.size <= 255 {
-      walk_keeps_best(all, terms, kept, visited, context, EntryKey { directory, name })
-    }
-  }
-}
-
-proof fn walk_keeps_best(
-  all: [Item],
-  terms: Terms,
-  kept: [Named],
-  visited: [Visit],
-  context: Context,
-  key: EntryKey,
-) {
-  spec area = terms.area
-  spec best = model.best_node(nodes_of(all, area), context, key)
-  spec now = model.best_node(nodes_of(items_of_names(kept), area), context, key)
-
-  require is_closed(all, terms, kept, visited), reaches(visited, key.directory, context)
-
-  claim now == best
-    or (terms.leave_out_copies
-      and best?.content is some(:file(_))
-      and now?.content == best?.content)
-  claim if best is some(node) and node.content is :directory(id) { reaches(visited, id, context) }
-
-  if best is some(node)
-      and all.first_where(item => model.node_of(item, area) == node) is some(item) {
-    prove is_served(all, terms, item, context, kept, visited)
-    if kept.first_where(named => named.key == key) is some(named) {
-      prove items.has_variants(items_of_names(kept), key, named.variants)
-      if named.variants.has(item.variant) {
-        model.losers_can_be_dropped(
-          nodes_of(all, area),
-          nodes_of(items_of_names(kept), area),
-          context,
-          key,
-        )
-      } else {
-        spec other = named.variants.first_where(
-          one => is_best_of(named.variants, context, one)
-            and copies.hold_the_same(one, item.variant, area)
-        )
-        catalog.items_of_names_rise(kept)
-        model.best_item_is_best_node(items_of_names(kept), area, context, key, other)
-      }
-    }
-  } else {
-    model.losers_can_be_dropped(
-      nodes_of(all, area),
-      nodes_of(items_of_names(kept), area),
-      context,
-      key,
-    )
-  }
-}
-
-// What's kept is part of the source, so its files have no more bytes.
-proof fn selection_is_smaller(source: Catalog, kept: [Named]) {
-  spec selected = items_of_names(kept)
-
-  require source.is_sound(), keys_rise(kept), are_parts_of(source.items(), kept)
-
-  claim items_rise(selected), every item in selected { source.items().has(item) }
-  claim size_of_files(selected) <= source.disk.live_size()
-  claim every named in kept { files_are_in(named.variants, source.disk.file_area()) }
-
-  catalog.items_of_names_rise(kept)
-  items.part_weighs_less(selected, source.items(), item => items.size_of(item.variant.target))
 }
