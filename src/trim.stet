@@ -9,7 +9,7 @@ import ./copies { Groups, gets_equal_file, positions_without_copies, variants_at
 import ./disk { Disk, block_size }
 import ./items { Item, is_best, is_best_of, items_rise, size_of_files, tagged }
 import ./model {
-  follow, has_allowed_names, has_one_parent_each, keeps_nothing_else, leads_into, nodes_of,
+  Node, follow, has_allowed_names, has_one_parent_each, keeps_nothing_else, leads_into, nodes_of,
   reads_the_same, reads_the_same_contents,
 }
 import ./ranking
@@ -74,46 +74,39 @@ fn selected_names(source: Catalog, fleet: [Context], leave_out_copies: Bool) -> 
   var everyone = List<read Context>()
   for context in fleet { everyone.push(context) }
   start = Visit { directory: root, readers: everyone }
-  spec var visited: [Visit] = [start]
-  spec var finished: [EntryKey] = []
-  var kept = List<Named>(), pending = started(source, [start])
-  proof walk_starts_with_fleet(all, terms, fleet, pending)
+  spec first = start
+  var kept = List<Named>(), pending = with_their_names(source, [start])
+  spec var walk = Walk { all, terms, fleet, kept, pending, visited: [first], finished: [] }
+  proof walk_starts(walk, first)
   while pending.pop() is some(current) {
-    invariant is_walk(all, terms, kept, visited, finished, pending)
-    invariant is_for_fleet(all, terms, fleet, kept, pending)
-    invariant every context in fleet { reaches(visited, root, context) }
+    invariant walk.is_for(all, terms, fleet), walk.kept == kept, walk.pending == pending
 
     named = current.names.get(current.done) else {
-      proof visit_ends(all, terms, kept, visited, finished, pending, current)
+      proof visit_ends(walk, pending, current)
+      spec walk = Walk { ..walk, pending }
       continue
     }
 
     (variants, visits) =
       select_variants(named, current.visit.readers, source.disk, leave_out_copies)
     spec entered = visits
-    children = started(source, visits)
+    children = with_their_names(source, visits)
     spec step = Step { below: pending, current, variants, visits: entered, children }
-    spec earlier = kept
     if not variants.is_empty() { kept.push(Named { key: named.key, variants }) }
-    go_on(edit pending, current, children)
-    proof walk_goes_on(all, terms, earlier, visited, finished, step, pending)
-    proof walk_stays_with_fleet(all, terms, fleet, earlier, step, pending)
-    spec visited = visited + step.visits
-    spec finished = finished + [step.key()]
+    advance_and_stack(edit pending, current, children)
+    proof walk_goes_on(walk, step, pending)
+    spec walk = walk.after(step, pending)
   }
 
-  spec unsorted = kept
+  // Each directory is visited once and its names are taken in order. The sort is stable, so sorting
+  // by directory alone puts them in order of key.
   kept.sort_by_int(named => Int(named.key.directory))
-  proof sorting_ends_the_walk(all, terms, unsorted, kept, visited, finished)
-  proof walk_keeps_nothing_else(all, terms, fleet, unsorted, kept)
-  prove every context in fleet { keeps_reads(all, terms, kept, context) } by {
-    walk_keeps_reads(all, terms, kept, visited, context)
-  }
-
+  proof walk_ends(walk, kept)
   kept
 }
 
-fn started(source: Catalog, take visits: List<Visit>) -> List<Progress> {
+// Reads the names in each visit's directory, none of which is done yet.
+fn with_their_names(source: Catalog, take visits: List<Visit>) -> List<Progress> {
   from source, visits
   proved require source.is_valid()
   claim are_started(source.items(), visits, result)
@@ -126,8 +119,12 @@ fn started(source: Catalog, take visits: List<Visit>) -> List<Progress> {
   all
 }
 
-// Puts a visit back on the stack after one of its names, along with that name's directories.
-fn go_on(edit pending: List<Progress>, take current: Progress, take children: List<Progress>) {
+// Moves a visit past one name, and puts it back on the stack along with that name's directories.
+fn advance_and_stack(
+  edit pending: List<Progress>,
+  take current: Progress,
+  take children: List<Progress>,
+) {
   from current, children
   proved require current.done < current.names.size
   claim is_restacked(old pending, current.advanced(), children, pending)

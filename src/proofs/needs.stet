@@ -3,38 +3,23 @@
 
 part of trim
 
-spec fn is_for_fleet(
-  all: [Item],
-  terms: Terms,
-  fleet: [Context],
-  kept: [Named],
-  pending: [Progress],
-) -> Bool {
+spec fn Walk.stays_with_fleet(self) -> Bool {
   opaque
 
-  nodes = nodes_of(all, terms.area)
-  (every named in kept {
+  (every named in @kept {
     every one in named.variants {
-      any item in all {
+      any item in @all {
         item.key == named.key
-          and stands_for(one, item.variant, named.variants, terms)
-          and model.is_opened(nodes, fleet, model.node_of(item, terms.area))
+          and stands_for(one, item.variant, named.variants, @terms)
+          and model.is_opened(@nodes(), @fleet, model.node_of(item, @terms.area))
       }
     }
   })
-    and every one in pending {
+    and every one in @pending {
       every reader in one.visit.readers {
-        fleet.has(reader) and leads_into(nodes, reader, one.visit.directory)
+        @fleet.has(reader) and leads_into(@nodes(), reader, one.visit.directory)
       }
     }
-}
-
-proof fn walk_starts_with_fleet(all: [Item], terms: Terms, fleet: [Context], pending: [Progress]) {
-  require every one in pending {
-    one.visit.directory == root and every reader in one.visit.readers { fleet.has(reader) }
-  }
-
-  claim is_for_fleet(all, terms, fleet, [], pending)
 }
 
 // A reader opens their best item, and goes on into it if it's a directory.
@@ -62,35 +47,25 @@ proof fn best_is_opened(all: [Item], area: [u8], item: Item, reader: Context) {
   }
 }
 
-proof fn walk_stays_with_fleet(
-  all: [Item],
-  terms: Terms,
-  fleet: [Context],
-  kept: [Named],
-  step: Step,
-  after: [Progress],
-) {
-  spec nodes = nodes_of(all, terms.area)
+proof fn walk_stays_with_fleet(walk: Walk, step: Step, pending: [Progress]) {
+  spec (all, fleet, nodes) = (walk.all, walk.fleet, walk.nodes())
   spec visit = step.current.visit
   spec named = step.current.names[step.current.done]
 
-  require items_rise(all), has_allowed_names(nodes), step.leads_to(all, terms, after)
-  require catalog.are_names_in(all, visit.directory, step.current.names)
-  require is_for_fleet(all, terms, fleet, kept, step.below + [step.current])
-  require are_for_readers(named.variants, terms, visit.readers, step.variants),
-    are_led_by(named.variants, visit.readers, step.visits)
+  require items_rise(all), has_allowed_names(nodes), walk.takes(step, pending)
+  require catalog.are_names_in(all, visit.directory, step.current.names), walk.stays_with_fleet()
 
-  claim is_for_fleet(all, terms, fleet, step.added_to(kept), after)
+  claim walk.after(step, pending).stays_with_fleet()
 
   prove every reader in visit.readers {
     every item in all {
       if item.key.directory == visit.directory and is_best(all, item.key, reader, item.variant) {
-        model.is_opened(nodes, fleet, model.node_of(item, terms.area))
+        model.is_opened(nodes, fleet, model.node_of(item, walk.terms.area))
           and if item.variant.target is :directory(id) { leads_into(nodes, reader, id) }
       }
     }
   } by {
-    best_is_opened(all, terms.area, item, reader)
+    best_is_opened(all, walk.terms.area, item, reader)
   }
 
   prove every wanted in named.variants {
@@ -109,21 +84,16 @@ proof fn walk_stays_with_fleet(
   }
 }
 
-proof fn walk_keeps_nothing_else(
-  all: [Item],
-  terms: Terms,
-  fleet: [Context],
-  unsorted: [Named],
-  kept: [Named],
-) {
-  require items_rise(all),
-    is_for_fleet(all, terms, fleet, unsorted, []),
-    is_permutation(kept, unsorted)
+proof fn walk_keeps_nothing_else(walk: Walk, kept: [Named]) {
+  spec (all, terms) = (walk.all, walk.terms)
+
+  require items_rise(all), walk.stays_with_fleet(), is_permutation(kept, walk.kept)
   require keys_rise(kept), are_parts_of(all, kept)
+
   claim keeps_nothing_else(
-    nodes_of(all, terms.area),
+    walk.nodes(),
     nodes_of(items_of_names(kept), terms.area),
-    fleet,
+    walk.fleet,
     terms.leave_out_copies,
   )
 
