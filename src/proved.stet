@@ -1,5 +1,8 @@
 // Laws that compare calls of the package, or that follow from its ranking. This file is only here
-// for its proofs.
+// for its proofs. Its sections are the ranking, opening and listing, screens, regions, changing and
+// trimming, and the lemmas that they use are in src/proofs/laws.stet.
+
+part proofs/laws
 
 import /variantfs { Context, Label, Pixels, Volume }
 import ./block { EntryKey }
@@ -9,6 +12,77 @@ import ./model { Content, Node, Outcome, best_node, content_at, follow, has_no_t
 import ./path { steps_of }
 import ./ranking { accepts, beats, suits }
 import ./variant { DirectoryId, root }
+
+// ## The ranking
+// A law about `best_node` covers `open`, `read` and `list`, which are proved to take it at each
+// step.
+
+// No script or larger picture costs a caller their first language.
+pub proof fn first_language_is_never_passed_over(nodes: [Node], context: Context, offered: Node) {
+  require nodes.has(offered),
+    offered.label.language != 0,
+    suits(offered.label, context.preferences[0])
+
+  claim best_node(nodes, context, offered.key) is some(chosen)
+    and chosen.label.language == offered.label.language
+}
+
+// No variant is hidden by the others: a caller whose first preference is its label gets it.
+pub proof fn first_preference_wins(nodes: [Node], context: Context, offered: Node) {
+  require nodes.has(offered), offered.label == context.preferences[0]
+
+  claim best_node(nodes, context, offered.key) is some(chosen) and chosen.label == offered.label
+}
+
+pub proof fn neutral_variant_serves_everyone(nodes: [Node], context: Context, offered: Node) {
+  require nodes.has(offered), offered.label == Label.neutral()
+
+  claim best_node(nodes, context, offered.key) is not none
+}
+
+// ## Opening and listing
+
+// Nobody is shown a language or a script that they didn't ask for, or a picture that's too large.
+pub proof fn nothing_unwanted_opens(volume: Volume, context: Context, path: Str) {
+  claim if volume.open(context, path) returns opened {
+    label = opened.label
+    (label.language == 0 or any wish in context.preferences { wish.language == label.language })
+      and (label.script == 0 or any wish in context.preferences { wish.script == label.script })
+      and any wish in context.preferences {
+        label.width <= wish.width and label.height <= wish.height
+      }
+  }
+}
+
+// `child` is the path of `name` in the directory at `parent`.
+pub proof fn a_listing_shows_exactly_what_opens(
+  volume: Volume,
+  context: Context,
+  parent: Str,
+  name: Text,
+  child: Str,
+) {
+  require steps_of(child) == steps_of(parent) + [name.bytes]
+
+  claim if volume.list(context, parent) returns lines
+      and volume.open(context, child) returns opened {
+    any line in lines {
+      line.name == name
+        and line.label == opened.label
+        and line.kind == opened.kind
+        and line.size == opened.contents.size
+    }
+  }
+
+  claim if volume.list(context, parent) returns lines and volume.open(context, child) fails {
+    every line in lines { line.name != name }
+  }
+
+  // Nothing opens in what can't be listed.
+  claim if volume.list(context, parent) fails { volume.outcome(context, child) is :refused(_) }
+
+  prove steps_of(child)[..steps_of(parent).size] == steps_of(parent)
+}
 
 // A directory's id depends on when it was added, and no call shows it. So two volumes have the same
 // variants if they differ only by a numbering, which gives the second one's id for each of the
@@ -60,247 +134,7 @@ pub proof fn same_variants_open_the_same(
   order_is_ignored(first.nodes(), second.nodes(), ids, context, steps_of(path))
 }
 
-proof fn order_is_ignored(
-  first: [Node],
-  second: [Node],
-  ids: Numbering,
-  context: Context,
-  steps: [[u8]],
-) {
-  require has_no_ties(second), have_same_variants(first, second, ids)
-  claim new_outcome(follow(first, context, steps), ids) == follow(second, context, steps)
-
-  if steps.last() is some(name) {
-    spec earlier = steps[..steps.size - 1]
-    order_is_ignored(first, second, ids, context, earlier)
-    if follow(first, context, earlier) is :found(_, :directory(directory)) and name.size <= 255 {
-      spec key = EntryKey { directory, name }
-      spec best = best_node(first, context, key).map(node => new_node(node, ids))
-      model.best_is_unique(second, context, new_key(key, ids), best)
-    }
-  }
-}
-
-// `child` is the path of `name` in the directory at `parent`.
-pub proof fn a_listing_shows_exactly_what_opens(
-  volume: Volume,
-  context: Context,
-  parent: Str,
-  name: Text,
-  child: Str,
-) {
-  require steps_of(child) == steps_of(parent) + [name.bytes]
-
-  claim if volume.list(context, parent) returns lines
-      and volume.open(context, child) returns opened {
-    any line in lines {
-      line.name == name
-        and line.label == opened.label
-        and line.kind == opened.kind
-        and line.size == opened.contents.size
-    }
-  }
-
-  claim if volume.list(context, parent) returns lines and volume.open(context, child) fails {
-    every line in lines { line.name != name }
-  }
-
-  // Nothing opens in what can't be listed.
-  claim if volume.list(context, parent) fails { volume.outcome(context, child) is :refused(_) }
-
-  prove steps_of(child)[..steps_of(parent).size] == steps_of(parent)
-}
-
-pub proof fn trimming_keeps_what_is_read(
-  volume: Volume,
-  fleet: [Context],
-  context: Context,
-  path: Str,
-) {
-  require fleet.has(context)
-
-  claim if volume.trimmed(fleet) returns trimmed {
-    trimmed.outcome(context, path) == volume.outcome(context, path)
-  }
-
-  claim if volume.trimmed(fleet) returns trimmed
-      and volume.read(context, path) returns before
-      and trimmed.read(context, path) returns after {
-    after == before
-  }
-}
-
-// Only a file's label can change. A path that was refused is refused for the same reason.
-pub proof fn leaving_out_copies_keeps_what_is_read(
-  volume: Volume,
-  fleet: [Context],
-  context: Context,
-  path: Str,
-) {
-  require fleet.has(context)
-
-  claim if volume.trimmed(fleet, leave_out_copies: true) returns trimmed {
-    volume.outcome(context, path).has_contents_of(trimmed.outcome(context, path))
-  }
-
-  claim if volume.trimmed(fleet, leave_out_copies: true) returns trimmed
-      and volume.read(context, path) returns before
-      and trimmed.read(context, path) returns after {
-    after == before
-  }
-}
-
-pub proof fn leaving_out_copies_never_keeps_more(volume: Volume, fleet: [Context]) {
-  claim if volume.trimmed(fleet) returns plain
-      and volume.trimmed(fleet, leave_out_copies: true) returns trimmed {
-    trimmed.nodes().size <= plain.nodes().size
-      and model.size_of_contents(trimmed.nodes()) <= model.size_of_contents(plain.nodes())
-  }
-
-  if volume.trimmed(fleet) returns plain
-      and volume.trimmed(fleet, leave_out_copies: true) returns trimmed {
-    prove every node in volume.nodes() {
-      if model.is_opened(volume.nodes(), fleet, node) { plain.nodes().has(node) }
-    } by {
-      opened_variant_is_kept(volume.nodes(), plain.nodes(), fleet, node)
-    }
-
-    variantfs.no_variant_comes_twice(trimmed)
-    originals_take_no_more(trimmed.nodes(), plain.nodes())
-  }
-}
-
-proof fn opened_variant_is_kept(nodes: [Node], kept: [Node], fleet: [Context], node: Node) {
-  require model.is_opened(nodes, fleet, node),
-    every context in fleet { model.reads_the_same(nodes, kept, context) }
-  claim kept.has(node)
-
-  prove every context in fleet {
-    every route: model.Route {
-      if follow(nodes, context, route.steps) is :found(_, :directory(id))
-          and id == node.key.directory {
-        model.opened_in(kept, context, id, node.key.name)
-          == model.opened_in(nodes, context, id, node.key.name)
-      }
-    }
-  } by {
-    spec longer = route.steps + [node.key.name]
-    model.same_for_steps(nodes, kept, context, longer)
-  }
-}
-
-// Each variant that's kept can be paired with a different one of `plain` that's just as large.
-proof fn originals_take_no_more(kept: [Node], plain: [Node]) {
-  require model.are_distinct(kept),
-    every node in kept {
-      plain.has(node) or any other in plain { other.is_copy_of(node) and not kept.has(other) }
-    }
-
-  claim kept.size <= plain.size, model.size_of_contents(kept) <= model.size_of_contents(plain)
-  decreases kept.size
-
-  if kept.last() is some(last)
-      and plain.find_where(
-        other => other == last or (other.is_copy_of(last) and not kept.has(other))
-      ) is some(at) {
-    spec rest = plain[..at] + plain[at + 1..]
-    originals_take_no_more(kept[..kept.size - 1], rest)
-  }
-}
-
-// What's at an exact path of a trimmed volume is at that path in the original, with those contents.
-pub proof fn trimming_moves_nothing(
-  volume: Volume,
-  fleet: [Context],
-  leave_out_copies: Bool,
-  path: Str,
-) {
-  claim if volume.trimmed(fleet, leave_out_copies) returns trimmed
-      and place_at(trimmed.nodes(), steps_of(path)) is some(place)
-      and content_at(trimmed.nodes(), place) is some(content) {
-    place_at(volume.nodes(), steps_of(path)) == place
-      and content_at(volume.nodes(), place) == content
-  }
-
-  variantfs.no_volume_has_a_tie(volume)
-  if volume.trimmed(fleet, leave_out_copies) returns trimmed {
-    part_has_same_places(volume.nodes(), trimmed.nodes(), steps_of(path))
-  }
-}
-
-proof fn part_has_same_places(nodes: [Node], kept: [Node], steps: [[u8]]) {
-  require has_no_ties(nodes), every node in kept { nodes.has(node) }
-  claim if place_at(kept, steps) is some(place) {
-    place_at(nodes, steps) == place
-      and (content_at(kept, place) is none or content_at(nodes, place) == content_at(kept, place))
-  }
-
-  if steps.size > 1 { part_has_same_places(nodes, kept, steps[..steps.size - 1]) }
-}
-
-// A removal can be undone straight away, however little room is free. Compacting is the one step of
-// an add that goes through the whole volume, and an undo only needs it after a mount.
-pub fn removed_file_can_be_put_back(
-  take volume: Volume,
-  path: Str,
-  contents: [u8],
-  is_remounted: Bool,
-) {
-  proved require place_at(volume.nodes(), steps_of(path)) is some(place)
-    and content_at(volume.nodes(), place) is some(:file(bytes))
-    and contents.size <= bytes.size
-  claim succeeds
-  claim if not is_remounted { Catalog.compact never called }
-
-  volume.remove(path)
-  if is_remounted {
-    proof variantfs.mounting_gives_back_what_was_saved(volume)
-    volume = Volume.mount(volume.to_image()) catch _ { return }
-  }
-
-  volume.add_file(path, contents)
-}
-
-// `add_directory` only gives that reason once the highest id has been used.
-pub fn removed_directory_can_be_put_back(take volume: Volume, path: Str, is_remounted: Bool) {
-  claim if fails problem { problem.reason == :out_of_ids }
-  claim if not is_remounted
-      and place_at(volume.nodes(), steps_of(path)) is some(place)
-      and content_at(volume.nodes(), place) is some(:directory(_)) {
-    Catalog.compact never called
-  }
-
-  volume.remove(path) catch _ { return }
-  if is_remounted {
-    proof variantfs.mounting_gives_back_what_was_saved(volume)
-    volume = Volume.mount(volume.to_image()) catch _ { return }
-  }
-
-  volume.add_directory(path)
-}
-
-// This takes a plain number and makes the call, so it covers a panic in the caller's own code too.
-pub fn too_small_a_size_is_refused(edit volume: Volume, size: Int) {
-  spec needed = (old volume).capacity() - (old volume).free_bytes()
-  proved require size < volume.capacity() - volume.free_bytes()
-  claim never panics
-  claim fails problem and problem.needed == needed
-  claim identical(volume, old volume)
-
-  volume.resize(size)
-}
-
-// Nobody is shown a language or a script that they didn't ask for, or a picture that's too large.
-pub proof fn nothing_unwanted_opens(volume: Volume, context: Context, path: Str) {
-  claim if volume.open(context, path) returns opened {
-    label = opened.label
-    (label.language == 0 or any wish in context.preferences { wish.language == label.language })
-      and (label.script == 0 or any wish in context.preferences { wish.script == label.script })
-      and any wish in context.preferences {
-        label.width <= wish.width and label.height <= wish.height
-      }
-  }
-}
+// ## Screens
 
 // Once a caller has stated their screen, nothing that they open or list is wider or taller than it.
 pub proof fn nothing_is_too_large_for_the_screen(
@@ -344,11 +178,7 @@ pub proof fn a_region_keeps_to_the_screen(
   }
 }
 
-proof fn only_what_fits_is_listed(volume: Volume, context: Context, path: Str) {
-  claim if volume.list(context, path) returns lines {
-    every line in lines { accepts(context, line.label) }
-  }
-}
+// ## Regions
 
 spec fn is_for_own_region(context: Context, label: Label) -> Bool {
   label.region == 0 or any wish in context.preferences { wish.region == label.region }
@@ -366,31 +196,6 @@ pub proof fn no_other_region_is_reached(volume: Volume, context: Context, path: 
   claim if follow(volume.nodes(), context, steps_of(path)[..depth]) is :found(label, _) {
     is_for_own_region(context, label)
   }
-}
-
-// The rest are about `best_node`, which `open`, `read` and `list` are proved to take at each step.
-
-// No script or larger picture costs a caller their first language.
-pub proof fn first_language_is_never_passed_over(nodes: [Node], context: Context, offered: Node) {
-  require nodes.has(offered),
-    offered.label.language != 0,
-    suits(offered.label, context.preferences[0])
-
-  claim best_node(nodes, context, offered.key) is some(chosen)
-    and chosen.label.language == offered.label.language
-}
-
-// No variant is hidden by the others: a caller whose first preference is its label gets it.
-pub proof fn first_preference_wins(nodes: [Node], context: Context, offered: Node) {
-  require nodes.has(offered), offered.label == context.preferences[0]
-
-  claim best_node(nodes, context, offered.key) is some(chosen) and chosen.label == offered.label
-}
-
-pub proof fn neutral_variant_serves_everyone(nodes: [Node], context: Context, offered: Node) {
-  require nodes.has(offered), offered.label == Label.neutral()
-
-  claim best_node(nodes, context, offered.key) is not none
 }
 
 spec fn leaves_out_regions(context: Context, plain: Context) -> Bool {
@@ -420,18 +225,6 @@ pub proof fn regions_only_matter_to_names_that_have_them(
   }
 }
 
-spec fn comes_as_before(context: Context, plain: Context, label: Label) -> Bool {
-  accepts(context, label) == earlier_ranking.accepts(plain, label)
-    and ranking.first_run(context, label) == earlier_ranking.first_suited(plain, label)
-    and ranking.turn(context, label) == earlier_ranking.turn(plain, label)
-}
-
-// A variant with no region fits all of a run or none of it, so it first fits where a run starts.
-proof fn regions_move_nothing_else(context: Context, plain: Context, label: Label) {
-  require leaves_out_regions(context, plain), label.region == 0
-  claim comes_as_before(context, plain, label)
-}
-
 // Stating a region hides none of a directory's names from a caller.
 pub proof fn a_region_takes_nothing_away(
   nodes: [Node],
@@ -442,5 +235,126 @@ pub proof fn a_region_takes_nothing_away(
   claim if context.in_region(region) returns terminal
       and best_node(nodes, context, key) is not none {
     best_node(nodes, terminal, key) is not none
+  }
+}
+
+// ## Changing
+// A claim can't make a call that edits a volume, so these three laws are ordinary functions that
+// make the calls themselves. Nothing runs them.
+
+// A removal can be undone straight away, however little room is free. Compacting is the one step of
+// an add that goes through the whole volume, and an undo only needs it after a mount.
+pub fn removed_file_can_be_put_back(
+  take volume: Volume,
+  path: Str,
+  contents: [u8],
+  is_remounted: Bool,
+) {
+  proved require place_at(volume.nodes(), steps_of(path)) is some(place)
+    and content_at(volume.nodes(), place) is some(:file(bytes))
+    and contents.size <= bytes.size
+  claim succeeds
+  claim if not is_remounted { Catalog.compact never called }
+
+  volume.remove(path)
+  if is_remounted {
+    proof variantfs.mounting_gives_back_what_was_saved(volume)
+    volume = Volume.mount(volume.to_image()) catch _ { return }
+  }
+
+  volume.add_file(path, contents)
+}
+
+// The same goes for a directory, unless the highest id has been used.
+pub fn removed_directory_can_be_put_back(take volume: Volume, path: Str, is_remounted: Bool) {
+  claim if fails problem { problem.reason == :out_of_ids }
+  claim if not is_remounted
+      and place_at(volume.nodes(), steps_of(path)) is some(place)
+      and content_at(volume.nodes(), place) is some(:directory(_)) {
+    Catalog.compact never called
+  }
+
+  volume.remove(path) catch _ { return }
+  if is_remounted {
+    proof variantfs.mounting_gives_back_what_was_saved(volume)
+    volume = Volume.mount(volume.to_image()) catch _ { return }
+  }
+
+  volume.add_directory(path)
+}
+
+// This takes a plain number, so it covers a panic in the caller's own code too.
+pub fn too_small_a_size_is_refused(edit volume: Volume, size: Int) {
+  spec needed = (old volume).capacity() - (old volume).free_bytes()
+  proved require size < volume.capacity() - volume.free_bytes()
+  claim never panics
+  claim fails problem and problem.needed == needed
+  claim identical(volume, old volume)
+
+  volume.resize(size)
+}
+
+// ## Trimming
+
+// Leaving out copies can change a file's label, and nothing else. A path that was refused is
+// refused for the same reason.
+pub proof fn trimming_keeps_what_is_read(
+  volume: Volume,
+  fleet: [Context],
+  leave_out_copies: Bool,
+  context: Context,
+  path: Str,
+) {
+  require fleet.has(context)
+
+  claim if volume.trimmed(fleet, leave_out_copies) returns trimmed {
+    (before, after) = (volume.outcome(context, path), trimmed.outcome(context, path))
+    before.has_contents_of(after) and (leave_out_copies or after == before)
+  }
+
+  claim if volume.trimmed(fleet, leave_out_copies) returns trimmed
+      and volume.read(context, path) returns before
+      and trimmed.read(context, path) returns after {
+    after == before
+  }
+}
+
+// What's at an exact path of a trimmed volume is at that path in the original, with those contents.
+pub proof fn trimming_moves_nothing(
+  volume: Volume,
+  fleet: [Context],
+  leave_out_copies: Bool,
+  path: Str,
+) {
+  claim if volume.trimmed(fleet, leave_out_copies) returns trimmed
+      and place_at(trimmed.nodes(), steps_of(path)) is some(place)
+      and content_at(trimmed.nodes(), place) is some(content) {
+    place_at(volume.nodes(), steps_of(path)) == place
+      and content_at(volume.nodes(), place) == content
+  }
+
+  variantfs.no_volume_has_a_tie(volume)
+  if volume.trimmed(fleet, leave_out_copies) returns trimmed {
+    part_has_same_places(volume.nodes(), trimmed.nodes(), steps_of(path))
+  }
+}
+
+pub proof fn leaving_out_copies_never_keeps_more(volume: Volume, fleet: [Context]) {
+  claim if volume.trimmed(fleet) returns plain
+      and volume.trimmed(fleet, leave_out_copies: true) returns trimmed {
+    trimmed.nodes().size <= plain.nodes().size
+      and model.size_of_contents(trimmed.nodes()) <= model.size_of_contents(plain.nodes())
+  }
+
+  if volume.trimmed(fleet) returns plain
+      and volume.trimmed(fleet, leave_out_copies: true) returns trimmed {
+    prove every node in volume.nodes() {
+      if model.is_opened(volume.nodes(), fleet, node) { plain.nodes().has(node) }
+    } by {
+      opened_variant_is_kept(volume.nodes(), plain.nodes(), fleet, node)
+    }
+
+    variantfs.no_variant_comes_twice(trimmed)
+    originals_take_no_more(trimmed.nodes(), plain.nodes())
   }
 }

@@ -49,11 +49,6 @@ pub proof fn contents_take_the_files_size(items: [Item], area: [u8]) {
   if items.size > 0 { contents_take_the_files_size(items[..items.size - 1], area) }
 }
 
-pub proof fn nodes_have_no_ties(items: [Item], area: [u8]) {
-  require items_rise(items)
-  claim has_no_ties(nodes_of(items, area))
-}
-
 // Without ties, only one choice is the best.
 pub proof fn best_is_unique(nodes: [Node], context: Context, key: EntryKey, choice: Node?) {
   require has_no_ties(nodes), is_best_node(nodes, context, key, choice)

@@ -380,8 +380,3 @@ pub proof fn last_block_has_room(
     prove total_cost(rest) == last_cost(pieces)
   }
 }
-
-pub proof fn first_name_fits(pieces: [Entry], key: EntryKey) {
-  require are_pieces(pieces, key), records_for(pieces, key).size <= record_size
-  claim blocks_needed(pieces) <= if records_for(pieces, key).size == 0 { 0 } else { 1 }
-}
