@@ -1,32 +1,54 @@
 # variantfs
 
-A file system on a simulated volume, in which one name holds variants for different languages, scripts, regions and screens. Each caller's preferences decide which one opens.
+A payment service ships prompts and pictures to many kinds of terminal, in many languages. This package lets it keep them all in one file system, called a **volume**, and lets every terminal ask for them by the same paths. One name holds **variants** for different languages, scripts, regions and screens, and the reader's preferences decide which one opens. A volume is simulated in memory, and the package does no input or output itself.
 
-Add the package with `stet add DIR local/variantfs`, where DIR is this folder.
+## Build, trim, ship and read
+
+Add the package with `stet add DIR local/variantfs`, where DIR is this folder. Its main job has four steps.
+
+1. **Build** one volume with every variant. A variant's label follows a `;` in its path.
+2. **Trim** it for a fleet. A **context** is one reader's preferences, such as a cardholder's languages on a terminal's screen, and a **fleet** is the list of all the contexts that a group of terminals will use. The trimmed volume has only the variants that those contexts get.
+3. **Ship** its **image**, which is the whole volume as a list of bytes. You can send that in any way that you like.
+4. **Read** from it on the terminal, after mounting the image.
 
 ```stet
 import local/variantfs { Context, Volume }
 
 fn main() {
-  var volume = Volume.new(1 << 20)
-  volume.add_directory("prompts")
-  volume.add_file("prompts/pin", "Enter PIN")
-  volume.add_file("prompts/pin;fr", "Code ?")
-  volume.add_file("prompts/pin;fr@320x240", "Saisissez votre code")
+  // Build a volume of 1 MiB.
+  var master = Volume.new(1 << 20)
+  master.add_directory("prompts")
+  master.add_file("prompts/pin", "Enter PIN")
+  master.add_file("prompts/pin;de", "PIN eingeben")
+  master.add_file("prompts/pin;fr", "Code ?")
+  master.add_file("prompts/pin;fr@320x240", "Saisissez votre code")
 
-  terminal = Context.parse("br, fr").on_screen(128, 64)
-  Console.print(volume.read(terminal, "prompts/pin").utf8_lossy())  // Code ?
+  // Trim it for small terminals that serve French and English.
+  french = Context.parse("fr, en").on_screen(128, 64)
+  english = Context.parse("en").on_screen(128, 64)
+  trimmed = master.trimmed([french, english])
+  Console.print("{trimmed.list_variants("prompts").size} variants")  // 2 variants
 
-  shipped = Volume.mount(volume.trimmed([terminal]).to_image())
-  Console.print("{shipped.list_variants("prompts").size}")  // 1
+  // Ship these bytes.
+  image = trimmed.to_image()
+  Console.print("{image.size} bytes")  // 8207 bytes
+
+  // On the terminal, mount them and read by a plain path.
+  volume = Volume.mount(image)
+  Console.print(volume.read(french, "prompts/pin").utf8_lossy())   // Code ?
+  Console.print(volume.read(english, "prompts/pin").utf8_lossy())  // Enter PIN
 }
 ```
 
+Each context of the fleet reads just what it did before the trim, but **a context outside the fleet is promised nothing.** Here a German cardholder would now get `Enter PIN`. A trimmed volume has no free space, so resize it before you add to it. Mounting refuses a damaged image, but can't tell who made it, so sign an image that crosses an untrusted network.
+
 demo/main.stet is a longer example. Build it with `stet build demo/main.stet -o tmp/demo`.
+
+The sections below say which variant opens, how regions work, what each call does and costs, [what's proved](#whats-proved) and [what's only tested](#whats-only-tested).
 
 ## Which variant opens
 
-A **label** is `LANGUAGE[-SCRIPT][-REGION][@WIDTHxHEIGHT]`, as in `fr`, `pt-BR`, `sr-Latn@320x240` or `*@128x64`, where `*` stands for no language. A **context** is a list of labels: the caller's preferences, with the most wanted first. `on_screen(width, height)` states the real screen. A preference with no screen gets that one, and one with a screen gets the lesser of the two widths and the lesser of the two heights. Their regions stay as they are.
+A **label** is `LANGUAGE[-SCRIPT][-REGION][@WIDTHxHEIGHT]`, as in `fr`, `pt-BR`, `sr-Latn@320x240` or `*@128x64`, where `*` stands for no language. A context is a list of labels, which are the caller's preferences with the most wanted first. `on_screen(width, height)` states the real screen. A preference with no screen gets that one, and one with a screen gets the lesser of the two widths and the lesser of the two heights. Their regions stay as they are.
 
 A variant fits a preference that has the variant's language, script and region, and a screen at least as wide and as tall. A part that the variant leaves out always fits, so the variant `*` serves everyone. A part that the *preference* leaves out offers nothing: `sr` gets none of `sr-Latn`, `sr-RS` and `sr@128x64`.
 
@@ -49,7 +71,7 @@ A **region** is two ASCII letters in either case, or three ASCII digits, as in `
 
 To fall back from one region to another, list them side by side. `es-MX, es-419, es` is one run, so it gets `es-419` rather than `es`. `es-MX, en, es-419` is three, and gets `es`. Runs are taken at the lookup, so `on_screen` can join two by making their screens equal.
 
-A card gives the cardholder's languages, but the terminal knows the country. `in_region(text)` puts a copy with that region just before each preference that doesn't have it already, and drops or reorders nothing. It fails with `BadLabel` if the text isn't a region.
+A card gives the cardholder's languages, but the terminal knows its own region. Just before each preference that doesn't have that region already, `in_region(text)` puts the same preference with it. It drops and reorders nothing. It fails with `BadLabel` if the text isn't a region.
 
 ```stet
 import local/variantfs { Context, Volume }
@@ -96,8 +118,8 @@ Readers use a plain path, such as `help/card`. Writers use an **exact path**, su
 | `add_file(exact, contents)`, `add_directory(exact)` | Adds a variant |
 | `replace_file(exact, contents)`, `remove(exact)` | Changes or removes one variant |
 | `list_variants(exact)` | Lists every variant in a directory. A name's are in order of language, script, region and screen, with no region first and digits before letters |
-| `trimmed(contexts)` | Returns a copy with just what those contexts get, and no free space |
-| `trimmed(contexts, leave_out_copies: true)` | The same, with originals in place of their regional copies |
+| `trimmed(fleet)` | Returns a new volume with just what those contexts get, and no free space |
+| `trimmed(fleet, leave_out_copies: true)` | The same, with originals in place of their regional copies |
 | `resize(capacity)`, `capacity()`, `free_bytes()` | Changes or reports the volume's size. Any size below what's in use fails with a `TooSmall` that has the size `needed` |
 | `to_image()`, `Volume.mount(bytes)` | Turns a volume into bytes, and back |
 
@@ -105,26 +127,48 @@ If the last change was a removal, that variant can be added back, as the same ki
 
 A call on a path fails with an `Error`, whose `reason` is a case such as `:missing`, `:tie` or `:full` (src/error.stet).
 
-## Layout and speed
+## Speed and memory
 
-A name's variants are 20-byte records right after it, with or without regions, in a 4,096-byte directory block. Each block's first name is kept in memory, so a path step reads one block however large the directory is. A block holds about 200 variants of a name (at least 191). A name with more takes another read for each further block.
-
-These times are from bench/main.stet, for paths of two steps and a fleet of one context:
+These times are from bench/main.stet, for paths of two steps and a fleet of one context.
 
 | Volume | `open` | `add_file` | `trimmed` | Save and mount |
 |-|-|-|-|-|
 | 2,000 names in 40 languages for 4 screens | 0.6 µs, or 0.2 µs once trimmed | 1.6 µs | 4 ms | 125 ms |
 | 1,000,000 names in one directory | 1.2 µs | 2.9 µs | 390 ms | 330 ms |
 
-A write that needs the space that earlier files left compacts the whole volume, which takes 100 to 300 ms at these sizes. So leave spare room in a volume that changes often. Replacing a file with contents no larger never compacts, and nor does adding back the variant that was just removed. Only the last removal is remembered, so on a full volume, add each file back before removing the next.
+### Reading
 
-A lookup may compare each of a name's variants with each preference, which takes 6 ms for all 1,676 regions and a run of them all. Trimming takes time for each context, so give a fleet one for each kind of terminal. Leaving out copies takes about as long: 1.5 s for a 4 GiB volume of a million copies. It doesn't compare files again for each context, so large files and a large fleet don't multiply. A name takes further passes where its copies have to stay, and a chain of 1,675 that each stay because of the one before takes 25 s. An add rewrites all of its name's variants, and a new block shifts the list of first names, so adds slow down in extreme volumes: 20,000 variants of one name take about a second to add, and a million names of 255 bytes up to 20 seconds.
+A name's variants are 20-byte records right after it, in a directory block of 4,096 bytes. Each block's first name is kept in memory, so a step of a path reads one block however large the directory is. A block holds about 200 variants of a name, and always at least 191. A name with more takes another read for each further block.
 
-In a trim, directories that are side by side take no memory for each context: 50,000 of them and 15,000 contexts take about 30 MiB. A deep path can take another 8 bytes for each context and step, counting only the steps that have another name's directory beside them. That's 120 MiB for 1,000 such steps and 15,000 contexts.
+A lookup may compare each of a name's variants with each preference. At the extreme, a name with all 1,676 regions takes 6 ms to open for a context that lists them all.
+
+### Changing
+
+**Leave spare room in a volume that changes often.** A write that needs the space that earlier files left compacts the whole volume, which takes 100 to 300 ms at the sizes in the table.
+
+Replacing a file with contents no larger never compacts, and nor does adding back the variant that was just removed. Only the last removal is remembered, so on a full volume, add each file back before you remove the next.
+
+Adds slow down in two kinds of extreme volume.
+- An add rewrites all of its name's variants, so 20,000 variants of one name take about a second to add.
+- A new block shifts the list of first names, so a million names of 255 bytes take up to 20 seconds.
+
+### A trim's time
+
+Trimming takes time for each context, so give a fleet just one for each kind of terminal and card.
+
+Leaving out copies takes about as long as a plain trim, which is 1.5 s for a 4 GiB volume of a million copies. It doesn't compare files again for each context, so the costs of large files and of a large fleet don't multiply.
+
+The exception is a name whose copies have to stay, which takes further passes. A chain of 1,675 copies that each stay because of the one before takes 25 s.
+
+### A trim's memory
+
+Directories that are side by side take no memory for each context. A trim of 50,000 of them for 15,000 contexts takes about 30 MiB.
+
+A deep path can take another 8 bytes for each context, at each step that has another name's directory beside it. That's 120 MiB for 1,000 such steps and 15,000 contexts.
 
 ## What's proved
 
-The claims are on the calls in variantfs.stet, with laws that compare calls in src/proved.stet. They're stated in terms of a plain list of variants (src/model.stet) and the ranking above (src/ranking.stet), and hold for every volume, whether it was built, trimmed or mounted.
+Stet's prover checks the statements in this section for every input. They're written as claims on the calls in variantfs.stet, and as laws in src/proved.stet. They're stated in terms of a plain list of variants (src/model.stet) and the ranking above (src/ranking.stet), and hold for every volume, whether it was built, trimmed or mounted.
 
 **Labels and contexts**
 - `Label.parse` accepts just the texts of the form above, in either case: a language of 2 or 3 ASCII letters or `*`, a script of 4 ASCII letters, a region of 2 ASCII letters or 3 digits, and sides from 1 to 65,535.
@@ -151,7 +195,7 @@ The claims are on the calls in variantfs.stet, with laws that compare calls in s
 - The room that's left, `free_bytes()`, is the capacity less the header, the directory blocks and the files' contents. Only `resize` changes the capacity.
 - Straight after a removal, a file can be added back with contents no larger, and adding a directory back can only fail with `:out_of_ids`. That holds too if the volume is saved in between and `mount` accepts the image. If it isn't mounted in between, neither the removal nor the add compacts the volume.
 
-**Trimming** for a fleet, which is the list of contexts that you pass
+**Trimming**
 - For each context of the fleet, every path leads to the same variant and contents in the trimmed volume, or is refused for the same reason. If copies are left out, a file's label may differ, and nothing else.
 - That covers only those very contexts. Any other may read something else, even one that just combines their preferences. So trimming for the two contexts `fr-BE` and `fr-CA` doesn't cover `fr-BE, fr-CA`.
 - The trimmed volume has only variants of the volume that was trimmed, at the same exact paths and with the same contents. It has no free space, and is no larger than what that volume has in use.
@@ -171,15 +215,25 @@ The proofs rely on the claims of Stet's own library, and on memory not running o
 
 ## What's only tested
 
-- That a parsed label or a stated region has the parts that its text names, that an exact path's label is the one after its `;`, or else `*`, and printing labels. The other proofs start from what parsing gives. All 1,676 regions are parsed, saved, mounted, printed and opened.
-- That `mount` accepts every image that `to_image` makes.
-- That `mount` refuses a damaged image. It checks a CRC on every call, that every directory can be reached, that every label and region is one that a text could give, and that the header's padding and the free space are zeros. That doesn't show who made an image, so sign one that crosses an untrusted network.
-- That a mounted volume has directory ids left, unless its image uses the highest.
-- That asking to leave out copies puts each one's original in its place, and leaves out nothing else, whatever the order of the fleet. A copy stays only if leaving out that one too would change what the fleet reads. So two may stay that could have gone together.
-- That an image holds nothing of what was removed, replaced or trimmed away.
-- That directory blocks stay half full on average, and that a call on one path doesn't go through a whole directory unless it lists it or compacts the volume.
-- That a trim's time doesn't grow as the files' sizes times the contexts (tests/costs/copies_time.stet), or its memory as the side-by-side directories times the contexts (tests/costs/trim_memory.stet), and how long removing and adding back takes (tests/costs/update_time.stet). test/costs.sh runs those.
-- The bytes of the image format, and that a volume with no regions has the earlier ones. A record is proved to have one of the earlier kinds just when it has no region. That the earlier release refuses the others was tried by hand.
-- What `list_variants` returns, and most of the reasons that a refused change gives.
+Tests check the following on chosen and random inputs, but no proof covers them.
+
+**Labels**
+- A parsed label or a stated region has the parts that its text names, and a label prints as it should. An exact path's label is the one after its `;`, or else `*`. The proofs above start from what parsing gives. All 1,676 regions are parsed, saved, mounted, printed and opened.
+
+**Changing and trimming**
+- `list_variants` returns every variant in a directory, and a refused change gives the right reason. Only the reasons that are named above are proved.
+- Asking to leave out copies puts each one's original in its place, and leaves out nothing else, whatever the order of the fleet. A copy stays only if leaving out that one too would change what the fleet reads. So two may stay that could have gone together.
+
+**Images**
+- `mount` accepts every image that `to_image` makes.
+- `mount` refuses a damaged image. On every call it checks a CRC, that every directory can be reached, that every label and region is one that a text could give, and that the header's padding and the free space are zeros. None of that shows who made an image.
+- A mounted volume has directory ids left, unless its image uses the highest.
+- An image holds nothing of what was removed, replaced or trimmed away.
+- An image has the bytes that its format calls for, and a volume with no regions has the earlier format. A record is proved to have one of the earlier kinds just when it has no region. That the earlier release refuses the others was tried by hand.
+
+**Time and memory**
+- Directory blocks stay half full on average.
+- A call on one path doesn't go through a whole directory, unless it lists that directory or compacts the volume.
+- A trim's time doesn't grow as the files' sizes times the contexts, and its memory doesn't grow as the side-by-side directories times the contexts. Removing a file and adding it back stays quick in a full volume. test/costs.sh checks these three, with the programs in tests/costs/.
 
 Random changes are compared with a plain model (tests/model.tests), on small volumes and on ones of many blocks with nested directories and crowded names. tests/images.tests forges images of one block and of several.
