@@ -246,7 +246,6 @@ pub fn Volume.add_file(edit self, path: Str, contents: [u8]) fails Error {
 
   place = @locate_vacant(path)
   site = @make_room(place, :file, contents.size, path)
-  proof @place_is_free(place)
   @store(place, :file(contents, site))
 }
 
@@ -275,7 +274,6 @@ pub fn Volume.add_directory(edit self, path: Str) fails Error {
   place = @locate_vacant(path)
   id = @last_directory.checked_add(1) else fail Error { reason: :out_of_ids, path }
   _ = @make_room(place, :directory, 0, path)
-  proof @place_is_free(place)
   @store(place, :directory(id))
 }
 

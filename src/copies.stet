@@ -103,12 +103,9 @@ fn Search.drop_unsafe(edit self, take swaps: List<Swap>) -> List<Swap> {
   claim @allows(result), @are_safe(result)
 
   loop {
-    invariant @allows(swaps)
-
     kept = @kept_by(swaps)
     var left = List<Swap>()
     for i, swap in swaps {
-      invariant @allows(left), left.size <= i
       invariant left.size < i or every earlier in swaps[..i] { @is_safe(earlier, kept.positions) }
 
       if @readers_get_the_same(swap, kept) { left.push(swap) }
@@ -152,7 +149,6 @@ fn Search.readers_get_the_same(edit self, swap: Swap, kept: Kept) -> Bool {
 
   readers = @groups[swap.position]
   for i, reader in readers {
-    invariant @comparisons.are_true(@variants, @disk.file_area())
     invariant every earlier in readers[..i] {
       gets_equal_file(
         variants_at(@variants, kept.positions),
@@ -178,7 +174,6 @@ fn Search.choice(self, reader: Context, kept: Kept) -> Int? {
   }
 
   found = try choose(reader, kept.labels.size, i => kept.labels[i])
-  prove variants_at(@variants, kept.positions)[found] == @variants[kept.positions[found]]
   kept.positions[found]
 }
 

@@ -129,13 +129,4 @@ fn Volume.store(edit self, place: Place, stored: Stored) {
   @last_removal = none
   changes.store(edit @catalog, place, stored)
   if stored is :directory(id) { @last_directory = id }
-  proof model.change_keeps_rules(
-    was.nodes(),
-    @catalog.nodes(),
-    place.key,
-    place.label,
-    stored.content(),
-    was.last_directory,
-    @last_directory,
-  )
 }

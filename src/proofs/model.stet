@@ -140,24 +140,6 @@ pub proof fn update_is_a_change(
   }
 }
 
-// What `is_change` leaves alone, a volume's rules needn't look at again.
-pub proof fn change_keeps_rules(
-  before: [Node],
-  after: [Node],
-  key: EntryKey,
-  label: Label,
-  content: Content?,
-  old_last: DirectoryId,
-  last: DirectoryId,
-) {
-  require has_allowed_names(before),
-    is_tree(before, old_last),
-    is_change(before, after, key, label, content)
-  require is_utf8(key.name), is_allowed_name(key.name), key.directory <= old_last <= last
-  require if content is some(:directory(id)) { old_last < id <= last }
-  claim has_allowed_names(after), is_tree(after, last)
-}
-
 // Dropping any variants but a context's own doesn't change what it gets.
 pub proof fn losers_can_be_dropped(nodes: [Node], kept: [Node], context: Context, key: EntryKey) {
   require has_no_ties(nodes), every node in kept { nodes.has(node) }

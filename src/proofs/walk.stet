@@ -136,8 +136,6 @@ proof fn walk_starts(walk: Walk, start: Visit) {
   require every context in walk.fleet { start.readers.has(context) }
   require every reader in start.readers { walk.fleet.has(reader) }
   claim walk.is_sound()
-
-  prove walk.stays_with_fleet()
 }
 
 proof fn visit_ends(walk: Walk, pending: [Progress], current: Progress) {
@@ -315,12 +313,5 @@ proof fn sorting_finishes_the_walk(walk: Walk, kept: [Named]) {
   require walk.is_sound(), walk.pending.size == 0, is_sorted_by_directory(kept, walk.kept)
   claim Walk { ..walk, kept }.is_finished()
 
-  prove every visit in walk.visited { Walk { ..walk, kept }.has_served(visit) } by {
-    more_still_serves(walk, visit, kept)
-  }
-}
-
-proof fn more_still_serves(walk: Walk, visit: Visit, kept: [Named]) {
-  require walk.has_served(visit), every named in walk.kept { kept.has(named) }
-  claim Walk { ..walk, kept }.has_served(visit)
+  prove every visit in walk.visited { Walk { ..walk, kept }.has_served(visit) }
 }
