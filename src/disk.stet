@@ -262,6 +262,10 @@ pub fn Disk.store(edit self, contents: [u8], site: Site = :gap) -> Extent {
   claim @live_size() == (old self).live_size() - site.replaced_size() + contents.size
   claim @contents_size == old @contents_size + if site is :gap { contents.size } else { 0 }
   claim result.size == contents.size
+  claim if site is :hole(start) | :over(start) {
+    result.size == 0 or result.distance == start.distance
+  }
+
   claim result.is_in(@file_area()), result.bytes_in(@file_area()) == contents
   claim every other: Extent {
     if other.is_in(before) and site.is_apart_from(other) {
