@@ -221,7 +221,7 @@ Tests check the following on chosen and random inputs, but no proof covers them.
 - A parsed label or a stated region has the parts that its text names, and a label prints as it should. An exact path's label is the one after its `;`, or else `*`. The proofs above start from what parsing gives. All 1,676 regions are parsed, saved, mounted, printed and opened.
 
 **Changing and trimming**
-- `list_variants` returns every variant in a directory, and a refused change gives the right reason. Only the reasons that are named above are proved.
+- `list_variants` returns every variant in a directory, and a refused change gives the right reason. Most of those reasons have no proof.
 - Asking to leave out copies puts each one's original in its place, and leaves out nothing else, whatever the order of the fleet. A copy stays only if leaving out that one too would change what the fleet reads. So two may stay that could have gone together.
 
 **Images**

@@ -8,6 +8,7 @@ import ./model { Content, is_change }
 import ./path { Place }
 import ./variant { DirectoryId, Target }
 
+// The extent of every empty file.
 pub const no_bytes = Extent.new(0, 0)
 
 // What a change puts at a place.

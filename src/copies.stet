@@ -5,8 +5,8 @@
 // reader's run, or a variant for another screen. So a copy stays if its readers would otherwise
 // get different contents.
 //
-// Keeping an original in place of its copy is a swap. Which swaps are safe depends on which others
-// are made, so they're chosen by two searches:
+// Keeping an original in place of its copy is a swap, which is safe if the copy's readers still get
+// the same contents. That depends on which other swaps are made, so two searches choose them:
 // 1. `drop_unsafe` starts from every swap, and drops swaps until those that are left are safe.
 // 2. `take_back` then tries the dropped ones again, one at a time.
 

@@ -107,8 +107,8 @@ fn Volume.make_room(edit self, place: Place, kind: Kind, size: Size, path: Str) 
   :gap
 }
 
-// Compacts the volume if its gap is smaller than this. Either way it's the start of a change, so
-// the last removal is forgotten.
+// Compacts the volume if its gap is smaller than this. It's part of a change, so the last removal
+// is forgotten even if nothing moves.
 inline fn Volume.widen_gap(edit self, size: Int) {
   @last_removal = none
   if size > @catalog.disk.gap_size() { @catalog.compact() }
