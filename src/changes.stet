@@ -38,6 +38,7 @@ pub spec fn has_room_for(catalog: Catalog, key: EntryKey, size: Int, site: Site)
   catalog.disk.can_store(size, site) and match site {
     :gap => catalog.growth_for(key) + size <= catalog.disk.gap_size()
     :hole(hole) => catalog.growth_for(key) <= catalog.disk.gap_size()
+      and hole.is_in(catalog.disk.file_area())
       and every item in catalog.items() {
         if item.variant.target is :file(other) { other.is_apart_from(hole) }
       }

@@ -247,17 +247,18 @@ pub fn Disk.contents(self, extent: Extent) -> [u8] {
 fn Disk.start_of(self, extent: Extent) -> Int { @bytes.size - extent.distance }
 
 // Whether the site is on this disk, and contents of this size fit there.
-pub spec fn Disk.can_store(self, size: Int, site: Site) -> Bool {
+pub fn Disk.can_store(self, size: Int, site: Site) -> Bool {
   match site {
     :gap => size <= @gap_size()
-    :hole(hole) => size <= hole.size <= @holes_size and hole.is_in(@file_area())
-    :over(file) => size <= file.size <= @live_size() and file.is_in(@file_area())
+    :hole(hole) => size <= hole.size <= hole.distance <= @contents_size and hole.size <= @holes_size
+    :over(file) => size <= file.size <= file.distance <= @contents_size
+      and file.size <= @contents_size - @holes_size
   }
 }
 
 pub fn Disk.store(edit self, contents: [u8], site: Site = :gap) -> Extent {
   spec before = (old self).file_area()
-  proved require @can_store(contents.size, site)
+  require @can_store(contents.size, site)
   claim @has_blocks_of(old self)
   claim @live_size() == (old self).live_size() - site.replaced_size() + contents.size
   claim @contents_size == old @contents_size + if site is :gap { contents.size } else { 0 }
@@ -282,7 +283,7 @@ pub fn Disk.store(edit self, contents: [u8], site: Site = :gap) -> Extent {
 
 // Counts this many of a site's bytes as in use, and returns their place.
 fn Disk.allocate(edit self, size: u32, site: Site) -> Extent {
-  proved require @can_store(size, site)
+  require @can_store(size, site)
 
   match site {
     :gap => {
